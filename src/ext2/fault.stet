@@ -1,0 +1,21 @@
+// Why a volume can't be read.
+
+pub type Fault =
+  | not_ext2
+  | not_clean
+  | unsupported(Text)
+  | damaged(Text)
+  | too_short(needed: Size, found: Size)
+
+Fault is Shown {
+  fn text(self) -> Text {
+    match self {
+      :not_ext2 => "it doesn't hold an ext2 volume"
+      :not_clean => "it's mounted, or wasn't unmounted cleanly (unmount it, and run e2fsck)"
+      :unsupported(what) => "it has {what}, which isn't supported"
+      :damaged(what) => "it's damaged: {what} (run e2fsck)"
+      :too_short(needed, found) =>
+        "the volume takes {needed} bytes and there are only {found} (is it part of a joined one?)"
+    }
+  }
+}

@@ -1,0 +1,180 @@
+// The superblock, which gives a volume's shape. The offsets are those of Linux's ext2_super_block.
+import ./fault { Fault }
+
+pub const superblock_at = 1024  // In bytes from the start of the volume, whatever the block size.
+pub const superblock_size = 1024
+pub const descriptor_size = 32
+pub const max_count = 0xffff_ffff  // Blocks and inodes are counted in 32 bits.
+pub const root = 2
+pub const first_ordinary_inode = 11
+
+pub type Block = Int where 0 <= it <= max_count
+pub type InodeNumber = Int where 0 <= it <= max_count
+pub type BlockSize = Int where 1024 <= it <= 4096
+pub type InodeSize = Int where 128 <= it <= 4096
+pub type GroupSize = Int where 8 <= it <= 32768  // A group's bitmap has to fit in one block.
+
+const magic = 0xef53
+const cleanly_unmounted = 1
+
+const inode_count_at = 0
+const block_count_at = 4
+const first_block_at = 20
+const log_block_size_at = 24
+const blocks_per_group_at = 32
+const inodes_per_group_at = 40
+const magic_at = 56
+const state_at = 58
+const system_at = 72
+const revision_at = 76
+const first_inode_at = 84
+const inode_size_at = 88
+const spare_descriptor_blocks_at = 206
+const last_orphan_at = 232
+const backup_groups_at = 588
+
+const compatible_at = 92
+const incompatible_at = 96
+const read_only_at = 100
+
+// The cases have the names that mke2fs uses. Those that aren't supported are here to be named in a
+// refusal, and a bit that isn't here is refused too.
+pub table Feature | word_at: Size   | bit: u32 | is_supported: Bool {
+  has_journal     | compatible_at   | 0x4      | false
+  ext_attr        | compatible_at   | 0x8      | true
+  resize_inode    | compatible_at   | 0x10     | true
+  dir_index       | compatible_at   | 0x20     | true
+  sparse_super2   | compatible_at   | 0x200    | true
+  filetype        | incompatible_at | 0x2      | true
+  meta_bg         | incompatible_at | 0x10     | false
+  extent          | incompatible_at | 0x40     | false
+  flex_bg         | incompatible_at | 0x200    | true
+  inline_data     | incompatible_at | 0x8000   | false
+  sparse_super    | read_only_at    | 0x1      | true
+  large_file      | read_only_at    | 0x2      | true
+  quota           | read_only_at    | 0x100    | false
+  metadata_csum   | read_only_at    | 0x400    | false
+}
+
+// How a volume is divided into groups of blocks and inodes.
+pub data Geometry {
+  block_size: BlockSize,
+  block_count: Block,
+  blocks_per_group: GroupSize,
+  inodes_per_group: GroupSize,
+  inode_size: InodeSize,
+}
+
+// Group 0 starts at the block that has the superblock.
+pub fn Geometry.first_block(self) -> Block { superblock_at / @block_size }
+
+pub fn Geometry.group_count(self) -> Int {
+  (@block_count - @first_block()).ceil_div(@blocks_per_group)
+}
+
+pub fn Geometry.group_start(self, group: Int) -> Block {
+  @first_block() + group * @blocks_per_group
+}
+
+pub fn Geometry.blocks_in_group(self, group: Int) -> Size {
+  min(@blocks_per_group, @block_count - @group_start(group))
+}
+
+pub fn Geometry.inode_count(self) -> Int { @group_count() * @inodes_per_group }
+
+// Returns the number of blocks in one group's inode table.
+pub fn Geometry.table_blocks(self) -> Size {
+  (@inodes_per_group * @inode_size).ceil_div(@block_size)
+}
+
+// Returns the number of blocks in the table of group descriptors, which follows each superblock.
+pub fn Geometry.descriptor_blocks(self) -> Size {
+  (@group_count() * descriptor_size).ceil_div(@block_size)
+}
+
+pub type Superblock { pub readonly geometry: Geometry, raw: List<u8> }
+  where raw.size == superblock_size
+
+pub fn parse(raw: [u8]) -> Superblock {
+  if raw.size != superblock_size or raw.load_le16(magic_at) != magic { fail Fault.not_ext2 }
+  if raw.load_le32(revision_at) != 1 { fail Fault.unsupported("a revision other than 1") }
+  if raw.load_le32(system_at) != 0 { fail Fault.unsupported("another system's inodes") }
+  check_features(raw)
+  if raw.load_le16(state_at) != cleanly_unmounted or raw.load_le32(last_orphan_at) != 0 {
+    fail Fault.not_clean
+  }
+
+  if raw.load_le32(first_inode_at) != first_ordinary_inode {
+    fail Fault.unsupported("extra reserved inodes")
+  }
+
+  log_block_size = raw.load_le32(log_block_size_at)
+  if log_block_size > 2 { fail Fault.unsupported("blocks of more than 4096 bytes") }
+  geometry = parse_geometry(raw, 1024 << Int(log_block_size))
+    else fail Fault.damaged("the sizes in its superblock don't agree")
+
+  Superblock { geometry, raw }
+}
+
+fn has_feature(raw: [u8], feature: Feature) -> Bool {
+  (raw.load_le32(feature.word_at) & feature.bit) != 0
+}
+
+fn check_features(raw: [u8]) {
+  for word_at in [compatible_at, incompatible_at, read_only_at] {
+    var unknown = raw.load_le32(word_at)
+    for feature in Feature.all {
+      if feature.word_at != word_at or not has_feature(raw, feature) { continue }
+      if not feature.is_supported { fail Fault.unsupported("the feature {feature.name}") }
+      unknown &= ~feature.bit
+    }
+
+    if unknown != 0 { fail Fault.unsupported("a feature from beyond ext2") }
+  }
+
+  if not has_feature(raw, :filetype) { fail Fault.unsupported("folders without file types") }
+}
+
+fn parse_geometry(raw: [u8], block_size: BlockSize) -> Geometry? {
+  geometry = Geometry {
+    block_size,
+    block_count: raw.load_le32(block_count_at),
+    blocks_per_group: try GroupSize.of(raw.load_le32(blocks_per_group_at)),
+    inodes_per_group: try GroupSize.of(raw.load_le32(inodes_per_group_at)),
+    inode_size: try InodeSize.of(raw.load_le16(inode_size_at)),
+  }
+
+  is_consistent = geometry.first_block() == raw.load_le32(first_block_at)
+    and geometry.inode_count() == raw.load_le32(inode_count_at)
+    and geometry.inode_count() >= first_ordinary_inode
+    and geometry.inode_size.is_power_of_two()
+    and geometry.inode_size <= block_size
+    and geometry.blocks_per_group % 8 == 0
+    and max(geometry.blocks_per_group, geometry.inodes_per_group) <= 8 * block_size
+
+  if is_consistent { geometry } else { none }
+}
+
+pub fn Superblock.has(self, feature: Feature) -> Bool { has_feature(@raw, feature) }
+
+// Whether the group starts with the superblock or a backup of it.
+pub fn Superblock.is_in_group(self, group: Int) -> Bool {
+  if group == 0 { return true }
+  if @has(:sparse_super2) {
+    return [0, 4].any(offset => @raw.load_le32(backup_groups_at + offset) == group)
+  }
+
+  not @has(:sparse_super) or [3, 5, 7].any(base => is_power_of(base, group))
+}
+
+fn is_power_of(base: Int, number: Int) -> Bool {
+  var power = 1
+  while power < number { power *= base }
+  power == number
+}
+
+// Returns the number of blocks that the superblock takes in such a group, with the descriptors and
+// the room that's kept for more of them.
+pub fn Superblock.header_blocks(self) -> Size {
+  1 + @geometry.descriptor_blocks() + @raw.load_le16(spare_descriptor_blocks_at)
+}

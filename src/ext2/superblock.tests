@@ -1,0 +1,66 @@
+import ./fault { Fault }
+
+// The fields that `mke2fs -t ext2 -b 1024` sets for a 64 MiB device.
+fn sample() -> List<u8> {
+  var raw = List.filled(1024, u8(0))
+  for (at, value) in [
+    (0, 16384),
+    (4, 65536),
+    (20, 1),
+    (32, 8192),
+    (40, 2048),
+    (56, 0x1_ef53),
+    (76, 1),
+    (84, 11),
+    (88, 256),
+    (92, 0x38),
+    (96, 2),
+    (100, 3),
+    (206, 255),
+  ] {
+    raw.store_le32(at, u32(value))
+  }
+
+  raw
+}
+
+fn sample_with(at: Size, value: u32) -> List<u8> {
+  var raw = sample()
+  raw.store_le32(at, value)
+  raw
+}
+
+fn groups_with_a_superblock(raw: [u8]) -> List<Int> {
+  parsed = parse(raw)
+  List.filled_by(50, group => group).filter(group => parsed.is_in_group(group))
+}
+
+test "the geometry matches what dumpe2fs reports" {
+  parsed = parse(sample())
+  geometry = parsed.geometry
+  expect geometry.group_count() == 8 and geometry.table_blocks() == 512
+  expect geometry.group_start(7) == 57345 and geometry.blocks_in_group(7) == 8191
+  expect parsed.header_blocks() == 257
+}
+
+test "backups are where the features say" {
+  expect groups_with_a_superblock(sample()) == [0, 1, 3, 5, 7, 9, 25, 27, 49]
+  expect groups_with_a_superblock(sample_with(100, 0)).size == 50
+
+  var listed = sample_with(92, 0x200)
+  listed.store_le32(592, 6)
+  expect groups_with_a_superblock(listed) == [0, 6]
+}
+
+test "a volume that a merge could harm is refused" {
+  expect parse(sample_with(56, 0)) fails Fault.not_ext2
+  expect parse(sample_with(56, each(0xef53, 0x3_ef53))) fails Fault.not_clean
+  expect parse(sample_with(92, 0x3c)) fails Fault.unsupported("the feature has_journal")
+  expect parse(sample_with(100, 0x1_0003)) fails Fault.unsupported("a feature from beyond ext2")
+}
+
+test "sizes that don't agree are refused" {
+  expect parse(
+    sample_with(each(0, 4, 32, 40, 88), each(0, 1, 200, 0xffff_ffff))
+  ) fails Fault.damaged(_)
+}
