@@ -1,0 +1,152 @@
+// An inode, which has all that's known of a file but its names. It's kept as its bytes, so that the
+// fields that a merge has no reason to touch are carried over exactly.
+import ./block_map { Slots, slot_count }
+import ./superblock { Block, BlockSize }
+
+pub const base_size = 128  // A larger inode has more times after these bytes, and attributes.
+const sector_size = 512
+
+const mode_at = 0
+const user_at = 2
+const size_at = 4
+const modified_at = 16
+const group_at = 24
+const links_at = 26
+const sectors_at = 28
+const flags_at = 32
+const slots_at = 40
+const attribute_block_at = 104
+const size_high_at = 108
+const user_high_at = 120
+const group_high_at = 122
+const extra_size_at = 128
+const modified_extra_at = 136
+
+const indexed_flag: u32 = 0x1000
+const other_layout_flags: u32 = 0x1008_0000  // Extents and inline data
+
+// `mode` is the top four bits of an inode's mode, and `code` is what a folder's entry has.
+pub table Kind     | mode: u16 | code: u8 {
+  file             | 0x8       | 1
+  folder           | 0x4       | 2
+  character_device | 0x2       | 3
+  block_device     | 0x6       | 4
+  pipe             | 0x1       | 5
+  socket           | 0xc       | 6
+  symlink          | 0xa       | 7
+}
+
+pub data Owner { user: u32, group: u32 }
+
+pub type Inode { pub readonly raw: List<u8> } where raw.size >= base_size
+
+pub fn Inode.new(raw: [u8]) -> Inode {
+  require raw.size >= base_size
+
+  Inode { raw }
+}
+
+// Whether these bytes of an inode table are a file's.
+pub fn is_in_use(raw: [u8]) -> Bool {
+  require raw.size >= base_size
+
+  raw.load_le16(links_at) != 0
+}
+
+pub fn Inode.kind(self) -> Kind? {
+  mode = @raw.load_le16(mode_at) >> 12
+  for kind in Kind.all {
+    if kind.mode == mode { return kind }
+  }
+
+  none
+}
+
+pub fn Inode.permissions(self) -> u16 { @raw.load_le16(mode_at) & 0xfff }
+pub fn Inode.links(self) -> u16 { @raw.load_le16(links_at) }
+pub fn Inode.set_links(edit self, links: u16) { @raw.store_le16(links_at, links) }
+
+pub fn Inode.owner(self) -> Owner {
+  Owner { user: @halves(user_at, user_high_at), group: @halves(group_at, group_high_at) }
+}
+
+pub fn Inode.set_owner(edit self, owner: Owner) {
+  @raw.store_le16(user_at, u16.wrap(owner.user))
+  @raw.store_le16(user_high_at, u16(owner.user >> 16))
+  @raw.store_le16(group_at, u16.wrap(owner.group))
+  @raw.store_le16(group_high_at, u16(owner.group >> 16))
+}
+
+fn Inode.halves(self, low_at: Size, high_at: Size) -> u32 {
+  u32(@raw.load_le16(low_at)) | (u32(@raw.load_le16(high_at)) << 16)
+}
+
+pub fn Inode.size(self) -> u64 {
+  u64(@raw.load_le32(size_at)) | (u64(@raw.load_le32(size_high_at)) << 32)
+}
+
+pub fn Inode.set_size(edit self, size: u64) {
+  @raw.store_le32(size_at, u32.wrap(size))
+  @raw.store_le32(size_high_at, u32(size >> 32))
+}
+
+// Returns where the fields end, which is past the inode's own end only if it's damaged.
+pub fn Inode.fields_end(self) -> Size { base_size + Int(@raw.le16(extra_size_at) else 0) }
+
+// Returns when the contents last changed, in seconds from 1970 and nanoseconds.
+pub fn Inode.modified(self) -> (Int, Int) {
+  seconds = Int(i32.wrap(@raw.load_le32(modified_at)))
+  if min(@fields_end(), @raw.size) < modified_extra_at + 4 { return (seconds, 0) }
+
+  // The two low bits take the seconds past 2038.
+  extra = Int(@raw.load_le32(modified_extra_at))
+  (seconds + ((extra & 3) << 32), extra >> 2)
+}
+
+// The slots of a device hold its number, and those of a short symbolic link hold its target.
+pub fn Inode.has_block_map(self) -> Bool {
+  kind = @kind()
+  kind == :file or kind == :folder or (kind == :symlink and @size() >= slot_count * 4)
+}
+
+pub fn Inode.has_other_layout(self) -> Bool { (@raw.load_le32(flags_at) & other_layout_flags) != 0 }
+
+pub fn Inode.slot_bytes(self) -> [u8] { @raw[slots_at..slots_at + slot_count * 4] }
+
+pub fn Inode.slots(self) -> Slots {
+  var slots = [u32(0); slot_count]
+  for slot in 0..slot_count { slots[slot] = @raw.load_le32(slots_at + slot * 4) }
+  slots
+}
+
+pub fn Inode.set_slots(edit self, slots: Slots) {
+  for slot, address in slots { @raw.store_le32(slots_at + slot * 4, address) }
+}
+
+// Returns the block that has the extended attributes that don't fit in the inode.
+pub fn Inode.attribute_block(self) -> Block? {
+  block = @raw.load_le32(attribute_block_at)
+  if block == 0 { none } else { Int(block) }
+}
+
+pub fn Inode.set_attribute_block(edit self, block: Block) {
+  @raw.store_le32(attribute_block_at, u32(block))
+}
+
+// The space that a file is charged for covers the blocks of its map, and its attribute block.
+fn Inode.sectors_for(self, mapped_blocks: Size, block_size: BlockSize) -> Int {
+  (mapped_blocks + Int(@attribute_block() is not none)) * (block_size / sector_size)
+}
+
+pub fn Inode.is_charged_for(self, mapped_blocks: Size, block_size: BlockSize) -> Bool {
+  @raw.load_le32(sectors_at) == @sectors_for(mapped_blocks, block_size)
+}
+
+pub fn Inode.charge_for(edit self, mapped_blocks: Size, block_size: BlockSize) {
+  @raw.store_le32(sectors_at, u32(@sectors_for(mapped_blocks, block_size)))
+}
+
+// Says that a folder's blocks have no hash index.
+pub fn Inode.drop_index(edit self) {
+  @raw.store_le32(flags_at, @raw.load_le32(flags_at) & ~indexed_flag)
+}
