@@ -1,0 +1,86 @@
+// A folder's blocks. Each is filled by records, which have an inode number in 4 bytes, the record's
+// size in 2, the name's size in 1, the file's kind in 1, and then the name.
+//
+// A folder with a hash index hides that in unused records, so it can be read in the same way.
+import ./inode { Kind }
+import ./superblock { BlockSize, InodeNumber }
+
+pub const max_name_size = 255
+const header_size = 8
+
+// A name is any bytes but / and NUL, and needn't be UTF-8.
+pub type Name = List<u8>
+
+// The entries leave out "." and "..".
+pub data Folder { parent: InodeNumber, entries: Map<Name, InodeNumber> = Map() }
+
+fn record_size(name: [u8]) -> Size { (header_size + name.size).round_up(4) }
+
+// Returns none if the blocks of the folder with this inode number are damaged.
+pub fn parse(number: InodeNumber, blocks: [u8], block_size: BlockSize) -> Folder? {
+  var folder = Folder { parent: 0 }, at = 0, records = 0
+  while at < blocks.size {
+    header = try blocks.slice(at, at + header_size)
+    target = header.load_le32(0)
+    size = Int(header.load_le16(4))
+    name = try blocks.slice(at + header_size, at + header_size + Int(header[6]))
+    if size % 4 != 0 or size < record_size(name) or at % block_size + size > block_size {
+      return none
+    }
+
+    if records == 0 {
+      if name != ".".bytes or target != number { return none }
+    } else if records == 1 {
+      if name != "..".bytes { return none }
+      folder.parent = target
+    } else if target != 0 {
+      if not is_name(name) or folder.entries.put(name, target) is not none { return none }
+    }
+
+    at += size
+    records += 1
+  }
+
+  if records < 2 { none } else { folder }
+}
+
+fn is_name(name: [u8]) -> Bool {
+  name.size > 0
+    and name != ".".bytes
+    and name != "..".bytes
+    and not name.has('/')
+    and not name.has(0)
+}
+
+type Packer { block_size: BlockSize, blocks: List<List<u8>> = [], last_record_at: Size = 0 }
+
+// Returns the folder's blocks, with no index. Each is given without the unused room at its end.
+pub fn encode(
+  number: InodeNumber,
+  folder: Folder,
+  block_size: BlockSize,
+  kind_of: fn(InodeNumber) -> Kind,
+) -> List<List<u8>> {
+  var packer = Packer { block_size }
+  packer.add(".", number, :folder)
+  packer.add("..", folder.parent, :folder)
+  for name, target in folder.entries { packer.add(name, target, kind_of(target)) }
+  take packer.blocks
+}
+
+// The last record in a block always claims the rest of it, until another is added.
+fn Packer.add(edit self, name: [u8], target: InodeNumber, kind: Kind) {
+  if edit @blocks.last() is some(last) and last.size + record_size(name) <= @block_size {
+    last.store_le16(@last_record_at + 4, u16(last.size - @last_record_at))
+  } else {
+    @blocks.push([])
+  }
+
+  edit block = @blocks[@blocks.size - 1]
+  @last_record_at = block.size
+  block.put_le32(u32(target))
+  block.put_le16(u16(@block_size - @last_record_at))
+  block.extend([u8(name.size), kind.code])
+  block.extend(name)
+  block.grow_to(@last_record_at + record_size(name), 0)
+}
