@@ -1,0 +1,72 @@
+// The simulated devices, which are image files. Placed end to end, they're one run of bytes.
+import io
+
+type Device { file: io.File, size: Size }
+
+pub type Devices { list: List<Device> }
+
+pub type Access = look | change
+
+// Locks each device until the result is dropped, and fails if another run has one.
+pub fn open(paths: [Path], access: Access) -> Devices {
+  var list = List<Device>()
+  for path in paths {
+    file = if access == :change { io.open_to_write(path, create: false) } else { io.open(path) }
+    file.lock(wait: 0s, shared: access == :look)
+    size = file.size()
+    list.push(Device { file, size })
+  }
+
+  Devices { list }
+}
+
+// Returns where the device with this index starts. One past the last gives where they all end.
+pub fn Devices.start_of(self, index: Size) -> Size { @list[..index].sum(device => device.size) }
+
+pub fn Devices.size(self) -> Size { @start_of(@list.size) }
+
+// Calls `visit` for each device that has some of these bytes, with where they are on that device,
+// and which part of the range they are.
+fn Devices.each_piece<E>(self, at: Size, size: Size, visit: fn(io.File, Size, Size, Size) fails E) {
+  require at + size <= @size()
+
+  var start = 0
+  for device in @list {
+    from = max(at, start)
+    to = min(at + size, start + device.size)
+    if from < to { visit(device.file, from - start, from - at, to - at) }
+    start += device.size
+  }
+}
+
+pub fn Devices.read(self, at: Size, size: Size) -> List<u8> {
+  var bytes = List.filled(size, u8(0))
+  @each_piece(at, size, (file, offset, from, to) => {
+    if file.read_at(offset, edit bytes[from..to]) < to - from { fail file.error(:changed) }
+  })
+
+  bytes
+}
+
+pub fn Devices.write(self, at: Size, bytes: [u8]) {
+  @each_piece(at, bytes.size, (file, offset, from, to) => file.write_at(offset, bytes[from..to]))
+}
+
+pub fn Devices.sync(self) {
+  for device in @list { device.file.sync() }
+}
+
+// The part of the devices that a volume is read from.
+pub type View { devices: read Devices, start: Size, pub readonly size: Size }
+
+pub fn Devices.only(self, index: Size) -> View {
+  View { devices: self, start: @start_of(index), size: @list[index].size }
+}
+
+pub fn Devices.joined(self) -> View { View { devices: self, start: 0, size: @size() } }
+
+pub fn View.read(self, at: Size, size: Size) -> List<u8> {
+  require at + size <= @size
+
+  @devices.read(@start + at, size)
+}
