@@ -1,0 +1,148 @@
+// Extended attributes, which are in the spare end of an inode or in a block that inodes may share.
+// A merge carries them over as they are, except that access control lists have owner numbers.
+//
+// An attribute has a 16-byte entry and then its name, and its value is further on. The entry has
+// the name's size in 1 byte, the attribute's kind in 1, the value's offset in 2, 4 unused bytes,
+// the value's size in 4 and a hash in 4.
+import ./inode { Inode }
+
+const magic = 0xea02_0000
+const entry_size = 16
+const access_kind = 2
+const default_kind = 3  // A folder's list for the files that are made in it
+const list_version = 1
+
+const references_at = 4
+const block_hash_at = 12
+const block_header_size = 32
+
+pub type Role = user | group
+
+// A user's or a group's number.
+pub data Id { role: Role, number: u32 }
+
+// One line of an access control list. Some lines, such as the one for everyone else, name nobody.
+pub data Rule { tag: u16, permissions: u16, id: Id? }
+
+pub data AccessList { is_default: Bool, rules: List<Rule> }
+
+type Stored { entry_at: Size, value_at: Size, list: AccessList }
+
+// The access control lists in one inode or block, and where they are.
+pub type Attributes { entries: List<Size> = [], stored: List<Stored> = [] }
+
+pub fn Attributes.lists(self) -> List<AccessList> { @stored.map(stored => stored.list) }
+
+// Returns none if the attributes are damaged.
+pub fn in_inode(inode: Inode) -> Attributes? {
+  start = inode.fields_end()
+  if start > inode.raw.size { return none }
+  if inode.raw.le32(start) != magic { return Attributes {} }
+  parse(inode.raw, start + 4, start + 4)
+}
+
+// Returns none if the block is damaged.
+pub fn in_block(block: [u8]) -> Attributes? {
+  if block.le32(0) != magic { return none }
+  parse(block, block_header_size, 0)
+}
+
+// Returns how many inodes share the block.
+pub fn references(block: [u8]) -> u32 { block.load_le32(references_at) }
+
+pub fn set_references(edit block: [u8], count: u32) { block.store_le32(references_at, count) }
+
+fn parse(raw: [u8], entries_at: Size, values_from: Size) -> Attributes? {
+  var found = Attributes {}, at = entries_at
+  while (try raw.le32(at)) != 0 {
+    entry = try raw.slice(at, at + entry_size)
+    if entry[0] == 0 and (entry[1] == access_kind or entry[1] == default_kind) {
+      value_at = values_from + Int(entry.load_le16(2))
+      value = try raw.slice(value_at, value_at + Int(entry.load_le32(8)))
+      list = AccessList { is_default: entry[1] == default_kind, rules: try parse_rules(value) }
+      found.stored.push(Stored { entry_at: at, value_at, list })
+    }
+
+    found.entries.push(at)
+    at += (entry_size + Int(entry[0])).round_up(4)
+  }
+
+  if found.stored.any(stored => stored.value_at < at + 4) { none } else { found }
+}
+
+table role_of(tag: u16) -> Role? {
+  0x2  => :user
+  0x8  => :group
+  else => none
+}
+
+fn parse_rules(value: [u8]) -> List<Rule>? {
+  if value.le32(0) != list_version { return none }
+  var rules = List<Rule>(), at = 4
+  while at < value.size {
+    var rule = Rule { tag: try value.le16(at), permissions: try value.le16(at + 2), id: none }
+    at += 4
+    if role_of(rule.tag) is some(role) {
+      rule.id = Id { role, number: try value.le32(at) }
+      at += 4
+    }
+
+    rules.push(rule)
+  }
+
+  rules
+}
+
+fn encode_rules(rules: [Rule]) -> List<u8> {
+  var value = List<u8>()
+  value.put_le32(list_version)
+  for rule in rules {
+    value.put_le16(rule.tag)
+    value.put_le16(rule.permissions)
+    if rule.id is some(id) { value.put_le32(id.number) }
+  }
+
+  value
+}
+
+// Returns the list with its new numbers, in the order that POSIX keeps it in.
+pub fn AccessList.translated(self, translate: fn(Id) -> Id) -> AccessList {
+  var rules = @rules.map(rule => Rule { ..rule, id: rule.id.map(translate) })
+  rules.sort_by(rule => (rule.tag, rule.id?.number else 0))
+  AccessList { is_default: @is_default, rules }
+}
+
+fn mix(hash: u32, word: u32) -> u32 { hash.rotate_left(16) ^ word }
+
+// `raw` has to be the bytes that these attributes were found in.
+fn Attributes.translate(self, edit raw: [u8], translate: fn(Id) -> Id) {
+  for stored in @stored {
+    value = encode_rules(stored.list.translated(translate).rules)
+    raw[stored.value_at..stored.value_at + value.size].copy_from(value)
+
+    // An entry in an inode needn't have a hash, and then has 0.
+    if raw.load_le32(stored.entry_at + 12) == 0 { continue }
+    var hash = u32(0)
+    for at in 0..value.size by 4 { hash = mix(hash, value.load_le32(at)) }
+    raw.store_le32(stored.entry_at + 12, hash)
+  }
+}
+
+pub fn translate_inode(edit inode: Inode, translate: fn(Id) -> Id) {
+  found = in_inode(inode) else panic("attributes are checked when a volume is read")
+  if found.stored.is_empty() { return }
+  var raw = copy inode.raw
+  found.translate(edit raw, translate)
+  inode = Inode(raw)
+}
+
+pub fn translate_block(edit block: [u8], translate: fn(Id) -> Id) {
+  found = in_block(block) else panic("attributes are checked when a volume is read")
+  if found.stored.is_empty() { return }
+  found.translate(edit block, translate)
+
+  hashes = found.entries.map(at => block.load_le32(at + 12))
+  var hash = u32(0)
+  for entry_hash in hashes { hash = mix(hash, entry_hash) }
+  block.store_le32(block_hash_at, if hashes.has(0) { 0 } else { hash })
+}

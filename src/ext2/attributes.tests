@@ -1,0 +1,56 @@
+import ./inode { Inode }
+
+// A block with one list, which has the owner's rule and then rules for two users and a group.
+fn block_with(first: (u32, u32), second: (u32, u32), group: u32) -> List<u8> {
+  var block = List<u8>()
+  for word in [u32(0xea02_0000), 1, 1, 9, 0, 0, 0, 0, 0x0064_0200, 0, 32, 9] {
+    block.put_le32(word)
+  }
+
+  block.grow_to(100, 0)
+  for word in [u32(1), 0x6_0001, first.0, first.1, second.0, second.1, 0x4_0008, group] {
+    block.put_le32(word)
+  }
+
+  block
+}
+
+const may_read: u32 = 0x4_0002
+const may_write: u32 = 0x6_0002
+
+fn swap_users(id: Id) -> Id {
+  Id { ..id, number: if id.role == :user { 100 - id.number } else { 77 } }
+}
+
+test "a list's numbers are translated and put back in order, with new hashes" {
+  var block = block_with((may_read, 10), (may_write, 20), 10)
+  translate_block(edit block, swap_users)
+
+  // The hash swaps its halves before each of the value's eight words is mixed in.
+  hash = (u32(1) ^ may_write ^ may_read ^ 0x4_0008).rotate_left(16) ^ 0x6_0001 ^ 80 ^ 90 ^ 77
+  var expected = block_with((may_write, 80), (may_read, 90), 77)
+  expected.store_le32(44, hash)
+  expected.store_le32(12, hash)
+  expect block == expected
+}
+
+test "in an inode, a value's offset counts from the first entry" {
+  var raw = List.filled(128, u8(0))
+  for word in [u32(4), 0xea02_0000, 0x0014_0300, 0, 12, 0, 0, 1, may_read, 30] {
+    raw.put_le32(word)
+  }
+
+  var inode = Inode(raw)
+  translate_inode(edit inode, swap_users)
+  raw.store_le32(raw.size - 4, 70)
+  expect inode.raw == raw
+
+  rule = Rule { tag: 2, permissions: 4, id: Id { role: :user, number: 70 } }
+  expect in_inode(inode)?.lists() == [AccessList { is_default: true, rules: [rule] }]
+}
+
+test "a block that's cut short anywhere is refused" {
+  block = block_with((may_read, 10), (may_write, 20), 10)
+  expect in_block(block) is not none
+  expect in_block(block[..each(0..block.size)]) is none
+}
