@@ -38,18 +38,21 @@ fn depth_of(slot: Int) -> Int { max(slot - direct_slots + 1, 0) }
 // Returns how many of a file's blocks one address stands for, at this depth above them.
 fn span(block_size: BlockSize, depth: Int) -> Size { (block_size / 4).pow(depth) }
 
-// `load` returns a pointer block, and `visit` is told of each other block. On a damaged volume one
-// block can be reached billions of times, so they should fail when they're given one twice.
+pub fn max_file_size(block_size: BlockSize) -> Size {
+  (direct_slots + span(block_size, 1) + span(block_size, 2) + span(block_size, 3)) * block_size
+}
+
+// `visit` is told of each block and whether it has pointers, and if so returns its bytes. A damaged
+// map can lead to one block billions of times, so `visit` should fail when it's given one twice.
 pub fn read<E>(
   slots: Slots,
   block_size: BlockSize,
-  load: fn(Block) -> List<u8> fails E,
-  visit: fn(Block) fails E,
+  visit: fn(Block, Bool) -> List<u8> fails E,
 ) -> BlockMap {
   var map = BlockMap {}, position = 0
   for slot, address in slots {
     if address != 0 {
-      map.follow(address, position, depth_of(slot), block_size, load, visit)
+      map.follow(address, position, depth_of(slot), block_size, visit)
     }
 
     position += span(block_size, depth_of(slot))
@@ -64,22 +67,20 @@ fn BlockMap.follow<E>(
   position: Size,
   depth: Int,
   block_size: BlockSize,
-  load: fn(Block) -> List<u8> fails E,
-  visit: fn(Block) fails E,
+  visit: fn(Block, Bool) -> List<u8> fails E,
 ) fails E {
+  pointers = visit(address, depth > 0)
   if depth == 0 {
-    visit(address)
     @add(position, address)
     return
   }
 
-  pointers = load(address)
   @pointer_blocks.push(address)
   step = span(block_size, depth - 1)
   for index in 0..pointers.size / 4 {
     child = pointers.load_le32(index * 4)
     if child != 0 {
-      @follow(child, position + index * step, depth - 1, block_size, load, visit)
+      @follow(child, position + index * step, depth - 1, block_size, visit)
     }
   }
 }

@@ -9,7 +9,11 @@ fn encode_small(runs: [Run]) -> Encoded {
 
 fn read_back(encoded: Encoded) -> BlockMap {
   stored = Map.of_pairs(encoded.pointer_blocks)
-  read(encoded.slots, 1024, block => copy stored[block], _ => {})
+  read(encoded.slots, 1024, (block, has_pointers) => if has_pointers {
+    copy stored[block]
+  } else {
+    []
+  })
 }
 
 test "the format, worked by hand" {

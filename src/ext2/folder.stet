@@ -14,6 +14,9 @@ pub type Name = List<u8>
 // The entries leave out "." and "..".
 pub data Folder { parent: InodeNumber, entries: Map<Name, InodeNumber> = Map() }
 
+// A volume's folders, by their inode numbers.
+pub type Tree = Map<InodeNumber, Folder>
+
 fn record_size(name: [u8]) -> Size { (header_size + name.size).round_up(4) }
 
 // Returns none if the blocks of the folder with this inode number are damaged.

@@ -1,0 +1,246 @@
+// Reads all of a volume's bookkeeping, and none of its contents. It refuses a volume whose
+// bookkeeping disagrees with itself, since a merge would then take some file's blocks for free.
+import bitset { BitSet }
+import ../devices { View }
+import ./attributes { AccessList }
+import ./block_map { BlockMap }
+import ./fault { Fault }
+import ./folder { Folder, Tree }
+import ./group { Group }
+import ./inode { Inode, Kind }
+import ./superblock { Block, Geometry, InodeNumber, Superblock, first_ordinary_inode, root }
+
+// The reserved inode that owns the spare descriptor blocks, and the slot with its own one block.
+const resize_inode = 7
+const resize_slot = 13
+
+// Anything that has an inode, including a folder.
+pub data File { inode: Inode, kind: Kind, map: BlockMap }
+
+pub type Volume {
+  pub readonly superblock: Superblock,
+  pub readonly groups: List<Group> = [],
+  pub readonly files: Map<InodeNumber, File> = Map(),
+  pub readonly tree: Tree = Map(),
+  pub readonly attribute_blocks: Map<Block, List<u8>> = Map(),
+  pub readonly used_blocks: BitSet = BitSet.new(),
+
+  // The blocks that hold the bytes of files and the targets of symbolic links. Every other block
+  // that's in use is bookkeeping.
+  pub readonly data_blocks: BitSet = BitSet.new(),
+}
+
+pub fn Volume.geometry(self) -> Geometry { @superblock.geometry }
+
+pub fn Volume.access_lists(self, inode: Inode) -> List<AccessList> {
+  var lists = (attributes.in_inode(inode) else panic("`read` checks attributes")).lists()
+  if inode.attribute_block() is some(block) {
+    shared = attributes.in_block(@attribute_blocks[block]) else panic("`read` checks attributes")
+    lists.append(shared.lists())
+  }
+
+  lists
+}
+
+pub fn read_superblock(view: View) -> List<u8> {
+  if view.size < superblock.superblock_at + superblock.superblock_size { fail Fault.not_ext2 }
+  view.read(superblock.superblock_at, superblock.superblock_size)
+}
+
+pub fn read(view: View) -> Volume {
+  var volume = Volume { superblock: superblock.parse(read_superblock(view)) }
+  geometry = volume.geometry()
+  needed = geometry.block_count * geometry.block_size
+  if needed > view.size { fail Fault.too_short(needed, view.size) }
+
+  var reader = Reader { view, geometry, used: BitSet.new() }
+  volume.read_groups(edit reader)
+  for index in 0..geometry.group_count() { volume.read_inodes(edit reader, index) }
+  volume.used_blocks = take reader.used
+  volume.check_bitmaps(view)
+  volume.check_sharing()
+  volume.check_links()
+  volume
+}
+
+// Makes sure that each block is on the volume, and is used for only one thing.
+type Reader { view: View, geometry: Geometry, used: BitSet }
+
+fn Reader.take_blocks(edit self, first: Size, count: Size) {
+  if first < @geometry.first_block() or first + count > @geometry.block_count {
+    fail Fault.damaged("block {first} is out of range")
+  }
+
+  is_new = if count == 1 {
+    @used.add(first)
+  } else {
+    @used.add_range(first, first + count) == count
+  }
+
+  if not is_new { fail Fault.damaged("block {first} is used twice") }
+}
+
+fn Reader.load(self, first: Block, count: Size) -> List<u8> {
+  @view.read(first * @geometry.block_size, count * @geometry.block_size)
+}
+
+fn Volume.read_groups(edit self, edit reader: Reader) {
+  geometry = @geometry()
+  for index in 0..geometry.group_count() {
+    if @superblock.is_in_group(index) {
+      reader.take_blocks(geometry.group_start(index), @superblock.header_blocks())
+    }
+  }
+
+  descriptors = reader.load(geometry.first_block() + 1, geometry.descriptor_blocks())
+  size = superblock.descriptor_size
+  for descriptor in descriptors[..geometry.group_count() * size].chunks(size) {
+    found = group.parse(descriptor)
+    reader.take_blocks(found.block_bitmap, 1)
+    reader.take_blocks(found.inode_bitmap, 1)
+    reader.take_blocks(found.inode_table, geometry.table_blocks())
+    @groups.push(found)
+  }
+}
+
+fn Volume.read_inodes(edit self, edit reader: Reader, index: Size) {
+  geometry = @geometry()
+  inode_table = reader.load(@groups[index].inode_table, geometry.table_blocks())
+  for slot in 0..geometry.inodes_per_group {
+    number = index * geometry.inodes_per_group + slot + 1
+    raw = inode_table[slot * geometry.inode_size..(slot + 1) * geometry.inode_size]
+    if number < first_ordinary_inode and number != root {
+      read_reserved(edit reader, number, Inode(raw))
+    } else if inode.is_in_use(raw) {
+      @read_file(edit reader, number, Inode(raw))
+    }
+  }
+}
+
+fn read_reserved(edit reader: Reader, number: InodeNumber, reserved: Inode) {
+  for slot, block in reserved.slots() {
+    if block == 0 { continue }
+    if number != resize_inode or slot != resize_slot {
+      fail Fault.unsupported("bad blocks, or other blocks in reserved inode {number}")
+    }
+
+    reader.take_blocks(block, 1)
+  }
+}
+
+fn Volume.read_file(edit self, edit reader: Reader, number: InodeNumber, take found: Inode) {
+  block_size = @geometry().block_size
+  kind = found.kind() else fail Fault.damaged("inode {number} is of no known kind")
+  if found.has_other_layout() { fail Fault.damaged("inode {number} isn't in ext2's layout") }
+
+  var map = BlockMap {}
+  if found.has_block_map() {
+    map = block_map.read(found.slots(), block_size, (block, has_pointers) => {
+      reader.take_blocks(block, 1)
+      if has_pointers { reader.load(block, 1) } else { [] }
+    })
+  }
+
+  if not found.is_charged_for(map.content_count() + map.pointer_blocks.size, block_size)
+      or found.size() > block_map.max_file_size(block_size) {
+    fail Fault.damaged("inode {number} has the wrong size")
+  }
+
+  @read_attributes(edit reader, number, found)
+  file = File { inode: found, kind, map }
+  if kind == :folder {
+    @tree[number] = read_folder(reader, number, file)
+      else fail Fault.damaged("the folder with inode {number} can't be read")
+  } else {
+    for run in file.map.runs { _ = @data_blocks.add_range(run.start, run.start + run.count) }
+  }
+
+  @files[number] = file
+}
+
+fn Volume.read_attributes(edit self, edit reader: Reader, number: InodeNumber, found: Inode) {
+  var is_sound = attributes.in_inode(found) is not none
+  if found.attribute_block() is some(block) and not @attribute_blocks.has(block) {
+    reader.take_blocks(block, 1)
+    @attribute_blocks[block] = reader.load(block, 1)
+    is_sound = is_sound and attributes.in_block(@attribute_blocks[block]) is not none
+  }
+
+  if not is_sound {
+    fail Fault.damaged("the attributes of inode {number} can't be read")
+  }
+}
+
+fn read_folder(reader: Reader, number: InodeNumber, file: File) -> Folder? {
+  var blocks = List<u8>()
+  for run in file.map.runs { blocks.append(reader.load(run.start, run.count)) }
+  if file.inode.size() != blocks.size or file.map.end() != file.map.content_count() { return none }
+  folder.parse(number, blocks, reader.geometry.block_size)
+}
+
+fn Volume.check_bitmaps(self, view: View) {
+  Geometry { block_size, inodes_per_group, .. } = @geometry()
+  var used_inodes = BitSet.new()
+  _ = used_inodes.add_range(1, first_ordinary_inode)
+  for number, _ in @files { used_inodes.add(number) }
+
+  for index, found in @groups {
+    blocks = view.read(found.block_bitmap * block_size, block_size)
+    inodes = view.read(found.inode_bitmap * block_size, block_size)
+    start = @geometry().group_start(index)
+    if not group.bitmap_matches(blocks, @used_blocks, start, @geometry().blocks_in_group(index))
+        or not group.bitmap_matches(
+          inodes,
+          used_inodes,
+          index * inodes_per_group + 1,
+          inodes_per_group,
+        ) {
+      fail Fault.damaged("the bitmaps of group {index} don't match what's in use")
+    }
+  }
+}
+
+fn Volume.check_sharing(self) {
+  var users = Map<Block, Int>()
+  for _, file in @files {
+    if file.inode.attribute_block() is some(block) { users.increment(block) }
+  }
+
+  for block, bytes in @attribute_blocks {
+    if attributes.references(bytes) != users[block] {
+      fail Fault.damaged("attribute block {block} has the wrong count of users")
+    }
+  }
+}
+
+// Checks that the folders make one tree, and that each file is in it as often as its inode says.
+fn Volume.check_links(self) {
+  if @tree.get(root)?.parent != root { fail Fault.damaged("it has no root folder") }
+  var links = Map<InodeNumber, Int>(), waiting: List<InodeNumber> = [root]
+  links[root] = 1
+  while waiting.pop() is some(current) {
+    links.increment(current)
+    for _, target in @tree[current].entries {
+      if not @files.has(target) {
+        fail Fault.damaged("inode {target} has a name, but isn't in use")
+      }
+
+      if @tree.get(target) is some(inner) {
+        if links.has(target) or inner.parent != current {
+          fail Fault.damaged("the folder with inode {target} is in two places")
+        }
+
+        links.increment(current)
+        waiting.push(target)
+      }
+
+      links.increment(target)
+    }
+  }
+
+  for number, file in @files {
+    if links.get(number) != Int(file.inode.links()) {
+      fail Fault.damaged("inode {number} has the wrong count of links")
+    }
+  }
+}

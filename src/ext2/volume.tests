@@ -1,0 +1,59 @@
+import system { FakeDisk }
+import ../samples { Item, Shape, file, image, volume_of }
+import ./fault { Fault }
+
+with Fs, Disk, FileInfo, FileControl = FakeDisk.new()
+
+// The bitmaps are blocks 3 and 4, and the inodes start at block 5. The root is inode 2, /d is 11,
+// /d/long is 12 and /short is 13. Blocks 9 to 23 are /d/long's, and 24 is /short's.
+fn sample() -> List<u8> {
+  image([
+    file("/d/long", "x".repeat(14 * 1024)),
+    file("/short", "hello"),
+    Item { path: "/again", content: :hard_link("/short") },
+    Item { path: "/link", content: :symlink("short") },
+  ])
+}
+
+fn inode_at(number: Int) -> Int { 5 * 1024 + (number - 1) * 128 }
+
+test "data blocks are told apart from bookkeeping" {
+  found = volume_of(sample())
+  expect found.files.keys() == [2, 11, 12, 13, 14] and found.tree.keys() == [2, 11]
+  expect found.tree[2].entries.values() == [11, 13, 13, 14]
+  expect found.files[12].map.pointer_blocks == [23]
+  expect found.data_blocks.list() == List.filled_by(14, i => 9 + i) + [24]
+  expect found.used_blocks.list() == List.filled_by(26, i => 1 + i)
+}
+
+test "a volume may have several groups" {
+  items = List.filled_by(20, i => file("/{i}", "x".repeat(2000)))
+  found = volume_of(image(items, Shape { blocks: 80, blocks_per_group: 32, inodes_per_group: 16 }))
+  expect found.files.size == 21 and found.data_blocks.count() == 40
+}
+
+test "bookkeeping that disagrees with itself is refused" {
+  (at, byte, message) = each(
+    (inode_at(13) + 40, 9, "block 9 is used twice"),
+    (inode_at(13) + 40, 5, "block 5 is used twice"),
+    (inode_at(13) + 40, 64, "block 64 is out of range"),
+    (23 * 1024, 23, "block 23 is used twice"),
+    (inode_at(13) + 28, 4, "inode 13 has the wrong size"),
+    (inode_at(13) + 26, 1, "inode 13 has the wrong count of links"),
+    (inode_at(13) + 1, 0xf1, "inode 13 is of no known kind"),
+    (3 * 1024 + 1, 0, "the bitmaps of group 0 don't match what's in use"),
+    (4 * 1024 + 3, 1, "the bitmaps of group 0 don't match what's in use"),
+    (26 * 1024 + 24, 20, "inode 20 has a name, but isn't in use"),
+    (26 * 1024 + 24, 2, "the folder with inode 2 is in two places"),
+    (26 * 1024 + 24, 0, "inode 12 has the wrong count of links"),
+    (26 * 1024, 12, "the folder with inode 11 can't be read"),
+  )
+  var bytes = sample()
+  bytes[at] = u8(byte)
+  expect volume_of(bytes) fails Fault.damaged(found) and found == message
+}
+
+test "a device that's shorter than its volume is refused" {
+  expect volume_of(sample()[..60_000]) fails Fault.too_short(65_536, 60_000)
+  expect volume_of(sample()[..2000]) fails Fault.not_ext2
+}
