@@ -61,7 +61,10 @@ fn Builder.new_inode(edit self, item: Item, kind: Kind, text: Str) -> Int {
   if is_inline { raw[40..40 + text.size].copy_from(text) }
   @inodes[number] = Inode(raw)
   @inodes[number].set_owner(Owner { user: item.user, group: item.group })
-  if not is_inline { @store(number, text.bytes.chunks(1024).map(chunk => copy chunk)) }
+  if not is_inline {
+    @store(number, text.bytes.chunks(1024).map(chunk => copy chunk))
+  }
+
   number
 }
 
@@ -110,21 +113,33 @@ pub fn image(items: [Item], shape: Shape = Shape {}) -> List<u8> {
   var builder = Builder {
     shape,
     image: List.filled(blocks * 1024, u8(0)),
-    used: List.filled_by(blocks, b => b == 0 or (b - 1) % blocks_per_group < header + 2 + table_blocks),
+    used: List.filled_by(
+      blocks,
+      b => b == 0 or (b - 1) % blocks_per_group < header + 2 + table_blocks,
+    ),
   }
 
   builder.add(Item { path: "", content: :folder })
   for item in items { builder.add(item) }
   for number, listing in copy builder.tree {
-    encoded = folder.encode(number, listing, 1024, n => builder.inodes[n].kind() else panic("no kind"))
+    encoded =
+      folder.encode(number, listing, 1024, n => builder.inodes[n].kind() else panic("no kind"))
     builder.store(number, encoded)
     builder.inodes[number].set_size(u64(encoded.size * 1024))
   }
 
   var headers = List.filled(1024 + groups * 32, u8(0))
   for (at, value) in [
-    (0, groups * inodes_per_group), (4, blocks), (20, 1), (32, blocks_per_group),
-    (40, inodes_per_group), (56, 0x1_ef53), (76, 1), (84, 11), (88, inode_size), (96, 2),
+    (0, groups * inodes_per_group),
+    (4, blocks),
+    (20, 1),
+    (32, blocks_per_group),
+    (40, inodes_per_group),
+    (56, 0x1_ef53),
+    (76, 1),
+    (84, 11),
+    (88, inode_size),
+    (96, 2),
     (104, Int(id)),
   ] {
     headers.store_le32(at, u32(value))
@@ -132,11 +147,17 @@ pub fn image(items: [Item], shape: Shape = Shape {}) -> List<u8> {
 
   for group in 0..groups {
     start = 1 + group * blocks_per_group
-    for i in 0..3 { headers.store_le32(1024 + group * 32 + i * 4, u32(start + header + i)) }
+    for i in 0..3 {
+      headers.store_le32(1024 + group * 32 + i * 4, u32(start + header + i))
+    }
+
     numbers = List.filled_by(inodes_per_group, i => group * inodes_per_group + i + 1)
     block_bitmap = bitmap(builder.used[start..min(start + blocks_per_group, blocks)])
     builder.put((start + header) * 1024, block_bitmap)
-    builder.put((start + header + 1) * 1024, bitmap(numbers.map(n => n < 11 or builder.inodes.has(n))))
+    builder.put(
+      (start + header + 1) * 1024,
+      bitmap(numbers.map(n => n < 11 or builder.inodes.has(n))),
+    )
     for i, number in numbers {
       found = copy builder.inodes.get(number) else continue
       builder.put((start + header + 2) * 1024 + i * inode_size, found.raw)
