@@ -1,0 +1,149 @@
+// Works out the joined volume's inode numbers and folders. Nothing here depends on where blocks
+// are.
+import ./changes { Change, Reason }
+import ./clashes { Entries, Side }
+import ./ext2/folder { Folder, Name, Tree }
+import ./ext2/inode { Inode }
+import ./ext2/superblock { InodeNumber, first_ordinary_inode, root }
+import ./ext2/volume { Volume }
+import ./owners { Table }
+import ./paths { VolumePath }
+
+// Whose file keeps a name that both volumes use.
+pub type Policy = first | second | newer
+
+// What's to be merged, and how.
+pub data Job { first: read Volume, second: read Volume, owners: read Table, policy: Policy }
+
+pub fn Job.volume(self, side: Side) -> read Volume {
+  if side == :first { @first } else { @second }
+}
+
+pub data Joined {
+  // The new number for each inode of the second volume. The first's keep their own, and a merged
+  // folder has the number of the first's.
+  numbers: Map<InodeNumber, InodeNumber>,
+  tree: Tree,
+  changes: List<Change> = [],
+}
+
+// Folders that the two volumes have at the same path, by their old numbers.
+data Match { path: VolumePath, first: InodeNumber, second: InodeNumber }
+
+pub fn join(job: Job) -> Joined {
+  matches = matching_folders(job.first.tree, job.second.tree)
+  var numbers = Map.of(matches, found => (found.second, found.first))
+  renumber(job.second.files.keys(), Set.of(job.first.files.keys()), edit numbers)
+
+  var joined = Joined { numbers, tree: job.first.tree }
+  for number, folder in job.second.tree {
+    _ = joined.tree.get_or_insert_by(joined.numbers[number], () => Folder {
+      parent: joined.numbers[folder.parent],
+      entries: renumbered(folder.entries, joined.numbers),
+    })
+  }
+
+  for found in matches { joined.merge_folders(job, found) }
+  joined
+}
+
+fn matching_folders(first: Tree, second: Tree) -> List<Match> {
+  var matches: List<Match> = [Match { path: [], first: root, second: root }], done = 0
+  while done < matches.size {
+    above = copy matches[done]
+    for name, theirs in second[above.second].entries {
+      if second.has(theirs)
+          and first[above.first].entries.get(name) is some(ours)
+          and first.has(ours) {
+        matches.push(Match { path: paths.child(above.path, name), first: ours, second: theirs })
+      }
+    }
+
+    done += 1
+  }
+
+  matches
+}
+
+// Gives each inode that has no new number yet the lowest one that's free.
+fn renumber(
+  inodes: [InodeNumber],
+  taken: Set<InodeNumber>,
+  edit numbers: Map<InodeNumber, InodeNumber>,
+) {
+  var next: InodeNumber = first_ordinary_inode
+  for number in inodes {
+    if numbers.has(number) { continue }
+    while taken.has(next) { next += 1 }
+    numbers[number] = next
+    next += 1
+  }
+}
+
+fn renumbered(entries: Entries, numbers: Map<InodeNumber, InodeNumber>) -> Entries {
+  var result = copy entries
+  for _, edit target in result { target = numbers[target] }
+  result
+}
+
+fn Joined.merge_folders(edit self, job: Job, found: Match) {
+  is_same =
+    has_same_access(job, job.first.files[found.first].inode, job.second.files[found.second].inode)
+  reason: Reason = if is_same { :merged } else { :merged_access_differs }
+  @changes.push(Change { reason, side: :second, from: found.path, to: found.path })
+
+  ours = job.first.tree[found.first].entries
+  theirs = job.second.tree[found.second].entries
+  var combined = clashes.combine(ours, renumbered(theirs, @numbers), name => {
+    keeper(job.policy, job.first.files[ours[name]].inode, job.second.files[theirs[name]].inode)
+  })
+
+  @tree[found.first].entries = take combined.entries
+  for name, new_name in combined.new_in_first {
+    @note_rename(
+      job,
+      :first,
+      ours[name],
+      paths.child(found.path, name),
+      paths.child(found.path, new_name),
+    )
+  }
+
+  for name, new_name in combined.new_in_second {
+    @note_rename(
+      job,
+      :second,
+      theirs[name],
+      paths.child(found.path, name),
+      paths.child(found.path, new_name),
+    )
+  }
+}
+
+fn keeper(policy: Policy, ours: Inode, theirs: Inode) -> Side {
+  match policy {
+    :first => :first
+    :second => :second
+    :newer => if theirs.modified() > ours.modified() { :second } else { :first }
+  }
+}
+
+fn has_same_access(job: Job, ours: Inode, theirs: Inode) -> Bool {
+  their_lists =
+    job.second.access_lists(theirs).map(list => list.translated(id => job.owners.translate(id)))
+  ours.permissions() == theirs.permissions()
+    and ours.owner() == job.owners.translate_owner(theirs.owner())
+    and job.first.access_lists(ours) == their_lists
+}
+
+fn Joined.note_rename(edit self, job: Job, side: Side, number: InodeNumber, from: [u8], to: [u8]) {
+  @changes.push(Change { reason: :renamed, side, from, to })
+  paths.walk(job.volume(side).tree, number, "", (below, _) => {
+    @changes.push(Change {
+      reason: :carried,
+      side,
+      from: concat([from, below]),
+      to: concat([to, below]),
+    })
+  })
+}
