@@ -1,0 +1,118 @@
+// Decides where the joined volume's groups keep their bookkeeping.
+//
+// The second volume's groups seldom line up with the joined one's, so plain ext2 would want inode
+// tables and backup superblocks where files are. Two features avoid that: flex_bg lets a group's
+// table and bitmaps be anywhere, and sparse_super2 lets the superblock say where its backups are.
+import ./ext2/group { Group }
+import ./ext2/superblock { Block, Geometry, GroupSize, max_count }
+import ./space { Space }
+
+pub type Misfit =
+  | block_sizes_differ(Size, Size)
+  | partial_block
+  | too_many_blocks
+  | too_many_subfolders
+  | no_room_for_descriptors
+  | no_room
+
+Misfit is Shown {
+  fn text(self) -> Text {
+    match self {
+      :block_sizes_differ(first, second) =>
+        "one volume's blocks have {first} bytes, and the other's have {second}"
+      :partial_block => "the first device doesn't end at the end of a block"
+      :too_many_blocks => "together the volumes have more blocks than ext2 can count"
+      :too_many_subfolders => "a merged folder would hold more folders than ext2 can count"
+      :no_room_for_descriptors =>
+        "the group descriptors would grow into a file (try putting the larger volume first)"
+      :no_room => "there's no room for the joined volume's bookkeeping"
+    }
+  }
+}
+
+// Returns the shapes to try for the joined volume, best first. They differ in how many inodes they
+// have, and all have at least `inodes_needed`. The second volume starts at block `offset`.
+pub fn shapes(
+  first: Geometry,
+  second: Geometry,
+  offset: Block,
+  inodes_needed: Int,
+) -> List<Geometry> {
+  block_count = Block.of(offset + second.block_count) else fail Misfit.too_many_blocks
+  base = Geometry { ..first, block_count, inode_size: max(first.inode_size, second.inode_size) }
+  groups = base.group_count()
+  step = max(8, base.block_size / base.inode_size)  // Whole bytes of bitmap, and blocks of table
+  most = min(8 * base.block_size, max_count / groups) / step * step
+  fewest = inodes_needed.ceil_div(groups).round_up(step)
+  if fewest > most { fail Misfit.no_room }
+
+  // The larger volume's number lets its tables stay where they are, which is worth a few inodes.
+  as_before = (first.inode_count() + second.inode_count()).ceil_div(groups)
+  larger = if first.block_count >= second.block_count { first } else { second }
+  best = if larger.inodes_per_group * 10 >= as_before * 9 {
+    larger.inodes_per_group
+  } else {
+    as_before
+  }
+
+  var counts = [best, min(first.inodes_per_group, second.inodes_per_group), fewest].map(
+    count => count.round_up(step).clamp(fewest, most)
+  )
+  counts.dedup()
+  counts.map(count => Geometry { ..base, inodes_per_group: GroupSize(count) })
+}
+
+pub data Layout { geometry: Geometry, groups: List<Group>, backup_groups: List<Size> }
+
+// `old_groups` are those of both volumes, at their new addresses. Their places are tried first.
+pub fn lay_out(geometry: Geometry, old_groups: [Group], edit space: Space) -> Layout {
+  if not take_header(geometry, 0, edit space) { fail Misfit.no_room_for_descriptors }
+
+  // Every table that can stay is settled first, so that no other takes its place.
+  var staying = List<Block?>()
+  for index in 0..geometry.group_count() {
+    start = old_groups.get(index)?.inode_table
+    stays = start is some(block) and space.take_exactly(block, geometry.table_blocks())
+    staying.push(if stays { start } else { none })
+  }
+
+  tables = staying.map(
+    start => start else space.take_run(geometry.table_blocks()) else fail Misfit.no_room
+  )
+  backup_groups = take_backups(geometry, edit space)
+  var groups = List<Group>()
+  for index, inode_table in tables {
+    old_group = old_groups.get(index)
+    block_bitmap = space.take_block(old_group?.block_bitmap) else fail Misfit.no_room
+    inode_bitmap = space.take_block(old_group?.inode_bitmap) else fail Misfit.no_room
+    groups.push(Group { block_bitmap, inode_bitmap, inode_table })
+  }
+
+  Layout { geometry, groups, backup_groups }
+}
+
+// Takes the start of a group for a superblock and the descriptors.
+fn take_header(geometry: Geometry, index: Size, edit space: Space) -> Bool {
+  size = 1 + geometry.descriptor_blocks()
+  size <= geometry.blocks_in_group(index) and space.take_exactly(geometry.group_start(index), size)
+}
+
+// There can be two backups. They go in the first and the last group with room at their starts.
+fn take_backups(geometry: Geometry, edit space: Space) -> List<Size> {
+  var backups = List<Size>()
+  for index in 1..geometry.group_count() {
+    if take_header(geometry, index, edit space) {
+      backups.push(index)
+      break
+    }
+  }
+
+  for index in reverse 1..geometry.group_count() {
+    if take_header(geometry, index, edit space) {
+      backups.push(index)
+      break
+    }
+  }
+
+  backups
+}

@@ -1,0 +1,40 @@
+import bitset { BitSet }
+
+fn geometry(block_count: Block, inodes_per_group: GroupSize) -> Geometry {
+  Geometry {
+    block_size: 1024,
+    block_count,
+    blocks_per_group: 64,
+    inodes_per_group,
+    inode_size: 128,
+  }
+}
+
+fn inode_choices(first: Geometry, second: Geometry, needed: Int) -> List<Int> {
+  shapes(first, second, first.block_count, needed).map(shape => shape.inodes_per_group)
+}
+
+test "the joined volume has about as many inodes as the two had, if there's room" {
+  expect inode_choices(geometry(640, 32), geometry(64, 16), 20) == [32, 16, 8]
+  expect inode_choices(geometry(32, 32), geometry(32, 32), 40) == [64, 40]
+  expect inode_choices(geometry(32, 8192), geometry(32, 8192), 8193) fails Misfit.no_room
+  expect inode_choices(geometry(1 << 31, 8), geometry(1 << 31, 8), 20) fails Misfit.too_many_blocks
+}
+
+fn lay_out_around(data: [Size], old_groups: [Group] = []) -> Layout {
+  var space = Space(1, 256, BitSet.of(data), BitSet.new())
+  lay_out(geometry(256, 32), old_groups, edit space)
+}
+
+test "a table stays where it was if it can, and backups go where there's no data" {
+  stays = Group { block_bitmap: 3, inode_bitmap: 4, inode_table: 5 }
+  moves = Group { block_bitmap: 40, inode_bitmap: 41, inode_table: 42 }
+  layout = lay_out_around([45, 66], [moves, stays])
+  expect layout.groups[..2] == [Group { ..moves, inode_table: 9 }, stays]
+  expect layout.backup_groups == [2, 3]
+}
+
+test "it gives up rather than use a data block" {
+  expect lay_out_around([2]) fails Misfit.no_room_for_descriptors
+  expect lay_out_around(List.filled_by(63, i => 4 + 4 * i)) fails Misfit.no_room
+}

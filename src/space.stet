@@ -1,0 +1,61 @@
+// Hands out the joined volume's blocks for its new bookkeeping.
+import bitset { BitSet }
+import ./ext2/superblock { Block }
+
+pub type Space {
+  first: Block,
+  end: Block,
+  pub readonly taken: BitSet,
+
+  // What the old volumes used. It's handed out first, which leaves free blocks for the journal.
+  used_before: BitSet,
+
+  // Each search goes on from where it last stopped.
+  next_reused: Size = 0,
+  next_free: Size,
+  next_run: Size,
+}
+
+pub fn Space.new(first: Block, end: Block, take taken: BitSet, take used_before: BitSet) -> Space {
+  Space { first, end, taken, used_before, next_free: first, next_run: first }
+}
+
+// Takes these very blocks, or none of them.
+pub fn Space.take_exactly(edit self, start: Size, count: Size) -> Bool {
+  if start < @first or start + count > @end { return false }
+  for block in start..start + count {
+    if @taken.has(block) { return false }
+  }
+
+  for block in start..start + count { @taken.add(block) }
+  true
+}
+
+// Takes blocks that follow each other, and returns the first. It doesn't go back to a gap that was
+// too short for an earlier call, since it's meant for inode tables, which are all one size.
+pub fn Space.take_run(edit self, count: Size) -> Block? {
+  while @next_run + count <= @end {
+    start = @next_run
+    if @take_exactly(start, count) { return start }
+    @next_run = (@taken.first_from(start) else @end) + 1
+  }
+
+  none
+}
+
+pub fn Space.take_block(edit self, preferred: Block?) -> Block? {
+  if preferred is some(block) and @take_exactly(block, 1) { return block }
+  while @used_before.first_from(@next_reused) is some(block) {
+    @next_reused = block + 1
+    if @take_exactly(block, 1) { return block }
+  }
+
+  @next_reused = @end
+  while @next_free < @end {
+    block = @next_free
+    @next_free += 1
+    if @take_exactly(block, 1) { return block }
+  }
+
+  none
+}
