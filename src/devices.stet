@@ -1,5 +1,6 @@
 // The simulated devices, which are image files. Placed end to end, they're one run of bytes.
 import io
+import ./patch { Patch }
 
 type Device { file: io.File, size: Size }
 
@@ -57,7 +58,7 @@ pub fn Devices.sync(self) {
 }
 
 // The part of the devices that a volume is read from.
-pub type View { devices: read Devices, start: Size, pub readonly size: Size }
+pub type View { devices: read Devices, start: Size, pub readonly size: Size, patch: read Patch? = none }
 
 pub fn Devices.only(self, index: Size) -> View {
   View { devices: self, start: @start_of(index), size: @list[index].size }
@@ -65,8 +66,13 @@ pub fn Devices.only(self, index: Size) -> View {
 
 pub fn Devices.joined(self) -> View { View { devices: self, start: 0, size: @size() } }
 
+// The joined devices as they'll be once the patch has been written.
+pub fn Devices.preview(self, patch: Patch) -> View { View { ..@joined(), patch } }
+
 pub fn View.read(self, at: Size, size: Size) -> List<u8> {
   require at + size <= @size
 
-  @devices.read(@start + at, size)
+  var bytes = @devices.read(@start + at, size)
+  if @patch is some(patch) { patch.overlay(@start + at, edit bytes) }
+  bytes
 }

@@ -15,6 +15,18 @@ pub fn parse(descriptor: [u8]) -> Group {
   }
 }
 
+pub data Usage { free_blocks: Size, free_inodes: Size, folders: Size }
+
+pub fn Group.add_descriptor(self, usage: Usage, edit descriptors: List<u8>) {
+  end = descriptors.size + descriptor_size
+  for block in [@block_bitmap, @inode_bitmap, @inode_table] { descriptors.put_le32(u32(block)) }
+  for count in [usage.free_blocks, usage.free_inodes, usage.folders] {
+    descriptors.put_le16(u16(count))
+  }
+
+  descriptors.grow_to(end, 0)
+}
+
 // Returns a block with a bit for each of `count` numbers. The bits after them are set, so that
 // nothing that doesn't exist looks free.
 pub fn bitmap(used: BitSet, first: Size, count: Size, block_size: BlockSize) -> List<u8> {

@@ -16,9 +16,13 @@ pub type GroupSize = Int where 8 <= it <= 32768  // A group's bitmap has to fit 
 
 const magic = 0xef53
 const cleanly_unmounted = 1
+const usual_log_flex_size = 4
 
 const inode_count_at = 0
 const block_count_at = 4
+const reserved_blocks_at = 8
+const free_blocks_at = 12
+const free_inodes_at = 16
 const first_block_at = 20
 const log_block_size_at = 24
 const blocks_per_group_at = 32
@@ -29,8 +33,11 @@ const system_at = 72
 const revision_at = 76
 const first_inode_at = 84
 const inode_size_at = 88
+const own_group_at = 90
 const spare_descriptor_blocks_at = 206
 const last_orphan_at = 232
+const log_flex_size_at = 372
+const overhead_at = 584
 const backup_groups_at = 588
 
 const compatible_at = 92
@@ -147,6 +154,7 @@ fn parse_geometry(raw: [u8], block_size: BlockSize) -> Geometry? {
   is_consistent = geometry.first_block() == raw.load_le32(first_block_at)
     and geometry.inode_count() == raw.load_le32(inode_count_at)
     and geometry.inode_count() >= first_ordinary_inode
+    and raw.load_le32(reserved_blocks_at) <= geometry.block_count
     and geometry.inode_size.is_power_of_two()
     and geometry.inode_size <= block_size
     and geometry.blocks_per_group % 8 == 0
@@ -177,4 +185,54 @@ fn is_power_of(base: Int, number: Int) -> Bool {
 // the room that's kept for more of them.
 pub fn Superblock.header_blocks(self) -> Size {
   1 + @geometry.descriptor_blocks() + @raw.load_le16(spare_descriptor_blocks_at)
+}
+
+pub data Free { blocks: Size, inodes: Size }
+
+// Returns the joined volume's superblock. Its label, its id and its settings are the first's.
+pub fn joined(
+  first: Superblock,
+  second: Superblock,
+  geometry: Geometry,
+  backup_groups: [Size],
+  free: Free,
+) -> List<u8> {
+  var raw = copy first.raw
+  reserved = Int(raw.load_le32(reserved_blocks_at)) + second.raw.load_le32(reserved_blocks_at)
+  for (at, value) in [
+    (inode_count_at, geometry.inode_count()),
+    (block_count_at, geometry.block_count),
+    (reserved_blocks_at, reserved),
+    (free_blocks_at, free.blocks),
+    (free_inodes_at, free.inodes),
+    (inodes_per_group_at, geometry.inodes_per_group),
+    (overhead_at, 0),  // Linux works it out again.
+    (backup_groups_at, backup_groups.get(0) else 0),
+    (backup_groups_at + 4, backup_groups.get(1) else 0),
+  ] {
+    raw.store_le32(at, u32(value))
+  }
+
+  raw.store_le16(inode_size_at, u16(geometry.inode_size))
+  raw.store_le16(spare_descriptor_blocks_at, 0)
+  raw[log_flex_size_at] = usual_log_flex_size
+  for feature in Feature.all {
+    is_on = match feature {
+      :flex_bg | :sparse_super2 => true
+      :resize_inode => false  // Its spare blocks are where the descriptors grow.
+      else => first.has(feature) or second.has(feature)
+    }
+
+    others = raw.load_le32(feature.word_at) & ~feature.bit
+    raw.store_le32(feature.word_at, if is_on { others | feature.bit } else { others })
+  }
+
+  raw
+}
+
+// A backup says which group it's in, as far as 16 bits allow.
+pub fn backup(raw: [u8], group: Size) -> List<u8> {
+  var bytes = copy raw
+  bytes.store_le16(own_group_at, u16(min(group, 0xffff)))
+  bytes
 }

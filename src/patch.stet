@@ -1,0 +1,45 @@
+// All that a merge writes. It's worked out in full, and checked, before any of it is written.
+import ./ext2/superblock { Block, BlockSize, superblock_at, superblock_size }
+
+// Each block is given without the zeros at its end, since most bookkeeping blocks are nearly empty.
+pub data Patch { block_size: BlockSize, superblock: List<u8>, blocks: Map<Block, List<u8>> }
+  where superblock.size == superblock_size
+
+pub fn without_trailing_zeros(bytes: [u8]) -> [u8] {
+  var end = bytes.size
+  while end >= 8 and bytes.load_le64(end - 8) == 0 { end -= 8 }
+  while end > 0 and bytes[end - 1] == 0 { end -= 1 }
+  bytes[..end]
+}
+
+// Changes bytes that were read from the devices at `at` into what they'll be after the merge.
+pub fn Patch.overlay(self, at: Size, edit bytes: [u8]) {
+  for block in at / @block_size..(at + bytes.size).ceil_div(@block_size) {
+    contents = @blocks.get(block) else continue
+    start = block * @block_size - at
+    bytes[max(start, 0)..min(start + @block_size, bytes.size)].fill(0)
+    copy_overlap(contents, start, edit bytes)
+  }
+
+  copy_overlap(@superblock, superblock_at - at, edit bytes)
+}
+
+// Copies `source` to position `start`, leaving out what falls before or after `target`.
+fn copy_overlap(source: [u8], start: Int, edit target: [u8]) {
+  from = max(start, 0)
+  to = min(start + source.size, target.size)
+  if from < to { target[from..to].copy_from(source[from - start..to - start]) }
+}
+
+test "any part of the devices can be previewed" (at: u16, size: u16) {
+  blocks = Map.of_pairs([(Block(3), copy "abc".bytes)])
+  patch = Patch { block_size: 1024, superblock: List.filled(1024, u8(5)), blocks }
+  var whole = List.filled(1 << 17, u8(9))
+  whole[1024..2048].fill(5)
+  whole[3072..4096].fill(0)
+  whole[3072..3075].copy_from("abc")
+
+  var bytes = List.filled(size, u8(9))
+  patch.overlay(at, edit bytes)
+  expect bytes == whole[at..Int(at) + size]
+}

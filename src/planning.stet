@@ -1,0 +1,290 @@
+// Works out every block that a merge has to write. It reads the devices, and changes nothing.
+//
+// The first volume's files are left exactly as they are. The second's keep their data blocks, and
+// get new inodes and pointer blocks. A folder is written out afresh if any of its entries changed.
+import bitset { BitSet }
+import ./devices { Devices }
+import ./ext2/attributes
+import ./ext2/block_map { BlockMap, Run }
+import ./ext2/folder
+import ./ext2/group { Group, Usage }
+import ./ext2/inode { Inode, Kind }
+import ./ext2/superblock { Block, BlockSize, Free, Geometry, InodeNumber, first_ordinary_inode }
+import ./ext2/volume { File, Volume }
+import ./joining { Job, Joined }
+import ./layout { Layout, Misfit }
+import ./patch { Patch, without_trailing_zeros }
+import ./space { Space }
+
+const max_links = 65_000
+
+type Planner {
+  job: Job,
+  joined: read Joined,
+  offset: Block,
+  block_size: BlockSize,
+  blocks: Map<Block, List<u8>> = Map(),
+
+  // The blocks that go on being used for what they were.
+  kept: BitSet,
+
+  // The inodes that differ from the first volume's, by their new numbers.
+  inodes: Map<InodeNumber, Inode> = Map(),
+
+  // The folders to write out, and the blocks that each had.
+  folders: Map<InodeNumber, List<Block>> = Map(),
+}
+
+// Returns the address that the second volume's block 0 gets.
+pub fn offset_of_second(job: Job, devices: Devices) -> Block {
+  block_size = job.first.geometry().block_size
+  if job.second.geometry().block_size != block_size {
+    fail Misfit.block_sizes_differ(block_size, job.second.geometry().block_size)
+  }
+
+  if devices.start_of(1) % block_size != 0 { fail Misfit.partial_block }
+  offset = devices.start_of(1) / block_size
+  _ = Block.of(offset + job.second.geometry().block_count) else fail Misfit.too_many_blocks
+  offset
+}
+
+// Returns the blocks of both volumes in one set, at their addresses in the joined one.
+pub fn both(first: BitSet, second: BitSet, offset: Block) -> BitSet {
+  var blocks = copy first
+  for block in second.iter() { blocks.add(block + offset) }
+  blocks
+}
+
+pub fn plan(job: Job, joined: Joined, devices: Devices) -> Patch {
+  offset = offset_of_second(job, devices)
+  var planner = Planner {
+    job,
+    joined,
+    offset,
+    block_size: job.first.geometry().block_size,
+    kept: both(job.first.data_blocks, job.second.data_blocks, offset),
+  }
+
+  planner.keep_first()
+  planner.carry_second()
+  var (found, space) = planner.find_layout()
+  planner.write_folders(edit space)
+
+  // This block was only held back, so that nothing is written over the second's superblock.
+  var used = copy space.taken
+  used.remove(planner.second_superblock())
+
+  planner.erase_old_backups(used)
+  planner.write_tables(found, devices)
+  primary = planner.write_groups(found, used)
+  Patch { block_size: planner.block_size, superblock: primary, blocks: take planner.blocks }
+}
+
+fn Planner.second_superblock(self) -> Block { @offset + @job.second.geometry().first_block() }
+
+fn Planner.write(edit self, block: Block, bytes: [u8]) {
+  @blocks[block] = without_trailing_zeros(bytes)
+}
+
+fn content_blocks(map: BlockMap, offset: Block) -> List<Block> {
+  map.runs.flat_map(run => List.filled_by(run.count, i => Block(offset + run.start + i)))
+}
+
+fn Planner.keep_first(edit self) {
+  first = @job.first
+  for block, _ in first.attribute_blocks { @kept.add(block) }
+  for number, file in first.files {
+    if file.kind == :folder and @joined.tree[number] != first.tree[number] {
+      @inodes[number] = file.inode
+      @folders[number] = content_blocks(file.map, 0)
+      continue
+    }
+
+    for block in file.map.pointer_blocks { @kept.add(block) }
+    if file.kind == :folder {
+      for block in content_blocks(file.map, 0) { @kept.add(block) }
+    }
+  }
+}
+
+// Gives each of the second volume's files its new number, its new owner and its new addresses.
+fn Planner.carry_second(edit self) {
+  Job { first, second, owners, .. } = @job
+  var sharers = Map<Block, Int>()
+  for old_number, file in second.files {
+    number = @joined.numbers[old_number]
+    if first.files.has(number) { continue }  // It's a merged folder.
+
+    var carried = copy file.inode
+    carried.set_owner(owners.translate_owner(carried.owner()))
+    attributes.translate_inode(edit carried, id => owners.translate(id))
+    if carried.attribute_block() is some(block) {
+      sharers.increment(block)
+      carried.set_attribute_block(block + @offset)
+    }
+
+    if file.kind == :folder {
+      @folders[number] = content_blocks(file.map, @offset)
+    } else if carried.has_block_map() {
+      @shift_map(edit carried, file.map)
+    }
+
+    @inodes[number] = carried
+  }
+
+  for block, count in sharers {
+    var bytes = copy second.attribute_blocks[block]
+    attributes.translate_block(edit bytes, id => owners.translate(id))
+    attributes.set_references(edit bytes, u32(count))
+    @write(block + @offset, bytes)
+    @kept.add(block + @offset)
+  }
+}
+
+// The pointer blocks are rewritten where they are. An empty one isn't needed, and is freed.
+fn Planner.shift_map(edit self, edit carried: Inode, map: BlockMap) {
+  var reused = 0
+  encoded = block_map.encode(block_map.shifted(map.runs, @offset), @block_size, () => {
+    reused += 1
+    map.pointer_blocks[reused - 1] + @offset
+  })
+
+  for (block, _) in encoded.pointer_blocks { @kept.add(block) }
+  @attach(edit carried, encoded, map.content_count())
+}
+
+fn Planner.attach(edit self, edit owner: Inode, take map: block_map.Encoded, content_count: Size) {
+  owner.set_slots(map.slots)
+  owner.charge_for(content_count + map.pointer_blocks.size, @block_size)
+  for (block, bytes) in take map.pointer_blocks { @blocks[block] = bytes }
+}
+
+fn Planner.find_layout(self) -> (Layout, Space) {
+  Job { first, second, .. } = @job
+  old_groups = first.groups + second.groups.map(old_group => Group {
+    block_bitmap: old_group.block_bitmap + @offset,
+    inode_bitmap: old_group.inode_bitmap + @offset,
+    inode_table: old_group.inode_table + @offset,
+  })
+
+  used_before = both(first.used_blocks, second.used_blocks, @offset)
+  var taken = copy @kept
+  taken.add(@second_superblock())
+  last_inode = @used_inodes().last() else panic("the root is always in use")
+  for geometry in layout.shapes(first.geometry(), second.geometry(), @offset, last_inode) {
+    var space = Space(geometry.first_block(), geometry.block_count, taken, used_before)
+    found = layout.lay_out(geometry, old_groups, edit space) catch :no_room { continue }
+    return (found, space)
+  }
+
+  fail Misfit.no_room
+}
+
+fn Planner.used_inodes(self) -> BitSet {
+  var used = BitSet.new()
+  _ = used.add_range(1, first_ordinary_inode)
+  for number, _ in @job.first.files { used.add(number) }
+  for number, _ in @inodes { used.add(number) }
+  used
+}
+
+fn Planner.inode(self, number: InodeNumber) -> read Inode? {
+  @inodes.get(number) else @job.first.files.get(number)?.inode
+}
+
+fn Planner.kind_of(self, number: InodeNumber) -> Kind {
+  @inode(number)?.kind() else panic("every entry leads to an inode that has been read")
+}
+
+fn Planner.write_folders(edit self, edit space: Space) {
+  for number, old_blocks in replace(edit @folders, Map()) {
+    listing = @joined.tree[number]
+    var map = BlockMap {}
+    for position, bytes in folder.encode(number, listing, @block_size, inner => @kind_of(inner)) {
+      block = space.take_block(old_blocks.get(position)) else fail Misfit.no_room
+      map.add(position, block)
+      @write(block, bytes)
+    }
+
+    links = 2 + listing.entries.count((_, inner) => @joined.tree.has(inner))
+    if links > max_links { fail Misfit.too_many_subfolders }
+
+    var changed = copy @inodes[number]
+    changed.set_links(u16(links))
+    changed.set_size(u64(map.end() * @block_size))
+    changed.drop_index()
+    encoded =
+      block_map.encode(map.runs, @block_size, () => space.take_block(none) else fail Misfit.no_room)
+    @attach(edit changed, encoded, map.content_count())
+    @inodes[number] = changed
+  }
+}
+
+// A repair tool that found one of these would try to bring an old volume back.
+fn Planner.erase_old_backups(edit self, used: BitSet) {
+  for (old_volume, offset) in [(@job.volume(:first), 0), (@job.volume(:second), @offset)] {
+    geometry = old_volume.geometry()
+    for index in 1..geometry.group_count() {
+      block = offset + geometry.group_start(index)
+      if old_volume.superblock.is_in_group(index) and not used.has(block) { @write(block, []) }
+    }
+  }
+}
+
+// Most of a table is usually on the device already, so only the blocks that differ are written.
+fn Planner.write_tables(edit self, found: Layout, devices: Devices) {
+  Geometry { inodes_per_group, inode_size, .. } = found.geometry
+  var wanted = List.filled(found.geometry.table_blocks() * @block_size, u8(0))
+  for index, place in found.groups {
+    wanted.fill(0)
+    for slot in 0..inodes_per_group {
+      raw = @inode(index * inodes_per_group + slot + 1)?.raw else continue
+      wanted[slot * inode_size..slot * inode_size + raw.size].copy_from(raw)
+    }
+
+    stored = devices.read(place.inode_table * @block_size, wanted.size)
+    for at in 0..wanted.size by @block_size {
+      bytes = wanted[at..at + @block_size]
+      if bytes != stored[at..at + @block_size] {
+        @write(place.inode_table + at / @block_size, bytes)
+      }
+    }
+  }
+}
+
+// Writes the bitmaps, the descriptors and the backups, and returns the superblock.
+fn Planner.write_groups(edit self, found: Layout, used: BitSet) -> List<u8> {
+  geometry = found.geometry
+  per_group = geometry.inodes_per_group
+  used_inodes = @used_inodes()
+  folders = BitSet.of(@joined.tree.keys().map(number => Size(number)))
+  var descriptors = List<u8>(), free = Free { blocks: 0, inodes: 0 }
+  for index, place in found.groups {
+    start = geometry.group_start(index)
+    size = geometry.blocks_in_group(index)
+    first_inode = index * per_group + 1
+    @write(place.block_bitmap, group.bitmap(used, start, size, @block_size))
+    @write(place.inode_bitmap, group.bitmap(used_inodes, first_inode, per_group, @block_size))
+
+    usage = Usage {
+      free_blocks: size - used.count_in(start, start + size),
+      free_inodes: per_group - used_inodes.count_in(first_inode, first_inode + per_group),
+      folders: folders.count_in(first_inode, first_inode + per_group),
+    }
+
+    place.add_descriptor(usage, edit descriptors)
+    free.blocks += usage.free_blocks
+    free.inodes += usage.free_inodes
+  }
+
+  primary = superblock.joined(
+    @job.first.superblock, @job.second.superblock, geometry, found.backup_groups, free,
+  )
+  for index in [0] + found.backup_groups {
+    start = geometry.group_start(index)
+    if index > 0 { @write(start, superblock.backup(primary, index)) }
+    for i, bytes in descriptors.chunks(@block_size) { @write(start + 1 + i, bytes) }
+  }
+
+  primary
+}

@@ -1,0 +1,61 @@
+import io
+import system { FakeDisk }
+import ./browse
+import ./samples { Item, Shape, file, image }
+import ./owners
+
+with Fs, Disk, FileInfo, FileControl = FakeDisk.new()
+
+// Plans a merge, and reads the volume that it would make.
+fn planned(first_image: [u8], second_image: [u8]) -> (Patch, Volume) {
+  io.save("a", first_image)
+  io.save("b", second_image)
+  opened = devices.open(["a", "b"], :look)
+  first = volume.read(opened.only(0))
+  second = volume.read(opened.only(1))
+  table = owners.parse("user 0 5\ngroup 0 6")
+  job = Job { first, second, owners: table, policy: :first }
+  changes = plan(job, joining.join(job), opened)
+  after = volume.read(opened.preview(changes))
+  (changes, after)
+}
+
+const long_text: Text = "x".repeat(14 * 1024)
+
+test "the second's addresses are shifted, and the first's are left alone" {
+  (changes, after) = planned(image([file("/a", long_text)]), image([file("/b", long_text)]))
+  expect browse.listing(after) == ["file\t0755\t0:0\t14336\t/a", "file\t0755\t5:6\t14336\t/b"]
+  expect after.files[11].map
+    == BlockMap { runs: [Run { position: 0, start: 9, count: 14 }], pointer_blocks: [23] }
+  expect after.files[12].map
+    == BlockMap { runs: [Run { position: 0, start: 73, count: 14 }], pointer_blocks: [87] }
+
+  // The descriptors, four bitmaps, a block of inodes to fill and two to clear, the root folder,
+  // and the second's pointer block
+  expect changes.blocks.keys().sorted() == [2, 3, 4, 6, 24, 67, 68, 69, 70, 87]
+}
+
+test "volumes of different shapes can be joined" {
+  items = List.filled_by(12, i => file("/d{i % 2}/{i}", "text"))
+  first = image(items, Shape { blocks: each(64, 65, 100), inode_size: each(128, 256) })
+  second = image(items, Shape {
+    blocks: 90,
+    blocks_per_group: 48,
+    inodes_per_group: 16,
+    inode_size: each(128, 256),
+  })
+
+  (_, after) = planned(first + List.filled(each(0, 3072), u8(0xff)), second)
+  expect after.files.size == 27 and after.data_blocks.count() == 24
+}
+
+test "a merged folder grows as far as it has to" {
+  items = List.filled_by(30, i => file("/" + "{i}".pad_end(240, 'x'), ""))
+  shape = Shape { inodes_per_group: 40 }
+  (_, after) = planned(image(items, shape), image(items, shape))
+  expect after.tree[2].entries.size == 60 and after.files[2].map.pointer_blocks.size == 1
+}
+
+test "the first device has to end at the end of a block" {
+  expect planned(image([]) + [0], image([])) fails Misfit.partial_block
+}
