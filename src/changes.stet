@@ -2,15 +2,15 @@
 import ./clashes { Side }
 import ./paths { VolumePath }
 
-pub table Reason | word: Str {
+pub table Reason        | word: Str {
   // It gave way in a clash.
-  renamed | "renamed"
+  renamed               | "renamed"
 
   // A folder above it gave way.
-  carried | "carried"
+  carried               | "carried"
 
   // It's now one folder with the first volume's at the same path.
-  merged | "merged"
+  merged                | "merged"
 
   // The same, and the owner, permissions or access control lists that it had are lost.
   merged_access_differs | "merged-access-differs"
@@ -29,4 +29,6 @@ pub fn report(changes: [Change]) -> Text {
   text
 }
 
-fn shown(path: [u8]) -> Text { if path.is_empty() { "/" } else { paths.escaped(path) } }
+fn shown(path: [u8]) -> Text {
+  if path.is_empty() { "/" } else { paths.escaped(path) }
+}

@@ -58,7 +58,12 @@ pub fn Devices.sync(self) {
 }
 
 // The part of the devices that a volume is read from.
-pub type View { devices: read Devices, start: Size, pub readonly size: Size, patch: read Patch? = none }
+pub type View {
+  devices: read Devices,
+  start: Size,
+  pub readonly size: Size,
+  patch: read Patch? = none,
+}
 
 pub fn Devices.only(self, index: Size) -> View {
   View { devices: self, start: @start_of(index), size: @list[index].size }

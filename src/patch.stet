@@ -1,27 +1,30 @@
 // All that a merge writes. It's worked out in full, and checked, before any of it is written.
+import bytes { Bytes }
 import ./ext2/superblock { Block, BlockSize, superblock_at, superblock_size }
 
 // Each block is given without the zeros at its end, since most bookkeeping blocks are nearly empty.
 pub data Patch { block_size: BlockSize, superblock: List<u8>, blocks: Map<Block, List<u8>> }
   where superblock.size == superblock_size
 
-pub fn without_trailing_zeros(bytes: [u8]) -> [u8] {
-  var end = bytes.size
-  while end >= 8 and bytes.load_le64(end - 8) == 0 { end -= 8 }
-  while end > 0 and bytes[end - 1] == 0 { end -= 1 }
-  bytes[..end]
+pub Patch is Bytes { is_saved = true }
+
+pub fn without_trailing_zeros(raw: [u8]) -> [u8] {
+  var end = raw.size
+  while end >= 8 and raw.load_le64(end - 8) == 0 { end -= 8 }
+  while end > 0 and raw[end - 1] == 0 { end -= 1 }
+  raw[..end]
 }
 
 // Changes bytes that were read from the devices at `at` into what they'll be after the merge.
-pub fn Patch.overlay(self, at: Size, edit bytes: [u8]) {
-  for block in at / @block_size..(at + bytes.size).ceil_div(@block_size) {
+pub fn Patch.overlay(self, at: Size, edit raw: [u8]) {
+  for block in at / @block_size..(at + raw.size).ceil_div(@block_size) {
     contents = @blocks.get(block) else continue
     start = block * @block_size - at
-    bytes[max(start, 0)..min(start + @block_size, bytes.size)].fill(0)
-    copy_overlap(contents, start, edit bytes)
+    raw[max(start, 0)..min(start + @block_size, raw.size)].fill(0)
+    copy_overlap(contents, start, edit raw)
   }
 
-  copy_overlap(@superblock, superblock_at - at, edit bytes)
+  copy_overlap(@superblock, superblock_at - at, edit raw)
 }
 
 // Copies `source` to position `start`, leaving out what falls before or after `target`.
@@ -39,7 +42,7 @@ test "any part of the devices can be previewed" (at: u16, size: u16) {
   whole[3072..4096].fill(0)
   whole[3072..3075].copy_from("abc")
 
-  var bytes = List.filled(size, u8(9))
-  patch.overlay(at, edit bytes)
-  expect bytes == whole[at..Int(at) + size]
+  var raw = List.filled(size, u8(9))
+  patch.overlay(at, edit raw)
+  expect raw == whole[at..Int(at) + size]
 }

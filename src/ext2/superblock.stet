@@ -34,6 +34,9 @@ const revision_at = 76
 const first_inode_at = 84
 const inode_size_at = 88
 const own_group_at = 90
+pub const id_at = 104
+pub const id_size = 16
+pub const last_mounted_at = 136
 const spare_descriptor_blocks_at = 206
 const last_orphan_at = 232
 const log_flex_size_at = 372
@@ -41,7 +44,7 @@ const overhead_at = 584
 const backup_groups_at = 588
 
 const compatible_at = 92
-const incompatible_at = 96
+pub const incompatible_at = 96
 const read_only_at = 100
 
 // The cases have the names that mke2fs uses. Those that aren't supported are here to be named in a

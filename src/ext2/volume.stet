@@ -47,8 +47,10 @@ pub fn read_superblock(view: View) -> List<u8> {
   view.read(superblock.superblock_at, superblock.superblock_size)
 }
 
-pub fn read(view: View) -> Volume {
-  var volume = Volume { superblock: superblock.parse(read_superblock(view)) }
+pub fn read(view: View) -> Volume { read_with(view, read_superblock(view)) }
+
+pub fn read_with(view: View, raw_superblock: [u8]) -> Volume {
+  var volume = Volume { superblock: superblock.parse(raw_superblock) }
   geometry = volume.geometry()
   needed = geometry.block_count * geometry.block_size
   if needed > view.size { fail Fault.too_short(needed, view.size) }

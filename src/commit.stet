@@ -1,0 +1,103 @@
+// Every write that a merge makes is here. In order, with a sync after each step:
+//
+//   1. The journal goes into free blocks. Both volumes can still be used.
+//   2. The second's superblock is marked. It stays so, and can never be mounted alone again.
+//   3. The first's superblock is marked. From here on, the merge can only be finished.
+//   4. The patch is written over the old bookkeeping.
+//   5. The first sector of the joined superblock replaces the first's marker.
+//
+// A run that's cut off before step 3 has changed nothing that the next one needs to plan afresh.
+// After it, the next run loads the journal and repeats steps 3 to 5. This relies on a device
+// writing one sector either whole or not at all.
+import bitset { BitSet }
+import ./devices { Devices }
+import ./ext2/superblock { Block, BlockSize, superblock_at }
+import ./ext2/volume
+import ./journal { Journal }
+import ./marker { Marker }
+import ./patch { Patch }
+
+const sector_size = 512
+const max_blocks_per_write = 256
+
+// A merge that's ready to be written.
+pub type Transaction { patch: Patch, journal: Journal }
+
+// Returns none if any of the blocks to be written is one of `data_blocks`.
+pub fn Transaction.new(
+  take patch: Patch,
+  take journal: Journal,
+  data_blocks: BitSet,
+) -> Transaction? {
+  if patch.blocks.any((block, _) => data_blocks.has(block)) { return none }
+  if journal.blocks.any(block => data_blocks.has(block)) { return none }
+  Transaction { patch, journal }
+}
+
+pub fn Transaction.write(self, to: Devices) {
+  write_blocks(
+    to,
+    @patch.block_size,
+    @journal.blocks,
+    (index, edit block) => @journal.fill(index, edit block),
+  )
+  to.sync()
+
+  first = volume.read_superblock(to.only(0))
+  second = volume.read_superblock(to.only(1))
+  note = Marker { side: :first, first_id: marker.volume_id(first), journal: @journal.location() }
+  write_first_sector(to, to.start_of(1), marker.marked(second, Marker { ..note, side: :second }))
+  finish(to, marker.marked(first, note), @patch)
+}
+
+// Steps 3 to 5. The marker is written even if it seems to be there, since after a failed sync it
+// may only be in memory.
+pub fn finish(to: Devices, marked_superblock: [u8], patch: Patch) {
+  write_first_sector(to, 0, marked_superblock)
+
+  blocks = patch.blocks.keys().sorted()
+  write_blocks(to, patch.block_size, blocks, (index, edit block) => {
+    contents = patch.blocks[blocks[index]]
+    block[..contents.size].copy_from(contents)
+  })
+
+  to.write(superblock_at + sector_size, patch.superblock[sector_size..])
+  to.sync()
+  write_first_sector(to, 0, patch.superblock)
+}
+
+// Makes sure that a finished merge's last write is durable.
+pub fn confirm(to: Devices) {
+  write_first_sector(to, 0, volume.read_superblock(to.only(0)))
+}
+
+fn write_first_sector(to: Devices, volume_start: Size, raw_superblock: [u8]) {
+  to.write(volume_start + superblock_at, raw_superblock[..sector_size])
+  to.sync()
+}
+
+// Neighbors are written together. `fill` is given an index into `blocks`, and that block as zeros.
+fn write_blocks(to: Devices, block_size: BlockSize, blocks: [Block], fill: fn(Size, edit [u8])) {
+  var done = 0
+  while done < blocks.size {
+    count = neighbors(blocks[done..])
+    var bytes = List.filled(count * block_size, u8(0))
+    for i in 0..count {
+      fill(done + i, edit bytes[i * block_size..(i + 1) * block_size])
+    }
+
+    to.write(blocks[done] * block_size, bytes)
+    done += count
+  }
+}
+
+fn neighbors(blocks: [Block]) -> Size {
+  require blocks.size > 0
+
+  var count = 1
+  while count < min(blocks.size, max_blocks_per_write) and blocks[count] == blocks[0] + count {
+    count += 1
+  }
+
+  count
+}

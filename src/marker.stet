@@ -1,0 +1,75 @@
+// The note that a merge leaves in each superblock while it's under way.
+//
+// It comes with a feature bit that no other program knows, so nothing will mount or "repair" a half
+// written volume. It takes the place of the name of the folder where the volume was last mounted,
+// which is in the same sector as that bit, so that one write sets or clears both.
+import ./clashes { Side }
+import ./ext2/superblock {
+  BlockSize, id_at, id_size, incompatible_at, last_mounted_at, superblock_size,
+}
+import ./journal { Location }
+
+const merging_bit: u32 = 0x8000_0000
+const signature = "volmerge"
+const marker_size = 64
+
+pub type Raw = List<u8> where it.size == superblock_size
+
+// Both volumes get the same marker, but for `side`.
+pub data Marker { side: Side, first_id: List<u8>, journal: Location } where first_id.size == id_size
+
+pub fn volume_id(raw: Raw) -> List<u8> { raw[id_at..id_at + id_size] }
+
+pub fn marked(raw: Raw, marker: Marker) -> Raw {
+  Location { block_size, head, block_count, checksum } = marker.journal
+  var note = concat([signature, marker.first_id])
+  for word in [u32(Int(marker.side)), u32(block_size), u32(head), u32(block_count), checksum] {
+    note.put_le32(word)
+  }
+
+  with_note(raw, note, raw.load_le32(incompatible_at) | merging_bit)
+}
+
+pub fn unmarked(raw: Raw) -> Raw {
+  with_note(raw, [], raw.load_le32(incompatible_at) & ~merging_bit)
+}
+
+fn with_note(raw: Raw, note: [u8], features: u32) -> Raw {
+  var changed: List<u8> = copy raw
+  changed.store_le32(incompatible_at, features)
+  changed[last_mounted_at..last_mounted_at + marker_size].fill(0)
+  changed[last_mounted_at..last_mounted_at + note.size].copy_from(note)
+  changed
+}
+
+pub fn read(raw: Raw) -> Marker? {
+  if (raw.load_le32(incompatible_at) & merging_bit) == 0 { return none }
+  note = try raw[last_mounted_at..last_mounted_at + marker_size].strip_prefix(signature)
+  words = note[id_size..]
+  Marker {
+    side: try Side.all.get(words.load_le32(0)),
+    first_id: note[..id_size],
+    journal: Location {
+      block_size: try BlockSize.of(words.load_le32(4)),
+      head: words.load_le32(8),
+      block_count: words.load_le32(12),
+      checksum: words.load_le32(16),
+    },
+  }
+}
+
+// Says why a device with this marker can't be used by itself, or as the start of a volume.
+pub fn explain(marker: Marker) -> Text {
+  match marker.side {
+    :first => "it's the first device of an unfinished merge (run that merge again)"
+    :second => "it's the second device of a merge, and only makes sense after the first"
+  }
+}
+
+test "a marker reads back, and is all in the first sector" (side: Side, journal: Location) {
+  raw = List.filled(superblock_size, u8(1))
+  marker = Marker { side, first_id: List.filled(id_size, u8(9)), journal }
+  changed = marked(raw, marker)
+  expect read(changed) == marker and changed[512..] == raw[512..]
+  expect read(raw) is none and read(unmarked(changed)) is none
+}

@@ -1,0 +1,101 @@
+// The steps of a merge, from two devices to a transaction that's ready to be written.
+import ./audit
+import ./changes { Change }
+import ./clashes { Side }
+import ./commit { Transaction }
+import ./devices { Devices }
+import ./ext2/fault { Fault }
+import ./ext2/superblock
+import ./ext2/volume { Volume }
+import ./joining { Job, Policy }
+import ./journal
+import ./marker { Raw }
+import ./owners { Table }
+import ./patch { Patch }
+import ./planning
+
+// One of the devices can't be used.
+pub data Unusable { side: Side, reason: Text }
+
+// How far an earlier run got with these devices.
+pub type Progress = not_started | interrupted(marked_superblock: Raw, Patch) | finished
+
+pub data Prepared { transaction: Transaction, changes: List<Change>, summary: Text }
+
+fn raw_superblock(pair: Devices, side: Side) -> Raw {
+  volume.read_superblock(pair.only(Int(side))) catch Fault(fault) {
+    fail Unusable { side, reason: "{fault}" }
+  }
+}
+
+pub fn progress(pair: Devices) -> Progress {
+  first = raw_superblock(pair, :first)
+  second_marker = marker.read(raw_superblock(pair, :second))
+  if marker.read(first) is some(ours) {
+    if ours.side != :first { fail Unusable { side: :first, reason: marker.explain(ours) } }
+    if second_marker != marker.Marker { ..ours, side: :second } {
+      fail Unusable {
+        side: :second,
+        reason: "it isn't the device that the unfinished merge began with",
+      }
+    }
+
+    found = journal.load(pair, ours.journal)
+      else fail Unusable { side: :first, reason: "the journal of its unfinished merge is damaged" }
+    return :interrupted(first, found)
+  }
+
+  theirs = second_marker else return :not_started
+  if theirs.side != :second or theirs.first_id != marker.volume_id(first) {
+    fail Unusable { side: :second, reason: marker.explain(theirs) }
+  }
+
+  // The first's superblock is either its old one, or the joined one that's too big for its device.
+  geometry = superblock.parse(first).geometry catch Fault(fault) {
+    fail Unusable { side: :first, reason: "{fault}" }
+  }
+
+  if geometry.block_count * geometry.block_size > pair.start_of(1) {
+    :finished
+  } else {
+    :not_started
+  }
+}
+
+// A marker that `progress` let pass is from a run that was cut off before it changed the volume.
+fn read_side(pair: Devices, side: Side) -> Volume {
+  raw = raw_superblock(pair, side)
+  original = if marker.read(raw) is none { raw } else { marker.unmarked(raw) }
+  volume.read_with(pair.only(Int(side)), original) catch Fault(fault) {
+    fail Unusable { side, reason: "{fault}" }
+  }
+}
+
+// Does all that can go wrong with a merge, short of writing it. The merge mustn't have started.
+pub fn prepare(pair: Devices, table: Table, policy: Policy) -> Prepared {
+  first = read_side(pair, :first)
+  second = read_side(pair, :second)
+  table.check(second)
+
+  job = Job { first, second, owners: table, policy }
+  offset = planning.offset_of_second(job, pair)
+  var joined = joining.join(job)
+  planned = planning.plan(job, joined, pair)
+  after = match audit.check(job, joined.changes, planned, pair) {
+    :sound(found) => found
+    :unsound(message) => panic("the plan failed its audit, so nothing was written: {message}")
+  }
+
+  var busy = planning.both(first.used_blocks, second.used_blocks, offset)
+  busy.add_all(after.used_blocks)
+  placed =
+    journal.place(planned, busy, after.geometry().first_block(), after.geometry().block_count)
+  data_blocks = planning.both(first.data_blocks, second.data_blocks, offset)
+  summary = "{after.files.size.with_noun("file or folder", "files and folders")}, "
+    + "{data_blocks.count().with_noun("data block", "data blocks")} left in place, "
+    + "{(planned.blocks.size + 2).with_commas()} bookkeeping blocks rewritten"
+
+  transaction = Transaction(planned, placed, data_blocks)
+    else panic("the plan would write over a data block, so nothing was written")
+  Prepared { transaction, changes: take joined.changes, summary }
+}
