@@ -11,8 +11,7 @@
 // writing one sector either whole or not at all.
 import bitset { BitSet }
 import ./devices { Devices }
-import ./ext2/superblock { Block, BlockSize, superblock_at }
-import ./ext2/volume
+import ./ext2/superblock { Block, BlockSize, superblock_at, superblock_size }
 import ./journal { Journal }
 import ./marker { Marker }
 import ./patch { Patch }
@@ -43,8 +42,8 @@ pub fn Transaction.write(self, to: Devices) {
   )
   to.sync()
 
-  first = volume.read_superblock(to.only(0))
-  second = volume.read_superblock(to.only(1))
+  first = stored_superblock(to, 0)
+  second = stored_superblock(to, to.start_of(1))
   note = Marker { side: :first, first_id: marker.volume_id(first), journal: @journal.location() }
   write_first_sector(to, to.start_of(1), marker.marked(second, Marker { ..note, side: :second }))
   finish(to, marker.marked(first, note), @patch)
@@ -67,8 +66,10 @@ pub fn finish(to: Devices, marked_superblock: [u8], patch: Patch) {
 }
 
 // Makes sure that a finished merge's last write is durable.
-pub fn confirm(to: Devices) {
-  write_first_sector(to, 0, volume.read_superblock(to.only(0)))
+pub fn confirm(to: Devices) { write_first_sector(to, 0, stored_superblock(to, 0)) }
+
+fn stored_superblock(from: Devices, volume_start: Size) -> List<u8> {
+  from.read(volume_start + superblock_at, superblock_size)
 }
 
 fn write_first_sector(to: Devices, volume_start: Size, raw_superblock: [u8]) {

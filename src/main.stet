@@ -3,24 +3,51 @@ import cli
 import io
 import system
 import ./browse
+import ./changes
+import ./commit
 import ./devices { Access, Devices, View }
 import ./ext2/fault { Fault }
 import ./ext2/volume { Volume }
+import ./joining { Policy }
+import ./journal
+import ./layout
+import ./marker
+import ./merging { Prepared, Progress, Unusable }
+import ./owners
 import ./paths
 
 // Joins two ext2 volumes into one, without moving what's in their files.
 data Options { command: Command }
 
 type Command =
+  | merge(first: cli.File, second: cli.File, MergeOptions)  // join two volumes, in place
+  // print the paths that a merge would change
+  | plan(first: cli.File, second: cli.File, PlanOptions)
   | list(devices: DeviceFiles)             // list a volume, given its devices in order
   | cat(path: Text, devices: DeviceFiles)  // print one of its files
+
+data MergeOptions {
+  owners: cli.File,            // the table of the second volume's owners
+  keep_name: Policy = :first,  // whose file keeps a name that both volumes use
+  report: cli.File,            // where to save the list of changed paths
+}
+
+data PlanOptions {
+  owners: cli.File,            // the table of the second volume's owners
+  keep_name: Policy = :first,  // whose file keeps a name that both volumes use
+}
 
 type DeviceFiles = List<cli.File> where it.size > 0
 
 Options is cli.Cli { command as "COMMAND" }
+MergeOptions is cli.Cli { keep_name as "--keep-name" }
+PlanOptions is cli.Cli { keep_name as "--keep-name" }
 
-// The command can't be carried out, and nothing has been written.
+// The command can't be carried out, and no device has been changed.
 type Refusal { message: Text }
+
+// A write to a device failed.
+type Unfinished { cause: io.Error }
 
 fn open_devices(files: [cli.File], access: Access) -> Devices {
   for i, file in files {
@@ -34,8 +61,82 @@ fn open_devices(files: [cli.File], access: Access) -> Devices {
   devices.open(files.map(file => file.path()), access)
 }
 
+fn merge(first: cli.File, second: cli.File, options: MergeOptions) {
+  for input in [first, second, options.owners] {
+    if io.is_same_file(options.report.path(), input.path()) {
+      fail Refusal { message: "the report would replace {input}" }
+    }
+  }
+
+  pair = open_devices([first, second], :change)
+  outcome = match check_progress(pair, first, second) {
+    :not_started => {
+      prepared = prepare(pair, first, second, options.owners, options.keep_name)
+
+      // The old paths can't be worked out afterward, so the list is saved first.
+      io.save(options.report.path(), changes.report(prepared.changes))
+      prepared.transaction.write(pair) catch cause { fail Unfinished { cause } }
+      "joined: {prepared.summary}"
+    }
+    :interrupted(marked_superblock, patch) => {
+      commit.finish(pair, marked_superblock, patch) catch cause { fail Unfinished { cause } }
+      "finished an interrupted merge, with the options and the report of the run that began it"
+    }
+    :finished => {
+      _ = read_volume(pair.joined(), first)
+      commit.confirm(pair) catch cause { fail Unfinished { cause } }
+      "these volumes were already joined"
+    }
+  }
+
+  io.print_error(outcome)
+}
+
+fn plan(first: cli.File, second: cli.File, options: PlanOptions) {
+  pair = open_devices([first, second], :look)
+  if check_progress(pair, first, second) is not :not_started {
+    fail Refusal { message: "a merge of these volumes has already been run" }
+  }
+
+  prepared = prepare(pair, first, second, options.owners, options.keep_name)
+  io.with_stdout(add => add(changes.report(prepared.changes)))
+  io.print_error("a merge would give: {prepared.summary}")
+}
+
+fn check_progress(pair: Devices, first: cli.File, second: cli.File) -> Progress {
+  merging.progress(pair) catch Unusable(problem) { fail blame(problem, first, second) }
+}
+
+fn prepare(
+  pair: Devices,
+  first: cli.File,
+  second: cli.File,
+  table: cli.File,
+  policy: Policy,
+) -> Prepared {
+  merging.prepare(pair, owners.parse(io.read_text(table.path())), policy) catch failure {
+    fail match failure {
+      Unusable(problem) => blame(problem, first, second)
+      owners.Problem(problem) => Refusal { message: "{table}: {problem}" }
+      layout.Misfit(problem) => Refusal { message: "{problem}" }
+      journal.TooFewFreeBlocks(problem) => Refusal { message: "{problem}" }
+      io.Error(problem) => Refusal { message: problem.unquoted() }
+    }
+  }
+}
+
+fn blame(problem: Unusable, first: cli.File, second: cli.File) -> Refusal {
+  Refusal { message: "{if problem.side == :first { first } else { second }}: {problem.reason}" }
+}
+
 fn read_volume(view: View, name: cli.File) -> Volume {
-  volume.read(view) catch Fault(fault) { fail Refusal { message: "{name}: {fault}" } }
+  {
+    raw = volume.read_superblock(view)
+    if marker.read(raw) is some(note) { fail Refusal { message: "{name}: {marker.explain(note)}" } }
+    volume.read_with(view, raw)
+  } catch Fault(fault) {
+    fail Refusal { message: "{name}: {fault}" }
+  }
 }
 
 fn list(files: DeviceFiles) {
@@ -61,6 +162,8 @@ fn cat(path: Str, files: DeviceFiles) {
 
 fn run(command: Command) {
   match command {
+    :merge(first, second, options) => merge(first, second, options)
+    :plan(first, second, options) => plan(first, second, options)
     :list(files) => list(files)
     :cat(path, files) => cat(path, files)
   }
@@ -76,6 +179,8 @@ fn main() -> u8 {
     return match failure {
       Refusal(refusal) => report(1, refusal.message)
       io.Error(error) => report(1, error.unquoted())
+      Unfinished(stop) =>
+        report(3, "{stop.cause.unquoted()} (run the same merge again to finish it)")
     }
   }
 

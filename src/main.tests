@@ -1,6 +1,8 @@
 // These tests run the real main on a simulated machine.
-import server/scenarios { CommandResult, run_command, write_file }
-import ./samples { Item, file, image }
+import server/scenarios {
+  CommandResult, check_concurrent, power_loss, read_file, read_file_bytes, run_command, write_file,
+}
+import ./samples { Item, Shape, file, image }
 
 const long_text: Text = List.filled_by(3000, i => "{i} ").join("")
 
@@ -13,10 +15,30 @@ fn first_image() -> List<u8> {
   ])
 }
 
-// Runs a test's commands on a machine that has the volume a.
+fn second_image() -> List<u8> {
+  image(
+    [
+      Item {
+        path: "/docs/loan.pdf",
+        content: :file("second loan"),
+        user: 7,
+        group: 8,
+        modified: 6,
+      },
+      file("/scans/long", long_text),
+    ],
+    Shape { blocks: 50, id: 2 },
+  )
+}
+
+const merge_command = "merge a b --owners owners --report report"
+
+// Runs a test's commands on a machine that has the volumes a and b, and a table of owners.
 fn with_tool(scene: fn()) {
   scenarios.run(main, autostart: false, () => {
     write_file("a", first_image())
+    write_file("b", second_image())
+    write_file("owners", "user 0 0\ngroup 0 0\nuser 7 70\ngroup 8 80\n")
     scene()
   })
 }
@@ -55,4 +77,91 @@ test "a device that can't be used is named" with scenarios {
     expect run_command("list missing") == refusal("missing: no such file or folder")
     expect run_command("list a ./a") == refusal("a and ./a are the same device")
   })
+}
+
+fn expect_untouched() {
+  expect read_file_bytes("a") == first_image() and read_file_bytes("b") == second_image()
+  expect read_file("report") is none
+}
+
+const expected_report = "merged\tsecond\t/\t/\n"
+  + "merged\tsecond\t/docs\t/docs\n"
+  + "renamed\tsecond\t/docs/loan.pdf\t/docs/loan.from-second.pdf\n"
+
+fn expect_joined() {
+  expect read_file("report") == expected_report
+  expect run_command("list a b").stdout.lines() == [
+    "folder\t0755\t0:0\t1024\t/docs",
+    "file\t0755\t70:80\t11\t/docs/loan.from-second.pdf",
+    "file\t0755\t7:8\t10\t/docs/loan.pdf",
+    "file\t0755\t0:0\t13890\t/docs/long",
+    "symlink\t0755\t0:0\t9\t/latest",
+    "folder\t0755\t0:0\t1024\t/scans",
+    "file\t0755\t0:0\t13890\t/scans/long",
+    "file\t0755\t0:0\t0\t/tab\\x09here",
+  ]
+  expect run_command("cat /docs/loan.from-second.pdf a b").stdout == "second loan"
+  expect run_command("cat /scans/long a b").stdout == long_text
+}
+
+test "a merge makes one volume, and running it again changes nothing" with scenarios {
+  with_tool(() => {
+    expect run_command(merge_command) == CommandResult {
+      stderr: "joined: 9 files and folders, 30 data blocks left in place, 16 bookkeeping blocks rewritten\n",
+    }
+
+    expect run_command(merge_command)
+      == CommandResult { stderr: "these volumes were already joined\n" }
+    expect_joined()
+    expect run_command("list b")
+      == refusal("b: it's the second device of a merge, and only makes sense after the first")
+    expect run_command("list a").stderr.contains("is it part of a joined one?")
+  })
+}
+
+test "plan prints the changes for the chosen policy, and writes nothing" with scenarios {
+  with_tool(() => {
+    expect run_command("plan a b --owners owners").stdout == expected_report
+    expect run_command("plan a b --owners owners --keep-name {each("second", "newer")}").stdout
+      .ends_with("renamed\tfirst\t/docs/loan.pdf\t/docs/loan.from-first.pdf\n")
+    expect_untouched()
+  })
+}
+
+test "a missing owner stops the merge before any write" with scenarios {
+  with_tool(() => {
+    write_file("owners", "user 0 0\ngroup 0 0\n")
+    expect run_command(merge_command)
+      == refusal("owners: the table has no line for user 7, group 8")
+    expect_untouched()
+  })
+}
+
+test "so does a report that can't be saved, or that would replace an input" with scenarios {
+  with_tool(() => {
+    input = each("a", "b", "owners")
+    expect run_command("merge a b --owners owners --report {input}")
+      == refusal("the report would replace {input}")
+    expect run_command("merge a b --owners owners --report nowhere/report").exit_code == 1
+    expect_untouched()
+  })
+}
+
+test "whatever fails, running the merge again finishes it" with scenarios {
+  with_tool(() => {
+    simulate(() => { _ = run_command(merge_command) })
+    expect run_command(merge_command).exit_code == 0
+    power_loss()
+    expect_joined()
+  })
+}
+
+table Concurrent | arguments: Str {
+  merge          | merge_command
+  swapped        | "merge b a --owners owners --report report"
+  list           | "list a b"
+}
+
+test "two commands at once act as if one ran after the other" (other: Concurrent) with scenarios {
+  with_tool(() => check_concurrent(merge_command, other.arguments, busy: ["busy"]))
 }

@@ -1,7 +1,6 @@
 import io
 import system { FakeDisk }
 import ./browse
-import ./ext2/folder
 import ./paths
 import ./samples { Shape, file, image }
 
