@@ -1,0 +1,64 @@
+"""Makes and inspects ext2 images with e2fsprogs, for the scripts beside this file."""
+import os
+import shutil
+import subprocess
+import sys
+
+os.environ["PATH"] += ":/usr/sbin:/sbin"
+PROGRAM = os.environ["PROGRAM"]
+
+if not shutil.which("mke2fs"):
+    with open(os.environ["SKIP_FILE"], "w") as reason:
+        reason.write("e2fsprogs isn't installed")
+    sys.exit(0)
+
+
+def run(*command, codes=(0,), input=None):
+    done = subprocess.run(command, input=input, capture_output=True)
+    assert done.returncode in codes, (command, done.returncode, done.stdout[-3000:], done.stderr)
+    return done
+
+
+def write(path, contents):
+    os.makedirs(os.path.dirname(path) or ".", exist_ok=True)
+    with open(path, "wb") as file:
+        file.write(contents)
+
+
+def read(path):
+    with open(path, "rb") as file:
+        return file.read()
+
+
+def make_image(image, folder, size, options=""):
+    # The old bytes aren't zeros, so a block that a merge forgets to clear shows up.
+    write(image, b"\xa5" * size)
+    run("mke2fs", "-qF", "-t", "ext2", "-E", "nodiscard", "-d", folder, *options.split(), image)
+
+
+def debugfs(image, commands, writes=False):
+    flags = ["-w"] if writes else []
+    return run("debugfs", *flags, "-f", "-", image, input="\n".join(commands).encode()).stdout
+
+
+def write_owners(extra=""):
+    users = "".join(f"user {n} {n}\n" for n in (0, os.getuid()))
+    groups = "".join(f"group {n} {n}\n" for n in (0, os.getgid()))
+    write("owners", (users + groups + extra).encode())
+
+
+def merge(*options, codes=(0,)):
+    return run(PROGRAM, "merge", "a.img", "b.img", "--owners", "owners", "--report", "report",
+               *options, codes=codes)
+
+
+def check(image, *options):
+    """e2fsck exits with 0 after some findings, such as a wrong total, so its words are read too."""
+    said = run("e2fsck", "-fn", *options, image).stdout
+    assert b"? no" not in said, said
+
+
+def join_and_check():
+    """Puts the devices in joined.img, end to end, and has e2fsck pass it."""
+    write("joined.img", read("a.img") + read("b.img"))
+    check("joined.img")
