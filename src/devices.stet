@@ -42,11 +42,14 @@ fn Devices.each_piece<E>(self, at: Size, size: Size, visit: fn(io.File, Size, Si
 
 pub fn Devices.read(self, at: Size, size: Size) -> List<u8> {
   var bytes = List.filled(size, u8(0))
-  @each_piece(at, size, (file, offset, from, to) => {
+  @read_into(at, edit bytes)
+  bytes
+}
+
+pub fn Devices.read_into(self, at: Size, edit bytes: [u8]) {
+  @each_piece(at, bytes.size, (file, offset, from, to) => {
     if file.read_at(offset, edit bytes[from..to]) < to - from { fail file.error(:changed) }
   })
-
-  bytes
 }
 
 pub fn Devices.write(self, at: Size, bytes: [u8]) {
@@ -75,9 +78,14 @@ pub fn Devices.joined(self) -> View { View { devices: self, start: 0, size: @siz
 pub fn Devices.preview(self, patch: Patch) -> View { View { ..@joined(), patch } }
 
 pub fn View.read(self, at: Size, size: Size) -> List<u8> {
-  require at + size <= @size
-
-  var bytes = @devices.read(@start + at, size)
-  if @patch is some(patch) { patch.overlay(@start + at, edit bytes) }
+  var bytes = List.filled(size, u8(0))
+  @read_into(at, edit bytes)
   bytes
+}
+
+pub fn View.read_into(self, at: Size, edit bytes: [u8]) {
+  require at + bytes.size <= @size
+
+  @devices.read_into(@start + at, edit bytes)
+  if @patch is some(patch) { patch.overlay(@start + at, edit bytes) }
 }

@@ -234,19 +234,23 @@ fn Planner.erase_old_backups(edit self, used: BitSet) {
 // Most of a table is usually on the device already, so only the blocks that differ are written.
 fn Planner.write_tables(edit self, found: Layout, devices: Devices) {
   Geometry { inodes_per_group, inode_size, .. } = found.geometry
-  var wanted = List.filled(found.geometry.table_blocks() * @block_size, u8(0))
+  per_block = @block_size / inode_size
+  used = @used_inodes()
+  var stored = List.filled(found.geometry.table_blocks() * @block_size, u8(0))
+  var wanted = List.filled(@block_size, u8(0))
   for index, place in found.groups {
-    wanted.fill(0)
-    for slot in 0..inodes_per_group {
-      raw = @inode(index * inodes_per_group + slot + 1)?.raw else continue
-      wanted[slot * inode_size..slot * inode_size + raw.size].copy_from(raw)
-    }
+    devices.read_into(place.inode_table * @block_size, edit stored)
+    for i in 0..found.geometry.table_blocks() {
+      first_inode = index * inodes_per_group + i * per_block + 1
+      wanted.fill(0)
+      used.each_in(first_inode, first_inode + per_block, number => {
+        raw = @inode(number)?.raw else return  // The reserved inodes are left empty.
+        at = (number - first_inode) * inode_size
+        wanted[at..at + raw.size].copy_from(raw)
+      })
 
-    stored = devices.read(place.inode_table * @block_size, wanted.size)
-    for at in 0..wanted.size by @block_size {
-      bytes = wanted[at..at + @block_size]
-      if bytes != stored[at..at + @block_size] {
-        @write(place.inode_table + at / @block_size, bytes)
+      if wanted != stored[i * @block_size..(i + 1) * @block_size] {
+        @write(place.inode_table + i, wanted)
       }
     }
   }

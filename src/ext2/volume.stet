@@ -57,7 +57,12 @@ pub fn read_with(view: View, raw_superblock: [u8]) -> Volume {
 
   var reader = Reader { view, geometry, used: BitSet.new() }
   volume.read_groups(edit reader)
-  for index in 0..geometry.group_count() { volume.read_inodes(edit reader, index) }
+  var inode_table = List.filled(geometry.table_blocks() * geometry.block_size, u8(0))
+  for index in 0..geometry.group_count() {
+    view.read_into(volume.groups[index].inode_table * geometry.block_size, edit inode_table)
+    volume.read_inodes(edit reader, index, inode_table)
+  }
+
   volume.used_blocks = take reader.used
   volume.check_bitmaps(view)
   volume.check_sharing()
@@ -105,9 +110,8 @@ fn Volume.read_groups(edit self, edit reader: Reader) {
   }
 }
 
-fn Volume.read_inodes(edit self, edit reader: Reader, index: Size) {
+fn Volume.read_inodes(edit self, edit reader: Reader, index: Size, inode_table: [u8]) {
   geometry = @geometry()
-  inode_table = reader.load(@groups[index].inode_table, geometry.table_blocks())
   for slot in 0..geometry.inodes_per_group {
     number = index * geometry.inodes_per_group + slot + 1
     raw = inode_table[slot * geometry.inode_size..(slot + 1) * geometry.inode_size]
