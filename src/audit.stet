@@ -10,7 +10,7 @@ import ./ext2/superblock { Block, InodeNumber, root }
 import ./ext2/volume { File, Volume }
 import ./joining { Job }
 import ./patch { Patch }
-import ./paths { VolumePath }
+import ./paths
 
 // The joined volume, or what's wrong with it.
 pub type Verdict = sound(Volume) | unsound(Text)
@@ -32,11 +32,7 @@ fn compare(job: Job, listed: [Change], offset: Block, after: Volume) {
   origins[root] = (:first, root)
   for side in Side.all {
     before = job.volume(side)
-    var moves = Map<VolumePath, VolumePath>()
-    for change in listed {
-      if change.side == side { moves[change.from] = change.to }
-    }
-
+    moves = changes.moves(listed, side)
     paths.walk(before.tree, root, "", (path, old_number) => {
       new_path = if moves.get(path) is some(moved) { moved[..] } else { path }
       number = paths.find(after.tree, new_path) else fail finding(path, "would be lost")

@@ -9,6 +9,7 @@ import ./ext2/superblock
 import ./ext2/volume { Volume }
 import ./joining { Job, Policy }
 import ./journal
+import ./links
 import ./marker { Raw }
 import ./owners { Table }
 import ./patch { Patch }
@@ -80,6 +81,7 @@ pub fn prepare(pair: Devices, table: Table, policy: Policy) -> Prepared {
   job = Job { first, second, owners: table, policy }
   offset = planning.offset_of_second(job, pair)
   var joined = joining.join(job)
+  joined.changes.append(links.redirected(job, joined, pair))
   planned = planning.plan(job, joined, pair)
   after = match audit.check(job, joined.changes, planned, pair) {
     :sound(found) => found

@@ -147,8 +147,9 @@ fn Volume.read_file(edit self, edit reader: Reader, number: InodeNumber, take fo
     })
   }
 
+  max_size = if kind == :symlink { block_size } else { block_map.max_file_size(block_size) }
   if not found.is_charged_for(map.content_count() + map.pointer_blocks.size, block_size)
-      or found.size() > block_map.max_file_size(block_size) {
+      or found.size() > max_size {
     fail Fault.damaged("inode {number} has the wrong size")
   }
 
