@@ -52,6 +52,11 @@ debugfs("b.img", [
     "ea_set -f large /large-list system.posix_acl_access",
     "ea_set -f large /shared system.posix_acl_default",
 ], writes=True)
+
+# Three folders share that attribute block, and one of them is merged away. e2fsck mends the counts.
+block = re.search(rb"File ACL: (\d+)", debugfs("b.img", ["stat /shared"]))[1].decode()
+debugfs("b.img", ["mkdir /x", "mkdir /y", f"sif /x file_acl {block}", f"sif /y file_acl {block}"],
+        writes=True)
 for image in ["a.img", "b.img"]:
     run("e2fsck", "-fyD", image, codes=(0, 1))
     assert b"Root node dump" in debugfs(image, ["htree /shared"])
@@ -82,6 +87,7 @@ def named_rules(path):
 
 assert named_rules("/small-list") == [(2, 6, 898), (2, 4, 899), (8, 4, 7)]
 assert named_rules("/large-list") == [(2, p, 999 - n) for n, p in reversed(many)]
+assert "File ACL: 0" not in stat("/x") and "File ACL: 0" in stat("/shared")
 assert attribute("/small-list", "user.case") == b"42"
 
 report = read("report").decode().splitlines()

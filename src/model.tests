@@ -1,0 +1,187 @@
+// Compares whole merges with a plain model, which knows only paths and the bytes in files.
+import io
+import system { FakeDisk }
+import ./browse
+import ./changes
+import ./devices
+import ./ext2/volume
+import ./joining { Policy }
+import ./layout { Misfit }
+import ./journal { TooFewFreeBlocks }
+import ./merging { Unusable }
+import ./owners
+import ./paths
+import ./samples { Item, Shape, file, image, volume_of }
+
+with Fs, Disk, FileInfo, FileControl = FakeDisk.new()
+
+type Part = a | b | c
+type Depth = Int where 1 <= it <= 3
+type Extra = Int where 0 <= it <= 70
+
+data Drawn { parts: [Part; 3], depth: Depth, is_folder: Bool, is_long: Bool, is_recent: Bool }
+
+data DrawnVolume { items: List<Drawn>, extra_blocks: Extra, has_large_inodes: Bool }
+
+// Lists every folder too, and leaves out what would be inside a file or is there already.
+fn items_of(drawn: DrawnVolume, label: Str) -> Map<Text, Item> {
+  var items = Map<Text, Item>()
+  for entry in drawn.items.first_items(10) {
+    var path = ""
+    for level in 0..entry.depth {
+      path.add("/{entry.parts[level].name}")
+      text = "{label}{path}".pad_end(if entry.is_long { 13_000 } else { 20 }, '.')
+      item = items.get_or_insert(path, Item {
+        path,
+        content: if entry.is_folder or level + 1 < entry.depth { :folder } else { :file(text) },
+        modified: u32(Int(entry.is_recent)),
+      })
+
+      if item.content is not :folder { break }
+    }
+  }
+
+  items
+}
+
+fn image_of(drawn: DrawnVolume, label: Str) -> List<u8> {
+  inode_size = if drawn.has_large_inodes { 256 } else { 128 }
+  image(items_of(drawn, label).values(), Shape {
+    blocks: 230 + drawn.extra_blocks,
+    blocks_per_group: 160,
+    inode_size,
+  })
+}
+
+// Finds the first part of the path at which the volumes clash, and marks it if this side loses.
+fn model_path(
+  path: Str,
+  side: Str,
+  first: Map<Text, Item>,
+  second: Map<Text, Item>,
+  policy: Policy,
+) -> Text {
+  for end in 2..=path.size by 2 {
+    ours = first.get(path[..end]) else break
+    theirs = second.get(path[..end]) else break
+    if ours.content is :folder and theirs.content is :folder { continue }
+    second_wins = policy == :second or (policy == :newer and theirs.modified > ours.modified)
+    if second_wins == (side == "first") { return "{path[..end]}.from-{side}{path[end..]}" }
+    break
+  }
+
+  path
+}
+
+fn stored_contents() -> Map<Text, samples.Content> {
+  pair = devices.open(["a", "b"], :look)
+  after = volume.read(pair.joined())
+  var found = Map<Text, samples.Content>()
+  paths.walk(after.tree, 2, "", (path, number) => {
+    var bytes = List<u8>()
+    is_file = after.files[number].kind == :file
+    if is_file {
+      browse.read_contents(pair.joined(), after, after.files[number], piece => bytes.extend(piece))
+    }
+
+    found[path.utf8_lossy()] = if is_file { :file(bytes.utf8_lossy()) } else { :folder }
+  })
+
+  found
+}
+
+// Returns the report.
+fn merge(first: [u8], second: [u8], policy: Policy) -> Text {
+  io.save("a", first)
+  io.save("b", second)
+  pair = devices.open(["a", "b"], :change)
+  prepared = merging.prepare(pair, owners.parse("user 0 0\ngroup 0 0"), policy)
+  prepared.transaction.write(pair)
+  changes.report(prepared.changes)
+}
+
+fn expect_data_untouched(device: Str, before: [u8]) {
+  after = copy Fs.files[device]
+  expect after.size == before.size
+  for block in volume_of(before).data_blocks.iter() {
+    expect after[block * 1024..(block + 1) * 1024] == before[block * 1024..(block + 1) * 1024]
+  }
+}
+
+test "a merge matches the model" (ours: DrawnVolume, theirs: DrawnVolume, policy: Policy) {
+  first = items_of(ours, "first")
+  second = items_of(theirs, "second")
+  var contents = Map<Text, samples.Content>(), moves = List<Text>()
+  for (side, items) in [("first", first), ("second", second)] {
+    for path, item in items {
+      new_path = model_path(path, side, first, second, policy)
+      contents[new_path] = item.content
+      if new_path != path { moves.push("{side}\t{path}\t{new_path}") }
+    }
+  }
+
+  report = merge(image_of(ours, "first"), image_of(theirs, "second"), policy)
+  expect stored_contents() == contents
+  listed = report.lines().filter(line => not line.starts_with("merged"))
+  expect listed.filter_map(line => line.cut('\t').1).map(rest => "{rest}").sorted()
+    == moves.sorted()
+  expect_data_untouched("a", image_of(ours, "first"))
+  expect_data_untouched("b", image_of(theirs, "second"))
+}
+
+// With 52 blocks in its file, a sample has no free block.
+fn nearly_full(free_blocks: Int) -> List<u8> {
+  image([file("/d/big", "x".repeat((52 - free_blocks) * 1024))])
+}
+
+test "nearly full volumes can be joined, and full ones are refused untouched" {
+  _ = merge(nearly_full(2), nearly_full(3), :first)
+  expect stored_contents().size == 3
+
+  // The second's boot block is free too.
+  free = each(0, 2)
+  expect merge(nearly_full(free), nearly_full(free), :first) fails TooFewFreeBlocks {
+    needed: 6,
+    found,
+  } and found == 2 * free + 1
+
+  expect Fs.files["a"] == nearly_full(free) and Fs.files["b"] == nearly_full(free)
+}
+
+// The superblock, the descriptor, the bitmaps, the inodes in use, the pointers and the folders
+const bookkeeping: List<(Int, Int)> = [
+  (1024, 240),
+  (2048, 32),
+  (3072, 8),
+  (4096, 4),
+  (5120, 1920),
+  (23 * 1024, 12),
+  (24 * 1024, 64),
+  (25 * 1024, 64),
+]
+
+test "a volume with a damaged byte is refused, or else merged soundly" (
+  part: u8,
+  at: u16,
+  byte: u8,
+  is_first: Bool,
+) {
+  sound = image([
+    file("/d/long", "x".repeat(14 * 1024)),
+    Item { path: "/d/link", content: :symlink("long") },
+    Item { path: "/again", content: :hard_link("/d/long") },
+  ])
+
+  var damaged = copy sound
+  (start, size) = bookkeeping[Int(part) % bookkeeping.size]
+  damaged[start + Int(at) % size] = byte
+  (first, second) = if is_first { (damaged, sound) } else { (sound, damaged) }
+  _ = merge(first, second, :first) catch failure {
+    expect failure is Unusable(_) | owners.Problem(_) | Misfit(_)
+    expect Fs.files["a"] == first and Fs.files["b"] == second
+    return
+  }
+
+  expect_data_untouched("a", first)
+  expect_data_untouched("b", second)
+}
