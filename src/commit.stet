@@ -20,20 +20,29 @@ const sector_size = 512
 const max_blocks_per_write = 256
 
 // A merge that's ready to be written.
-pub type Transaction { patch: Patch, journal: Journal }
+pub type Transaction { patch: Patch, journal: Journal, data_blocks: BitSet }
+  claim every block, _ in @patch.blocks { not @data_blocks.has(block) }
+  claim every block in @journal.blocks { not @data_blocks.has(block) }
 
 // Returns none if any of the blocks to be written is one of `data_blocks`.
 pub fn Transaction.new(
   take patch: Patch,
   take journal: Journal,
-  data_blocks: BitSet,
+  take data_blocks: BitSet,
 ) -> Transaction? {
   if patch.blocks.any((block, _) => data_blocks.has(block)) { return none }
   if journal.blocks.any(block => data_blocks.has(block)) { return none }
-  Transaction { patch, journal }
+  Transaction { patch, journal, data_blocks }
 }
 
 pub fn Transaction.write(self, to: Devices) {
+  // Apart from the two superblocks, no byte that's written is in a data block.
+  claim before Devices.write(_, at, bytes) {
+    is_in_superblock(at, bytes.size, 0)
+      or is_in_superblock(at, bytes.size, to.start_of(1))
+      or every byte in at..at + bytes.size { not @data_blocks.has(byte / @patch.block_size) }
+  }
+
   write_blocks(
     to,
     @patch.block_size,
@@ -49,9 +58,19 @@ pub fn Transaction.write(self, to: Devices) {
   finish(to, marker.marked(first, note), @patch)
 }
 
+spec fn is_in_superblock(at: Int, size: Int, volume_start: Int) -> Bool {
+  volume_start + 1024 <= at and at + size <= volume_start + 2048
+}
+
 // Steps 3 to 5. The marker is written even if it seems to be there, since after a failed sync it
 // may only be in memory.
 pub fn finish(to: Devices, marked_superblock: [u8], patch: Patch) {
+  claim before Devices.write(_, at, bytes) {
+    is_in_superblock(at, bytes.size, 0) or every byte in at..at + bytes.size {
+      any block, _ in patch.blocks { block == byte / patch.block_size }
+    }
+  }
+
   write_first_sector(to, 0, marked_superblock)
 
   blocks = patch.blocks.keys().sorted()
@@ -79,6 +98,12 @@ fn write_first_sector(to: Devices, volume_start: Size, raw_superblock: [u8]) {
 
 // Neighbors are written together. `fill` is given an index into `blocks`, and that block as zeros.
 fn write_blocks(to: Devices, block_size: BlockSize, blocks: [Block], fill: fn(Size, edit [u8])) {
+  claim before Devices.write(_, at, bytes) {
+    every byte in at..at + bytes.size {
+      any block in blocks { block == byte / block_size }
+    }
+  } except [fill]
+
   var done = 0
   while done < blocks.size {
     count = neighbors(blocks[done..])
@@ -94,6 +119,8 @@ fn write_blocks(to: Devices, block_size: BlockSize, blocks: [Block], fill: fn(Si
 
 fn neighbors(blocks: [Block]) -> Size {
   require blocks.size > 0
+  claim 1 <= result <= blocks.size
+  claim every i in 0..result { blocks[i] == blocks[0] + i }
 
   var count = 1
   while count < min(blocks.size, max_blocks_per_write) and blocks[count] == blocks[0] + count {

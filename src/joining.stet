@@ -71,8 +71,27 @@ fn renumber(
   taken: Set<InodeNumber>,
   edit numbers: Map<InodeNumber, InodeNumber>,
 ) {
+  claim every number in inodes { numbers.has(number) }
+  claim every number, given in old numbers { numbers.get(number) == given }
+
+  // A new number is never one of the first volume's, a reserved one, or another file's.
+  claim every number, given in numbers {
+    (old numbers).has(number) or (given >= first_ordinary_inode and not taken.has(given))
+  }
+
+  claim every a, given in numbers {
+    every b, other in numbers {
+      (old numbers).has(a) or (old numbers).has(b) or a == b or given != other
+    }
+  }
+
   var next: InodeNumber = first_ordinary_inode
   for number in inodes {
+    invariant next >= first_ordinary_inode
+    invariant every done, given in numbers {
+      (old numbers).has(done) or (first_ordinary_inode <= given < next and not taken.has(given))
+    }
+
     if numbers.has(number) { continue }
     while taken.has(next) { next += 1 }
     numbers[number] = next

@@ -16,6 +16,9 @@ import ./merging { Prepared, Progress, Unusable }
 import ./owners
 import ./paths
 
+// The other commands only look.
+claim never uses files except [files.read, devices.open, merge]
+
 // Joins two ext2 volumes into one, without moving what's in their files.
 data Options { command: Command }
 
@@ -62,6 +65,12 @@ fn open_devices(files: [cli.File], access: Access) -> Devices {
 }
 
 fn merge(first: cli.File, second: cli.File, options: MergeOptions) {
+  // A new merge writes nothing until the owners have passed their check, and the report is saved.
+  claim before Devices.write(_, _, _) {
+    (owners.Table.check returned _ and io.save returned _)
+      or any merging.progress returned progress { progress is not :not_started }
+  }
+
   for input in [first, second, options.owners] {
     if io.is_same_file(options.report.path(), input.path()) {
       fail Refusal { message: "the report would replace {input}" }

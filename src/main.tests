@@ -149,7 +149,12 @@ test "so does a report that can't be saved, or that would replace an input" with
 
 test "whatever fails, running the merge again finishes it" with scenarios {
   with_tool(() => {
-    simulate(() => { _ = run_command(merge_command) })
+    var exit_code = 0
+    simulate(() => { exit_code = run_command(merge_command).exit_code })
+    if exit_code == 1 {
+      expect read_file_bytes("a") == first_image() and read_file_bytes("b") == second_image()
+    }
+
     expect run_command(merge_command).exit_code == 0
     power_loss()
     expect_joined()

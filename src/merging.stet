@@ -74,6 +74,13 @@ fn read_side(pair: Devices, side: Side) -> Volume {
 
 // Does all that can go wrong with a merge, short of writing it. The merge mustn't have started.
 pub fn prepare(pair: Devices, table: Table, policy: Policy) -> Prepared {
+  // The owners that are checked are the second volume's.
+  claim if succeeds {
+    any read_side(_, side) returned found {
+      side == :second and Table.check(source: found) returned _
+    }
+  }
+
   first = read_side(pair, :first)
   second = read_side(pair, :second)
   table.check(second)
@@ -92,12 +99,11 @@ pub fn prepare(pair: Devices, table: Table, policy: Policy) -> Prepared {
   busy.add_all(after.used_blocks)
   placed =
     journal.place(planned, busy, after.geometry().first_block(), after.geometry().block_count)
-  data_blocks = planning.both(first.data_blocks, second.data_blocks, offset)
   summary = "{after.files.size.with_noun("file or folder", "files and folders")}, "
-    + "{data_blocks.count().with_noun("data block", "data blocks")} left in place, "
+    + "{after.data_blocks.count().with_noun("data block", "data blocks")} left in place, "
     + "{(planned.blocks.size + 2).with_commas()} bookkeeping blocks rewritten"
 
-  transaction = Transaction(planned, placed, data_blocks)
+  transaction = Transaction(planned, placed, after.data_blocks)
     else panic("the plan would write over a data block, so nothing was written")
   Prepared { transaction, changes: take joined.changes, summary }
 }

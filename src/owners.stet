@@ -1,6 +1,6 @@
 // The table that turns the second volume's owner numbers into the first's. Each line is
 // `user OLD NEW` or `group OLD NEW`, and # starts a comment.
-import ./ext2/attributes { Id, Role }
+import ./ext2/attributes { AccessList, Id, Role }
 import ./ext2/inode { Owner }
 import ./ext2/volume { Volume }
 
@@ -51,27 +51,51 @@ fn parse_line(line: Str) -> (Id, NewNumber)? {
 // Fails unless the table has everyone who owns a file on the volume, or is named in one's access
 // control list. It names all who are missing, so that one edit can mend the table.
 pub fn Table.check(self, source: Volume) {
+  claim if succeeds {
+    every _, file in source.files { @has_owner(file.inode.owner()) }
+  }
+
   var missing = Set<Id>()
   for _, file in source.files {
+    invariant every number, done in source.files {
+      _rest.has(number) or missing.size > 0 or @has_owner(done.inode.owner())
+    }
+
     owner = file.inode.owner()
     @note_if_missing(Id { role: :user, number: owner.user }, edit missing)
     @note_if_missing(Id { role: :group, number: owner.group }, edit missing)
-    for list in source.access_lists(file.inode) {
-      @check_list(list.rules.filter_map(rule => rule.id), edit missing)
-    }
+    @check_lists(source.access_lists(file.inode), edit missing)
   }
 
   if not missing.is_empty() { fail Problem.missing(missing.keys().sorted_by(sort_key)) }
 }
 
+spec fn Table.has_owner(self, owner: Owner) -> Bool {
+  @numbers.has(Id { role: :user, number: owner.user })
+    and @numbers.has(Id { role: :group, number: owner.group })
+}
+
 fn sort_key(id: Id) -> (Int, u32) { (Int(id.role), id.number) }
 
 fn Table.note_if_missing(self, id: Id, edit missing: Set<Id>) {
+  claim missing.size >= (old missing).size
+  claim @numbers.has(id) or missing.size > 0
+
   if not @numbers.has(id) { missing.add(id) }
+}
+
+fn Table.check_lists(self, lists: [AccessList], edit missing: Set<Id>) {
+  claim missing.size >= (old missing).size
+
+  for list in lists {
+    @check_list(list.rules.filter_map(rule => rule.id), edit missing)
+  }
 }
 
 // Two people may become one, but not if that would give them two rules in one list.
 fn Table.check_list(self, ids: [Id], edit missing: Set<Id>) {
+  claim missing.size >= (old missing).size
+
   var named = Set<Id>()
   for id in ids {
     @note_if_missing(id, edit missing)

@@ -20,8 +20,24 @@ pub fn Space.new(first: Block, end: Block, take taken: BitSet, take used_before:
   Space { first, end, taken, used_before, next_free: first, next_run: first }
 }
 
+spec fn Space.has_just_taken(self, before: Space, block: Int) -> Bool {
+  @first <= block < @end and @taken.has(block) and not before.taken.has(block)
+}
+
+spec fn Space.keeps_taken(self, before: Space) -> Bool {
+  every block: Int { not before.taken.has(block) or @taken.has(block) }
+}
+
 // Takes these very blocks, or none of them.
 pub fn Space.take_exactly(edit self, start: Size, count: Size) -> Bool {
+  claim result
+    == (@first <= start
+      and start + count <= @end
+      and every block in start..start + count { not (old @taken).has(block) })
+  claim every block: Int {
+    @taken.has(block) == ((old @taken).has(block) or (result and start <= block < start + count))
+  }
+
   if start < @first or start + count > @end { return false }
   for block in start..start + count {
     if @taken.has(block) { return false }
@@ -34,6 +50,12 @@ pub fn Space.take_exactly(edit self, start: Size, count: Size) -> Bool {
 // Takes blocks that follow each other, and returns the first. It doesn't go back to a gap that was
 // too short for an earlier call, since it's meant for inode tables, which are all one size.
 pub fn Space.take_run(edit self, count: Size) -> Block? {
+  claim if result is some(start) {
+    every block in start..start + count { @has_just_taken(old self, block) }
+  }
+
+  claim @keeps_taken(old self)
+
   while @next_run + count <= @end {
     start = @next_run
     if @take_exactly(start, count) { return start }
@@ -44,6 +66,9 @@ pub fn Space.take_run(edit self, count: Size) -> Block? {
 }
 
 pub fn Space.take_block(edit self, preferred: Block?) -> Block? {
+  claim if result is some(block) { @has_just_taken(old self, block) }
+  claim @keeps_taken(old self)
+
   if preferred is some(block) and @take_exactly(block, 1) { return block }
   while @used_before.first_from(@next_reused) is some(block) {
     @next_reused = block + 1

@@ -149,5 +149,12 @@ fn Encoder.address_for<E>(
 
 // Returns the same blocks of a file, as a volume that starts `offset` blocks earlier numbers them.
 pub fn shifted(runs: [Run], offset: Block) -> List<Run> {
+  claim result.size == runs.size
+  claim every i in 0..runs.size {
+    result[i].start - offset == runs[i].start
+      and result[i].position == runs[i].position
+      and result[i].count == runs[i].count
+  }
+
   runs.map(run => Run { ..run, start: run.start + offset })
 }
