@@ -4,7 +4,7 @@
 - **Which file system?** The spec names none. A volume here is ext2 in an image file, so that
   other people's tools can make the inputs and judge the result.
 - **Are two files with the same path and the same bytes "different"?** They're treated as
-  different, and both are kept. They may have different owners, and a merge never reads contents.
+  different, and both are kept. They may have different owners, and a merge never compares contents.
 - **Is a group an owner?** Yes. The table has to give every user and every group on the second
   volume, including 0, and including those that are only named in an access control list.
 - **Whose permissions does a merged folder get?** The first volume's. That can open the second's
@@ -17,3 +17,32 @@
 4. If an owner is missing from the table, nothing is written.
 5. The list of changed paths leaves none out.
 6. A crash or a power cut loses nothing. Running the same command again finishes the merge.
+
+## Other rules that a user would notice
+- Both volumes need the same block size, of at most 4096 bytes, and the first device has to be a
+  whole number of blocks. Their sizes, inode sizes and group sizes may differ.
+- A volume is refused if it's damaged, has bad blocks, has a journal or ext4's other features, or
+  wasn't unmounted cleanly. A read-only mount leaves no trace, so it isn't noticed.
+- A merge needs some free blocks for its journal, at most about as many as the bookkeeping that
+  changes. If there are too few, it says how many and writes nothing.
+- It's also refused if the group descriptors would grow into a file, if there would be 2^32 blocks
+  or more, or if a merged folder would have more than 64,998 subfolders.
+- The joined volume has the first's label, id and settings. The first's files keep their inode
+  numbers. Any space on the first device after its volume becomes free blocks.
+- It has about as many inodes as the two had, or fewer if their tables wouldn't fit. It has at most
+  two backup superblocks, and no resize inode.
+- Afterward, neither device is a volume by itself, and there's no undo.
+- A file and a folder with the same path clash as two files do. `newer` goes by the time of the last
+  change to the contents, and the first volume wins a tie.
+- If a new name is taken it gets a number too, as in `a.from-second-2.pdf`. One that would pass 255
+  bytes loses the end of its stem.
+- A merged folder has the first's times and extended attributes. The second's are dropped.
+- The second volume's folders, and the first's that gain entries, lose their hash indexes, which
+  makes very large ones slower to search. `e2fsck -fD` builds them again.
+- A symbolic link's target is never rewritten. In looking for links that lead elsewhere, a target
+  that starts with `/` is taken to start at the volume's root, since the mount point isn't known.
+- The table may give two owners the same new number, unless one access control list names both. It
+  may not give one owner two numbers.
+- A run that finishes an interrupted merge, or finds it done, ignores its options and leaves the
+  report alone. The run that began the merge saved that before its first write.
+- Another run that has one of the devices makes this one stop as busy, unless both only look.
