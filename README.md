@@ -52,14 +52,14 @@ src/commit.stet the order of its writes. NOTES.md has the finer rules.
 ## How sure it is
 
 **Proved**
-- When two folders are combined, every entry of both is kept under a name of its own, and an entry
-  is only renamed if it clashes.
+- When two folders are combined, every entry of both is kept, so different files end up with
+  different names. An entry is only renamed if it clashes.
 - A new inode number is never a reserved one, one from the set that's taken, or another new one.
 - A new merge writes to no device until the second volume has passed the owner check and the report
   has been saved. That check passes only if the table has each file's user and group. Finding the
   people who are named in access control lists is only tested.
 - A block that's handed out for new bookkeeping wasn't already taken.
-- Only `merge` writes to files.
+- The commands other than `merge` do no more to a file than open, lock and read it.
 
 **Checked on every merge, before the first write**
 - Both volumes' bookkeeping agrees with itself, and so does that of the planned volume.

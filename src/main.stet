@@ -17,7 +17,7 @@ import ./owners
 import ./paths
 
 // The other commands only look.
-claim never uses files except [files.read, devices.open, merge]
+claim never uses files except [files.read, io.open_to_write, io.File.lock, merge]
 
 // Joins two ext2 volumes into one, without moving what's in their files.
 data Options { command: Command }
