@@ -56,6 +56,23 @@ test "a merged folder grows as far as it has to" {
   expect after.tree[2].entries.size == 60 and after.files[2].map.pointer_blocks.size == 1
 }
 
+// The root has a file, and a folder for each of these numbers.
+fn with_subfolders(from: Int, to: Int) -> List<u8> {
+  folders = List.filled_by(to - from, i => Item { path: "/{from + i}", content: :folder })
+  shape = Shape { blocks: 40_000, blocks_per_group: 8192, inodes_per_group: 7000 }
+  image(folders + [file("/file", "")], shape)
+}
+
+test "a merged folder may have 64,998 subfolders, where those in both volumes count once" {
+  (_, after) = planned(with_subfolders(0, 32_600), with_subfolders(32_400, 64_998))
+  expect after.tree.size == 1 + 64_998 and after.files[2].inode.links() == 65_000
+}
+
+test "one more subfolder is refused" {
+  first = with_subfolders(0, 32_600)
+  expect planned(first, with_subfolders(32_400, 64_999)) fails Misfit.too_many_subfolders
+}
+
 test "the first device has to end at the end of a block" {
   expect planned(image([]) + [0], image([])) fails Misfit.partial_block
 }

@@ -25,15 +25,17 @@ type Builder {
   shape: Shape,
   image: List<u8>,
   used: List<Bool>,
+  last_allocated: Int = 0,
   inodes: Map<Int, Inode> = Map(),
   tree: Tree = Map(),
   numbers: Map<Text, Int> = Map(),
 }
 
 fn Builder.allocate(edit self) -> Int {
-  block = @used.find(false) else panic("the sample is too small for its files")
-  @used[block] = true
-  block
+  @last_allocated += @used[@last_allocated..].find(false)
+    else panic("the sample is too small for its files")
+  @used[@last_allocated] = true
+  @last_allocated
 }
 
 fn Builder.put(edit self, at: Int, bytes: [u8]) { @image[at..at + bytes.size].copy_from(bytes) }
