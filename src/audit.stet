@@ -46,6 +46,8 @@ fn compare(job: Job, listed: [Change], offset: Block, after: Volume) {
         fail finding(path, "would have other contents")
       } else if not has_same_details(job, side, was, after, now) {
         fail finding(path, "would have the wrong owner, permissions or time")
+      } else if before.other_attributes(was.inode) != after.other_attributes(now.inode) {
+        fail finding(path, "would have other extended attributes")
       }
     })
   }

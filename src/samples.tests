@@ -8,8 +8,36 @@ import ./ext2/volume { Volume }
 
 pub type Content = file(Text) | folder | symlink(Text) | hard_link(Text)
 
+pub data Attribute { kind: u8, name: Text, value: List<u8> }
+
+pub fn user_attribute(name: Str, value: Str) -> Attribute {
+  Attribute { kind: 1, name, value: copy value.bytes }
+}
+
+// Each user and group is given as its number and its permissions.
+pub fn access_list(users: [(u32, u32)], groups: [(u32, u32)]) -> Attribute {
+  var value = List<u8>()
+  for word in [u32(1), 0x6_0001] { value.put_le32(word) }
+  for (tag, people) in [(u32(2), users), (u32(8), groups)] {
+    for (number, permissions) in people {
+      value.put_le32(tag | (permissions << 16))
+      value.put_le32(number)
+    }
+  }
+
+  Attribute { kind: 2, name: "", value }
+}
+
 // Any folders above the path are made too, and belong to root.
-pub data Item { path: Text, content: Content, user: u32 = 0, group: u32 = 0, modified: u32 = 0 }
+pub data Item {
+  path: Text,
+  content: Content,
+  user: u32 = 0,
+  group: u32 = 0,
+  modified: u32 = 0,
+  in_inode: List<Attribute> = [],  // These need inodes of 256 bytes.
+  in_block: List<Attribute> = [],
+}
 
 pub fn file(path: Str, text: Str) -> Item { Item { path, content: :file(text) } }
 
@@ -53,6 +81,35 @@ fn Builder.store(edit self, number: Int, blocks: [List<u8>]) {
   @inodes[number].charge_for(blocks.size + encoded.pointer_blocks.size, 1024)
 }
 
+// The values go at the end, as Linux puts them.
+fn pack(attributes: [Attribute], entries_at: Int, edit area: [u8]) {
+  var at = entries_at, value_at = area.size
+  for Attribute { kind, name, value } in attributes {
+    value_at -= value.size.round_up(4)
+    area[value_at..value_at + value.size].copy_from(value)
+    area[at..at + 2].copy_from([u8(name.size), kind])
+    area.store_le16(at + 2, u16(value_at))
+    area.store_le32(at + 8, u32(value.size))
+    area[at + 16..at + 16 + name.size].copy_from(name)
+    at += 16 + name.size.round_up(4)
+  }
+}
+
+fn Builder.add_attributes(edit self, item: Item, edit raw_inode: [u8]) {
+  if not item.in_inode.is_empty() {
+    raw_inode.store_le16(128, 32)
+    raw_inode.store_le32(160, 0xea02_0000)
+    pack(item.in_inode, 0, edit raw_inode[164..])
+  }
+
+  if not item.in_block.is_empty() {
+    block = @allocate()
+    raw_inode.store_le32(104, u32(block))
+    for i, word in [u32(0xea02_0000), 1, 1] { @image.store_le32(block * 1024 + i * 4, word) }
+    pack(item.in_block, 32, edit @image[block * 1024..(block + 1) * 1024])
+  }
+}
+
 fn Builder.new_inode(edit self, item: Item, kind: Kind, text: Str) -> Int {
   number = if item.path == "" { 2 } else { 10 + @inodes.size }
   is_inline = kind == :symlink and text.size < 60
@@ -61,6 +118,7 @@ fn Builder.new_inode(edit self, item: Item, kind: Kind, text: Str) -> Int {
   raw.store_le32(4, u32(text.size))
   raw.store_le32(16, item.modified)
   if is_inline { raw[40..40 + text.size].copy_from(text) }
+  @add_attributes(item, edit raw)
   @inodes[number] = Inode(raw)
   @inodes[number].set_owner(Owner { user: item.user, group: item.group })
   if not is_inline {

@@ -26,10 +26,18 @@ pub data Rule { tag: u16, permissions: u16, id: Id? }
 
 pub data AccessList { is_default: Bool, rules: List<Rule> }
 
+// Any attribute but an access control list. `kind` stands for the name's prefix, such as "user.".
+pub data Other { kind: u8, name: List<u8>, value: List<u8> }
+
+type Entry { at: Size, value_at: Size, value_end: Size }
 type Stored { entry_at: Size, value_at: Size, list: AccessList }
 
-// The access control lists in one inode or block, and where they are.
-pub type Attributes { entries: List<Size> = [], stored: List<Stored> = [] }
+// The attributes in one inode or block, and where they are.
+pub type Attributes {
+  entries: List<Entry> = [],
+  stored: List<Stored> = [],
+  pub readonly others: List<Other> = [],
+}
 
 pub fn Attributes.lists(self) -> List<AccessList> { @stored.map(stored => stored.list) }
 
@@ -56,18 +64,35 @@ fn parse(raw: [u8], entries_at: Size, values_from: Size) -> Attributes? {
   var found = Attributes {}, at = entries_at
   while (try raw.le32(at)) != 0 {
     entry = try raw.slice(at, at + entry_size)
-    if entry[0] == 0 and (entry[1] == access_kind or entry[1] == default_kind) {
-      value_at = values_from + Int(entry.load_le16(2))
-      value = try raw.slice(value_at, value_at + Int(entry.load_le32(8)))
+    name = try raw.slice(at + entry_size, at + entry_size + Int(entry[0]))
+
+    // An empty value's offset means nothing.
+    value_size = Int(entry.load_le32(8))
+    value_at = if value_size == 0 { raw.size } else { values_from + Int(entry.load_le16(2)) }
+    value = try raw.slice(value_at, value_at + value_size)
+    if name.is_empty() and (entry[1] == access_kind or entry[1] == default_kind) {
       list = AccessList { is_default: entry[1] == default_kind, rules: try parse_rules(value) }
       found.stored.push(Stored { entry_at: at, value_at, list })
+    } else {
+      found.others.push(Other { kind: entry[1], name, value })
     }
 
-    found.entries.push(at)
-    at += (entry_size + Int(entry[0])).round_up(4)
+    found.entries.push(Entry { at, value_at, value_end: value_at + value_size })
+    at += (entry_size + name.size).round_up(4)
   }
 
-  if found.stored.any(stored => stored.value_at < at + 4) { none } else { found }
+  if are_values_apart(found.entries, at + 4) { found } else { none }
+}
+
+// If a value shared bytes with another, or with the entries, translating a list could change it.
+fn are_values_apart(entries: [Entry], entries_end: Size) -> Bool {
+  var end = entries_end
+  for entry in entries.sorted_by(entry => entry.value_at) {
+    if entry.value_at < end { return false }
+    end = entry.value_end
+  }
+
+  true
 }
 
 table role_of(tag: u16) -> Role? {
@@ -141,7 +166,7 @@ pub fn translate_block(edit block: [u8], translate: fn(Id) -> Id) {
   if found.stored.is_empty() { return }
   found.translate(edit block, translate)
 
-  hashes = found.entries.map(at => block.load_le32(at + 12))
+  hashes = found.entries.map(entry => block.load_le32(entry.at + 12))
   var hash = u32(0)
   for entry_hash in hashes { hash = mix(hash, entry_hash) }
   block.store_le32(block_hash_at, if hashes.has(0) { 0 } else { hash })

@@ -54,3 +54,25 @@ test "a block that's cut short anywhere is refused" {
   expect in_block(block) is not none
   expect in_block(block[..each(0..block.size)]) is none
 }
+
+// Adds the attribute user.x after the list, whose own value is bytes 100 to 131.
+fn block_with_other(value_at: Int, value_size: Int) -> List<u8> {
+  var block = concat([block_with((may_read, 10), (may_write, 20), 10), "text"])
+  for i, word in [0x0101 + (value_at << 16), 0, value_size, 0, Int('x')] {
+    block.store_le32(48 + i * 4, u32(word))
+  }
+
+  block
+}
+
+test "another attribute is left alone, and may be empty" {
+  (value_at, value) = each((132, "text"), (0, ""), (104, ""))
+  var block = block_with_other(value_at, value.size)
+  translate_block(edit block, swap_users)
+  expect in_block(block)?.others == [Other { kind: 1, name: ['x'], value: copy value.bytes }]
+}
+
+test "a value is refused if it's in the header, the entries or a list, or past the end" {
+  expect in_block(block_with_other(each(72, 96), 4)) is not none
+  expect in_block(block_with_other(each(4, 44, 71, 97, 112, 131, 133), 4)) is none
+}

@@ -2,7 +2,7 @@
 // bookkeeping disagrees with itself, since a merge would then take some file's blocks for free.
 import bitset { BitSet }
 import ../devices { View }
-import ./attributes { AccessList }
+import ./attributes { AccessList, Attributes, Other }
 import ./block_map { BlockMap }
 import ./fault { Fault }
 import ./folder { Folder, Tree }
@@ -32,14 +32,24 @@ pub type Volume {
 
 pub fn Volume.geometry(self) -> Geometry { @superblock.geometry }
 
-pub fn Volume.access_lists(self, inode: Inode) -> List<AccessList> {
-  var lists = (attributes.in_inode(inode) else panic("`read` checks attributes")).lists()
+// Visits the attributes in the inode, and then those in its block.
+fn Volume.visit_attributes(self, inode: Inode, visit: fn(Attributes)) {
+  visit(attributes.in_inode(inode) else panic("`read` checks attributes"))
   if inode.attribute_block() is some(block) {
-    shared = attributes.in_block(@attribute_blocks[block]) else panic("`read` checks attributes")
-    lists.append(shared.lists())
+    visit(attributes.in_block(@attribute_blocks[block]) else panic("`read` checks attributes"))
   }
+}
 
+pub fn Volume.access_lists(self, inode: Inode) -> List<AccessList> {
+  var lists = List<AccessList>()
+  @visit_attributes(inode, found => lists.append(found.lists()))
   lists
+}
+
+pub fn Volume.other_attributes(self, inode: Inode) -> List<Other> {
+  var others = List<Other>()
+  @visit_attributes(inode, found => others.extend(found.others))
+  others
 }
 
 pub fn read_superblock(view: View) -> List<u8> {
