@@ -4,11 +4,14 @@
 import ./changes { Change }
 import ./clashes { Side }
 import ./devices { Devices }
+import ./ext2/attributes { AccessList, Id }
 import ./ext2/block_map { Run }
 import ./ext2/fault { Fault }
+import ./ext2/inode { Inode }
 import ./ext2/superblock { Block, InodeNumber, root }
 import ./ext2/volume { File, Volume }
 import ./joining { Job }
+import ./owners { Table }
 import ./patch { Patch }
 import ./paths
 
@@ -27,35 +30,49 @@ pub fn check(job: Job, listed: [Change], patch: Patch, devices: Devices) -> Verd
 }
 
 fn compare(job: Job, listed: [Change], offset: Block, after: Volume) {
-  // The old inode that each new one stands for. Only a merged folder may stand for two.
+  // The old inode that each new one stands for. A merged folder stands for the first volume's.
   var origins = Map<InodeNumber, (Side, InodeNumber)>()
-  origins[root] = (:first, root)
   for side in Side.all {
     before = job.volume(side)
     moves = changes.moves(listed, side)
-    paths.walk(before.tree, root, "", (path, old_number) => {
+    visit_paths(before, (path, old_number) => {
       new_path = if moves.get(path) is some(moved) { moved[..] } else { path }
       number = paths.find(after.tree, new_path) else fail finding(path, "would be lost")
       was = before.files[old_number]
       now = after.files[number]
       origin = origins.get_or_insert(number, (side, old_number))
       if origin != (side, old_number) {
-        is_merged = was.kind == :folder and now.kind == :folder and moves.has(path)
+        is_merged = was.kind == :folder
+          and now.kind == :folder
+          and origin.0 != side
+          and moves.has(path)
+          and new_path == path
         if not is_merged { fail finding(path, "would be another file") }
       } else if not has_same_contents(was, now, if side == :first { 0 } else { offset }) {
         fail finding(path, "would have other contents")
-      } else if not has_same_details(job, side, was, after, now) {
+      } else if not has_same_details(job, side, was.inode, after, now.inode) {
         fail finding(path, "would have the wrong owner, permissions or time")
       } else if before.other_attributes(was.inode) != after.other_attributes(now.inode) {
         fail finding(path, "would have other extended attributes")
+      } else if was.kind != :folder and was.inode.links() != now.inode.links() {
+        fail finding(path, "would have more or fewer names")
       }
     })
+
+    for path, _ in moves {
+      if paths.find(before.tree, path) is none { fail finding(path, "is listed, but wasn't there") }
+    }
   }
 
   if origins.size != after.files.size { fail Finding { message: "there would be an extra file" } }
 }
 
-fn finding(path: [u8], what: Str) -> Finding { Finding { message: "{paths.escaped(path)} {what}" } }
+fn visit_paths<E>(source: Volume, visit: fn([u8], InodeNumber) fails E) {
+  visit("", root)
+  paths.walk(source.tree, root, "", visit)
+}
+
+fn finding(path: [u8], what: Str) -> Finding { Finding { message: "{paths.shown(path)} {what}" } }
 
 fn has_same_contents(was: File, now: File, offset: Block) -> Bool {
   if was.kind != now.kind { return false }
@@ -67,15 +84,27 @@ fn has_same_contents(was: File, now: File, offset: Block) -> Bool {
     and was.map.runs.size == now.map.runs.size
 }
 
-fn has_same_details(job: Job, side: Side, was: File, after: Volume, now: File) -> Bool {
-  var owner = was.inode.owner(), lists = job.volume(side).access_lists(was.inode)
-  if side == :second {
-    owner = job.owners.translate_owner(owner)
-    lists = lists.map(list => list.translated(id => job.owners.translate(id)))
+// This looks owners up for itself. If it used the planner's translation, it would share any slip.
+fn has_same_details(job: Job, side: Side, was: Inode, after: Volume, now: Inode) -> Bool {
+  if not was.has_same_fixed_fields(now) { return false }
+  old_lists = job.volume(side).access_lists(was)
+  new_lists = after.access_lists(now)
+  if side == :first { return now.owner() == was.owner() and new_lists == old_lists }
+
+  if new_lists.size != old_lists.size { return false }
+  for i, list in old_lists {
+    if not is_translation(job.owners, list, new_lists[i]) { return false }
   }
 
-  now.inode.owner() == owner
-    and after.access_lists(now.inode) == lists
-    and now.inode.permissions() == was.inode.permissions()
-    and now.inode.modified() == was.inode.modified()
+  job.owners.numbers.get(Id { role: :user, number: was.owner().user }) == now.owner().user
+    and job.owners.numbers.get(Id { role: :group, number: was.owner().group }) == now.owner().group
+}
+
+// POSIX keeps a list's rules in order of their tags, and then of their numbers.
+fn is_translation(table: Table, was: AccessList, now: AccessList) -> Bool {
+  expected = was.rules
+    .map(rule => (rule.tag, rule.id.map(id => table.numbers[id]), rule.permissions))
+    .sorted_by(((tag, number, _)) => (tag, number else 0))
+  now.is_default == was.is_default
+    and now.rules.map(rule => (rule.tag, rule.id?.number, rule.permissions)) == expected
 }

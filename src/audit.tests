@@ -1,6 +1,6 @@
 import io
 import system { FakeDisk }
-import ./owners
+import ./ext2/folder { Folder }
 import ./planning
 import ./samples { Item, Shape, access_list, file, image, user_attribute }
 
@@ -36,6 +36,16 @@ test "a right plan passes" {
 test "a list of changes that's wrong is caught" {
   expect findings((edit _, edit listed) => listed.truncate(1)) == "/a would be another file"
   expect findings((edit _, edit listed) => listed[1].to.push('x')) == "/a would be lost"
+  expect findings((edit _, edit listed) => listed.remove_range(0, 1)) == "/ would be another file"
+
+  unknown = Change { reason: :renamed, side: :first, from: ['/', 'b'], to: ['/', 'a'] }
+  expect findings((edit _, edit listed) => listed.push(unknown)) == "/b is listed, but wasn't there"
+}
+
+test "folders are only merged if they had the same path" {
+  folders = image([Item { path: "/d", content: :folder }, Item { path: "/e", content: :folder }])
+  expect findings_of(folders, folders, (edit _, edit listed) => listed[1].to = ['/', 'e'])
+    == "/d would be another file"
 }
 
 test "a wrong inode is caught" {
@@ -49,6 +59,45 @@ test "a wrong inode is caught" {
     == "it's damaged: block 9 is used twice (run e2fsck)"
 }
 
+test "a wrong owner, mode, time or flag is caught, in the root or in either volume's file" {
+  (inode_at, path) = each((128, "/"), (256, "/a"), (512, "/b"))
+  at = inode_at + each(0, 2, 8, 12, 16, 24, 32, 100, 120, 122)
+  found = findings((edit planned, edit _) => {
+    // The root's block has no other change, so it isn't in the plan.
+    edit inodes =
+      planned.blocks.get_or_insert(if path == "/" { 5 } else { 6 }, Fs.files["a"][5120..6144])
+    inodes.grow_to(1024, 0)
+    inodes[at] ^= 1
+  })
+
+  expect found == "{path} would have the wrong owner, permissions or time"
+}
+
+// Gives the root folder, which is block 10, one more entry.
+fn add_to_root(edit planned: Patch, extra: Int) {
+  names = [("a", 11), ("a.from-second", 12), ("b", 13), ("extra", extra)]
+  entries = Map.of(names, ((name, number)) => (copy name.bytes, InodeNumber(number)))
+  planned.blocks[10] = folder.encode(root, Folder { parent: root, entries }, 1024, _ => :file)[0]
+}
+
+test "an extra name or an extra file is caught" {
+  with_name = findings((edit planned, edit _) => {
+    add_to_root(edit planned, 13)
+    planned.blocks[6][512 + 26] = 2
+  })
+
+  with_file = findings((edit planned, edit _) => {
+    add_to_root(edit planned, 14)
+    planned.blocks[4][1] |= 0x20
+    planned.blocks[6].grow_to(1024, 0)
+    planned.blocks[6][640 + 1] = 0x80
+    planned.blocks[6][640 + 26] = 1
+  })
+
+  expect with_name == "/b would have more or fewer names"
+  expect with_file == "there would be an extra file"
+}
+
 // The second volume has one file, with attributes in its inode and in a block. `right` is replaced
 // by `wrong` in the one block of the plan that has it.
 fn findings_with(right: [u8], wrong: [u8]) -> Text {
@@ -59,6 +108,7 @@ fn findings_with(right: [u8], wrong: [u8]) -> Text {
   }
 
   findings_of(image([]), image([item], Shape { inode_size: 256 }), (edit planned, edit _) => {
+    for _, edit bytes in planned.blocks { bytes.grow_to(1024, 0) }
     expect planned.blocks.count((_, bytes) => bytes.contains(right)) == 1
     for _, edit bytes in planned.blocks { bytes = bytes.replace(right, wrong) }
   })
@@ -69,4 +119,17 @@ test "a wrong name or value of an extended attribute is caught" {
     each(("case", "vase"), ("4217", "4218"), ("branch", "brunch"), ("Rabat", "Sabat"))
   expect findings_with(right, right) == "none"
   expect findings_with(right, wrong) == "/a would have other extended attributes"
+}
+
+fn rules(words: [Int]) -> List<u8> { words.flat_map(word => concat([u32(word).le_bytes()])) }
+
+test "a wrong access control list is caught" {
+  right = rules([0x6_0002, 71, 0x4_0002, 72, 0x4_0008, 73])
+  wrong = each(
+    [0x4_0002, 1, 0x6_0002, 2, 0x4_0008, 1],     // not translated
+    [0x4_0002, 72, 0x6_0002, 71, 0x4_0008, 73],  // out of order
+    [0x4_0002, 71, 0x6_0002, 72, 0x4_0008, 73],  // the users have each other's permissions
+    [0x6_0002, 71, 0x4_0002, 72, 0x4_0008, 72],  // the group was looked up as a user
+  )
+  expect findings_with(right, rules(wrong)) == "/a would have the wrong owner, permissions or time"
 }

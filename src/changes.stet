@@ -36,12 +36,8 @@ pub fn moves(changes: [Change], side: Side) -> Map<VolumePath, VolumePath> {
 pub fn report(changes: [Change]) -> Text {
   var text = ""
   for Change { reason, side, from, to } in changes.sorted_by(change => change.from[..]) {
-    text.add("{reason.word}\t{side.name}\t{shown(from)}\t{shown(to)}\n")
+    text.add("{reason.word}\t{side.name}\t{paths.shown(from)}\t{paths.shown(to)}\n")
   }
 
   text
-}
-
-fn shown(path: [u8]) -> Text {
-  if path.is_empty() { "/" } else { paths.escaped(path) }
 }

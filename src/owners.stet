@@ -7,7 +7,7 @@ import ./ext2/volume { Volume }
 // The largest number stands for "no owner" in Linux's system calls.
 type NewNumber = u32 where it < 0xffff_ffff
 
-pub type Table { numbers: Map<Id, u32> }
+pub type Table { pub readonly numbers: Map<Id, u32> }
 
 pub type Problem =
   | bad_line(Size)

@@ -46,6 +46,11 @@ pub fn escaped(path: [u8]) -> Text {
   text
 }
 
+// The same, but with a slash for the root.
+pub fn shown(path: [u8]) -> Text {
+  if path.is_empty() { "/" } else { escaped(path) }
+}
+
 fn is_plain(char: Char) -> Bool {
   char >= ' ' and char != '\\' and not char.is_unsafe_to_print()
 }

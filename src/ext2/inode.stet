@@ -9,12 +9,14 @@ const sector_size = 512
 const mode_at = 0
 const user_at = 2
 const size_at = 4
+const times_at = 8
 const modified_at = 16
 const group_at = 24
 const links_at = 26
 const sectors_at = 28
 const flags_at = 32
 const slots_at = 40
+const generation_at = 100
 const attribute_block_at = 104
 const size_high_at = 108
 const user_high_at = 120
@@ -149,4 +151,19 @@ pub fn Inode.charge_for(edit self, mapped_blocks: Size, block_size: BlockSize) {
 // Says that a folder's blocks have no hash index.
 pub fn Inode.drop_index(edit self) {
   @raw.store_le32(flags_at, @raw.load_le32(flags_at) & ~indexed_flag)
+}
+
+// Compares the fields that no merge changes, such as the mode, the flags and all of the times.
+pub fn Inode.has_same_fixed_fields(self, other: Inode) -> Bool {
+  fixed = [
+    (mode_at, user_at),
+    (times_at, group_at),
+    (flags_at + 4, slots_at),
+    (generation_at, attribute_block_at),
+    (size_high_at + 4, user_high_at),
+    (group_high_at + 2, @fields_end()),
+  ]
+
+  fixed.all(((from, to)) => @raw.slice(from, to) == other.raw.slice(from, to))
+    and ((@raw.load_le32(flags_at) ^ other.raw.load_le32(flags_at)) & ~indexed_flag) == 0
 }
