@@ -52,13 +52,17 @@ fn parse_line(line: Str) -> (Id, NewNumber)? {
 // control list. It names all who are missing, so that one edit can mend the table.
 pub fn Table.check(self, source: Volume) {
   claim if succeeds {
-    every _, file in source.files { @has_owner(file.inode.owner()) }
+    every _, file in source.files {
+      @has_owner(file.inode.owner()) and @has_everyone_in(source.access_lists(file.inode))
+    }
   }
 
   var missing = Set<Id>()
   for _, file in source.files {
     invariant every number, done in source.files {
-      _rest.has(number) or missing.size > 0 or @has_owner(done.inode.owner())
+      _rest.has(number)
+        or missing.size > 0
+        or (@has_owner(done.inode.owner()) and @has_everyone_in(source.access_lists(done.inode)))
     }
 
     owner = file.inode.owner()
@@ -75,6 +79,14 @@ spec fn Table.has_owner(self, owner: Owner) -> Bool {
     and @numbers.has(Id { role: :group, number: owner.group })
 }
 
+spec fn Table.has_everyone_in(self, lists: [AccessList]) -> Bool {
+  every list in lists {
+    every rule in list.rules {
+      if rule.id is some(id) { @numbers.has(id) }
+    }
+  }
+}
+
 fn sort_key(id: Id) -> (Int, u32) { (Int(id.role), id.number) }
 
 fn Table.note_if_missing(self, id: Id, edit missing: Set<Id>) {
@@ -86,6 +98,7 @@ fn Table.note_if_missing(self, id: Id, edit missing: Set<Id>) {
 
 fn Table.check_lists(self, lists: [AccessList], edit missing: Set<Id>) {
   claim missing.size >= (old missing).size
+  claim if succeeds { missing.size > 0 or @has_everyone_in(lists) }
 
   for list in lists {
     @check_list(list.rules.filter_map(rule => rule.id), edit missing)
@@ -95,6 +108,9 @@ fn Table.check_lists(self, lists: [AccessList], edit missing: Set<Id>) {
 // Two people may become one, but not if that would give them two rules in one list.
 fn Table.check_list(self, ids: [Id], edit missing: Set<Id>) {
   claim missing.size >= (old missing).size
+  claim if succeeds {
+    missing.size > 0 or every id in ids { @numbers.has(id) }
+  }
 
   var named = Set<Id>()
   for id in ids {
@@ -106,10 +122,15 @@ fn Table.check_list(self, ids: [Id], edit missing: Set<Id>) {
 }
 
 pub fn Table.translate(self, id: Id) -> Id {
+  claim result.role == id.role and @numbers.get(id) == result.number
+
   Id { ..id, number: @numbers.get(id) else panic("`check` finds a missing owner first") }
 }
 
 pub fn Table.translate_owner(self, owner: Owner) -> Owner {
+  claim @numbers.get(Id { role: :user, number: owner.user }) == result.user
+  claim @numbers.get(Id { role: :group, number: owner.group }) == result.group
+
   Owner {
     user: @translate(Id { role: :user, number: owner.user }).number,
     group: @translate(Id { role: :group, number: owner.group }).number,

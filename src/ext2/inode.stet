@@ -73,6 +73,8 @@ pub fn Inode.owner(self) -> Owner {
 }
 
 pub fn Inode.set_owner(edit self, owner: Owner) {
+  claim @owner() == owner
+
   @raw.store_le16(user_at, u16.wrap(owner.user))
   @raw.store_le16(user_high_at, u16(owner.user >> 16))
   @raw.store_le16(group_at, u16.wrap(owner.group))
