@@ -12,6 +12,7 @@
 import bitset { BitSet }
 import ./devices { Devices }
 import ./ext2/superblock { Block, BlockSize, superblock_at, superblock_size }
+import ./ext2/volume { Volume }
 import ./journal { Journal }
 import ./marker { Marker }
 import ./patch { Patch }
@@ -19,43 +20,89 @@ import ./patch { Patch }
 const sector_size = 512
 const max_blocks_per_write = 256
 
-// A merge that's ready to be written.
-pub type Transaction { patch: Patch, journal: Journal, data_blocks: BitSet }
+// A patch that changes no data block. `second_start` is where the second device starts, in bytes.
+pub type SafePatch { pub readonly patch: Patch, second_start: Size, data_blocks: BitSet }
   claim every block, _ in @patch.blocks { not @data_blocks.has(block) }
-  claim every block in @journal.blocks { not @data_blocks.has(block) }
 
-// Returns none if any of the blocks to be written is one of `data_blocks`.
-pub fn Transaction.new(
+  // The blocks with the superblocks aren't data, and the rest of the patch can't erase a marker.
+  claim every block in superblock_blocks(@patch.block_size, @second_start) {
+    not @data_blocks.has(block) and every patched, _ in @patch.blocks { patched != block }
+  }
+
+// Returns none if the patch isn't safe.
+pub fn SafePatch.new(
   take patch: Patch,
-  take journal: Journal,
+  second_start: Size,
   take data_blocks: BitSet,
-) -> Transaction? {
-  if patch.blocks.any((block, _) => data_blocks.has(block)) { return none }
-  if journal.blocks.any(block => data_blocks.has(block)) { return none }
-  Transaction { patch, journal, data_blocks }
+) -> SafePatch? {
+  reserved = superblock_blocks(patch.block_size, second_start)
+  if reserved.any(block => data_blocks.has(block)) { return none }
+  if patch.blocks.any((block, _) => data_blocks.has(block) or reserved.has(block)) { return none }
+  SafePatch { patch, second_start, data_blocks }
+}
+
+// Returns the blocks that have the first and the last byte of each superblock.
+fn superblock_blocks(block_size: BlockSize, second_start: Size) -> [Int; 4] {
+  last = superblock_at + superblock_size - 1
+  [
+    superblock_at / block_size,
+    last / block_size,
+    (second_start + superblock_at) / block_size,
+    (second_start + last) / block_size,
+  ]
+}
+
+pub spec fn SafePatch.protects(self, byte: Int) -> Bool {
+  @data_blocks.has(byte / @patch.block_size)
+}
+
+// Whether it protects all the data of a volume that starts at this byte of the devices.
+pub spec fn SafePatch.protects_all(self, source: Volume, start: Int) -> Bool {
+  every byte: Size {
+    if source.has_data_at(byte - start) { @protects(byte) }
+  }
+}
+
+// A merge that's ready to be written.
+pub type Transaction { pub readonly safe: SafePatch, pub readonly journal: Journal }
+  // The journal is over no data or superblock, and writing the patch leaves it whole.
+  claim every block in @journal.blocks { @safe.is_spare(block) }
+
+fn SafePatch.is_spare(self, block: Block) -> Bool {
+  not @data_blocks.has(block)
+    and not @patch.blocks.has(block)
+    and not superblock_blocks(@patch.block_size, @second_start).has(block)
+}
+
+// Returns none if the journal has a block that isn't spare.
+pub fn Transaction.new(take safe: SafePatch, take journal: Journal) -> Transaction? {
+  if not journal.blocks.all(block => safe.is_spare(block)) { return none }
+  Transaction { safe, journal }
 }
 
 pub fn Transaction.write(self, to: Devices) {
-  // Apart from the two superblocks, no byte that's written is in a data block.
+  // No byte that's written is in a data block.
   claim before Devices.write(_, at, bytes) {
-    is_in_superblock(at, bytes.size, 0)
-      or is_in_superblock(at, bytes.size, to.start_of(1))
-      or every byte in at..at + bytes.size { not @data_blocks.has(byte / @patch.block_size) }
+    every byte in at..at + bytes.size { not @safe.protects(byte) }
   }
 
   write_blocks(
     to,
-    @patch.block_size,
+    @safe.patch.block_size,
     @journal.blocks,
     (index, edit block) => @journal.fill(index, edit block),
   )
   to.sync()
 
   first = stored_superblock(to, 0)
-  second = stored_superblock(to, to.start_of(1))
+  second = stored_superblock(to, @safe.second_start)
   note = Marker { side: :first, first_id: marker.volume_id(first), journal: @journal.location() }
-  write_first_sector(to, to.start_of(1), marker.marked(second, Marker { ..note, side: :second }))
-  finish(to, marker.marked(first, note), @patch)
+  write_first_sector(to, @safe.second_start, marker.marked(second, Marker {
+    ..note,
+    side: :second,
+  }))
+
+  finish(to, marker.marked(first, note), @safe.patch)
 }
 
 spec fn is_in_superblock(at: Int, size: Int, volume_start: Int) -> Bool {

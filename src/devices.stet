@@ -22,7 +22,15 @@ pub fn open(paths: [Path], access: Access) -> Devices {
 }
 
 // Returns where the device with this index starts. One past the last gives where they all end.
-pub fn Devices.start_of(self, index: Size) -> Size { @list[..index].sum(device => device.size) }
+pub fn Devices.start_of(self, index: Size) -> Size {
+  claim if index == 1 { result == @first_size() }
+
+  @list[..index].sum(device => device.size)
+}
+
+pub spec fn Devices.first_size(self) -> Int {
+  if @list.is_empty() { 0 } else { @list[0].size }
+}
 
 pub fn Devices.size(self) -> Size { @start_of(@list.size) }
 

@@ -2,7 +2,7 @@
 import ./audit
 import ./changes { Change }
 import ./clashes { Side }
-import ./commit { Transaction }
+import ./commit { SafePatch, Transaction }
 import ./devices { Devices }
 import ./ext2/fault { Fault }
 import ./ext2/superblock
@@ -72,12 +72,39 @@ fn read_side(pair: Devices, side: Side) -> Volume {
   }
 }
 
+spec fn was_read(side: Side, source: Volume) -> Bool {
+  any read_side(_, asked) returned found { asked == side and identical(found, source) }
+}
+
 // Does all that can go wrong with a merge, short of writing it. The merge mustn't have started.
 pub fn prepare(pair: Devices, table: Table, policy: Policy) -> Prepared {
   // The owners that are checked are the second volume's.
   claim if succeeds {
     any read_side(_, side) returned found {
       side == :second and Table.check(source: found) returned _
+    }
+  }
+
+  // The very patch and list that are returned passed the audit, against the volumes that were read.
+  // Every data block of both is protected.
+  claim if succeeds {
+    any audit.check(job, listed, audited, _) returned :sound(_) {
+      was_read(:first, job.first)
+        and was_read(:second, job.second)
+        and identical(audited, result.transaction.safe.patch)
+        and listed == result.changes
+    }
+  }
+
+  claim if succeeds {
+    any read_side(_, side) returned found {
+      side == :first and result.transaction.safe.protects_all(found, 0)
+    }
+  }
+
+  claim if succeeds {
+    any read_side(_, side) returned found {
+      side == :second and result.transaction.safe.protects_all(found, pair.first_size())
     }
   }
 
@@ -103,7 +130,32 @@ pub fn prepare(pair: Devices, table: Table, policy: Policy) -> Prepared {
     + "{after.data_blocks.count().with_noun("data block", "data blocks")} left in place, "
     + "{(planned.blocks.size + 2).with_commas()} bookkeeping blocks rewritten"
 
-  transaction = Transaction(planned, placed, after.data_blocks)
-    else panic("the plan would write over a data block, so nothing was written")
+  transaction = Transaction(protect(planned, first, second, offset), placed)
+    else panic("the journal would be in a block that's needed, so nothing was written")
   Prepared { transaction, changes: take joined.changes, summary }
+}
+
+fn protect(
+  take planned: Patch,
+  first: Volume,
+  second: Volume,
+  offset: superblock.Block,
+) -> SafePatch {
+  proved require first.geometry().block_size == planned.block_size
+  proved require second.geometry().block_size == planned.block_size
+  claim identical(result.patch, planned)
+  claim result.protects_all(first, 0) and result.protects_all(second, offset * planned.block_size)
+
+  block_size = planned.block_size
+  prove every byte: Size {
+    if byte >= offset * block_size {
+      (byte - offset * block_size) / block_size + offset == byte / block_size
+    }
+  }
+
+  SafePatch(
+    planned,
+    offset * block_size,
+    planning.both(first.data_blocks, second.data_blocks, offset),
+  ) else panic("the plan would write over a data block, so nothing was written")
 }

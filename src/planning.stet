@@ -37,6 +37,11 @@ type Planner {
 
 // Returns the address that the second volume's block 0 gets.
 pub fn offset_of_second(job: Job, devices: Devices) -> Block {
+  claim if succeeds {
+    job.second.geometry().block_size == job.first.geometry().block_size
+      and result * job.first.geometry().block_size == devices.first_size()
+  }
+
   block_size = job.first.geometry().block_size
   if job.second.geometry().block_size != block_size {
     fail Misfit.block_sizes_differ(block_size, job.second.geometry().block_size)
@@ -50,12 +55,30 @@ pub fn offset_of_second(job: Job, devices: Devices) -> Block {
 
 // Returns the blocks of both volumes in one set, at their addresses in the joined one.
 pub fn both(first: BitSet, second: BitSet, offset: Block) -> BitSet {
-  var blocks = copy first
-  for block in second.iter() { blocks.add(block + offset) }
+  claim every block: Int {
+    if first.has(block) { result.has(block) }
+  }
+
+  claim every block: Size {
+    if second.has(block) { result.has(block + offset) }
+  }
+
+  var blocks = copy first, next = 0
+  while second.first_from(next) is some(block) {
+    invariant every done: Size {
+      if done < next and second.has(done) { blocks.has(done + offset) }
+    }
+
+    blocks.add(block + offset)
+    next = block + 1
+  }
+
   blocks
 }
 
 pub fn plan(job: Job, joined: Joined, devices: Devices) -> Patch {
+  claim if succeeds { result.block_size == job.first.geometry().block_size }
+
   offset = offset_of_second(job, devices)
   var planner = Planner {
     job,

@@ -3,7 +3,7 @@
 import bitset { BitSet }
 import ../devices { View }
 import ./attributes { AccessList, Attributes, Other }
-import ./block_map { BlockMap }
+import ./block_map { BlockMap, Run }
 import ./fault { Fault }
 import ./folder { Folder, Tree }
 import ./group { Group }
@@ -28,6 +28,21 @@ pub type Volume {
   // The blocks that hold the bytes of files and the targets of symbolic links. Every other block
   // that's in use is bookkeeping.
   pub readonly data_blocks: BitSet = BitSet.new(),
+}
+  // No block of any file is left out of the data blocks.
+  claim every _, file in @files {
+    file.kind == :folder or has_runs(@data_blocks, file.map.runs)
+  }
+
+spec fn has_runs(blocks: BitSet, runs: [Run]) -> Bool {
+  every run in runs {
+    every block in run.start..run.start + run.count { blocks.has(block) }
+  }
+}
+
+// `byte` counts from the start of the volume.
+pub spec fn Volume.has_data_at(self, byte: Int) -> Bool {
+  byte >= 0 and @data_blocks.has(byte / @superblock.geometry.block_size)
 }
 
 pub fn Volume.geometry(self) -> Geometry { @superblock.geometry }
@@ -169,10 +184,23 @@ fn Volume.read_file(edit self, edit reader: Reader, number: InodeNumber, take fo
     @tree[number] = read_folder(reader, number, file)
       else fail Fault.damaged("the folder with inode {number} can't be read")
   } else {
-    for run in file.map.runs { _ = @data_blocks.add_range(run.start, run.start + run.count) }
+    add_runs(edit @data_blocks, file.map.runs)
   }
 
   @files[number] = file
+}
+
+fn add_runs(edit blocks: BitSet, runs: [Run]) {
+  claim has_runs(blocks, runs)
+  claim every block: Int {
+    if (old blocks).has(block) { blocks.has(block) }
+  }
+
+  for i, run in runs {
+    invariant has_runs(blocks, runs[..i])
+
+    _ = blocks.add_range(run.start, run.start + run.count)
+  }
 }
 
 fn Volume.read_attributes(edit self, edit reader: Reader, number: InodeNumber, found: Inode) {
