@@ -102,22 +102,17 @@ pub fn Transaction.write(self, to: Devices) {
     side: :second,
   }))
 
-  finish(to, marker.marked(first, note), @safe.patch)
-}
-
-spec fn is_in_superblock(at: Int, size: Int, volume_start: Int) -> Bool {
-  volume_start + 1024 <= at and at + size <= volume_start + 2048
+  finish(to, marker.marked(first, note), @safe)
 }
 
 // Steps 3 to 5. The marker is written even if it seems to be there, since after a failed sync it
 // may only be in memory.
-pub fn finish(to: Devices, marked_superblock: [u8], patch: Patch) {
+pub fn finish(to: Devices, marked_superblock: [u8], safe: SafePatch) {
   claim before Devices.write(_, at, bytes) {
-    is_in_superblock(at, bytes.size, 0) or every byte in at..at + bytes.size {
-      any block, _ in patch.blocks { block == byte / patch.block_size }
-    }
+    every byte in at..at + bytes.size { not safe.protects(byte) }
   }
 
+  patch = safe.patch
   write_first_sector(to, 0, marked_superblock)
 
   blocks = patch.blocks.keys().sorted()

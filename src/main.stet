@@ -88,7 +88,11 @@ fn merge(first: cli.File, second: cli.File, options: MergeOptions) {
       "joined: {prepared.summary}"
     }
     :interrupted(marked_superblock, patch) => {
-      commit.finish(pair, marked_superblock, patch) catch cause { fail Unfinished { cause } }
+      safe = merging.resume(pair, patch) catch Unusable(problem) {
+        fail blame(problem, first, second)
+      }
+
+      commit.finish(pair, marked_superblock, safe) catch cause { fail Unfinished { cause } }
       "finished an interrupted merge, with the options and the report of the run that began it"
     }
     :finished => {

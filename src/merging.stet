@@ -159,3 +159,29 @@ fn protect(
     planning.both(first.data_blocks, second.data_blocks, offset),
   ) else panic("the plan would write over a data block, so nothing was written")
 }
+
+// Checks the patch of an interrupted merge. The old volumes may be half overwritten by now, so the
+// data blocks are found by reading the volume that the patch makes.
+pub fn resume(pair: Devices, take loaded: Patch) -> SafePatch {
+  claim if succeeds {
+    identical(result.patch, loaded)
+      and any volume.read returned after { result.protects_all(after, 0) }
+  }
+
+  after = volume.read(pair.preview(loaded)) catch Fault(fault) {
+    fail Unusable {
+      side: :first,
+      reason: "its unfinished merge wouldn't make a sound volume: {fault}",
+    }
+  }
+
+  if after.geometry().block_size == loaded.block_size
+      and SafePatch(loaded, pair.start_of(1), after.data_blocks) is some(safe) {
+    return safe
+  }
+
+  fail Unusable {
+    side: :first,
+    reason: "its unfinished merge would write over a file or a superblock",
+  }
+}

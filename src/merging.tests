@@ -1,3 +1,4 @@
+import bitset { BitSet }
 import io
 import system { FakeDisk }
 import ./browse
@@ -21,7 +22,8 @@ fn merge(first: Path, second: Path) {
   match progress(pair) {
     :not_started =>
       prepare(pair, owners.parse("user 0 5\ngroup 0 6"), :first).transaction.write(pair)
-    :interrupted(marked_superblock, found) => commit.finish(pair, marked_superblock, found)
+    :interrupted(marked_superblock, found) =>
+      commit.finish(pair, marked_superblock, resume(pair, found))
     :finished => commit.confirm(pair)
   }
 }
@@ -96,5 +98,53 @@ test "a damaged journal isn't written" {
   Fs.files["a"][note.journal.head * 1024 + 100] ^= 1
   before = copy Fs.files
   expect merge("a", "b") fails Unusable { side: :first, .. }
+  expect Fs.files == before
+}
+
+// Changes the patch in an interrupted merge's journal, and gives the markers its new checksum.
+fn alter_journal(alter: fn(edit Patch)) {
+  pair = devices.open(["a", "b"], :change)
+  :interrupted(first, found) = progress(pair) else panic("the merge isn't interrupted")
+  var altered = copy found
+  alter(edit altered)
+
+  placed = journal.place(altered, BitSet.new(), 110, 128)  // These blocks are free.
+  for index, block in placed.blocks {
+    var bytes = List.filled(1024, u8(0))
+    placed.fill(index, edit bytes)
+    pair.write(block * 1024, bytes)
+  }
+
+  for side in Side.all {
+    note = marker.Marker { side, first_id: marker.volume_id(first), journal: placed.location() }
+    pair.write(pair.start_of(Int(side)) + 1024, marker.marked(raw_superblock(pair, side), note))
+  }
+}
+
+test "a journal that's whole is finished from, wherever it is" {
+  interrupt_merge()
+  alter_journal((edit _) => {})
+  merge("a", "b")
+  expect_merged()
+}
+
+test "but not if its patch is over either volume's data" {
+  interrupt_merge()
+
+  // These are the first blocks of /d/a and /e/b.
+  block = each(10, 64 + 14)
+  expect (Fs.files["a"] + Fs.files["b"])[block * 1024..].starts_with("0 1 2 ")
+  alter_journal((edit found) => found.blocks[block] = [])
+  before = copy Fs.files
+  expect merge("a", "b") fails Unusable { reason, .. }
+    and reason == "its unfinished merge would write over a file or a superblock"
+  expect Fs.files == before
+}
+
+test "or if a file has been given one of the patch's blocks since the merge began" {
+  interrupt_merge()
+  Fs.files["a"][24 * 1024] = 2  // /d/a's pointer block now leads to the group descriptors.
+  before = copy Fs.files
+  expect merge("a", "b") fails Unusable { reason, .. } and reason.contains("block 2 is used twice")
   expect Fs.files == before
 }
