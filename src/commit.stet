@@ -10,11 +10,12 @@
 // After it, the next run loads the journal and repeats steps 3 to 5. This relies on a device
 // writing one sector either whole or not at all.
 import bitset { BitSet }
+import ./clashes { Side }
 import ./devices { Devices }
 import ./ext2/superblock { Block, BlockSize, superblock_at, superblock_size }
 import ./ext2/volume { Volume }
 import ./journal { Journal }
-import ./marker { Marker }
+import ./marker { Marker, Raw }
 import ./patch { Patch }
 
 const sector_size = 512
@@ -86,13 +87,23 @@ pub fn Transaction.write(self, to: Devices) {
     every byte in at..at + bytes.size { not @safe.protects(byte) }
   }
 
-  write_blocks(
-    to,
-    @safe.patch.block_size,
-    @journal.blocks,
-    (index, edit block) => @journal.fill(index, edit block),
-  )
-  to.sync()
+  // No superblock changes until the journal is durable.
+  claim before write_first_sector(_, _, _) { Transaction.write_journal returned _ and is_durable() }
+
+  // The second's marker comes before any other change to a superblock, and both lead to the
+  // journal.
+  claim before write_first_sector(_, start, raw) {
+    (start == @safe.second_start and @is_marker(raw, :second)) or @has_marked_second()
+  }
+
+  claim before finish(_, raw, safe) {
+    @has_marked_second() and @is_marker(raw, :first) and identical(safe, @safe)
+  }
+
+  claim if succeeds { finish returned _ }
+  claim never uses Devices.write except [Transaction.write_journal, write_first_sector, finish]
+
+  @write_journal(to)
 
   first = stored_superblock(to, 0)
   second = stored_superblock(to, @safe.second_start)
@@ -105,15 +116,102 @@ pub fn Transaction.write(self, to: Devices) {
   finish(to, marker.marked(first, note), @safe)
 }
 
+// No write or sync has failed, and each write has been followed by a sync.
+spec fn is_durable() -> Bool {
+  Devices.write never failed
+    and Devices.sync never failed
+    and after Devices.write(_, _, _) returned _ { Devices.sync returned _ }
+}
+
+spec fn Transaction.is_marker(self, raw: Raw, side: Side) -> Bool {
+  marker.read(raw) is some(note) and note.side == side and note.journal == @journal.location()
+}
+
+spec fn Transaction.has_marked_second(self) -> Bool {
+  any write_first_sector(_, start, raw) returned _ {
+    start == @safe.second_start and @is_marker(raw, :second)
+  }
+}
+
 // Steps 3 to 5. The marker is written even if it seems to be there, since after a failed sync it
 // may only be in memory.
-pub fn finish(to: Devices, marked_superblock: [u8], safe: SafePatch) {
+pub fn finish(to: Devices, marked_superblock: Raw, safe: SafePatch) {
+  proved require marker.read(marked_superblock) is not none
   claim before Devices.write(_, at, bytes) {
     every byte in at..at + bytes.size { not safe.protects(byte) }
   }
 
-  patch = safe.patch
+  // The old bookkeeping is only overwritten while the first's marker is durably in place.
+  claim before write_patch(_, written) {
+    is_durable()
+      and identical(written, safe.patch)
+      and last write_first_sector(_, 0, marked_superblock) returned _
+  }
+
+  // The marker is only replaced once the whole patch is durable.
+  claim before write_first_sector(_, start, raw) {
+    start == 0 and is_durable() and (raw == marked_superblock or write_patch returned _)
+  }
+
+  claim if succeeds {
+    is_durable()
+      and write_patch returned _
+      and last write_first_sector(_, 0, safe.patch.superblock) returned _
+  }
+
+  claim never uses Devices.write except [write_first_sector, write_patch]
+
   write_first_sector(to, 0, marked_superblock)
+  write_patch(to, safe.patch)
+  write_first_sector(to, 0, safe.patch.superblock)
+}
+
+// Makes sure that a finished merge's last write is durable.
+pub fn confirm(to: Devices) { write_first_sector(to, 0, stored_superblock(to, 0)) }
+
+fn stored_superblock(from: Devices, volume_start: Size) -> Raw {
+  from.read(volume_start + superblock_at, superblock_size)
+}
+
+fn write_first_sector(to: Devices, volume_start: Size, raw: Raw) {
+  claim before Devices.write(_, at, bytes) { at == volume_start + 1024 and bytes == raw[..512] }
+  claim if succeeds { Devices.write returned _ and is_durable() }
+
+  to.write(volume_start + superblock_at, raw[..sector_size])
+  to.sync()
+}
+
+fn Transaction.write_journal(self, to: Devices) {
+  claim before Devices.write(_, at, bytes) {
+    every byte in at..at + bytes.size {
+      any block in @journal.blocks { block == byte / @safe.patch.block_size }
+    }
+  }
+
+  claim if succeeds {
+    is_durable() and every block in @journal.blocks { was_written(block, @safe.patch.block_size) }
+  }
+
+  write_blocks(to, @safe.patch.block_size, @journal.blocks, (index, edit block) => {
+    @journal.fill(index, edit block)
+  })
+
+  to.sync()
+}
+
+// Writes all of the patch but the first sector of its superblock.
+fn write_patch(to: Devices, patch: Patch) {
+  claim before Devices.write(_, at, bytes) {
+    (at == 1536 and bytes == patch.superblock[512..]) or every byte in at..at + bytes.size {
+      any block, _ in patch.blocks { block == byte / patch.block_size }
+    }
+  }
+
+  claim if succeeds {
+    is_durable()
+      and Devices.write(at: 1536) returned _
+      and every block, _ in patch.blocks { was_written(block, patch.block_size) }
+  }
 
   blocks = patch.blocks.keys().sorted()
   write_blocks(to, patch.block_size, blocks, (index, edit block) => {
@@ -123,19 +221,12 @@ pub fn finish(to: Devices, marked_superblock: [u8], safe: SafePatch) {
 
   to.write(superblock_at + sector_size, patch.superblock[sector_size..])
   to.sync()
-  write_first_sector(to, 0, patch.superblock)
 }
 
-// Makes sure that a finished merge's last write is durable.
-pub fn confirm(to: Devices) { write_first_sector(to, 0, stored_superblock(to, 0)) }
-
-fn stored_superblock(from: Devices, volume_start: Size) -> List<u8> {
-  from.read(volume_start + superblock_at, superblock_size)
-}
-
-fn write_first_sector(to: Devices, volume_start: Size, raw_superblock: [u8]) {
-  to.write(volume_start + superblock_at, raw_superblock[..sector_size])
-  to.sync()
+spec fn was_written(block: Int, block_size: Int) -> Bool {
+  any Devices.write(_, at, bytes) returned _ {
+    at <= block * block_size and (block + 1) * block_size <= at + bytes.size
+  }
 }
 
 // Neighbors are written together. `fill` is given an index into `blocks`, and that block as zeros.
@@ -146,8 +237,14 @@ fn write_blocks(to: Devices, block_size: BlockSize, blocks: [Block], fill: fn(Si
     }
   } except [fill]
 
+  claim if succeeds {
+    every block in blocks { was_written(block, block_size) }
+  }
+
   var done = 0
   while done < blocks.size {
+    invariant every i in 0..done { was_written(blocks[i], block_size) }
+
     count = neighbors(blocks[done..])
     var bytes = List.filled(count * block_size, u8(0))
     for i in 0..count {

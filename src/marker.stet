@@ -21,6 +21,10 @@ pub data Marker { side: Side, first_id: List<u8>, journal: Location } where firs
 pub fn volume_id(raw: Raw) -> List<u8> { raw[id_at..id_at + id_size] }
 
 pub fn marked(raw: Raw, marker: Marker) -> Raw {
+  // The marker reads back, and is all in the first sector.
+  claim read(result) == marker
+  claim result[512..] == raw[512..]
+
   Location { block_size, head, block_count, checksum } = marker.journal
   var note = concat([signature, marker.first_id])
   for word in [u32(Int(marker.side)), u32(block_size), u32(head), u32(block_count), checksum] {

@@ -30,6 +30,13 @@ fn raw_superblock(pair: Devices, side: Side) -> Raw {
 }
 
 pub fn progress(pair: Devices) -> Progress {
+  // An interrupted merge goes on with the journal that the first's marker leads to.
+  claim if succeeds and result is :interrupted(raw, found) {
+    marker.read(raw) is some(note) and any journal.load(_, location) returned some(loaded) {
+      location == note.journal and identical(loaded, found)
+    }
+  }
+
   first = raw_superblock(pair, :first)
   second_marker = marker.read(raw_superblock(pair, :second))
   if marker.read(first) is some(ours) {
