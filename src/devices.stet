@@ -32,6 +32,12 @@ pub spec fn Devices.first_size(self) -> Int {
   if @list.is_empty() { 0 } else { @list[0].size }
 }
 
+spec fn Devices.size_before(self, index: Int) -> Int {
+  require 0 <= index <= @list.size
+
+  @list[..index].sum(device => device.size)
+}
+
 pub fn Devices.size(self) -> Size { @start_of(@list.size) }
 
 // Calls `visit` for each device that has some of these bytes, with where they are on that device,
@@ -40,7 +46,9 @@ fn Devices.each_piece<E>(self, at: Size, size: Size, visit: fn(io.File, Size, Si
   require at + size <= @size()
 
   var start = 0
-  for device in @list {
+  for index, device in @list {
+    invariant start == @size_before(index)
+
     from = max(at, start)
     to = min(at + size, start + device.size)
     if from < to { visit(device.file, from - start, from - at, to - at) }
@@ -61,10 +69,42 @@ pub fn Devices.read_into(self, at: Size, edit bytes: [u8]) {
 }
 
 pub fn Devices.write(self, at: Size, bytes: [u8]) {
+  // Each piece goes to its own place on the device that has it, and no byte is left out.
+  claim before io.File.write_at(file, offset, piece) {
+    any index, device in @list {
+      from = @size_before(index) + offset - at
+      file.name == device.file.name
+        and 0 <= offset <= device.size - piece.size
+        and 0 <= from <= bytes.size - piece.size
+        and piece == bytes[from..from + piece.size]
+    }
+  }
+
+  claim if succeeds {
+    every index, device in @list {
+      start = @size_before(index)
+      from = max(at, start)
+      to = min(at + bytes.size, start + device.size)
+      from >= to or any io.File.write_at(file, offset, piece) returned _ {
+        file.name == device.file.name and start + offset == from and piece.size == to - from
+      }
+    }
+  }
+
+  claim never uses files except [io.File.write_at]
+
   @each_piece(at, bytes.size, (file, offset, from, to) => file.write_at(offset, bytes[from..to]))
 }
 
 pub fn Devices.sync(self) {
+  claim if succeeds {
+    every device in @list {
+      any io.File.sync(file) returned _ { file.name == device.file.name }
+    }
+  }
+
+  claim never uses files except [io.File.sync]
+
   for device in @list { device.file.sync() }
 }
 

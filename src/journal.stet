@@ -25,6 +25,10 @@ TooFewFreeBlocks is Shown {
 
 // Chooses the journal's blocks from those in `first..end` that aren't `busy`.
 pub fn place(planned: Patch, busy: BitSet, first: Block, end: Block) -> Journal {
+  claim if succeeds {
+    every block in result.blocks { first <= block < end and not busy.has(block) }
+  }
+
   payload = bytes.encode(planned)
   var encoded = List<u8>()
   encoded.put_le64(u64(payload.size))

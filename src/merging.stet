@@ -115,6 +115,21 @@ pub fn prepare(pair: Devices, table: Table, policy: Policy) -> Prepared {
     }
   }
 
+  // The journal is in blocks that are free in both old volumes, and in the joined one.
+  claim if succeeds {
+    any audit.check(job, _, _, _) returned :sound(after) {
+      was_read(:first, job.first)
+        and was_read(:second, job.second)
+        and every block in result.transaction.journal.blocks {
+          not job.first.used_blocks.has(block)
+            and not job.second.used_blocks.has(
+              block - pair.first_size() / job.second.geometry().block_size
+            )
+            and not after.used_blocks.has(block)
+        }
+    }
+  }
+
   first = read_side(pair, :first)
   second = read_side(pair, :second)
   table.check(second)
