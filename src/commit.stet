@@ -59,7 +59,7 @@ pub spec fn SafePatch.protects(self, byte: Int) -> Bool {
 
 // Whether it protects all the data of a volume that starts at this byte of the devices.
 pub spec fn SafePatch.protects_all(self, source: Volume, start: Int) -> Bool {
-  every byte: Size {
+  every byte: Int {
     if source.has_data_at(byte - start) { @protects(byte) }
   }
 }
@@ -167,7 +167,15 @@ pub fn finish(to: Devices, marked_superblock: Raw, safe: SafePatch) {
 }
 
 // Makes sure that a finished merge's last write is durable.
-pub fn confirm(to: Devices) { write_first_sector(to, 0, stored_superblock(to, 0)) }
+pub fn confirm(to: Devices) {
+  claim before Devices.write(_, at, bytes) {
+    any Devices.read(_, from, _) returned stored { from == at and stored.starts_with(bytes) }
+  }
+
+  claim if succeeds { Devices.write returned _ and is_durable() }
+
+  write_first_sector(to, 0, stored_superblock(to, 0))
+}
 
 fn stored_superblock(from: Devices, volume_start: Size) -> Raw {
   from.read(volume_start + superblock_at, superblock_size)

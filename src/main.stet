@@ -2,9 +2,11 @@
 import cli
 import io
 import system
+import ./audit
 import ./browse
 import ./changes
-import ./commit
+import ./clashes { Side }
+import ./commit { Transaction }
 import ./devices { Access, Devices, View }
 import ./ext2/fault { Fault }
 import ./ext2/volume { Volume }
@@ -14,6 +16,7 @@ import ./layout
 import ./marker
 import ./merging { Prepared, Progress, Unusable }
 import ./owners
+import ./patch { Patch }
 import ./paths
 
 // The other commands only look.
@@ -71,6 +74,39 @@ fn merge(first: cli.File, second: cli.File, options: MergeOptions) {
       or any merging.progress returned progress { progress is not :not_started }
   }
 
+  // Nothing is written over a data block. A new merge goes by the two volumes that it read, and one
+  // that was interrupted by the volume that its patch makes. A finished one writes back what it
+  // read.
+  claim before Devices.write(_, at, bytes) {
+    (spares_old_volume(:first, at, bytes.size) and spares_old_volume(:second, at, bytes.size))
+      or (merging.progress returned :interrupted(..)
+        and any volume.read returned joined { spares(joined, 0, at, bytes.size) })
+      or (merging.progress returned :finished
+        and any Devices.read(_, from, _) returned stored {
+          from == at and stored.starts_with(bytes)
+        })
+  }
+
+  // What it writes is what was prepared. That passed the audit, with the very list that was saved.
+  claim before Transaction.write(transaction, _) {
+    is_audited_and_reported(transaction.safe.patch, options.report.path())
+      and any merging.prepare returned prepared { identical(prepared.transaction, transaction) }
+  }
+
+  // The only other patch that's written is an interrupted merge's, as it was in the journal.
+  claim before commit.finish(_, raw, safe) {
+    is_audited_and_reported(safe.patch, options.report.path())
+      or any merging.progress returned :interrupted(marked, loaded) {
+        raw == marked and identical(loaded, safe.patch)
+      }
+  }
+
+  // It doesn't hide a failed write, and has no other way to change a file.
+  claim if succeeds { commit.finish returned _ or commit.confirm returned _ }
+  claim devices.open.calls.size <= 1
+  claim never uses Devices.write except [Transaction.write, commit.finish, commit.confirm]
+  claim never uses files except [files.read, devices.open, io.save, Devices.write, Devices.sync]
+
   for input in [first, second, options.owners] {
     if io.is_same_file(options.report.path(), input.path()) {
       fail Refusal { message: "the report would replace {input}" }
@@ -87,8 +123,8 @@ fn merge(first: cli.File, second: cli.File, options: MergeOptions) {
       prepared.transaction.write(pair) catch cause { fail Unfinished { cause } }
       "joined: {prepared.summary}"
     }
-    :interrupted(marked_superblock, patch) => {
-      safe = merging.resume(pair, patch) catch Unusable(problem) {
+    :interrupted(marked_superblock, loaded) => {
+      safe = merging.resume(pair, loaded) catch Unusable(problem) {
         fail blame(problem, first, second)
       }
 
@@ -103,6 +139,27 @@ fn merge(first: cli.File, second: cli.File, options: MergeOptions) {
   }
 
   io.print_error(outcome)
+}
+
+spec fn spares_old_volume(side: Side, at: Int, size: Int) -> Bool {
+  any merging.read_side(pair, asked) returned found {
+    start = if side == :first { 0 } else { pair.first_size() }
+    asked == side and spares(found, start, at, size)
+  }
+}
+
+// The volume begins at byte `start` of the devices.
+spec fn spares(source: Volume, start: Int, at: Int, size: Int) -> Bool {
+  every byte in at..at + size { not source.has_data_at(byte - start) }
+}
+
+spec fn is_audited_and_reported(planned: Patch, report_path: Path) -> Bool {
+  any audit.check(_, listed, audited, _) returned :sound(_) {
+    identical(audited, planned) and any changes.report(shown) returned text {
+      shown == listed
+        and any io.save(path, saved, _) returned _ { path == report_path and saved == text.bytes }
+    }
+  }
 }
 
 fn plan(first: cli.File, second: cli.File, options: PlanOptions) {

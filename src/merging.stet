@@ -169,7 +169,7 @@ fn protect(
   claim result.protects_all(first, 0) and result.protects_all(second, offset * planned.block_size)
 
   block_size = planned.block_size
-  prove every byte: Size {
+  prove every byte: Int {
     if byte >= offset * block_size {
       (byte - offset * block_size) / block_size + offset == byte / block_size
     }
