@@ -3,7 +3,7 @@
 //
 // A folder with a hash index hides that in unused records, so it can be read in the same way.
 import ./inode { Kind }
-import ./superblock { BlockSize, InodeNumber }
+import ./superblock { BlockSize, InodeNumber, root }
 
 pub const max_name_size = 255
 const header_size = 8
@@ -16,6 +16,26 @@ pub data Folder { parent: InodeNumber, entries: Map<Name, InodeNumber> = Map() }
 
 // A volume's folders, by their inode numbers.
 pub type Tree = Map<InodeNumber, Folder>
+
+// Returns what a name leads to, in the folder with this number.
+pub spec fn entry(tree: Tree, number: InodeNumber, name: Name) -> InodeNumber? {
+  if tree.has(number) { tree[number].entries.get(name) } else { none }
+}
+
+// No entry leads to the root, and at most one leads to any other folder.
+pub spec fn is_tree(tree: Tree) -> Bool {
+  tree.has(root) and every number, _ in tree { owns_its_subfolders(tree, number) }
+}
+
+pub spec fn owns_its_subfolders(tree: Tree, number: InodeNumber) -> Bool {
+  every name: Name {
+    if entry(tree, number, name) is some(inner) and tree.has(inner) {
+      inner != root
+        and tree[inner].parent == number
+        and every other: Name { other == name or entry(tree, number, other) != inner }
+    }
+  }
+}
 
 fn record_size(name: [u8]) -> Size { (header_size + name.size).round_up(4) }
 

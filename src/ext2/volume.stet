@@ -33,6 +33,7 @@ pub type Volume {
   claim every _, file in @files {
     file.kind == :folder or has_runs(@data_blocks, file.map.runs)
   }
+  claim every number, _ in @tree { @files.has(number) }
 
 spec fn has_runs(blocks: BitSet, runs: [Run]) -> Bool {
   every run in runs {
@@ -75,6 +76,8 @@ pub fn read_superblock(view: View) -> List<u8> {
 pub fn read(view: View) -> Volume { read_with(view, read_superblock(view)) }
 
 pub fn read_with(view: View, raw_superblock: [u8]) -> Volume {
+  claim if succeeds { folder.is_tree(result.tree) }
+
   var volume = Volume { superblock: superblock.parse(raw_superblock) }
   geometry = volume.geometry()
   needed = geometry.block_count * geometry.block_size
@@ -260,12 +263,39 @@ fn Volume.check_sharing(self) {
 
 // Checks that the folders make one tree, and that each file is in it as often as its inode says.
 fn Volume.check_links(self) {
+  claim if succeeds { folder.is_tree(@tree) }
+
   if @tree.get(root)?.parent != root { fail Fault.damaged("it has no root folder") }
   var links = Map<InodeNumber, Int>(), waiting: List<InodeNumber> = [root]
   links[root] = 1
   while waiting.pop() is some(current) {
+    invariant links.has(root)
+    invariant every number, _ in @tree {
+      not links.has(number) or waiting.has(number) or folder.owns_its_subfolders(@tree, number)
+    }
+
     links.increment(current)
-    for _, target in @tree[current].entries {
+    entries = @tree[current].entries
+    for _, target in entries {
+      invariant links.has(root)
+      invariant every number, _ in @tree {
+        number == current
+          or not links.has(number)
+          or waiting.has(number)
+          or folder.owns_its_subfolders(@tree, number)
+      }
+
+      invariant every name, inner in entries {
+        if not _rest.has(name) and @tree.has(inner) {
+          links.has(inner)
+            and inner != root
+            and @tree[inner].parent == current
+            and every other, sibling in entries {
+              other == name or _rest.has(other) or sibling != inner
+            }
+        }
+      }
+
       if not @files.has(target) {
         fail Fault.damaged("inode {target} has a name, but isn't in use")
       }
