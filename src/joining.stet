@@ -1,8 +1,10 @@
 // Works out the joined volume's inode numbers and folders. Nothing here depends on where blocks
 // are.
+part proofs/joining
+
 import ./changes { Change, Reason }
 import ./clashes { Entries, Side }
-import ./ext2/folder { Folder, Name, Tree }
+import ./ext2/folder { Folder, Name, Tree, entry, is_tree }
 import ./ext2/inode { Inode }
 import ./ext2/superblock { InodeNumber, first_ordinary_inode, root }
 import ./ext2/volume { Volume }
@@ -19,10 +21,12 @@ pub fn Job.volume(self, side: Side) -> read Volume {
   if side == :first { @first } else { @second }
 }
 
+pub type Numbers = Map<InodeNumber, InodeNumber>
+
 pub data Joined {
   // The new number for each inode of the second volume. The first's keep their own, and a merged
   // folder has the number of the first's.
-  numbers: Map<InodeNumber, InodeNumber>,
+  numbers: Numbers,
   tree: Tree,
   changes: List<Change> = [],
 }
@@ -31,11 +35,18 @@ pub data Joined {
 data Match { path: VolumePath, first: InodeNumber, second: InodeNumber }
 
 pub fn join(job: Job) -> Joined {
-  matches = matching_folders(job.first.tree, job.second.tree)
-  var numbers = Map.of(matches, found => (found.second, found.first))
-  renumber(job.second.files.keys(), Set.of(job.first.files.keys()), edit numbers)
+  proved require is_tree(job.first.tree) and is_tree(job.second.tree)
 
-  var joined = Joined { numbers, tree: job.first.tree }
+  // Two inodes only become one if they're folders, one from each volume.
+  claim are_distinct(result.numbers)
+  claim every number, _ in job.second.files {
+    result.numbers.get(number) is some(given)
+      and (not job.first.files.has(given)
+        or (job.first.tree.has(given) and job.second.tree.has(number)))
+  }
+
+  matches = matching_folders(job.first.tree, job.second.tree)
+  var joined = Joined { numbers: new_numbers(job, matches), tree: job.first.tree }
   for number, folder in job.second.tree {
     _ = joined.tree.get_or_insert_by(joined.numbers[number], () => Folder {
       parent: joined.numbers[folder.parent],
@@ -47,30 +58,82 @@ pub fn join(job: Job) -> Joined {
   joined
 }
 
+spec fn are_distinct(numbers: Numbers) -> Bool {
+  every a, given in numbers {
+    every b, other in numbers { a == b or given != other }
+  }
+}
+
 fn matching_folders(first: Tree, second: Tree) -> List<Match> {
+  proved require is_tree(first) and is_tree(second)
+  claim are_sound(result, first, second) and are_complete(result, first, second)
+
   var matches: List<Match> = [Match { path: [], first: root, second: root }], done = 0
   while done < matches.size {
-    above = copy matches[done]
-    for name, theirs in second[above.second].entries {
-      if second.has(theirs)
-          and first[above.first].entries.get(name) is some(ours)
-          and first.has(ours) {
-        matches.push(Match { path: paths.child(above.path, name), first: ours, second: theirs })
-      }
-    }
+    invariant are_sound(matches, first, second) and matches.size > 0 and matches[0].is_root()
+    invariant done <= matches.size
+      and every i in 0..done { has_all_inside(matches, first, second, matches[i]) }
 
+    inside = matches_inside(first, second, matches[done])
+    proof adding_matches(first, second, matches, done, inside)
+    matches.append(inside)
     done += 1
   }
 
   matches
 }
 
+fn matches_inside(first: Tree, second: Tree, above: Match) -> List<Match> {
+  claim are_inside(result, first, second, above) and has_all_inside(result, first, second, above)
+
+  var matches = List<Match>()
+  entries = second[above.second].entries
+  for name, theirs in entries {
+    invariant are_inside(matches, first, second, above)
+    invariant every done: Name {
+      if above.has_two_folders(first, second, done) and not _rest.has(done) {
+        any inner in matches { above.leads_to(first, second, done, inner) }
+      }
+    }
+
+    if second.has(theirs)
+        and first[above.first].entries.get(name) is some(ours)
+        and first.has(ours) {
+      found = Match { path: paths.child(above.path, name), first: ours, second: theirs }
+      prove above.leads_to(first, second, name, found)
+      matches.push(found)
+    }
+  }
+
+  matches
+}
+
+fn new_numbers(job: Job, matches: [Match]) -> Numbers {
+  proved require are_sound(matches, job.first.tree, job.second.tree)
+  claim follow_matches(result, job, matches) and are_distinct(result)
+
+  var numbers = Map.of(matches, found => (found.second, found.first))
+  prove every found in matches { numbers.get(found.second) == found.first }
+  prove every number, given in numbers {
+    any found in matches { found.second == number and found.first == given }
+  }
+
+  prove are_distinct(numbers) and every _, given in numbers { job.first.files.has(given) }
+  spec matched = numbers
+  renumber(job.second.files.keys(), Set.of(job.first.files.keys()), edit numbers)
+  prove every number, given in numbers {
+    if matched.has(number) {
+      matched.get(number) == given and job.first.files.has(given)
+    } else {
+      not job.first.files.has(given)
+    }
+  }
+
+  numbers
+}
+
 // Gives each inode that has no new number yet the lowest one that's free.
-fn renumber(
-  inodes: [InodeNumber],
-  taken: Set<InodeNumber>,
-  edit numbers: Map<InodeNumber, InodeNumber>,
-) {
+fn renumber(inodes: [InodeNumber], taken: Set<InodeNumber>, edit numbers: Numbers) {
   claim every number in inodes { numbers.has(number) }
   claim every number, given in old numbers { numbers.get(number) == given }
 
@@ -99,7 +162,7 @@ fn renumber(
   }
 }
 
-fn renumbered(entries: Entries, numbers: Map<InodeNumber, InodeNumber>) -> Entries {
+fn renumbered(entries: Entries, numbers: Numbers) -> Entries {
   var result = copy entries
   for _, edit target in result { target = numbers[target] }
   result

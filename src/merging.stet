@@ -5,6 +5,7 @@ import ./clashes { Side }
 import ./commit { SafePatch, Transaction }
 import ./devices { Devices }
 import ./ext2/fault { Fault }
+import ./ext2/folder { is_tree }
 import ./ext2/superblock
 import ./ext2/volume { Volume }
 import ./joining { Job, Policy }
@@ -72,6 +73,8 @@ pub fn progress(pair: Devices) -> Progress {
 
 // A marker that `progress` let pass is from a run that was cut off before it changed the volume.
 fn read_side(pair: Devices, side: Side) -> Volume {
+  claim if succeeds { is_tree(result.tree) }
+
   raw = raw_superblock(pair, side)
   original = if marker.read(raw) is none { raw } else { marker.unmarked(raw) }
   volume.read_with(pair.only(Int(side)), original) catch Fault(fault) {

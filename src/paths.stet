@@ -4,7 +4,13 @@ import ./ext2/superblock { InodeNumber, root }
 
 pub type VolumePath = List<u8>
 
-pub fn child(folder: [u8], name: [u8]) -> VolumePath { concat([folder, "/", name]) }
+pub fn child(folder: [u8], name: [u8]) -> VolumePath {
+  claim result == below(folder, name)
+
+  concat([folder, "/", name])
+}
+
+pub spec fn below(folder: [u8], name: [u8]) -> [u8] { folder + ['/'] + name }
 
 // Visits all that's below a folder, each folder before what's in it. The root's own path is empty.
 pub fn walk<E>(tree: Tree, top: InodeNumber, path: [u8], visit: fn([u8], InodeNumber) fails E) {
