@@ -1,6 +1,10 @@
 // The list of changed paths.
+part proofs/changes
+
 import ./clashes { Side }
-import ./paths { VolumePath }
+import ./ext2/folder { Name, Tree, entry }
+import ./ext2/superblock { InodeNumber }
+import ./paths { Route, VolumePath, below, follow, spelled }
 
 pub table Reason        | word: Str {
   // It gave way in a clash.
@@ -22,6 +26,71 @@ pub table Reason        | word: Str {
 // `side` is the volume that had the path `from`.
 pub data Change { reason: Reason, side: Side, from: VolumePath, to: VolumePath }
 
+pub spec fn has_move(changes: [Change], side: Side, from: [u8], to: [u8]) -> Bool {
+  any change in changes {
+    change.side == side and change.from == from and change.to == to
+  }
+}
+
+// Whether the move of the inode `top` is listed, and that of every path below it.
+pub spec fn has_all_moves(
+  changes: [Change],
+  side: Side,
+  tree: Tree,
+  top: InodeNumber,
+  from: [u8],
+  to: [u8],
+) -> Bool {
+  every route: Route {
+    follow(tree, top, route) is none
+      or has_move(changes, side, spelled(from, route), spelled(to, route))
+  }
+}
+
+// Returns the changes that come of giving the inode `top` a new name.
+pub fn of_rename(side: Side, tree: Tree, top: InodeNumber, from: [u8], to: [u8]) -> List<Change> {
+  claim has_all_moves(result, side, tree, top, from, to)
+
+  var found: List<Moved> = [
+    Moved { number: top, change: Change { reason: :renamed, side, from, to } },
+  ]
+  var done = 0
+  while done < found.size {
+    invariant done <= found.size and is_among(found, side, top, from, to)
+    invariant every i in 0..done { has_all_inside(found, tree, found[i]) }
+
+    found.append(carried(tree, found[done]))
+    done += 1
+  }
+
+  prove every route: Route {
+    follow(tree, top, route) is none
+      or has_move(found.map(moved => moved.change), side, spelled(from, route), spelled(to, route))
+  } by {
+    reaches_all(found, side, tree, top, from, to, route)
+  }
+
+  found.map(moved => moved.change)
+}
+
+data Moved { number: InodeNumber, change: Change }
+
+fn carried(tree: Tree, above: Moved) -> List<Moved> {
+  claim has_all_inside(result, tree, above)
+
+  entries = tree.get(above.number)?.entries else return []
+  Change { side, from, to, .. } = above.change
+  entries.map((name, number) => Moved {
+    number,
+    change: Change {
+      reason: :carried,
+      side,
+      from: paths.child(from, name),
+      to: paths.child(to, name),
+    },
+  })
+}
+
 // Returns the new paths of one volume, by the old. A path that isn't there stays as it is.
 pub fn moves(changes: [Change], side: Side) -> Map<VolumePath, VolumePath> {
   var found = Map<VolumePath, VolumePath>()
@@ -34,10 +103,19 @@ pub fn moves(changes: [Change], side: Side) -> Map<VolumePath, VolumePath> {
 
 // Returns a line for each change, in order of the old paths, with tabs between its fields.
 pub fn report(changes: [Change]) -> Text {
+  claim every change in changes { result.contains(change.line()) }
+
+  in_order = changes.sorted_by(change => change.from[..])
   var text = ""
-  for Change { reason, side, from, to } in changes.sorted_by(change => change.from[..]) {
-    text.add("{reason.word}\t{side.name}\t{paths.shown(from)}\t{paths.shown(to)}\n")
+  for i, change in in_order {
+    invariant every done in in_order[..i] { text.contains(done.line()) }
+
+    text.add(change.line())
   }
 
   text
+}
+
+fn Change.line(self) -> Text {
+  "{@reason.word}\t{@side.name}\t{paths.shown(@from)}\t{paths.shown(@to)}\n"
 }

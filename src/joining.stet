@@ -2,14 +2,14 @@
 // are.
 part proofs/joining
 
-import ./changes { Change, Reason }
+import ./changes { Change, Reason, has_all_moves }
 import ./clashes { Entries, Side }
 import ./ext2/folder { Folder, Name, Tree, entry, is_tree }
 import ./ext2/inode { Inode }
 import ./ext2/superblock { InodeNumber, first_ordinary_inode, root }
 import ./ext2/volume { Volume }
 import ./owners { Table }
-import ./paths { VolumePath }
+import ./paths { VolumePath, below }
 
 // Whose file keeps a name that both volumes use.
 pub type Policy = first | second | newer
@@ -181,25 +181,38 @@ fn Joined.merge_folders(edit self, job: Job, found: Match) {
   })
 
   @tree[found.first].entries = take combined.entries
-  for name, new_name in combined.new_in_first {
-    @note_rename(
-      job,
-      :first,
-      ours[name],
-      paths.child(found.path, name),
-      paths.child(found.path, new_name),
-    )
+  @changes.append(list_renames(:first, job.first.tree, ours, found.path, combined.new_in_first))
+  @changes.append(
+    list_renames(:second, job.second.tree, theirs, found.path, combined.new_in_second)
+  )
+}
+
+// `entries` are those of the folder at `path`.
+fn list_renames(
+  side: Side,
+  tree: Tree,
+  entries: Entries,
+  path: [u8],
+  new_names: Map<Name, Name>,
+) -> List<Change> {
+  claim every name, new_name in new_names {
+    entries.get(name) is some(top)
+      and has_all_moves(result, side, tree, top, below(path, name), below(path, new_name))
   }
 
-  for name, new_name in combined.new_in_second {
-    @note_rename(
-      job,
-      :second,
-      theirs[name],
-      paths.child(found.path, name),
-      paths.child(found.path, new_name),
-    )
+  var listed = List<Change>()
+  for name, new_name in new_names {
+    invariant every done, new_done in new_names {
+      _rest.has(done)
+        or (entries.get(done) is some(top)
+          and has_all_moves(listed, side, tree, top, below(path, done), below(path, new_done)))
+    }
+
+    (from, to) = (paths.child(path, name), paths.child(path, new_name))
+    listed.append(changes.of_rename(side, tree, entries[name], from, to))
   }
+
+  listed
 }
 
 fn keeper(policy: Policy, ours: Inode, theirs: Inode) -> Side {
@@ -216,16 +229,4 @@ fn has_same_access(job: Job, ours: Inode, theirs: Inode) -> Bool {
   ours.permissions() == theirs.permissions()
     and ours.owner() == job.owners.translate_owner(theirs.owner())
     and job.first.access_lists(ours) == their_lists
-}
-
-fn Joined.note_rename(edit self, job: Job, side: Side, number: InodeNumber, from: [u8], to: [u8]) {
-  @changes.push(Change { reason: :renamed, side, from, to })
-  paths.walk(job.volume(side).tree, number, "", (below, _) => {
-    @changes.push(Change {
-      reason: :carried,
-      side,
-      from: concat([from, below]),
-      to: concat([to, below]),
-    })
-  })
 }

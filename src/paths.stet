@@ -1,5 +1,5 @@
 // Paths on a volume, which are bytes and start with a slash.
-import ./ext2/folder { Tree }
+import ./ext2/folder { Name, Tree, entry }
 import ./ext2/superblock { InodeNumber, root }
 
 pub type VolumePath = List<u8>
@@ -11,6 +11,20 @@ pub fn child(folder: [u8], name: [u8]) -> VolumePath {
 }
 
 pub spec fn below(folder: [u8], name: [u8]) -> [u8] { folder + ['/'] + name }
+
+// A path as claims see it, which is the names that lead down from some folder.
+pub spec type Route = end | step(Name, Route)
+
+pub spec fn follow(tree: Tree, top: InodeNumber, route: Route) -> InodeNumber? {
+  :step(name, rest) = route else return top
+  follow(tree, try entry(tree, top, name), rest)
+}
+
+// Returns the path that a route has, if it starts in the folder at `above`.
+pub spec fn spelled(above: [u8], route: Route) -> [u8] {
+  :step(name, rest) = route else return above
+  spelled(below(above, name), rest)
+}
 
 // Visits all that's below a folder, each folder before what's in it. The root's own path is empty.
 pub fn walk<E>(tree: Tree, top: InodeNumber, path: [u8], visit: fn([u8], InodeNumber) fails E) {

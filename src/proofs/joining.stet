@@ -14,7 +14,7 @@ spec fn Match.has_two_folders(self, first: Tree, second: Tree, name: Name) -> Bo
 spec fn Match.leads_to(self, first: Tree, second: Tree, name: Name, inner: Match) -> Bool {
   entry(first, @first, name) == inner.first
     and entry(second, @second, name) == inner.second
-    and inner.path == paths.below(@path, name)
+    and inner.path == below(@path, name)
 }
 
 // Each match is of two folders, and is the roots' or is in another. No folder is in two matches.
