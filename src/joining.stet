@@ -2,14 +2,14 @@
 // are.
 part proofs/joining
 
-import ./changes { Change, Reason, has_all_moves }
+import ./changes { Change, Reason, has_all_moves, has_move }
 import ./clashes { Entries, Side }
 import ./ext2/folder { Folder, Name, Tree, entry, is_tree }
 import ./ext2/inode { Inode }
 import ./ext2/superblock { InodeNumber, first_ordinary_inode, root }
 import ./ext2/volume { Volume }
 import ./owners { Table }
-import ./paths { VolumePath, below }
+import ./paths { Route, VolumePath, below, follow, spelled }
 
 // Whose file keeps a name that both volumes use.
 pub type Policy = first | second | newer
@@ -37,6 +37,22 @@ data Match { path: VolumePath, first: InodeNumber, second: InodeNumber }
 pub fn join(job: Job) -> Joined {
   proved require is_tree(job.first.tree) and is_tree(job.second.tree)
 
+  // Every path of either volume leads to the same inode as before, or else is listed with a new
+  // path that does.
+  claim every side: Side {
+    every route: Route { result.keeps(job, side, route) }
+  }
+
+  // Folders at the same path become one.
+  claim every route: Route {
+    if follow(job.first.tree, root, route) is some(ours)
+        and follow(job.second.tree, root, route) is some(theirs)
+        and job.first.tree.has(ours)
+        and job.second.tree.has(theirs) {
+      result.numbers.get(theirs) == ours
+    }
+  }
+
   // Two inodes only become one if they're folders, one from each volume.
   claim are_distinct(result.numbers)
   claim every number, _ in job.second.files {
@@ -46,16 +62,50 @@ pub fn join(job: Job) -> Joined {
   }
 
   matches = matching_folders(job.first.tree, job.second.tree)
-  var joined = Joined { numbers: new_numbers(job, matches), tree: job.first.tree }
-  for number, folder in job.second.tree {
-    _ = joined.tree.get_or_insert_by(joined.numbers[number], () => Folder {
-      parent: joined.numbers[folder.parent],
-      entries: renumbered(folder.entries, joined.numbers),
-    })
+  var joined = side_by_side(job, new_numbers(job, matches))
+  for done, found in matches {
+    invariant follow_matches(joined.numbers, job, matches) and are_distinct(joined.numbers)
+    invariant joined.has_unmatched(job, :first, matches)
+      and joined.has_unmatched(job, :second, matches)
+    invariant every earlier in matches[..done] {
+      joined.has_merged(job, :first, earlier) and joined.has_merged(job, :second, earlier)
+    }
+
+    spec before = joined
+    joined.merge_folders(job, found)
+    proof merging_one(before, joined, job, :first, matches, found)
+    proof merging_one(before, joined, job, :second, matches, found)
   }
 
-  for found in matches { joined.merge_folders(job, found) }
+  prove every side: Side {
+    every route: Route { joined.keeps(job, side, route) }
+  } by {
+    keeps_all(joined, job, side, matches)
+  }
+
+  prove every route: Route { are_one(joined.numbers, job, matches[0], route) } by {
+    matched_below(joined.numbers, job, matches, matches[0], route)
+  }
+
   joined
+}
+
+spec fn Joined.keeps(self, job: Job, side: Side, route: Route) -> Bool {
+  old_number = follow(job.tree(side), root, route) else return true
+  number = @new_number(side, old_number)
+  follow(@tree, root, route) == number or any moved: Route {
+    follow(@tree, root, moved) == number
+      and has_move(@changes, side, spelled([], route), spelled([], moved))
+  }
+}
+
+spec fn Job.tree(self, side: Side) -> Tree {
+  if side == :first { @first.tree } else { @second.tree }
+}
+
+// No inode has the number 0.
+spec fn Joined.new_number(self, side: Side, number: InodeNumber) -> InodeNumber {
+  if side == :first { number } else { @numbers.get(number) else 0 }
 }
 
 spec fn are_distinct(numbers: Numbers) -> Bool {
@@ -162,13 +212,55 @@ fn renumber(inodes: [InodeNumber], taken: Set<InodeNumber>, edit numbers: Number
   }
 }
 
+// Returns the first volume's folders, and those of the second's that have no match.
+fn side_by_side(job: Job, take numbers: Numbers) -> Joined {
+  proved require are_distinct(numbers)
+  claim identical(result.numbers, numbers)
+  claim every number, _ in job.first.tree { result.has_folder(job, :first, number) }
+  claim every number, _ in job.second.tree {
+    job.first.tree.has(result.new_number(:second, number))
+      or result.has_folder(job, :second, number)
+  }
+
+  var joined = Joined { numbers, tree: job.first.tree }
+  folders = job.second.tree
+  for number, folder in folders {
+    invariant every ours, _ in job.first.tree {
+      joined.tree.has(ours) and joined.has_folder(job, :first, ours)
+    }
+
+    invariant every theirs, _ in folders {
+      given = joined.new_number(:second, theirs)
+      job.first.tree.has(given)
+        or if _rest.has(theirs) {
+          not joined.numbers.has(theirs) or not joined.tree.has(given)
+        } else {
+          joined.has_folder(job, :second, theirs)
+        }
+    }
+
+    _ = joined.tree.get_or_insert_by(joined.numbers[number], () => Folder {
+      parent: joined.numbers[folder.parent],
+      entries: renumbered(folder.entries, joined.numbers),
+    })
+  }
+
+  joined
+}
+
 fn renumbered(entries: Entries, numbers: Numbers) -> Entries {
+  claim every name: Name { result.has(name) == entries.has(name) }
+  claim every name, target in entries { result.get(name) == numbers.get(target) }
+
   var result = copy entries
   for _, edit target in result { target = numbers[target] }
   result
 }
 
 fn Joined.merge_folders(edit self, job: Job, found: Match) {
+  claim @has_merged(job, :first, found) and @has_merged(job, :second, found)
+  claim @extends(old self, found.first)
+
   is_same =
     has_same_access(job, job.first.files[found.first].inode, job.second.files[found.second].inode)
   reason: Reason = if is_same { :merged } else { :merged_access_differs }

@@ -82,8 +82,9 @@ fn read_side(pair: Devices, side: Side) -> Volume {
   }
 }
 
-spec fn was_read(side: Side, source: Volume) -> Bool {
-  any read_side(_, asked) returned found { asked == side and identical(found, source) }
+spec fn was_read(job: Job) -> Bool {
+  (any read_side(_, side) returned found { side == :first and identical(found, job.first) })
+    and any read_side(_, side) returned found { side == :second and identical(found, job.second) }
 }
 
 // Does all that can go wrong with a merge, short of writing it. The merge mustn't have started.
@@ -95,17 +96,27 @@ pub fn prepare(pair: Devices, table: Table, policy: Policy) -> Prepared {
     }
   }
 
-  // The very patch and list that are returned passed the audit, against the volumes that were read.
-  // Every data block of both is protected.
+  // The planner is given the joined tree, and none of that tree's changes is dropped from the list.
+  claim if succeeds {
+    any joining.join(job) returned joined {
+      was_read(job)
+        and joined.changes.is_prefix_of(result.changes)
+        and any planning.plan(_, given, _) returned _ {
+          identical(given.tree, joined.tree) and identical(given.numbers, joined.numbers)
+        }
+    }
+  }
+
+  // The very patch and list that are returned passed the audit.
   claim if succeeds {
     any audit.check(job, listed, audited, _) returned :sound(_) {
-      was_read(:first, job.first)
-        and was_read(:second, job.second)
+      was_read(job)
         and identical(audited, result.transaction.safe.patch)
         and listed == result.changes
     }
   }
 
+  // Every data block of both volumes is protected.
   claim if succeeds {
     any read_side(_, side) returned found {
       side == :first and result.transaction.safe.protects_all(found, 0)
@@ -121,15 +132,13 @@ pub fn prepare(pair: Devices, table: Table, policy: Policy) -> Prepared {
   // The journal is in blocks that are free in both old volumes, and in the joined one.
   claim if succeeds {
     any audit.check(job, _, _, _) returned :sound(after) {
-      was_read(:first, job.first)
-        and was_read(:second, job.second)
-        and every block in result.transaction.journal.blocks {
-          not job.first.used_blocks.has(block)
-            and not job.second.used_blocks.has(
-              block - pair.first_size() / job.second.geometry().block_size
-            )
-            and not after.used_blocks.has(block)
-        }
+      was_read(job) and every block in result.transaction.journal.blocks {
+        not job.first.used_blocks.has(block)
+          and not job.second.used_blocks.has(
+            block - pair.first_size() / job.second.geometry().block_size
+          )
+          and not after.used_blocks.has(block)
+      }
     }
   }
 

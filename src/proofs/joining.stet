@@ -68,3 +68,225 @@ proof fn adding_matches(first: Tree, second: Tree, matches: [Match], done: Int, 
   require 0 <= done < matches.size and are_inside(inside, first, second, matches[done])
   claim are_sound(matches + inside, first, second)
 }
+
+spec fn Match.number(self, side: Side) -> InodeNumber {
+  if side == :first { @first } else { @second }
+}
+
+spec fn is_matched(matches: [Match], side: Side, number: InodeNumber) -> Bool {
+  any found in matches { found.number(side) == number }
+}
+
+// Whether each entry of this old folder is still there, under the same name.
+spec fn Joined.has_folder(self, job: Job, side: Side, number: InodeNumber) -> Bool {
+  every name: Name {
+    if entry(job.tree(side), number, name) is some(inner) {
+      entry(@tree, @new_number(side, number), name) == @new_number(side, inner)
+    }
+  }
+}
+
+spec fn Joined.has_unmatched(self, job: Job, side: Side, matches: [Match]) -> Bool {
+  every number, _ in job.tree(side) {
+    is_matched(matches, side, number) or @has_folder(job, side, number)
+  }
+}
+
+// Whether each entry of a matched folder is still there, or else clashed and has been renamed.
+spec fn Joined.has_merged(self, job: Job, side: Side, found: Match) -> Bool {
+  every name: Name {
+    if entry(job.tree(side), found.number(side), name) is some(inner) {
+      entry(@tree, found.first, name) == @new_number(side, inner)
+        or (found.has_clash(job, @numbers, name)
+          and any new_name: Name { @has_renamed(job, side, found, name, new_name) })
+    }
+  }
+}
+
+spec fn Joined.has_renamed(
+  self,
+  job: Job,
+  side: Side,
+  found: Match,
+  name: Name,
+  new_name: Name,
+) -> Bool {
+  inner = entry(job.tree(side), found.number(side), name) else return false
+  (from, to) = (below(found.path, name), below(found.path, new_name))
+  entry(@tree, found.first, new_name) == @new_number(side, inner)
+    and has_all_moves(@changes, side, job.tree(side), inner, from, to)
+}
+
+spec fn Match.has_clash(self, job: Job, numbers: Numbers, name: Name) -> Bool {
+  entry(job.second.tree, @second, name) is some(theirs)
+    and entry(job.first.tree, @first, name) != numbers.get(theirs)
+}
+
+// Whether it's `before` with more changes listed, and other entries in at most this one folder.
+spec fn Joined.extends(self, before: Joined, changed: InodeNumber) -> Bool {
+  identical(@numbers, before.numbers)
+    and (every change in before.changes { @changes.has(change) })
+    and every number: InodeNumber {
+      every name: Name {
+        number == changed or entry(@tree, number, name) == entry(before.tree, number, name)
+      }
+    }
+}
+
+// Merging one match undoes nothing that's been done for another folder.
+proof fn merging_one(
+  before: Joined,
+  after: Joined,
+  job: Job,
+  side: Side,
+  matches: [Match],
+  found: Match,
+) {
+  require after.extends(before, found.first) and matches.has(found)
+  require are_sound(matches, job.first.tree, job.second.tree)
+  require follow_matches(before.numbers, job, matches) and before.has_unmatched(job, side, matches)
+  claim after.has_unmatched(job, side, matches)
+  claim every other in matches {
+    if other != found and before.has_merged(job, side, other) { after.has_merged(job, side, other) }
+  }
+
+  prove every other in matches {
+    every name: Name {
+      every new_name: Name {
+        if other != found and before.has_renamed(job, side, other, name, new_name) {
+          after.has_renamed(job, side, other, name, new_name)
+        }
+      }
+    }
+  }
+}
+
+spec fn Joined.is_finished(self, job: Job, side: Side, matches: [Match]) -> Bool {
+  is_tree(job.tree(side))
+    and are_sound(matches, job.first.tree, job.second.tree)
+    and follow_matches(@numbers, job, matches)
+    and @has_unmatched(job, side, matches)
+    and every found in matches { @has_merged(job, side, found) }
+}
+
+// The one entry that leads to a matched folder is in another.
+proof fn matched_above(
+  job: Job,
+  side: Side,
+  matches: [Match],
+  top: InodeNumber,
+  name: Name,
+  inner: Match,
+) {
+  require is_tree(job.tree(side)) and are_sound(matches, job.first.tree, job.second.tree)
+  require matches.has(inner) and entry(job.tree(side), top, name) == inner.number(side)
+  claim any above in matches {
+    above.number(side) == top and above.leads_to(job.first.tree, job.second.tree, name, inner)
+  }
+}
+
+// Nothing changes below an inode that has no match.
+proof fn kept_below_unmatched(
+  joined: Joined,
+  job: Job,
+  side: Side,
+  matches: [Match],
+  top: InodeNumber,
+  route: Route,
+) {
+  require joined.is_finished(job, side, matches) and not is_matched(matches, side, top)
+  claim if follow(job.tree(side), top, route) is some(number) {
+    follow(joined.tree, joined.new_number(side, top), route) == joined.new_number(side, number)
+  }
+
+  if route is :step(name, rest) and entry(job.tree(side), top, name) is some(inner) {
+    if matches.first_where(found => found.number(side) == inner) is some(found) {
+      matched_above(job, side, matches, top, name, found)
+    } else {
+      kept_below_unmatched(joined, job, side, matches, inner, rest)
+    }
+  }
+}
+
+// This is `Joined.keeps` for a route that starts at a match.
+spec fn Joined.keeps_below(self, job: Job, side: Side, top: Match, route: Route) -> Bool {
+  old_number = follow(job.tree(side), top.number(side), route) else return true
+  number = @new_number(side, old_number)
+  follow(@tree, top.first, route) == number
+    or any moved: Route { @has_moved(side, top, route, moved, number) }
+}
+
+spec fn Joined.has_moved(
+  self,
+  side: Side,
+  top: Match,
+  route: Route,
+  moved: Route,
+  number: InodeNumber,
+) -> Bool {
+  follow(@tree, top.first, moved) == number
+    and has_move(@changes, side, spelled(top.path, route), spelled(top.path, moved))
+}
+
+// A route goes through matches, then by one entry that may have been renamed, and then through
+// folders that haven't changed.
+proof fn kept_below_match(
+  joined: Joined,
+  job: Job,
+  side: Side,
+  matches: [Match],
+  top: Match,
+  route: Route,
+) {
+  require joined.is_finished(job, side, matches) and matches.has(top)
+  claim joined.keeps_below(job, side, top, route)
+
+  if route is :step(name, rest)
+      and entry(job.tree(side), top.number(side), name) is some(inner)
+      and follow(job.tree(side), inner, rest) is some(old_number) {
+    number = joined.new_number(side, old_number)
+    if matches.first_where(found => found.number(side) == inner) is some(found) {
+      matched_above(job, side, matches, top.number(side), name, found)
+      prove top.leads_to(job.first.tree, job.second.tree, name, found)
+      prove entry(joined.tree, top.first, name) == found.first
+      kept_below_match(joined, job, side, matches, found, rest)
+      prove every moved: Route {
+        if joined.has_moved(side, found, rest, moved, number) {
+          joined.has_moved(side, top, route, :step(name, moved), number)
+        }
+      }
+    } else {
+      kept_below_unmatched(joined, job, side, matches, inner, rest)
+      prove every new_name: Name {
+        if joined.has_renamed(job, side, top, name, new_name) {
+          joined.has_moved(side, top, route, :step(new_name, rest), number)
+        }
+      }
+    }
+  }
+}
+
+proof fn keeps_all(joined: Joined, job: Job, side: Side, matches: [Match]) {
+  require joined.is_finished(job, side, matches) and matches.size > 0 and matches[0].is_root()
+  claim every route: Route { joined.keeps(job, side, route) } by {
+    kept_below_match(joined, job, side, matches, matches[0], route)
+  }
+}
+
+spec fn are_one(numbers: Numbers, job: Job, top: Match, route: Route) -> Bool {
+  ours = follow(job.first.tree, top.first, route) else return true
+  theirs = follow(job.second.tree, top.second, route) else return true
+  not job.first.tree.has(ours) or not job.second.tree.has(theirs) or numbers.get(theirs) == ours
+}
+
+proof fn matched_below(numbers: Numbers, job: Job, matches: [Match], top: Match, route: Route) {
+  require are_complete(matches, job.first.tree, job.second.tree)
+  require follow_matches(numbers, job, matches) and matches.has(top)
+  claim are_one(numbers, job, top, route)
+
+  if route is :step(name, rest)
+      and matches.first_where(found => top.leads_to(job.first.tree, job.second.tree, name, found))
+        is some(inner) {
+    matched_below(numbers, job, matches, inner, rest)
+  }
+}
