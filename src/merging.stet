@@ -156,15 +156,17 @@ pub fn prepare(pair: Devices, table: Table, policy: Policy) -> Prepared {
     :unsound(message) => panic("the plan failed its audit, so nothing was written: {message}")
   }
 
+  // This comes before the journal, so that the old volumes are freed before that is encoded.
+  safe = protect(planned, first, second, offset)
   var busy = planning.both(first.used_blocks, second.used_blocks, offset)
   busy.add_all(after.used_blocks)
   placed =
-    journal.place(planned, busy, after.geometry().first_block(), after.geometry().block_count)
+    journal.place(safe.patch, busy, after.geometry().first_block(), after.geometry().block_count)
   summary = "{after.files.size.with_noun("file or folder", "files and folders")}, "
     + "{after.data_blocks.count().with_noun("data block", "data blocks")} left in place, "
-    + "{(planned.blocks.size + 2).with_commas()} bookkeeping blocks rewritten"
+    + "{(safe.patch.blocks.size + 2).with_commas()} bookkeeping blocks rewritten"
 
-  transaction = Transaction(protect(planned, first, second, offset), placed)
+  transaction = Transaction(safe, placed)
     else panic("the journal would be in a block that's needed, so nothing was written")
   Prepared { transaction, changes: take joined.changes, summary }
 }
