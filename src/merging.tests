@@ -3,7 +3,7 @@ import io
 import system { FakeDisk }
 import ./browse
 import ./paths
-import ./samples { Shape, file, image }
+import ./samples { Shape, file, image, volume_of }
 
 with Fs, Disk, FileInfo, FileControl = FakeDisk.new()
 
@@ -66,6 +66,44 @@ test "power cuts at any two points lose nothing" {
     merge("a", "b") catch io.Error(_) {}
     Disk.restart(seed)
   }
+
+  merge("a", "b")
+  Disk.restart(0)
+  expect_merged()
+}
+
+fn has_same_blocks(device: Str, before: [u8], blocks: BitSet) -> Bool {
+  now = copy Fs.files[device]
+  blocks.list().all(block => now[block * 1024..][..1024] == before[block * 1024..][..1024])
+}
+
+test "after a power cut, a device that isn't marked is its old volume or starts the joined one" {
+  save_samples()
+  before = copy Fs.files
+  Disk.power_loss_after = each(0..32)
+  merge("a", "b") catch io.Error(_) {}
+  Disk.restart(each(0..4))
+
+  is_joined = progress(devices.open(["a", "b"], :look)) is :finished
+  if is_joined { expect_merged() }
+  for device in ["a", "b"] {
+    was = volume_of(before[device])
+    is_marked = marker.read(Fs.files[device][1024..2048]) is not none
+    expect has_same_blocks(device, before[device], was.data_blocks)
+    expect is_marked or is_joined or has_same_blocks(device, before[device], was.used_blocks)
+  }
+}
+
+test "a write or a sync that fails, and then a power cut in the next run, lose nothing" {
+  save_samples()
+  Disk.failing_changes = [each(0..31)]
+  merge("a", "b") catch io.Error(_) {}
+
+  // What a failed sync has lost still reads back in this run.
+  Disk.failing_changes = []
+  Disk.power_loss_after = each(1, 4, 8, 12, 31)
+  merge("a", "b") catch io.Error(_) {}
+  Disk.restart(each(0..2))
 
   merge("a", "b")
   Disk.restart(0)

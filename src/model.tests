@@ -11,7 +11,7 @@ import ./journal { TooFewFreeBlocks }
 import ./merging { Unusable }
 import ./owners
 import ./paths
-import ./samples { Item, Shape, file, image, volume_of }
+import ./samples { Item, Shape, access_list, file, image, user_attribute, volume_of }
 
 with Fs, Disk, FileInfo, FileControl = FakeDisk.new()
 
@@ -91,11 +91,11 @@ fn stored_contents() -> Map<Text, samples.Content> {
 }
 
 // Returns the report.
-fn merge(first: [u8], second: [u8], policy: Policy) -> Text {
+fn merge(first: [u8], second: [u8], policy: Policy, table: Str = "user 0 0\ngroup 0 0") -> Text {
   io.save("a", first)
   io.save("b", second)
   pair = devices.open(["a", "b"], :change)
-  prepared = merging.prepare(pair, owners.parse("user 0 0\ngroup 0 0"), policy)
+  prepared = merging.prepare(pair, owners.parse(table), policy)
   prepared.transaction.write(pair)
   changes.report(prepared.changes)
 }
@@ -184,4 +184,34 @@ test "a volume with a damaged byte is refused, or else merged soundly" (
 
   expect_data_untouched("a", first)
   expect_data_untouched("b", second)
+}
+
+// /a's inode is at byte 7680, and its attribute block is block 13.
+fn with_attributes() -> List<u8> {
+  both = [access_list([(0, 4)], []), user_attribute("x", "text")]
+  image([Item { ..file("/a", ""), in_inode: both, in_block: both }], Shape { inode_size: 256 })
+}
+
+// The audit panics if it finds fault, so this also shows that it passes all that the reader does.
+test "so is one with any bit changed in an inode or its attributes" {
+  sound = with_attributes()
+  (start, size) = each((7680, 256), (13 * 1024, 76), (14 * 1024 - 20, 20))
+  bit = u8(1) << each(0..8)
+  var merged = 0
+  for at in start..start + size {
+    var damaged = copy sound
+    damaged[at] ^= bit
+    _ = merge(image([]), damaged, :first, "user 0 5\ngroup 0 6") catch failure {
+      expect failure is Unusable(_) | owners.Problem(_)
+      expect Fs.files["a"] == image([]) and Fs.files["b"] == damaged
+      continue
+    }
+
+    merged += 1
+    was = volume_of(damaged)
+    now = volume_of(Fs.files["a"] + Fs.files["b"])
+    expect now.other_attributes(now.files[11].inode) == was.other_attributes(was.files[11].inode)
+  }
+
+  expect 0 < merged < size
 }
