@@ -56,7 +56,6 @@ pub fn of_rename(side: Side, tree: Tree, top: InodeNumber, from: [u8], to: [u8])
   ]
   var done = 0
   while done < found.size {
-    invariant done <= found.size and is_among(found, side, top, from, to)
     invariant every i in 0..done { has_all_inside(found, tree, found[i]) }
 
     found.append(carried(tree, found[done]))

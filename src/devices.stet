@@ -46,9 +46,7 @@ fn Devices.each_piece<E>(self, at: Size, size: Size, visit: fn(io.File, Size, Si
   require at + size <= @size()
 
   var start = 0
-  for index, device in @list {
-    invariant start == @size_before(index)
-
+  for device in @list {
     from = max(at, start)
     to = min(at + size, start + device.size)
     if from < to { visit(device.file, from - start, from - at, to - at) }

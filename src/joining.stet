@@ -139,7 +139,6 @@ fn matches_inside(first: Tree, second: Tree, above: Match) -> List<Match> {
   var matches = List<Match>()
   entries = second[above.second].entries
   for name, theirs in entries {
-    invariant are_inside(matches, first, second, above)
     invariant every done: Name {
       if above.has_two_folders(first, second, done) and not _rest.has(done) {
         any inner in matches { above.leads_to(first, second, done, inner) }
@@ -163,11 +162,6 @@ fn new_numbers(job: Job, matches: [Match]) -> Numbers {
   claim follow_matches(result, job, matches) and are_distinct(result)
 
   var numbers = Map.of(matches, found => (found.second, found.first))
-  prove every found in matches { numbers.get(found.second) == found.first }
-  prove every number, given in numbers {
-    any found in matches { found.second == number and found.first == given }
-  }
-
   prove are_distinct(numbers) and every _, given in numbers { job.first.files.has(given) }
   spec matched = numbers
   renumber(job.second.files.keys(), Set.of(job.first.files.keys()), edit numbers)
@@ -294,12 +288,6 @@ fn list_renames(
 
   var listed = List<Change>()
   for name, new_name in new_names {
-    invariant every done, new_done in new_names {
-      _rest.has(done)
-        or (entries.get(done) is some(top)
-          and has_all_moves(listed, side, tree, top, below(path, done), below(path, new_done)))
-    }
-
     (from, to) = (paths.child(path, name), paths.child(path, new_name))
     listed.append(changes.of_rename(side, tree, entries[name], from, to))
   }

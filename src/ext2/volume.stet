@@ -199,11 +199,7 @@ fn add_runs(edit blocks: BitSet, runs: [Run]) {
     if (old blocks).has(block) { blocks.has(block) }
   }
 
-  for i, run in runs {
-    invariant has_runs(blocks, runs[..i])
-
-    _ = blocks.add_range(run.start, run.start + run.count)
-  }
+  for run in runs { _ = blocks.add_range(run.start, run.start + run.count) }
 }
 
 fn Volume.read_attributes(edit self, edit reader: Reader, number: InodeNumber, found: Inode) {
