@@ -74,37 +74,19 @@ fn merge(first: cli.File, second: cli.File, options: MergeOptions) {
       or any merging.progress returned progress { progress is not :not_started }
   }
 
-  // Nothing is written over a data block. A new merge goes by the two volumes that it read, and one
-  // that was interrupted by the volume that its patch makes. A finished one writes back what it
-  // read.
-  claim before Devices.write(_, at, bytes) {
-    (spares_old_volume(:first, at, bytes.size) and spares_old_volume(:second, at, bytes.size))
-      or (merging.progress returned :interrupted(..)
-        and any volume.read returned joined { spares(joined, 0, at, bytes.size) })
-      or (merging.progress returned :finished
-        and any Devices.read(_, from, _) returned stored {
-          from == at and stored.starts_with(bytes)
-        })
-  }
-
-  // What it writes is what was prepared. That passed the audit, with the very list that was saved.
-  claim before Transaction.write(transaction, _) {
-    is_audited_and_reported(transaction.safe.patch, options.report.path())
-      and any merging.prepare returned prepared { identical(prepared.transaction, transaction) }
-  }
-
-  // The only other patch that's written is an interrupted merge's, as it was in the journal.
-  claim before commit.finish(_, raw, safe) {
-    is_audited_and_reported(safe.patch, options.report.path())
-      or any merging.progress returned :interrupted(marked, loaded) {
-        raw == marked and identical(loaded, safe.patch)
-      }
+  // Each way to write is only for the state that the devices were found in.
+  claim before start_merge(_, _, _, _) { merging.progress returned :not_started }
+  claim before commit.confirm(_) { merging.progress returned :finished }
+  claim before resume_merge(_, raw, resumed) {
+    any merging.progress returned :interrupted(marked, loaded) {
+      raw == marked and identical(loaded, resumed)
+    }
   }
 
   // It doesn't hide a failed write, and has no other way to change a file.
   claim if succeeds { commit.finish returned _ or commit.confirm returned _ }
   claim devices.open.calls.size <= 1
-  claim never uses Devices.write except [Transaction.write, commit.finish, commit.confirm]
+  claim never uses Devices.write except [start_merge, resume_merge, commit.confirm]
   claim never uses files except [files.read, devices.open, io.save, Devices.write, Devices.sync]
 
   for input in [first, second, options.owners] {
@@ -115,20 +97,12 @@ fn merge(first: cli.File, second: cli.File, options: MergeOptions) {
 
   pair = open_devices([first, second], :change)
   outcome = match check_progress(pair, first, second) {
-    :not_started => {
-      prepared = prepare(pair, first, second, options.owners, options.keep_name)
-
-      // The old paths can't be worked out afterward, so the list is saved first.
-      io.save(options.report.path(), changes.report(prepared.changes))
-      prepared.transaction.write(pair) catch cause { fail Unfinished { cause } }
-      "joined: {prepared.summary}"
-    }
+    :not_started => "joined: {start_merge(pair, first, second, options)}"
     :interrupted(marked_superblock, loaded) => {
-      safe = merging.resume(pair, loaded) catch Unusable(problem) {
+      resume_merge(pair, marked_superblock, loaded) catch Unusable(problem) {
         fail blame(problem, first, second)
       }
 
-      commit.finish(pair, marked_superblock, safe) catch cause { fail Unfinished { cause } }
       "finished an interrupted merge, with the options and the report of the run that began it"
     }
     :finished => {
@@ -141,16 +115,52 @@ fn merge(first: cli.File, second: cli.File, options: MergeOptions) {
   io.print_error(outcome)
 }
 
-spec fn spares_old_volume(side: Side, at: Int, size: Int) -> Bool {
-  any merging.read_side(pair, asked) returned found {
-    start = if side == :first { 0 } else { pair.first_size() }
-    asked == side and spares(found, start, at, size)
+// Returns a summary.
+fn start_merge(pair: Devices, first: cli.File, second: cli.File, options: MergeOptions) -> Text {
+  claim before Devices.write(_, _, _) { owners.Table.check returned _ and io.save returned _ }
+
+  // Nothing is written over a data block of either volume.
+  claim before Devices.write(_, at, bytes) { spares_old_volume(:first, 0, at, bytes.size) }
+  claim before Devices.write(_, at, bytes) {
+    spares_old_volume(:second, pair.first_size(), at, bytes.size)
   }
+
+  // What it writes is what was prepared. That passed the audit, with the very list that was saved.
+  claim never uses Devices.write except [Transaction.write]
+  claim before Transaction.write(transaction, _) {
+    is_audited_and_reported(transaction.safe.patch, options.report.path())
+      and any merging.prepare returned prepared { identical(prepared.transaction, transaction) }
+  }
+
+  prepared = prepare(pair, first, second, options.owners, options.keep_name)
+
+  // The old paths can't be worked out afterward, so the list is saved first.
+  io.save(options.report.path(), changes.report(prepared.changes))
+  prepared.transaction.write(pair) catch cause { fail Unfinished { cause } }
+  prepared.summary
 }
 
-// The volume begins at byte `start` of the devices.
-spec fn spares(source: Volume, start: Int, at: Int, size: Int) -> Bool {
-  every byte in at..at + size { not source.has_data_at(byte - start) }
+fn resume_merge(pair: Devices, marked_superblock: marker.Raw, take loaded: Patch) {
+  proved require marker.read(marked_superblock) is not none
+
+  // It writes the journal's patch, and over no data block of the volume that this makes.
+  claim never uses Devices.write except [commit.finish]
+  claim before commit.finish(_, raw, safe) {
+    raw == marked_superblock and identical(safe.patch, loaded)
+  }
+
+  claim before Devices.write(_, at, bytes) {
+    any volume.read returned joined { joined.is_spared(0, at, bytes.size) }
+  }
+
+  safe = merging.resume(pair, loaded)
+  commit.finish(pair, marked_superblock, safe) catch cause { fail Unfinished { cause } }
+}
+
+spec fn spares_old_volume(side: Side, start: Int, at: Int, size: Int) -> Bool {
+  any merging.read_side(_, asked) returned found {
+    asked == side and found.is_spared(start, at, size)
+  }
 }
 
 spec fn is_audited_and_reported(planned: Patch, report_path: Path) -> Bool {

@@ -46,6 +46,11 @@ pub spec fn Volume.has_data_at(self, byte: Int) -> Bool {
   byte >= 0 and @data_blocks.has(byte / @superblock.geometry.block_size)
 }
 
+// Whether `size` bytes at `at` miss all of its data, if it begins at byte `start` of the devices.
+pub spec fn Volume.is_spared(self, start: Int, at: Int, size: Int) -> Bool {
+  every byte in at..at + size { not @has_data_at(byte - start) }
+}
+
 pub fn Volume.geometry(self) -> Geometry { @superblock.geometry }
 
 // Visits the attributes in the inode, and then those in its block.
