@@ -9,6 +9,9 @@
   volume, including 0, and including those that are only named in an access control list.
 - **Whose permissions does a merged folder get?** The first volume's. That can open the second's
   files to more people, or fewer, so the list of changes says where the two differed.
+- **Should an interrupted merge be finished if a device has been damaged since?** It's refused if
+  the joined volume wouldn't be sound, since its writes might then land on a file. But e2fsck won't
+  repair a marked device, so that damage has to be mended by hand.
 
 ## Rules that must always hold
 1. Every file from either volume can still be reached, and has the same bytes.
@@ -23,6 +26,7 @@
   whole number of blocks. Their sizes, inode sizes and group sizes may differ.
 - A volume is refused if it's damaged, has bad blocks, has a journal or ext4's other features, or
   wasn't unmounted cleanly. A read-only mount leaves no trace, so it isn't noticed.
+- Extended attributes whose values overlap, or run past their inode or block, count as damage.
 - A merge needs some free blocks for its journal, at most about as many as the bookkeeping that
   changes. If there are too few, it says how many and writes nothing.
 - It's also refused if the group descriptors would grow into a file, if there would be 2^32 blocks
@@ -45,4 +49,5 @@
   may not give one owner two numbers.
 - A run that finishes an interrupted merge, or finds it done, ignores its options and leaves the
   report alone. The run that began the merge saved that before its first write.
+- A run that finishes an interrupted merge first reads all of the joined volume's bookkeeping.
 - Another run that has one of the devices makes this one stop as busy, unless both only look.

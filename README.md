@@ -52,26 +52,50 @@ src/commit.stet the order of its writes. NOTES.md has the finer rules.
 ## How sure it is
 
 **Proved**
-- When two folders are combined, every entry of both is kept, so different files end up with
-  different names. An entry is only renamed if it clashes.
-- A new inode number is never a reserved one, one from the set that's taken, or another new one.
-- A new merge writes to no device until the second volume has passed the owner check and the report
-  has been saved. That check passes only if the table has each file's user and group. Finding the
-  people who are named in access control lists is only tested.
-- A block that's handed out for new bookkeeping wasn't already taken.
-- The commands other than `merge` do no more to a file than open, lock and read it.
 
-**Checked on every merge, before the first write**
+These are about the volumes as the tool has read them. Reading ext2 is only tested.
+- **Paths.** In the joined tree, each path of either volume leads to the same file as before, or
+  else the list of changes gives it a new path that does. Folders at the same path become one, and
+  no other two files do, so both files in a clash are kept under different names. When two folders
+  are combined, only an entry that clashes is renamed. The proof stops at the tree that the planner
+  is given, and the audit below checks the blocks that are made from it.
+- **Data.** A new merge writes no byte in a block that holds a file's contents on either volume. A
+  run that finishes an interrupted one writes none in a data block of the volume that it reads to
+  check this. Both hold because the blocks are checked on every run, and not because the planner is
+  proved. A run that finds the merge done only writes back bytes that it has read.
+- **Before the first write.** A new merge writes to no device until the second volume has passed the
+  owner check, that very plan has passed the audit, and the report has been saved with a line for
+  each change that was audited.
+- **Owners.** The owner check passes only if the table has each file's user and group, and everyone
+  in its access control lists.
+- **The order of writes.** The journal comes first, then the second's marker, the first's marker,
+  the new bookkeeping, and last the sector that replaces the first's marker. No step begins until
+  all blocks of the one before have been written, and both devices synced, without a failure. The
+  journal is only in blocks that are free before and after the merge, and both markers lead to it.
+  What goes in the blocks of the journal and the bookkeeping is only tested.
+- **Devices.** A write that spans devices is split at the right byte, with nothing left out. The
+  commands other than `merge` do no more to a file than open, lock and read it.
+- **Numbers.** An inode number that's handed out is never a reserved one, one of the first volume's
+  or another file's. A block that's handed out for new bookkeeping wasn't already taken.
+
+**Checked on every run, before the first write**
+
+The audit, and the reader that it uses, are themselves only tested.
 - Both volumes' bookkeeping agrees with itself, and so does that of the planned volume.
-- Each old path leads, by way of the list of changes, to a file of its own with the same size, the
-  same data blocks in the same places, the same permissions and the right owner.
-- No block that's to be written is a data block. It's proved that the merge then writes only to
-  those blocks and the two superblocks. A run that finishes an interrupted merge trusts the
-  journal's checksum instead of checking again.
+- The audit follows each old path, by way of the list of changes, to a file of its own in the planned
+  volume. That has the same size, data blocks, permissions, times, extended attributes and number of
+  names. Its owner and access control lists are what the table gives, which the audit looks up
+  without the planner's code. A merged folder is compared with the first volume's.
+- The new bookkeeping, the journal, the two superblocks and the data are all in different blocks.
+- A run that finishes an interrupted merge can't repeat these, since the old volumes are gone. It
+  checks the journal's checksum, reads the volume that the journal would make, and checks that this
+  agrees with itself and that no block to be written is one of its data blocks.
 
 **Only tested**
-- That it reads and writes ext2 correctly, and splits reads and writes between the devices.
-  e2fsck and debugfs judge merges of volumes that mke2fs made. No test mounts one.
-- Which file keeps a name, which links are reported, and the text of the report.
-- Recovery from a kill, a power cut or a failing disk, which assumes that a device writes a sector
-  whole or not at all.
+- That it reads and writes ext2 correctly. e2fsck and debugfs judge merges of volumes that mke2fs
+  made. No test mounts one.
+- That volumes which can be merged aren't refused, and that those past a limit are.
+- Reading the owner table, which file keeps a name, which links are reported, and the text of the
+  report's lines.
+- That running a merge again finishes it after a kill, a power cut or a failing disk. This assumes
+  that a device writes a sector whole or not at all.
