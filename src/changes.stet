@@ -56,6 +56,7 @@ pub fn of_rename(side: Side, tree: Tree, top: InodeNumber, from: [u8], to: [u8])
   ]
   var done = 0
   while done < found.size {
+    // The entries of each folder that is done have been added.
     invariant every i in 0..done { has_all_inside(found, tree, found[i]) }
 
     found.append(carried(tree, found[done]))

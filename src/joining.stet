@@ -149,7 +149,6 @@ fn matches_inside(first: Tree, second: Tree, above: Match) -> List<Match> {
         and first[above.first].entries.get(name) is some(ours)
         and first.has(ours) {
       found = Match { path: paths.child(above.path, name), first: ours, second: theirs }
-      prove above.leads_to(first, second, name, found)
       matches.push(found)
     }
   }
