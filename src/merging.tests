@@ -45,17 +45,24 @@ fn expect_merged() {
   }
 }
 
-// Stops a merge once both superblocks are marked.
-fn interrupt_merge() {
+// Stops a merge once the device `marked` has its marker. The second gets one before the first.
+fn interrupt(first: Str, second: Str, marked: Str) {
+  before = copy Fs.files
   for changes_allowed in 0..100 {
-    save_samples()
+    for device in [first, second] { io.save("./{device}", before[device]) }
     Disk.power_loss_after = changes_allowed
-    merge("a", "b") catch io.Error(_) {}
+    merge("./{first}", "./{second}") catch io.Error(_) {}
     Disk.restart(0)
-    if progress(devices.open(["a", "b"], :look)) is :interrupted(..) { return }
+    if marker.read(Fs.files[marked][1024..2048]) is not none { return }
   }
 
   panic("the merge never got that far")
+}
+
+// Stops a merge of the samples once both superblocks are marked.
+fn interrupt_merge() {
+  save_samples()
+  interrupt("a", "b", marked: "a")
 }
 
 test "power cuts at any two points lose nothing" {
@@ -184,5 +191,21 @@ test "or if a file has been given one of the patch's blocks since the merge bega
   Fs.files["a"][24 * 1024] = 2  // /d/a's pointer block now leads to the group descriptors.
   before = copy Fs.files
   expect merge("a", "b") fails Unusable { reason, .. } and reason.contains("block 2 is used twice")
+  expect Fs.files == before
+}
+
+// Two of these make one group, so the joined volume's tables and bitmaps are all on the first.
+fn small_volume(id: u8, path: Str, text: Str) -> List<u8> {
+  image([file(path, text)], Shape { id, blocks_per_group: 256 })
+}
+
+test "an unfinished merge doesn't go on if the first device has been copied to a larger one" {
+  io.save("a", small_volume(1, "/a", "one"))
+  io.save("b", image([file("/b", long_text), file("/c", "two")], Shape { id: 2 }))
+  interrupt("a", "b", marked: "a")
+  Fs.files["a"].grow_by(1024, 0)
+  before = copy Fs.files
+  expect merge("a", "b") fails Unusable { side: :first, reason }
+    and reason == "it had 65536 bytes when the merge began, and has to keep that size"
   expect Fs.files == before
 }
