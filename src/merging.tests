@@ -28,21 +28,25 @@ fn merge(first: Path, second: Path) {
   }
 }
 
-fn expect_merged() {
-  pair = devices.open(["a", "b"], :look)
+fn expect_files(first: Path, second: Path, files: [(Str, Str)]) {
+  pair = devices.open([first, second], :look)
   after = volume.read(pair.joined())
-  expect after.files.size == 7
-  for (path, text) in [
-    ("/d/same", "one"),
-    ("/d/same.from-second", "two"),
-    ("/d/a", long_text[..]),
-    ("/e/b", long_text[..]),
-  ] {
+  for (path, text) in files {
     var found = List<u8>()
     number = paths.find(after.tree, path) else panic("{path} is lost")
     browse.read_contents(pair.joined(), after, after.files[number], piece => found.extend(piece))
     expect found == text.bytes
   }
+}
+
+fn expect_merged() {
+  expect volume_of(Fs.files["a"] + Fs.files["b"]).files.size == 7
+  expect_files("a", "b", [
+    ("/d/same", "one"),
+    ("/d/same.from-second", "two"),
+    ("/d/a", long_text[..]),
+    ("/e/b", long_text[..]),
+  ])
 }
 
 // Stops a merge once the device `marked` has its marker. The second gets one before the first.
@@ -208,4 +212,29 @@ test "an unfinished merge doesn't go on if the first device has been copied to a
   expect merge("a", "b") fails Unusable { side: :first, reason }
     and reason == "it had 65536 bytes when the merge began, and has to keep that size"
   expect Fs.files == before
+}
+
+test "whenever a device's size changes, a rerun keeps every file or else changes nothing" {
+  // Each device has room after its volume, so that it can shrink.
+  spare = List.filled(2048, u8(0))
+  io.save("a", small_volume(1, "/a", "one") + spare)
+  io.save("b", small_volume(2, "/b", long_text) + spare)
+  Disk.power_loss_after = each(0..32)
+  merge("a", "b") catch io.Error(_) {}
+  Disk.restart(0)
+  has_begun = progress(devices.open(["a", "b"], :look)) is not :not_started
+
+  device = each("a", "b")
+  growth = each(-2048, 100, 1024, 8192)
+  original = copy Fs.files[device]
+  io.save("./{device}", (original + List.filled(8192, u8(0)))[..original.size + growth])
+  before = copy Fs.files
+  merge("a", "b") catch _ {
+    expect device == "a" and (has_begun or growth % 1024 != 0)
+    expect Fs.files == before
+    io.save("a", original)
+    merge("a", "b")
+  }
+
+  expect_files("a", "b", [("/a", "one"), ("/b", long_text[..])])
 }
