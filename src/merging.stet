@@ -30,6 +30,31 @@ fn raw_superblock(pair: Devices, side: Side) -> Raw {
   }
 }
 
+fn unmarked_superblock(pair: Devices, side: Side) -> Raw {
+  raw = raw_superblock(pair, side)
+  if marker.read(raw) is none { raw } else { marker.unmarked(raw) }
+}
+
+// Returns how many bytes the volume with this superblock takes.
+fn volume_size(raw: Raw, side: Side) -> Size {
+  superblock.parse(raw).geometry.size() catch Fault(fault) {
+    fail Unusable { side, reason: "{fault}" }
+  }
+}
+
+// The joined volume's addresses only hold while the second device starts where the plan had it.
+// That place is known, since the joined volume ends where the second's old one did.
+fn check_first_size(pair: Devices, joined_superblock: Raw) {
+  planned = volume_size(joined_superblock, :first)
+    - volume_size(unmarked_superblock(pair, :second), :second)
+  if pair.start_of(1) != planned {
+    fail Unusable {
+      side: :first,
+      reason: "it had {planned} bytes when the merge began, and has to keep that size",
+    }
+  }
+}
+
 pub fn progress(pair: Devices) -> Progress {
   // An interrupted merge goes on with the journal that the first's marker leads to.
   claim if succeeds and result is :interrupted(raw, found) {
@@ -49,8 +74,12 @@ pub fn progress(pair: Devices) -> Progress {
       }
     }
 
-    found = journal.load(pair, ours.journal)
-      else fail Unusable { side: :first, reason: "the journal of its unfinished merge is damaged" }
+    found = journal.load(pair, ours.journal) else fail Unusable {
+      side: :first,
+      reason: "the journal of its unfinished merge is damaged, or the device's size has changed",
+    }
+
+    check_first_size(pair, found.superblock)
     return :interrupted(first, found)
   }
 
@@ -60,24 +89,16 @@ pub fn progress(pair: Devices) -> Progress {
   }
 
   // The first's superblock is either its old one, or the joined one that's too big for its device.
-  geometry = superblock.parse(first).geometry catch Fault(fault) {
-    fail Unusable { side: :first, reason: "{fault}" }
-  }
-
-  if geometry.block_count * geometry.block_size > pair.start_of(1) {
-    :finished
-  } else {
-    :not_started
-  }
+  if volume_size(first, :first) <= pair.start_of(1) { return :not_started }
+  check_first_size(pair, first)
+  :finished
 }
 
 // A marker that `progress` let pass is from a run that was cut off before it changed the volume.
 fn read_side(pair: Devices, side: Side) -> Volume {
   claim if succeeds { is_tree(result.tree) }
 
-  raw = raw_superblock(pair, side)
-  original = if marker.read(raw) is none { raw } else { marker.unmarked(raw) }
-  volume.read_with(pair.only(Int(side)), original) catch Fault(fault) {
+  volume.read_with(pair.only(Int(side)), unmarked_superblock(pair, side)) catch Fault(fault) {
     fail Unusable { side, reason: "{fault}" }
   }
 }

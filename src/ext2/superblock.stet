@@ -75,6 +75,8 @@ pub data Geometry {
   inode_size: InodeSize,
 }
 
+pub fn Geometry.size(self) -> Size { @block_count * @block_size }
+
 // Group 0 starts at the block that has the superblock.
 pub fn Geometry.first_block(self) -> Block { superblock_at / @block_size }
 

@@ -85,8 +85,7 @@ pub fn read_with(view: View, raw_superblock: [u8]) -> Volume {
 
   var volume = Volume { superblock: superblock.parse(raw_superblock) }
   geometry = volume.geometry()
-  needed = geometry.block_count * geometry.block_size
-  if needed > view.size { fail Fault.too_short(needed, view.size) }
+  if geometry.size() > view.size { fail Fault.too_short(geometry.size(), view.size) }
 
   var reader = Reader { view, geometry, used: BitSet.new() }
   volume.read_groups(edit reader)
