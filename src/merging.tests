@@ -238,3 +238,29 @@ test "whenever a device's size changes, a rerun keeps every file or else changes
 
   expect_files("a", "b", [("/a", "one"), ("/b", long_text[..])])
 }
+
+test "a joined volume's second device isn't merged with a copy of the first, or of the whole" {
+  io.save("a", small_volume(1, "/a", "one"))
+  io.save("b", small_volume(2, "/b", "two"))
+  merge("a", "b")
+  io.save("copy", each(small_volume(1, "/a", "one"), Fs.files["a"] + Fs.files["b"]))
+  before = copy Fs.files
+  expect merge("copy", "b") fails Unusable { side: :second, reason }
+    and reason == "it's the second device of a merge, and only makes sense after the first"
+  expect Fs.files == before
+}
+
+test "a merge that barely began isn't called finished because the first has joined another" {
+  io.save("a", small_volume(1, "/a", "one"))
+  io.save("b", small_volume(2, "/b", "two"))
+  io.save("c", small_volume(3, "/c", "six"))
+  interrupt("a", "b", marked: "b")
+  merge("a", "c")
+  expect merge("a", "b") fails Unusable { side: :first, reason }
+    and reason == "it has been joined with another device since this merge began"
+
+  // The one that was left out can still be added.
+  io.save("both", Fs.files["a"] + Fs.files["c"])
+  merge("both", "b")
+  expect_files("both", "b", [("/a", "one"), ("/b", "two"), ("/c", "six")])
+}
