@@ -264,3 +264,30 @@ test "a merge that barely began isn't called finished because the first has join
   merge("both", "b")
   expect_files("both", "b", [("/a", "one"), ("/b", "two"), ("/c", "six")])
 }
+
+test "whichever devices are paired next, success means all their files, and no joined pair changes" {
+  for (name, id) in [("a", 1), ("b", 2), ("c", 3), ("twin", 1)] {
+    io.save("./{name}", small_volume(u8(id), "/{name}", name))
+  }
+
+  Disk.power_loss_after = each(0..32)
+  merge("a", "b") catch io.Error(_) {}
+  Disk.restart(0)
+  is_joined = progress(devices.open(["a", "b"], :look)) is :finished
+  var in_use: List<Text> = if is_joined { ["a", "b"] } else { [] }
+
+  other_pair = each(("a", "c"), ("b", "a"), ("b", "c"), ("c", "a"), ("c", "b"), ("twin", "b"))
+  for (first, second) in [other_pair, ("a", "b")] {
+    before = copy Fs.files
+    merge("./{first}", "./{second}") catch Unusable(_) {
+      expect Fs.files == before
+      continue
+    }
+
+    expect in_use.all(device => Fs.files[device] == before[device])
+    expect_files("./{first}", "./{second}", [(first, first), (second, second)])
+    in_use.append([first, second])
+  }
+
+  expect not in_use.is_empty()
+}
