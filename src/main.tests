@@ -107,7 +107,7 @@ fn expect_joined() {
 test "a merge makes one volume, and running it again changes nothing" with scenarios {
   with_tool(() => {
     expect run_command(merge_command) == CommandResult {
-      stderr: "joined: 9 files and folders, 30 data blocks left in place, 16 bookkeeping blocks rewritten\n",
+      stderr: "joined: 9 files and folders, 30 data blocks left in place, 17 bookkeeping blocks rewritten\n",
     }
 
     expect run_command(merge_command)

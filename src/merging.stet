@@ -90,16 +90,33 @@ pub fn progress(pair: Devices) -> Progress {
 
   // The first's superblock is either its old one, or the joined one that's too big for its device.
   if volume_size(first, :first) <= pair.start_of(1) { return :not_started }
+  if is_second_whole(pair) {
+    fail Unusable {
+      side: :first,
+      reason: "it has been joined with another device since this merge began",
+    }
+  }
+
   check_first_size(pair, first)
   :finished
 }
 
-// A marker that `progress` let pass is from a run that was cut off before it changed the volume.
+// Every patch replaces the second's group descriptors, so a marked second that can still be read is
+// from a run that was cut off before it changed the volume.
+fn is_second_whole(pair: Devices) -> Bool {
+  _ = volume.read_with(pair.only(1), unmarked_superblock(pair, :second)) catch Fault(_) {
+    return false
+  }
+
+  true
+}
+
 fn read_side(pair: Devices, side: Side) -> Volume {
   claim if succeeds { is_tree(result.tree) }
 
   volume.read_with(pair.only(Int(side)), unmarked_superblock(pair, side)) catch Fault(fault) {
-    fail Unusable { side, reason: "{fault}" }
+    note = marker.read(raw_superblock(pair, side))
+    fail Unusable { side, reason: note.map(marker.explain) else "{fault}" }
   }
 }
 

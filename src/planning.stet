@@ -97,7 +97,7 @@ pub fn plan(job: Job, joined: Joined, devices: Devices) -> Patch {
   var used = copy space.taken
   used.remove(planner.second_superblock())
 
-  planner.erase_old_backups(used)
+  planner.erase_old_volumes(used)
   planner.write_tables(found, devices)
   primary = planner.write_groups(found, used)
   Patch { block_size: planner.block_size, superblock: primary, blocks: take planner.blocks }
@@ -243,8 +243,13 @@ fn Planner.write_folders(edit self, edit space: Space) {
   }
 }
 
-// A repair tool that found one of these would try to bring an old volume back.
-fn Planner.erase_old_backups(edit self, used: BitSet) {
+// Clears what would let an old volume be used again, unless new bookkeeping has taken its place.
+fn Planner.erase_old_volumes(edit self, used: BitSet) {
+  // Without its descriptors, no later merge can take the second for a volume that's still whole.
+  descriptors = @second_superblock() + 1
+  if not used.has(descriptors) { @write(descriptors, []) }
+
+  // A repair tool that found a backup superblock would try to bring its volume back.
   for (old_volume, offset) in [(@job.volume(:first), 0), (@job.volume(:second), @offset)] {
     geometry = old_volume.geometry()
     for index in 1..geometry.group_count() {

@@ -31,8 +31,8 @@ test "the second's addresses are shifted, and the first's are left alone" {
     == BlockMap { runs: [Run { position: 0, start: 73, count: 14 }], pointer_blocks: [87] }
 
   // The descriptors, four bitmaps, a block of inodes to fill and two to clear, the root folder,
-  // and the second's pointer block
-  expect changes.blocks.keys().sorted() == [2, 3, 4, 6, 24, 67, 68, 69, 70, 87]
+  // and the second's old descriptors and pointer block
+  expect changes.blocks.keys().sorted() == [2, 3, 4, 6, 24, 66, 67, 68, 69, 70, 87]
 }
 
 test "volumes of different shapes can be joined" {
