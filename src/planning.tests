@@ -76,3 +76,16 @@ test "one more subfolder is refused" {
 test "the first device has to end at the end of a block" {
   expect planned(image([]) + [0], image([])) fails Misfit.partial_block
 }
+
+// The first volume's files start at block 7, and its folders come after them. The joined volume's
+// descriptors run from block 2 to `last_descriptor`.
+fn planned_to_reach(last_descriptor: Int, items: [Item]) -> Volume {
+  first = image(items, Shape { blocks: 32, blocks_per_group: 32, inodes_per_group: 16 })
+  second = image([], Shape { blocks: (last_descriptor - 1) * 1024 - 32, blocks_per_group: 8192 })
+  planned(first, second).1
+}
+
+test "a folder is moved out of the way of the descriptors" {
+  after = planned_to_reach(8, [Item { path: "/d", content: :folder }])
+  expect browse.listing(after) == ["folder\t0755\t0:0\t1024\t/d"]
+}
