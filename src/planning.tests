@@ -89,3 +89,17 @@ test "a folder is moved out of the way of the descriptors" {
   after = planned_to_reach(8, [Item { path: "/d", content: :folder }])
   expect browse.listing(after) == ["folder\t0755\t0:0\t1024\t/d"]
 }
+
+test "however far the descriptors grow, a file stops them and a folder doesn't" {
+  last_descriptor = each(2..13)
+  text = each("", "text")
+  path = each("/x", "/d/x", "/d/e/f/x")
+  if not text.is_empty() and last_descriptor >= 7 {
+    expect planned_to_reach(last_descriptor, [
+      file(path, text),
+    ]) fails Misfit.no_room_for_descriptors
+  } else {
+    after = planned_to_reach(last_descriptor, [file(path, text)])
+    expect browse.listing(after) == browse.listing(samples.volume_of(image([file(path, text)])))
+  }
+}
