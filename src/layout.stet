@@ -30,16 +30,21 @@ Misfit is Shown {
   }
 }
 
+// Returns the first volume's shape, grown to take in the second, which starts at block `offset`.
+pub fn extended(first: Geometry, second: Geometry, offset: Block) -> Geometry {
+  block_count = Block.of(offset + second.block_count) else fail Misfit.too_many_blocks
+  Geometry { ..first, block_count, inode_size: max(first.inode_size, second.inode_size) }
+}
+
 // Returns the shapes to try for the joined volume, best first. They differ in how many inodes they
-// have, and all have at least `inodes_needed`. The second volume starts at block `offset`.
+// have, and all have at least `inodes_needed`.
 pub fn shapes(
   first: Geometry,
   second: Geometry,
   offset: Block,
   inodes_needed: Int,
 ) -> List<Geometry> {
-  block_count = Block.of(offset + second.block_count) else fail Misfit.too_many_blocks
-  base = Geometry { ..first, block_count, inode_size: max(first.inode_size, second.inode_size) }
+  base = extended(first, second, offset)
   groups = base.group_count()
   step = max(8, base.block_size / base.inode_size)  // Whole bytes of bitmap, and blocks of table
   most = min(8 * base.block_size, max_count / groups) / step * step

@@ -1,7 +1,8 @@
 // Works out every block that a merge has to write. It reads the devices, and changes nothing.
 //
 // The first volume's files are left exactly as they are. The second's keep their data blocks, and
-// get new inodes and pointer blocks. A folder is written out afresh if any of its entries changed.
+// get new inodes and pointer blocks. A folder is written out afresh if any of its entries changed,
+// or if it's where the group descriptors grow.
 import bitset { BitSet }
 import ./devices { Devices }
 import ./ext2/attributes
@@ -115,9 +116,13 @@ fn content_blocks(map: BlockMap, offset: Block) -> List<Block> {
 
 fn Planner.keep_first(edit self) {
   first = @job.first
+  shape = layout.extended(first.geometry(), @job.second.geometry(), @offset)
+  descriptors_end = shape.first_block() + 1 + shape.descriptor_blocks()
   for block, _ in first.attribute_blocks { @kept.add(block) }
   for number, file in first.files {
-    if file.kind == :folder and @joined.tree[number] != first.tree[number] {
+    if file.kind == :folder
+        and (@joined.tree[number] != first.tree[number]
+          or file.map.has_block_below(descriptors_end)) {
       @inodes[number] = file.inode
       @folders[number] = content_blocks(file.map, 0)
       continue

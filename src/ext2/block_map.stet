@@ -21,6 +21,10 @@ pub fn BlockMap.end(self) -> Int {
   last.position + last.count
 }
 
+pub fn BlockMap.has_block_below(self, address: Int) -> Bool {
+  @runs.any(run => run.start < address) or @pointer_blocks.any(block => block < address)
+}
+
 // Adds a block after those that the map has.
 pub fn BlockMap.add(edit self, position: Size, block: Block) {
   if edit @runs.last() is some(last) {
