@@ -103,3 +103,15 @@ test "however far the descriptors grow, a file stops them and a folder doesn't" 
     expect browse.listing(after) == browse.listing(samples.volume_of(image([file(path, text)])))
   }
 }
+
+// Returns a volume of one group, with three files and 7 free blocks.
+fn crowded(inodes_per_group: Int, inode_size: Int) -> List<u8> {
+  text = "x".repeat(114 * 1024 - inodes_per_group * inode_size)
+  shape = Shape { blocks: 128, blocks_per_group: 128, inodes_per_group, inode_size }
+  image([file("/big", text), file("/a", ""), file("/b", "")], shape)
+}
+
+test "crowded volumes with inodes of different sizes leave inodes for new files" {
+  (_, after) = planned(crowded(64, 256), crowded(64, 128))
+  expect after.geometry().inode_count() == 64
+}
