@@ -115,3 +115,11 @@ test "crowded volumes with inodes of different sizes leave inodes for new files"
   (_, after) = planned(crowded(64, 256), crowded(64, 128))
   expect after.geometry().inode_count() == 64
 }
+
+test "with groups of one size, no joined inode table is smaller than both volumes' were" {
+  (first_count, first_size) = (each(32, 64, 96), each(128, 256, 512))
+  (second_count, second_size) = (each(32, 64, 96), each(128, 256, 512))
+  (_, after) = planned(crowded(first_count, first_size), crowded(second_count, second_size))
+  expect after.geometry().table_blocks() * 1024
+    >= min(first_count * first_size, second_count * second_size)
+}
