@@ -60,7 +60,11 @@ pub fn shapes(
     as_before
   }
 
-  var counts = [best, min(first.inodes_per_group, second.inodes_per_group), fewest].map(
+  // This many fit in any old table, even if that had smaller inodes.
+  room = min(first.table_blocks(), second.table_blocks()) * base.block_size
+  in_place = room / base.inode_size / step * step
+
+  var counts = [best, min(first.inodes_per_group, second.inodes_per_group), in_place, fewest].map(
     count => count.round_up(step).clamp(fewest, most)
   )
   counts.dedup()
