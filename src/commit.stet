@@ -22,7 +22,11 @@ const sector_size = 512
 const max_blocks_per_write = 256
 
 // A patch that changes no data block. `second_start` is where the second device starts, in bytes.
-pub type SafePatch { pub readonly patch: Patch, second_start: Size, data_blocks: BitSet }
+pub type SafePatch {
+  pub readonly patch: Patch,
+  pub readonly second_start: Size,
+  data_blocks: BitSet,
+}
   claim every block, _ in @patch.blocks { not @data_blocks.has(block) }
 
   // The blocks with the superblocks aren't data, and the rest of the patch can't erase a marker.
@@ -82,6 +86,8 @@ pub fn Transaction.new(take safe: SafePatch, take journal: Journal) -> Transacti
 }
 
 pub fn Transaction.write(self, to: Devices) {
+  proved require @safe.second_start == to.first_size()
+
   // No byte that's written is in a data block.
   claim before Devices.write(_, at, bytes) {
     every byte in at..at + bytes.size { not @safe.protects(byte) }

@@ -117,6 +117,7 @@ fn merge(first: cli.File, second: cli.File, options: MergeOptions) {
 
 // Returns a summary.
 fn start_merge(pair: Devices, first: cli.File, second: cli.File, options: MergeOptions) -> Text {
+  claim before io.save(_, _, _) { owners.Table.check returned _ }
   claim before Devices.write(_, _, _) { owners.Table.check returned _ and io.save returned _ }
 
   // Nothing is written over a data block of either volume.

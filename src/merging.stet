@@ -56,6 +56,13 @@ fn check_first_size(pair: Devices, joined_superblock: Raw) {
 }
 
 pub fn progress(pair: Devices) -> Progress {
+  // A first device that's marked may be half overwritten, so it's never planned for afresh.
+  claim if succeeds {
+    any raw_superblock(_, side) returned raw {
+      side == :first and (marker.read(raw) is not none) == (result is :interrupted(..))
+    }
+  }
+
   // An interrupted merge goes on with the journal that the first's marker leads to.
   claim if succeeds and result is :interrupted(raw, found) {
     marker.read(raw) is some(note) and any journal.load(_, location) returned some(loaded) {
@@ -154,6 +161,9 @@ pub fn prepare(pair: Devices, table: Table, policy: Policy) -> Prepared {
     }
   }
 
+  // The second's marker will go in its own superblock.
+  claim if succeeds { result.transaction.safe.second_start == pair.first_size() }
+
   // Every data block of both volumes is protected.
   claim if succeeds {
     any read_side(_, side) returned found {
@@ -217,7 +227,7 @@ fn protect(
 ) -> SafePatch {
   proved require first.geometry().block_size == planned.block_size
   proved require second.geometry().block_size == planned.block_size
-  claim identical(result.patch, planned)
+  claim identical(result.patch, planned) and result.second_start == offset * planned.block_size
   claim result.protects_all(first, 0) and result.protects_all(second, offset * planned.block_size)
 
   block_size = planned.block_size
