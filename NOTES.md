@@ -8,7 +8,22 @@
 - **Is a group an owner?** Yes. The table has to give every user and every group on the second
   volume, including 0, and including those that are only named in an access control list.
 - **Whose permissions does a merged folder get?** The first volume's. That can open the second's
-  files to more people, or fewer, so the list of changes says where the two differed.
+  files to more people, or fewer, so the list of changes says where the two differed. A folder of
+  mode 0700 that meets one of 0755 is opened to everyone. The merge could stop there instead.
+- **May a merged folder lose the second's other attributes and flags?** It does, and is listed as
+  plain `merged`, even if it had an SELinux label or was immutable. They could be listed, or kept.
+- **Do other attributes hold owner numbers?** Only POSIX access control lists are translated. Any
+  number in another attribute, such as an NFSv4 or Samba list, is carried over unchecked.
+- **Where were the volumes mounted?** That isn't known, so a link to `/mnt/store/x` isn't listed
+  when `/x` gives way, though it now opens the other file. An option could name the mount points.
+- **On crowded volumes, is it better to refuse or to leave fewer inodes?** The largest tables that
+  fit are chosen from four sizes, and there's no warning if that leaves few free inodes, as it can
+  when the group sizes differ. If the journal then has no room the merge is refused, even where
+  smaller tables would have left it some.
+- **Can two different volumes have the same id,** as copies of one template do? A marked second
+  device knows its first only by id. So until a merge has changed the second, it can be merged with
+  a twin of the first, which leaves the real first unfinished. Two pairs of twins that have been
+  joined may also be called joined when they're crossed.
 - **Should an interrupted merge be finished if a device has been damaged since?** It's refused if
   the joined volume wouldn't be sound, since its writes might then land on a file. But e2fsck won't
   repair a marked device, so that damage has to be mended by hand.
@@ -26,11 +41,13 @@
   whole number of blocks. Their sizes, inode sizes and group sizes may differ.
 - A volume is refused if it's damaged, has bad blocks, has a journal or ext4's other features, or
   wasn't unmounted cleanly. A read-only mount leaves no trace, so it isn't noticed.
+- So is one of revision 0, one made for a system other than Linux, or one without `filetype`.
 - Extended attributes whose values overlap, or run past their inode or block, count as damage.
 - A merge needs some free blocks for its journal, at most about as many as the bookkeeping that
   changes. If there are too few, it says how many and writes nothing.
-- It's also refused if the group descriptors would grow into a file, if there would be 2^32 blocks
-  or more, or if a merged folder would have more than 64,998 subfolders.
+- It's also refused if the group descriptors would grow into a file or a block of attributes, if
+  there would be 2^32 blocks or more, or if a merged folder would have more than 64,998 subfolders.
+  A folder that's where the descriptors grow is moved.
 - The joined volume has the first's label, id and settings. The first's files keep their inode
   numbers. Any space on the first device after its volume becomes free blocks.
 - It has about as many inodes as the two had, or fewer if their tables wouldn't fit. It has at most
@@ -41,8 +58,8 @@
 - If a new name is taken it gets a number too, as in `a.from-second-2.pdf`. One that would pass 255
   bytes loses the end of its stem.
 - A merged folder has the first's times and extended attributes. The second's are dropped.
-- The second volume's folders, and the first's that gain entries, lose their hash indexes, which
-  makes very large ones slower to search. `e2fsck -fD` builds them again.
+- The second volume's folders, and the first's that gain entries or move, lose their hash indexes,
+  which makes very large ones slower to search. `e2fsck -fD` builds them again.
 - A symbolic link's target is never rewritten. In looking for links that lead elsewhere, a target
   that starts with `/` is taken to start at the volume's root, since the mount point isn't known.
 - The table may give two owners the same new number, unless one access control list names both. It
@@ -50,4 +67,6 @@
 - A run that finishes an interrupted merge, or finds it done, ignores its options and leaves the
   report alone. The run that began the merge saved that before its first write.
 - A run that finishes an interrupted merge first reads all of the joined volume's bookkeeping.
+- If a merge stops with only the second marked, and the first is then joined with another volume,
+  that second can only be merged with an image of the joined one.
 - Another run that has one of the devices makes this one stop as busy, unless both only look.

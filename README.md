@@ -30,8 +30,11 @@ them. It uses the features flex_bg and sparse_super2, so on Linux it needs the e
 - **`--keep-name first|second|newer`** says whose file keeps a name that both volumes use. The
   default is `first`. The other file gets `.from-first` or `.from-second` before its extension.
 - **If a merge is interrupted,** run the same command again.
+- **The first device has to keep its exact size** once a merge has begun, since that's where the
+  second starts. `merge` checks this. `list` and `cat` trust the devices that they're given.
 - **Exit codes:** 0 if it's done, 1 if it's refused and no device was changed, 2 for a wrong command
-  line, and 3 if a write to a device failed, so that the merge has to be run again.
+  line, and 3 if a write to a device failed, so that the merge has to be run again. 101 is a bug in
+  the tool, such as a plan that fails its audit.
 
 The list of changed paths has four fields on a line, with tabs between them: what happened, the
 volume, the old path and the new path. A backslash, a control character or a byte that isn't UTF-8
@@ -72,7 +75,8 @@ These are about the volumes as the tool has read them. Reading ext2 is only test
   the new bookkeeping, and last the sector that replaces the first's marker. No step begins until
   all blocks of the one before have been written, and both devices synced, without a failure. The
   journal is only in blocks that are free before and after the merge, and both markers lead to it.
-  What goes in the blocks of the journal and the bookkeeping is only tested.
+  A new merge never starts on a first device that has a marker. What goes in the blocks of the
+  journal and the bookkeeping is only tested.
 - **Devices.** A write that spans devices is split at the right byte, with nothing left out. The
   commands other than `merge` do no more to a file than open, lock and read it.
 - **Numbers.** An inode number that's handed out is never a reserved one, one of the first volume's
@@ -88,8 +92,9 @@ The audit, and the reader that it uses, are themselves only tested.
   without the planner's code. A merged folder is compared with the first volume's.
 - The new bookkeeping, the journal, the two superblocks and the data are all in different blocks.
 - A run that finishes an interrupted merge can't repeat these, since the old volumes are gone. It
-  checks the journal's checksum, reads the volume that the journal would make, and checks that this
-  agrees with itself and that no block to be written is one of its data blocks.
+  checks the journal's checksum and the first device's size, reads the volume that the journal would
+  make, and checks that this agrees with itself and that no block to be written is one of its data
+  blocks.
 
 **Only tested**
 - That it reads and writes ext2 correctly. e2fsck and debugfs judge merges of volumes that mke2fs
@@ -99,3 +104,4 @@ The audit, and the reader that it uses, are themselves only tested.
   report's lines.
 - That running a merge again finishes it after a kill, a power cut or a failing disk. This assumes
   that a device writes a sector whole or not at all.
+- That a device which was resized, or belongs to another merge, is refused.
