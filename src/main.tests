@@ -2,6 +2,7 @@
 import server/scenarios {
   CommandResult, check_concurrent, power_loss, read_file, read_file_bytes, run_command, write_file,
 }
+import sim
 import ./samples { Item, Shape, file, image }
 
 const long_text: Text = List.filled_by(3000, i => "{i} ").join("")
@@ -169,4 +170,25 @@ table Concurrent | arguments: Str {
 
 test "two commands at once act as if one ran after the other" (other: Concurrent) with scenarios {
   with_tool(() => check_concurrent(merge_command, other.arguments, busy: ["busy"]))
+}
+
+// Merges while a program that ignores locks changes one byte, before this file operation of the
+// merge. Also returns whether the merge got that far.
+fn merge_with_change(operation: Size, device: Str, at: Size) -> (CommandResult, Bool) {
+  (merged, change) = sim.pause_at_file_operation(
+    operation,
+    1m,
+    () => run_command(merge_command),
+    _ => scenarios.main_host().edit_disk(disk => disk.files[device][at] ^= 1),
+  )
+
+  (merged, change is not none)
+}
+
+test "a device that changes after it's been read is named" with scenarios {
+  with_tool(() => {
+    // This is /docs/long's pointer block.
+    (merged, _) = merge_with_change(21, "a", 24 * 1024)
+    expect merged == refusal("a: it changed while it was being read (is it mounted?)")
+  })
 }
