@@ -192,3 +192,26 @@ test "a device that changes after it's been read is named" with scenarios {
     expect merged == refusal("a: it changed while it was being read (is it mounted?)")
   })
 }
+
+test "whenever either device changes, a merge succeeds or names it and writes nothing"
+    with scenarios {
+  with_tool(() => {
+    operation = each(1..=100)
+    (device, other) = each(("a", "b"), ("b", "a"))
+
+    // A bitmap, an unused inode's count of links, and a pointer block
+    at = each(3 * 1024, 8 * 1024 + 26, 24 * 1024)
+    untouched = read_file_bytes(other)
+    var changed = read_file_bytes(device) else panic("with_tool wrote it")
+    changed[at] ^= 1
+
+    (merged, was_changed) = merge_with_change(operation, device, at)
+    if operation == 100 { expect not was_changed }  // So no operation is left out.
+    if merged.exit_code != 0 {
+      expect was_changed and merged.exit_code == 1
+      expect merged.stderr.starts_with("volmerge: {device}: ")
+      expect read_file_bytes(device) == changed and read_file_bytes(other) == untouched
+      expect read_file("report") is none
+    }
+  })
+}
