@@ -70,3 +70,4 @@
 - If a merge stops with only the second marked, and the first is then joined with another volume,
   that second can only be merged with an image of the joined one.
 - Another run that has one of the devices makes this one stop as busy, unless both only look.
+- Nothing else may write to a device during a merge. That's only noticed if it spoils the audit.

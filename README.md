@@ -33,8 +33,8 @@ them. It uses the features flex_bg and sparse_super2, so on Linux it needs the e
 - **The first device has to keep its exact size** once a merge has begun, since that's where the
   second starts. `merge` checks this. `list` and `cat` trust the devices that they're given.
 - **Exit codes:** 0 if it's done, 1 if it's refused and no device was changed, 2 for a wrong command
-  line, and 3 if a write to a device failed, so that the merge has to be run again. 101 is a bug in
-  the tool, such as a plan that fails its audit.
+  line, and 3 if a write to a device failed, so that the merge has to be run again. 101 is a crash,
+  as when a plan fails its audit.
 
 The list of changed paths has four fields on a line, with tabs between them: what happened, the
 volume, the old path and the new path. A backslash, a control character or a byte that isn't UTF-8

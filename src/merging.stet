@@ -127,6 +127,14 @@ fn read_side(pair: Devices, side: Side) -> Volume {
   }
 }
 
+// A right plan fails its audit too, if a program that ignores locks has written to a device.
+fn check_unchanged(pair: Devices, side: Side, before: Volume) {
+  is_same = (read_side(pair, side) == before) catch Unusable(_) { false }
+  if not is_same {
+    fail Unusable { side, reason: "it changed while it was being read (is it mounted?)" }
+  }
+}
+
 spec fn was_read(job: Job) -> Bool {
   (any read_side(_, side) returned found { side == :first and identical(found, job.first) })
     and any read_side(_, side) returned found { side == :second and identical(found, job.second) }
@@ -201,7 +209,10 @@ pub fn prepare(pair: Devices, table: Table, policy: Policy) -> Prepared {
   planned = planning.plan(job, joined, pair)
   after = match audit.check(job, joined.changes, planned, pair) {
     :sound(found) => found
-    :unsound(message) => panic("the plan failed its audit, so nothing was written: {message}")
+    :unsound(message) => {
+      for side in Side.all { check_unchanged(pair, side, job.volume(side)) }
+      panic("the plan failed its audit, so nothing was written: {message}")
+    }
   }
 
   // This comes before the journal, so that the old volumes are freed before that is encoded.
