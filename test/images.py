@@ -62,3 +62,13 @@ def join_and_check():
     """Puts the devices in joined.img, end to end, and has e2fsck pass it."""
     write("joined.img", read("a.img") + read("b.img"))
     check("joined.img")
+
+
+def make_small(image, files, options="", commands=()):
+    """Makes a volume of 8 MiB, runs debugfs's commands on it, and then adds the files."""
+    write(image, b"")
+    run("mke2fs", "-qF", "-t", "ext2", "-b", "1024", *options.split(), image, "8M")
+    debugfs(image, commands, writes=True)
+    for path, contents in files.items():
+        write("contents", contents)
+        debugfs(image, [f"write contents {path}"], writes=True)

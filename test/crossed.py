@@ -1,0 +1,28 @@
+#!/usr/bin/env python3
+"""Joins two pairs of volumes that mke2fs made, and gives each command the wrong second device."""
+from images import *
+
+OWNERS = ["--owners", "owners"]
+write_owners()
+
+
+def expect_refused(second):
+    before = read("a.img"), read(second), read("report")
+    for command in [["cat", "/x"], ["list"], ["plan", *OWNERS],
+                    ["merge", *OWNERS, "--report", "report"]]:
+        done = run(PROGRAM, *command, "a.img", second, codes=(1,))
+        assert done.stdout == b""
+        assert done.stderr.startswith(f"volmerge: {second}: it doesn't belong".encode()), done
+        assert b"e2fsck" not in done.stderr
+    assert (read("a.img"), read(second), read("report")) == before
+
+
+for options in ["", "-U 11111111-2222-3333-4444-555555555555"]:
+    for image, letter in zip("abcd", "wxyz"):
+        make_small(f"{image}.img", {f"/{letter}": letter.encode() * 20}, options)
+    merge()
+    assert run(PROGRAM, "cat", "/x", "a.img", "b.img").stdout == b"x" * 20
+    write("unmerged.img", read("d.img"))
+    run(PROGRAM, "merge", "c.img", "d.img", *OWNERS, "--report", "other-report")
+    expect_refused("d.img")
+    expect_refused("unmerged.img")
