@@ -215,3 +215,89 @@ test "whenever either device changes, a merge succeeds or names it and writes no
     }
   })
 }
+
+// All of these have the same id and shape, and one group even when they're joined.
+fn twin(item: Item) -> List<u8> { image([item], Shape { blocks_per_group: 256 }) }
+
+fn join(first: Str, second: Str) {
+  expect run_command("merge {first} {second} --owners owners --report report").exit_code == 0
+}
+
+const every_command: List<Text> = [
+  "cat /x",
+  "list",
+  "plan --owners owners",
+  "merge --owners owners --report report",
+]
+
+fn expect_all_refuse(first: Str, second: Str, message: Str) {
+  names = [first, second, "report"]
+  before = names.map(name => read_file_bytes(name))
+  for command in every_command {
+    expect run_command("{command} {first} {second}") == refusal(message)
+  }
+
+  expect names.map(name => read_file_bytes(name)) == before
+}
+
+const not_belonging = "it doesn't belong with the first device, which was joined with another"
+
+test "a joined first device only works with its own second, however alike another is"
+    with scenarios {
+  with_tool(() => {
+    (ours, theirs) = (file("/w", "www"), file("/x", "xxx"))
+    write_file("a", twin(ours))
+    write_file("b", twin(theirs))
+    join("a", "b")
+
+    // The other pair's bookkeeping differs in just one thing, on either volume.
+    other = file("/x", "zzz")
+    (c, d) = each(
+      (ours, file("/z", "zzz")),
+      (ours, file("/x", "zzzz")),
+      (ours, Item { ..other, modified: 1 }),
+      (ours, Item { ..other, user: 7 }),
+      (file("/y", "yyy"), other),
+      (Item { ..ours, modified: 1 }, other),
+    )
+    write_file("c", twin(c))
+    write_file("d", twin(d))
+    join("c", "d")
+
+    expect_all_refuse("a", "d", "d: {not_belonging}")
+    expect_all_refuse("c", "b", "b: {not_belonging}")
+    expect run_command("cat /x a b") == CommandResult { stdout: "xxx" }
+  })
+}
+
+fn bytes_of(name: Str) -> List<u8> { read_file_bytes(name) else panic("{name} is missing") }
+
+test "nor does it work with a device that was never a second" with scenarios {
+  with_tool(() => {
+    join("a", "b")
+    write_file(
+      "d",
+      each(
+        second_image(),
+        image([], Shape { id: 3, blocks: 20 }),
+        image([], Shape { id: 3, blocks: 200 }),
+        bytes_of("a"),
+        List.filled(64 * 1024, u8(0)),
+        List.filled(3, u8(0)),
+        List<u8>(),
+      ),
+    )
+    expect_all_refuse("a", "d", "d: {not_belonging}")
+  })
+}
+
+test "the right devices can be copied, put in one image or split elsewhere" with scenarios {
+  with_tool(() => {
+    join("a", "b")
+    whole = bytes_of("a") + bytes_of("b")
+    at = each(100, 15_000, 64 * 1024, 65 * 1024 + 150, 100_000, whole.size)
+    write_file("head", whole[..at])
+    write_file("tail", whole[at..])
+    expect run_command("cat /scans/long head tail") == CommandResult { stdout: long_text }
+  })
+}
