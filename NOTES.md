@@ -35,6 +35,7 @@
 4. If an owner is missing from the table, nothing is written.
 5. The list of changed paths leaves none out.
 6. A crash or a power cut loses nothing. Running the same command again finishes the merge.
+7. A path never gives another file's bytes because devices were crossed, within README.md's limit.
 
 ## Other rules that a user would notice
 - Both volumes need the same block size, of at most 4096 bytes, and the first device has to be a
@@ -53,7 +54,13 @@
 - It has about as many inodes as the two had, or fewer if their tables wouldn't fit. It has at most
   two backup superblocks, and no resize inode.
 - Afterward, neither device is a volume by itself, and there's no undo.
-- A file and a folder with the same path clash as two files do. `newer` goes by the time of the last
+- The block with the second's old superblock stays in use, since it shows which merge the device is
+  from. It belongs to reserved inode 5, and has no path. A later merge frees it, so only the devices
+  of a volume's latest merge are checked.
+- An image made of crossed devices is refused too, even as a volume to merge.
+- The first device of a pair that an earlier build joined is refused with a second that's a volume,
+  or was marked for a first with another id. If its own id has been changed, give both in one image.
+ path clash as two files do. `newer` goes by the time of the last
   change to the contents, and the first volume wins a tie.
 - If a new name is taken it gets a number too, as in `a.from-second-2.pdf`. One that would pass 255
   bytes loses the end of its stem.

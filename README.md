@@ -31,7 +31,9 @@ them. It uses the features flex_bg and sparse_super2, so on Linux it needs the e
   default is `first`. The other file gets `.from-first` or `.from-second` before its extension.
 - **If a merge is interrupted,** run the same command again.
 - **The first device has to keep its exact size** once a merge has begun, since that's where the
-  second starts. `merge` checks this. `list` and `cat` trust the devices that they're given.
+  second starts.
+- **A joined first device only works with its own second.** Every command refuses any other, and
+  names it. Copies of the right devices work, and so do both in one image.
 - **Exit codes:** 0 if it's done, 1 if it's refused and no device was changed, 2 for a wrong command
   line, and 3 if a write to a device failed, so that the merge has to be run again. 101 is a crash,
   as when a plan fails its audit.
@@ -51,6 +53,11 @@ is written as `\xNN`.
 Two 200 GiB volumes with a million files between them took about 10 seconds and 1.3 GB of memory,
 with their bookkeeping in the system's cache. src/merging.stet has the steps of a merge, and
 src/commit.stet the order of its writes. NOTES.md has the finer rules.
+
+## Limits
+
+- Crossed devices aren't always told apart if an earlier build joined them, before merges had ids,
+  or if the two pairs' bookkeeping was identical, so that only the bytes in their files differed.
 
 ## How sure it is
 
@@ -104,4 +111,5 @@ The audit, and the reader that it uses, are themselves only tested.
   report's lines.
 - That running a merge again finishes it after a kill, a power cut or a failing disk. This assumes
   that a device writes a sector whole or not at all.
-- That a device which was resized, or belongs to another merge, is refused.
+- That a device which was resized, or belongs to another merge, is refused, even after other tools
+  have filled the joined volume.

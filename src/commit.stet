@@ -1,7 +1,8 @@
 // Every write that a merge makes is here. In order, with a sync after each step:
 //
 //   1. The journal goes into free blocks. Both volumes can still be used.
-//   2. The second's superblock is marked. It stays so, and can never be mounted alone again.
+//   2. The second's superblock is marked. It stays so, which ties it to the joined volume, and it can
+//      never be mounted alone again.
 //   3. The first's superblock is marked. From here on, the merge can only be finished.
 //   4. The patch is written over the old bookkeeping.
 //   5. The first sector of the joined superblock replaces the first's marker.
@@ -109,11 +110,18 @@ pub fn Transaction.write(self, to: Devices) {
   claim if succeeds { finish returned _ }
   claim never uses Devices.write except [Transaction.write_journal, write_first_sector, finish]
 
+  seam = superblock.seam(@safe.patch.superblock) else panic("every new plan has a seam")
   @write_journal(to)
 
   first = stored_superblock(to, 0)
   second = stored_superblock(to, @safe.second_start)
-  note = Marker { side: :first, first_id: marker.volume_id(first), journal: @journal.location() }
+  note = Marker {
+    side: :first,
+    first_id: marker.volume_id(first),
+    journal: @journal.location(),
+    merge_id: seam.merge_id,
+  }
+
   write_first_sector(to, @safe.second_start, marker.marked(second, Marker {
     ..note,
     side: :second,

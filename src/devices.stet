@@ -40,6 +40,9 @@ spec fn Devices.size_before(self, index: Int) -> Int {
 
 pub fn Devices.size(self) -> Size { @start_of(@list.size) }
 
+// Returns where each device starts, after the first.
+pub fn Devices.joints(self) -> List<Size> { List.filled_by(@list.size - 1, i => @start_of(i + 1)) }
+
 // Calls `visit` for each device that has some of these bytes, with where they are on that device,
 // and which part of the range they are.
 fn Devices.each_piece<E>(self, at: Size, size: Size, visit: fn(io.File, Size, Size, Size) fails E) {
@@ -122,6 +125,12 @@ pub fn Devices.joined(self) -> View { View { devices: self, start: 0, size: @siz
 
 // The joined devices as they'll be once the patch has been written.
 pub fn Devices.preview(self, patch: Patch) -> View { View { ..@joined(), patch } }
+
+// Returns all but its first `count` bytes, which may leave none.
+pub fn View.after(self, count: Size) -> View {
+  skipped = min(count, @size)
+  View { ..self, start: @start + skipped, size: @size - skipped }
+}
 
 pub fn View.read(self, at: Size, size: Size) -> List<u8> {
   var bytes = List.filled(size, u8(0))

@@ -7,7 +7,7 @@ import ./browse
 import ./changes
 import ./clashes { Side }
 import ./commit { Transaction }
-import ./devices { Access, Devices, View }
+import ./devices { Access, Devices }
 import ./ext2/fault { Fault }
 import ./ext2/volume { Volume }
 import ./joining { Policy }
@@ -16,6 +16,7 @@ import ./layout
 import ./marker
 import ./merging { Prepared, Progress, Unusable }
 import ./owners
+import ./pairing { Mismatch }
 import ./patch { Patch }
 import ./paths
 
@@ -106,7 +107,7 @@ fn merge(first: cli.File, second: cli.File, options: MergeOptions) {
       "finished an interrupted merge, with the options and the report of the run that began it"
     }
     :finished => {
-      _ = read_volume(pair.joined(), first)
+      _ = read_volume(pair, [first, second])
       commit.confirm(pair) catch cause { fail Unfinished { cause } }
       "these volumes were already joined"
     }
@@ -210,10 +211,16 @@ fn blame(problem: Unusable, first: cli.File, second: cli.File) -> Refusal {
   Refusal { message: "{if problem.side == :first { first } else { second }}: {problem.reason}" }
 }
 
-fn read_volume(view: View, name: cli.File) -> Volume {
+fn read_volume(opened: Devices, files: [cli.File]) -> Volume {
+  view = opened.joined()
+  name = files[0]
   {
     raw = volume.read_superblock(view)
     if marker.read(raw) is some(note) { fail Refusal { message: "{name}: {marker.explain(note)}" } }
+    pairing.check(view, opened.joints(), raw) catch Mismatch(found) {
+      fail Refusal { message: "{files[found.device]}: {found.reason}" }
+    }
+
     volume.read_with(view, raw)
   } catch Fault(fault) {
     fail Refusal { message: "{name}: {fault}" }
@@ -222,7 +229,7 @@ fn read_volume(view: View, name: cli.File) -> Volume {
 
 fn list(files: DeviceFiles) {
   opened = open_devices(files, :look)
-  lines = browse.listing(read_volume(opened.joined(), files[0]))
+  lines = browse.listing(read_volume(opened, files))
   io.with_stdout(add => {
     for line in lines { add("{line}\n") }
   })
@@ -230,7 +237,7 @@ fn list(files: DeviceFiles) {
 
 fn cat(path: Str, files: DeviceFiles) {
   opened = open_devices(files, :look)
-  source = read_volume(opened.joined(), files[0])
+  source = read_volume(opened, files)
   wanted = paths.unescaped(path) else fail Refusal { message: `write a backslash as \x5c` }
   number = paths.find(source.tree, wanted) else fail Refusal { message: "{path}: no such file" }
   file = source.files[number]

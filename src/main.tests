@@ -301,3 +301,81 @@ test "the right devices can be copied, put in one image or split elsewhere" with
     expect run_command("cat /scans/long head tail") == CommandResult { stdout: long_text }
   })
 }
+
+test "the wrong devices are refused in one image too, even as a volume to merge" with scenarios {
+  with_tool(() => {
+    join("a", "b")
+    write_file("crossed", bytes_of("a") + second_image())
+    write_file("c", image([]))
+    message = "crossed: it holds a joined volume's first device, but not the second that belongs"
+    expect run_command("list crossed") == refusal(message)
+    expect_all_refuse("crossed", "c", message)
+    expect run_command("merge c crossed --owners owners --report report") == refusal(message)
+  })
+}
+
+test "a copy of the second from when it had only been marked doesn't belong" with scenarios {
+  with_tool(() => {
+    join("a", "b")
+    write_file("d", bytes_of("b")[..2048] + second_image()[2048..])
+    expect_all_refuse("a", "d", "d: {not_belonging}")
+  })
+}
+
+test "the right second isn't blamed if the first has changed its size" with scenarios {
+  with_tool(() => {
+    join("a", "b")
+    write_file("a", (bytes_of("a") + List.filled(100_000, u8(0)))[..each(60, 65, 150) * 1024])
+    expect_all_refuse(
+      "a",
+      "b",
+      "a: it had 65536 bytes when the merge began, and has to keep that size",
+    )
+  })
+}
+
+test "the wrong second is named even if the first wasn't unmounted cleanly" with scenarios {
+  with_tool(() => {
+    join("a", "b")
+    scenarios.main_host().edit_disk(disk => disk.files["a"][1024 + 58] = 0)
+    write_file("d", second_image())
+    expect_all_refuse("a", "d", "d: {not_belonging}")
+  })
+}
+
+// Joins two samples as earlier builds did, with no seam, no merge id and no inode for the marker.
+fn join_as_before(first: Str, second: Str) {
+  join(first, second)
+  var whole = bytes_of(first) + bytes_of(second)
+  for (at, size) in [(1024 + 268, 24), (65 * 1024 + 180, 8), (5 * 1024 + 4 * 128, 128)] {
+    whole[at..at + size].fill(0)
+  }
+
+  whole[67 * 1024] ^= 1  // The marker's bit, in the second group's bitmap
+  write_file(first, whole[..64 * 1024])
+  write_file(second, whole[64 * 1024..])
+}
+
+test "a pair that an earlier build joined works, even once its marker is gone" with scenarios {
+  with_tool(() => {
+    join_as_before("a", "b")
+    expect run_command(merge_command)
+      == CommandResult { stderr: "these volumes were already joined\n" }
+    expect_joined()
+
+    scenarios.main_host().edit_disk(disk => disk.files["b"][1024..2048].fill('x'))
+    expect_joined()
+  })
+}
+
+test "its first is refused with a volume, or with the second of a first with another id"
+    with scenarios {
+  with_tool(() => {
+    join_as_before("a", "b")
+    write_file("c", image([], Shape { id: 3 }))
+    write_file("d", second_image())
+    expect_all_refuse("a", "d", "d: {not_belonging}")
+    join_as_before("c", "d")
+    expect_all_refuse("a", "d", "d: {not_belonging}")
+  })
+}

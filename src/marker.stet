@@ -15,8 +15,9 @@ const marker_size = 64
 
 pub type Raw = List<u8> where it.size == superblock_size
 
-// Both volumes get the same marker, but for `side`.
-pub data Marker { side: Side, first_id: List<u8>, journal: Location } where first_id.size == id_size
+// Both volumes get the same marker, but for `side`. Earlier builds left `merge_id` as 0.
+pub data Marker { side: Side, first_id: List<u8>, journal: Location, merge_id: u64 }
+  where first_id.size == id_size
 
 pub fn volume_id(raw: Raw) -> List<u8> { raw[id_at..id_at + id_size] }
 
@@ -31,6 +32,7 @@ pub fn marked(raw: Raw, marker: Marker) -> Raw {
     note.put_le32(word)
   }
 
+  note.put_le64(marker.merge_id)
   with_note(raw, note, raw.load_le32(incompatible_at) | merging_bit)
 }
 
@@ -59,6 +61,7 @@ pub fn read(raw: Raw) -> Marker? {
       block_count: words.load_le32(12),
       checksum: words.load_le32(16),
     },
+    merge_id: words.load_le64(20),
   }
 }
 
@@ -70,9 +73,13 @@ pub fn explain(marker: Marker) -> Text {
   }
 }
 
-test "a marker reads back, and is all in the first sector" (side: Side, journal: Location) {
+test "a marker reads back, and is all in the first sector" (
+  side: Side,
+  journal: Location,
+  merge_id: u64,
+) {
   raw = List.filled(superblock_size, u8(1))
-  marker = Marker { side, first_id: List.filled(id_size, u8(9)), journal }
+  marker = Marker { side, first_id: List.filled(id_size, u8(9)), journal, merge_id }
   changed = marked(raw, marker)
   expect read(changed) == marker and changed[512..] == raw[512..]
   expect read(raw) is none and read(unmarked(changed)) is none

@@ -13,6 +13,7 @@ import ./journal
 import ./links
 import ./marker { Raw }
 import ./owners { Table }
+import ./pairing { Mismatch }
 import ./patch { Patch }
 import ./planning
 
@@ -48,10 +49,7 @@ fn check_first_size(pair: Devices, joined_superblock: Raw) {
   planned = volume_size(joined_superblock, :first)
     - volume_size(unmarked_superblock(pair, :second), :second)
   if pair.start_of(1) != planned {
-    fail Unusable {
-      side: :first,
-      reason: "it had {planned} bytes when the merge began, and has to keep that size",
-    }
+    fail Unusable { side: :first, reason: "{pairing.Reason.first_resized(planned)}" }
   }
 }
 
@@ -71,10 +69,9 @@ pub fn progress(pair: Devices) -> Progress {
   }
 
   first = raw_superblock(pair, :first)
-  second_marker = marker.read(raw_superblock(pair, :second))
   if marker.read(first) is some(ours) {
     if ours.side != :first { fail Unusable { side: :first, reason: marker.explain(ours) } }
-    if second_marker != marker.Marker { ..ours, side: :second } {
+    if marker.read(raw_superblock(pair, :second)) != marker.Marker { ..ours, side: :second } {
       fail Unusable {
         side: :second,
         reason: "it isn't the device that the unfinished merge began with",
@@ -90,38 +87,35 @@ pub fn progress(pair: Devices) -> Progress {
     return :interrupted(first, found)
   }
 
-  theirs = second_marker else return :not_started
+  pairing.check(pair.joined(), pair.joints(), first) catch Mismatch(found) {
+    fail Unusable { side: Side.all[found.device], reason: "{found.reason}" }
+  }
+
+  theirs = marker.read(raw_superblock(pair, :second)) else return :not_started
   if theirs.side != :second or theirs.first_id != marker.volume_id(first) {
     fail Unusable { side: :second, reason: marker.explain(theirs) }
   }
 
   // The first's superblock is either its old one, or the joined one that's too big for its device.
   if volume_size(first, :first) <= pair.start_of(1) { return :not_started }
-  if is_second_whole(pair) {
-    fail Unusable {
-      side: :first,
-      reason: "it has been joined with another device since this merge began",
-    }
+  if pairing.is_whole(pair.only(1)) {
+    fail Unusable { side: :second, reason: "{pairing.Reason.wrong_second}" }
   }
 
   check_first_size(pair, first)
   :finished
 }
 
-// Every patch replaces the second's group descriptors, so a marked second that can still be read is
-// from a run that was cut off before it changed the volume.
-fn is_second_whole(pair: Devices) -> Bool {
-  _ = volume.read_with(pair.only(1), unmarked_superblock(pair, :second)) catch Fault(_) {
-    return false
-  }
-
-  true
-}
-
 fn read_side(pair: Devices, side: Side) -> Volume {
   claim if succeeds { is_tree(result.tree) }
 
-  volume.read_with(pair.only(Int(side)), unmarked_superblock(pair, side)) catch Fault(fault) {
+  // The device may be an image of a pair that was joined before.
+  raw = unmarked_superblock(pair, side)
+  pairing.check(pair.only(Int(side)), [], raw) catch Mismatch(found) {
+    fail Unusable { side, reason: "{found.reason}" }
+  }
+
+  volume.read_with(pair.only(Int(side)), raw) catch Fault(fault) {
     note = marker.read(raw_superblock(pair, side))
     fail Unusable { side, reason: note.map(marker.explain) else "{fault}" }
   }

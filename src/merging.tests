@@ -164,8 +164,9 @@ fn alter_journal(alter: fn(edit Patch)) {
     pair.write(block * 1024, bytes)
   }
 
+  old_note = marker.read(first) else panic("there is no marker")
   for side in Side.all {
-    note = marker.Marker { side, first_id: marker.volume_id(first), journal: placed.location() }
+    note = marker.Marker { ..old_note, side, journal: placed.location() }
     pair.write(pair.start_of(Int(side)) + 1024, marker.marked(raw_superblock(pair, side), note))
   }
 }
@@ -256,8 +257,8 @@ test "a merge that barely began isn't called finished because the first has join
   io.save("c", small_volume(3, "/c", "six"))
   interrupt("a", "b", marked: "b")
   merge("a", "c")
-  expect merge("a", "b") fails Unusable { side: :first, reason }
-    and reason == "it has been joined with another device since this merge began"
+  expect merge("a", "b") fails Unusable { side: :second, reason }
+    and reason == "it doesn't belong with the first device, which was joined with another"
 
   // The one that was left out can still be added.
   io.save("both", Fs.files["a"] + Fs.files["c"])

@@ -135,13 +135,13 @@ fn nearly_full(free_blocks: Int) -> List<u8> {
 }
 
 test "nearly full volumes can be joined, and full ones are refused untouched" {
-  _ = merge(nearly_full(2), nearly_full(3), :first)
+  _ = merge(nearly_full(3), nearly_full(3), :first)
   expect stored_contents().size == 3
 
   // The second's boot block is free too.
   free = each(0, 2)
   expect merge(nearly_full(free), nearly_full(free), :first) fails TooFewFreeBlocks {
-    needed: 6,
+    needed: 7,
     found,
   } and found == 2 * free + 1
 

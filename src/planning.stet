@@ -10,10 +10,13 @@ import ./ext2/block_map { BlockMap, Run }
 import ./ext2/folder
 import ./ext2/group { Group, Usage }
 import ./ext2/inode { Inode, Kind }
-import ./ext2/superblock { Block, BlockSize, Free, Geometry, InodeNumber, first_ordinary_inode }
+import ./ext2/superblock {
+  Block, BlockSize, Free, Geometry, InodeNumber, Seam, first_ordinary_inode,
+}
 import ./ext2/volume { File, Volume }
 import ./joining { Job, Joined }
 import ./layout { Layout, Misfit }
+import ./pairing
 import ./patch { Patch, without_trailing_zeros }
 import ./space { Space }
 
@@ -91,16 +94,12 @@ pub fn plan(job: Job, joined: Joined, devices: Devices) -> Patch {
 
   planner.keep_first()
   planner.carry_second()
+  planner.keep_marker()
   var (found, space) = planner.find_layout()
   planner.write_folders(edit space)
-
-  // This block was only held back, so that nothing is written over the second's superblock.
-  var used = copy space.taken
-  used.remove(planner.second_superblock())
-
-  planner.erase_old_volumes(used)
+  planner.erase_old_volumes(space.taken)
   planner.write_tables(found, devices)
-  primary = planner.write_groups(found, used)
+  primary = planner.write_groups(found, space.taken)
   Patch { block_size: planner.block_size, superblock: primary, blocks: take planner.blocks }
 }
 
@@ -169,6 +168,12 @@ fn Planner.carry_second(edit self) {
   }
 }
 
+// The second's superblock stays in use, since its marker shows that the device belongs.
+fn Planner.keep_marker(edit self) {
+  @inodes[superblock.marker_inode] = inode.placeholder(@second_superblock(), @block_size)
+  @kept.add(@second_superblock())
+}
+
 // The pointer blocks are rewritten where they are. An empty one isn't needed, and is freed.
 fn Planner.shift_map(edit self, edit carried: Inode, map: BlockMap) {
   var reused = 0
@@ -196,11 +201,9 @@ fn Planner.find_layout(self) -> (Layout, Space) {
   })
 
   used_before = both(first.used_blocks, second.used_blocks, @offset)
-  var taken = copy @kept
-  taken.add(@second_superblock())
   last_inode = @used_inodes().last() else panic("the root is always in use")
   for geometry in layout.shapes(first.geometry(), second.geometry(), @offset, last_inode) {
-    var space = Space(geometry.first_block(), geometry.block_count, taken, used_before)
+    var space = Space(geometry.first_block(), geometry.block_count, @kept, used_before)
     found = layout.lay_out(geometry, old_groups, edit space) catch :no_room { continue }
     return (found, space)
   }
@@ -277,7 +280,7 @@ fn Planner.write_tables(edit self, found: Layout, devices: Devices) {
       first_inode = index * inodes_per_group + i * per_block + 1
       wanted.fill(0)
       used.each_in(first_inode, first_inode + per_block, number => {
-        raw = @inode(number)?.raw else return  // The reserved inodes are left empty.
+        raw = @inode(number)?.raw else return  // The other reserved inodes are left empty.
         at = (number - first_inode) * inode_size
         wanted[at..at + raw.size].copy_from(raw)
       })
@@ -314,8 +317,13 @@ fn Planner.write_groups(edit self, found: Layout, used: BitSet) -> List<u8> {
     free.inodes += usage.free_inodes
   }
 
+  seam = Seam {
+    second_start: @offset * @block_size,
+    merge_id: pairing.merge_id(@job.first, @job.second, @blocks),
+  }
+
   primary = superblock.joined(
-    @job.first.superblock, @job.second.superblock, geometry, found.backup_groups, free,
+    @job.first.superblock, @job.second.superblock, geometry, found.backup_groups, free, seam,
   )
   for index in [0] + found.backup_groups {
     start = geometry.group_start(index)

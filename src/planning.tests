@@ -30,9 +30,9 @@ test "the second's addresses are shifted, and the first's are left alone" {
   expect after.files[12].map
     == BlockMap { runs: [Run { position: 0, start: 73, count: 14 }], pointer_blocks: [87] }
 
-  // The descriptors, four bitmaps, a block of inodes to fill and two to clear, the root folder,
+  // The descriptors, four bitmaps, two blocks of inodes to fill and two to clear, the root folder,
   // and the second's old descriptors and pointer block
-  expect changes.blocks.keys().sorted() == [2, 3, 4, 6, 24, 66, 67, 68, 69, 70, 87]
+  expect changes.blocks.keys().sorted() == [2, 3, 4, 5, 6, 24, 66, 67, 68, 69, 70, 87]
 }
 
 test "volumes of different shapes can be joined" {

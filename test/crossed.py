@@ -1,5 +1,6 @@
 #!/usr/bin/env python3
 """Joins two pairs of volumes that mke2fs made, and gives each command the wrong second device."""
+import re
 from images import *
 
 OWNERS = ["--owners", "owners"]
@@ -26,3 +27,17 @@ for options in ["", "-U 11111111-2222-3333-4444-555555555555"]:
     run(PROGRAM, "merge", "c.img", "d.img", *OWNERS, "--report", "other-report")
     expect_refused("d.img")
     expect_refused("unmerged.img")
+
+# The devices still know each other once other tools have filled and repaired each joined volume.
+write("filler", b"f" * (16 << 20))
+for first, second in [("a.img", "b.img"), ("c.img", "d.img")]:
+    write("joined.img", read(first) + read(second))
+    debugfs("joined.img", ["write filler /filler"], writes=True)
+    run("e2fsck", "-fyD", "joined.img", codes=(0, 1))
+    assert re.search(rb"Free blocks: +\d\n", run("dumpe2fs", "-h", "joined.img").stdout)
+    write(first, read("joined.img")[:8 << 20])
+    write(second, read("joined.img")[8 << 20:])
+
+assert run(PROGRAM, "cat", "/x", "a.img", "b.img").stdout == b"x" * 20
+assert merge().stderr == b"these volumes were already joined\n"
+expect_refused("d.img")

@@ -48,6 +48,17 @@ pub fn Inode.new(raw: [u8]) -> Inode {
   Inode { raw }
 }
 
+// Returns a file with no permissions, whose only job is to keep this block in use.
+pub fn placeholder(block: Block, block_size: BlockSize) -> Inode {
+  var file = Inode { raw: List.filled(base_size, u8(0)) }
+  file.raw.store_le16(mode_at, Kind.file.mode << 12)
+  file.raw.store_le32(slots_at, u32(block))
+  file.set_links(1)
+  file.set_size(u64(block_size))
+  file.charge_for(1, block_size)
+  file
+}
+
 // Whether these bytes of an inode table are a file's.
 pub fn is_in_use(raw: [u8]) -> Bool {
   require raw.size >= base_size

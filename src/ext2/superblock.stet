@@ -6,6 +6,11 @@ pub const superblock_size = 1024
 pub const descriptor_size = 32
 pub const max_count = 0xffff_ffff  // Blocks and inodes are counted in 32 bits.
 pub const root = 2
+
+// This reserved inode owns the block with the second's marker, so that no new file is given it.
+// It's the one that ext2 keeps for a boot loader, which has no name and which e2fsck lets have
+// blocks.
+pub const marker_inode = 5
 pub const first_ordinary_inode = 11
 
 pub type Block = Int where 0 <= it <= max_count
@@ -42,6 +47,10 @@ const last_orphan_at = 232
 const log_flex_size_at = 372
 const overhead_at = 584
 const backup_groups_at = 588
+
+// This is where ext3 keeps a copy of its journal's block map, so nothing else uses it in ext2.
+const seam_at = 268
+const seam_signature = "joinedto"
 
 const compatible_at = 92
 pub const incompatible_at = 96
@@ -104,7 +113,7 @@ pub fn Geometry.descriptor_blocks(self) -> Size {
   (@group_count() * descriptor_size).ceil_div(@block_size)
 }
 
-pub type Superblock { pub readonly geometry: Geometry, raw: List<u8> }
+pub type Superblock { pub readonly geometry: Geometry, pub readonly raw: List<u8> }
   where raw.size == superblock_size
 
 pub fn parse(raw: [u8]) -> Superblock {
@@ -192,6 +201,31 @@ pub fn Superblock.header_blocks(self) -> Size {
   1 + @geometry.descriptor_blocks() + @raw.load_le16(spare_descriptor_blocks_at)
 }
 
+// What a joined volume knows of its second device. `second_start` is in bytes.
+pub data Seam { second_start: Size, merge_id: u64 }
+
+// This and the next three work even on a superblock that `parse` refuses, such as a mounted one.
+pub fn seam(raw: [u8]) -> Seam? {
+  fields = try raw[seam_at..].strip_prefix(seam_signature)
+  Seam { second_start: try Size.of(try fields.le_i64(0)), merge_id: try fields.le64(8) }
+}
+
+// Returns the volume's size in bytes.
+pub fn stated_size(raw: [u8]) -> Size? {
+  log_block_size = raw.load_le32(log_block_size_at)
+  if raw.load_le16(magic_at) != magic or log_block_size > 2 { return none }
+  Int(raw.load_le32(block_count_at)) * (1024 << Int(log_block_size))
+}
+
+// Whether it's a superblock, and not a backup.
+pub fn is_primary(raw: [u8]) -> Bool {
+  raw.load_le16(magic_at) == magic and raw.load_le16(own_group_at) == 0
+}
+
+pub fn has_joined_features(raw: [u8]) -> Bool {
+  has_feature(raw, :flex_bg) and has_feature(raw, :sparse_super2)
+}
+
 pub data Free { blocks: Size, inodes: Size }
 
 // Returns the joined volume's superblock. Its label, its id and its settings are the first's.
@@ -201,6 +235,7 @@ pub fn joined(
   geometry: Geometry,
   backup_groups: [Size],
   free: Free,
+  new_seam: Seam,
 ) -> List<u8> {
   var raw = copy first.raw
   reserved = Int(raw.load_le32(reserved_blocks_at)) + second.raw.load_le32(reserved_blocks_at)
@@ -221,6 +256,9 @@ pub fn joined(
   raw.store_le16(inode_size_at, u16(geometry.inode_size))
   raw.store_le16(spare_descriptor_blocks_at, 0)
   raw[log_flex_size_at] = usual_log_flex_size
+  raw[seam_at..seam_at + 8].copy_from(seam_signature)
+  raw.store_le64(seam_at + 8, u64(new_seam.second_start))
+  raw.store_le64(seam_at + 16, new_seam.merge_id)
   for feature in Feature.all {
     is_on = match feature {
       :flex_bg | :sparse_super2 => true

@@ -158,7 +158,9 @@ fn Volume.read_inodes(edit self, edit reader: Reader, index: Size, inode_table: 
 fn read_reserved(edit reader: Reader, number: InodeNumber, reserved: Inode) {
   for slot, block in reserved.slots() {
     if block == 0 { continue }
-    if number != resize_inode or slot != resize_slot {
+    is_marker = number == superblock.marker_inode
+      and reserved.raw.starts_with(inode.placeholder(block, reader.geometry.block_size).raw)
+    if not is_marker and (number != resize_inode or slot != resize_slot) {
       fail Fault.unsupported("bad blocks, or other blocks in reserved inode {number}")
     }
 
