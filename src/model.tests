@@ -148,6 +148,35 @@ test "nearly full volumes can be joined, and full ones are refused untouched" {
   expect Fs.files["a"] == nearly_full(free) and Fs.files["b"] == nearly_full(free)
 }
 
+// Returns a volume of one group. It has empty files with long names, and one that fills it.
+fn crowded(inodes_per_group: Int, inode_size: Int, names: Int, free_blocks: Int) -> List<u8> {
+  shape = Shape { blocks: 128, blocks_per_group: 128, inodes_per_group, inode_size }
+  named = List.filled_by(names, i => file("/" + "{i}".pad_end(240, 'x'), ""))
+  room = 126 - volume_of(image(named, shape)).used_blocks.count()
+  image(named + [file("/big", "x".repeat((room - free_blocks) * 1024))], shape)
+}
+
+test "freeing space never gets a merge refused" {
+  (first_count, second_count) = each((64, 64), (96, 48), (48, 96))
+  (first_size, second_size) = each((128, 128), (128, 256), (256, 128))
+  names = each(0, 24)  // These make the root grow.
+  var was_joined = false
+  for free in 0..32 {
+    first = crowded(first_count, first_size, names, free)
+    second = crowded(second_count, second_size, names, free)
+    _ = merge(first, second, :first) catch failure {
+      expect not was_joined
+      expect failure is TooFewFreeBlocks(_) | Misfit(:no_room)
+      continue
+    }
+
+    was_joined = true
+    expect stored_contents().size == 2 * names + 2
+  }
+
+  expect was_joined
+}
+
 // The superblock, the descriptor, the bitmaps, the inodes in use, the pointers and the folders
 const bookkeeping: List<(Int, Int)> = [
   (1024, 240),
