@@ -16,10 +16,6 @@
   number in another attribute, such as an NFSv4 or Samba list, is carried over unchecked.
 - **Where were the volumes mounted?** That isn't known, so a link to `/mnt/store/x` isn't listed
   when `/x` gives way, though it now opens the other file. An option could name the mount points.
-- **On crowded volumes, is it better to refuse or to leave fewer inodes?** The largest tables that
-  fit are chosen from four sizes, and there's no warning if that leaves few free inodes, as it can
-  when the group sizes differ. If the journal then has no room the merge is refused, even where
-  smaller tables would have left it some.
 - **Can two different volumes have the same id,** as copies of one template do? A marked second
   device knows its first only by id. So until a merge has changed the second, it can be merged with
   a twin of the first, which leaves the real first unfinished. Two pairs of twins that have been
@@ -45,7 +41,8 @@
 - So is one of revision 0, one made for a system other than Linux, or one without `filetype`.
 - Extended attributes whose values overlap, or run past their inode or block, count as damage.
 - A merge needs some free blocks for its journal, at most about as many as the bookkeeping that
-  changes. If there are too few, it says how many and writes nothing.
+  changes. It tries up to four sizes of inode table, and takes the first that leaves enough. If none
+  does, it gives the numbers for the one that came closest, and writes nothing.
 - It's also refused if the group descriptors would grow into a file or a block of attributes, if
   there would be 2^32 blocks or more, or if a merged folder would have more than 64,998 subfolders.
   A folder that's where the descriptors grow is moved.

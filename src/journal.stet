@@ -23,19 +23,31 @@ TooFewFreeBlocks is Shown {
   }
 }
 
+fn encode(planned: Patch) -> List<u8> {
+  payload = bytes.encode(planned)
+  var encoded = List<u8>()
+  encoded.put_le64(u64(payload.size))
+  encoded.append(payload)
+  encoded.grow_to(encoded.size.round_up(planned.block_size - link_size), 0)
+  encoded
+}
+
+// Fails if `place` would, given this many free blocks.
+pub fn check_room(planned: Patch, found: Size) {
+  // No block of the patch takes two in the journal, so a large one seldom has to be encoded here.
+  if found >= 2 * (planned.blocks.size + 1) { return }
+  needed = encode(planned).size / (planned.block_size - link_size)
+  if found < needed { fail TooFewFreeBlocks { needed, found } }
+}
+
 // Chooses the journal's blocks from those in `first..end` that aren't `busy`.
 pub fn place(planned: Patch, busy: BitSet, first: Block, end: Block) -> Journal {
   claim if succeeds {
     every block in result.blocks { first <= block < end and not busy.has(block) }
   }
 
-  payload = bytes.encode(planned)
-  var encoded = List<u8>()
-  encoded.put_le64(u64(payload.size))
-  encoded.append(payload)
-  needed = encoded.size.ceil_div(planned.block_size - link_size)
-  encoded.grow_to(needed * (planned.block_size - link_size), 0)
-
+  encoded = encode(planned)
+  needed = encoded.size / (planned.block_size - link_size)
   var blocks = List<Block>()
   for block in first..end {
     if blocks.size == needed { break }

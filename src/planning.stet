@@ -15,6 +15,7 @@ import ./ext2/superblock {
 }
 import ./ext2/volume { File, Volume }
 import ./joining { Job, Joined }
+import ./journal { TooFewFreeBlocks }
 import ./layout { Layout, Misfit }
 import ./pairing
 import ./patch { Patch, without_trailing_zeros }
@@ -80,10 +81,49 @@ pub fn both(first: BitSet, second: BitSet, offset: Block) -> BitSet {
   blocks
 }
 
+// It leaves fewer inodes, if the best tables would leave no room for the folders or the journal.
 pub fn plan(job: Job, joined: Joined, devices: Devices) -> Patch {
   claim if succeeds { result.block_size == job.first.geometry().block_size }
 
   offset = offset_of_second(job, devices)
+  var shortages = List<TooFewFreeBlocks>()
+  for geometry in layout.shapes(
+    job.first.geometry(),
+    job.second.geometry(),
+    offset,
+    last_inode(job, joined),
+  ) {
+    return plan_shape(job, joined, devices, offset, geometry) catch failure {
+      match failure {
+        TooFewFreeBlocks(shortage) => shortages.push(shortage)
+        Misfit(:no_room) => {}
+        else => fail failure
+      }
+
+      continue
+    }
+  }
+
+  least = shortages.min_by(shortage => shortage.needed - shortage.found) else fail Misfit.no_room
+  fail least
+}
+
+fn last_inode(job: Job, joined: Joined) -> InodeNumber {
+  var last: InodeNumber = first_ordinary_inode - 1
+  for number, _ in job.first.files { last = max(last, number) }
+  for _, number in joined.numbers { last = max(last, number) }
+  last
+}
+
+fn plan_shape(
+  job: Job,
+  joined: Joined,
+  devices: Devices,
+  offset: Block,
+  geometry: Geometry,
+) -> Patch {
+  claim if succeeds { result.block_size == job.first.geometry().block_size }
+
   var planner = Planner {
     job,
     joined,
@@ -95,12 +135,21 @@ pub fn plan(job: Job, joined: Joined, devices: Devices) -> Patch {
   planner.keep_first()
   planner.carry_second()
   planner.keep_marker()
-  var (found, space) = planner.find_layout()
+  used_before = both(job.first.used_blocks, job.second.used_blocks, offset)
+  var space = Space(geometry.first_block(), geometry.block_count, planner.kept, used_before)
+  found = layout.lay_out(geometry, planner.old_groups(), edit space)
   planner.write_folders(edit space)
   planner.erase_old_volumes(space.taken)
   planner.write_tables(found, devices)
   primary = planner.write_groups(found, space.taken)
-  Patch { block_size: planner.block_size, superblock: primary, blocks: take planner.blocks }
+  planned = Patch {
+    block_size: planner.block_size,
+    superblock: primary,
+    blocks: take planner.blocks,
+  }
+
+  journal.check_room(planned, space.spare_count())
+  planned
 }
 
 fn Planner.second_superblock(self) -> Block { @offset + @job.second.geometry().first_block() }
@@ -192,23 +241,13 @@ fn Planner.attach(edit self, edit owner: Inode, take map: block_map.Encoded, con
   for (block, bytes) in take map.pointer_blocks { @blocks[block] = bytes }
 }
 
-fn Planner.find_layout(self) -> (Layout, Space) {
-  Job { first, second, .. } = @job
-  old_groups = first.groups + second.groups.map(old_group => Group {
+// Returns the groups of both volumes, at their new addresses.
+fn Planner.old_groups(self) -> List<Group> {
+  @job.first.groups + @job.second.groups.map(old_group => Group {
     block_bitmap: old_group.block_bitmap + @offset,
     inode_bitmap: old_group.inode_bitmap + @offset,
     inode_table: old_group.inode_table + @offset,
   })
-
-  used_before = both(first.used_blocks, second.used_blocks, @offset)
-  last_inode = @used_inodes().last() else panic("the root is always in use")
-  for geometry in layout.shapes(first.geometry(), second.geometry(), @offset, last_inode) {
-    var space = Space(geometry.first_block(), geometry.block_count, @kept, used_before)
-    found = layout.lay_out(geometry, old_groups, edit space) catch :no_room { continue }
-    return (found, space)
-  }
-
-  fail Misfit.no_room
 }
 
 fn Planner.used_inodes(self) -> BitSet {

@@ -59,7 +59,7 @@ test "a merged folder grows as far as it has to" {
 // The root has a file, and a folder for each of these numbers.
 fn with_subfolders(from: Int, to: Int) -> List<u8> {
   folders = List.filled_by(to - from, i => Item { path: "/{from + i}", content: :folder })
-  shape = Shape { blocks: 40_000, blocks_per_group: 8192, inodes_per_group: 7000 }
+  shape = Shape { blocks: 40_900, blocks_per_group: 8192, inodes_per_group: 7000 }
   image(folders + [file("/file", "")], shape)
 }
 

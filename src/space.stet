@@ -20,6 +20,13 @@ pub fn Space.new(first: Block, end: Block, take taken: BitSet, take used_before:
   Space { first, end, taken, used_before, next_free: first, next_run: first }
 }
 
+// Returns how many blocks are free both before and after the merge, as the journal's have to be.
+pub fn Space.spare_count(self) -> Size {
+  var busy = copy @taken
+  busy.add_all(@used_before)
+  @end - @first - busy.count_in(@first, @end)
+}
+
 spec fn Space.has_just_taken(self, before: Space, block: Int) -> Bool {
   @first <= block < @end and @taken.has(block) and not before.taken.has(block)
 }
