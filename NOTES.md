@@ -1,28 +1,7 @@
 # Notes
 
 ## Open questions about the spec
-- **Which file system?** The spec names none. A volume here is ext2 in an image file, so that
-  other people's tools can make the inputs and judge the result.
-- **Are two files with the same path and the same bytes "different"?** They're treated as
-  different, and both are kept. They may have different owners, and a merge never compares contents.
-- **Is a group an owner?** Yes. The table has to give every user and every group on the second
-  volume, including 0, and including those that are only named in an access control list.
-- **Whose permissions does a merged folder get?** The first volume's. That can open the second's
-  files to more people, or fewer, so the list of changes says where the two differed. A folder of
-  mode 0700 that meets one of 0755 is opened to everyone. The merge could stop there instead.
-- **May a merged folder lose the second's other attributes and flags?** It does, and is listed as
-  plain `merged`, even if it had an SELinux label or was immutable. They could be listed, or kept.
-- **Do other attributes hold owner numbers?** Only POSIX access control lists are translated. Any
-  number in another attribute, such as an NFSv4 or Samba list, is carried over unchecked.
-- **Where were the volumes mounted?** That isn't known, so a link to `/mnt/store/x` isn't listed
-  when `/x` gives way, though it now opens the other file. An option could name the mount points.
-- **Can two different volumes have the same id,** as copies of one template do? A marked second
-  device knows its first only by id. So until a merge has changed the second, it can be merged with
-  a twin of the first, which leaves the real first unfinished. Two pairs of twins that have been
-  joined may also be called joined when they're crossed.
-- **Should an interrupted merge be finished if a device has been damaged since?** It's refused if
-  the joined volume wouldn't be sound, since its writes might then land on a file. But e2fsck won't
-  repair a marked device, so that damage has to be mended by hand.
+None.
 
 ## Rules that must always hold
 1. Every file from either volume can still be reached, and has the same bytes.
@@ -32,8 +11,15 @@
 5. The list of changed paths leaves none out.
 6. A crash or a power cut loses nothing. Running the same command again finishes the merge.
 7. A path never gives another file's bytes because devices were crossed, within README.md's limit.
+8. Unless that's accepted, a merge that would change a folder's access writes nothing.
+9. A folder listed as plain `merged` has lost no extended attribute.
 
 ## Other rules that a user would notice
+- A volume is ext2, in an image file.
+- A group is an owner. The table has to give every user and every group on the second volume,
+  including 0, and including those that are only named in an access control list.
+- Two files with the same path are both kept, even if they have the same bytes.
+- Only POSIX access control lists are translated. Any other attribute is carried over as it is.
 - Both volumes need the same block size, of at most 4096 bytes, and the first device has to be a
   whole number of blocks. Their sizes, inode sizes and group sizes may differ.
 - A volume is refused if it's damaged, has bad blocks, has a journal or ext4's other features, or
@@ -50,6 +36,8 @@
   numbers. Any space on the first device after its volume becomes free blocks.
 - It has about as many inodes as the two had, or fewer if their tables wouldn't fit. It has at most
   two backup superblocks, and no resize inode.
+- If it has under three quarters of the free inodes that the two had, `plan` and the run that begins
+  the merge give both numbers, and go on.
 - Afterward, neither device is a volume by itself, and there's no undo.
 - The block with the second's old superblock stays in use, since it shows which merge the device is
   from. It belongs to reserved inode 5, and has no path. A later merge frees it, so only the devices
@@ -61,16 +49,24 @@
   change to the contents, and the first volume wins a tie.
 - If a new name is taken it gets a number too, as in `a.from-second-2.pdf`. One that would pass 255
   bytes loses the end of its stem.
-- A merged folder has the first's times and extended attributes. The second's are dropped.
+- A merged folder has the first's owner, permissions, flags, times and extended attributes. The
+  second's are dropped.
+- Its access differs if the two differ in their translated owner or access control lists, their
+  permissions, the immutable or append-only flag, or any `security.` attribute. Where attributes are
+  stored, and in what order, doesn't count.
+- A merge is only refused for that once it has passed every other check. A report that can't be
+  saved is found by saving it, so that comes later.
 - The second volume's folders, and the first's that gain entries or move, lose their hash indexes,
   which makes very large ones slower to search. `e2fsck -fD` builds them again.
 - A symbolic link's target is never rewritten. In looking for links that lead elsewhere, a target
-  that starts with `/` is taken to start at the volume's root, since the mount point isn't known.
+  that starts with `/` is taken to start at the volume's root, since no option names the mount points.
 - The table may give two owners the same new number, unless one access control list names both. It
   may not give one owner two numbers.
 - A run that finishes an interrupted merge, or finds it done, ignores its options and leaves the
   report alone. The run that began the merge saved that before its first write.
-- A run that finishes an interrupted merge first reads all of the joined volume's bookkeeping.
+- A run that finishes an interrupted merge first reads all of the joined volume's bookkeeping. If a
+  device has been damaged since, it's refused.
+- A second that has only been marked may be merged with a twin of its first, which has the same id.
 - If a merge stops with only the second marked, and the first is then joined with another volume,
   that second can only be merged with an image of the joined one.
 - Another run that has one of the devices makes this one stop as busy, unless both only look.

@@ -58,6 +58,14 @@ src/commit.stet the order of its writes. NOTES.md has the finer rules.
 
 - Crossed devices aren't always told apart if an earlier build joined them, before merges had ids,
   or if the two pairs' bookkeeping was identical, so that only the bytes in their files differed.
+- Only POSIX access control lists are translated. An owner's number in any other attribute, such as
+  an NFSv4 or Samba list, is carried over unchecked.
+- No option names the mount points. So a link to `/mnt/store/x` isn't listed when `/x` gives way,
+  though it now opens the other file.
+- If a merge stops when it has only marked the second device, that can still be merged with a twin of
+  the first, which is a volume with the same id. The real first is then left out.
+- An interrupted merge is refused if a device has been damaged since, as its writes might land on a
+  file. e2fsck won't repair a marked device, so that damage has to be mended by hand.
 
 ## How sure it is
 
