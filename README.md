@@ -29,6 +29,8 @@ them. It uses the features flex_bg and sparse_super2, so on Linux it needs the e
 - **`--owners FILE`** has lines of `user OLD NEW` and `group OLD NEW`, and `#` starts a comment.
 - **`--keep-name first|second|newer`** says whose file keeps a name that both volumes use. The
   default is `first`. The other file gets `.from-first` or `.from-second` before its extension.
+- **Crowded volumes may be left fewer inodes.** If under three quarters of their free ones remain,
+  `plan` and `merge` give both numbers on standard error, and go on.
 - **If a merge is interrupted,** run the same command again.
 - **The first device has to keep its exact size** once a merge has begun, since that's where the
   second starts.

@@ -138,6 +138,7 @@ fn start_merge(pair: Devices, first: cli.File, second: cli.File, options: MergeO
 
   // The old paths can't be worked out afterward, so the list is saved first.
   io.save(options.report.path(), changes.report(prepared.changes))
+  if prepared.warning is some(warning) { io.print_error(warning) }
   prepared.transaction.write(pair) catch cause { fail Unfinished { cause } }
   prepared.summary
 }
@@ -182,6 +183,7 @@ fn plan(first: cli.File, second: cli.File, options: PlanOptions) {
 
   prepared = prepare(pair, first, second, options.owners, options.keep_name)
   io.with_stdout(add => add(changes.report(prepared.changes)))
+  if prepared.warning is some(warning) { io.print_error(warning) }
   io.print_error("a merge would give: {prepared.summary}")
 }
 

@@ -23,7 +23,7 @@ pub data Unusable { side: Side, reason: Text }
 // How far an earlier run got with these devices.
 pub type Progress = not_started | interrupted(marked_superblock: Raw, Patch) | finished
 
-pub data Prepared { transaction: Transaction, changes: List<Change>, summary: Text }
+pub data Prepared { transaction: Transaction, changes: List<Change>, summary: Text, warning: Text? }
 
 fn raw_superblock(pair: Devices, side: Side) -> Raw {
   volume.read_superblock(pair.only(Int(side))) catch Fault(fault) {
@@ -209,6 +209,8 @@ pub fn prepare(pair: Devices, table: Table, policy: Policy) -> Prepared {
     }
   }
 
+  warning = inode_warning(first.free_inodes() + second.free_inodes(), after.free_inodes())
+
   // This comes before the journal, so that the old volumes are freed before that is encoded.
   safe = protect(planned, first, second, offset)
   var busy = planning.both(first.used_blocks, second.used_blocks, offset)
@@ -221,8 +223,19 @@ pub fn prepare(pair: Devices, table: Table, policy: Policy) -> Prepared {
 
   transaction = Transaction(safe, placed)
     else panic("the journal would be in a block that's needed, so nothing was written")
-  Prepared { transaction, changes: take joined.changes, summary }
+  Prepared { transaction, changes: take joined.changes, summary, warning }
 }
+
+fn inode_warning(free_before: Int, free_after: Int) -> Text? {
+  if 4 * free_after >= 3 * free_before { return none }
+  "warning: the merge leaves {free_after.with_noun("free inode", "free inodes")}, "
+    + "where the two volumes had {free_before.with_commas()}"
+}
+
+expect inode_warning(4000, 3000) is none and inode_warning(0, 0) is none
+
+expect inode_warning(4001, 3000)
+  == "warning: the merge leaves 3,000 free inodes, where the two volumes had 4,001"
 
 fn protect(
   take planned: Patch,

@@ -47,6 +47,10 @@ def write_owners(extra=""):
     write("owners", (users + groups + extra).encode())
 
 
+def plan(*options):
+    return run(PROGRAM, "plan", "a.img", "b.img", "--owners", "owners", *options)
+
+
 def merge(*options, codes=(0,)):
     return run(PROGRAM, "merge", "a.img", "b.img", "--owners", "owners", "--report", "report",
                *options, codes=codes)

@@ -53,6 +53,11 @@ pub spec fn Volume.is_spared(self, start: Int, at: Int, size: Int) -> Bool {
 
 pub fn Volume.geometry(self) -> Geometry { @superblock.geometry }
 
+// The root is the only file that has a reserved inode.
+pub fn Volume.free_inodes(self) -> Int {
+  @geometry().inode_count() - (first_ordinary_inode - 1) - (@files.size - 1)
+}
+
 // Visits the attributes in the inode, and then those in its block.
 fn Volume.visit_attributes(self, inode: Inode, visit: fn(Attributes)) {
   visit(attributes.in_inode(inode) else panic("`read` checks attributes"))
