@@ -49,7 +49,8 @@ is written as `\xNN`.
 | `renamed` | It gave way in a clash. |
 | `carried` | A folder above it gave way. |
 | `merged` | This folder is now one with the first volume's. |
-| `merged-access-differs` | The same, but its owner, permissions or access control lists weren't the first's, which now apply. |
+| `merged-access-differs` | The same, but its owner, permissions, access control lists, immutable or append-only flag, or `security.` attributes weren't the first's, which now apply. |
+| `merged-attributes-dropped` | It's merged with the same access, but had an extended attribute that the first's lacks, or has with another value. |
 | `link-leads-elsewhere` | This symbolic link no longer leads to what it did. |
 
 Two 200 GiB volumes with a million files between them took about 10 seconds and 1.3 GB of memory,

@@ -6,21 +6,24 @@ import ./ext2/folder { Name, Tree, entry }
 import ./ext2/superblock { InodeNumber }
 import ./paths { Route, VolumePath, below, follow, spelled }
 
-pub table Reason        | word: Str {
+pub table Reason            | word: Str {
   // It gave way in a clash.
-  renamed               | "renamed"
+  renamed                   | "renamed"
 
   // A folder above it gave way.
-  carried               | "carried"
+  carried                   | "carried"
 
   // It's now one folder with the first volume's at the same path.
-  merged                | "merged"
+  merged                    | "merged"
 
-  // The same, and the owner, permissions or access control lists that it had are lost.
-  merged_access_differs | "merged-access-differs"
+  // The same, and who can open or change it may now be different.
+  merged_access_differs     | "merged-access-differs"
+
+  // It's merged with the same access, but an extended attribute that it had is lost.
+  merged_attributes_dropped | "merged-attributes-dropped"
 
   // It's a symbolic link, and no longer leads to what it did.
-  link_leads_elsewhere  | "link-leads-elsewhere"
+  link_leads_elsewhere      | "link-leads-elsewhere"
 }
 
 // `side` is the volume that had the path `from`.

@@ -2,6 +2,7 @@
 // are.
 part proofs/joining
 
+import ./access
 import ./changes { Change, Reason, has_all_moves, has_move }
 import ./clashes { Entries, Side }
 import ./ext2/folder { Folder, Name, Tree, entry, is_tree }
@@ -254,9 +255,7 @@ fn Joined.merge_folders(edit self, job: Job, found: Match) {
   claim @has_merged(job, :first, found) and @has_merged(job, :second, found)
   claim @extends(old self, found.first)
 
-  is_same =
-    has_same_access(job, job.first.files[found.first].inode, job.second.files[found.second].inode)
-  reason: Reason = if is_same { :merged } else { :merged_access_differs }
+  reason = merge_reason(job, found.first, found.second)
   @changes.push(Change { reason, side: :second, from: found.path, to: found.path })
 
   ours = job.first.tree[found.first].entries
@@ -302,10 +301,9 @@ fn keeper(policy: Policy, ours: Inode, theirs: Inode) -> Side {
   }
 }
 
-fn has_same_access(job: Job, ours: Inode, theirs: Inode) -> Bool {
-  their_lists =
-    job.second.access_lists(theirs).map(list => list.translated(id => job.owners.translate(id)))
-  ours.permissions() == theirs.permissions()
-    and ours.owner() == job.owners.translate_owner(theirs.owner())
-    and job.first.access_lists(ours) == their_lists
+fn merge_reason(job: Job, ours: InodeNumber, theirs: InodeNumber) -> Reason {
+  access.compare(
+    access.profile(job.first, job.first.files[ours].inode),
+    access.profile(job.second, job.second.files[theirs].inode).translated(job.owners),
+  )
 }

@@ -1,11 +1,11 @@
 import system { FakeDisk }
-import ./samples { Item, file, image, volume_of }
+import ./samples { Attribute, Item, Shape, access_list, file, image, user_attribute, volume_of }
 
 with Fs, Disk, FileInfo, FileControl = FakeDisk.new()
 
 fn join_items(ours: [Item], theirs: [Item], policy: Policy = :first) -> Joined {
-  first = volume_of(image(ours))
-  second = volume_of(image(theirs))
+  first = volume_of(image(ours, Shape { inode_size: 256 }))
+  second = volume_of(image(theirs, Shape { inode_size: 256 }))
   table = owners.parse("user 0 0\ngroup 0 0\nuser 5 6\nuser 6 7")
   join(Job { first, second, owners: table, policy })
 }
@@ -50,4 +50,59 @@ test "a merged folder is flagged if its translated owner isn't the first's" {
     [Item { path: "/d", content: :folder, user: u32(user) }],
   )
   expect report_lines(joined)[1] == "{word} second /d /d"
+}
+
+fn plain() -> Item { Item { path: "/d", content: :folder } }
+fn having(attributes: [Attribute]) -> Item { Item { ..plain(), in_block: attributes } }
+fn listed_as(ours: Item, theirs: Item) -> Reason { join_items([ours], [theirs]).changes[1].reason }
+
+fn label(name: Str, value: Str) -> Attribute {
+  Attribute { ..user_attribute(name, value), kind: 6 }
+}
+
+test "so is one whose permissions, locks, labels or lists differ, on either volume" {
+  (one, other) = each(
+    (plain(), Item { ..plain(), permissions: 0o700 }),
+    (plain(), Item { ..plain(), permissions: 0o1755 }),
+    (plain(), Item { ..plain(), flags: 0x10 }),
+    (plain(), Item { ..plain(), flags: 0x20 }),
+    (plain(), having([label("selinux", "")])),
+    (plain(), having([Attribute { ..label("security.x", "hr"), kind: 0 }])),
+    (plain(), having([user_attribute("note", "x"), label("SMACK64", "hr")])),
+    (having([label("selinux", "hr")]), having([label("selinux", "all")])),
+    (plain(), having([access_list([(0, 4)], [])])),
+    (having([access_list([(6, 4)], [])]), having([access_list([(6, 4)], [])])),
+  )
+  expect listed_as(one, other) == :merged_access_differs
+  expect listed_as(other, one) == :merged_access_differs
+}
+
+test "other flags don't count" {
+  expect listed_as(plain(), Item { ..plain(), flags: each(0x8, 0x40, 0x80, 0x1000) }) == :merged
+}
+
+test "a folder is listed as dropping attributes only if the first's lacks one of them" {
+  note = Attribute { ..user_attribute(each("note", "security.x"), "x"), kind: each(1, 4, 7) }
+  for ours in [
+    plain(),
+    having([Attribute { ..note, value: [] }]),
+    having([Attribute { ..note, kind: 8 }]),
+  ] {
+    expect listed_as(ours, having([note])) == :merged_attributes_dropped
+  }
+
+  expect listed_as(having([note]), plain()) == :merged
+  expect listed_as(having([user_attribute("more", ""), note]), having([note])) == :merged
+}
+
+fn all_kinds(users: [(u32, u32)]) -> List<Attribute> {
+  list = access_list(users, [])
+  [list, Attribute { ..list, kind: 3 }, label("a", "1"), label("b", "2"), user_attribute("a", "3")]
+}
+
+test "where attributes are stored, and in what order, makes no difference" {
+  var theirs = all_kinds([(0, 4), (5, 6)])
+  theirs.swap(each(0..5), each(0..5))
+  moved = Item { ..plain(), in_inode: theirs[..1], in_block: theirs[1..] }
+  expect listed_as(having(all_kinds(each([(0, 4), (6, 6)], [(6, 6), (0, 4)]))), moved) == :merged
 }

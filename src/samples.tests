@@ -34,6 +34,8 @@ pub data Item {
   content: Content,
   user: u32 = 0,
   group: u32 = 0,
+  permissions: u16 = 0o755,
+  flags: u32 = 0,
   modified: u32 = 0,
   in_inode: List<Attribute> = [],  // These need inodes of 256 bytes.
   in_block: List<Attribute> = [],
@@ -114,9 +116,10 @@ fn Builder.new_inode(edit self, item: Item, kind: Kind, text: Str) -> Int {
   number = if item.path == "" { 2 } else { 10 + @inodes.size }
   is_inline = kind == :symlink and text.size < 60
   var raw = List.filled(@shape.inode_size, u8(0))
-  raw.store_le16(0, (kind.mode << 12) | 0o755)
+  raw.store_le16(0, (kind.mode << 12) | item.permissions)
   raw.store_le32(4, u32(text.size))
   raw.store_le32(16, item.modified)
+  raw.store_le32(32, item.flags)
   if is_inline { raw[40..40 + text.size].copy_from(text) }
   @add_attributes(item, edit raw)
   @inodes[number] = Inode(raw)

@@ -10,6 +10,7 @@ const magic = 0xea02_0000
 const entry_size = 16
 const access_kind = 2
 const default_kind = 3  // A folder's list for the files that are made in it
+const security_kind = 6
 const list_version = 1
 
 const references_at = 4
@@ -28,6 +29,11 @@ pub data AccessList { is_default: Bool, rules: List<Rule> }
 
 // Any attribute but an access control list. `kind` stands for the name's prefix, such as "user.".
 pub data Other { kind: u8, name: List<u8>, value: List<u8> }
+
+// Whether its whole name starts with "security.". The kind 0 has no prefix.
+pub fn Other.is_security(self) -> Bool {
+  @kind == security_kind or (@kind == 0 and @name.starts_with("security."))
+}
 
 type Entry { at: Size, value_at: Size, value_end: Size }
 type Stored { entry_at: Size, value_at: Size, list: AccessList }
@@ -132,8 +138,12 @@ fn encode_rules(rules: [Rule]) -> List<u8> {
 
 // Returns the list with its new numbers, in the order that POSIX keeps it in.
 pub fn AccessList.translated(self, translate: fn(Id) -> Id) -> AccessList {
-  var rules = @rules.map(rule => Rule { ..rule, id: rule.id.map(translate) })
-  rules.sort_by(rule => (rule.tag, rule.id?.number else 0))
+  rules = @rules.map(rule => Rule { ..rule, id: rule.id.map(translate) })
+  AccessList { is_default: @is_default, rules }.in_order()
+}
+
+pub fn AccessList.in_order(self) -> AccessList {
+  rules = @rules.sorted_by(rule => (rule.tag, rule.id?.number else 0))
   AccessList { is_default: @is_default, rules }
 }
 

@@ -24,6 +24,8 @@ const group_high_at = 122
 const extra_size_at = 128
 const modified_extra_at = 136
 
+const immutable_flag: u32 = 0x10
+const append_only_flag: u32 = 0x20
 const indexed_flag: u32 = 0x1000
 const other_layout_flags: u32 = 0x1008_0000  // Extents and inline data
 
@@ -78,6 +80,11 @@ pub fn Inode.kind(self) -> Kind? {
 pub fn Inode.permissions(self) -> u16 { @raw.load_le16(mode_at) & 0xfff }
 pub fn Inode.links(self) -> u16 { @raw.load_le16(links_at) }
 pub fn Inode.set_links(edit self, links: u16) { @raw.store_le16(links_at, links) }
+
+// Returns the flags that limit what anyone, even root, may do to the file.
+pub fn Inode.lock_flags(self) -> u32 {
+  @raw.load_le32(flags_at) & (immutable_flag | append_only_flag)
+}
 
 pub fn Inode.owner(self) -> Owner {
   Owner { user: @halves(user_at, user_high_at), group: @halves(group_at, group_high_at) }

@@ -1,0 +1,79 @@
+// Compares two folders that become one. The first's access and attributes apply to both afterward.
+import ./changes { Reason }
+import ./ext2/attributes { AccessList, Other }
+import ./ext2/inode { Inode, Owner }
+import ./ext2/volume { Volume }
+import ./owners { Table }
+
+// All that's compared of one folder, with the joined volume's owner numbers.
+pub data Profile {
+  owner: Owner,
+  permissions: u16,
+  lock_flags: u32,
+  lists: List<AccessList>,
+  others: List<Other>,
+}
+
+pub fn profile(source: Volume, folder: Inode) -> Profile {
+  Profile {
+    owner: folder.owner(),
+    permissions: folder.permissions(),
+    lock_flags: folder.lock_flags(),
+    lists: source.access_lists(folder).map(list => list.in_order()),
+    others: source.other_attributes(folder),
+  }
+}
+
+pub fn Profile.translated(self, table: Table) -> Profile {
+  Profile {
+    ..self,
+    owner: table.translate_owner(@owner),
+    lists: @lists.map(list => list.translated(id => table.translate(id))),
+  }
+}
+
+// Returns what to list the second's folder as.
+pub fn compare(ours: Profile, theirs: Profile) -> Reason {
+  // Unless it's flagged, nobody gains or loses any access.
+  claim result == :merged_access_differs
+    or (ours.owner == theirs.owner
+      and ours.permissions == theirs.permissions
+      and ours.lock_flags == theirs.lock_flags
+      and ours.has_controls_of(theirs)
+      and theirs.has_controls_of(ours))
+
+  // A folder that's listed as plain `merged` has lost no extended attribute.
+  claim if result == :merged {
+    (every list in theirs.lists { ours.lists.has(list) })
+      and every other in theirs.others { ours.others.has(other) }
+  }
+
+  claim if result == :merged_attributes_dropped {
+    any other in theirs.others { not ours.others.has(other) }
+  }
+
+  if not ours.has_same_access(theirs) { return :merged_access_differs }
+  if theirs.others.all(other => ours.others.has(other)) {
+    :merged
+  } else {
+    :merged_attributes_dropped
+  }
+}
+
+spec fn Profile.has_controls_of(self, other: Profile) -> Bool {
+  (every list in other.lists { @lists.has(list) })
+    and every label in other.others { not label.is_security() or @others.has(label) }
+}
+
+// Attributes may be stored in any order.
+fn Profile.has_same_access(self, other: Profile) -> Bool {
+  @owner == other.owner
+    and @permissions == other.permissions
+    and @lock_flags == other.lock_flags
+    and @lists.sorted_by(list => list.is_default) == other.lists.sorted_by(list => list.is_default)
+    and @labels() == other.labels()
+}
+
+fn Profile.labels(self) -> List<Other> {
+  @others.filter(other => other.is_security()).sorted_by(label => label.name[..])
+}
