@@ -29,6 +29,9 @@ them. It uses the features flex_bg and sparse_super2, so on Linux it needs the e
 - **`--owners FILE`** has lines of `user OLD NEW` and `group OLD NEW`, and `#` starts a comment.
 - **`--keep-name first|second|newer`** says whose file keeps a name that both volumes use. The
   default is `first`. The other file gets `.from-first` or `.from-second` before its extension.
+- **`--accept-access-changes`** lets a merge change who can open a folder. Without it, if any folder
+  is `merged-access-differs`, `merge` names the first ten and writes nothing, and `plan` says that
+  it's needed. A run that finishes an interrupted merge doesn't need it.
 - **Crowded volumes may be left fewer inodes.** If under three quarters of their free ones remain,
   `plan` and `merge` give both numbers on standard error, and go on.
 - **If a merge is interrupted,** run the same command again.

@@ -104,6 +104,16 @@ pub fn moves(changes: [Change], side: Side) -> Map<VolumePath, VolumePath> {
   found
 }
 
+// Returns the folders whose access would change, in the report's order.
+pub fn access_changes(changes: [Change]) -> List<VolumePath> {
+  claim result.is_empty() == every change in changes { change.reason != :merged_access_differs }
+
+  changes
+    .filter(change => change.reason == :merged_access_differs)
+    .map(change => change.from)
+    .sorted()
+}
+
 // Returns a line for each change, in order of the old paths, with tabs between its fields.
 pub fn report(changes: [Change]) -> Text {
   claim every change in changes { result.contains(change.line()) }

@@ -4,7 +4,7 @@ import io
 import system
 import ./audit
 import ./browse
-import ./changes
+import ./changes { Change }
 import ./clashes { Side }
 import ./commit { Transaction }
 import ./devices { Access, Devices }
@@ -20,6 +20,8 @@ import ./pairing { Mismatch }
 import ./patch { Patch }
 import ./paths
 
+const max_folders_named = 10
+
 // The other commands only look.
 claim never uses files except [files.read, io.open_to_write, io.File.lock, merge]
 
@@ -34,14 +36,16 @@ type Command =
   | cat(path: Text, devices: DeviceFiles)  // print one of its files
 
 data MergeOptions {
-  owners: cli.File,            // the table of the second volume's owners
-  keep_name: Policy = :first,  // whose file keeps a name that both volumes use
-  report: cli.File,            // where to save the list of changed paths
+  owners: cli.File,             // the table of the second volume's owners
+  keep_name: Policy = :first,   // whose file keeps a name that both volumes use
+  report: cli.File,             // where to save the list of changed paths
+  accept_access_changes: Bool,  // go on even if that changes who can open a folder
 }
 
 data PlanOptions {
-  owners: cli.File,            // the table of the second volume's owners
-  keep_name: Policy = :first,  // whose file keeps a name that both volumes use
+  owners: cli.File,             // the table of the second volume's owners
+  keep_name: Policy = :first,   // whose file keeps a name that both volumes use
+  accept_access_changes: Bool,  // plan a merge that has this option
 }
 
 type DeviceFiles = List<cli.File> where it.size > 0
@@ -134,13 +138,31 @@ fn start_merge(pair: Devices, first: cli.File, second: cli.File, options: MergeO
       and any merging.prepare returned prepared { identical(prepared.transaction, transaction) }
   }
 
+  // Unless that's accepted, a merge that would change a folder's access writes nothing.
+  claim before io.save(_, _, _) { options.accept_access_changes or keeps_access() }
+  claim before Devices.write(_, _, _) { options.accept_access_changes or keeps_access() }
+  claim merging.prepare.calls.size <= 1
+
   prepared = prepare(pair, first, second, options.owners, options.keep_name)
+  if not options.accept_access_changes and access_question(prepared.changes) is some(message) {
+    fail Refusal { message }
+  }
 
   // The old paths can't be worked out afterward, so the list is saved first.
   io.save(options.report.path(), changes.report(prepared.changes))
   if prepared.warning is some(warning) { io.print_error(warning) }
   prepared.transaction.write(pair) catch cause { fail Unfinished { cause } }
   prepared.summary
+}
+
+// Returns none if no folder's access would change.
+fn access_question(listed: [Change]) -> Text? {
+  folders = changes.access_changes(listed)
+  if folders.is_empty() { return none }
+  named = folders.first_items(max_folders_named).map(path => paths.shown(path)).join(", ")
+  "the merge needs --accept-access-changes, since it would change who can open "
+    + "{folders.size.with_noun("folder", "folders")}"
+    + if folders.size > max_folders_named { ", starting with: {named}" } else { ": {named}" }
 }
 
 fn resume_merge(pair: Devices, marked_superblock: marker.Raw, take loaded: Patch) {
@@ -166,6 +188,12 @@ spec fn spares_old_volume(side: Side, start: Int, at: Int, size: Int) -> Bool {
   }
 }
 
+spec fn keeps_access() -> Bool {
+  any merging.prepare returned prepared {
+    every change in prepared.changes { change.reason != :merged_access_differs }
+  }
+}
+
 spec fn is_audited_and_reported(planned: Patch, report_path: Path) -> Bool {
   any audit.check(_, listed, audited, _) returned :sound(_) {
     identical(audited, planned) and any changes.report(shown) returned text {
@@ -185,6 +213,9 @@ fn plan(first: cli.File, second: cli.File, options: PlanOptions) {
   io.with_stdout(add => add(changes.report(prepared.changes)))
   if prepared.warning is some(warning) { io.print_error(warning) }
   io.print_error("a merge would give: {prepared.summary}")
+  if not options.accept_access_changes and access_question(prepared.changes) is some(message) {
+    io.print_error(message)
+  }
 }
 
 fn check_progress(pair: Devices, first: cli.File, second: cli.File) -> Progress {

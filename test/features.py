@@ -69,7 +69,7 @@ assert merge(codes=(1,)).stderr == b"volmerge: owners: the table has no line for
 assert (read("a.img"), read("b.img")) == before and not os.path.exists("report")
 
 write_owners(table)
-merge()
+merge("--accept-access-changes")
 join_and_check()
 
 assert re.search(r"User: +80000 +Group: +7 .*Links: 2", stat("/shared/other"), re.S)
