@@ -97,8 +97,8 @@ pub fn Transaction.write(self, to: Devices) {
   // No superblock changes until the journal is durable.
   claim before write_first_sector(_, _, _) { Transaction.write_journal returned _ and is_durable() }
 
-  // The second's marker comes before any other change to a superblock, and both lead to the
-  // journal.
+  // The second's marker comes before any other change to a superblock. Both lead to the journal,
+  // and have the joined volume's merge id.
   claim before write_first_sector(_, start, raw) {
     (start == @safe.second_start and @is_marker(raw, :second)) or @has_marked_second()
   }
@@ -138,7 +138,10 @@ spec fn is_durable() -> Bool {
 }
 
 spec fn Transaction.is_marker(self, raw: Raw, side: Side) -> Bool {
-  marker.read(raw) is some(note) and note.side == side and note.journal == @journal.location()
+  marker.read(raw) is some(note)
+    and note.side == side
+    and note.journal == @journal.location()
+    and superblock.seam(@safe.patch.superblock)?.merge_id == note.merge_id
 }
 
 spec fn Transaction.has_marked_second(self) -> Bool {

@@ -44,13 +44,14 @@ pub fn join(job: Job) -> Joined {
     every route: Route { result.keeps(job, side, route) }
   }
 
-  // Folders at the same path become one.
+  // Folders at the same path become one, and are listed by how they compare.
   claim every route: Route {
     if follow(job.first.tree, root, route) is some(ours)
         and follow(job.second.tree, root, route) is some(theirs)
         and job.first.tree.has(ours)
         and job.second.tree.has(theirs) {
       result.numbers.get(theirs) == ours
+        and result.has_listed(job, spelled([], route), ours, theirs)
     }
   }
 
@@ -72,6 +73,10 @@ pub fn join(job: Job) -> Joined {
       joined.has_merged(job, :first, earlier) and joined.has_merged(job, :second, earlier)
     }
 
+    invariant every earlier in matches[..done] {
+      joined.has_listed(job, earlier.path, earlier.first, earlier.second)
+    }
+
     spec before = joined
     joined.merge_folders(job, found)
     proof merging_one(before, joined, job, :first, matches, found)
@@ -84,8 +89,8 @@ pub fn join(job: Job) -> Joined {
     keeps_all(joined, job, side, matches)
   }
 
-  prove every route: Route { are_one(joined.numbers, job, matches[0], route) } by {
-    matched_below(joined.numbers, job, matches, matches[0], route)
+  prove every route: Route { are_one(joined, job, matches[0], route) } by {
+    matched_below(joined, job, matches, matches[0], route)
   }
 
   joined
@@ -97,6 +102,18 @@ spec fn Joined.keeps(self, job: Job, side: Side, route: Route) -> Bool {
   follow(@tree, root, route) == number or any moved: Route {
     follow(@tree, root, moved) == number
       and has_move(@changes, side, spelled([], route), spelled([], moved))
+  }
+}
+
+spec fn Joined.has_listed(
+  self,
+  job: Job,
+  path: [u8],
+  ours: InodeNumber,
+  theirs: InodeNumber,
+) -> Bool {
+  any change in @changes {
+    change.from == path and change.reason == merge_reason(job, ours, theirs)
   }
 }
 
@@ -253,6 +270,7 @@ fn renumbered(entries: Entries, numbers: Numbers) -> Entries {
 
 fn Joined.merge_folders(edit self, job: Job, found: Match) {
   claim @has_merged(job, :first, found) and @has_merged(job, :second, found)
+  claim @has_listed(job, found.path, found.first, found.second)
   claim @extends(old self, found.first)
 
   reason = merge_reason(job, found.first, found.second)

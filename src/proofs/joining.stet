@@ -273,20 +273,27 @@ proof fn keeps_all(joined: Joined, job: Job, side: Side, matches: [Match]) {
   }
 }
 
-spec fn are_one(numbers: Numbers, job: Job, top: Match, route: Route) -> Bool {
+spec fn are_one(joined: Joined, job: Job, top: Match, route: Route) -> Bool {
   ours = follow(job.first.tree, top.first, route) else return true
   theirs = follow(job.second.tree, top.second, route) else return true
-  not job.first.tree.has(ours) or not job.second.tree.has(theirs) or numbers.get(theirs) == ours
+  not job.first.tree.has(ours)
+    or not job.second.tree.has(theirs)
+    or (joined.numbers.get(theirs) == ours
+      and joined.has_listed(job, spelled(top.path, route), ours, theirs))
 }
 
-proof fn matched_below(numbers: Numbers, job: Job, matches: [Match], top: Match, route: Route) {
+proof fn matched_below(joined: Joined, job: Job, matches: [Match], top: Match, route: Route) {
   require are_complete(matches, job.first.tree, job.second.tree)
-  require follow_matches(numbers, job, matches) and matches.has(top)
-  claim are_one(numbers, job, top, route)
+  require follow_matches(joined.numbers, job, matches) and matches.has(top)
+  require every found in matches {
+    joined.has_listed(job, found.path, found.first, found.second)
+  }
+
+  claim are_one(joined, job, top, route)
 
   if route is :step(name, rest)
       and matches.first_where(found => top.leads_to(job.first.tree, job.second.tree, name, found))
         is some(inner) {
-    matched_below(numbers, job, matches, inner, rest)
+    matched_below(joined, job, matches, inner, rest)
   }
 }
