@@ -92,6 +92,11 @@ These are about the volumes as the tool has read them. Reading ext2 is only test
   each change that was audited.
 - **Owners.** The owner check passes only if the table has each file's user and group, and everyone
   in its access control lists.
+- **Access.** Without `--accept-access-changes`, a new merge whose list has a `merged-access-differs`
+  writes to no device and saves no report. Folders at the same path are listed as that if what was
+  read of their owners, permissions, flags, lists or `security.` attributes differs, and compare as
+  plain `merged` only if the first's has every attribute of the second's. Picking those out of an
+  inode is only tested, and so is that folders which agree aren't flagged.
 - **The order of writes.** The journal comes first, then the second's marker, the first's marker,
   the new bookkeeping, and last the sector that replaces the first's marker. No step begins until
   all blocks of the one before have been written, and both devices synced, without a failure. The
@@ -121,6 +126,7 @@ The audit, and the reader that it uses, are themselves only tested.
 - That it reads and writes ext2 correctly. e2fsck and debugfs judge merges of volumes that mke2fs
   made. No test mounts one.
 - That volumes which can be merged aren't refused, and that those past a limit are.
+- The warning about free inodes, and the text of the question about access.
 - Reading the owner table, which file keeps a name, which links are reported, and the text of the
   report's lines.
 - That running a merge again finishes it after a kill, a power cut or a failing disk. This assumes
