@@ -42,6 +42,7 @@ None.
 - The block with the second's old superblock stays in use, since it shows which merge the device is
   from. It belongs to reserved inode 5, and has no path. A later merge frees it, so only the devices
   of a volume's latest merge are checked.
+- Giving a joined volume an ext3 journal erases its merge id, so it then counts as an earlier build's.
 - An image made of crossed devices is refused too, even as a volume to merge.
 - The first device of a pair that an earlier build joined is refused with a second that's a volume,
   or was marked for a first with another id. If its own id has been changed, give both in one image.
