@@ -40,13 +40,11 @@ None.
   the merge give both numbers, and go on.
 - Afterward, neither device is a volume by itself, and there's no undo.
 - The block with the second's old superblock stays in use, since it shows which merge the device is
-  from. It belongs to reserved inode 5, and has no path. A later merge frees it, so only the devices
-  of a volume's latest merge are checked.
-- Giving a joined volume an ext3 journal erases its merge id, so it then counts as an earlier build's.
+  from. It belongs to reserved inode 5, and has no path. A later merge frees it.
 - An image made of crossed devices is refused too, even as a volume to merge.
 - The first device of a pair that an earlier build joined is refused with a second that's a volume,
   or was marked for a first with another id. If its own id has been changed, give both in one image.
- path clash as two files do. `newer` goes by the time of the last
+- A file and a folder with the same path clash as two files do. `newer` goes by the time of the last
   change to the contents, and the first volume wins a tie.
 - If a new name is taken it gets a number too, as in `a.from-second-2.pdf`. One that would pass 255
   bytes loses the end of its stem.

@@ -64,6 +64,7 @@ src/commit.stet the order of its writes. NOTES.md has the finer rules.
 
 - Crossed devices aren't always told apart if an earlier build joined them, before merges had ids,
   or if the two pairs' bookkeeping was identical, so that only the bytes in their files differed.
+  A volume only has the id of its latest merge, and giving it an ext3 journal erases that.
 - Only POSIX access control lists are translated. An owner's number in any other attribute, such as
   an NFSv4 or Samba list, is carried over unchecked.
 - No option names the mount points. So a link to `/mnt/store/x` isn't listed when `/x` gives way,
