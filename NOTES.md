@@ -5,7 +5,7 @@ None.
 
 ## Rules that must always hold
 1. Every file from either volume can still be reached, and has the same bytes.
-2. No data block moves, and nothing is ever written over one.
+2. No data block moves, and nothing is ever written over one. That includes reserved ones.
 3. Two files with the same path are both kept, under different names.
 4. If an owner is missing from the table, nothing is written.
 5. The list of changed paths leaves none out.
@@ -13,25 +13,46 @@ None.
 7. A path never gives another file's bytes because devices were crossed, within README.md's limit.
 8. Unless that's accepted, a merge that would change a folder's access writes nothing.
 9. A folder listed as plain `merged` has lost no extended attribute.
+10. A merge never makes damaged bookkeeping look sound. A wrong checksum, or a journal that needs
+    replaying, stops it before any write.
+11. Space that a file never wrote never shows what was on the disk before.
+12. The joined volume has a journal if either had one, and checksums if either had them.
 
 ## Other rules that a user would notice
-- A volume is ext2, in an image file.
+- A volume is ext2, ext3 or ext4, in an image file. It may have `ext_attr`, `resize_inode`,
+  `dir_index`, `sparse_super`, `sparse_super2`, `flex_bg`, `large_file`, `has_journal`, `extent`,
+  `huge_file`, `64bit`, `dir_nlink`, `extra_isize`, `uninit_bg`, `metadata_csum`,
+  `metadata_csum_seed` and an empty `orphan_file`.
+- Any other feature is refused ahead of that volume's other faults, even a wrong second device. Each
+  is named, and one with no name is given by its bit, as in `FEATURE_R17 (0x20000)`.
 - A group is an owner. The table has to give every user and every group on the second volume,
   including 0, and including those that are only named in an access control list.
 - Two files with the same path are both kept, even if they have the same bytes.
 - Only POSIX access control lists are translated. Any other attribute is carried over as it is.
 - Both volumes need the same block size, of at most 4096 bytes, and the first device has to be a
   whole number of blocks. Their sizes, inode sizes and group sizes may differ.
-- A volume is refused if it's damaged, has bad blocks, has a journal or ext4's other features, or
-  wasn't unmounted cleanly. A read-only mount leaves no trace, so it isn't noticed.
+- A volume is refused if it's damaged, has bad blocks, or wasn't unmounted cleanly. A read-only mount
+  leaves no trace, so it isn't noticed.
 - So is one of revision 0, one made for a system other than Linux, or one without `filetype`.
+- So is one whose journal has changes to replay or has recorded an error, whose orphan file isn't
+  empty, or whose journal is external or is still the file `/.journal`, which e2fsck hides.
+- A wrong checksum counts as damage on any bookkeeping in use, including the journal's superblock and
+  the orphan file. Backups, free inodes and what was never initialised aren't checked.
 - Extended attributes whose values overlap, or run past their inode or block, count as damage.
-- A merge needs some free blocks for its journal, at most about as many as the bookkeeping that
-  changes. It tries up to four sizes of inode table, and takes the first that leaves enough. If none
-  does, it gives the numbers for the one that came closest, and writes nothing.
+- A merge needs some free blocks for a journal of its own, at most about as many as the bookkeeping
+  that changes. A volume's journal isn't used for that. It tries up to four sizes of inode table, and
+  takes the first that leaves enough. If none does, it gives the numbers for the one that came
+  closest, and writes nothing.
 - It's also refused if the group descriptors would grow into a file or a block of attributes, if
-  there would be 2^32 blocks or more, or if a merged folder would have more than 64,998 subfolders.
-  A folder that's where the descriptors grow is moved.
+  there would be 2^32 blocks or more, or if a merged folder would have more than 64,998 subfolders
+  and neither volume has `dir_nlink`. A folder or a journal that's where the descriptors grow is
+  moved.
+- The joined volume keeps the first's journal, or the second's if the first has none. A journal's
+  blocks aren't counted as data blocks, and a file's reserved blocks are.
+- It has `metadata_csum`, `extent`, `huge_file`, `dir_nlink` and `extra_isize` if either volume had
+  them, and `metadata_csum_seed` if the first had it. `64bit`, `uninit_bg` and `orphan_file` are
+  dropped. Each file keeps its kind of block map.
+- All of its inode tables are initialised, so a merge clears whatever was in those that weren't.
 - The joined volume has the first's label, id and settings. The first's files keep their inode
   numbers. Any space on the first device after its volume becomes free blocks.
 - It has about as many inodes as the two had, or fewer if their tables wouldn't fit. It has at most
@@ -42,6 +63,7 @@ None.
 - The block with the second's old superblock stays in use, since it shows which merge the device is
   from. It belongs to reserved inode 5, and has no path. A later merge frees it.
 - An image made of crossed devices is refused too, even as a volume to merge.
+- Crossed devices are still refused after e2fsck, and after tune2fs adds or removes a journal.
 - The first device of a pair that an earlier build joined is refused with a second that's a volume,
   or was marked for a first with another id. If its own id has been changed, give both in one image.
 - A file and a folder with the same path clash as two files do. `newer` goes by the time of the last
@@ -56,7 +78,8 @@ None.
 - A merge is only refused for that once it has passed every other check. A report that can't be
   saved is found by saving it, so that comes later.
 - The second volume's folders, and the first's that gain entries or move, lose their hash indexes,
-  which makes very large ones slower to search. `e2fsck -fD` builds them again.
+  which makes very large ones slower to search. So do all of the first's, if only the second had
+  `metadata_csum`. `e2fsck -fD` builds them again.
 - A symbolic link's target is never rewritten. In looking for links that lead elsewhere, a target
   that starts with `/` is taken to start at the volume's root, since no option names the mount points.
 - The table may give two owners the same new number, unless one access control list names both. It
