@@ -461,3 +461,37 @@ test "only merge and plan take the option, and it stands in for no other" with s
     expect done.exit_code == exit_code and done.stdout == "" and done.stderr.contains(named)
   })
 }
+
+// Only the start of a superblock, which isn't marked clean.
+fn with_features(compatible: u32, incompatible: u32, read_only: u32) -> List<u8> {
+  var bytes = List.filled(2048, u8('.'))
+  bytes[1024..1280].fill(0)
+  for (at, value) in [(56, u32(0xef53)), (76, 1), (84, 11), (88, 256)] {
+    bytes.store_le32(1024 + at, value)
+  }
+
+  for i, word in [compatible, incompatible, read_only] { bytes.store_le32(1024 + 92 + i * 4, word) }
+  bytes
+}
+
+test "every command names a feature that isn't supported" with scenarios {
+  with_tool(() => {
+    (incompatible, read_only, name) = each(
+      (0x1_0002, 0, "encrypt"),
+      (0x2_0002, 0, "casefold"),
+      (0x2, 0x200, "bigalloc"),
+      (0x402, 0, "ea_inode"),
+    )
+    write_file("a", with_features(0, u32(incompatible), u32(read_only)))
+    expect_all_refuse("a", "b", "a: it has the feature {name}, which isn't supported")
+  })
+}
+
+test "that comes ahead of a wrong second device too" with scenarios {
+  with_tool(() => {
+    join("a", "b")
+    scenarios.main_host().edit_disk(disk => disk.files["a"][1024 + 101] = 1)
+    write_file("d", second_image())
+    expect_all_refuse("a", "d", "a: it has the feature quota, which isn't supported")
+  })
+}

@@ -62,6 +62,7 @@ fn add(edit hash: Xxh64, numbers: [Int], bytes: [u8]) {
 // `raw` is the volume's superblock, and `joints` are where the view's devices start, after its
 // first. This has to come before the volume is read, which might call the wrong device damage.
 pub fn check(view: View, joints: [Size], raw: Raw) {
+  superblock.check_legible(raw) catch Fault(_) { return }  // The reader will say why.
   size = superblock.stated_size(raw) else return
   seam = superblock.seam(raw) else return check_without_seam(view, joints, raw, size)
   if seam.second_start >= size { return }  // The volume has been shrunk to fit its first device.

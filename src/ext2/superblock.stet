@@ -56,24 +56,56 @@ const compatible_at = 92
 pub const incompatible_at = 96
 const read_only_at = 100
 
-// The cases have the names that mke2fs uses. Those that aren't supported are here to be named in a
-// refusal, and a bit that isn't here is refused too.
-pub table Feature | word_at: Size   | bit: u32 | is_supported: Bool {
-  has_journal     | compatible_at   | 0x4      | false
-  ext_attr        | compatible_at   | 0x8      | true
-  resize_inode    | compatible_at   | 0x10     | true
-  dir_index       | compatible_at   | 0x20     | true
-  sparse_super2   | compatible_at   | 0x200    | true
-  filetype        | incompatible_at | 0x2      | true
-  meta_bg         | incompatible_at | 0x10     | false
-  extent          | incompatible_at | 0x40     | false
-  flex_bg         | incompatible_at | 0x200    | true
-  inline_data     | incompatible_at | 0x8000   | false
-  sparse_super    | read_only_at    | 0x1      | true
-  large_file      | read_only_at    | 0x2      | true
-  quota           | read_only_at    | 0x100    | false
-  metadata_csum   | read_only_at    | 0x400    | false
+// The cases have the names that mke2fs uses.
+pub table Feature | word_at: Size   | bit: u32 {
+  ext_attr        | compatible_at   | 0x8
+  resize_inode    | compatible_at   | 0x10
+  dir_index       | compatible_at   | 0x20
+  sparse_super2   | compatible_at   | 0x200
+  filetype        | incompatible_at | 0x2
+  flex_bg         | incompatible_at | 0x200
+  sparse_super    | read_only_at    | 0x1
+  large_file      | read_only_at    | 0x2
 }
+
+// Every other bit is refused. These are the names that mke2fs has for them.
+const other_features: List<(Size, u32, Text)> = [
+  (compatible_at, 0x1, "dir_prealloc"),
+  (compatible_at, 0x2, "imagic_inodes"),
+  (compatible_at, 0x4, "has_journal"),
+  (compatible_at, 0x40, "lazy_bg"),
+  (compatible_at, 0x100, "snapshot_bitmap"),
+  (compatible_at, 0x400, "fast_commit"),
+  (compatible_at, 0x800, "stable_inodes"),
+  (compatible_at, 0x1000, "orphan_file"),
+  (incompatible_at, 0x1, "compression"),
+  (incompatible_at, 0x4, "needs_recovery"),
+  (incompatible_at, 0x8, "journal_dev"),
+  (incompatible_at, 0x10, "meta_bg"),
+  (incompatible_at, 0x40, "extent"),
+  (incompatible_at, 0x80, "64bit"),
+  (incompatible_at, 0x100, "mmp"),
+  (incompatible_at, 0x400, "ea_inode"),
+  (incompatible_at, 0x1000, "dirdata"),
+  (incompatible_at, 0x2000, "metadata_csum_seed"),
+  (incompatible_at, 0x4000, "large_dir"),
+  (incompatible_at, 0x8000, "inline_data"),
+  (incompatible_at, 0x1_0000, "encrypt"),
+  (incompatible_at, 0x2_0000, "casefold"),
+  (read_only_at, 0x8, "huge_file"),
+  (read_only_at, 0x10, "uninit_bg"),
+  (read_only_at, 0x20, "dir_nlink"),
+  (read_only_at, 0x40, "extra_isize"),
+  (read_only_at, 0x100, "quota"),
+  (read_only_at, 0x200, "bigalloc"),
+  (read_only_at, 0x400, "metadata_csum"),
+  (read_only_at, 0x800, "replica"),
+  (read_only_at, 0x1000, "read-only"),
+  (read_only_at, 0x2000, "project"),
+  (read_only_at, 0x4000, "shared_blocks"),
+  (read_only_at, 0x8000, "verity"),
+  (read_only_at, 0x1_0000, "orphan_present"),
+]
 
 // How a volume is divided into groups of blocks and inodes.
 pub data Geometry {
@@ -117,10 +149,10 @@ pub type Superblock { pub readonly geometry: Geometry, pub readonly raw: List<u8
   where raw.size == superblock_size
 
 pub fn parse(raw: [u8]) -> Superblock {
-  if raw.size != superblock_size or raw.load_le16(magic_at) != magic { fail Fault.not_ext2 }
+  check_legible(raw)
   if raw.load_le32(revision_at) != 1 { fail Fault.unsupported("a revision other than 1") }
   if raw.load_le32(system_at) != 0 { fail Fault.unsupported("another system's inodes") }
-  check_features(raw)
+  if not has_feature(raw, :filetype) { fail Fault.unsupported("folders without file types") }
   if raw.load_le16(state_at) != cleanly_unmounted or raw.load_le32(last_orphan_at) != 0 {
     fail Fault.not_clean
   }
@@ -141,19 +173,29 @@ fn has_feature(raw: [u8], feature: Feature) -> Bool {
   (raw.load_le32(feature.word_at) & feature.bit) != 0
 }
 
-fn check_features(raw: [u8]) {
-  for word_at in [compatible_at, incompatible_at, read_only_at] {
-    var unknown = raw.load_le32(word_at)
-    for feature in Feature.all {
-      if feature.word_at != word_at or not has_feature(raw, feature) { continue }
-      if not feature.is_supported { fail Fault.unsupported("the feature {feature.name}") }
-      unknown &= ~feature.bit
-    }
+// Fails if none of the superblock's other fields can be trusted.
+pub fn check_legible(raw: [u8]) {
+  if raw.size != superblock_size or raw.load_le16(magic_at) != magic { fail Fault.not_ext2 }
+  match unsupported_features(raw) {
+    [] => {}
+    [name] => fail Fault.unsupported("the feature {name}")
+    names => fail Fault.unsupported("the set of features {names.join(", ")}")
+  }
+}
 
-    if unknown != 0 { fail Fault.unsupported("a feature from beyond ext2") }
+fn unsupported_features(raw: [u8]) -> List<Text> {
+  var names = List<Text>()
+  for (word_at, letter) in [(compatible_at, 'C'), (incompatible_at, 'I'), (read_only_at, 'R')] {
+    for index in 0..32 {
+      bit = u32(1) << index
+      if (raw.load_le32(word_at) & bit) == 0 { continue }
+      if Feature.all.any(feature => feature.word_at == word_at and feature.bit == bit) { continue }
+      named = other_features.first_where(other => other.0 == word_at and other.1 == bit)
+      names.push(named?.2 else "FEATURE_{letter}{index} (0x{bit.hex(1)})")
+    }
   }
 
-  if not has_feature(raw, :filetype) { fail Fault.unsupported("folders without file types") }
+  names
 }
 
 fn parse_geometry(raw: [u8], block_size: BlockSize) -> Geometry? {

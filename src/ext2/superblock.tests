@@ -56,7 +56,18 @@ test "a volume that a merge could harm is refused" {
   expect parse(sample_with(56, 0)) fails Fault.not_ext2
   expect parse(sample_with(56, each(0xef53, 0x3_ef53))) fails Fault.not_clean
   expect parse(sample_with(92, 0x3c)) fails Fault.unsupported("the feature has_journal")
-  expect parse(sample_with(100, 0x1_0003)) fails Fault.unsupported("a feature from beyond ext2")
+}
+
+test "each feature that isn't supported is named, ahead of any other fault" {
+  (at, word, named) = each(
+    (92, 0x438, "the feature fast_commit"),
+    (100, 0x1003, "the feature read-only"),
+    (100, 0x2_0003, "the feature FEATURE_R17 (0x20000)"),
+    (96, 0x2_8022, "the set of features FEATURE_I5 (0x20), inline_data, casefold"),
+  )
+  var raw = sample_with(at, u32(word))
+  raw[each(0, 24, 58, 72, 76, 84, 232)] ^= 3
+  expect parse(raw) fails Fault.unsupported(found) and found == named
 }
 
 test "sizes that don't agree are refused" {
