@@ -343,11 +343,30 @@ test "the wrong second is named even if the first wasn't unmounted cleanly" with
   })
 }
 
-// Joins two samples as earlier builds did, with no seam, no merge id and no inode for the marker.
+test "a seam is found where earlier builds put it, until a later merge replaces it" with scenarios {
+  with_tool(() => {
+    join("a", "b")
+    var first = bytes_of("a")
+    for i in 0..24 { first.swap(1024 + 268 + i, 1024 + 996 + i) }
+    write_file("a", first)
+    expect_joined()
+    write_file("d", second_image())
+    expect_all_refuse("a", "d", "d: {not_belonging}")
+
+    write_file("both", bytes_of("a") + bytes_of("b"))
+    write_file("c", image([file("/c", "six")]))
+    join("both", "c")
+    expect run_command("cat /c both c") == CommandResult { stdout: "six" }
+    expect_all_refuse("both", "d", "d: {not_belonging}")
+  })
+}
+
+// Joins two samples as the earliest builds did, with no seam, no merge id and no inode for the
+// marker.
 fn join_as_before(first: Str, second: Str) {
   join(first, second)
   var whole = bytes_of(first) + bytes_of(second)
-  for (at, size) in [(1024 + 268, 24), (65 * 1024 + 180, 8), (5 * 1024 + 4 * 128, 128)] {
+  for (at, size) in [(1024 + 996, 24), (65 * 1024 + 180, 8), (5 * 1024 + 4 * 128, 128)] {
     whole[at..at + size].fill(0)
   }
 

@@ -48,8 +48,11 @@ const log_flex_size_at = 372
 const overhead_at = 584
 const backup_groups_at = 588
 
-// This is where ext3 keeps a copy of its journal's block map, so nothing else uses it in ext2.
-const seam_at = 268
+const journal_copy_at = 268
+const journal_copy_size = 68
+
+// This is the far end of the superblock's padding, which other tools leave as they find it.
+const seam_at = 996
 const seam_signature = "joinedto"
 
 const compatible_at = 92
@@ -248,7 +251,9 @@ pub data Seam { second_start: Size, merge_id: u64 }
 
 // This and the next three work even on a superblock that `parse` refuses, such as a mounted one.
 pub fn seam(raw: [u8]) -> Seam? {
-  fields = try raw[seam_at..].strip_prefix(seam_signature)
+  // Earlier builds put it where a journal's map is copied, and `joined` leaves none there.
+  fields =
+    try [journal_copy_at, seam_at].filter_map(at => raw[at..].strip_prefix(seam_signature)).first()
   Seam { second_start: try Size.of(try fields.le_i64(0)), merge_id: try fields.le64(8) }
 }
 
@@ -298,6 +303,7 @@ pub fn joined(
   raw.store_le16(inode_size_at, u16(geometry.inode_size))
   raw.store_le16(spare_descriptor_blocks_at, 0)
   raw[log_flex_size_at] = usual_log_flex_size
+  raw[journal_copy_at..journal_copy_at + journal_copy_size].fill(0)
   raw[seam_at..seam_at + 8].copy_from(seam_signature)
   raw.store_le64(seam_at + 8, u64(new_seam.second_start))
   raw.store_le64(seam_at + 16, new_seam.merge_id)
