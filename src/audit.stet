@@ -30,6 +30,10 @@ pub fn check(job: Job, listed: [Change], patch: Patch, devices: Devices) -> Verd
 }
 
 fn compare(job: Job, listed: [Change], offset: Block, after: Volume) {
+  if after.journal?.header != (job.first.journal else job.second.journal)?.header {
+    fail Finding { message: "the journal would be lost" }
+  }
+
   // The old inode that each new one stands for. A merged folder stands for the first volume's.
   var origins = Map<InodeNumber, (Side, InodeNumber)>()
   for side in Side.all {

@@ -25,7 +25,7 @@ const max_folders_named = 10
 // The other commands only look.
 claim never uses files except [files.read, io.open_to_write, io.File.lock, merge]
 
-// Joins two ext2 volumes into one, without moving what's in their files.
+// Joins two ext2, ext3 or ext4 volumes into one, without moving what's in their files.
 data Options { command: Command }
 
 type Command =
@@ -205,7 +205,9 @@ spec fn is_audited_and_reported(planned: Patch, report_path: Path) -> Bool {
 
 fn plan(first: cli.File, second: cli.File, options: PlanOptions) {
   pair = open_devices([first, second], :look)
-  if check_progress(pair, first, second) is not :not_started {
+  progress = check_progress(pair, first, second)
+  if progress is :finished { _ = read_volume(pair, [first, second]) }
+  if progress is not :not_started {
     fail Refusal { message: "a merge of these volumes has already been run" }
   }
 

@@ -74,7 +74,8 @@ test "cat prints a file, even across two devices" with scenarios {
 test "a device that can't be used is named" with scenarios {
   with_tool(() => {
     write_file("blank", List.filled(4096, u8(0)))
-    expect run_command("list blank") == refusal("blank: it doesn't hold an ext2 volume")
+    expect run_command("list blank")
+      == refusal("blank: it doesn't hold an ext2 volume, or an ext3 or ext4 one")
     expect run_command("list missing") == refusal("missing: no such file or folder")
     expect run_command("list a ./a") == refusal("a and ./a are the same device")
   })
@@ -512,5 +513,24 @@ test "that comes ahead of a wrong second device too" with scenarios {
     scenarios.main_host().edit_disk(disk => disk.files["a"][1024 + 101] = 1)
     write_file("d", second_image())
     expect_all_refuse("a", "d", "a: it has the feature quota, which isn't supported")
+  })
+}
+
+const not_replayed =
+  "it's mounted, or its journal has changes still to be replayed (unmount it, and run e2fsck)"
+
+test "needs_recovery is refused with advice, and isn't called unsupported" with scenarios {
+  with_tool(() => {
+    write_file("a", with_features(4, 6, 0))
+    expect_all_refuse("a", "b", "a: {not_replayed}")
+  })
+}
+
+test "every command refuses a journal with changes, even on a joined volume" with scenarios {
+  with_tool(() => {
+    write_file("b", image([], Shape { journal_blocks: 4 }))
+    join("a", "b")
+    scenarios.main_host().edit_disk(disk => disk.files["b"][9 * 1024 + 31] = 1)
+    expect_all_refuse("a", "b", "a: {not_replayed}")
   })
 }

@@ -11,9 +11,10 @@ import ./ext2/folder
 import ./ext2/group { Group, Usage }
 import ./ext2/inode { Inode, Kind }
 import ./ext2/superblock {
-  Block, BlockSize, Free, Geometry, InodeNumber, Seam, first_ordinary_inode,
+  Block, BlockSize, Free, Geometry, InodeNumber, Seam, first_ordinary_inode, journal_inode,
 }
 import ./ext2/volume { File, Volume }
+import ./ext2/volume_journal
 import ./joining { Job, Joined }
 import ./journal { TooFewFreeBlocks }
 import ./layout { Layout, Misfit }
@@ -135,6 +136,7 @@ fn plan_shape(
   planner.keep_first()
   planner.carry_second()
   planner.keep_marker()
+  planner.keep_journal()
   used_before = both(job.first.used_blocks, job.second.used_blocks, offset)
   var space = Space(geometry.first_block(), geometry.block_count, planner.kept, used_before)
   found = layout.lay_out(geometry, planner.old_groups(), edit space)
@@ -221,6 +223,23 @@ fn Planner.carry_second(edit self) {
 fn Planner.keep_marker(edit self) {
   @inodes[superblock.marker_inode] = inode.placeholder(@second_superblock(), @block_size)
   @kept.add(@second_superblock())
+}
+
+// Keeps the first's journal, or else the second's.
+fn Planner.keep_journal(edit self) {
+  Job { first, second, .. } = @job
+  kept = first.journal else second.journal else return
+  offset = if first.journal is none { @offset } else { 0 }
+  for block in content_blocks(kept.map, offset) { @kept.add(block) }
+
+  var carried = copy kept.inode
+  if first.journal is none {
+    @shift_map(edit carried, kept.map)
+  } else {
+    for block in kept.map.pointer_blocks { @kept.add(block) }
+  }
+
+  @inodes[journal_inode] = carried
 }
 
 // The pointer blocks are rewritten where they are. An empty one isn't needed, and is freed.
@@ -362,7 +381,13 @@ fn Planner.write_groups(edit self, found: Layout, used: BitSet) -> List<u8> {
   }
 
   primary = superblock.joined(
-    @job.first.superblock, @job.second.superblock, geometry, found.backup_groups, free, seam,
+    @job.first.superblock,
+    @job.second.superblock,
+    geometry,
+    found.backup_groups,
+    free,
+    seam,
+    @inodes.get(journal_inode).map(volume_journal.spare_copy),
   )
   for index in [0] + found.backup_groups {
     start = geometry.group_start(index)

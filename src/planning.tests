@@ -123,3 +123,12 @@ test "with groups of one size, no joined inode table is smaller than both volume
   expect after.geometry().table_blocks() * 1024
     >= min(first_count * first_size, second_count * second_size)
 }
+
+test "the first's journal is kept, or else the second's, and the other's blocks become free" {
+  (ours, theirs, start) = each((14, 0, 9), (14, 20, 9), (0, 14, 73))
+  (_, after) =
+    planned(image([], Shape { journal_blocks: ours }), image([], Shape { journal_blocks: theirs }))
+  expect after.journal?.map.runs == [Run { position: 0, start, count: 14 }]
+  expect after.data_blocks.is_empty()
+  expect after.used_blocks.count() == planned(image([]), image([])).1.used_blocks.count() + 15
+}

@@ -49,6 +49,7 @@ pub data Shape {
   inodes_per_group: Int = 32,
   inode_size: Int = 128,
   id: u8 = 1,
+  journal_blocks: Int = 0,
 }
 
 type Builder {
@@ -113,7 +114,12 @@ fn Builder.add_attributes(edit self, item: Item, edit raw_inode: [u8]) {
 }
 
 fn Builder.new_inode(edit self, item: Item, kind: Kind, text: Str) -> Int {
-  number = if item.path == "" { 2 } else { 10 + @inodes.size }
+  number = if item.path == "" {
+    2
+  } else {
+    11 + @inodes.size - if @inodes.has(8) { 2 } else { 1 }
+  }
+
   is_inline = kind == :symlink and text.size < 60
   var raw = List.filled(@shape.inode_size, u8(0))
   raw.store_le16(0, (kind.mode << 12) | item.permissions)
@@ -157,6 +163,17 @@ fn Builder.add(edit self, item: Item) {
   }
 }
 
+fn Builder.add_journal(edit self) {
+  var blocks = List.filled(@shape.journal_blocks, List<u8>())
+  var raw = List.filled(@shape.inode_size, u8(0))
+  for word in [0xc03b_3998, 4, 0, 1024, blocks.size, 1, 1] { blocks[0].put_be32(u32(word)) }
+  raw.store_le16(0, Kind.file.mode << 12)
+  @inodes[8] = Inode(raw)
+  @inodes[8].set_size(u64(blocks.size * 1024))
+  @link(8)
+  @store(8, blocks)
+}
+
 // Returns a bitmap's block, with ones after the given bits.
 fn bitmap(bits: [Bool]) -> List<u8> {
   var bytes = List.filled(1024, u8(0xff))
@@ -169,7 +186,7 @@ fn bitmap(bits: [Bool]) -> List<u8> {
 
 // Paths start with a slash.
 pub fn image(items: [Item], shape: Shape = Shape {}) -> List<u8> {
-  Shape { blocks, blocks_per_group, inodes_per_group, inode_size, id } = shape
+  Shape { blocks, blocks_per_group, inodes_per_group, inode_size, id, .. } = shape
   groups = (blocks - 1).ceil_div(blocks_per_group)
   table_blocks = inodes_per_group * inode_size / 1024
   header = 1 + groups.ceil_div(32)
@@ -183,6 +200,7 @@ pub fn image(items: [Item], shape: Shape = Shape {}) -> List<u8> {
   }
 
   builder.add(Item { path: "", content: :folder })
+  if shape.journal_blocks > 0 { builder.add_journal() }
   for item in items { builder.add(item) }
   for number, listing in copy builder.tree {
     encoded =
@@ -202,8 +220,10 @@ pub fn image(items: [Item], shape: Shape = Shape {}) -> List<u8> {
     (76, 1),
     (84, 11),
     (88, inode_size),
+    (92, if shape.journal_blocks > 0 { 4 } else { 0 }),
     (96, 2),
     (104, Int(id)),
+    (224, if shape.journal_blocks > 0 { 8 } else { 0 }),
   ] {
     headers.store_le32(at, u32(value))
   }

@@ -41,3 +41,19 @@ for first, second in [("a.img", "b.img"), ("c.img", "d.img")]:
 assert run(PROGRAM, "cat", "/x", "a.img", "b.img").stdout == b"x" * 20
 assert merge().stderr == b"these volumes were already joined\n"
 expect_refused("d.img")
+
+# They also do once a journal has been added or removed.
+for kind, tunings in [("ext2", ["-j"]), ("ext3", ["-O ^has_journal", "-j"])]:
+    for image, letter in zip("abcd", "wxyz"):
+        make_volume(f"{image}.img", f"-t {kind}", {f"/{letter}": letter.encode()})
+    merge()
+    run(PROGRAM, "merge", "c.img", "d.img", *OWNERS, "--report", "other-report")
+    expect_refused("d.img")
+
+    write("joined.img", read("a.img") + read("b.img"))
+    for command in ["e2fsck -fy", *(f"tune2fs {tuning}" for tuning in tunings)]:
+        run(*command.split(), "joined.img")
+        write("a.img", read("joined.img")[:64 << 20])
+        write("b.img", read("joined.img")[64 << 20:])
+        assert run(PROGRAM, "cat", "/x", "a.img", "b.img").stdout == b"x"
+        expect_refused("d.img")

@@ -104,7 +104,7 @@ join_and_check()
 make_image("a.img", "a", 12 * M, "-b 1024")
 for options, message in [
     ("-b 2048", b"one volume's blocks have 1024 bytes, and the other's have 2048"),
-    ("-b 1024 -j", b"b.img: it has the feature has_journal, which isn't supported"),
+    ("-b 1024 -O quota", b"b.img: it has the feature quota, which isn't supported"),
 ]:
     make_image("b.img", "a", 12 * M, options)
     assert merge(codes=(1,)).stderr == b"volmerge: " + message + b"\n"

@@ -1,5 +1,6 @@
-"""Makes and inspects ext2 images with e2fsprogs, for the scripts beside this file."""
+"""Makes and inspects images with e2fsprogs, for the scripts beside this file."""
 import os
+import re
 import shutil
 import subprocess
 import sys
@@ -76,3 +77,38 @@ def make_small(image, files, options="", commands=()):
     for path, contents in files.items():
         write("contents", contents)
         debugfs(image, [f"write contents {path}"], writes=True)
+
+
+def make_volume(image, options, files=None, commands=(), size="64M"):
+    """Makes a volume with blocks of 4096 bytes, adds the files, and then runs debugfs's commands."""
+    write(image, b"")
+    run("mke2fs", "-qF", "-b", "4096", *options.split(), image, size)
+    for path, contents in (files or {}).items():
+        write("contents", contents)
+        folder = os.path.dirname(path)
+        debugfs(image, [f"mkdir {folder}"] * (folder != "/") + [f"write contents {path}"], writes=True)
+    debugfs(image, commands, writes=True)
+
+
+def field(image, name):
+    """Returns what dumpe2fs says of the volume after this name, or None."""
+    found = re.search(f"^{name}: +(.*)", run("dumpe2fs", "-h", image).stdout.decode(), re.M)
+    return found and found[1]
+
+
+def features(image):
+    return set(field(image, "Filesystem features").split())
+
+
+def expect_unsound(device, words):
+    """Each command has to refuse the device, advise e2fsck and write nothing."""
+    write("report", b"older")
+    before = read("a.img"), read("b.img"), read("report")
+    for done in [run(PROGRAM, "plan", "a.img", "b.img", "--owners", "owners", codes=(1,)),
+                 merge(codes=(1,)),
+                 run(PROGRAM, "list", device, codes=(1,)),
+                 run(PROGRAM, "cat", "/x", device, codes=(1,))]:
+        said = done.stderr.decode()
+        assert said.startswith(f"volmerge: {device}: ") and "e2fsck" in said and words in said, said
+        assert done.stdout == b""
+    assert (read("a.img"), read("b.img"), read("report")) == before

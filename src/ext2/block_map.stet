@@ -21,6 +21,8 @@ pub fn BlockMap.end(self) -> Int {
   last.position + last.count
 }
 
+pub fn BlockMap.has_holes(self) -> Bool { @end() != @content_count() }
+
 pub fn BlockMap.has_block_below(self, address: Int) -> Bool {
   @runs.any(run => run.start < address) or @pointer_blocks.any(block => block < address)
 }

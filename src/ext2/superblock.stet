@@ -11,6 +11,7 @@ pub const root = 2
 // It's the one that ext2 keeps for a boot loader, which has no name and which e2fsck lets have
 // blocks.
 pub const marker_inode = 5
+pub const journal_inode = 8
 pub const first_ordinary_inode = 11
 
 pub type Block = Int where 0 <= it <= max_count
@@ -43,7 +44,11 @@ pub const id_at = 104
 pub const id_size = 16
 pub const last_mounted_at = 136
 const spare_descriptor_blocks_at = 206
+const journal_id_at = 208
+const journal_inode_at = 224
+const journal_device_at = 228
 const last_orphan_at = 232
+const journal_copy_kind_at = 253
 const log_flex_size_at = 372
 const overhead_at = 584
 const backup_groups_at = 588
@@ -61,11 +66,13 @@ const read_only_at = 100
 
 // The cases have the names that mke2fs uses.
 pub table Feature | word_at: Size   | bit: u32 {
+  has_journal     | compatible_at   | 0x4
   ext_attr        | compatible_at   | 0x8
   resize_inode    | compatible_at   | 0x10
   dir_index       | compatible_at   | 0x20
   sparse_super2   | compatible_at   | 0x200
   filetype        | incompatible_at | 0x2
+  needs_recovery  | incompatible_at | 0x4
   flex_bg         | incompatible_at | 0x200
   sparse_super    | read_only_at    | 0x1
   large_file      | read_only_at    | 0x2
@@ -75,14 +82,12 @@ pub table Feature | word_at: Size   | bit: u32 {
 const other_features: List<(Size, u32, Text)> = [
   (compatible_at, 0x1, "dir_prealloc"),
   (compatible_at, 0x2, "imagic_inodes"),
-  (compatible_at, 0x4, "has_journal"),
   (compatible_at, 0x40, "lazy_bg"),
   (compatible_at, 0x100, "snapshot_bitmap"),
   (compatible_at, 0x400, "fast_commit"),
   (compatible_at, 0x800, "stable_inodes"),
   (compatible_at, 0x1000, "orphan_file"),
   (incompatible_at, 0x1, "compression"),
-  (incompatible_at, 0x4, "needs_recovery"),
   (incompatible_at, 0x8, "journal_dev"),
   (incompatible_at, 0x10, "meta_bg"),
   (incompatible_at, 0x40, "extent"),
@@ -156,8 +161,17 @@ pub fn parse(raw: [u8]) -> Superblock {
   if raw.load_le32(revision_at) != 1 { fail Fault.unsupported("a revision other than 1") }
   if raw.load_le32(system_at) != 0 { fail Fault.unsupported("another system's inodes") }
   if not has_feature(raw, :filetype) { fail Fault.unsupported("folders without file types") }
+  if has_feature(raw, :has_journal) and names_journal_device(raw) {
+    fail Fault.unsupported("an external journal")
+  }
+
+  if has_feature(raw, :needs_recovery) { fail Fault.not_replayed }
   if raw.load_le16(state_at) != cleanly_unmounted or raw.load_le32(last_orphan_at) != 0 {
     fail Fault.not_clean
+  }
+
+  if has_feature(raw, :has_journal) and raw.load_le32(journal_inode_at) != journal_inode {
+    fail Fault.unsupported("an external journal, or one that e2fsck has yet to hide")
   }
 
   if raw.load_le32(first_inode_at) != first_ordinary_inode {
@@ -174,6 +188,11 @@ pub fn parse(raw: [u8]) -> Superblock {
 
 fn has_feature(raw: [u8], feature: Feature) -> Bool {
   (raw.load_le32(feature.word_at) & feature.bit) != 0
+}
+
+fn names_journal_device(raw: [u8]) -> Bool {
+  raw.load_le32(journal_device_at) != 0
+    or raw[journal_id_at..journal_id_at + id_size].any(byte => byte != 0)
 }
 
 // Fails if none of the superblock's other fields can be trusted.
@@ -283,6 +302,7 @@ pub fn joined(
   backup_groups: [Size],
   free: Free,
   new_seam: Seam,
+  journal_copy: List<u8>?,
 ) -> List<u8> {
   var raw = copy first.raw
   reserved = Int(raw.load_le32(reserved_blocks_at)) + second.raw.load_le32(reserved_blocks_at)
@@ -303,7 +323,7 @@ pub fn joined(
   raw.store_le16(inode_size_at, u16(geometry.inode_size))
   raw.store_le16(spare_descriptor_blocks_at, 0)
   raw[log_flex_size_at] = usual_log_flex_size
-  raw[journal_copy_at..journal_copy_at + journal_copy_size].fill(0)
+  set_journal(edit raw, journal_copy)
   raw[seam_at..seam_at + 8].copy_from(seam_signature)
   raw.store_le64(seam_at + 8, u64(new_seam.second_start))
   raw.store_le64(seam_at + 16, new_seam.merge_id)
@@ -319,6 +339,17 @@ pub fn joined(
   }
 
   raw
+}
+
+fn set_journal(edit raw: [u8], spare_copy: List<u8>?) {
+  raw[journal_id_at..last_orphan_at].fill(0)
+  raw[journal_copy_at..journal_copy_at + journal_copy_size].fill(0)
+  raw[journal_copy_kind_at] = 0
+  if spare_copy is some(bytes) {
+    raw.store_le32(journal_inode_at, journal_inode)
+    raw[journal_copy_at..journal_copy_at + journal_copy_size].copy_from(bytes)
+    raw[journal_copy_kind_at] = 1
+  }
 }
 
 // A backup says which group it's in, as far as 16 bits allow.

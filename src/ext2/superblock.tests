@@ -55,7 +55,16 @@ test "backups are where the features say" {
 test "a volume that a merge could harm is refused" {
   expect parse(sample_with(56, 0)) fails Fault.not_ext2
   expect parse(sample_with(56, each(0xef53, 0x3_ef53))) fails Fault.not_clean
-  expect parse(sample_with(92, 0x3c)) fails Fault.unsupported("the feature has_journal")
+  expect parse(sample_with(96, 6)) fails Fault.not_replayed
+}
+
+test "a journal has to be in the volume's own reserved inode" {
+  var raw = sample_with(92, 0x3c)
+  raw[224] = 8
+  expect parse(raw).has(:has_journal)
+
+  raw[each(208, 223, 224, 228)] ^= u8(each(4, 8))
+  expect parse(raw) fails Fault.unsupported(found) and found.starts_with("an external journal")
 }
 
 test "each feature that isn't supported is named, ahead of any other fault" {

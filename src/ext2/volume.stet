@@ -8,7 +8,10 @@ import ./fault { Fault }
 import ./folder { Folder, Tree }
 import ./group { Group }
 import ./inode { Inode, Kind }
-import ./superblock { Block, Geometry, InodeNumber, Superblock, first_ordinary_inode, root }
+import ./superblock {
+  Block, BlockSize, Geometry, InodeNumber, Superblock, first_ordinary_inode, root,
+}
+import ./volume_journal { VolumeJournal }
 
 // The reserved inode that owns the spare descriptor blocks, and the slot with its own one block.
 const resize_inode = 7
@@ -23,6 +26,7 @@ pub type Volume {
   pub readonly files: Map<InodeNumber, File> = Map(),
   pub readonly tree: Tree = Map(),
   pub readonly attribute_blocks: Map<Block, List<u8>> = Map(),
+  pub readonly journal: VolumeJournal? = none,
   pub readonly used_blocks: BitSet = BitSet.new(),
 
   // The blocks that hold the bytes of files and the targets of symbolic links. Every other block
@@ -152,7 +156,9 @@ fn Volume.read_inodes(edit self, edit reader: Reader, index: Size, inode_table: 
   for slot in 0..geometry.inodes_per_group {
     number = index * geometry.inodes_per_group + slot + 1
     raw = inode_table[slot * geometry.inode_size..(slot + 1) * geometry.inode_size]
-    if number < first_ordinary_inode and number != root {
+    if number == superblock.journal_inode and @superblock.has(:has_journal) {
+      @journal = read_journal(edit reader, Inode(raw))
+    } else if number < first_ordinary_inode and number != root {
       read_reserved(edit reader, number, Inode(raw))
     } else if inode.is_in_use(raw) {
       @read_file(edit reader, number, Inode(raw))
@@ -173,25 +179,50 @@ fn read_reserved(edit reader: Reader, number: InodeNumber, reserved: Inode) {
   }
 }
 
-fn Volume.read_file(edit self, edit reader: Reader, number: InodeNumber, take found: Inode) {
-  block_size = @geometry().block_size
-  kind = found.kind() else fail Fault.damaged("inode {number} is of no known kind")
+fn read_journal(edit reader: Reader, take found: Inode) -> VolumeJournal {
+  block_size = reader.geometry.block_size
+  map = reader.read_map(superblock.journal_inode, found)
+  if not is_plain_and_full(found, map, block_size) {
+    fail Fault.damaged("its journal can't be read")
+  }
+
+  header = reader.view.read(map.runs[0].start * block_size, volume_journal.header_size)
+  VolumeJournal(found, map, header, block_size)
+}
+
+// A file that holds bookkeeping is like this. It may have blocks past its end, as any file may.
+fn is_plain_and_full(found: Inode, map: BlockMap, block_size: BlockSize) -> Bool {
+  found.kind() == :file
+    and inode.is_in_use(found.raw)
+    and found.attribute_block() is none
+    and not map.has_holes()
+    and 0 < found.size() <= map.end() * block_size
+}
+
+fn Reader.read_map(edit self, number: InodeNumber, found: Inode) -> BlockMap {
+  block_size = @geometry.block_size
   if found.has_other_layout() { fail Fault.damaged("inode {number} isn't in ext2's layout") }
 
   var map = BlockMap {}
   if found.has_block_map() {
     map = block_map.read(found.slots(), block_size, (block, has_pointers) => {
-      reader.take_blocks(block, 1)
-      if has_pointers { reader.load(block, 1) } else { [] }
+      @take_blocks(block, 1)
+      if has_pointers { @load(block, 1) } else { [] }
     })
   }
 
-  max_size = if kind == :symlink { block_size } else { block_map.max_file_size(block_size) }
+  max_size = if found.kind() == :symlink { block_size } else { block_map.max_file_size(block_size) }
   if not found.is_charged_for(map.content_count() + map.pointer_blocks.size, block_size)
       or found.size() > max_size {
     fail Fault.damaged("inode {number} has the wrong size")
   }
 
+  map
+}
+
+fn Volume.read_file(edit self, edit reader: Reader, number: InodeNumber, take found: Inode) {
+  kind = found.kind() else fail Fault.damaged("inode {number} is of no known kind")
+  map = reader.read_map(number, found)
   @read_attributes(edit reader, number, found)
   file = File { inode: found, kind, map }
   if kind == :folder {
@@ -229,7 +260,7 @@ fn Volume.read_attributes(edit self, edit reader: Reader, number: InodeNumber, f
 fn read_folder(reader: Reader, number: InodeNumber, file: File) -> Folder? {
   var blocks = List<u8>()
   for run in file.map.runs { blocks.append(reader.load(run.start, run.count)) }
-  if file.inode.size() != blocks.size or file.map.end() != file.map.content_count() { return none }
+  if file.inode.size() != blocks.size or file.map.has_holes() { return none }
   folder.parse(number, blocks, reader.geometry.block_size)
 }
 

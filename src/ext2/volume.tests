@@ -57,3 +57,29 @@ test "a device that's shorter than its volume is refused" {
   expect volume_of(sample()[..60_000]) fails Fault.too_short(65_536, 60_000)
   expect volume_of(sample()[..2000]) fails Fault.not_ext2
 }
+
+// The journal is blocks 9 to 12.
+fn with_journal() -> List<u8> { image([file("/a", "one")], Shape { journal_blocks: 4 }) }
+
+test "a journal is bookkeeping, and no file" {
+  found = volume_of(with_journal())
+  expect found.files.keys() == [2, 11] and found.data_blocks.list() == [13]
+  expect found.used_blocks.list() == List.filled_by(14, i => 1 + i)
+}
+
+test "a journal that isn't empty and sound is refused" {
+  unreadable = Fault.damaged("its journal can't be read")
+  (at, byte, expected) = each(
+    (9 * 1024 + 31, 1, Fault.not_replayed),
+    (9 * 1024 + 35, 5, Fault.damaged("its journal has recorded an error")),
+    (9 * 1024 + 43, 0x10, Fault.wrong_checksum("its journal")),
+    (9 * 1024 + 43, 0x40, Fault.unsupported("a journal with an unknown feature")),
+    (9 * 1024, 0, unreadable),
+    (9 * 1024 + 19, 5, unreadable),
+    (inode_at(8) + 5, 0, unreadable),
+    (inode_at(8) + 26, 0, unreadable),
+  )
+  var bytes = with_journal()
+  bytes[at] = u8(byte)
+  expect volume_of(bytes) fails Fault(found) and found == expected
+}

@@ -1,0 +1,40 @@
+#!/usr/bin/env python3
+"""Joins each kind of volume with each other, and checks what the joined one has kept."""
+import itertools
+from images import *
+
+KINDS = ["-t ext2", "-t ext3"]
+KEPT = {"has_journal"}
+write_owners("user 500 700\n")
+
+
+def first_block(image, path):
+    return int(debugfs(image, [f"bmap {path} 0"]).split()[-1])
+
+
+def join(first, second):
+    print(first, "with", second)
+    make_volume("a.img", first, {"/loans/1001.pdf": b"Rabat"})
+    make_volume("b.img", second, {"/loans/1001.pdf": b"Casablanca"}, ["sif /loans/1001.pdf uid 500"])
+    had = features("a.img") | features("b.img")
+    block = first_block("b.img", "/loans/1001.pdf")
+    assert b" 2 data blocks " in merge().stderr
+    join_and_check()
+
+    moved = "/loans/1001.from-second.pdf"
+    assert read("report").decode().splitlines() == [
+        *(f"merged\tsecond\t{path}\t{path}" for path in ["/", "/loans"]),
+        f"renamed\tsecond\t/loans/1001.pdf\t{moved}",
+        "merged\tsecond\t/lost+found\t/lost+found"]
+    assert run(PROGRAM, "cat", moved, "a.img", "b.img").stdout == b"Casablanca"
+    assert re.search(rb"User: +700 ", debugfs("joined.img", [f"stat {moved}"]))
+    assert first_block("joined.img", moved) == block + 16384
+    assert features("joined.img") & KEPT == had & KEPT
+
+
+for first, second in itertools.product(KINDS, KINDS):
+    join(first, second)
+
+for kind in KINDS[1:]:
+    join(f"{kind} -J size=4", f"{kind} -J size=8")
+    assert field("joined.img", "Total journal blocks") == "1024"
