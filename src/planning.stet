@@ -29,6 +29,7 @@ type Planner {
   joined: read Joined,
   offset: Block,
   block_size: BlockSize,
+  descriptors_end: Size,
   blocks: Map<Block, List<u8>> = Map(),
 
   // The blocks that go on being used for what they were.
@@ -130,6 +131,7 @@ fn plan_shape(
     joined,
     offset,
     block_size: job.first.geometry().block_size,
+    descriptors_end: geometry.first_block() + 1 + geometry.descriptor_blocks(),
     kept: both(job.first.data_blocks, job.second.data_blocks, offset),
   }
 
@@ -141,6 +143,7 @@ fn plan_shape(
   var space = Space(geometry.first_block(), geometry.block_count, planner.kept, used_before)
   found = layout.lay_out(geometry, planner.old_groups(), edit space)
   planner.write_folders(edit space)
+  planner.move_journal(edit space)
   planner.erase_old_volumes(space.taken)
   planner.write_tables(found, devices)
   primary = planner.write_groups(found, space.taken)
@@ -166,13 +169,11 @@ fn content_blocks(map: BlockMap, offset: Block) -> List<Block> {
 
 fn Planner.keep_first(edit self) {
   first = @job.first
-  shape = layout.extended(first.geometry(), @job.second.geometry(), @offset)
-  descriptors_end = shape.first_block() + 1 + shape.descriptor_blocks()
   for block, _ in first.attribute_blocks { @kept.add(block) }
   for number, file in first.files {
     if file.kind == :folder
         and (@joined.tree[number] != first.tree[number]
-          or file.map.has_block_below(descriptors_end)) {
+          or file.map.has_block_below(@descriptors_end)) {
       @inodes[number] = file.inode
       @folders[number] = content_blocks(file.map, 0)
       continue
@@ -227,19 +228,49 @@ fn Planner.keep_marker(edit self) {
 
 // Keeps the first's journal, or else the second's.
 fn Planner.keep_journal(edit self) {
-  Job { first, second, .. } = @job
-  kept = first.journal else second.journal else return
-  offset = if first.journal is none { @offset } else { 0 }
-  for block in content_blocks(kept.map, offset) { @kept.add(block) }
+  if @job.first.journal is some(ours) {
+    for block in content_blocks(ours.map, 0) {
+      if block >= @descriptors_end { @kept.add(block) }
+    }
 
-  var carried = copy kept.inode
-  if first.journal is none {
-    @shift_map(edit carried, kept.map)
-  } else {
-    for block in kept.map.pointer_blocks { @kept.add(block) }
+    if not ours.map.has_block_below(@descriptors_end) {
+      for block in ours.map.pointer_blocks { @kept.add(block) }
+    }
+
+    @inodes[journal_inode] = ours.inode
+  } else if @job.second.journal is some(theirs) {
+    for block in content_blocks(theirs.map, @offset) { @kept.add(block) }
+    var carried = copy theirs.inode
+    @shift_map(edit carried, theirs.map)
+    @inodes[journal_inode] = carried
+  }
+}
+
+// Replaces those blocks of the first's journal that are where the descriptors grow.
+fn Planner.move_journal(edit self, edit space: Space) {
+  ours = @job.first.journal else return
+  if not ours.map.has_block_below(@descriptors_end) { return }
+
+  var map = BlockMap {}
+  for position, old_block in content_blocks(ours.map, 0) {
+    if old_block >= @descriptors_end {
+      map.add(position, old_block)
+      continue
+    }
+
+    block = space.take_block(none) else fail Misfit.no_room
+    map.add(position, block)
+    @write(block, if position == 0 { ours.header[..] } else { [] })
   }
 
-  @inodes[journal_inode] = carried
+  @inodes[journal_inode] = @with_new_map(ours.inode, map, edit space)
+}
+
+fn Planner.with_new_map(edit self, take owner: Inode, map: BlockMap, edit space: Space) -> Inode {
+  encoded =
+    block_map.encode(map.runs, @block_size, () => space.take_block(none) else fail Misfit.no_room)
+  @attach(edit owner, encoded, map.content_count())
+  owner
 }
 
 // The pointer blocks are rewritten where they are. An empty one isn't needed, and is freed.
@@ -302,10 +333,7 @@ fn Planner.write_folders(edit self, edit space: Space) {
     changed.set_links(u16(links))
     changed.set_size(u64(map.end() * @block_size))
     changed.drop_index()
-    encoded =
-      block_map.encode(map.runs, @block_size, () => space.take_block(none) else fail Misfit.no_room)
-    @attach(edit changed, encoded, map.content_count())
-    @inodes[number] = changed
+    @inodes[number] = @with_new_map(changed, map, edit space)
   }
 }
 

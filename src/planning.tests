@@ -79,8 +79,9 @@ test "the first device has to end at the end of a block" {
 
 // The first volume's files start at block 7, and its folders come after them. The joined volume's
 // descriptors run from block 2 to `last_descriptor`.
-fn planned_to_reach(last_descriptor: Int, items: [Item]) -> Volume {
-  first = image(items, Shape { blocks: 32, blocks_per_group: 32, inodes_per_group: 16 })
+fn planned_to_reach(last_descriptor: Int, items: [Item], journal_blocks: Int = 0) -> Volume {
+  first =
+    image(items, Shape { blocks: 32, blocks_per_group: 32, inodes_per_group: 16, journal_blocks })
   second = image([], Shape { blocks: (last_descriptor - 1) * 1024 - 32, blocks_per_group: 8192 })
   planned(first, second).1
 }
@@ -101,6 +102,17 @@ test "however far the descriptors grow, a file stops them and a folder doesn't" 
   } else {
     after = planned_to_reach(last_descriptor, [file(path, text)])
     expect browse.listing(after) == browse.listing(samples.volume_of(image([file(path, text)])))
+  }
+}
+
+test "nor does a journal, whose other blocks stay where they are" {
+  last_descriptor = each(6, 7, 12, 20, 21)
+  after = planned_to_reach(last_descriptor, [], journal_blocks: 14)
+  kept = after.journal else panic("the journal is lost")
+  blocks = content_blocks(kept.map, 0)
+  expect blocks.size == 14
+  for position, block in blocks {
+    expect (block == 7 + position) == (7 + position > last_descriptor)
   }
 }
 

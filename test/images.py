@@ -69,6 +69,21 @@ def join_and_check():
     check("joined.img")
 
 
+def append_second():
+    """Adds b.img to the end of a.img. Only the parts that aren't holes are copied."""
+    with open("a.img", "r+b") as joined, open("b.img", "rb") as second:
+        start, size, at = os.path.getsize("a.img"), os.path.getsize("b.img"), 0
+        joined.truncate(start + size)
+        while at < size:
+            try:
+                at = os.lseek(second.fileno(), at, os.SEEK_DATA)
+            except OSError:
+                break
+            piece = os.pread(second.fileno(), 1 << 16, at)
+            os.pwrite(joined.fileno(), piece, start + at)
+            at += len(piece)
+
+
 def make_small(image, files, options="", commands=()):
     """Makes a volume of 8 MiB, runs debugfs's commands on it, and then adds the files."""
     write(image, b"")

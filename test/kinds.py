@@ -38,3 +38,14 @@ for first, second in itertools.product(KINDS, KINDS):
 for kind in KINDS[1:]:
     join(f"{kind} -J size=4", f"{kind} -J size=8")
     assert field("joined.img", "Total journal blocks") == "1024"
+
+# The second is so large that the descriptors grow into the first's journal.
+for kind in KINDS[1:]:
+    options = f"{kind} -b 1024 -g 2048 -N 16 -O ^resize_inode"
+    make_volume("a.img", f"{options} -J size=1,location=1", size="4M")
+    make_volume("b.img", f"{options} -O ^has_journal", size="4G")
+    was = first_block("a.img", "<8>")
+    merge()
+    append_second()
+    check("a.img")
+    assert first_block("a.img", "<8>") != was and field("a.img", "Total journal blocks") == "1024"

@@ -30,16 +30,5 @@ assert read("report").count(b"renamed") == 6667
 assert run(PROGRAM, "list", "a.img", "b.img").stdout.count(b"file\t") == 40_000
 assert run(PROGRAM, "cat", "/3/3-both.from-second", "a.img", "b.img").stdout == b"b3"
 
-# Only the parts of b.img that aren't holes are copied.
-with open("a.img", "r+b") as joined, open("b.img", "rb") as second:
-    size, at = os.path.getsize("b.img"), 0
-    joined.truncate(2 * size)
-    while at < size:
-        try:
-            at = os.lseek(second.fileno(), at, os.SEEK_DATA)
-        except OSError:
-            break
-        piece = os.pread(second.fileno(), 1 << 16, at)
-        os.pwrite(joined.fileno(), piece, size + at)
-        at += len(piece)
+append_second()
 check("a.img")
