@@ -133,3 +133,9 @@ test "a wrong access control list is caught" {
   )
   expect findings_with(right, rules(wrong)) == "/a would have the wrong owner, permissions or time"
 }
+
+test "a reserved block that would count as written is caught" {
+  theirs = image([Item { ..file("/r", "secret"), unwritten: [0] }], Shape { has_extents: true })
+  expect findings_of(image([]), theirs, (edit planned, edit _) => planned.blocks[6][256 + 57] = 0)
+    == "/r would have other contents"
+}

@@ -32,6 +32,7 @@ pub fn read_contents<E>(view: View, source: Volume, file: File, add: fn([u8]) fa
   block_size = source.geometry().block_size
   var done = 0
   for run in file.map.runs {
+    if not run.is_written { continue }
     start = min(run.position * block_size, size)
     add_zeros(start - done, add)
     done = min(start + run.count * block_size, size)

@@ -497,10 +497,10 @@ fn with_features(compatible: u32, incompatible: u32, read_only: u32) -> List<u8>
 test "every command names a feature that isn't supported" with scenarios {
   with_tool(() => {
     (incompatible, read_only, name) = each(
-      (0x1_0002, 0, "encrypt"),
-      (0x2_0002, 0, "casefold"),
-      (0x2, 0x200, "bigalloc"),
-      (0x402, 0, "ea_inode"),
+      (0x1_0042, 0, "encrypt"),
+      (0x2_0042, 0, "casefold"),
+      (0x42, 0x200, "bigalloc"),
+      (0x442, 0, "ea_inode"),
     )
     write_file("a", with_features(0, u32(incompatible), u32(read_only)))
     expect_all_refuse("a", "b", "a: it has the feature {name}, which isn't supported")
@@ -532,5 +532,24 @@ test "every command refuses a journal with changes, even on a joined volume" wit
     join("a", "b")
     scenarios.main_host().edit_disk(disk => disk.files["b"][9 * 1024 + 31] = 1)
     expect_all_refuse("a", "b", "a: {not_replayed}")
+  })
+}
+
+test "space that's only reserved reads as zeros, before and after a merge" with scenarios {
+  with_tool(() => {
+    device = each("a", "b")
+    unwritten: List<Int> = each([0], [13], [1, 2, 7])
+    write_file(device, image([Item { ..file("/r", long_text), unwritten }], Shape {
+      has_extents: true,
+    }))
+
+    var expected = copy long_text.bytes
+    for block in unwritten {
+      expected[block * 1024..min((block + 1) * 1024, expected.size)].fill(0)
+    }
+
+    expect run_command("cat /r {device}").stdout.bytes == expected
+    expect run_command(merge_command).stderr.contains(" 29 data blocks ")
+    expect run_command("cat /r a b").stdout.bytes == expected
   })
 }

@@ -43,7 +43,9 @@ fn add_volume(edit hash: Xxh64, source: Volume) {
 
   for number, file in source.files {
     add(edit hash, [number, file.map.runs.size], file.inode.raw)
-    for run in file.map.runs { add(edit hash, [run.position, run.start, run.count], []) }
+    for run in file.map.runs {
+      add(edit hash, [run.position, run.start, run.count, Int(run.is_written)], [])
+    }
   }
 
   for number, folder in source.tree {

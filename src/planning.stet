@@ -7,6 +7,7 @@ import bitset { BitSet }
 import ./devices { Devices }
 import ./ext2/attributes
 import ./ext2/block_map { BlockMap, Run }
+import ./ext2/extents
 import ./ext2/folder
 import ./ext2/group { Group, Usage }
 import ./ext2/inode { Inode, Kind }
@@ -267,22 +268,35 @@ fn Planner.move_journal(edit self, edit space: Space) {
 }
 
 fn Planner.with_new_map(edit self, take owner: Inode, map: BlockMap, edit space: Space) -> Inode {
-  encoded =
-    block_map.encode(map.runs, @block_size, () => space.take_block(none) else fail Misfit.no_room)
+  encoded = @encode_map(owner, map.runs, () => space.take_block(none) else fail Misfit.no_room)
   @attach(edit owner, encoded, map.content_count())
   owner
 }
 
-// The pointer blocks are rewritten where they are. An empty one isn't needed, and is freed.
+// The pointer blocks are rewritten where they are. Any that aren't needed are freed.
 fn Planner.shift_map(edit self, edit carried: Inode, map: BlockMap) {
   var reused = 0
-  encoded = block_map.encode(block_map.shifted(map.runs, @offset), @block_size, () => {
+  encoded = @encode_map(carried, block_map.shifted(map.runs, @offset), () => {
     reused += 1
     map.pointer_blocks[reused - 1] + @offset
   })
 
   for (block, _) in encoded.pointer_blocks { @kept.add(block) }
   @attach(edit carried, encoded, map.content_count())
+}
+
+// A file keeps the kind of map that it had.
+fn Planner.encode_map<E>(
+  self,
+  owner: Inode,
+  runs: [Run],
+  allocate: fn() -> Block fails E,
+) -> block_map.Encoded {
+  if owner.has_extents() {
+    extents.encode(runs, @block_size, allocate)
+  } else {
+    block_map.encode(runs, @block_size, allocate)
+  }
 }
 
 fn Planner.attach(edit self, edit owner: Inode, take map: block_map.Encoded, content_count: Size) {

@@ -2,6 +2,7 @@
 import io
 import ./devices
 import ./ext2/block_map { Run }
+import ./ext2/extents
 import ./ext2/folder { Folder, Tree }
 import ./ext2/inode { Inode, Kind, Owner }
 import ./ext2/volume { Volume }
@@ -37,6 +38,7 @@ pub data Item {
   permissions: u16 = 0o755,
   flags: u32 = 0,
   modified: u32 = 0,
+  unwritten: List<Int> = [],       // These blocks have their text, but are only reserved.
   in_inode: List<Attribute> = [],  // These need inodes of 256 bytes.
   in_block: List<Attribute> = [],
 }
@@ -50,6 +52,7 @@ pub data Shape {
   inode_size: Int = 128,
   id: u8 = 1,
   journal_blocks: Int = 0,
+  has_extents: Bool = false,  // Each block is an extent of its own.
 }
 
 type Builder {
@@ -71,14 +74,25 @@ fn Builder.allocate(edit self) -> Int {
 
 fn Builder.put(edit self, at: Int, bytes: [u8]) { @image[at..at + bytes.size].copy_from(bytes) }
 
-fn Builder.store(edit self, number: Int, blocks: [List<u8>]) {
+fn Builder.store(edit self, number: Int, blocks: [List<u8>], unwritten: [Int] = []) {
   var runs = List<Run>()
   for position, bytes in blocks {
-    runs.push(Run { position, start: @allocate(), count: 1 })
+    runs.push(Run {
+      position,
+      start: @allocate(),
+      count: 1,
+      is_written: not unwritten.has(position),
+    })
+
     @put(runs[position].start * 1024, bytes)
   }
 
-  encoded = block_map.encode(runs, 1024, () => @allocate())
+  encoded = if @shape.has_extents {
+    extents.encode(runs, 1024, () => @allocate())
+  } else {
+    block_map.encode(runs, 1024, () => @allocate())
+  }
+
   for (block, bytes) in encoded.pointer_blocks { @put(block * 1024, bytes) }
   @inodes[number].set_slots(encoded.slots)
   @inodes[number].charge_for(blocks.size + encoded.pointer_blocks.size, 1024)
@@ -113,6 +127,10 @@ fn Builder.add_attributes(edit self, item: Item, edit raw_inode: [u8]) {
   }
 }
 
+fn Builder.map_flag(self) -> u32 {
+  if @shape.has_extents { 0x8_0000 } else { 0 }
+}
+
 fn Builder.new_inode(edit self, item: Item, kind: Kind, text: Str) -> Int {
   number = if item.path == "" {
     2
@@ -125,13 +143,13 @@ fn Builder.new_inode(edit self, item: Item, kind: Kind, text: Str) -> Int {
   raw.store_le16(0, (kind.mode << 12) | item.permissions)
   raw.store_le32(4, u32(text.size))
   raw.store_le32(16, item.modified)
-  raw.store_le32(32, item.flags)
+  raw.store_le32(32, item.flags | if is_inline { 0 } else { @map_flag() })
   if is_inline { raw[40..40 + text.size].copy_from(text) }
   @add_attributes(item, edit raw)
   @inodes[number] = Inode(raw)
   @inodes[number].set_owner(Owner { user: item.user, group: item.group })
   if not is_inline {
-    @store(number, text.bytes.chunks(1024).map(chunk => copy chunk))
+    @store(number, text.bytes.chunks(1024).map(chunk => copy chunk), item.unwritten)
   }
 
   number
@@ -168,6 +186,7 @@ fn Builder.add_journal(edit self) {
   var raw = List.filled(@shape.inode_size, u8(0))
   for word in [0xc03b_3998, 4, 0, 1024, blocks.size, 1, 1] { blocks[0].put_be32(u32(word)) }
   raw.store_le16(0, Kind.file.mode << 12)
+  raw.store_le32(32, @map_flag())
   @inodes[8] = Inode(raw)
   @inodes[8].set_size(u64(blocks.size * 1024))
   @link(8)
@@ -221,7 +240,7 @@ pub fn image(items: [Item], shape: Shape = Shape {}) -> List<u8> {
     (84, 11),
     (88, inode_size),
     (92, if shape.journal_blocks > 0 { 4 } else { 0 }),
-    (96, 2),
+    (96, if shape.has_extents { 0x42 } else { 2 }),
     (104, Int(id)),
     (224, if shape.journal_blocks > 0 { 8 } else { 0 }),
   ] {

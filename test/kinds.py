@@ -3,8 +3,8 @@
 import itertools
 from images import *
 
-KINDS = ["-t ext2", "-t ext3"]
-KEPT = {"has_journal"}
+KINDS = ["-t ext2", "-t ext3", "-t ext3 -O extent"]
+KEPT = {"has_journal", "extent"}
 write_owners("user 500 700\n")
 
 

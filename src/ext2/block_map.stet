@@ -8,9 +8,10 @@ const direct_slots = 12
 pub type Slots = [u32; slot_count]
 
 // Blocks that follow each other both in a file and on the volume. `position` counts blocks from the
-// start of the file.
-pub data Run { position: Size, start: Block, count: Size }
+// start of the file. Only extents can reserve blocks without writing them, and those read as zeros.
+pub data Run { position: Size, start: Block, count: Size, is_written: Bool = true }
 
+// The pointer blocks of a file that has extents are the nodes of its tree.
 pub data BlockMap { runs: List<Run> = [], pointer_blocks: List<Block> = [] }
 
 pub fn BlockMap.content_count(self) -> Int { @runs.sum(run => run.count) }
@@ -21,7 +22,10 @@ pub fn BlockMap.end(self) -> Int {
   last.position + last.count
 }
 
-pub fn BlockMap.has_holes(self) -> Bool { @end() != @content_count() }
+// Whether any part before its end has no block, or has one that was never written.
+pub fn BlockMap.has_holes(self) -> Bool {
+  @end() != @content_count() or @runs.any(run => not run.is_written)
+}
 
 pub fn BlockMap.has_block_below(self, address: Int) -> Bool {
   @runs.any(run => run.start < address) or @pointer_blocks.any(block => block < address)
@@ -160,6 +164,7 @@ pub fn shifted(runs: [Run], offset: Block) -> List<Run> {
     result[i].start - offset == runs[i].start
       and result[i].position == runs[i].position
       and result[i].count == runs[i].count
+      and result[i].is_written == runs[i].is_written
   }
 
   runs.map(run => Run { ..run, start: run.start + offset })

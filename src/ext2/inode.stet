@@ -27,7 +27,8 @@ const modified_extra_at = 136
 const immutable_flag: u32 = 0x10
 const append_only_flag: u32 = 0x20
 const indexed_flag: u32 = 0x1000
-const other_layout_flags: u32 = 0x1008_0000  // Extents and inline data
+const extents_flag: u32 = 0x8_0000
+const inline_data_flag: u32 = 0x1000_0000
 
 // `mode` is the top four bits of an inode's mode, and `code` is what a folder's entry has.
 pub table Kind     | mode: u16 | code: u8 {
@@ -131,7 +132,9 @@ pub fn Inode.has_block_map(self) -> Bool {
   kind == :file or kind == :folder or (kind == :symlink and @size() >= slot_count * 4)
 }
 
-pub fn Inode.has_other_layout(self) -> Bool { (@raw.load_le32(flags_at) & other_layout_flags) != 0 }
+fn Inode.has_flag(self, flag: u32) -> Bool { (@raw.load_le32(flags_at) & flag) != 0 }
+pub fn Inode.has_extents(self) -> Bool { @has_flag(extents_flag) }
+pub fn Inode.has_inline_data(self) -> Bool { @has_flag(inline_data_flag) }
 
 pub fn Inode.slot_bytes(self) -> [u8] { @raw[slots_at..slots_at + slot_count * 4] }
 

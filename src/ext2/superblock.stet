@@ -73,6 +73,7 @@ pub table Feature | word_at: Size   | bit: u32 {
   sparse_super2   | compatible_at   | 0x200
   filetype        | incompatible_at | 0x2
   needs_recovery  | incompatible_at | 0x4
+  extent          | incompatible_at | 0x40
   flex_bg         | incompatible_at | 0x200
   sparse_super    | read_only_at    | 0x1
   large_file      | read_only_at    | 0x2
@@ -90,7 +91,6 @@ const other_features: List<(Size, u32, Text)> = [
   (incompatible_at, 0x1, "compression"),
   (incompatible_at, 0x8, "journal_dev"),
   (incompatible_at, 0x10, "meta_bg"),
-  (incompatible_at, 0x40, "extent"),
   (incompatible_at, 0x80, "64bit"),
   (incompatible_at, 0x100, "mmp"),
   (incompatible_at, 0x400, "ea_inode"),

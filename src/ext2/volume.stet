@@ -4,6 +4,7 @@ import bitset { BitSet }
 import ../devices { View }
 import ./attributes { AccessList, Attributes, Other }
 import ./block_map { BlockMap, Run }
+import ./extents
 import ./fault { Fault }
 import ./folder { Folder, Tree }
 import ./group { Group }
@@ -29,8 +30,8 @@ pub type Volume {
   pub readonly journal: VolumeJournal? = none,
   pub readonly used_blocks: BitSet = BitSet.new(),
 
-  // The blocks that hold the bytes of files and the targets of symbolic links. Every other block
-  // that's in use is bookkeeping.
+  // The blocks that hold the bytes of files and the targets of symbolic links, or are reserved for
+  // them. Every other block that's in use is bookkeeping.
   pub readonly data_blocks: BitSet = BitSet.new(),
 }
   // No block of any file is left out of the data blocks.
@@ -96,7 +97,7 @@ pub fn read_with(view: View, raw_superblock: [u8]) -> Volume {
   geometry = volume.geometry()
   if geometry.size() > view.size { fail Fault.too_short(geometry.size(), view.size) }
 
-  var reader = Reader { view, geometry, used: BitSet.new() }
+  var reader = Reader { view, superblock: volume.superblock, geometry, used: BitSet.new() }
   volume.read_groups(edit reader)
   var inode_table = List.filled(geometry.table_blocks() * geometry.block_size, u8(0))
   for index in 0..geometry.group_count() {
@@ -112,7 +113,7 @@ pub fn read_with(view: View, raw_superblock: [u8]) -> Volume {
 }
 
 // Makes sure that each block is on the volume, and is used for only one thing.
-type Reader { view: View, geometry: Geometry, used: BitSet }
+type Reader { view: View, superblock: Superblock, geometry: Geometry, used: BitSet }
 
 fn Reader.take_blocks(edit self, first: Size, count: Size) {
   if first < @geometry.first_block() or first + count > @geometry.block_count {
@@ -201,22 +202,38 @@ fn is_plain_and_full(found: Inode, map: BlockMap, block_size: BlockSize) -> Bool
 
 fn Reader.read_map(edit self, number: InodeNumber, found: Inode) -> BlockMap {
   block_size = @geometry.block_size
-  if found.has_other_layout() { fail Fault.damaged("inode {number} isn't in ext2's layout") }
+  may_have_extents = @superblock.has(:extent) and found.has_block_map()
+  if found.has_inline_data() or (found.has_extents() and not may_have_extents) {
+    fail Fault.damaged("inode {number} isn't in its volume's layout")
+  }
 
-  var map = BlockMap {}
-  if found.has_block_map() {
+  var map = BlockMap {}, max_size = block_map.max_file_size(block_size)
+  if found.has_extents() {
+    map = @read_extents(number, found)
+    max_size = extents.max_file_size(block_size)
+  } else if found.has_block_map() {
     map = block_map.read(found.slots(), block_size, (block, has_pointers) => {
       @take_blocks(block, 1)
       if has_pointers { @load(block, 1) } else { [] }
     })
   }
 
-  max_size = if found.kind() == :symlink { block_size } else { block_map.max_file_size(block_size) }
+  if found.kind() == :symlink { max_size = block_size }
   if not found.is_charged_for(map.content_count() + map.pointer_blocks.size, block_size)
       or found.size() > max_size {
     fail Fault.damaged("inode {number} has the wrong size")
   }
 
+  map
+}
+
+fn Reader.read_extents(edit self, number: InodeNumber, found: Inode) -> BlockMap {
+  map = extents.read(found.slot_bytes(), block => {
+    @take_blocks(block, 1)
+    @load(block, 1)
+  }) else fail Fault.damaged("the extents of inode {number} can't be read")
+
+  for run in map.runs { @take_blocks(run.start, run.count) }
   map
 }
 
