@@ -21,8 +21,9 @@ Misfit is Shown {
       :block_sizes_differ(first, second) =>
         "one volume's blocks have {first} bytes, and the other's have {second}"
       :partial_block => "the first device doesn't end at the end of a block"
-      :too_many_blocks => "together the volumes have more blocks than ext2 can count"
-      :too_many_subfolders => "a merged folder would hold more folders than ext2 can count"
+      :too_many_blocks => "together the volumes have more blocks than 32 bits can count"
+      :too_many_subfolders =>
+        "a merged folder would hold more folders than can be counted without dir_nlink"
       :no_room_for_descriptors =>
         "the group descriptors would grow into a file (try putting the larger volume first)"
       :no_room => "there's no room for the joined volume's bookkeeping"

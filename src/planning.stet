@@ -10,9 +10,9 @@ import ./ext2/block_map { BlockMap, Run }
 import ./ext2/extents
 import ./ext2/folder
 import ./ext2/group { Group, Usage }
-import ./ext2/inode { Inode, Kind }
+import ./ext2/inode { Inode, Kind, max_links, uncounted_links }
 import ./ext2/superblock {
-  Block, BlockSize, Free, Geometry, InodeNumber, Seam, first_ordinary_inode, journal_inode,
+  Block, BlockSize, Feature, Free, Geometry, InodeNumber, Seam, first_ordinary_inode, journal_inode,
 }
 import ./ext2/volume { File, Volume }
 import ./ext2/volume_journal
@@ -22,8 +22,6 @@ import ./layout { Layout, Misfit }
 import ./pairing
 import ./patch { Patch, without_trailing_zeros }
 import ./space { Space }
-
-const max_links = 65_000
 
 type Planner {
   job: Job,
@@ -156,6 +154,10 @@ fn plan_shape(
 
   journal.check_room(planned, space.spare_count())
   planned
+}
+
+fn Planner.has(self, feature: Feature) -> Bool {
+  superblock.joined_has(@job.first.superblock, @job.second.superblock, feature)
 }
 
 fn Planner.second_superblock(self) -> Block { @offset + @job.second.geometry().first_block() }
@@ -341,10 +343,10 @@ fn Planner.write_folders(edit self, edit space: Space) {
     }
 
     links = 2 + listing.entries.count((_, inner) => @joined.tree.has(inner))
-    if links > max_links { fail Misfit.too_many_subfolders }
+    if links > max_links and not @has(:dir_nlink) { fail Misfit.too_many_subfolders }
 
     var changed = copy @inodes[number]
-    changed.set_links(u16(links))
+    changed.set_links(u16(if links > max_links { uncounted_links } else { links }))
     changed.set_size(u64(map.end() * @block_size))
     changed.drop_index()
     @inodes[number] = @with_new_map(changed, map, edit space)

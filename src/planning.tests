@@ -57,9 +57,15 @@ test "a merged folder grows as far as it has to" {
 }
 
 // The root has a file, and a folder for each of these numbers.
-fn with_subfolders(from: Int, to: Int) -> List<u8> {
+fn with_subfolders(from: Int, to: Int, read_only_features: Int = 0) -> List<u8> {
   folders = List.filled_by(to - from, i => Item { path: "/{from + i}", content: :folder })
-  shape = Shape { blocks: 40_900, blocks_per_group: 8192, inodes_per_group: 7000 }
+  shape = Shape {
+    blocks: 40_900,
+    blocks_per_group: 8192,
+    inodes_per_group: 7000,
+    read_only_features,
+  }
+
   image(folders + [file("/file", "")], shape)
 }
 
@@ -71,6 +77,21 @@ test "a merged folder may have 64,998 subfolders, where those in both volumes co
 test "one more subfolder is refused" {
   first = with_subfolders(0, 32_600)
   expect planned(first, with_subfolders(32_400, 64_999)) fails Misfit.too_many_subfolders
+}
+
+test "unless either volume has dir_nlink" {
+  set_time_limit(120s)
+  first = with_subfolders(0, 32_600)
+  (_, after) = planned(first, with_subfolders(32_400, 64_999, samples.dir_nlink))
+  expect after.tree.size == 1 + 64_999 and after.files[2].inode.links() == 1
+}
+
+test "a field that meant nothing doesn't change a file's charge once there's huge_file" {
+  var plain = image([file("/a", "one")])
+  plain[5 * 1024 + 10 * 128 + each(34, 116)] = 4
+  huge = image([], Shape { read_only_features: samples.huge_file })
+  (first, second) = each((plain, huge), (huge, plain))
+  expect planned(first, second).1.files[11].inode.raw.load_le32(28) == 2
 }
 
 test "the first device has to end at the end of a block" {

@@ -45,6 +45,9 @@ pub data Item {
 
 pub fn file(path: Str, text: Str) -> Item { Item { path, content: :file(text) } }
 
+pub const huge_file = 0x8
+pub const dir_nlink = 0x20
+
 pub data Shape {
   blocks: Int = 64,
   blocks_per_group: Int = 64,
@@ -52,6 +55,7 @@ pub data Shape {
   inode_size: Int = 128,
   id: u8 = 1,
   journal_blocks: Int = 0,
+  read_only_features: Int = 0,
   has_extents: Bool = false,  // Each block is an extent of its own.
 }
 
@@ -241,6 +245,7 @@ pub fn image(items: [Item], shape: Shape = Shape {}) -> List<u8> {
     (88, inode_size),
     (92, if shape.journal_blocks > 0 { 4 } else { 0 }),
     (96, if shape.has_extents { 0x42 } else { 2 }),
+    (100, shape.read_only_features),
     (104, Int(id)),
     (224, if shape.journal_blocks > 0 { 8 } else { 0 }),
   ] {

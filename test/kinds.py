@@ -3,8 +3,8 @@
 import itertools
 from images import *
 
-KINDS = ["-t ext2", "-t ext3", "-t ext3 -O extent"]
-KEPT = {"has_journal", "extent"}
+KINDS = ["-t ext2", "-t ext3", "-t ext3 -O extent,huge_file,dir_nlink,extra_isize"]
+KEPT = {"has_journal", "extent", "huge_file", "dir_nlink"}
 write_owners("user 500 700\n")
 
 

@@ -6,6 +6,10 @@ import ./superblock { Block, BlockSize }
 pub const base_size = 128  // A larger inode has more times after these bytes, and attributes.
 const sector_size = 512
 
+// With dir_nlink, a folder that has more links than this says that it has one.
+pub const max_links = 65_000
+pub const uncounted_links = 1
+
 const mode_at = 0
 const user_at = 2
 const size_at = 4
@@ -19,6 +23,7 @@ const slots_at = 40
 const generation_at = 100
 const attribute_block_at = 104
 const size_high_at = 108
+const sectors_high_at = 116
 const user_high_at = 120
 const group_high_at = 122
 const extra_size_at = 128
@@ -27,6 +32,7 @@ const modified_extra_at = 136
 const immutable_flag: u32 = 0x10
 const append_only_flag: u32 = 0x20
 const indexed_flag: u32 = 0x1000
+const huge_flag: u32 = 0x4_0000  // The file is charged in blocks, and not in sectors.
 const extents_flag: u32 = 0x8_0000
 const inline_data_flag: u32 = 0x1000_0000
 
@@ -134,6 +140,7 @@ pub fn Inode.has_block_map(self) -> Bool {
 
 fn Inode.has_flag(self, flag: u32) -> Bool { (@raw.load_le32(flags_at) & flag) != 0 }
 pub fn Inode.has_extents(self) -> Bool { @has_flag(extents_flag) }
+pub fn Inode.has_index(self) -> Bool { @has_flag(indexed_flag) }
 pub fn Inode.has_inline_data(self) -> Bool { @has_flag(inline_data_flag) }
 
 pub fn Inode.slot_bytes(self) -> [u8] { @raw[slots_at..slots_at + slot_count * 4] }
@@ -159,16 +166,26 @@ pub fn Inode.set_attribute_block(edit self, block: Block) {
 }
 
 // The space that a file is charged for covers the blocks of its map, and its attribute block.
-fn Inode.sectors_for(self, mapped_blocks: Size, block_size: BlockSize) -> Int {
-  (mapped_blocks + Int(@attribute_block() is not none)) * (block_size / sector_size)
+fn Inode.charge(self, mapped_blocks: Size, block_size: BlockSize) -> Int {
+  blocks = mapped_blocks + Int(@attribute_block() is not none)
+  if @has_flag(huge_flag) { blocks } else { blocks * (block_size / sector_size) }
 }
 
 pub fn Inode.is_charged_for(self, mapped_blocks: Size, block_size: BlockSize) -> Bool {
-  @raw.load_le32(sectors_at) == @sectors_for(mapped_blocks, block_size)
+  charged = Int(@raw.load_le32(sectors_at)) + (Int(@raw.load_le16(sectors_high_at)) << 32)
+  charged == @charge(mapped_blocks, block_size)
 }
 
 pub fn Inode.charge_for(edit self, mapped_blocks: Size, block_size: BlockSize) {
-  @raw.store_le32(sectors_at, u32(@sectors_for(mapped_blocks, block_size)))
+  charge = @charge(mapped_blocks, block_size)
+  @raw.store_le32(sectors_at, u32.wrap(charge))
+  @raw.store_le16(sectors_high_at, u16(charge >> 32))
+}
+
+// These mean nothing without huge_file, and mustn't start to if the joined volume has it.
+pub fn Inode.clear_huge_fields(edit self) {
+  @raw.store_le16(sectors_high_at, 0)
+  @raw.store_le32(flags_at, @raw.load_le32(flags_at) & ~huge_flag)
 }
 
 // Says that a folder's blocks have no hash index.
@@ -183,7 +200,8 @@ pub fn Inode.has_same_fixed_fields(self, other: Inode) -> Bool {
     (times_at, group_at),
     (flags_at + 4, slots_at),
     (generation_at, attribute_block_at),
-    (size_high_at + 4, user_high_at),
+    (size_high_at + 4, sectors_high_at),
+    (sectors_high_at + 2, user_high_at),
     (group_high_at + 2, @fields_end()),
   ]
 

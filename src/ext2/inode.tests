@@ -23,3 +23,11 @@ test "the slots of a device or a short link aren't addresses" {
   expect not inode_with([(0, 0xa1ff), (4, 59)]).has_block_map()
   expect not inode_with([(0, each(0x21a4, 0x61a4, 0x11a4, 0xc1a4))]).has_block_map()
 }
+
+test "a huge file is charged in 48 bits, or in blocks" {
+  var inode = inode_with([])
+  inode.charge_for(0x2000_0001, 4096)
+  expect inode == inode_with([(28, 8), (116, 1)])
+  expect inode.is_charged_for(0x2000_0001, 4096) and not inode.is_charged_for(1, 4096)
+  expect inode_with([(28, 5), (32, 0x4_0000)]).is_charged_for(5, 4096)
+}

@@ -77,6 +77,9 @@ pub table Feature | word_at: Size   | bit: u32 {
   flex_bg         | incompatible_at | 0x200
   sparse_super    | read_only_at    | 0x1
   large_file      | read_only_at    | 0x2
+  huge_file       | read_only_at    | 0x8
+  dir_nlink       | read_only_at    | 0x20
+  extra_isize     | read_only_at    | 0x40
 }
 
 // Every other bit is refused. These are the names that mke2fs has for them.
@@ -100,10 +103,7 @@ const other_features: List<(Size, u32, Text)> = [
   (incompatible_at, 0x8000, "inline_data"),
   (incompatible_at, 0x1_0000, "encrypt"),
   (incompatible_at, 0x2_0000, "casefold"),
-  (read_only_at, 0x8, "huge_file"),
   (read_only_at, 0x10, "uninit_bg"),
-  (read_only_at, 0x20, "dir_nlink"),
-  (read_only_at, 0x40, "extra_isize"),
   (read_only_at, 0x100, "quota"),
   (read_only_at, 0x200, "bigalloc"),
   (read_only_at, 0x400, "metadata_csum"),
@@ -294,6 +294,14 @@ pub fn has_joined_features(raw: [u8]) -> Bool {
 
 pub data Free { blocks: Size, inodes: Size }
 
+pub fn joined_has(first: Superblock, second: Superblock, feature: Feature) -> Bool {
+  match feature {
+    :flex_bg | :sparse_super2 => true
+    :resize_inode => false  // Its spare blocks are where the descriptors grow.
+    else => first.has(feature) or second.has(feature)
+  }
+}
+
 // Returns the joined volume's superblock. Its label, its id and its settings are the first's.
 pub fn joined(
   first: Superblock,
@@ -328,12 +336,7 @@ pub fn joined(
   raw.store_le64(seam_at + 8, u64(new_seam.second_start))
   raw.store_le64(seam_at + 16, new_seam.merge_id)
   for feature in Feature.all {
-    is_on = match feature {
-      :flex_bg | :sparse_super2 => true
-      :resize_inode => false  // Its spare blocks are where the descriptors grow.
-      else => first.has(feature) or second.has(feature)
-    }
-
+    is_on = joined_has(first, second, feature)
     others = raw.load_le32(feature.word_at) & ~feature.bit
     raw.store_le32(feature.word_at, if is_on { others | feature.bit } else { others })
   }

@@ -133,6 +133,12 @@ fn Reader.load(self, first: Block, count: Size) -> List<u8> {
   @view.read(first * @geometry.block_size, count * @geometry.block_size)
 }
 
+fn Reader.inode(self, raw: [u8]) -> Inode {
+  var found = Inode(raw)
+  if not @superblock.has(:huge_file) { found.clear_huge_fields() }
+  found
+}
+
 fn Volume.read_groups(edit self, edit reader: Reader) {
   geometry = @geometry()
   for index in 0..geometry.group_count() {
@@ -158,11 +164,11 @@ fn Volume.read_inodes(edit self, edit reader: Reader, index: Size, inode_table: 
     number = index * geometry.inodes_per_group + slot + 1
     raw = inode_table[slot * geometry.inode_size..(slot + 1) * geometry.inode_size]
     if number == superblock.journal_inode and @superblock.has(:has_journal) {
-      @journal = read_journal(edit reader, Inode(raw))
+      @journal = read_journal(edit reader, reader.inode(raw))
     } else if number < first_ordinary_inode and number != root {
       read_reserved(edit reader, number, Inode(raw))
     } else if inode.is_in_use(raw) {
-      @read_file(edit reader, number, Inode(raw))
+      @read_file(edit reader, number, reader.inode(raw))
     }
   }
 }
@@ -369,8 +375,17 @@ fn Volume.check_links(self) {
   }
 
   for number, file in @files {
-    if links.get(number) != Int(file.inode.links()) {
+    if not (links.get(number) is some(count) and @admits_links(file, count)) {
       fail Fault.damaged("inode {number} has the wrong count of links")
     }
   }
+}
+
+// Linux doesn't go back to counting when a folder with an index shrinks again.
+fn Volume.admits_links(self, file: File, count: Int) -> Bool {
+  is_uncounted = @superblock.has(:dir_nlink)
+    and file.kind == :folder
+    and file.inode.links() == inode.uncounted_links
+  file.inode.links() == count
+    or (is_uncounted and (count > inode.max_links or file.inode.has_index()))
 }

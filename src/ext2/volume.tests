@@ -83,3 +83,14 @@ test "a journal that isn't empty and sound is refused" {
   bytes[at] = u8(byte)
   expect volume_of(bytes) fails Fault(found) and found == expected
 }
+
+test "a small folder may only leave its links uncounted with dir_nlink and an index" {
+  (read_only_features, flags) = (each(0, samples.dir_nlink), each(u32(0), 0x1000))
+  var bytes = image([Item { path: "/d", content: :folder, flags }], Shape { read_only_features })
+  bytes[inode_at(11) + 26] = 1
+  if read_only_features != 0 and flags != 0 {
+    expect volume_of(bytes).tree.size == 2
+  } else {
+    expect volume_of(bytes) fails Fault.damaged("inode 11 has the wrong count of links")
+  }
+}
