@@ -4,7 +4,7 @@
 // tables and backup superblocks where files are. Two features avoid that: flex_bg lets a group's
 // table and bitmaps be anywhere, and sparse_super2 lets the superblock say where its backups are.
 import ./ext2/group { Group }
-import ./ext2/superblock { Block, Geometry, GroupSize, max_count }
+import ./ext2/superblock { Block, Geometry, GroupSize, max_count, short_descriptor_size }
 import ./space { Space }
 
 pub type Misfit =
@@ -34,7 +34,8 @@ Misfit is Shown {
 // Returns the first volume's shape, grown to take in the second, which starts at block `offset`.
 pub fn extended(first: Geometry, second: Geometry, offset: Block) -> Geometry {
   block_count = Block.of(offset + second.block_count) else fail Misfit.too_many_blocks
-  Geometry { ..first, block_count, inode_size: max(first.inode_size, second.inode_size) }
+  inode_size = max(first.inode_size, second.inode_size)
+  Geometry { ..first, block_count, inode_size, descriptor_size: short_descriptor_size }
 }
 
 // Returns the shapes to try for the joined volume, best first. They differ in how many inodes they

@@ -3,7 +3,8 @@
 import itertools
 from images import *
 
-KINDS = ["-t ext2", "-t ext3", "-t ext3 -O extent,huge_file,dir_nlink,extra_isize"]
+KINDS = ["-t ext2", "-t ext3", "-t ext3 -O extent,huge_file,dir_nlink,extra_isize",
+         "-t ext4 -O ^metadata_csum,uninit_bg"]
 KEPT = {"has_journal", "extent", "huge_file", "dir_nlink"}
 write_owners("user 500 700\n")
 

@@ -3,7 +3,7 @@
 from images import *
 
 K, M = 1 << 10, 1 << 20
-OPTIONS = "-t ext3 -O extent -b 4096 -g 4096 -E nodiscard,lazy_itable_init=1"
+OPTIONS = "-t ext4 -O ^metadata_csum,uninit_bg -b 4096 -g 4096 -E nodiscard,lazy_itable_init=1"
 write_owners()
 write("r", b"hello\n")
 with open("s", "wb") as scattered:
@@ -29,6 +29,7 @@ for device, offset, size in [("b.img", 16384, 409_600), ("b.img", 16384, 6), ("a
         write(image, b"\xa5" * 64 * M)
         run("mke2fs", "-qF", *OPTIONS.split(), image)
     debugfs(device, ["write r r", "fallocate r 1 99", f"sif r size {size}", "write s s"], writes=True)
+    assert b"[INODE_UNINIT, BLOCK_UNINIT]" in run("dumpe2fs", device).stdout
     assert b" 2/ 2 " in debugfs(device, ["dump_extents /s"])
     before = {path: leaves(device, path) for path in ["/r", "/s"]}
     expect_contents(device)
@@ -36,6 +37,10 @@ for device, offset, size in [("b.img", 16384, 409_600), ("b.img", 16384, 6), ("a
     assert b" 2,100 data blocks " in merge().stderr
     join_and_check()
     expect_contents("a.img", "b.img")
+
+    # With a backup superblock, e2fsck reads every inode, whatever the descriptors say.
+    backup = re.search(rb"Backup superblock at (\d+)", run("dumpe2fs", "joined.img").stdout)[1]
+    check("joined.img", "-b", backup.decode(), "-B", "4096")
     for path, found in before.items():
         assert leaves("joined.img", path) == [
             (at, low + offset, high + offset, u) for at, low, high, u in found]

@@ -1,24 +1,80 @@
 // What each group of blocks keeps about itself: a descriptor, and two bitmaps of what's in use.
 import bitset { BitSet }
-import ./superblock { Block, BlockSize, descriptor_size }
+import crc
+import ./fault { Fault }
+import ./superblock { Block, BlockSize, Superblock, short_descriptor_size }
+
+const flags_at = 18
+const unused_inodes_at = 28
+const checksum_at = 30
+
+// In a long descriptor, these have the high halves.
+const high_addresses_at = 32
+const unused_inodes_high_at = 50
+
+const no_inodes_flag: u16 = 1
+const no_block_bitmap_flag: u16 = 2
+
+const crc16 = crc.Crc.of(0xa001)
 
 // Where a group's bookkeeping is.
 pub data Group { block_bitmap: Block, inode_bitmap: Block, inode_table: Block }
 
-pub fn parse(descriptor: [u8]) -> Group {
-  require descriptor.size == descriptor_size
+// What was never initialised may hold anything, and mustn't be read.
+pub data Descriptor {
+  place: Group,
+  has_block_bitmap: Bool = true,
+  has_inode_bitmap: Bool = true,
+  initialised_inodes: Size,  // These are at the start of the table.
+}
 
-  Group {
-    block_bitmap: descriptor.load_le32(0),
-    inode_bitmap: descriptor.load_le32(4),
-    inode_table: descriptor.load_le32(8),
+pub fn parse(raw: [u8], index: Size, volume: Superblock) -> Descriptor {
+  require raw.size >= short_descriptor_size
+
+  place = Group {
+    block_bitmap: raw.load_le32(0),
+    inode_bitmap: raw.load_le32(4),
+    inode_table: raw.load_le32(8),
   }
+
+  has_checksum = volume.has(:uninit_bg)
+  if has_checksum and raw.load_le16(checksum_at) != short_checksum(raw, index, volume) {
+    fail Fault.wrong_checksum("the descriptor of group {index}")
+  }
+
+  is_long = raw.size > short_descriptor_size
+  if is_long and raw[high_addresses_at..high_addresses_at + 12].any(byte => byte != 0) {
+    fail Fault.damaged("the bookkeeping of group {index} is out of range")
+  }
+
+  // The other fields only count if a checksum vouches for them.
+  inodes = volume.geometry.inodes_per_group
+  if not has_checksum { return Descriptor { place, initialised_inodes: inodes } }
+
+  unused = raw.load_le16(unused_inodes_at)
+  if unused > inodes or (is_long and raw.load_le16(unused_inodes_high_at) != 0) {
+    fail Fault.damaged("group {index} has more unused inodes than inodes")
+  }
+
+  has_inodes = (raw.load_le16(flags_at) & no_inodes_flag) == 0
+  Descriptor {
+    place,
+    has_block_bitmap: (raw.load_le16(flags_at) & no_block_bitmap_flag) == 0,
+    has_inode_bitmap: has_inodes,
+    initialised_inodes: if has_inodes { inodes - unused } else { 0 },
+  }
+}
+
+// The checksum that uninit_bg gives a descriptor.
+fn short_checksum(raw: [u8], index: Size, volume: Superblock) -> u16 {
+  covered = concat([volume.id(), u32(index).le_bytes(), raw[..checksum_at], raw[checksum_at + 2..]])
+  u16(crc16.update_raw(0xffff, covered))
 }
 
 pub data Usage { free_blocks: Size, free_inodes: Size, folders: Size }
 
 pub fn Group.add_descriptor(self, usage: Usage, edit descriptors: List<u8>) {
-  end = descriptors.size + descriptor_size
+  end = descriptors.size + short_descriptor_size
   for block in [@block_bitmap, @inode_bitmap, @inode_table] { descriptors.put_le32(u32(block)) }
   for count in [usage.free_blocks, usage.free_inodes, usage.folders] {
     descriptors.put_le16(u16(count))

@@ -24,6 +24,7 @@ const generation_at = 100
 const attribute_block_at = 104
 const size_high_at = 108
 const sectors_high_at = 116
+const attribute_block_high_at = 118
 const user_high_at = 120
 const group_high_at = 122
 const extra_size_at = 128
@@ -161,6 +162,9 @@ pub fn Inode.attribute_block(self) -> Block? {
   if block == 0 { none } else { Int(block) }
 }
 
+// With 64bit, this would put it past the end of any volume that's accepted.
+pub fn Inode.has_high_attribute_block(self) -> Bool { @raw.load_le16(attribute_block_high_at) != 0 }
+
 pub fn Inode.set_attribute_block(edit self, block: Block) {
   @raw.store_le32(attribute_block_at, u32(block))
 }
@@ -201,7 +205,7 @@ pub fn Inode.has_same_fixed_fields(self, other: Inode) -> Bool {
     (flags_at + 4, slots_at),
     (generation_at, attribute_block_at),
     (size_high_at + 4, sectors_high_at),
-    (sectors_high_at + 2, user_high_at),
+    (attribute_block_high_at, user_high_at),
     (group_high_at + 2, @fields_end()),
   ]
 

@@ -3,7 +3,7 @@ import ./fault { Fault }
 
 pub const superblock_at = 1024  // In bytes from the start of the volume, whatever the block size.
 pub const superblock_size = 1024
-pub const descriptor_size = 32
+pub const short_descriptor_size = 32
 pub const max_count = 0xffff_ffff  // Blocks and inodes are counted in 32 bits.
 pub const root = 2
 
@@ -18,6 +18,7 @@ pub type Block = Int where 0 <= it <= max_count
 pub type InodeNumber = Int where 0 <= it <= max_count
 pub type BlockSize = Int where 1024 <= it <= 4096
 pub type InodeSize = Int where 128 <= it <= 4096
+pub type DescriptorSize = Int where 32 <= it <= 1024
 pub type GroupSize = Int where 8 <= it <= 32768  // A group's bitmap has to fit in one block.
 
 const magic = 0xef53
@@ -49,6 +50,8 @@ const journal_inode_at = 224
 const journal_device_at = 228
 const last_orphan_at = 232
 const journal_copy_kind_at = 253
+const descriptor_size_at = 254
+const block_count_high_at = 336
 const log_flex_size_at = 372
 const overhead_at = 584
 const backup_groups_at = 588
@@ -64,7 +67,7 @@ const compatible_at = 92
 pub const incompatible_at = 96
 const read_only_at = 100
 
-// The cases have the names that mke2fs uses.
+// The cases have the names that mke2fs uses, but for `wide_addresses`, which it calls 64bit.
 pub table Feature | word_at: Size   | bit: u32 {
   has_journal     | compatible_at   | 0x4
   ext_attr        | compatible_at   | 0x8
@@ -74,10 +77,12 @@ pub table Feature | word_at: Size   | bit: u32 {
   filetype        | incompatible_at | 0x2
   needs_recovery  | incompatible_at | 0x4
   extent          | incompatible_at | 0x40
+  wide_addresses  | incompatible_at | 0x80
   flex_bg         | incompatible_at | 0x200
   sparse_super    | read_only_at    | 0x1
   large_file      | read_only_at    | 0x2
   huge_file       | read_only_at    | 0x8
+  uninit_bg       | read_only_at    | 0x10
   dir_nlink       | read_only_at    | 0x20
   extra_isize     | read_only_at    | 0x40
 }
@@ -94,7 +99,6 @@ const other_features: List<(Size, u32, Text)> = [
   (incompatible_at, 0x1, "compression"),
   (incompatible_at, 0x8, "journal_dev"),
   (incompatible_at, 0x10, "meta_bg"),
-  (incompatible_at, 0x80, "64bit"),
   (incompatible_at, 0x100, "mmp"),
   (incompatible_at, 0x400, "ea_inode"),
   (incompatible_at, 0x1000, "dirdata"),
@@ -103,7 +107,6 @@ const other_features: List<(Size, u32, Text)> = [
   (incompatible_at, 0x8000, "inline_data"),
   (incompatible_at, 0x1_0000, "encrypt"),
   (incompatible_at, 0x2_0000, "casefold"),
-  (read_only_at, 0x10, "uninit_bg"),
   (read_only_at, 0x100, "quota"),
   (read_only_at, 0x200, "bigalloc"),
   (read_only_at, 0x400, "metadata_csum"),
@@ -122,6 +125,7 @@ pub data Geometry {
   blocks_per_group: GroupSize,
   inodes_per_group: GroupSize,
   inode_size: InodeSize,
+  descriptor_size: DescriptorSize = short_descriptor_size,
 }
 
 pub fn Geometry.size(self) -> Size { @block_count * @block_size }
@@ -150,7 +154,7 @@ pub fn Geometry.table_blocks(self) -> Size {
 
 // Returns the number of blocks in the table of group descriptors, which follows each superblock.
 pub fn Geometry.descriptor_blocks(self) -> Size {
-  (@group_count() * descriptor_size).ceil_div(@block_size)
+  (@group_count() * @descriptor_size).ceil_div(@block_size)
 }
 
 pub type Superblock { pub readonly geometry: Geometry, pub readonly raw: List<u8> }
@@ -176,6 +180,10 @@ pub fn parse(raw: [u8]) -> Superblock {
 
   if raw.load_le32(first_inode_at) != first_ordinary_inode {
     fail Fault.unsupported("extra reserved inodes")
+  }
+
+  if has_feature(raw, :wide_addresses) and raw.load_le32(block_count_high_at) != 0 {
+    fail Fault.unsupported("2^32 blocks or more")
   }
 
   log_block_size = raw.load_le32(log_block_size_at)
@@ -221,12 +229,18 @@ fn unsupported_features(raw: [u8]) -> List<Text> {
 }
 
 fn parse_geometry(raw: [u8], block_size: BlockSize) -> Geometry? {
+  is_wide = has_feature(raw, :wide_addresses)
   geometry = Geometry {
     block_size,
     block_count: raw.load_le32(block_count_at),
     blocks_per_group: try GroupSize.of(raw.load_le32(blocks_per_group_at)),
     inodes_per_group: try GroupSize.of(raw.load_le32(inodes_per_group_at)),
     inode_size: try InodeSize.of(raw.load_le16(inode_size_at)),
+    descriptor_size: if is_wide {
+      try DescriptorSize.of(raw.load_le16(descriptor_size_at))
+    } else {
+      short_descriptor_size
+    },
   }
 
   is_consistent = geometry.first_block() == raw.load_le32(first_block_at)
@@ -235,6 +249,8 @@ fn parse_geometry(raw: [u8], block_size: BlockSize) -> Geometry? {
     and raw.load_le32(reserved_blocks_at) <= geometry.block_count
     and geometry.inode_size.is_power_of_two()
     and geometry.inode_size <= block_size
+    and geometry.descriptor_size.is_power_of_two()
+    and is_wide == (geometry.descriptor_size > short_descriptor_size)
     and geometry.blocks_per_group % 8 == 0
     and max(geometry.blocks_per_group, geometry.inodes_per_group) <= 8 * block_size
 
@@ -242,6 +258,8 @@ fn parse_geometry(raw: [u8], block_size: BlockSize) -> Geometry? {
 }
 
 pub fn Superblock.has(self, feature: Feature) -> Bool { has_feature(@raw, feature) }
+
+pub fn Superblock.id(self) -> [u8] { @raw[id_at..id_at + id_size] }
 
 // Whether the group starts with the superblock or a backup of it.
 pub fn Superblock.is_in_group(self, group: Int) -> Bool {
@@ -297,7 +315,9 @@ pub data Free { blocks: Size, inodes: Size }
 pub fn joined_has(first: Superblock, second: Superblock, feature: Feature) -> Bool {
   match feature {
     :flex_bg | :sparse_super2 => true
-    :resize_inode => false  // Its spare blocks are where the descriptors grow.
+    :resize_inode => false    // Its spare blocks are where the descriptors grow.
+    :wide_addresses => false  // Short descriptors can address every block, and grow half as far.
+    :uninit_bg => false       // Every group is written out.
     else => first.has(feature) or second.has(feature)
   }
 }
@@ -330,6 +350,7 @@ pub fn joined(
 
   raw.store_le16(inode_size_at, u16(geometry.inode_size))
   raw.store_le16(spare_descriptor_blocks_at, 0)
+  raw.store_le16(descriptor_size_at, 0)
   raw[log_flex_size_at] = usual_log_flex_size
   set_journal(edit raw, journal_copy)
   raw[seam_at..seam_at + 8].copy_from(seam_signature)

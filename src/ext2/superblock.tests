@@ -84,3 +84,15 @@ test "sizes that don't agree are refused" {
     sample_with(each(0, 4, 32, 40, 88), each(0, 1, 200, 0xffff_ffff))
   ) fails Fault.damaged(_)
 }
+
+test "64bit gives longer descriptors, but no more blocks" {
+  var raw = sample_with(96, 0x82)
+  raw[254] = 64
+  expect parse(raw).geometry.descriptor_size == 64
+
+  raw[336] = 1
+  expect parse(raw) fails Fault.unsupported("2^32 blocks or more")
+  raw[336] = 0
+  raw[254] = u8(each(0, 32, 96))
+  expect parse(raw) fails Fault.damaged(_)
+}

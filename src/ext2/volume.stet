@@ -7,7 +7,7 @@ import ./block_map { BlockMap, Run }
 import ./extents
 import ./fault { Fault }
 import ./folder { Folder, Tree }
-import ./group { Group }
+import ./group { Descriptor, Group }
 import ./inode { Inode, Kind }
 import ./superblock {
   Block, BlockSize, Geometry, InodeNumber, Superblock, first_ordinary_inode, root,
@@ -98,15 +98,22 @@ pub fn read_with(view: View, raw_superblock: [u8]) -> Volume {
   if geometry.size() > view.size { fail Fault.too_short(geometry.size(), view.size) }
 
   var reader = Reader { view, superblock: volume.superblock, geometry, used: BitSet.new() }
-  volume.read_groups(edit reader)
+  descriptors = reader.read_groups()
+  volume.groups = descriptors.map(found => found.place)
+  group_blocks = copy reader.used
   var inode_table = List.filled(geometry.table_blocks() * geometry.block_size, u8(0))
-  for index in 0..geometry.group_count() {
-    view.read_into(volume.groups[index].inode_table * geometry.block_size, edit inode_table)
-    volume.read_inodes(edit reader, index, inode_table)
+  for index, found in descriptors {
+    size = found.initialised_inodes * geometry.inode_size
+    view.read_into(found.place.inode_table * geometry.block_size, edit inode_table[..size])
+    volume.read_inodes(edit reader, index, inode_table[..size])
+  }
+
+  if volume.superblock.has(:has_journal) and volume.journal is none {
+    fail Fault.damaged("its journal can't be read")
   }
 
   volume.used_blocks = take reader.used
-  volume.check_bitmaps(view)
+  volume.check_bitmaps(view, descriptors, group_blocks)
   volume.check_sharing()
   volume.check_links()
   volume
@@ -139,28 +146,31 @@ fn Reader.inode(self, raw: [u8]) -> Inode {
   found
 }
 
-fn Volume.read_groups(edit self, edit reader: Reader) {
-  geometry = @geometry()
+fn Reader.read_groups(edit self) -> List<Descriptor> {
+  geometry = @geometry
   for index in 0..geometry.group_count() {
     if @superblock.is_in_group(index) {
-      reader.take_blocks(geometry.group_start(index), @superblock.header_blocks())
+      @take_blocks(geometry.group_start(index), @superblock.header_blocks())
     }
   }
 
-  descriptors = reader.load(geometry.first_block() + 1, geometry.descriptor_blocks())
-  size = superblock.descriptor_size
-  for descriptor in descriptors[..geometry.group_count() * size].chunks(size) {
-    found = group.parse(descriptor)
-    reader.take_blocks(found.block_bitmap, 1)
-    reader.take_blocks(found.inode_bitmap, 1)
-    reader.take_blocks(found.inode_table, geometry.table_blocks())
-    @groups.push(found)
+  stored = @load(geometry.first_block() + 1, geometry.descriptor_blocks())
+  size = geometry.descriptor_size
+  var descriptors = List<Descriptor>()
+  for index, raw in stored[..geometry.group_count() * size].chunks(size) {
+    found = group.parse(raw, index, @superblock)
+    @take_blocks(found.place.block_bitmap, 1)
+    @take_blocks(found.place.inode_bitmap, 1)
+    @take_blocks(found.place.inode_table, geometry.table_blocks())
+    descriptors.push(found)
   }
+
+  descriptors
 }
 
 fn Volume.read_inodes(edit self, edit reader: Reader, index: Size, inode_table: [u8]) {
   geometry = @geometry()
-  for slot in 0..geometry.inodes_per_group {
+  for slot in 0..inode_table.size / geometry.inode_size {
     number = index * geometry.inodes_per_group + slot + 1
     raw = inode_table[slot * geometry.inode_size..(slot + 1) * geometry.inode_size]
     if number == superblock.journal_inode and @superblock.has(:has_journal) {
@@ -269,6 +279,7 @@ fn add_runs(edit blocks: BitSet, runs: [Run]) {
 
 fn Volume.read_attributes(edit self, edit reader: Reader, number: InodeNumber, found: Inode) {
   var is_sound = attributes.in_inode(found) is not none
+    and not (@superblock.has(:wide_addresses) and found.has_high_attribute_block())
   if found.attribute_block() is some(block) and not @attribute_blocks.has(block) {
     reader.take_blocks(block, 1)
     @attribute_blocks[block] = reader.load(block, 1)
@@ -287,23 +298,34 @@ fn read_folder(reader: Reader, number: InodeNumber, file: File) -> Folder? {
   folder.parse(number, blocks, reader.geometry.block_size)
 }
 
-fn Volume.check_bitmaps(self, view: View) {
+// `group_blocks` has the superblocks, descriptors, bitmaps and inode tables. A group with no block
+// bitmap can't have anything else.
+fn Volume.check_bitmaps(self, view: View, descriptors: [Descriptor], group_blocks: BitSet) {
   Geometry { block_size, inodes_per_group, .. } = @geometry()
   var used_inodes = BitSet.new()
   _ = used_inodes.add_range(1, first_ordinary_inode)
   for number, _ in @files { used_inodes.add(number) }
 
-  for index, found in @groups {
-    blocks = view.read(found.block_bitmap * block_size, block_size)
-    inodes = view.read(found.inode_bitmap * block_size, block_size)
+  for index, found in descriptors {
     start = @geometry().group_start(index)
-    if not group.bitmap_matches(blocks, @used_blocks, start, @geometry().blocks_in_group(index))
-        or not group.bitmap_matches(
-          inodes,
-          used_inodes,
-          index * inodes_per_group + 1,
-          inodes_per_group,
-        ) {
+    size = @geometry().blocks_in_group(index)
+    var is_right = true
+    if found.has_block_bitmap {
+      blocks = view.read(found.place.block_bitmap * block_size, block_size)
+      is_right = group.bitmap_matches(blocks, @used_blocks, start, size)
+    } else {
+      is_right =
+        @used_blocks.count_in(start, start + size) == group_blocks.count_in(start, start + size)
+    }
+
+    if found.has_inode_bitmap {
+      inodes = view.read(found.place.inode_bitmap * block_size, block_size)
+      first_inode = index * inodes_per_group + 1
+      is_right =
+        is_right and group.bitmap_matches(inodes, used_inodes, first_inode, inodes_per_group)
+    }
+
+    if not is_right {
       fail Fault.damaged("the bitmaps of group {index} don't match what's in use")
     }
   }
