@@ -87,6 +87,10 @@ pub fn plan(job: Job, joined: Joined, devices: Devices) -> Patch {
   claim if succeeds { result.block_size == job.first.geometry().block_size }
 
   offset = offset_of_second(job, devices)
+  if superblock.joined_has(job.first.superblock, job.second.superblock, :metadata_csum) {
+    fail Misfit.has_checksums
+  }
+
   var shortages = List<TooFewFreeBlocks>()
   for geometry in layout.shapes(
     job.first.geometry(),

@@ -31,10 +31,10 @@ def read(path):
         return file.read()
 
 
-def make_image(image, folder, size, options=""):
+def make_image(image, folder, size, options="", kind="ext2"):
     # The old bytes aren't zeros, so a block that a merge forgets to clear shows up.
     write(image, b"\xa5" * size)
-    run("mke2fs", "-qF", "-t", "ext2", "-E", "nodiscard", "-d", folder, *options.split(), image)
+    run("mke2fs", "-qF", "-t", kind, "-E", "nodiscard", "-d", folder, *options.split(), image)
 
 
 def debugfs(image, commands, writes=False):
@@ -115,7 +115,7 @@ def features(image):
     return set(field(image, "Filesystem features").split())
 
 
-def expect_unsound(device, words):
+def expect_unsound(device, *words):
     """Each command has to refuse the device, advise e2fsck and write nothing."""
     write("report", b"older")
     before = read("a.img"), read("b.img"), read("report")
@@ -124,6 +124,7 @@ def expect_unsound(device, words):
                  run(PROGRAM, "list", device, codes=(1,)),
                  run(PROGRAM, "cat", "/x", device, codes=(1,))]:
         said = done.stderr.decode()
-        assert said.startswith(f"volmerge: {device}: ") and "e2fsck" in said and words in said, said
+        assert said.startswith(f"volmerge: {device}: ") and "e2fsck" in said, said
+        assert all(part in said for part in words), said
         assert done.stdout == b""
     assert (read("a.img"), read("b.img"), read("report")) == before

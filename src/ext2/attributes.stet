@@ -4,7 +4,9 @@
 // An attribute has a 16-byte entry and then its name, and its value is further on. The entry has
 // the name's size in 1 byte, the attribute's kind in 1, the value's offset in 2, 4 unused bytes,
 // the value's size in 4 and a hash in 4.
+import ./checksum { Sum }
 import ./inode { Inode }
+import ./superblock { Block }
 
 const magic = 0xea02_0000
 const entry_size = 16
@@ -15,6 +17,7 @@ const list_version = 1
 
 const references_at = 4
 const block_hash_at = 12
+const checksum_at = 16
 const block_header_size = 32
 
 pub type Role = user | group
@@ -65,6 +68,14 @@ pub fn in_block(block: [u8]) -> Attributes? {
 pub fn references(block: [u8]) -> u32 { block.load_le32(references_at) }
 
 pub fn set_references(edit block: [u8], count: u32) { block.store_le32(references_at, count) }
+
+fn checksum(block: [u8], address: Block, volume_seed: Sum) -> u32 {
+  volume_seed.add_le64(address).add_around(block, checksum_at, 4).value
+}
+
+pub fn is_sealed(block: [u8], address: Block, volume_seed: Sum) -> Bool {
+  block.load_le32(checksum_at) == checksum(block, address, volume_seed)
+}
 
 fn parse(raw: [u8], entries_at: Size, values_from: Size) -> Attributes? {
   var found = Attributes {}, at = entries_at

@@ -4,6 +4,7 @@
 // A leaf's entry is an extent: its position in the file in 4 bytes, its length in 2, and its start
 // in 2 and 4. Any other entry has a node's first position in 4 bytes, and its block in 4 and 2.
 import ./block_map { BlockMap, Encoded, Run, Slots, slot_count }
+import ./checksum { Sum }
 import ./superblock { Block, BlockSize }
 
 const magic = 0xf30a
@@ -22,6 +23,14 @@ type Entry = [u8; entry_size]
 pub fn max_file_size(block_size: BlockSize) -> Size { max_positions * block_size }
 
 fn capacity(node_size: Size) -> Size { node_size / entry_size - 1 }
+
+// A node's checksum follows the room for its entries.
+fn checksum_at(node: [u8]) -> Size { (Int(node.load_le16(capacity_at)) + 1) * entry_size }
+
+pub fn is_sealed(node: [u8], inode_seed: Sum) -> Bool {
+  at = checksum_at(node)
+  node.le32(at) is some(stored) and stored == inode_seed.add(node[..at]).value
+}
 
 // A node that's still to be read, and what the one above says of it.
 type Branch { position: Size, block: Block, depth: Int }

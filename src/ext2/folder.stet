@@ -2,11 +2,18 @@
 // size in 2, the name's size in 1, the file's kind in 1, and then the name.
 //
 // A folder with a hash index hides that in unused records, so it can be read in the same way.
+import ./checksum { Sum }
 import ./inode { Kind }
 import ./superblock { BlockSize, InodeNumber, root }
 
 pub const max_name_size = 255
 const header_size = 8
+
+// With checksums, a block of entries ends with an unused record, which has these bytes and then
+// one.
+const tail_start: [u8; 8] = [0, 0, 0, 0, 12, 0, 0, 0xde]
+const tail_size = 12
+const index_entry_size = 8
 
 // A name is any bytes but / and NUL, and needn't be UTF-8.
 pub type Name = List<u8>
@@ -65,6 +72,29 @@ pub fn parse(number: InodeNumber, blocks: [u8], block_size: BlockSize) -> Folder
   }
 
   if records < 2 { none } else { folder }
+}
+
+// Whether a block of entries, or of the hash index, has the right checksum.
+pub fn is_sealed(block: [u8], inode_seed: Sum) -> Bool {
+  if index_start(block) is some(start) { return is_index_sealed(block, start, inode_seed) }
+  end = block.size - tail_size
+  block[end..].starts_with(tail_start)
+    and block.load_le32(block.size - 4) == inode_seed.add(block[..end]).value
+}
+
+// A block of the index has no tail. It hides in an unused record, or in the root, after "..".
+fn index_start(block: [u8]) -> Size? {
+  if block.load_le16(4) == block.size { return header_size }
+  if block.load_le16(4) == 12 and block.load_le16(16) == block.size - 12 { 32 } else { none }
+}
+
+// The index starts with how many entries it has room for, and how many it has. The checksum is in
+// one more entry, after that room.
+fn is_index_sealed(block: [u8], start: Size, inode_seed: Sum) -> Bool {
+  room_end = start + Int(block.load_le16(start)) * index_entry_size
+  end = start + Int(block.load_le16(start + 2)) * index_entry_size
+  last = block.slice(room_end, room_end + index_entry_size) else return false
+  end <= room_end and last.load_le32(4) == inode_seed.add(block[..end]).add_around(last, 4, 4).value
 }
 
 fn is_name(name: [u8]) -> Bool {

@@ -1,16 +1,21 @@
 // What each group of blocks keeps about itself: a descriptor, and two bitmaps of what's in use.
 import bitset { BitSet }
 import crc
+import ./checksum { Sum }
 import ./fault { Fault }
 import ./superblock { Block, BlockSize, Superblock, short_descriptor_size }
 
 const flags_at = 18
+const block_bitmap_sum_at = 24
+const inode_bitmap_sum_at = 26
 const unused_inodes_at = 28
 const checksum_at = 30
 
 // In a long descriptor, these have the high halves.
 const high_addresses_at = 32
 const unused_inodes_high_at = 50
+const block_bitmap_sum_high_at = 56
+const inode_bitmap_sum_high_at = 58
 
 const no_inodes_flag: u16 = 1
 const no_block_bitmap_flag: u16 = 2
@@ -20,11 +25,24 @@ const crc16 = crc.Crc.of(0xa001)
 // Where a group's bookkeeping is.
 pub data Group { block_bitmap: Block, inode_bitmap: Block, inode_table: Block }
 
-// What was never initialised may hold anything, and mustn't be read.
+// A short descriptor only has room for the low half of a bitmap's checksum.
+pub data BitmapSum { low: u16, high: u16? }
+
+pub fn BitmapSum.matches(self, bitmap_bytes: [u8], count: Size, seed: Sum) -> Bool {
+  sum = bitmap_checksum(bitmap_bytes, count, seed)
+  @low == u16.wrap(sum) and (@high is none or @high == u16(sum >> 16))
+}
+
+// `count` is how many blocks or inodes a whole group has.
+fn bitmap_checksum(bitmap_bytes: [u8], count: Size, seed: Sum) -> u32 {
+  seed.add(bitmap_bytes[..count / 8]).value
+}
+
+// What was never initialised may hold anything, and mustn't be read. Such a bitmap is none here.
 pub data Descriptor {
   place: Group,
-  has_block_bitmap: Bool = true,
-  has_inode_bitmap: Bool = true,
+  block_bitmap: BitmapSum?,
+  inode_bitmap: BitmapSum?,
   initialised_inodes: Size,  // These are at the start of the table.
 }
 
@@ -37,8 +55,8 @@ pub fn parse(raw: [u8], index: Size, volume: Superblock) -> Descriptor {
     inode_table: raw.load_le32(8),
   }
 
-  has_checksum = volume.has(:uninit_bg)
-  if has_checksum and raw.load_le16(checksum_at) != short_checksum(raw, index, volume) {
+  expected = expected_checksum(raw, index, volume)
+  if expected is some(sum) and raw.load_le16(checksum_at) != sum {
     fail Fault.wrong_checksum("the descriptor of group {index}")
   }
 
@@ -47,28 +65,46 @@ pub fn parse(raw: [u8], index: Size, volume: Superblock) -> Descriptor {
     fail Fault.damaged("the bookkeeping of group {index} is out of range")
   }
 
-  // The other fields only count if a checksum vouches for them.
   inodes = volume.geometry.inodes_per_group
-  if not has_checksum { return Descriptor { place, initialised_inodes: inodes } }
+  var found = Descriptor {
+    place,
+    block_bitmap: BitmapSum {
+      low: raw.load_le16(block_bitmap_sum_at),
+      high: raw.le16(block_bitmap_sum_high_at),
+    },
+    inode_bitmap: BitmapSum {
+      low: raw.load_le16(inode_bitmap_sum_at),
+      high: raw.le16(inode_bitmap_sum_high_at),
+    },
+    initialised_inodes: inodes,
+  }
 
+  // The other fields only count if a checksum vouches for them.
+  if expected is none { return found }
   unused = raw.load_le16(unused_inodes_at)
   if unused > inodes or (is_long and raw.load_le16(unused_inodes_high_at) != 0) {
     fail Fault.damaged("group {index} has more unused inodes than inodes")
   }
 
-  has_inodes = (raw.load_le16(flags_at) & no_inodes_flag) == 0
-  Descriptor {
-    place,
-    has_block_bitmap: (raw.load_le16(flags_at) & no_block_bitmap_flag) == 0,
-    has_inode_bitmap: has_inodes,
-    initialised_inodes: if has_inodes { inodes - unused } else { 0 },
+  found.initialised_inodes = inodes - unused
+  if (raw.load_le16(flags_at) & no_block_bitmap_flag) != 0 { found.block_bitmap = none }
+  if (raw.load_le16(flags_at) & no_inodes_flag) != 0 {
+    found.inode_bitmap = none
+    found.initialised_inodes = 0
   }
+
+  found
 }
 
-// The checksum that uninit_bg gives a descriptor.
-fn short_checksum(raw: [u8], index: Size, volume: Superblock) -> u16 {
+fn expected_checksum(raw: [u8], index: Size, volume: Superblock) -> u16? {
+  if volume.seed() is some(seed) { return descriptor_checksum(raw, index, seed) }
+  if not volume.has(:uninit_bg) { return none }
   covered = concat([volume.id(), u32(index).le_bytes(), raw[..checksum_at], raw[checksum_at + 2..]])
   u16(crc16.update_raw(0xffff, covered))
+}
+
+fn descriptor_checksum(raw: [u8], index: Size, seed: Sum) -> u16 {
+  u16.wrap(seed.add_le32(index).add_around(raw, checksum_at, 2).value)
 }
 
 pub data Usage { free_blocks: Size, free_inodes: Size, folders: Size }

@@ -1,7 +1,8 @@
 // An inode, which has all that's known of a file but its names. It's kept as its bytes, so that the
 // fields that a merge has no reason to touch are carried over exactly.
 import ./block_map { Slots, slot_count }
-import ./superblock { Block, BlockSize }
+import ./checksum { Sum }
+import ./superblock { Block, BlockSize, InodeNumber }
 
 pub const base_size = 128  // A larger inode has more times after these bytes, and attributes.
 const sector_size = 512
@@ -27,7 +28,9 @@ const sectors_high_at = 116
 const attribute_block_high_at = 118
 const user_high_at = 120
 const group_high_at = 122
+const checksum_at = 124
 const extra_size_at = 128
+const checksum_high_at = 130
 const modified_extra_at = 136
 
 const immutable_flag: u32 = 0x10
@@ -67,6 +70,30 @@ pub fn placeholder(block: Block, block_size: BlockSize) -> Inode {
   file.set_size(u64(block_size))
   file.charge_for(1, block_size)
   file
+}
+
+pub fn Inode.is_placeholder(self, block: Block, block_size: BlockSize) -> Bool {
+  @raw.starts_with(placeholder(block, block_size).raw[..checksum_at])
+}
+
+// Returns what the checksums of the inode and of its blocks go on from.
+pub fn Inode.seed(self, number: InodeNumber, volume_seed: Sum) -> Sum {
+  volume_seed.add_le32(number).add(@raw[generation_at..generation_at + 4])
+}
+
+// An inode with no extra fields only has room for the low half of its checksum.
+fn Inode.has_long_checksum(self) -> Bool { @fields_end() >= checksum_high_at + 2 }
+
+fn Inode.checksum(self, number: InodeNumber, volume_seed: Sum) -> u32 {
+  sum = @seed(number, volume_seed).add_around(@raw[..base_size], checksum_at, 2)
+  if not @has_long_checksum() { return sum.add(@raw[base_size..]).value & 0xffff }
+  sum.add_around(@raw[base_size..], checksum_high_at - base_size, 2).value
+}
+
+// Whether it has the right checksum.
+pub fn Inode.is_sealed(self, number: InodeNumber, volume_seed: Sum) -> Bool {
+  high = if @has_long_checksum() { @raw.load_le16(checksum_high_at) } else { 0 }
+  (u32(@raw.load_le16(checksum_at)) | (u32(high) << 16)) == @checksum(number, volume_seed)
 }
 
 // Whether these bytes of an inode table are a file's.

@@ -1,4 +1,5 @@
 // The superblock, which gives a volume's shape. The offsets are those of Linux's ext2_super_block.
+import ./checksum { Sum }
 import ./fault { Fault }
 
 pub const superblock_at = 1024  // In bytes from the start of the volume, whatever the block size.
@@ -24,6 +25,7 @@ pub type GroupSize = Int where 8 <= it <= 32768  // A group's bitmap has to fit 
 const magic = 0xef53
 const cleanly_unmounted = 1
 const usual_log_flex_size = 4
+const crc32c_kind = 1
 
 const inode_count_at = 0
 const block_count_at = 4
@@ -53,8 +55,11 @@ const journal_copy_kind_at = 253
 const descriptor_size_at = 254
 const block_count_high_at = 336
 const log_flex_size_at = 372
+const checksum_kind_at = 373
 const overhead_at = 584
 const backup_groups_at = 588
+const seed_at = 624
+const checksum_at = 1020
 
 const journal_copy_at = 268
 const journal_copy_size = 68
@@ -68,23 +73,25 @@ pub const incompatible_at = 96
 const read_only_at = 100
 
 // The cases have the names that mke2fs uses, but for `wide_addresses`, which it calls 64bit.
-pub table Feature | word_at: Size   | bit: u32 {
-  has_journal     | compatible_at   | 0x4
-  ext_attr        | compatible_at   | 0x8
-  resize_inode    | compatible_at   | 0x10
-  dir_index       | compatible_at   | 0x20
-  sparse_super2   | compatible_at   | 0x200
-  filetype        | incompatible_at | 0x2
-  needs_recovery  | incompatible_at | 0x4
-  extent          | incompatible_at | 0x40
-  wide_addresses  | incompatible_at | 0x80
-  flex_bg         | incompatible_at | 0x200
-  sparse_super    | read_only_at    | 0x1
-  large_file      | read_only_at    | 0x2
-  huge_file       | read_only_at    | 0x8
-  uninit_bg       | read_only_at    | 0x10
-  dir_nlink       | read_only_at    | 0x20
-  extra_isize     | read_only_at    | 0x40
+pub table Feature    | word_at: Size   | bit: u32 {
+  has_journal        | compatible_at   | 0x4
+  ext_attr           | compatible_at   | 0x8
+  resize_inode       | compatible_at   | 0x10
+  dir_index          | compatible_at   | 0x20
+  sparse_super2      | compatible_at   | 0x200
+  filetype           | incompatible_at | 0x2
+  needs_recovery     | incompatible_at | 0x4
+  extent             | incompatible_at | 0x40
+  wide_addresses     | incompatible_at | 0x80
+  flex_bg            | incompatible_at | 0x200
+  metadata_csum_seed | incompatible_at | 0x2000
+  sparse_super       | read_only_at    | 0x1
+  large_file         | read_only_at    | 0x2
+  huge_file          | read_only_at    | 0x8
+  uninit_bg          | read_only_at    | 0x10
+  dir_nlink          | read_only_at    | 0x20
+  extra_isize        | read_only_at    | 0x40
+  metadata_csum      | read_only_at    | 0x400
 }
 
 // Every other bit is refused. These are the names that mke2fs has for them.
@@ -102,14 +109,12 @@ const other_features: List<(Size, u32, Text)> = [
   (incompatible_at, 0x100, "mmp"),
   (incompatible_at, 0x400, "ea_inode"),
   (incompatible_at, 0x1000, "dirdata"),
-  (incompatible_at, 0x2000, "metadata_csum_seed"),
   (incompatible_at, 0x4000, "large_dir"),
   (incompatible_at, 0x8000, "inline_data"),
   (incompatible_at, 0x1_0000, "encrypt"),
   (incompatible_at, 0x2_0000, "casefold"),
   (read_only_at, 0x100, "quota"),
   (read_only_at, 0x200, "bigalloc"),
-  (read_only_at, 0x400, "metadata_csum"),
   (read_only_at, 0x800, "replica"),
   (read_only_at, 0x1000, "read-only"),
   (read_only_at, 0x2000, "project"),
@@ -211,7 +216,14 @@ pub fn check_legible(raw: [u8]) {
     [name] => fail Fault.unsupported("the feature {name}")
     names => fail Fault.unsupported("the set of features {names.join(", ")}")
   }
+
+  if has_feature(raw, :metadata_csum)
+      and (raw[checksum_kind_at] != crc32c_kind or raw.load_le32(checksum_at) != checksum(raw)) {
+    fail Fault.wrong_checksum("its superblock")
+  }
 }
+
+fn checksum(raw: [u8]) -> u32 { Sum {}.add(raw[..checksum_at]).value }
 
 fn unsupported_features(raw: [u8]) -> List<Text> {
   var names = List<Text>()
@@ -260,6 +272,12 @@ fn parse_geometry(raw: [u8], block_size: BlockSize) -> Geometry? {
 pub fn Superblock.has(self, feature: Feature) -> Bool { has_feature(@raw, feature) }
 
 pub fn Superblock.id(self) -> [u8] { @raw[id_at..id_at + id_size] }
+
+// Returns what the other checksums go on from, or none if the volume has none.
+pub fn Superblock.seed(self) -> Sum? {
+  if not @has(:metadata_csum) { return none }
+  if @has(:metadata_csum_seed) { Sum { value: @raw.load_le32(seed_at) } } else { Sum {}.add(@id()) }
+}
 
 // Whether the group starts with the superblock or a backup of it.
 pub fn Superblock.is_in_group(self, group: Int) -> Bool {

@@ -4,10 +4,11 @@ import bitset { BitSet }
 import ../devices { View }
 import ./attributes { AccessList, Attributes, Other }
 import ./block_map { BlockMap, Run }
+import ./checksum { Sum }
 import ./extents
 import ./fault { Fault }
 import ./folder { Folder, Tree }
-import ./group { Descriptor, Group }
+import ./group { BitmapSum, Descriptor, Group }
 import ./inode { Inode, Kind }
 import ./superblock {
   Block, BlockSize, Geometry, InodeNumber, Superblock, first_ordinary_inode, root,
@@ -97,7 +98,14 @@ pub fn read_with(view: View, raw_superblock: [u8]) -> Volume {
   geometry = volume.geometry()
   if geometry.size() > view.size { fail Fault.too_short(geometry.size(), view.size) }
 
-  var reader = Reader { view, superblock: volume.superblock, geometry, used: BitSet.new() }
+  var reader = Reader {
+    view,
+    superblock: volume.superblock,
+    geometry,
+    seed: volume.superblock.seed(),
+    used: BitSet.new(),
+  }
+
   descriptors = reader.read_groups()
   volume.groups = descriptors.map(found => found.place)
   group_blocks = copy reader.used
@@ -112,15 +120,16 @@ pub fn read_with(view: View, raw_superblock: [u8]) -> Volume {
     fail Fault.damaged("its journal can't be read")
   }
 
-  volume.used_blocks = take reader.used
-  volume.check_bitmaps(view, descriptors, group_blocks)
+  volume.used_blocks = replace(edit reader.used, BitSet.new())
+  volume.check_bitmaps(reader, descriptors, group_blocks)
   volume.check_sharing()
   volume.check_links()
   volume
 }
 
-// Makes sure that each block is on the volume, and is used for only one thing.
-type Reader { view: View, superblock: Superblock, geometry: Geometry, used: BitSet }
+// Makes sure that each block is on the volume, and is used for only one thing, and has the right
+// checksum.
+type Reader { view: View, superblock: Superblock, geometry: Geometry, seed: Sum?, used: BitSet }
 
 fn Reader.take_blocks(edit self, first: Size, count: Size) {
   if first < @geometry.first_block() or first + count > @geometry.block_count {
@@ -140,8 +149,21 @@ fn Reader.load(self, first: Block, count: Size) -> List<u8> {
   @view.read(first * @geometry.block_size, count * @geometry.block_size)
 }
 
-fn Reader.inode(self, raw: [u8]) -> Inode {
+fn Reader.load_bitmap(self, block: Block, count: Size, sum: BitmapSum) -> List<u8> {
+  bitmap = @load(block, 1)
+  if @seed is some(seed) and not sum.matches(bitmap, count, seed) {
+    fail Fault.wrong_checksum("the bitmap in block {block}")
+  }
+
+  bitmap
+}
+
+fn Reader.inode(self, number: InodeNumber, raw: [u8]) -> Inode {
   var found = Inode(raw)
+  if @seed is some(seed) and not found.is_sealed(number, seed) {
+    fail Fault.wrong_checksum("inode {number}")
+  }
+
   if not @superblock.has(:huge_file) { found.clear_huge_fields() }
   found
 }
@@ -174,11 +196,13 @@ fn Volume.read_inodes(edit self, edit reader: Reader, index: Size, inode_table: 
     number = index * geometry.inodes_per_group + slot + 1
     raw = inode_table[slot * geometry.inode_size..(slot + 1) * geometry.inode_size]
     if number == superblock.journal_inode and @superblock.has(:has_journal) {
-      @journal = read_journal(edit reader, reader.inode(raw))
+      @journal = read_journal(edit reader, reader.inode(number, raw))
     } else if number < first_ordinary_inode and number != root {
-      read_reserved(edit reader, number, Inode(raw))
+      if raw[..inode.base_size].any(byte => byte != 0) {
+        read_reserved(edit reader, number, reader.inode(number, raw))
+      }
     } else if inode.is_in_use(raw) {
-      @read_file(edit reader, number, reader.inode(raw))
+      @read_file(edit reader, number, reader.inode(number, raw))
     }
   }
 }
@@ -187,7 +211,7 @@ fn read_reserved(edit reader: Reader, number: InodeNumber, reserved: Inode) {
   for slot, block in reserved.slots() {
     if block == 0 { continue }
     is_marker = number == superblock.marker_inode
-      and reserved.raw.starts_with(inode.placeholder(block, reader.geometry.block_size).raw)
+      and reserved.is_placeholder(block, reader.geometry.block_size)
     if not is_marker and (number != resize_inode or slot != resize_slot) {
       fail Fault.unsupported("bad blocks, or other blocks in reserved inode {number}")
     }
@@ -246,7 +270,12 @@ fn Reader.read_map(edit self, number: InodeNumber, found: Inode) -> BlockMap {
 fn Reader.read_extents(edit self, number: InodeNumber, found: Inode) -> BlockMap {
   map = extents.read(found.slot_bytes(), block => {
     @take_blocks(block, 1)
-    @load(block, 1)
+    node = @load(block, 1)
+    if @seed is some(seed) and not extents.is_sealed(node, found.seed(number, seed)) {
+      fail Fault.wrong_checksum("a block of inode {number}'s extents")
+    }
+
+    node
   }) else fail Fault.damaged("the extents of inode {number} can't be read")
 
   for run in map.runs { @take_blocks(run.start, run.count) }
@@ -283,6 +312,11 @@ fn Volume.read_attributes(edit self, edit reader: Reader, number: InodeNumber, f
   if found.attribute_block() is some(block) and not @attribute_blocks.has(block) {
     reader.take_blocks(block, 1)
     @attribute_blocks[block] = reader.load(block, 1)
+    if reader.seed is some(seed)
+        and not attributes.is_sealed(@attribute_blocks[block], block, seed) {
+      fail Fault.wrong_checksum("attribute block {block}")
+    }
+
     is_sound = is_sound and attributes.in_block(@attribute_blocks[block]) is not none
   }
 
@@ -295,13 +329,21 @@ fn read_folder(reader: Reader, number: InodeNumber, file: File) -> Folder? {
   var blocks = List<u8>()
   for run in file.map.runs { blocks.append(reader.load(run.start, run.count)) }
   if file.inode.size() != blocks.size or file.map.has_holes() { return none }
+  if reader.seed is some(seed) {
+    inode_seed = file.inode.seed(number, seed)
+    if not blocks.chunks(reader.geometry.block_size)
+        .all(block => folder.is_sealed(block, inode_seed)) {
+      fail Fault.wrong_checksum("the folder with inode {number}")
+    }
+  }
+
   folder.parse(number, blocks, reader.geometry.block_size)
 }
 
 // `group_blocks` has the superblocks, descriptors, bitmaps and inode tables. A group with no block
 // bitmap can't have anything else.
-fn Volume.check_bitmaps(self, view: View, descriptors: [Descriptor], group_blocks: BitSet) {
-  Geometry { block_size, inodes_per_group, .. } = @geometry()
+fn Volume.check_bitmaps(self, reader: Reader, descriptors: [Descriptor], group_blocks: BitSet) {
+  Geometry { blocks_per_group, inodes_per_group, .. } = @geometry()
   var used_inodes = BitSet.new()
   _ = used_inodes.add_range(1, first_ordinary_inode)
   for number, _ in @files { used_inodes.add(number) }
@@ -310,16 +352,16 @@ fn Volume.check_bitmaps(self, view: View, descriptors: [Descriptor], group_block
     start = @geometry().group_start(index)
     size = @geometry().blocks_in_group(index)
     var is_right = true
-    if found.has_block_bitmap {
-      blocks = view.read(found.place.block_bitmap * block_size, block_size)
+    if found.block_bitmap is some(sum) {
+      blocks = reader.load_bitmap(found.place.block_bitmap, blocks_per_group, sum)
       is_right = group.bitmap_matches(blocks, @used_blocks, start, size)
     } else {
       is_right =
         @used_blocks.count_in(start, start + size) == group_blocks.count_in(start, start + size)
     }
 
-    if found.has_inode_bitmap {
-      inodes = view.read(found.place.inode_bitmap * block_size, block_size)
+    if found.inode_bitmap is some(sum) {
+      inodes = reader.load_bitmap(found.place.inode_bitmap, inodes_per_group, sum)
       first_inode = index * inodes_per_group + 1
       is_right =
         is_right and group.bitmap_matches(inodes, used_inodes, first_inode, inodes_per_group)

@@ -1,7 +1,7 @@
 // The journal of an ext3 or ext4 volume, which has nothing to do with a merge's own. It's a file
 // with no name. Its first block has its superblock, whose numbers are big-endian.
-import crc
 import ./block_map { BlockMap }
+import ./checksum { Sum }
 import ./fault { Fault }
 import ./inode { Inode }
 import ./superblock { BlockSize }
@@ -54,12 +54,9 @@ pub fn VolumeJournal.new(
 
 fn check_features(header: Header) {
   features = header.load_be32(incompatible_at)
-  if (features & checksum_features) != 0 {
-    var zeroed: List<u8> = copy header
-    zeroed.store_be32(checksum_at, 0)
-    if header.load_be32(checksum_at) != ~crc.crc32c(0, zeroed) {
-      fail Fault.wrong_checksum("its journal")
-    }
+  if (features & checksum_features) != 0
+      and header.load_be32(checksum_at) != Sum {}.add_around(header, checksum_at, 4).value {
+    fail Fault.wrong_checksum("its journal")
   }
 
   if (features & ~known_features) != 0 or header.load_be32(read_only_at) != 0 {
