@@ -3,6 +3,9 @@
 // It comes with a feature bit that no other program knows, so nothing will mount or "repair" a half
 // written volume. It takes the place of the name of the folder where the volume was last mounted,
 // which is in the same sector as that bit, so that one write sets or clears both.
+//
+// The superblock's checksum is in its other sector, and e2fsck would answer a wrong one by bringing
+// back a backup. So a marked superblock says that it has no checksums, and the note has the truth.
 import ./clashes { Side }
 import ./ext2/superblock {
   BlockSize, id_at, id_size, incompatible_at, last_mounted_at, superblock_size,
@@ -12,6 +15,8 @@ import ./journal { Location }
 const merging_bit: u32 = 0x8000_0000
 const signature = "volmerge"
 const marker_size = 64
+const had_checksums_at = last_mounted_at + 52
+const unmarked_checksum_at = last_mounted_at + 56
 
 pub type Raw = List<u8> where it.size == superblock_size
 
@@ -25,6 +30,7 @@ pub fn marked(raw: Raw, marker: Marker) -> Raw {
   // The marker reads back, and is all in the first sector.
   claim read(result) == marker
   claim result[512..] == raw[512..]
+  claim not superblock.has_feature(result, :metadata_csum)
 
   Location { block_size, head, block_count, checksum } = marker.journal
   var note = concat([signature, marker.first_id])
@@ -33,11 +39,24 @@ pub fn marked(raw: Raw, marker: Marker) -> Raw {
   }
 
   note.put_le64(marker.merge_id)
-  with_note(raw, note, raw.load_le32(incompatible_at) | merging_bit)
+  plain = unmarked(raw)
+  has_checksums = superblock.has_feature(plain, :metadata_csum)
+  note.put_le32(u32(Int(has_checksums)))
+  note.put_le32(if has_checksums { superblock.checksum(plain) } else { 0 })
+
+  var changed: List<u8> = with_note(raw, note, raw.load_le32(incompatible_at) | merging_bit)
+  superblock.set_feature(edit changed, :metadata_csum, false)
+  changed
 }
 
 pub fn unmarked(raw: Raw) -> Raw {
-  with_note(raw, [], raw.load_le32(incompatible_at) & ~merging_bit)
+  var plain: List<u8> = with_note(raw, [], raw.load_le32(incompatible_at) & ~merging_bit)
+  if read(raw) is not none and raw.load_le32(had_checksums_at) != 0 {
+    superblock.set_feature(edit plain, :metadata_csum, true)
+    plain.store_le32(superblock.checksum_at, raw.load_le32(unmarked_checksum_at))
+  }
+
+  plain
 }
 
 fn with_note(raw: Raw, note: [u8], features: u32) -> Raw {
@@ -83,4 +102,17 @@ test "a marker reads back, and is all in the first sector" (
   changed = marked(raw, marker)
   expect read(changed) == marker and changed[512..] == raw[512..]
   expect read(raw) is none and read(unmarked(changed)) is none
+}
+
+test "a superblock's checksum outlasts its markers, and still shows damage" (journal: Location) {
+  var raw = List.filled(superblock_size, u8(1))
+  superblock.set_feature(edit raw, :metadata_csum, true)
+  marker = Marker { side: :second, first_id: volume_id(raw), journal, merge_id: 7 }
+  var once: List<u8> = marked(raw, marker)
+  expect marked(once, marker) == once and superblock.has_feature(unmarked(once), :metadata_csum)
+
+  (at, change) = each((0, 0), (120, 1), (600, 1))
+  once[at] ^= u8(change)
+  plain = unmarked(once)
+  expect (plain.load_le32(superblock.checksum_at) == superblock.checksum(plain)) == (change == 0)
 }

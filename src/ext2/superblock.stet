@@ -59,7 +59,7 @@ const checksum_kind_at = 373
 const overhead_at = 584
 const backup_groups_at = 588
 const seed_at = 624
-const checksum_at = 1020
+pub const checksum_at = 1020
 
 const journal_copy_at = 268
 const journal_copy_size = 68
@@ -199,8 +199,13 @@ pub fn parse(raw: [u8]) -> Superblock {
   Superblock { geometry, raw }
 }
 
-fn has_feature(raw: [u8], feature: Feature) -> Bool {
+pub fn has_feature(raw: [u8], feature: Feature) -> Bool {
   (raw.load_le32(feature.word_at) & feature.bit) != 0
+}
+
+pub fn set_feature(edit raw: [u8], feature: Feature, is_on: Bool) {
+  others = raw.load_le32(feature.word_at) & ~feature.bit
+  raw.store_le32(feature.word_at, if is_on { others | feature.bit } else { others })
 }
 
 fn names_journal_device(raw: [u8]) -> Bool {
@@ -223,7 +228,7 @@ pub fn check_legible(raw: [u8]) {
   }
 }
 
-fn checksum(raw: [u8]) -> u32 { Sum {}.add(raw[..checksum_at]).value }
+pub fn checksum(raw: [u8]) -> u32 { Sum {}.add(raw[..checksum_at]).value }
 
 fn unsupported_features(raw: [u8]) -> List<Text> {
   var names = List<Text>()
@@ -375,9 +380,7 @@ pub fn joined(
   raw.store_le64(seam_at + 8, u64(new_seam.second_start))
   raw.store_le64(seam_at + 16, new_seam.merge_id)
   for feature in Feature.all {
-    is_on = joined_has(first, second, feature)
-    others = raw.load_le32(feature.word_at) & ~feature.bit
-    raw.store_le32(feature.word_at, if is_on { others | feature.bit } else { others })
+    set_feature(edit raw, feature, joined_has(first, second, feature))
   }
 
   raw
