@@ -17,7 +17,7 @@ import ./ext2/superblock { Block, BlockSize, superblock_at, superblock_size }
 import ./ext2/volume { Volume }
 import ./journal { Journal }
 import ./marker { Marker, Raw }
-import ./patch { Patch }
+import ./patch { Patch, tail_size }
 
 const sector_size = 512
 const max_blocks_per_write = 256
@@ -242,6 +242,9 @@ fn write_patch(to: Devices, patch: Patch) {
   write_blocks(to, patch.block_size, blocks, (index, edit block) => {
     contents = patch.blocks[blocks[index]]
     block[..contents.size].copy_from(contents)
+    if patch.tails.get(blocks[index]) is some(tail) {
+      block[block.size - tail_size..].copy_from(tail)
+    }
   })
 
   to.write(superblock_at + sector_size, patch.superblock[sector_size..])

@@ -34,3 +34,14 @@ test "a damaged journal isn't believed" {
 test "it says how many blocks it lacks" {
   expect place(sample(), BitSet.of([2]), 1, 4) fails TooFewFreeBlocks { needed: 3, found: 2 }
 }
+
+test "blocks that end with a checksum take little room in a journal" {
+  var planned = sample()
+  for block in 3..9 {
+    planned.blocks[block] = [1, 2, 3]
+    planned.tails[block] = [u8(block); patch.tail_size]
+  }
+
+  journal = place(planned, BitSet.new(), 1, 10)
+  expect journal.blocks.size == 3 and load(written(journal), journal.location()) == planned
+}

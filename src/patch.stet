@@ -2,9 +2,17 @@
 import bytes { Bytes }
 import ./ext2/superblock { Block, BlockSize, superblock_at, superblock_size }
 
+pub const tail_size = 12
+pub type Tail = [u8; tail_size]
+
 // Each block is given without the zeros at its end, since most bookkeeping blocks are nearly empty.
-pub data Patch { block_size: BlockSize, superblock: List<u8>, blocks: Map<Block, List<u8>> }
-  where superblock.size == superblock_size
+// One that ends with a checksum has its last bytes in `tails`, so that it's just as small.
+pub data Patch {
+  block_size: BlockSize,
+  superblock: List<u8>,
+  blocks: Map<Block, List<u8>>,
+  tails: Map<Block, Tail> = Map(),
+} where superblock.size == superblock_size
 
 pub Patch is Bytes { is_saved = true }
 
@@ -22,6 +30,9 @@ pub fn Patch.overlay(self, at: Size, edit raw: [u8]) {
     start = block * @block_size - at
     raw[max(start, 0)..min(start + @block_size, raw.size)].fill(0)
     copy_overlap(contents, start, edit raw)
+    if @tails.get(block) is some(tail) {
+      copy_overlap(tail, start + @block_size - tail_size, edit raw)
+    }
   }
 
   copy_overlap(@superblock, superblock_at - at, edit raw)
@@ -36,11 +47,13 @@ fn copy_overlap(source: [u8], start: Int, edit target: [u8]) {
 
 test "any part of the devices can be previewed" (at: u16, size: u16) {
   blocks = Map.of_pairs([(Block(3), copy "abc".bytes)])
-  patch = Patch { block_size: 1024, superblock: List.filled(1024, u8(5)), blocks }
+  tails = Map.of_pairs([(Block(3), [u8(7); tail_size])])
+  patch = Patch { block_size: 1024, superblock: List.filled(1024, u8(5)), blocks, tails }
   var whole = List.filled(1 << 17, u8(9))
   whole[1024..2048].fill(5)
   whole[3072..4096].fill(0)
   whole[3072..3075].copy_from("abc")
+  whole[4084..4096].fill(7)
 
   var raw = List.filled(size, u8(9))
   patch.overlay(at, edit raw)
