@@ -8,7 +8,7 @@ import ./ext2/attributes { AccessList, Id }
 import ./ext2/block_map { Run }
 import ./ext2/fault { Fault }
 import ./ext2/inode { Inode }
-import ./ext2/superblock { Block, InodeNumber, root }
+import ./ext2/superblock { Block, Feature, InodeNumber, root }
 import ./ext2/volume { File, Volume }
 import ./joining { Job }
 import ./owners { Table }
@@ -32,6 +32,13 @@ pub fn check(job: Job, listed: [Change], patch: Patch, devices: Devices) -> Verd
 fn compare(job: Job, listed: [Change], offset: Block, after: Volume) {
   if after.journal?.header != (job.first.journal else job.second.journal)?.header {
     fail Finding { message: "the journal would be lost" }
+  }
+
+  for feature in [Feature.metadata_csum, :extent, :huge_file, :dir_nlink] {
+    had = job.first.superblock.has(feature) or job.second.superblock.has(feature)
+    if had and not after.superblock.has(feature) {
+      fail Finding { message: "{feature.name} would be lost" }
+    }
   }
 
   // The old inode that each new one stands for. A merged folder stands for the first volume's.

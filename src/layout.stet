@@ -9,7 +9,6 @@ import ./space { Space }
 
 pub type Misfit =
   | block_sizes_differ(Size, Size)
-  | has_checksums
   | partial_block
   | too_many_blocks
   | too_many_subfolders
@@ -21,7 +20,6 @@ Misfit is Shown {
     match self {
       :block_sizes_differ(first, second) =>
         "one volume's blocks have {first} bytes, and the other's have {second}"
-      :has_checksums => "a volume with metadata_csum can be read, but not yet merged"
       :partial_block => "the first device doesn't end at the end of a block"
       :too_many_blocks => "together the volumes have more blocks than 32 bits can count"
       :too_many_subfolders =>

@@ -2,11 +2,13 @@
 //
 // The first volume's files are left exactly as they are. The second's keep their data blocks, and
 // get new inodes and pointer blocks. A folder is written out afresh if any of its entries changed,
-// or if it's where the group descriptors grow.
+// or if it's where the group descriptors grow. If only the second has checksums, the first's
+// bookkeeping is written again too, to gain them.
 import bitset { BitSet }
 import ./devices { Devices }
 import ./ext2/attributes
 import ./ext2/block_map { BlockMap, Run }
+import ./ext2/checksum { Sum }
 import ./ext2/extents
 import ./ext2/folder
 import ./ext2/group { Group, Usage }
@@ -20,7 +22,7 @@ import ./joining { Job, Joined }
 import ./journal { TooFewFreeBlocks }
 import ./layout { Layout, Misfit }
 import ./pairing
-import ./patch { Patch, without_trailing_zeros }
+import ./patch { Patch, Tail, tail_size, without_trailing_zeros }
 import ./space { Space }
 
 type Planner {
@@ -29,7 +31,9 @@ type Planner {
   offset: Block,
   block_size: BlockSize,
   descriptors_end: Size,
+  seed: Sum?,
   blocks: Map<Block, List<u8>> = Map(),
+  tails: Map<Block, Tail> = Map(),
 
   // The blocks that go on being used for what they were.
   kept: BitSet,
@@ -87,10 +91,6 @@ pub fn plan(job: Job, joined: Joined, devices: Devices) -> Patch {
   claim if succeeds { result.block_size == job.first.geometry().block_size }
 
   offset = offset_of_second(job, devices)
-  if superblock.joined_has(job.first.superblock, job.second.superblock, :metadata_csum) {
-    fail Misfit.has_checksums
-  }
-
   var shortages = List<TooFewFreeBlocks>()
   for geometry in layout.shapes(
     job.first.geometry(),
@@ -135,6 +135,7 @@ fn plan_shape(
     offset,
     block_size: job.first.geometry().block_size,
     descriptors_end: geometry.first_block() + 1 + geometry.descriptor_blocks(),
+    seed: superblock.joined_seed(job.first.superblock, job.second.superblock),
     kept: both(job.first.data_blocks, job.second.data_blocks, offset),
   }
 
@@ -154,6 +155,7 @@ fn plan_shape(
     block_size: planner.block_size,
     superblock: primary,
     blocks: take planner.blocks,
+    tails: take planner.tails,
   }
 
   journal.check_room(planned, space.spare_count())
@@ -170,26 +172,58 @@ fn Planner.write(edit self, block: Block, bytes: [u8]) {
   @blocks[block] = without_trailing_zeros(bytes)
 }
 
+// Writes a whole block that ends with a checksum.
+fn Planner.write_with_tail(edit self, block: Block, bytes: [u8]) {
+  var tail: Tail = [0; tail_size]
+  tail.copy_from(bytes[@block_size - tail_size..])
+  @tails[block] = tail
+  @write(block, bytes[..@block_size - tail_size])
+}
+
+fn Planner.write_attributes(edit self, block: Block, take bytes: List<u8>) {
+  if @seed is some(seed) { attributes.seal(edit bytes, block, seed) }
+  @write(block, bytes)
+}
+
+fn Planner.first_gains_checksums(self) -> Bool {
+  @seed is not none and not @job.first.superblock.has(:metadata_csum)
+}
+
 fn content_blocks(map: BlockMap, offset: Block) -> List<Block> {
   map.runs.flat_map(run => List.filled_by(run.count, i => Block(offset + run.start + i)))
 }
 
 fn Planner.keep_first(edit self) {
   first = @job.first
-  for block, _ in first.attribute_blocks { @kept.add(block) }
+  gains_checksums = @first_gains_checksums()
+  for block, bytes in first.attribute_blocks {
+    @kept.add(block)
+    if gains_checksums { @write_attributes(block, bytes) }
+  }
+
   for number, file in first.files {
     if file.kind == :folder
-        and (@joined.tree[number] != first.tree[number]
+        and (gains_checksums
+          or @joined.tree[number] != first.tree[number]
           or file.map.has_block_below(@descriptors_end)) {
       @inodes[number] = file.inode
       @folders[number] = content_blocks(file.map, 0)
       continue
     }
 
-    for block in file.map.pointer_blocks { @kept.add(block) }
+    @keep_map(number, file.inode, file.map)
     if file.kind == :folder {
       for block in content_blocks(file.map, 0) { @kept.add(block) }
     }
+  }
+}
+
+// Keeps the pointer blocks of one of the first's inodes. Only extents have checksums to gain.
+fn Planner.keep_map(edit self, number: InodeNumber, owner: Inode, map: BlockMap) {
+  if owner.has_extents() and @first_gains_checksums() {
+    @inodes[number] = @with_shifted_map(number, owner, map, 0)
+  } else {
+    for block in map.pointer_blocks { @kept.add(block) }
   }
 }
 
@@ -212,7 +246,7 @@ fn Planner.carry_second(edit self) {
     if file.kind == :folder {
       @folders[number] = content_blocks(file.map, @offset)
     } else if carried.has_block_map() {
-      @shift_map(edit carried, file.map)
+      carried = @with_shifted_map(number, carried, file.map, @offset)
     }
 
     @inodes[number] = carried
@@ -222,7 +256,7 @@ fn Planner.carry_second(edit self) {
     var bytes = copy second.attribute_blocks[block]
     attributes.translate_block(edit bytes, id => owners.translate(id))
     attributes.set_references(edit bytes, u32(count))
-    @write(block + @offset, bytes)
+    @write_attributes(block + @offset, bytes)
     @kept.add(block + @offset)
   }
 }
@@ -240,16 +274,13 @@ fn Planner.keep_journal(edit self) {
       if block >= @descriptors_end { @kept.add(block) }
     }
 
-    if not ours.map.has_block_below(@descriptors_end) {
-      for block in ours.map.pointer_blocks { @kept.add(block) }
-    }
-
     @inodes[journal_inode] = ours.inode
+    if not ours.map.has_block_below(@descriptors_end) {
+      @keep_map(journal_inode, ours.inode, ours.map)
+    }
   } else if @job.second.journal is some(theirs) {
     for block in content_blocks(theirs.map, @offset) { @kept.add(block) }
-    var carried = copy theirs.inode
-    @shift_map(edit carried, theirs.map)
-    @inodes[journal_inode] = carried
+    @inodes[journal_inode] = @with_shifted_map(journal_inode, theirs.inode, theirs.map, @offset)
   }
 }
 
@@ -270,25 +301,38 @@ fn Planner.move_journal(edit self, edit space: Space) {
     @write(block, if position == 0 { ours.header[..] } else { [] })
   }
 
-  @inodes[journal_inode] = @with_new_map(ours.inode, map, edit space)
+  @inodes[journal_inode] = @with_new_map(journal_inode, ours.inode, map, edit space)
 }
 
-fn Planner.with_new_map(edit self, take owner: Inode, map: BlockMap, edit space: Space) -> Inode {
+fn Planner.with_new_map(
+  edit self,
+  number: InodeNumber,
+  take owner: Inode,
+  map: BlockMap,
+  edit space: Space,
+) -> Inode {
   encoded = @encode_map(owner, map.runs, () => space.take_block(none) else fail Misfit.no_room)
-  @attach(edit owner, encoded, map.content_count())
+  @attach(number, edit owner, encoded, map.content_count())
   owner
 }
 
 // The pointer blocks are rewritten where they are. Any that aren't needed are freed.
-fn Planner.shift_map(edit self, edit carried: Inode, map: BlockMap) {
+fn Planner.with_shifted_map(
+  edit self,
+  number: InodeNumber,
+  take owner: Inode,
+  map: BlockMap,
+  offset: Block,
+) -> Inode {
   var reused = 0
-  encoded = @encode_map(carried, block_map.shifted(map.runs, @offset), () => {
+  encoded = @encode_map(owner, block_map.shifted(map.runs, offset), () => {
     reused += 1
-    map.pointer_blocks[reused - 1] + @offset
+    map.pointer_blocks[reused - 1] + offset
   })
 
   for (block, _) in encoded.pointer_blocks { @kept.add(block) }
-  @attach(edit carried, encoded, map.content_count())
+  @attach(number, edit owner, encoded, map.content_count())
+  owner
 }
 
 // A file keeps the kind of map that it had.
@@ -305,10 +349,22 @@ fn Planner.encode_map<E>(
   }
 }
 
-fn Planner.attach(edit self, edit owner: Inode, take map: block_map.Encoded, content_count: Size) {
+fn Planner.attach(
+  edit self,
+  number: InodeNumber,
+  edit owner: Inode,
+  take map: block_map.Encoded,
+  content_count: Size,
+) {
   owner.set_slots(map.slots)
   owner.charge_for(content_count + map.pointer_blocks.size, @block_size)
-  for (block, bytes) in take map.pointer_blocks { @blocks[block] = bytes }
+  for (block, bytes) in take map.pointer_blocks {
+    if owner.has_extents() and @seed is some(seed) {
+      @write_with_tail(block, extents.sealed(bytes, @block_size, owner.seed(number, seed)))
+    } else {
+      @blocks[block] = bytes
+    }
+  }
 }
 
 // Returns the groups of both volumes, at their new addresses.
@@ -340,10 +396,17 @@ fn Planner.write_folders(edit self, edit space: Space) {
   for number, old_blocks in replace(edit @folders, Map()) {
     listing = @joined.tree[number]
     var map = BlockMap {}
-    for position, bytes in folder.encode(number, listing, @block_size, inner => @kind_of(inner)) {
+    seed = @seed.map(volume_seed => @inodes[number].seed(number, volume_seed))
+    for position, bytes in folder.encode(
+      number,
+      listing,
+      @block_size,
+      inner => @kind_of(inner),
+      seed,
+    ) {
       block = space.take_block(old_blocks.get(position)) else fail Misfit.no_room
       map.add(position, block)
-      @write(block, bytes)
+      if seed is none { @write(block, bytes) } else { @write_with_tail(block, bytes) }
     }
 
     links = 2 + listing.entries.count((_, inner) => @joined.tree.has(inner))
@@ -353,7 +416,7 @@ fn Planner.write_folders(edit self, edit space: Space) {
     changed.set_links(u16(if links > max_links { uncounted_links } else { links }))
     changed.set_size(u64(map.end() * @block_size))
     changed.drop_index()
-    @inodes[number] = @with_new_map(changed, map, edit space)
+    @inodes[number] = @with_new_map(number, changed, map, edit space)
   }
 }
 
@@ -389,6 +452,7 @@ fn Planner.write_tables(edit self, found: Layout, devices: Devices) {
         raw = @inode(number)?.raw else return  // The other reserved inodes are left empty.
         at = (number - first_inode) * inode_size
         wanted[at..at + raw.size].copy_from(raw)
+        if @seed is some(seed) { inode.seal(edit wanted[at..at + inode_size], number, seed) }
       })
 
       if wanted != stored[i * @block_size..(i + 1) * @block_size] {
@@ -409,8 +473,10 @@ fn Planner.write_groups(edit self, found: Layout, used: BitSet) -> List<u8> {
     start = geometry.group_start(index)
     size = geometry.blocks_in_group(index)
     first_inode = index * per_group + 1
-    @write(place.block_bitmap, group.bitmap(used, start, size, @block_size))
-    @write(place.inode_bitmap, group.bitmap(used_inodes, first_inode, per_group, @block_size))
+    block_bitmap = group.bitmap(used, start, size, @block_size)
+    inode_bitmap = group.bitmap(used_inodes, first_inode, per_group, @block_size)
+    @write(place.block_bitmap, block_bitmap)
+    @write(place.inode_bitmap, inode_bitmap)
 
     usage = Usage {
       free_blocks: size - used.count_in(start, start + size),
@@ -419,6 +485,11 @@ fn Planner.write_groups(edit self, found: Layout, used: BitSet) -> List<u8> {
     }
 
     place.add_descriptor(usage, edit descriptors)
+    if @seed is some(seed) {
+      at = index * geometry.descriptor_size
+      group.seal(edit descriptors[at..], index, block_bitmap, inode_bitmap, geometry, seed)
+    }
+
     free.blocks += usage.free_blocks
     free.inodes += usage.free_inodes
   }

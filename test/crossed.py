@@ -43,7 +43,8 @@ assert merge().stderr == b"these volumes were already joined\n"
 expect_refused("d.img")
 
 # They also do once a journal has been added or removed.
-for kind, tunings in [("ext2", ["-j"]), ("ext3", ["-O ^has_journal", "-j"])]:
+for kind, tunings in [("ext2", ["-j"]), ("ext3", ["-O ^has_journal", "-j"]),
+                      ("ext4", ["-O ^has_journal", "-j"])]:
     for image, letter in zip("abcd", "wxyz"):
         make_volume(f"{image}.img", f"-t {kind}", {f"/{letter}": letter.encode()})
     merge()

@@ -3,9 +3,11 @@
 import itertools
 from images import *
 
-KINDS = ["-t ext2", "-t ext3", "-t ext3 -O extent,huge_file,dir_nlink,extra_isize",
-         "-t ext4 -O ^metadata_csum,uninit_bg"]
-KEPT = {"has_journal", "extent", "huge_file", "dir_nlink"}
+KINDS = ["-t ext2", "-t ext3", "-t ext4"]
+VARIANTS = ["-t ext4 -O metadata_csum_seed", "-t ext4 -O ^metadata_csum,uninit_bg",
+            "-t ext4 -O ^has_journal,^64bit,^flex_bg -I 128",
+            "-t ext2 -O metadata_csum", "-t ext3 -O extent,huge_file,dir_nlink,extra_isize"]
+KEPT = {"has_journal", "metadata_csum", "extent", "huge_file", "dir_nlink"}
 write_owners("user 500 700\n")
 
 
@@ -35,6 +37,10 @@ def join(first, second):
 
 for first, second in itertools.product(KINDS, KINDS):
     join(first, second)
+
+for variant in VARIANTS:
+    join(variant, "-t ext4")
+    join("-t ext4", variant)
 
 for kind in KINDS[1:]:
     join(f"{kind} -J size=4", f"{kind} -J size=8")

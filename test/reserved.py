@@ -3,7 +3,7 @@
 from images import *
 
 K, M = 1 << 10, 1 << 20
-OPTIONS = "-t ext4 -O ^metadata_csum,uninit_bg -b 4096 -g 4096 -E nodiscard,lazy_itable_init=1"
+OPTIONS = "-t ext4 -b 4096 -g 4096 -E nodiscard,lazy_itable_init=1"
 write_owners()
 write("r", b"hello\n")
 with open("s", "wb") as scattered:
@@ -24,10 +24,14 @@ def expect_contents(*devices):
 
 
 # With the smaller size, all that's reserved is past the file's end.
-for device, offset, size in [("b.img", 16384, 409_600), ("b.img", 16384, 6), ("a.img", 0, 409_600)]:
+for device, size, options in [
+    ("b.img", 409_600, ""), ("b.img", 6, ""), ("a.img", 409_600, ""),
+    ("b.img", 409_600, "-O ^metadata_csum,uninit_bg"), ("a.img", 409_600, "-O ^metadata_csum,uninit_bg"),
+]:
+    offset = 16384 if device == "b.img" else 0
     for image in ["a.img", "b.img"]:
         write(image, b"\xa5" * 64 * M)
-        run("mke2fs", "-qF", *OPTIONS.split(), image)
+        run("mke2fs", "-qF", *OPTIONS.split(), *options.split() * (image == device), image)
     debugfs(device, ["write r r", "fallocate r 1 99", f"sif r size {size}", "write s s"], writes=True)
     assert b"[INODE_UNINIT, BLOCK_UNINIT]" in run("dumpe2fs", device).stdout
     assert b" 2/ 2 " in debugfs(device, ["dump_extents /s"])

@@ -5,7 +5,7 @@ from images import *
 write_owners()
 write("change", b"c" * 4096)
 
-for kind, opening in [("-t ext3", "jo")]:
+for kind, opening in [("-t ext3", "jo"), ("-t ext4", "jo"), ("-t ext4", "jo -c")]:
     for device in ["b.img", "a.img"]:
         for image in ["a.img", "b.img"]:
             make_volume(image, kind, {"/x": b"text"})

@@ -77,6 +77,10 @@ pub fn is_sealed(block: [u8], address: Block, volume_seed: Sum) -> Bool {
   block.load_le32(checksum_at) == checksum(block, address, volume_seed)
 }
 
+pub fn seal(edit block: [u8], address: Block, volume_seed: Sum) {
+  block.store_le32(checksum_at, checksum(block, address, volume_seed))
+}
+
 fn parse(raw: [u8], entries_at: Size, values_from: Size) -> Attributes? {
   var found = Attributes {}, at = entries_at
   while (try raw.le32(at)) != 0 {

@@ -32,6 +32,15 @@ pub fn is_sealed(node: [u8], inode_seed: Sum) -> Bool {
   node.le32(at) is some(stored) and stored == inode_seed.add(node[..at]).value
 }
 
+// Returns the whole block for a node that `encode` made.
+pub fn sealed(node: [u8], block_size: BlockSize, inode_seed: Sum) -> List<u8> {
+  var block = copy node
+  block.grow_to(block_size, 0)
+  at = checksum_at(block)
+  block.store_le32(at, inode_seed.add(block[..at]).value)
+  block
+}
+
 // A node that's still to be read, and what the one above says of it.
 type Branch { position: Size, block: Block, depth: Int }
 

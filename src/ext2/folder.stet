@@ -105,25 +105,36 @@ fn is_name(name: [u8]) -> Bool {
     and not name.has(0)
 }
 
-type Packer { block_size: BlockSize, blocks: List<List<u8>> = [], last_record_at: Size = 0 }
+type Packer { room: Size, blocks: List<List<u8>> = [], last_record_at: Size = 0 }
 
-// Returns the folder's blocks, with no index. Each is given without the unused room at its end.
+// Returns the folder's blocks, with no index. Each is given without the unused room at its end,
+// unless there's a seed for it to end with a checksum.
 pub fn encode(
   number: InodeNumber,
   folder: Folder,
   block_size: BlockSize,
   kind_of: fn(InodeNumber) -> Kind,
+  inode_seed: Sum? = none,
 ) -> List<List<u8>> {
-  var packer = Packer { block_size }
+  var packer = Packer { room: if inode_seed is none { block_size } else { block_size - tail_size } }
   packer.add(".", number, :folder)
   packer.add("..", folder.parent, :folder)
   for name, target in folder.entries { packer.add(name, target, kind_of(target)) }
+  if inode_seed is some(seed) {
+    for edit block in packer.blocks {
+      block.grow_to(block_size - tail_size, 0)
+      sum = seed.add(block)
+      block.extend(tail_start)
+      block.put_le32(sum.value)
+    }
+  }
+
   take packer.blocks
 }
 
 // The last record in a block always claims the rest of it, until another is added.
 fn Packer.add(edit self, name: [u8], target: InodeNumber, kind: Kind) {
-  if edit @blocks.last() is some(last) and last.size + record_size(name) <= @block_size {
+  if edit @blocks.last() is some(last) and last.size + record_size(name) <= @room {
     last.store_le16(@last_record_at + 4, u16(last.size - @last_record_at))
   } else {
     @blocks.push([])
@@ -132,7 +143,7 @@ fn Packer.add(edit self, name: [u8], target: InodeNumber, kind: Kind) {
   edit block = @blocks[@blocks.size - 1]
   @last_record_at = block.size
   block.put_le32(u32(target))
-  block.put_le16(u16(@block_size - @last_record_at))
+  block.put_le16(u16(@room - @last_record_at))
   block.extend([u8(name.size), kind.code])
   block.extend(name)
   block.grow_to(@last_record_at + record_size(name), 0)

@@ -3,7 +3,7 @@ import bitset { BitSet }
 import crc
 import ./checksum { Sum }
 import ./fault { Fault }
-import ./superblock { Block, BlockSize, Superblock, short_descriptor_size }
+import ./superblock { Block, BlockSize, Geometry, Superblock, short_descriptor_size }
 
 const flags_at = 18
 const block_bitmap_sum_at = 24
@@ -19,6 +19,7 @@ const inode_bitmap_sum_high_at = 58
 
 const no_inodes_flag: u16 = 1
 const no_block_bitmap_flag: u16 = 2
+const cleared_table_flag: u16 = 4
 
 const crc16 = crc.Crc.of(0xa001)
 
@@ -117,6 +118,30 @@ pub fn Group.add_descriptor(self, usage: Usage, edit descriptors: List<u8>) {
   }
 
   descriptors.grow_to(end, 0)
+}
+
+// Gives a short descriptor its own checksum and those of its bitmaps, and says that its table is
+// clear.
+pub fn seal(
+  edit descriptor: [u8],
+  index: Size,
+  blocks: [u8],
+  inodes: [u8],
+  geometry: Geometry,
+  seed: Sum,
+) {
+  require descriptor.size == short_descriptor_size
+
+  descriptor.store_le16(flags_at, cleared_table_flag)
+  descriptor.store_le16(
+    block_bitmap_sum_at,
+    u16.wrap(bitmap_checksum(blocks, geometry.blocks_per_group, seed)),
+  )
+  descriptor.store_le16(
+    inode_bitmap_sum_at,
+    u16.wrap(bitmap_checksum(inodes, geometry.inodes_per_group, seed)),
+  )
+  descriptor.store_le16(checksum_at, descriptor_checksum(descriptor, index, seed))
 }
 
 // Returns a block with a bit for each of `count` numbers. The bits after them are set, so that

@@ -96,6 +96,14 @@ pub fn Inode.is_sealed(self, number: InodeNumber, volume_seed: Sum) -> Bool {
   (u32(@raw.load_le16(checksum_at)) | (u32(high) << 16)) == @checksum(number, volume_seed)
 }
 
+// `raw` is the inode's whole place in its table.
+pub fn seal(edit raw: [u8], number: InodeNumber, volume_seed: Sum) {
+  stored = Inode(raw)
+  sum = stored.checksum(number, volume_seed)
+  raw.store_le16(checksum_at, u16.wrap(sum))
+  if stored.has_long_checksum() { raw.store_le16(checksum_high_at, u16(sum >> 16)) }
+}
+
 // Whether these bytes of an inode table are a file's.
 pub fn is_in_use(raw: [u8]) -> Bool {
   require raw.size >= base_size
@@ -233,7 +241,8 @@ pub fn Inode.has_same_fixed_fields(self, other: Inode) -> Bool {
     (generation_at, attribute_block_at),
     (size_high_at + 4, sectors_high_at),
     (attribute_block_high_at, user_high_at),
-    (group_high_at + 2, @fields_end()),
+    (checksum_at + 2, min(checksum_high_at, @fields_end())),
+    (min(checksum_high_at + 2, @fields_end()), @fields_end()),
   ]
 
   fixed.all(((from, to)) => @raw.slice(from, to) == other.raw.slice(from, to))

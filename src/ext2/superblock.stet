@@ -230,6 +230,13 @@ pub fn check_legible(raw: [u8]) {
 
 pub fn checksum(raw: [u8]) -> u32 { Sum {}.add(raw[..checksum_at]).value }
 
+// Gives it the right checksum, if it has metadata_csum.
+pub fn seal(edit raw: [u8]) {
+  if not has_feature(raw, :metadata_csum) { return }
+  raw[checksum_kind_at] = crc32c_kind
+  raw.store_le32(checksum_at, checksum(raw))
+}
+
 fn unsupported_features(raw: [u8]) -> List<Text> {
   var names = List<Text>()
   for (word_at, letter) in [(compatible_at, 'C'), (incompatible_at, 'I'), (read_only_at, 'R')] {
@@ -340,9 +347,16 @@ pub fn joined_has(first: Superblock, second: Superblock, feature: Feature) -> Bo
     :flex_bg | :sparse_super2 => true
     :resize_inode => false    // Its spare blocks are where the descriptors grow.
     :wide_addresses => false  // Short descriptors can address every block, and grow half as far.
-    :uninit_bg => false       // Every group is written out.
+    :metadata_csum_seed => first.has(feature) and first.has(:metadata_csum)
+    :uninit_bg => false  // Every group is written out.
     else => first.has(feature) or second.has(feature)
   }
+}
+
+// If the first has checksums, its seed is kept, so those of its blocks that stay are still right.
+pub fn joined_seed(first: Superblock, second: Superblock) -> Sum? {
+  if not joined_has(first, second, :metadata_csum) { return none }
+  first.seed() else Sum {}.add(first.id())
 }
 
 // Returns the joined volume's superblock. Its label, its id and its settings are the first's.
@@ -383,6 +397,7 @@ pub fn joined(
     set_feature(edit raw, feature, joined_has(first, second, feature))
   }
 
+  seal(edit raw)
   raw
 }
 
@@ -401,5 +416,6 @@ fn set_journal(edit raw: [u8], spare_copy: List<u8>?) {
 pub fn backup(raw: [u8], group: Size) -> List<u8> {
   var bytes = copy raw
   bytes.store_le16(own_group_at, u16(min(group, 0xffff)))
+  seal(edit bytes)
   bytes
 }
