@@ -4,9 +4,10 @@ import itertools
 from images import *
 
 KINDS = ["-t ext2", "-t ext3", "-t ext4"]
-VARIANTS = ["-t ext4 -O metadata_csum_seed", "-t ext4 -O ^metadata_csum,uninit_bg",
+VARIANTS = ["-t ext4 -O orphan_file,metadata_csum_seed", "-t ext4 -O ^metadata_csum,uninit_bg",
             "-t ext4 -O ^has_journal,^64bit,^flex_bg -I 128",
-            "-t ext2 -O metadata_csum", "-t ext3 -O extent,huge_file,dir_nlink,extra_isize"]
+            "-t ext3 -O orphan_file", "-t ext2 -O metadata_csum",
+            "-t ext3 -O extent,huge_file,dir_nlink,extra_isize"]
 KEPT = {"has_journal", "metadata_csum", "extent", "huge_file", "dir_nlink"}
 write_owners("user 500 700\n")
 

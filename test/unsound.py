@@ -45,7 +45,7 @@ def number(pattern, text):
     return int(re.search(pattern, text)[1])
 
 
-for options in ["", "-O ^64bit,metadata_csum_seed -I 128"]:
+for options in ["-O orphan_file", "-O orphan_file,^64bit,metadata_csum_seed -I 128"]:
     make_image("b.img", "files", 16 << 20, f"-b 1024 {options}", "ext4")
     debugfs("b.img", ["ea_set -f value /payroll user.branch", "jo -c", "jc"], writes=True)
     run("e2fsck", "-fyD", "b.img", codes=(0, 1))
@@ -75,6 +75,7 @@ for options in ["", "-O ^64bit,metadata_csum_seed -I 128"]:
         (block("bmap /indexed 0") + 36, "the folder"),
         (block(f"bmap /indexed {index_node}") + 16, "the folder"),
         (block("stat /payroll", rb"File ACL: (\d+)") + 1000, "attribute block"),
+        (block("bmap <12> 1") + 500, "its orphan file"),
         (block("bmap <8> 0") + 500, "its journal"),
     ]:
         print(options, what)

@@ -4,6 +4,7 @@ pub type Fault =
   | not_ext2
   | not_clean
   | not_replayed
+  | has_orphans
   | unsupported(Text)
   | damaged(Text)
   | wrong_checksum(Text)
@@ -16,6 +17,8 @@ Fault is Shown {
       :not_clean => "it's mounted, or wasn't unmounted cleanly (unmount it, and run e2fsck)"
       :not_replayed =>
         "it's mounted, or its journal has changes still to be replayed (unmount it, and run e2fsck)"
+      :has_orphans =>
+        "it has orphan_present, or its orphan_file isn't empty (unmount it, and run e2fsck)"
       :unsupported(what) => "it has {what}, which isn't supported"
       :damaged(what) => "it's damaged: {what} (run e2fsck)"
       :wrong_checksum(what) => "it's damaged: {what} has the wrong checksum (run e2fsck)"

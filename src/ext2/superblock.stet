@@ -59,6 +59,7 @@ const checksum_kind_at = 373
 const overhead_at = 584
 const backup_groups_at = 588
 const seed_at = 624
+const orphan_inode_at = 640
 pub const checksum_at = 1020
 
 const journal_copy_at = 268
@@ -79,6 +80,7 @@ pub table Feature    | word_at: Size   | bit: u32 {
   resize_inode       | compatible_at   | 0x10
   dir_index          | compatible_at   | 0x20
   sparse_super2      | compatible_at   | 0x200
+  orphan_file        | compatible_at   | 0x1000
   filetype           | incompatible_at | 0x2
   needs_recovery     | incompatible_at | 0x4
   extent             | incompatible_at | 0x40
@@ -102,7 +104,6 @@ const other_features: List<(Size, u32, Text)> = [
   (compatible_at, 0x100, "snapshot_bitmap"),
   (compatible_at, 0x400, "fast_commit"),
   (compatible_at, 0x800, "stable_inodes"),
-  (compatible_at, 0x1000, "orphan_file"),
   (incompatible_at, 0x1, "compression"),
   (incompatible_at, 0x8, "journal_dev"),
   (incompatible_at, 0x10, "meta_bg"),
@@ -218,6 +219,7 @@ pub fn check_legible(raw: [u8]) {
   if raw.size != superblock_size or raw.load_le16(magic_at) != magic { fail Fault.not_ext2 }
   match unsupported_features(raw) {
     [] => {}
+    ["orphan_present"] => fail Fault.has_orphans
     [name] => fail Fault.unsupported("the feature {name}")
     names => fail Fault.unsupported("the set of features {names.join(", ")}")
   }
@@ -291,6 +293,11 @@ pub fn Superblock.seed(self) -> Sum? {
   if @has(:metadata_csum_seed) { Sum { value: @raw.load_le32(seed_at) } } else { Sum {}.add(@id()) }
 }
 
+pub fn Superblock.orphan_inode(self) -> InodeNumber? {
+  number = @raw.load_le32(orphan_inode_at)
+  if @has(:orphan_file) and number != 0 { Int(number) } else { none }
+}
+
 // Whether the group starts with the superblock or a backup of it.
 pub fn Superblock.is_in_group(self, group: Int) -> Bool {
   if group == 0 { return true }
@@ -348,7 +355,8 @@ pub fn joined_has(first: Superblock, second: Superblock, feature: Feature) -> Bo
     :resize_inode => false    // Its spare blocks are where the descriptors grow.
     :wide_addresses => false  // Short descriptors can address every block, and grow half as far.
     :metadata_csum_seed => first.has(feature) and first.has(:metadata_csum)
-    :uninit_bg => false  // Every group is written out.
+    :orphan_file => false  // It's empty, and Linux can do without one.
+    :uninit_bg => false    // Every group is written out.
     else => first.has(feature) or second.has(feature)
   }
 }
@@ -378,6 +386,7 @@ pub fn joined(
     (free_blocks_at, free.blocks),
     (free_inodes_at, free.inodes),
     (inodes_per_group_at, geometry.inodes_per_group),
+    (orphan_inode_at, 0),
     (overhead_at, 0),  // Linux works it out again.
     (backup_groups_at, backup_groups.get(0) else 0),
     (backup_groups_at + 4, backup_groups.get(1) else 0),

@@ -56,6 +56,7 @@ test "a volume that a merge could harm is refused" {
   expect parse(sample_with(56, 0)) fails Fault.not_ext2
   expect parse(sample_with(56, each(0xef53, 0x3_ef53))) fails Fault.not_clean
   expect parse(sample_with(96, 6)) fails Fault.not_replayed
+  expect parse(sample_with(100, 0x1_0003)) fails Fault.has_orphans
 }
 
 test "a journal has to be in the volume's own reserved inode" {

@@ -10,6 +10,7 @@ import ./fault { Fault }
 import ./folder { Folder, Tree }
 import ./group { BitmapSum, Descriptor, Group }
 import ./inode { Inode, Kind }
+import ./orphans
 import ./superblock {
   Block, BlockSize, Geometry, InodeNumber, Superblock, first_ordinary_inode, root,
 }
@@ -61,7 +62,8 @@ pub fn Volume.geometry(self) -> Geometry { @superblock.geometry }
 
 // The root is the only file that has a reserved inode.
 pub fn Volume.free_inodes(self) -> Int {
-  @geometry().inode_count() - (first_ordinary_inode - 1) - (@files.size - 1)
+  orphan_inodes = Int(@superblock.orphan_inode() is not none)
+  @geometry().inode_count() - orphan_inodes - (first_ordinary_inode - 1) - (@files.size - 1)
 }
 
 // Visits the attributes in the inode, and then those in its block.
@@ -192,6 +194,7 @@ fn Reader.read_groups(edit self) -> List<Descriptor> {
 
 fn Volume.read_inodes(edit self, edit reader: Reader, index: Size, inode_table: [u8]) {
   geometry = @geometry()
+  orphan_inode = @superblock.orphan_inode()
   for slot in 0..inode_table.size / geometry.inode_size {
     number = index * geometry.inodes_per_group + slot + 1
     raw = inode_table[slot * geometry.inode_size..(slot + 1) * geometry.inode_size]
@@ -201,6 +204,8 @@ fn Volume.read_inodes(edit self, edit reader: Reader, index: Size, inode_table: 
       if raw[..inode.base_size].any(byte => byte != 0) {
         read_reserved(edit reader, number, reader.inode(number, raw))
       }
+    } else if number == orphan_inode {
+      read_orphans(edit reader, number, reader.inode(number, raw))
     } else if inode.is_in_use(raw) {
       @read_file(edit reader, number, reader.inode(number, raw))
     }
@@ -229,6 +234,20 @@ fn read_journal(edit reader: Reader, take found: Inode) -> VolumeJournal {
 
   header = reader.view.read(map.runs[0].start * block_size, volume_journal.header_size)
   VolumeJournal(found, map, header, block_size)
+}
+
+fn read_orphans(edit reader: Reader, number: InodeNumber, found: Inode) {
+  map = reader.read_map(number, found)
+  if not is_plain_and_full(found, map, reader.geometry.block_size) {
+    fail Fault.damaged("its orphan file can't be read")
+  }
+
+  inode_seed = reader.seed.map(seed => found.seed(number, seed))
+  for run in map.runs {
+    for block in run.start..run.start + run.count {
+      orphans.check_empty(reader.load(block, 1), block, inode_seed)
+    }
+  }
 }
 
 // A file that holds bookkeeping is like this. It may have blocks past its end, as any file may.
@@ -347,6 +366,7 @@ fn Volume.check_bitmaps(self, reader: Reader, descriptors: [Descriptor], group_b
   var used_inodes = BitSet.new()
   _ = used_inodes.add_range(1, first_ordinary_inode)
   for number, _ in @files { used_inodes.add(number) }
+  if @superblock.orphan_inode() is some(number) { used_inodes.add(number) }
 
   for index, found in descriptors {
     start = @geometry().group_start(index)
