@@ -139,3 +139,13 @@ test "a reserved block that would count as written is caught" {
   expect findings_of(image([]), theirs, (edit planned, edit _) => planned.blocks[6][256 + 57] = 0)
     == "/r would have other contents"
 }
+
+test "a feature or a journal that would be lost is caught" {
+  theirs = image([], Shape { read_only_features: samples.dir_nlink, journal_blocks: 2 })
+  expect findings_of(image([]), theirs, (edit planned, edit _) => planned.superblock[100] = 0)
+    == "dir_nlink would be lost"
+
+  header = Fs.files["b"][9 * 1024..][..24]
+  expect findings_of(image([]), theirs, (edit planned, edit _) => planned.blocks[73] = copy header)
+    == "the journal would be lost"
+}

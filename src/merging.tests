@@ -9,9 +9,10 @@ with Fs, Disk, FileInfo, FileControl = FakeDisk.new()
 
 const long_text: Text = List.filled_by(3000, i => "{i} ").join("")
 
-fn save_samples() {
-  io.save("a", image([file("/d/same", "one"), file("/d/a", long_text)]))
+fn save_samples(first: Shape = Shape {}, second: Shape = Shape {}) {
+  io.save("a", image([file("/d/same", "one"), file("/d/a", long_text)], first))
   io.save("b", image([file("/d/same", "two"), file("/e/b", long_text)], Shape {
+    ..second,
     id: 2,
     inode_size: 256,
   }))
@@ -125,6 +126,42 @@ test "those power cuts reach past the last write" {
   save_samples()
   Disk.power_loss_after = 31
   merge("a", "b")
+}
+
+test "with ext4 too, power cuts lose nothing, and leave no superblock with a wrong checksum" {
+  (plain, ext4) = (Shape {}, Shape {}.as_ext4())
+  (first, second) = each((ext4, ext4), (plain, ext4), (ext4, plain))
+  save_samples(first, second)
+  seed = each(0..3)
+  last_cut = 36
+  for changes_allowed in [each(0..=last_cut), each(1, 6)] {
+    Disk.power_loss_after = changes_allowed
+    merge("a", "b") catch io.Error(_) { expect changes_allowed != last_cut }
+    Disk.restart(seed)
+    for device in ["a", "b"] {
+      raw = copy Fs.files[device][1024..2048]
+      expect not superblock.has_feature(raw, :metadata_csum)
+        or raw.load_le32(1020) == superblock.checksum(raw)
+    }
+  }
+
+  merge("a", "b")
+  Disk.restart(0)
+  expect_merged()
+}
+
+test "an unfinished merge isn't finished if a checksum or the volume's journal has gone wrong" {
+  save_samples(Shape {}.as_ext4(), Shape {}.as_ext4())
+  before_merge = volume_of(Fs.files["a"])
+  interrupt("a", "b", marked: "a")
+  (at, words) = each(
+    (before_merge.files[13].map.pointer_blocks[0] * 1024 + 500, "the wrong checksum"),
+    (9 * 1024 + 31, "to be replayed"),
+  )
+  Fs.files["a"][at] ^= 1
+  before = copy Fs.files
+  expect merge("a", "b") fails Unusable { reason, .. } and reason.contains(words)
+  expect Fs.files == before
 }
 
 test "an unfinished merge goes on only with the same devices, in the same order" {

@@ -3,6 +3,7 @@ import io
 import system { FakeDisk }
 import ./browse
 import ./changes
+import ./clashes { Side }
 import ./devices
 import ./ext2/volume
 import ./joining { Policy }
@@ -21,7 +22,27 @@ type Extra = Int where 0 <= it <= 70
 
 data Drawn { parts: [Part; 3], depth: Depth, is_folder: Bool, is_long: Bool, is_recent: Bool }
 
-data DrawnVolume { items: List<Drawn>, extra_blocks: Extra, has_large_inodes: Bool }
+data DrawnVolume {
+  items: List<Drawn>,
+  extra_blocks: Extra,
+  has_large_inodes: Bool,
+  has_journal: Bool,
+  has_extents: Bool,
+  has_checksums: Bool,
+  has_unwritten_block: Bool,  // It's the second block of each long file, if there are extents.
+}
+
+fn DrawnVolume.unwritten(self) -> List<Int> {
+  if @has_extents and @has_unwritten_block { [1] } else { [] }
+}
+
+fn visible(item: Item) -> samples.Content {
+  if item.content is :file(text) and text.size > 2048 and item.unwritten == [1] {
+    return :file(text[..1024] + "\0".repeat(1024) + text[2048..])
+  }
+
+  item.content
+}
 
 // Lists every folder too, and leaves out what would be inside a file or is there already.
 fn items_of(drawn: DrawnVolume, label: Str) -> Map<Text, Item> {
@@ -35,6 +56,7 @@ fn items_of(drawn: DrawnVolume, label: Str) -> Map<Text, Item> {
         path,
         content: if entry.is_folder or level + 1 < entry.depth { :folder } else { :file(text) },
         modified: u32(Int(entry.is_recent)),
+        unwritten: drawn.unwritten(),
       })
 
       if item.content is not :folder { break }
@@ -50,6 +72,9 @@ fn image_of(drawn: DrawnVolume, label: Str) -> List<u8> {
     blocks: 230 + drawn.extra_blocks,
     blocks_per_group: 160,
     inode_size,
+    journal_blocks: if drawn.has_journal { 5 } else { 0 },
+    has_extents: drawn.has_extents,
+    read_only_features: if drawn.has_checksums { samples.metadata_csum } else { 0 },
   })
 }
 
@@ -115,7 +140,7 @@ test "a merge matches the model" (ours: DrawnVolume, theirs: DrawnVolume, policy
   for (side, items) in [("first", first), ("second", second)] {
     for path, item in items {
       new_path = model_path(path, side, first, second, policy)
-      contents[new_path] = item.content
+      contents[new_path] = visible(item)
       if new_path != path { moves.push("{side}\t{path}\t{new_path}") }
     }
   }
@@ -127,6 +152,11 @@ test "a merge matches the model" (ours: DrawnVolume, theirs: DrawnVolume, policy
     == moves.sorted()
   expect_data_untouched("a", image_of(ours, "first"))
   expect_data_untouched("b", image_of(theirs, "second"))
+
+  after = volume_of(Fs.files["a"] + Fs.files["b"])
+  expect (after.journal is not none) == (ours.has_journal or theirs.has_journal)
+  expect after.superblock.has(:extent) == (ours.has_extents or theirs.has_extents)
+  expect after.superblock.has(:metadata_csum) == (ours.has_checksums or theirs.has_checksums)
 }
 
 // With 52 blocks in its file, a sample has no free block.
@@ -243,4 +273,32 @@ test "so is one with any bit changed in an inode or its attributes" {
   }
 
   expect 0 < merged < size
+}
+
+test "with checksums, a change to any byte of the bookkeeping is refused before any write" {
+  item = Item { ..file("/d/long", "x".repeat(5 * 1024)), in_block: [user_attribute("x", "text")] }
+  sound = image([item], Shape {}.as_ext4())
+  found = volume_of(sound)
+  inodes = 5 * 1024
+  (start, size) = each(
+    (1024, 1024),
+    (2048, 32),
+    (3 * 1024, 8),
+    (4 * 1024, 4),
+    (inodes + 128, 128),       // The root
+    (inodes + 7 * 128, 128),   // The journal
+    (inodes + 10 * 128, 256),  // /d and /d/long
+    (found.attribute_blocks.keys()[0] * 1024, 1024),
+    (found.files[12].map.pointer_blocks[0] * 1024, 1024),
+    (found.files[11].map.runs[0].start * 1024, 1024),
+  )
+
+  side = each(Side.all)
+  for at in start..start + size {
+    var damaged = copy sound
+    damaged[at] ^= 1
+    (first, second) = if side == :first { (damaged, sound) } else { (sound, damaged) }
+    expect merge(first, second, :first) fails Unusable { side: blamed, .. } and blamed == side
+    expect Fs.files["a"] == first and Fs.files["b"] == second
+  }
 }

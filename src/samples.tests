@@ -1,10 +1,14 @@
 // Makes small volumes for tests, laid out as mke2fs lays them out. Blocks have 1024 bytes.
 import io
 import ./devices
+import ./ext2/attributes
 import ./ext2/block_map { Run }
+import ./ext2/checksum { Sum }
 import ./ext2/extents
 import ./ext2/folder { Folder, Tree }
+import ./ext2/group
 import ./ext2/inode { Inode, Kind, Owner }
+import ./ext2/superblock
 import ./ext2/volume { Volume }
 
 pub type Content = file(Text) | folder | symlink(Text) | hard_link(Text)
@@ -47,6 +51,7 @@ pub fn file(path: Str, text: Str) -> Item { Item { path, content: :file(text) } 
 
 pub const huge_file = 0x8
 pub const dir_nlink = 0x20
+pub const metadata_csum = 0x400
 
 pub data Shape {
   blocks: Int = 64,
@@ -57,6 +62,20 @@ pub data Shape {
   journal_blocks: Int = 0,
   read_only_features: Int = 0,
   has_extents: Bool = false,  // Each block is an extent of its own.
+}
+
+pub fn Shape.as_ext4(self) -> Shape {
+  Shape {
+    ..self,
+    journal_blocks: 2,
+    has_extents: true,
+    read_only_features: huge_file | dir_nlink | metadata_csum,
+  }
+}
+
+fn Shape.seed(self) -> Sum? {
+  if (@read_only_features & metadata_csum) == 0 { return none }
+  Sum {}.add([@id]).add([u8(0); 15])
 }
 
 type Builder {
@@ -78,6 +97,8 @@ fn Builder.allocate(edit self) -> Int {
 
 fn Builder.put(edit self, at: Int, bytes: [u8]) { @image[at..at + bytes.size].copy_from(bytes) }
 
+fn Builder.inode_seed(self, number: Int) -> Sum? { @inodes[number].seed(number, try @shape.seed()) }
+
 fn Builder.store(edit self, number: Int, blocks: [List<u8>], unwritten: [Int] = []) {
   var runs = List<Run>()
   for position, bytes in blocks {
@@ -97,15 +118,21 @@ fn Builder.store(edit self, number: Int, blocks: [List<u8>], unwritten: [Int] = 
     block_map.encode(runs, 1024, () => @allocate())
   }
 
-  for (block, bytes) in encoded.pointer_blocks { @put(block * 1024, bytes) }
+  for (block, bytes) in encoded.pointer_blocks {
+    @put(block * 1024, bytes)
+    if @shape.has_extents and @inode_seed(number) is some(seed) {
+      @put(block * 1024, extents.sealed(bytes, 1024, seed))
+    }
+  }
+
   @inodes[number].set_slots(encoded.slots)
   @inodes[number].charge_for(blocks.size + encoded.pointer_blocks.size, 1024)
 }
 
 // The values go at the end, as Linux puts them.
-fn pack(attributes: [Attribute], entries_at: Int, edit area: [u8]) {
+fn pack(listed: [Attribute], entries_at: Int, edit area: [u8]) {
   var at = entries_at, value_at = area.size
-  for Attribute { kind, name, value } in attributes {
+  for Attribute { kind, name, value } in listed {
     value_at -= value.size.round_up(4)
     area[value_at..value_at + value.size].copy_from(value)
     area[at..at + 2].copy_from([u8(name.size), kind])
@@ -128,6 +155,9 @@ fn Builder.add_attributes(edit self, item: Item, edit raw_inode: [u8]) {
     raw_inode.store_le32(104, u32(block))
     for i, word in [u32(0xea02_0000), 1, 1] { @image.store_le32(block * 1024 + i * 4, word) }
     pack(item.in_block, 32, edit @image[block * 1024..(block + 1) * 1024])
+    if @shape.seed() is some(seed) {
+      attributes.seal(edit @image[block * 1024..(block + 1) * 1024], block, seed)
+    }
   }
 }
 
@@ -226,8 +256,13 @@ pub fn image(items: [Item], shape: Shape = Shape {}) -> List<u8> {
   if shape.journal_blocks > 0 { builder.add_journal() }
   for item in items { builder.add(item) }
   for number, listing in copy builder.tree {
-    encoded =
-      folder.encode(number, listing, 1024, n => builder.inodes[n].kind() else panic("no kind"))
+    encoded = folder.encode(
+      number,
+      listing,
+      1024,
+      n => builder.inodes[n].kind() else panic("no kind"),
+      builder.inode_seed(number),
+    )
     builder.store(number, encoded)
     builder.inodes[number].set_size(u64(encoded.size * 1024))
   }
@@ -252,26 +287,30 @@ pub fn image(items: [Item], shape: Shape = Shape {}) -> List<u8> {
     headers.store_le32(at, u32(value))
   }
 
-  for group in 0..groups {
-    start = 1 + group * blocks_per_group
-    for i in 0..3 {
-      headers.store_le32(1024 + group * 32 + i * 4, u32(start + header + i))
+  superblock.seal(edit headers[..1024])
+  geometry = superblock.parse(headers[..1024]).geometry catch _ { panic("the shape is wrong") }
+  for index in 0..groups {
+    start = 1 + index * blocks_per_group
+    edit descriptor = headers[1024 + index * 32..1024 + (index + 1) * 32]
+    for i in 0..3 { descriptor.store_le32(i * 4, u32(start + header + i)) }
+
+    numbers = List.filled_by(inodes_per_group, i => index * inodes_per_group + i + 1)
+    block_bitmap = bitmap(builder.used[start..min(start + blocks_per_group, blocks)])
+    inode_bitmap = bitmap(numbers.map(n => n < 11 or builder.inodes.has(n)))
+    builder.put((start + header) * 1024, block_bitmap)
+    builder.put((start + header + 1) * 1024, inode_bitmap)
+    if shape.seed() is some(seed) {
+      group.seal(edit descriptor, index, block_bitmap, inode_bitmap, geometry, seed)
     }
 
-    numbers = List.filled_by(inodes_per_group, i => group * inodes_per_group + i + 1)
-    block_bitmap = bitmap(builder.used[start..min(start + blocks_per_group, blocks)])
-    builder.put((start + header) * 1024, block_bitmap)
-    builder.put(
-      (start + header + 1) * 1024,
-      bitmap(numbers.map(n => n < 11 or builder.inodes.has(n))),
-    )
     for i, number in numbers {
-      found = copy builder.inodes.get(number) else continue
-      builder.put((start + header + 2) * 1024 + i * inode_size, found.raw)
+      var raw = copy (builder.inodes.get(number) else continue).raw
+      if shape.seed() is some(seed) { inode.seal(edit raw, number, seed) }
+      builder.put((start + header + 2) * 1024 + i * inode_size, raw)
     }
   }
 
-  for group in 0..groups { builder.put((1 + group * blocks_per_group) * 1024, headers) }
+  for index in 0..groups { builder.put((1 + index * blocks_per_group) * 1024, headers) }
   take builder.image
 }
 
