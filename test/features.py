@@ -25,6 +25,11 @@ def stat(path):
     return debugfs("joined.img", [f"stat {path}"]).decode()
 
 
+def named_rules(path):
+    rules = struct.iter_unpack("<HHI", attribute(path, "system.posix_acl_access")[4:])
+    return [rule for rule in rules if rule[0] in (2, 8)]
+
+
 for top in "ab":
     for folder in ["shared", f"only-{top}"]:
         for i in range(400):
@@ -41,65 +46,61 @@ with open("b/sparse", "wb") as sparse:
         sparse.seek(at)
         sparse.write(b"x")
 
-make_image("a.img", "a", 12 * M, "-b 1024")
-make_image("b.img", "b", 12 * M, "-b 1024")
-many = [(n, n % 8) for n in range(100, 130)]
-write("small", access_list([(100, 4), (101, 6)], [(100, 4)]))
-write("large", access_list(many, []))
-debugfs("b.img", [
-    "sif /one uid 70000", "sif /one gid 100", "mknod device c 8 1",
-    "ea_set -f small /small-list system.posix_acl_access", "ea_set /small-list user.case 42",
-    "ea_set -f large /large-list system.posix_acl_access",
-    "ea_set -f large /shared system.posix_acl_default",
-], writes=True)
+for first, second in [("ext2", "ext2"), ("ext4", "ext4"), ("ext3", "ext4")]:
+    make_image("a.img", "a", 12 * M, "-b 1024", first)
+    make_image("b.img", "b", 12 * M, "-b 1024", second)
+    many = [(n, n % 8) for n in range(100, 130)]
+    write("small", access_list([(100, 4), (101, 6)], [(100, 4)]))
+    write("large", access_list(many, []))
+    debugfs("b.img", [
+        "sif /one uid 70000", "sif /one gid 100", "mknod device c 8 1",
+        "ea_set -f small /small-list system.posix_acl_access", "ea_set /small-list user.case 42",
+        "ea_set -f large /large-list system.posix_acl_access",
+        "ea_set -f large /shared system.posix_acl_default",
+    ], writes=True)
 
-# Three folders share that attribute block, and one of them is merged away. e2fsck mends the counts.
-block = re.search(rb"File ACL: (\d+)", debugfs("b.img", ["stat /shared"]))[1].decode()
-debugfs("b.img", ["mkdir /x", "mkdir /y", f"sif /x file_acl {block}", f"sif /y file_acl {block}"],
-        writes=True)
-for image in ["a.img", "b.img"]:
-    run("e2fsck", "-fyD", image, codes=(0, 1))
-    assert b"Root node dump" in debugfs(image, ["htree /shared"])
+    # Three folders share that attribute block, and one of them is merged away. e2fsck mends the counts.
+    block = re.search(rb"File ACL: (\d+)", debugfs("b.img", ["stat /shared"]))[1].decode()
+    debugfs("b.img", ["mkdir /x", "mkdir /y", f"sif /x file_acl {block}", f"sif /y file_acl {block}"],
+            writes=True)
+    for image in ["a.img", "b.img"]:
+        run("e2fsck", "-fyD", image, codes=(0, 1))
+        assert b"Root node dump" in debugfs(image, ["htree /shared"])
 
-# Someone who's only named in an access control list has to be in the table too.
-table = "user 70000 80000\ngroup 100 7\n" + "".join(f"user {n} {999 - n}\n" for n, _ in many)
-write_owners(table.replace("user 129 870\n", ""))
-before = read("a.img"), read("b.img")
-assert merge(codes=(1,)).stderr == b"volmerge: owners: the table has no line for user 129\n"
-assert (read("a.img"), read("b.img")) == before and not os.path.exists("report")
+    # Someone who's only named in an access control list has to be in the table too.
+    table = "user 70000 80000\ngroup 100 7\n" + "".join(f"user {n} {999 - n}\n" for n, _ in many)
+    write_owners(table.replace("user 129 870\n", ""))
+    before = read("a.img"), read("b.img")
+    assert merge(codes=(1,)).stderr == b"volmerge: owners: the table has no line for user 129\n"
+    assert (read("a.img"), read("b.img")) == before and not os.path.exists("report")
 
-write_owners(table)
-merge("--accept-access-changes")
-join_and_check()
+    write_owners(table)
+    merge("--accept-access-changes")
+    join_and_check()
 
-assert re.search(r"User: +80000 +Group: +7 .*Links: 2", stat("/shared/other"), re.S)
-assert "number: 08:01" in stat("/device") and "FIFO" in stat("/pipe")
-assert 'dest: "one"' in stat("/short")
-assert run(PROGRAM, "cat", "/long", "a.img", "b.img").stdout.decode() == os.readlink("b/long")
-debugfs("joined.img", ["dump /sparse sparse"])
-assert read("sparse") == read("b/sparse")
+    assert re.search(r"User: +80000 +Group: +7 .*Links: 2", stat("/shared/other"), re.S)
+    assert "number: 08:01" in stat("/device") and "FIFO" in stat("/pipe")
+    assert 'dest: "one"' in stat("/short")
+    assert run(PROGRAM, "cat", "/long", "a.img", "b.img").stdout.decode() == os.readlink("b/long")
+    debugfs("joined.img", ["dump /sparse sparse"])
+    assert read("sparse") == read("b/sparse")
+    assert named_rules("/small-list") == [(2, 6, 898), (2, 4, 899), (8, 4, 7)]
+    assert named_rules("/large-list") == [(2, p, 999 - n) for n, p in reversed(many)]
+    assert "File ACL: 0" not in stat("/x") and "File ACL: 0" in stat("/shared")
+    assert attribute("/small-list", "user.case") == b"42"
 
+    report = read("report").decode().splitlines()
+    assert "merged-access-differs\tsecond\t/shared\t/shared" in report
+    assert sum(line.startswith("renamed") for line in report) == 100
+    is_indexed = b"Root node dump" in debugfs("joined.img", ["htree /only-a"])
+    assert is_indexed == (first == second)  # Gaining checksums costs a folder its index.
 
-def named_rules(path):
-    rules = struct.iter_unpack("<HHI", attribute(path, "system.posix_acl_access")[4:])
-    return [rule for rule in rules if rule[0] in (2, 8)]
-
-
-assert named_rules("/small-list") == [(2, 6, 898), (2, 4, 899), (8, 4, 7)]
-assert named_rules("/large-list") == [(2, p, 999 - n) for n, p in reversed(many)]
-assert "File ACL: 0" not in stat("/x") and "File ACL: 0" in stat("/shared")
-assert attribute("/small-list", "user.case") == b"42"
-
-report = read("report").decode().splitlines()
-assert "merged-access-differs\tsecond\t/shared\t/shared" in report
-assert sum(line.startswith("renamed") for line in report) == 100
-assert b"Root node dump" in debugfs("joined.img", ["htree /only-a"])
-
-# A joined volume can be merged again.
-os.rename("joined.img", "a.img")
-make_image("b.img", "a", 12 * M, "-b 1024")
-merge()
-join_and_check()
+    # A joined volume can be merged again.
+    os.rename("joined.img", "a.img")
+    make_image("b.img", "a", 12 * M, "-b 1024", second)
+    merge()
+    join_and_check()
+    os.remove("report")
 
 make_image("a.img", "a", 12 * M, "-b 1024")
 for options, message in [

@@ -18,6 +18,11 @@ SHAPES = [
     (32 * M, "-g 2048 -O flex_bg", 24 * M, "-g 1024 -O sparse_super2,^resize_inode", 4096),
 ]
 
+# Each shape is tried as ext2, and as one of the other pairs.
+KINDS = [("ext4", "ext4"), ("ext3", "ext4"), ("ext4", "ext2"), ("ext2", "ext4"), ("ext4", "ext3")]
+CASES = [(shape, kinds) for i, shape in enumerate(SHAPES)
+         for kinds in [("ext2", "ext2"), KINDS[i % len(KINDS)]]]
+
 
 def make_tree(top, rng):
     """Few names, so that folders match and files clash with files and with folders."""
@@ -40,12 +45,14 @@ def data_blocks(image, paths):
             for found in ranges]
 
 
-for seed, (first_size, first_options, second_size, second_options, block) in enumerate(SHAPES):
-    print("shape", seed)
+for case, (shape, kinds) in enumerate(CASES):
+    first_size, first_options, second_size, second_options, block = shape
+    seed = case // 2
+    print("shape", seed, kinds)
     rng = random.Random(seed)
     files = {"first": make_tree("a", rng), "second": make_tree("b", rng)}
-    make_image("a.img", "a", first_size, f"-b {block} {first_options}")
-    make_image("b.img", "b", second_size, f"-b {block} {second_options}")
+    make_image("a.img", "a", first_size, f"-b {block} {first_options}", kinds[0])
+    make_image("b.img", "b", second_size, f"-b {block} {second_options}", kinds[1])
     blocks = {"first": data_blocks("a.img", files["first"]),
               "second": data_blocks("b.img", files["second"])}
     write_owners()
