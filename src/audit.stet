@@ -21,7 +21,10 @@ pub type Verdict = sound(Volume) | unsound(Text)
 type Finding { message: Text }
 
 pub fn check(job: Job, listed: [Change], patch: Patch, devices: Devices) -> Verdict {
+  claim if succeeds and result is :sound(joined) { is_as_well_protected(job, joined) }
+
   after = volume.read(devices.preview(patch)) catch Fault(fault) { return :unsound("{fault}") }
+  check_protection(job, after) catch finding { return :unsound(finding.message) }
   compare(job, listed, devices.start_of(1) / patch.block_size, after) catch finding {
     return :unsound(finding.message)
   }
@@ -29,7 +32,16 @@ pub fn check(job: Job, listed: [Change], patch: Patch, devices: Devices) -> Verd
   :sound(after)
 }
 
-fn compare(job: Job, listed: [Change], offset: Block, after: Volume) {
+spec fn is_as_well_protected(job: Job, after: Volume) -> Bool {
+  (after.journal is not none or (job.first.journal is none and job.second.journal is none))
+    and (after.superblock.has(:metadata_csum)
+      or not (job.first.superblock.has(:metadata_csum)
+        or job.second.superblock.has(:metadata_csum)))
+}
+
+fn check_protection(job: Job, after: Volume) {
+  claim if succeeds { is_as_well_protected(job, after) }
+
   if after.journal?.header != (job.first.journal else job.second.journal)?.header {
     fail Finding { message: "the journal would be lost" }
   }
@@ -40,7 +52,9 @@ fn compare(job: Job, listed: [Change], offset: Block, after: Volume) {
       fail Finding { message: "{feature.name} would be lost" }
     }
   }
+}
 
+fn compare(job: Job, listed: [Change], offset: Block, after: Volume) {
   // The old inode that each new one stands for. A merged folder stands for the first volume's.
   var origins = Map<InodeNumber, (Side, InodeNumber)>()
   for side in Side.all {

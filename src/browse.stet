@@ -23,6 +23,15 @@ pub fn listing(source: Volume) -> List<Text> {
 pub fn read_contents<E>(view: View, source: Volume, file: File, add: fn([u8]) fails E) {
   require file.kind is :file | :symlink
 
+  // All that it takes from the devices is in blocks that the file has written.
+  claim before View.read(_, at, count) {
+    any run in file.map.runs {
+      run.is_written
+        and run.start * source.geometry().block_size <= at
+        and at + count <= (run.start + run.count) * source.geometry().block_size
+    }
+  } except [add]
+
   size = Int(file.inode.size())
   if not file.inode.has_block_map() {
     add(file.inode.slot_bytes()[..size])

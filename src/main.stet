@@ -131,6 +131,10 @@ fn start_merge(pair: Devices, first: cli.File, second: cli.File, options: MergeO
     spares_old_volume(:second, pair.first_size(), at, bytes.size)
   }
 
+  // No change that's waiting in either volume's journal is lost.
+  claim before io.save(_, _, _) { was_replayed(:first) and was_replayed(:second) }
+  claim before Devices.write(_, _, _) { was_replayed(:first) and was_replayed(:second) }
+
   // What it writes is what was prepared. That passed the audit, with the very list that was saved.
   claim never uses Devices.write except [Transaction.write]
   claim before Transaction.write(transaction, _) {
@@ -186,6 +190,10 @@ spec fn spares_old_volume(side: Side, start: Int, at: Int, size: Int) -> Bool {
   any merging.read_side(_, asked) returned found {
     asked == side and found.is_spared(start, at, size)
   }
+}
+
+spec fn was_replayed(side: Side) -> Bool {
+  any merging.read_side(_, asked) returned found { asked == side and found.has_nothing_to_replay() }
 }
 
 spec fn keeps_access() -> Bool {

@@ -107,7 +107,7 @@ pub fn progress(pair: Devices) -> Progress {
 }
 
 fn read_side(pair: Devices, side: Side) -> Volume {
-  claim if succeeds { is_tree(result.tree) }
+  claim if succeeds { is_tree(result.tree) and result.has_nothing_to_replay() }
 
   // The device may be an image of a pair that was joined before.
   raw = unmarked_superblock(pair, side)
@@ -140,6 +140,12 @@ pub fn prepare(pair: Devices, table: Table, policy: Policy) -> Prepared {
   claim if succeeds {
     any read_side(_, side) returned found {
       side == :second and Table.check(source: found) returned _
+    }
+  }
+
+  claim if succeeds {
+    every side: Side {
+      any read_side(_, asked) returned found { asked == side and found.has_nothing_to_replay() }
     }
   }
 

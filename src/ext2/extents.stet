@@ -112,6 +112,10 @@ fn max_length(run: Run) -> Size {
 
 fn extent(run: Run) -> Entry {
   require 0 < run.count <= max_length(run)
+  claim parse_extent(result) == run
+
+  // Linux takes an extent for written unless its length is over 32,768.
+  claim run.is_written or result.load_le16(4) > 32_768
 
   var entry = [u8(0); entry_size]
   entry.store_le32(0, u32(run.position))

@@ -165,6 +165,9 @@ pub fn Geometry.descriptor_blocks(self) -> Size {
 
 pub type Superblock { pub readonly geometry: Geometry, pub readonly raw: List<u8> }
   where raw.size == superblock_size
+  // It doesn't ask for its journal to be replayed, and any checksum on it is right.
+  claim (@raw.load_le32(96) & 0x4) == 0
+  claim (@raw.load_le32(100) & 0x400) == 0 or @raw.load_le32(1020) == checksum(@raw)
 
 pub fn parse(raw: [u8]) -> Superblock {
   check_legible(raw)

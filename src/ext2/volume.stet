@@ -58,6 +58,12 @@ pub spec fn Volume.is_spared(self, start: Int, at: Int, size: Int) -> Bool {
   every byte in at..at + size { not @has_data_at(byte - start) }
 }
 
+// A journal's header says at byte 28 where its changes start, or has 0 if there are none.
+pub spec fn Volume.has_nothing_to_replay(self) -> Bool {
+  not @superblock.has(:needs_recovery)
+    and (not @superblock.has(:has_journal) or @journal?.header.load_be32(28) == 0)
+}
+
 pub fn Volume.geometry(self) -> Geometry { @superblock.geometry }
 
 // The root is the only file that has a reserved inode.
@@ -94,7 +100,11 @@ pub fn read_superblock(view: View) -> List<u8> {
 pub fn read(view: View) -> Volume { read_with(view, read_superblock(view)) }
 
 pub fn read_with(view: View, raw_superblock: [u8]) -> Volume {
-  claim if succeeds { folder.is_tree(result.tree) }
+  claim if succeeds {
+    folder.is_tree(result.tree) and result.has_nothing_to_replay()
+  }
+
+  claim if succeeds { found_no_wrong_checksum() }
 
   var volume = Volume { superblock: superblock.parse(raw_superblock) }
   geometry = volume.geometry()
@@ -127,6 +137,14 @@ pub fn read_with(view: View, raw_superblock: [u8]) -> Volume {
   volume.check_sharing()
   volume.check_links()
   volume
+}
+
+spec fn found_no_wrong_checksum() -> Bool {
+  Inode.is_sealed never returned false
+    and extents.is_sealed never returned false
+    and folder.is_sealed never returned false
+    and attributes.is_sealed never returned false
+    and BitmapSum.matches never returned false
 }
 
 // Makes sure that each block is on the volume, and is used for only one thing, and has the right
@@ -193,6 +211,8 @@ fn Reader.read_groups(edit self) -> List<Descriptor> {
 }
 
 fn Volume.read_inodes(edit self, edit reader: Reader, index: Size, inode_table: [u8]) {
+  claim if succeeds { found_no_wrong_checksum() }
+
   geometry = @geometry()
   orphan_inode = @superblock.orphan_inode()
   for slot in 0..inode_table.size / geometry.inode_size {
@@ -287,6 +307,8 @@ fn Reader.read_map(edit self, number: InodeNumber, found: Inode) -> BlockMap {
 }
 
 fn Reader.read_extents(edit self, number: InodeNumber, found: Inode) -> BlockMap {
+  claim if succeeds { found_no_wrong_checksum() }
+
   map = extents.read(found.slot_bytes(), block => {
     @take_blocks(block, 1)
     node = @load(block, 1)
@@ -345,14 +367,17 @@ fn Volume.read_attributes(edit self, edit reader: Reader, number: InodeNumber, f
 }
 
 fn read_folder(reader: Reader, number: InodeNumber, file: File) -> Folder? {
+  claim if succeeds { found_no_wrong_checksum() }
+
   var blocks = List<u8>()
   for run in file.map.runs { blocks.append(reader.load(run.start, run.count)) }
   if file.inode.size() != blocks.size or file.map.has_holes() { return none }
   if reader.seed is some(seed) {
     inode_seed = file.inode.seed(number, seed)
-    if not blocks.chunks(reader.geometry.block_size)
-        .all(block => folder.is_sealed(block, inode_seed)) {
-      fail Fault.wrong_checksum("the folder with inode {number}")
+    for block in blocks.chunks(reader.geometry.block_size) {
+      if not folder.is_sealed(block, inode_seed) {
+        fail Fault.wrong_checksum("the folder with inode {number}")
+      }
     }
   }
 
@@ -362,6 +387,8 @@ fn read_folder(reader: Reader, number: InodeNumber, file: File) -> Folder? {
 // `group_blocks` has the superblocks, descriptors, bitmaps and inode tables. A group with no block
 // bitmap can't have anything else.
 fn Volume.check_bitmaps(self, reader: Reader, descriptors: [Descriptor], group_blocks: BitSet) {
+  claim if succeeds { found_no_wrong_checksum() }
+
   Geometry { blocks_per_group, inodes_per_group, .. } = @geometry()
   var used_inodes = BitSet.new()
   _ = used_inodes.add_range(1, first_ordinary_inode)
