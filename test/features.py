@@ -59,10 +59,10 @@ for first, second in [("ext2", "ext2"), ("ext4", "ext4"), ("ext3", "ext4")]:
         "ea_set -f large /shared system.posix_acl_default",
     ], writes=True)
 
-    # Three folders share that attribute block, and one of them is merged away. e2fsck mends the counts.
+    # Three folders share that attribute block, and one is merged away. e2fsck mends the counts.
     block = re.search(rb"File ACL: (\d+)", debugfs("b.img", ["stat /shared"]))[1].decode()
-    debugfs("b.img", ["mkdir /x", "mkdir /y", f"sif /x file_acl {block}", f"sif /y file_acl {block}"],
-            writes=True)
+    debugfs("b.img", ["mkdir /x", "mkdir /y", f"sif /x file_acl {block}",
+                      f"sif /y file_acl {block}"], writes=True)
     for image in ["a.img", "b.img"]:
         run("e2fsck", "-fyD", image, codes=(0, 1))
         assert b"Root node dump" in debugfs(image, ["htree /shared"])

@@ -95,13 +95,14 @@ def make_small(image, files, options="", commands=()):
 
 
 def make_volume(image, options, files=None, commands=(), size="64M"):
-    """Makes a volume with blocks of 4096 bytes, adds the files, and then runs debugfs's commands."""
+    """Makes a volume with 4096-byte blocks, adds the files, and then runs debugfs's commands."""
     write(image, b"")
     run("mke2fs", "-qF", "-b", "4096", *options.split(), image, size)
     for path, contents in (files or {}).items():
         write("contents", contents)
         folder = os.path.dirname(path)
-        debugfs(image, [f"mkdir {folder}"] * (folder != "/") + [f"write contents {path}"], writes=True)
+        making = [] if folder == "/" else [f"mkdir {folder}"]
+        debugfs(image, [*making, f"write contents {path}"], writes=True)
     debugfs(image, commands, writes=True)
 
 

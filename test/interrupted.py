@@ -18,8 +18,9 @@ for first, second in [("ext4", "ext4"), ("ext2", "ext4"), ("ext4", "ext3")]:
     make_volume("a.img", f"-t {first} -g 1024", {"/w": b"www"}, size="16M")
     make_volume("b.img", f"-t {second} -g 1024", {"/x": b"xxx"}, size="16M")
     untouched = read("a.img"), read("b.img")
-    cut = subprocess.run([PROGRAM, "merge", "a.img", "b.img", "--owners", "owners", "--report", "report"],
-                         preexec_fn=limit_writes, capture_output=True)
+    cut = subprocess.run(
+        [PROGRAM, "merge", "a.img", "b.img", "--owners", "owners", "--report", "report"],
+        preexec_fn=limit_writes, capture_output=True)
     assert cut.returncode == 3, cut
     halfway = read("a.img"), read("b.img")
     merge()

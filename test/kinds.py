@@ -19,7 +19,8 @@ def first_block(image, path):
 def join(first, second):
     print(first, "with", second)
     make_volume("a.img", first, {"/loans/1001.pdf": b"Rabat"})
-    make_volume("b.img", second, {"/loans/1001.pdf": b"Casablanca"}, ["sif /loans/1001.pdf uid 500"])
+    make_volume("b.img", second, {"/loans/1001.pdf": b"Casablanca"},
+                ["sif /loans/1001.pdf uid 500"])
     had = features("a.img") | features("b.img")
     block = first_block("b.img", "/loans/1001.pdf")
     assert b" 2 data blocks " in merge().stderr

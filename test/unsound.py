@@ -20,9 +20,12 @@ for kind, opening in [("-t ext3", "jo"), ("-t ext4", "jo"), ("-t ext4", "jo -c")
 
 make_volume("a.img", "-t ext2", size="1M")
 
-# These have right checksums, but a file is where the descriptors say that nothing was initialised.
-for change, words in [("flags 1", "damaged"), ("flags 2", "bitmaps"), ("itable_unused 16373", "bitmaps"),
-                      ("itable_unused 20000", "unused inodes"), ("inode_table 0x100000029", "range")]:
+# These descriptors have right checksums, but can't be true. Most say that a file's place was never
+# initialised.
+for change, words in [
+    ("flags 1", "damaged"), ("flags 2", "bitmaps"), ("itable_unused 16373", "bitmaps"),
+    ("itable_unused 20000", "unused inodes"), ("inode_table 0x100000029", "range"),
+]:
     make_volume("b.img", "-t ext4 -O ^metadata_csum,uninit_bg", {"/x": b"text"},
                 [f"set_bg 0 {change}", "set_bg 0 checksum calc"])
     expect_unsound("b.img", words)
