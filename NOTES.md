@@ -52,6 +52,8 @@ None.
 - It has `metadata_csum`, `extent`, `huge_file`, `dir_nlink` and `extra_isize` if either volume had
   them, and `metadata_csum_seed` if the first had it. `64bit`, `uninit_bg` and `orphan_file` are
   dropped. Each file keeps its kind of block map.
+- A folder with more than 64,998 subfolders gives its count of links as 1, as on Linux. A smaller one
+  that does so counts as damage unless it has a hash index, as e2fsck has it.
 - All of its inode tables are initialised, so a merge clears whatever was in those that weren't.
 - The joined volume has the first's label, id and settings. The first's files keep their inode
   numbers. Any space on the first device after its volume becomes free blocks.
@@ -81,7 +83,8 @@ None.
   which makes very large ones slower to search. So do all of the first's, if only the second had
   `metadata_csum`. `e2fsck -fD` builds them again.
 - A symbolic link's target is never rewritten. In looking for links that lead elsewhere, a target
-  that starts with `/` is taken to start at the volume's root, since no option names the mount points.
+  that starts with `/` is taken to start at the volume's root, since no option names the mount
+  points.
 - The table may give two owners the same new number, unless one access control list names both. It
   may not give one owner two numbers.
 - A run that finishes an interrupted merge, or finds it done, ignores its options and leaves the

@@ -1,9 +1,9 @@
 # volmerge
 
-Joins two populated ext2 volumes into one file system, in place. The two devices, which are image
-files, are placed end to end. The second's block addresses are shifted, its files are renumbered,
-and its owners are translated by a table. Folders at the same path become one. No file's data is
-copied or moved, and no third disk is needed.
+Joins two populated ext2, ext3 or ext4 volumes into one file system, in place. The two devices, which
+are image files, are placed end to end. The second's block addresses are shifted, its files are
+renumbered, and its owners are translated by a table. Folders at the same path become one. No file's
+data is copied or moved, and no third disk is needed.
 
 Build it with `stet build -o volmerge`. This example also needs e2fsprogs.
 
@@ -11,8 +11,8 @@ Build it with `stet build -o volmerge`. This example also needs e2fsprogs.
 mkdir -p rabat/loans casablanca/loans
 echo "from Rabat" > rabat/loans/1001.pdf
 echo "from Casablanca" > casablanca/loans/1001.pdf
-mke2fs -q -t ext2 -d rabat a.img 16M
-mke2fs -q -t ext2 -d casablanca b.img 16M
+mke2fs -q -t ext4 -d rabat a.img 16M
+mke2fs -q -t ext3 -d casablanca b.img 16M
 printf 'user %s %s\ngroup %s %s\n' 0 0 0 0 $(id -u) $(id -u) $(id -g) $(id -g) > owners.txt
 
 ./volmerge plan a.img b.img --owners owners.txt      # prints the changes, and writes nothing
@@ -24,7 +24,9 @@ cat a.img b.img > joined.img && e2fsck -fn joined.img   # only to get a second o
 ```
 
 The joined volume is both devices, in that order, as a linear device-mapper table would present
-them. It uses the features flex_bg and sparse_super2, so on Linux it needs the ext4 driver.
+them. It uses the features flex_bg and sparse_super2, so on Linux it needs the ext4 driver. It has a
+journal if either volume had one, and checksums if either had them. NOTES.md lists the features that
+are accepted, and those that are kept.
 
 - **`--owners FILE`** has lines of `user OLD NEW` and `group OLD NEW`, and `#` starts a comment.
 - **`--keep-name first|second|newer`** says whose file keeps a name that both volumes use. The
@@ -34,6 +36,8 @@ them. It uses the features flex_bg and sparse_super2, so on Linux it needs the e
   it's needed. A run that finishes an interrupted merge doesn't need it.
 - **Crowded volumes may be left fewer inodes.** If under three quarters of their free ones remain,
   `plan` and `merge` give both numbers on standard error, and go on.
+- **An unsound volume is refused** by every command, which names it and advises e2fsck. That includes
+  a wrong checksum, and a journal with changes to replay. This tool never replays or discards them.
 - **If a merge is interrupted,** run the same command again.
 - **The first device has to keep its exact size** once a merge has begun, since that's where the
   second starts.
@@ -64,7 +68,10 @@ src/commit.stet the order of its writes. NOTES.md has the finer rules.
 
 - Crossed devices aren't always told apart if an earlier build joined them, before merges had ids,
   or if the two pairs' bookkeeping was identical, so that only the bytes in their files differed.
-  A volume only has the id of its latest merge, and giving it an ext3 journal erases that.
+  A volume only has the id of its latest merge. If a build that only took ext2 made that merge,
+  giving the volume a journal erases the id.
+- A folder that's written afresh has no hash index, and Linux only keeps count of more than 64,998
+  subfolders in one that has. So run `e2fsck -fD` on a joined volume with such a folder before use.
 - Only POSIX access control lists are translated. An owner's number in any other attribute, such as
   an NFSv4 or Samba list, is carried over unchecked.
 - No option names the mount points. So a link to `/mnt/store/x` isn't listed when `/x` gives way,
@@ -78,19 +85,29 @@ src/commit.stet the order of its writes. NOTES.md has the finer rules.
 
 **Proved**
 
-These are about the volumes as the tool has read them. Reading ext2 is only tested.
+These are about the volumes as the tool has read them. Reading them is only tested.
 - **Paths.** In the joined tree, each path of either volume leads to the same file as before, or
   else the list of changes gives it a new path that does. Folders at the same path become one, and
   no other two files do, so both files in a clash are kept under different names. When two folders
   are combined, only an entry that clashes is renamed. The proof stops at the tree that the planner
   is given, and the audit below checks the blocks that are made from it.
-- **Data.** A new merge writes no byte in a block that holds a file's contents on either volume. A
-  run that finishes an interrupted one writes none in a data block of the volume that it reads to
-  check this. Both hold because the blocks are checked on every run, and not because the planner is
-  proved. A run that finds the merge done only writes back bytes that it has read.
+- **Data.** A new merge writes no byte in a block that holds a file's contents, or is reserved for
+  them, on either volume. A run that finishes an interrupted one writes none in a data block of the
+  volume that it reads to check this. Both hold because the blocks are checked on every run, and not
+  because the planner is proved. A run that finds the merge done only writes back bytes that it has
+  read.
 - **Before the first write.** A new merge writes to no device until the second volume has passed the
   owner check, that very plan has passed the audit, and the report has been saved with a line for
   each change that was audited.
+- **Soundness.** A new merge writes nothing, not even its report, if either volume has
+  `needs_recovery` or a journal whose header says that it has changes. No volume is read past a
+  wrong `metadata_csum` checksum on its superblock, or one that's been found wrong on a bitmap, an
+  inode, or a block of extents, entries, index or attributes. That each of those is looked at, the
+  arithmetic of the checksums, and those of descriptors, the journal and the orphan file, are only
+  tested.
+- **Reserved space.** All that `cat` reads of a file's contents is in blocks that the file has
+  written. Shifting a file's addresses keeps which blocks are unwritten, and an unwritten extent is
+  stored as one. That `cat` puts zeros in the right places is only tested.
 - **Owners.** The owner check passes only if the table has each file's user and group, and everyone
   in its access control lists.
 - **Access.** Without `--accept-access-changes`, a new merge whose list has a `merged-access-differs`
@@ -98,12 +115,12 @@ These are about the volumes as the tool has read them. Reading ext2 is only test
   read of their owners, permissions, flags, lists or `security.` attributes differs, and compare as
   plain `merged` only if the first's has every attribute of the second's. Picking those out of an
   inode is only tested, and so is that folders which agree aren't flagged.
-- **The order of writes.** The journal comes first, then the second's marker, the first's marker,
-  the new bookkeeping, and last the sector that replaces the first's marker. No step begins until
-  all blocks of the one before have been written, and both devices synced, without a failure. The
-  journal is only in blocks that are free before and after the merge, and both markers lead to it.
-  A new merge never starts on a first device that has a marker. What goes in the blocks of the
-  journal and the bookkeeping is only tested.
+- **The order of writes.** The merge's own journal comes first, then the second's marker, the
+  first's marker, the new bookkeeping, and last the sector that replaces the first's marker. No step
+  begins until all blocks of the one before have been written, and both devices synced, without a
+  failure. The journal is only in blocks that are free before and after the merge, and both markers
+  lead to it. A new merge never starts on a first device that has a marker. What goes in the blocks
+  of the journal and the bookkeeping is only tested.
 - **Devices.** A write that spans devices is split at the right byte, with nothing left out. The
   commands other than `merge` do no more to a file than open, lock and read it.
 - **Numbers.** An inode number that's handed out is never a reserved one, one of the first volume's
@@ -113,19 +130,25 @@ These are about the volumes as the tool has read them. Reading ext2 is only test
 
 The audit, and the reader that it uses, are themselves only tested.
 - Both volumes' bookkeeping agrees with itself, and so does that of the planned volume.
-- The audit follows each old path, by way of the list of changes, to a file of its own in the planned
-  volume. That has the same size, data blocks, permissions, times, extended attributes and number of
-  names. Its owner and access control lists are what the table gives, which the audit looks up
-  without the planner's code. A merged folder is compared with the first volume's.
-- The new bookkeeping, the journal, the two superblocks and the data are all in different blocks.
+- The audit follows each old path, by way of the list of changes, to a file of its own in the
+  planned volume. That has the same size, written and reserved blocks, permissions, times, extended
+  attributes and number of names. Its owner and access control lists are what the table gives, which
+  the audit looks up without the planner's code. A merged folder is compared with the first
+  volume's.
+- The planned volume has a journal, `metadata_csum`, `extent`, `huge_file` and `dir_nlink` if either
+  volume did, and its checksums are right. It's proved that the audit insists on the first two.
+- The new bookkeeping, the merge's journal, the two superblocks and the data are all in different
+  blocks.
 - A run that finishes an interrupted merge can't repeat these, since the old volumes are gone. It
   checks the journal's checksum and the first device's size, reads the volume that the journal would
   make, and checks that this agrees with itself and that no block to be written is one of its data
   blocks.
 
 **Only tested**
-- That it reads and writes ext2 correctly. e2fsck and debugfs judge merges of volumes that mke2fs
-  made. No test mounts one.
+- That it reads and writes ext2, ext3 and ext4 correctly, and takes nothing from what was never
+  initialised. e2fsck and debugfs judge merges of volumes that mke2fs made. No test mounts one.
+  slow/subfolders.py, which takes minutes and is run by hand, has a folder of 66,000 folders.
+- That e2fsck leaves a marked device alone.
 - That volumes which can be merged aren't refused, and that those past a limit are.
 - The warning about free inodes, and the text of the question about access.
 - Reading the owner table, which file keeps a name, which links are reported, and the text of the
@@ -133,4 +156,4 @@ The audit, and the reader that it uses, are themselves only tested.
 - That running a merge again finishes it after a kill, a power cut or a failing disk. This assumes
   that a device writes a sector whole or not at all.
 - That a device which was resized, or belongs to another merge, is refused, even after other tools
-  have filled the joined volume.
+  have filled or repaired the joined volume, or added or removed its journal.
