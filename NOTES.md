@@ -4,9 +4,12 @@
 None.
 
 ## Rules that must always hold
-1. Every file from either volume can still be reached, and has the same bytes.
-2. No data block moves, and nothing is ever written over one. That includes reserved ones.
-3. Two files with the same path are both kept, under different names.
+1. Every file from either volume can still be reached, and has the same bytes. A dropped duplicate's
+   path leads to the first's file, which has them.
+2. No data block moves, and nothing is ever written over one. That includes reserved ones, and a
+   dropped duplicate's.
+3. Two files with the same path are both kept, under different names. The one exception is a
+   duplicate, with `--drop-duplicates`. Two files that differ in even one byte are always both kept.
 4. If an owner is missing from the table, nothing is written.
 5. The list of changed paths leaves none out.
 6. A crash or a power cut loses nothing. Running the same command again finishes the merge.
@@ -27,7 +30,18 @@ None.
   is named, and one with no name is given by its bit, as in `FEATURE_R17 (0x20000)`.
 - A group is an owner. The table has to give every user and every group on the second volume,
   including 0, and including those that are only named in an access control list.
-- Two files with the same path are both kept, even if they have the same bytes.
+- Without `--drop-duplicates`, two files with the same path are both kept, even if they have the same
+  bytes.
+- A duplicate is a regular file of the second's that has the same path and contents as one of the
+  first's, and compares with it as a plain `merged` folder would. So the immutable and append-only
+  flags count, and the first's may have more attributes. Times don't count, and nor does whether
+  zeros are written, reserved or a hole.
+- Each name of a file with hard links is a duplicate or not by itself. The second's file keeps its
+  other names, which no longer share a file with the dropped one, and is only freed if it has none.
+- A duplicate's data blocks are free once the merge is done, so they give the merge itself no room.
+  They aren't erased. Its owners still have to be in the table.
+- A symbolic link that led to a duplicate, by any of its names, isn't listed if it now leads to the
+  first's file that took its place.
 - Only POSIX access control lists are translated. Any other attribute is carried over as it is.
 - Both volumes need the same block size, of at most 4096 bytes, and the first device has to be a
   whole number of blocks. Their sizes, inode sizes and group sizes may differ.
