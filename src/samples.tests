@@ -43,6 +43,7 @@ pub data Item {
   flags: u32 = 0,
   modified: u32 = 0,
   unwritten: List<Int> = [],       // These blocks have their text, but are only reserved.
+  holes: List<Int> = [],           // These are left out.
   in_inode: List<Attribute> = [],  // These need inodes of 256 bytes.
   in_block: List<Attribute> = [],
 }
@@ -99,17 +100,19 @@ fn Builder.put(edit self, at: Int, bytes: [u8]) { @image[at..at + bytes.size].co
 
 fn Builder.inode_seed(self, number: Int) -> Sum? { @inodes[number].seed(number, try @shape.seed()) }
 
-fn Builder.store(edit self, number: Int, blocks: [List<u8>], unwritten: [Int] = []) {
+fn Builder.store(
+  edit self,
+  number: Int,
+  blocks: [List<u8>],
+  unwritten: [Int] = [],
+  holes: [Int] = [],
+) {
   var runs = List<Run>()
   for position, bytes in blocks {
-    runs.push(Run {
-      position,
-      start: @allocate(),
-      count: 1,
-      is_written: not unwritten.has(position),
-    })
-
-    @put(runs[position].start * 1024, bytes)
+    if holes.has(position) { continue }
+    start = @allocate()
+    runs.push(Run { position, start, count: 1, is_written: not unwritten.has(position) })
+    @put(start * 1024, bytes)
   }
 
   encoded = if @shape.has_extents {
@@ -126,7 +129,7 @@ fn Builder.store(edit self, number: Int, blocks: [List<u8>], unwritten: [Int] = 
   }
 
   @inodes[number].set_slots(encoded.slots)
-  @inodes[number].charge_for(blocks.size + encoded.pointer_blocks.size, 1024)
+  @inodes[number].charge_for(runs.size + encoded.pointer_blocks.size, 1024)
 }
 
 // The values go at the end, as Linux puts them.
@@ -183,7 +186,7 @@ fn Builder.new_inode(edit self, item: Item, kind: Kind, text: Str) -> Int {
   @inodes[number] = Inode(raw)
   @inodes[number].set_owner(Owner { user: item.user, group: item.group })
   if not is_inline {
-    @store(number, text.bytes.chunks(1024).map(chunk => copy chunk), item.unwritten)
+    @store(number, text.bytes.chunks(1024).map(chunk => copy chunk), item.unwritten, item.holes)
   }
 
   number
