@@ -1,11 +1,12 @@
 // Compares two folders that become one. The first's access and attributes apply to both afterward.
+// A duplicate is compared with the first's file in the same way.
 import ./changes { Reason }
 import ./ext2/attributes { AccessList, Other }
 import ./ext2/inode { Inode, Owner }
 import ./ext2/volume { Volume }
 import ./owners { Table }
 
-// All that's compared of one folder, with the joined volume's owner numbers.
+// All that's compared of one folder or file, with the joined volume's owner numbers.
 pub data Profile {
   owner: Owner,
   permissions: u16,
@@ -14,13 +15,13 @@ pub data Profile {
   others: List<Other>,
 }
 
-pub fn profile(source: Volume, folder: Inode) -> Profile {
+pub fn profile(source: Volume, inode: Inode) -> Profile {
   Profile {
-    owner: folder.owner(),
-    permissions: folder.permissions(),
-    lock_flags: folder.lock_flags(),
-    lists: source.access_lists(folder).map(list => list.in_order()),
-    others: source.other_attributes(folder),
+    owner: inode.owner(),
+    permissions: inode.permissions(),
+    lock_flags: inode.lock_flags(),
+    lists: source.access_lists(inode).map(list => list.in_order()),
+    others: source.other_attributes(inode),
   }
 }
 

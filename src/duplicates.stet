@@ -1,0 +1,61 @@
+// Finds the second volume's files that the first has a copy of, at the same path.
+import ./access
+import ./contents
+import ./devices { Devices }
+import ./ext2/superblock { InodeNumber, root }
+import ./ext2/volume { Volume }
+import ./owners { Table }
+
+// An inode of the first volume's and one of the second's, by their old numbers.
+type Pair = (InodeNumber, InodeNumber)
+
+pub data Duplicates {
+  pairs: Set<Pair> = Set(),
+
+  // How many names each of the second's files loses. One with hard links may have others.
+  lost_names: Map<InodeNumber, Int> = Map(),
+}
+
+// Whether the second's inode is a duplicate, at any path where the first has this one.
+pub fn Duplicates.has(self, ours: InodeNumber, theirs: InodeNumber) -> Bool {
+  @pairs.has((ours, theirs))
+}
+
+// The second volume has to have passed the owner check.
+pub fn find(first: Volume, second: Volume, table: Table, devices: Devices) -> Duplicates {
+  var found = Duplicates {}
+  for (ours, theirs), paths in at_same_paths(first, second) {
+    our_file = first.files[ours]
+    their_file = second.files[theirs]
+    if our_file.kind != :file or their_file.kind != :file { continue }
+
+    their_profile = access.profile(second, their_file.inode).translated(table)
+    if access.compare(access.profile(first, our_file.inode), their_profile) == :merged
+        and contents.are_same(
+          contents.of(devices.only(0), first, our_file),
+          contents.of(devices.only(1), second, their_file),
+        ) {
+      found.pairs.add((ours, theirs))
+      found.lost_names.get_or_insert(theirs, 0) += paths
+    }
+  }
+
+  found
+}
+
+// Counts the paths that each pair shares, so that it's only compared once. Folders are left out.
+fn at_same_paths(first: Volume, second: Volume) -> Map<Pair, Int> {
+  var shared = Map<Pair, Int>(), waiting: List<Pair> = [(root, root)]
+  while waiting.pop() is some((our_folder, their_folder)) {
+    for name, theirs in second.tree[their_folder].entries {
+      ours = first.tree[our_folder].entries.get(name) else continue
+      match (first.tree.has(ours), second.tree.has(theirs)) {
+        (true, true) => waiting.push((ours, theirs))
+        (false, false) => shared.increment((ours, theirs))
+        else => {}
+      }
+    }
+  }
+
+  shared
+}
