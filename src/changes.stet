@@ -22,6 +22,9 @@ pub table Reason            | word: Str {
   // It's merged with the same access, but an extended attribute that it had is lost.
   merged_attributes_dropped | "merged-attributes-dropped"
 
+  // It was dropped, and its path leads to the first volume's file, which has the same bytes.
+  duplicate                 | "duplicate"
+
   // It's a symbolic link, and no longer leads to what it did.
   link_leads_elsewhere      | "link-leads-elsewhere"
 }

@@ -5,6 +5,7 @@ part proofs/joining
 import ./access
 import ./changes { Change, Reason, has_all_moves, has_move }
 import ./clashes { Entries, Side }
+import ./duplicates { Duplicates }
 import ./ext2/folder { Folder, Name, Tree, entry, is_tree }
 import ./ext2/inode { Inode }
 import ./ext2/superblock { InodeNumber, first_ordinary_inode, root }
@@ -16,17 +17,28 @@ import ./paths { Route, VolumePath, below, follow, spelled }
 pub type Policy = first | second | newer
 
 // What's to be merged, and how.
-pub data Job { first: read Volume, second: read Volume, owners: read Table, policy: Policy }
+pub data Job {
+  first: read Volume,
+  second: read Volume,
+  owners: read Table,
+  policy: Policy,
+  duplicates: Duplicates = Duplicates {},  // These are to be dropped.
+}
 
 pub fn Job.volume(self, side: Side) -> read Volume {
   if side == :first { @first } else { @second }
+}
+
+// Whether every name of this inode of the second's is a duplicate.
+fn Job.drops(self, number: InodeNumber) -> Bool {
+  @duplicates.lost_names.get(number) is some(lost) and lost == @second.files[number].inode.links()
 }
 
 pub type Numbers = Map<InodeNumber, InodeNumber>
 
 pub data Joined {
   // The new number for each inode of the second volume. The first's keep their own, and a merged
-  // folder has the number of the first's.
+  // folder has the number of the first's. A file that's dropped under all its names has none.
   numbers: Numbers,
   tree: Tree,
   changes: List<Change> = [],
@@ -181,7 +193,8 @@ fn new_numbers(job: Job, matches: [Match]) -> Numbers {
   var numbers = Map.of(matches, found => (found.second, found.first))
   prove are_distinct(numbers) and every _, given in numbers { job.first.files.has(given) }
   spec matched = numbers
-  renumber(job.second.files.keys(), Set.of(job.first.files.keys()), edit numbers)
+  staying = job.second.files.keys().filter(number => not job.drops(number))
+  renumber(staying, Set.of(job.first.files.keys()), edit numbers)
   prove every number, given in numbers {
     if matched.has(number) {
       matched.get(number) == given and job.first.files.has(given)
@@ -277,7 +290,8 @@ fn Joined.merge_folders(edit self, job: Job, found: Match) {
   @changes.push(Change { reason, side: :second, from: found.path, to: found.path })
 
   ours = job.first.tree[found.first].entries
-  theirs = job.second.tree[found.second].entries
+  var theirs = copy job.second.tree[found.second].entries
+  @changes.append(drop_duplicates(job.duplicates, ours, edit theirs, found.path))
   var combined = clashes.combine(ours, renumbered(theirs, @numbers), name => {
     keeper(job.policy, job.first.files[ours[name]].inode, job.second.files[theirs[name]].inode)
   })
@@ -287,6 +301,27 @@ fn Joined.merge_folders(edit self, job: Job, found: Match) {
   @changes.append(
     list_renames(:second, job.second.tree, theirs, found.path, combined.new_in_second)
   )
+}
+
+// The entries are those of the two folders at `path`.
+fn drop_duplicates(
+  dropped: Duplicates,
+  ours: Entries,
+  edit theirs: Entries,
+  path: [u8],
+) -> List<Change> {
+  listed = theirs.filter_map((name, number) => {
+    if not is_duplicate(dropped, ours, name, number) { return none }
+    inner = paths.child(path, name)
+    Change { reason: :duplicate, side: :second, from: inner, to: inner }
+  })
+
+  theirs.retain((name, number) => not is_duplicate(dropped, ours, name, number))
+  listed
+}
+
+fn is_duplicate(dropped: Duplicates, ours: Entries, name: Name, theirs: InodeNumber) -> Bool {
+  ours.get(name) is some(kept) and dropped.has(kept, theirs)
 }
 
 // `entries` are those of the folder at `path`.

@@ -3,11 +3,16 @@ import ./samples { Attribute, Item, Shape, access_list, file, image, user_attrib
 
 with Fs, Disk, FileInfo, FileControl = FakeDisk.new()
 
-fn join_items(ours: [Item], theirs: [Item], policy: Policy = :first) -> Joined {
+fn join_items(
+  ours: [Item],
+  theirs: [Item],
+  policy: Policy = :first,
+  dropped: Duplicates = Duplicates {},
+) -> Joined {
   first = volume_of(image(ours, Shape { inode_size: 256 }))
   second = volume_of(image(theirs, Shape { inode_size: 256 }))
   table = owners.parse("user 0 0\ngroup 0 0\nuser 5 6\nuser 6 7")
-  join(Job { first, second, owners: table, policy })
+  join(Job { first, second, owners: table, policy, duplicates: dropped })
 }
 
 fn report_lines(joined: Joined) -> List<Text> {
@@ -41,6 +46,26 @@ test "the newer file keeps the name, and the first's wins a tie" {
     :newer,
   )
   expect report_lines(joined)[1] == "renamed {loser} /a /a.from-{loser}"
+}
+
+// The file at /a on both volumes
+fn one_duplicate() -> Duplicates {
+  Duplicates { pairs: Set.of([(11, 11)]), lost_names: Map.of_pairs([(11, 1)]) }
+}
+
+test "a duplicate leaves the first's file at its path, whatever the policy, and takes no number" {
+  theirs = [Item { ..file("/a", ""), modified: 9 }, file("/b", "")]
+  joined = join_items([file("/a", "")], theirs, each(Policy.all), one_duplicate())
+  expect joined.numbers == Map.of_pairs([(2, 2), (12, 12)])
+  expect joined.tree[root].entries.size == 2 and paths.find(joined.tree, "/a") == 11
+  expect report_lines(joined) == ["merged second / /", "duplicate second /a /a"]
+}
+
+test "its other names stay, and clash as any do" {
+  theirs = [file("/a", ""), Item { path: "/b", content: :hard_link("/a") }]
+  joined = join_items([file("/a", ""), file("/b", "other")], theirs, :first, one_duplicate())
+  expect ["/a", "/b", "/b.from-second"].map(path => paths.find(joined.tree, path)) == [11, 12, 13]
+  expect report_lines(joined)[1..] == ["duplicate second /a /a", "renamed second /b /b.from-second"]
 }
 
 test "a merged folder is flagged if its translated owner isn't the first's" {

@@ -29,15 +29,29 @@ pub fn redirected(job: Job, joined: Joined, pair: Devices) -> List<Change> {
     paths.walk(tree, root, "", (from, number) => {
       if not targets.has(number) { return }
       to = if moves.get(from) is some(moved) { moved[..] } else { from }
-      before = resolve(tree, targets, from)
-      expected = if side == :first { before } else { before.map(n => joined.numbers[n]) }
-      if resolve(joined.tree, all_targets, to) != expected {
+      (before, after) = (resolve(tree, targets, from), resolve(joined.tree, all_targets, to))
+      if not is_same_file(job, joined, side, before, after) {
         found.push(Change { reason: :link_leads_elsewhere, side, from, to })
       }
     })
   }
 
   found
+}
+
+// `before` is one of this side's old numbers. The first's file counts as its duplicate.
+fn is_same_file(
+  job: Job,
+  joined: Joined,
+  side: Side,
+  before: InodeNumber?,
+  after: InodeNumber?,
+) -> Bool {
+  if side == :second and before is some(was) and after is some(now) {
+    return joined.numbers.get(was) == now or job.duplicates.has(now, was)
+  }
+
+  before == after
 }
 
 fn read_targets(view: View, source: Volume) -> Targets {

@@ -1,5 +1,6 @@
 import io
 import system { FakeDisk }
+import ./duplicates
 import ./owners
 import ./samples { Item, file, image }
 
@@ -7,14 +8,15 @@ with Fs, Disk, FileInfo, FileControl = FakeDisk.new()
 
 fn link(path: Str, target: Str) -> Item { Item { path, content: :symlink(target) } }
 
-fn redirected_paths(ours: [Item], theirs: [Item]) -> List<Text> {
+fn redirected_paths(ours: [Item], theirs: [Item], drops_duplicates: Bool = false) -> List<Text> {
   io.save("a", image(ours))
   io.save("b", image(theirs))
   pair = devices.open(["a", "b"], :look)
   first = volume.read(pair.only(0))
   second = volume.read(pair.only(1))
   table = owners.parse("user 0 0\ngroup 0 0")
-  job = Job { first, second, owners: table, policy: :first }
+  var job = Job { first, second, owners: table, policy: :first }
+  if drops_duplicates { job.duplicates = duplicates.find(first, second, table, pair) }
   redirected(job, joining.join(job), pair).map(change => paths.escaped(change.to))
 }
 
@@ -32,4 +34,18 @@ test "so is one that led nowhere, and now opens the other volume's file" {
 test "a link that moves with its target, or leads nowhere either way, isn't" {
   theirs = [file("/x/a", ""), link("/x/b", "a"), link("/loop", "loop"), link("/lost", "x/c")]
   expect redirected_paths([file("/x", "")], theirs) == []
+}
+
+test "nor is one that led to a duplicate, by any of its names" {
+  ours = [file("/form", "blank"), link("/t", "form")]
+  again = Item { path: "/again", content: :hard_link("/form") }
+  other_names: List<Item> = each([], [again, link("/u", "again")])
+  theirs = ours + other_names + [link("/v", "t")]
+  expect redirected_paths(ours, theirs, drops_duplicates: true) == []
+}
+
+test "unless it now leads to another file, or to none" {
+  ours = [file("/form", "blank"), file("/twin", "blank"), link("/t", each("twin", "nowhere"))]
+  theirs = [file("/form", "blank"), link("/t", "form"), link("/v", "t")]
+  expect redirected_paths(ours, theirs, drops_duplicates: true) == ["/v"]
 }

@@ -26,7 +26,7 @@ import ./patch { Patch, Tail, tail_size, without_trailing_zeros }
 import ./space { Space }
 
 type Planner {
-  job: Job,
+  job: read Job,
   joined: read Joined,
   offset: Block,
   block_size: BlockSize,
