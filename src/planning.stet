@@ -38,6 +38,10 @@ type Planner {
   // The blocks that go on being used for what they were.
   kept: BitSet,
 
+  // The data blocks of dropped duplicates. They're only free once the merge is done, so they stay
+  // among the kept ones, where nothing is written.
+  freed: BitSet = BitSet.new(),
+
   // The inodes that differ from the first volume's, by their new numbers.
   inodes: Map<InodeNumber, Inode> = Map(),
 
@@ -150,7 +154,9 @@ fn plan_shape(
   planner.move_journal(edit space)
   planner.erase_old_volumes(space.taken)
   planner.write_tables(found, devices)
-  primary = planner.write_groups(found, space.taken)
+  var used_after = copy space.taken
+  used_after.remove_all(planner.freed)
+  primary = planner.write_groups(found, used_after)
   planned = Patch {
     block_size: planner.block_size,
     superblock: primary,
@@ -229,13 +235,24 @@ fn Planner.keep_map(edit self, number: InodeNumber, owner: Inode, map: BlockMap)
 
 // Gives each of the second volume's files its new number, its new owner and its new addresses.
 fn Planner.carry_second(edit self) {
-  Job { first, second, owners, .. } = @job
+  Job { first, second, owners, duplicates, .. } = @job
   var sharers = Map<Block, Int>()
   for old_number, file in second.files {
-    number = @joined.numbers[old_number]
+    number = @joined.numbers.get(old_number) else {
+      for run in block_map.shifted(file.map.runs, @offset) {
+        _ = @freed.add_range(run.start, run.start + run.count)
+      }
+
+      continue
+    }
+
     if first.files.has(number) { continue }  // It's a merged folder.
 
     var carried = copy file.inode
+    if duplicates.lost_names.get(old_number) is some(lost) {
+      carried.set_links(carried.links() - u16(lost))
+    }
+
     carried.set_owner(owners.translate_owner(carried.owner()))
     attributes.translate_inode(edit carried, id => owners.translate(id))
     if carried.attribute_block() is some(block) {

@@ -1,20 +1,29 @@
 import io
 import system { FakeDisk }
 import ./browse
-import ./samples { Item, Shape, file, image }
+import ./duplicates
+import ./samples { Item, Shape, file, image, user_attribute }
 import ./owners
 
 with Fs, Disk, FileInfo, FileControl = FakeDisk.new()
 
 // Plans a merge, and reads the volume that it would make.
-fn planned(first_image: [u8], second_image: [u8]) -> (Patch, Volume) {
+fn planned(
+  first_image: [u8],
+  second_image: [u8],
+  drops_duplicates: Bool = false,
+) -> (Patch, Volume) {
   io.save("a", first_image)
   io.save("b", second_image)
   opened = devices.open(["a", "b"], :look)
   first = volume.read(opened.only(0))
   second = volume.read(opened.only(1))
   table = owners.parse("user 0 5\ngroup 0 6")
-  job = Job { first, second, owners: table, policy: :first }
+  var job = Job { first, second, owners: table, policy: :first }
+  if drops_duplicates {
+    job.duplicates = duplicates.find(first, second, table, opened)
+  }
+
   changes = plan(job, joining.join(job), opened)
   after = volume.read(opened.preview(changes))
   (changes, after)
@@ -164,4 +173,28 @@ test "the first's journal is kept, or else the second's, and the other's blocks 
   expect after.journal?.map.runs == [Run { position: 0, start, count: 14 }]
   expect after.data_blocks.is_empty()
   expect after.used_blocks.count() == planned(image([]), image([])).1.used_blocks.count() + 15
+}
+
+// It has a block of attributes, and one of pointers or extents. The table makes this the first's.
+fn form() -> Item {
+  Item { ..file("/form", long_text), in_block: [user_attribute("a", "b")] }
+}
+
+fn our_form() -> Item { Item { ..form(), user: 5, group: 6 } }
+
+test "a duplicate's inode and all of its blocks become free, and its data isn't written over" {
+  shape = each(Shape {}, Shape {}.as_ext4())
+  (changes, after) = planned(image([our_form()], shape), image([form()], shape), true)
+  (_, without) = planned(image([our_form()], shape), image([], shape))
+  expect after.files == without.files and after.used_blocks == without.used_blocks
+
+  old_data = samples.volume_of(image([form()], shape)).data_blocks
+  expect old_data.count() == 14 and old_data.list().all(block => not changes.blocks.has(64 + block))
+}
+
+test "one that has other names keeps its blocks, and counts those names" {
+  others = ["/b", "/d/c"].map(path => Item { path, content: :hard_link("/form") })
+  (_, after) = planned(image([our_form()]), image([form()] + others), true)
+  expect after.data_blocks.count() == 28
+  expect after.files[11].inode.links() == 1 and after.files[12].inode.links() == 2
 }
