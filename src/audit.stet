@@ -60,11 +60,31 @@ fn compare(job: Job, listed: [Change], offset: Block, after: Volume) {
   for side in Side.all {
     before = job.volume(side)
     moves = changes.moves(listed, side)
+    dropped = changes.duplicates(listed, side)
+    var lost_names = Map<InodeNumber, Int>()
+    for path in dropped {
+      if paths.find(before.tree, path) is some(number) { lost_names.increment(number) }
+    }
+
     visit_paths(before, (path, old_number) => {
       new_path = if moves.get(path) is some(moved) { moved[..] } else { path }
       number = paths.find(after.tree, new_path) else fail finding(path, "would be lost")
       was = before.files[old_number]
       now = after.files[number]
+      if dropped.has(path) {
+        is_replaced = side == :second
+          and new_path == path
+          and paths.find(job.first.tree, path) is some(ours)
+          and origins.get(number) == (Side.first, ours)
+          and can_replace(job, was, after, now)
+        if not is_replaced {
+          fail finding(path, "would be dropped, but isn't a duplicate")
+        }
+
+        return
+      }
+
+      names = Int(was.inode.links()) - (lost_names.get(old_number) else 0)
       origin = origins.get_or_insert(number, (side, old_number))
       if origin != (side, old_number) {
         is_merged = was.kind == :folder
@@ -79,7 +99,7 @@ fn compare(job: Job, listed: [Change], offset: Block, after: Volume) {
         fail finding(path, "would have the wrong owner, permissions or time")
       } else if before.other_attributes(was.inode) != after.other_attributes(now.inode) {
         fail finding(path, "would have other extended attributes")
-      } else if was.kind != :folder and was.inode.links() != now.inode.links() {
+      } else if was.kind != :folder and now.inode.links() != names {
         fail finding(path, "would have more or fewer names")
       }
     })
@@ -121,8 +141,27 @@ fn has_same_details(job: Job, side: Side, was: Inode, after: Volume, now: Inode)
     if not is_translation(job.owners, list, new_lists[i]) { return false }
   }
 
-  job.owners.numbers.get(Id { role: :user, number: was.owner().user }) == now.owner().user
-    and job.owners.numbers.get(Id { role: :group, number: was.owner().group }) == now.owner().group
+  has_translated_owner(job.owners, was, now)
+}
+
+fn has_translated_owner(table: Table, was: Inode, now: Inode) -> Bool {
+  table.numbers.get(Id { role: :user, number: was.owner().user }) == now.owner().user
+    and table.numbers.get(Id { role: :group, number: was.owner().group }) == now.owner().group
+}
+
+// `was` is a duplicate. Its bytes aren't compared again, since that would read both files twice.
+fn can_replace(job: Job, was: File, after: Volume, now: File) -> Bool {
+  new_lists = after.access_lists(now.inode).map(list => list.in_order())
+  new_others = after.other_attributes(now.inode)
+  was.kind == :file
+    and now.kind == :file
+    and was.inode.size() == now.inode.size()
+    and was.inode.permissions() == now.inode.permissions()
+    and has_translated_owner(job.owners, was.inode, now.inode)
+    and job.second.access_lists(was.inode).all(list => {
+      new_lists.any(kept => is_translation(job.owners, list, kept))
+    })
+    and job.second.other_attributes(was.inode).all(other => new_others.has(other))
 }
 
 // POSIX keeps a list's rules in order of their tags, and then of their numbers.

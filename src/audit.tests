@@ -1,5 +1,6 @@
 import io
 import system { FakeDisk }
+import ./duplicates { Duplicates }
 import ./ext2/folder { Folder }
 import ./planning
 import ./samples { Item, Shape, access_list, file, image, user_attribute }
@@ -7,14 +8,19 @@ import ./samples { Item, Shape, access_list, file, image, user_attribute }
 with Fs, Disk, FileInfo, FileControl = FakeDisk.new()
 
 // Audits a plan after `spoil` has had its way with it.
-fn findings_of(ours: [u8], theirs: [u8], spoil: fn(edit Patch, edit List<Change>)) -> Text {
+fn findings_of(
+  ours: [u8],
+  theirs: [u8],
+  spoil: fn(edit Patch, edit List<Change>),
+  dropped: Duplicates = Duplicates {},
+) -> Text {
   io.save("a", ours)
   io.save("b", theirs)
   opened = devices.open(["a", "b"], :look)
   first = volume.read(opened.only(0))
   second = volume.read(opened.only(1))
   table = owners.parse("user 0 5\ngroup 0 6\nuser 1 72\nuser 2 71\ngroup 1 73")
-  job = Job { first, second, owners: table, policy: :first }
+  job = Job { first, second, owners: table, policy: :first, duplicates: dropped }
   var joined = joining.join(job)
   var planned = planning.plan(job, joined, opened)
   spoil(edit planned, edit joined.changes)
@@ -148,4 +154,59 @@ test "a feature or a journal that would be lost is caught" {
   header = Fs.files["b"][9 * 1024..][..24]
   expect findings_of(image([]), theirs, (edit planned, edit _) => planned.blocks[73] = copy header)
     == "the journal would be lost"
+}
+
+// The plan takes the second's first item for a duplicate of the first's, whether it is or not.
+fn findings_dropping(
+  ours: [Item],
+  theirs: [Item],
+  spoil: fn(edit Patch, edit List<Change>),
+) -> Text {
+  dropped = Duplicates { pairs: Set.of([(11, 11)]), lost_names: Map.of_pairs([(11, 1)]) }
+  findings_of(image(ours), image(theirs), spoil, dropped)
+}
+
+fn their_form() -> Item {
+  Item {
+    ..file("/a", "one"),
+    in_block: [access_list([(1, 4), (2, 6)], []), user_attribute("a", "")],
+  }
+}
+
+fn our_form() -> Item {
+  in_block = [user_attribute("a", ""), access_list([(72, 4), (71, 6)], [])]
+  Item { ..file("/a", "one"), user: 5, group: 6, modified: 9, in_block }
+}
+
+const not_duplicate = "/a would be dropped, but isn't a duplicate"
+
+test "a file that's dropped for one that can't replace it is caught" {
+  expect findings_dropping([our_form()], [their_form()], (edit _, edit _) => {}) == "none"
+  ours = each(
+    Item { ..our_form(), content: :file("four") },
+    Item { ..our_form(), content: :symlink("one") },
+    Item { ..our_form(), user: 0 },
+    Item { ..our_form(), group: 0 },
+    Item { ..our_form(), permissions: 0o700 },
+    Item { ..our_form(), in_block: our_form().in_block[..1] },
+    Item { ..our_form(), in_block: our_form().in_block[1..] },
+    Item { ..our_form(), in_block: their_form().in_block },
+  )
+  expect findings_dropping([ours], [their_form()], (edit _, edit _) => {}) == not_duplicate
+}
+
+test "so is a duplicate that's listed wrongly" {
+  ours = [our_form(), Item { ..our_form(), path: "/b" }]
+  theirs = [their_form(), Item { path: "/c", content: :hard_link("/a") }]
+  expect findings_dropping(ours, theirs, (edit _, edit _) => {}) == "none"
+  expect findings_dropping(ours, theirs, (edit _, edit listed) => listed.truncate(1))
+    == "/a would be another file"
+  expect findings_dropping(ours, theirs, (edit _, edit listed) => listed[1].to = ['/', 'b'])
+    == not_duplicate
+  expect findings_dropping(ours, theirs, (edit _, edit listed) => listed[1].side = :first)
+    == not_duplicate
+
+  wrong = Change { reason: :duplicate, side: :second, from: ['/', 'c'], to: ['/', 'c'] }
+  expect findings_dropping(ours, theirs, (edit _, edit listed) => listed.push(wrong))
+    == "/c would be dropped, but isn't a duplicate"
 }

@@ -107,6 +107,16 @@ pub fn moves(changes: [Change], side: Side) -> Map<VolumePath, VolumePath> {
   found
 }
 
+// Returns the paths of one volume whose files were dropped.
+pub fn duplicates(changes: [Change], side: Side) -> Set<VolumePath> {
+  var found = Set<VolumePath>()
+  for change in changes {
+    if change.side == side and change.reason == :duplicate { found.add(change.from) }
+  }
+
+  found
+}
+
 // Returns the folders whose access would change, in the report's order.
 pub fn access_changes(changes: [Change]) -> List<VolumePath> {
   claim result.is_empty() == every change in changes { change.reason != :merged_access_differs }

@@ -185,7 +185,9 @@ fn Builder.new_inode(edit self, item: Item, kind: Kind, text: Str) -> Int {
   @add_attributes(item, edit raw)
   @inodes[number] = Inode(raw)
   @inodes[number].set_owner(Owner { user: item.user, group: item.group })
-  if not is_inline {
+  if is_inline {
+    @inodes[number].charge_for(0, 1024)
+  } else {
     @store(number, text.bytes.chunks(1024).map(chunk => copy chunk), item.unwritten, item.holes)
   }
 
