@@ -38,6 +38,7 @@ type Command =
 data MergeOptions {
   owners: cli.File,             // the table of the second volume's owners
   keep_name: Policy = :first,   // whose file keeps a name that both volumes use
+  drop_duplicates: Bool,        // keep only the first's copy of a file that both have at one path
   report: cli.File,             // where to save the list of changed paths
   accept_access_changes: Bool,  // go on even if that changes who can open a folder
 }
@@ -45,6 +46,7 @@ data MergeOptions {
 data PlanOptions {
   owners: cli.File,             // the table of the second volume's owners
   keep_name: Policy = :first,   // whose file keeps a name that both volumes use
+  drop_duplicates: Bool,        // keep only the first's copy of a file that both have at one path
   accept_access_changes: Bool,  // plan a merge that has this option
 }
 
@@ -147,7 +149,8 @@ fn start_merge(pair: Devices, first: cli.File, second: cli.File, options: MergeO
   claim before Devices.write(_, _, _) { options.accept_access_changes or keeps_access() }
   claim merging.prepare.calls.size <= 1
 
-  prepared = prepare(pair, first, second, options.owners, options.keep_name)
+  prepared =
+    prepare(pair, first, second, options.owners, options.keep_name, options.drop_duplicates)
   if not options.accept_access_changes and access_question(prepared.changes) is some(message) {
     fail Refusal { message }
   }
@@ -219,7 +222,8 @@ fn plan(first: cli.File, second: cli.File, options: PlanOptions) {
     fail Refusal { message: "a merge of these volumes has already been run" }
   }
 
-  prepared = prepare(pair, first, second, options.owners, options.keep_name)
+  prepared =
+    prepare(pair, first, second, options.owners, options.keep_name, options.drop_duplicates)
   io.with_stdout(add => add(changes.report(prepared.changes)))
   if prepared.warning is some(warning) { io.print_error(warning) }
   io.print_error("a merge would give: {prepared.summary}")
@@ -238,8 +242,14 @@ fn prepare(
   second: cli.File,
   table: cli.File,
   policy: Policy,
+  drops_duplicates: Bool,
 ) -> Prepared {
-  merging.prepare(pair, owners.parse(io.read_text(table.path())), policy) catch failure {
+  merging.prepare(
+    pair,
+    owners.parse(io.read_text(table.path())),
+    policy,
+    drops_duplicates,
+  ) catch failure {
     fail match failure {
       Unusable(problem) => blame(problem, first, second)
       owners.Problem(problem) => Refusal { message: "{table}: {problem}" }

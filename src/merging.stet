@@ -4,6 +4,7 @@ import ./changes { Change }
 import ./clashes { Side }
 import ./commit { SafePatch, Transaction }
 import ./devices { Devices }
+import ./duplicates
 import ./ext2/fault { Fault }
 import ./ext2/folder { is_tree }
 import ./ext2/superblock
@@ -135,7 +136,12 @@ spec fn was_read(job: Job) -> Bool {
 }
 
 // Does all that can go wrong with a merge, short of writing it. The merge mustn't have started.
-pub fn prepare(pair: Devices, table: Table, policy: Policy) -> Prepared {
+pub fn prepare(
+  pair: Devices,
+  table: Table,
+  policy: Policy,
+  drops_duplicates: Bool = false,
+) -> Prepared {
   // The owners that are checked are the second volume's.
   claim if succeeds {
     any read_side(_, side) returned found {
@@ -202,8 +208,9 @@ pub fn prepare(pair: Devices, table: Table, policy: Policy) -> Prepared {
   second = read_side(pair, :second)
   table.check(second)
 
-  job = Job { first, second, owners: table, policy }
+  var job = Job { first, second, owners: table, policy }
   offset = planning.offset_of_second(job, pair)
+  if drops_duplicates { job.duplicates = duplicates.find(first, second, table, pair) }
   var joined = joining.join(job)
   joined.changes.append(links.redirected(job, joined, pair))
   planned = planning.plan(job, joined, pair)
