@@ -20,7 +20,14 @@ type Part = a | b | c
 type Depth = Int where 1 <= it <= 3
 type Extra = Int where 0 <= it <= 70
 
-data Drawn { parts: [Part; 3], depth: Depth, is_folder: Bool, is_long: Bool, is_recent: Bool }
+data Drawn {
+  parts: [Part; 3],
+  depth: Depth,
+  is_folder: Bool,
+  is_long: Bool,
+  is_recent: Bool,
+  is_form: Bool,  // Its text is one that other files have too, on either volume.
+}
 
 data DrawnVolume {
   items: List<Drawn>,
@@ -30,6 +37,7 @@ data DrawnVolume {
   has_extents: Bool,
   has_checksums: Bool,
   has_unwritten_block: Bool,  // It's the second block of each long file, if there are extents.
+  has_hard_links: Bool,       // Files that are alike are one file.
 }
 
 fn DrawnVolume.unwritten(self) -> List<Int> {
@@ -51,7 +59,8 @@ fn items_of(drawn: DrawnVolume, label: Str) -> Map<Text, Item> {
     var path = ""
     for level in 0..entry.depth {
       path.add("/{entry.parts[level].name}")
-      text = "{label}{path}".pad_end(if entry.is_long { 13_000 } else { 20 }, '.')
+      title = if entry.is_form { "form" } else { "{label}{path}" }
+      text = title.pad_end(if entry.is_long { 13_000 } else { 20 }, '.')
       item = items.get_or_insert(path, Item {
         path,
         content: if entry.is_folder or level + 1 < entry.depth { :folder } else { :file(text) },
@@ -68,7 +77,14 @@ fn items_of(drawn: DrawnVolume, label: Str) -> Map<Text, Item> {
 
 fn image_of(drawn: DrawnVolume, label: Str) -> List<u8> {
   inode_size = if drawn.has_large_inodes { 256 } else { 128 }
-  image(items_of(drawn, label).values(), Shape {
+  items = items_of(drawn, label).values()
+  linked = items.map(item => {
+    alike = items.first_where(other => Item { ..other, path: item.path } == item) else item
+    is_link = drawn.has_hard_links and item.content is :file(_) and alike.path != item.path
+    if is_link { Item { ..item, content: :hard_link(alike.path) } } else { item }
+  })
+
+  image(linked, Shape {
     blocks: 230 + drawn.extra_blocks,
     blocks_per_group: 160,
     inode_size,
@@ -98,6 +114,14 @@ fn model_path(
   path
 }
 
+// Every drawn file has the same owner, permissions and attributes.
+fn is_duplicate(path: Str, first: Map<Text, Item>, second: Map<Text, Item>) -> Bool {
+  first.get(path) is some(ours)
+    and second.get(path) is some(theirs)
+    and ours.content is :file(_)
+    and visible(ours) == visible(theirs)
+}
+
 fn stored_contents() -> Map<Text, samples.Content> {
   pair = devices.open(["a", "b"], :look)
   after = volume.read(pair.joined())
@@ -116,11 +140,17 @@ fn stored_contents() -> Map<Text, samples.Content> {
 }
 
 // Returns the report.
-fn merge(first: [u8], second: [u8], policy: Policy, table: Str = "user 0 0\ngroup 0 0") -> Text {
+fn merge(
+  first: [u8],
+  second: [u8],
+  policy: Policy,
+  table: Str = "user 0 0\ngroup 0 0",
+  drops_duplicates: Bool = false,
+) -> Text {
   io.save("a", first)
   io.save("b", second)
   pair = devices.open(["a", "b"], :change)
-  prepared = merging.prepare(pair, owners.parse(table), policy)
+  prepared = merging.prepare(pair, owners.parse(table), policy, drops_duplicates)
   prepared.transaction.write(pair)
   changes.report(prepared.changes)
 }
@@ -133,21 +163,39 @@ fn expect_data_untouched(device: Str, before: [u8]) {
   }
 }
 
-test "a merge matches the model" (ours: DrawnVolume, theirs: DrawnVolume, policy: Policy) {
+fn expect_as_modeled(
+  ours: DrawnVolume,
+  theirs: DrawnVolume,
+  policy: Policy,
+  drops_duplicates: Bool,
+) {
   first = items_of(ours, "first")
   second = items_of(theirs, "second")
-  var contents = Map<Text, samples.Content>(), moves = List<Text>()
+  var contents = Map<Text, samples.Content>(), moves = List<Text>(), dropped = List<Text>()
   for (side, items) in [("first", first), ("second", second)] {
     for path, item in items {
+      if drops_duplicates and is_duplicate(path, first, second) {
+        contents[path] = visible(item)
+        if side == "second" { dropped.push("duplicate\tsecond\t{path}\t{path}") }
+        continue
+      }
+
       new_path = model_path(path, side, first, second, policy)
       contents[new_path] = visible(item)
       if new_path != path { moves.push("{side}\t{path}\t{new_path}") }
     }
   }
 
-  report = merge(image_of(ours, "first"), image_of(theirs, "second"), policy)
+  report = merge(
+    image_of(ours, "first"),
+    image_of(theirs, "second"),
+    policy,
+    drops_duplicates: drops_duplicates,
+  )
   expect stored_contents() == contents
-  listed = report.lines().filter(line => not line.starts_with("merged"))
+  expect report.lines().filter(line => line.starts_with("duplicate")).map(line => "{line}")
+    == dropped.sorted()
+  listed = report.lines().filter(line => not line.starts_with("merged") and not dropped.has(line))
   expect listed.filter_map(line => line.cut('\t').1).map(rest => "{rest}").sorted()
     == moves.sorted()
   expect_data_untouched("a", image_of(ours, "first"))
@@ -157,6 +205,16 @@ test "a merge matches the model" (ours: DrawnVolume, theirs: DrawnVolume, policy
   expect (after.journal is not none) == (ours.has_journal or theirs.has_journal)
   expect after.superblock.has(:extent) == (ours.has_extents or theirs.has_extents)
   expect after.superblock.has(:metadata_csum) == (ours.has_checksums or theirs.has_checksums)
+}
+
+test "a merge matches the model" (ours: DrawnVolume, theirs: DrawnVolume, policy: Policy) {
+  expect_as_modeled(ours, theirs, policy, false)
+}
+
+test "so does one that drops duplicates" (ours: DrawnVolume, theirs: DrawnVolume, policy: Policy) {
+  // Some of the second's items are the first's, or few would be duplicates.
+  items = theirs.items.first_items(3) + ours.items
+  expect_as_modeled(ours, DrawnVolume { ..theirs, items }, policy, true)
 }
 
 // With 52 blocks in its file, a sample has no free block.
@@ -176,6 +234,16 @@ test "nearly full volumes can be joined, and full ones are refused untouched" {
   } and found == 2 * free + 1
 
   expect Fs.files["a"] == nearly_full(free) and Fs.files["b"] == nearly_full(free)
+}
+
+test "a duplicate's data blocks are no room for the merge that drops it" {
+  full = nearly_full(0)
+  expect merge(full, full, :first, drops_duplicates: true) fails TooFewFreeBlocks { found: 1, .. }
+  expect Fs.files["a"] == full and Fs.files["b"] == full
+
+  _ = merge(nearly_full(3), nearly_full(3), :first, drops_duplicates: true)
+  expect stored_contents().size == 2
+  expect_data_untouched("b", nearly_full(3))
 }
 
 // Returns a volume of one group. It has empty files with long names, and one that fills it.
