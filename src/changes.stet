@@ -38,6 +38,15 @@ pub spec fn has_move(changes: [Change], side: Side, from: [u8], to: [u8]) -> Boo
   }
 }
 
+pub spec fn has_duplicate(changes: [Change], path: [u8]) -> Bool {
+  any change in changes {
+    change.reason == :duplicate
+      and change.side == :second
+      and change.from == path
+      and change.to == path
+  }
+}
+
 // Whether the move of the inode `top` is listed, and that of every path below it.
 pub spec fn has_all_moves(
   changes: [Change],

@@ -112,7 +112,7 @@ pub fn Devices.sync(self) {
 // The part of the devices that a volume is read from.
 pub type View {
   devices: read Devices,
-  start: Size,
+  pub readonly start: Size,
   pub readonly size: Size,
   patch: read Patch? = none,
 }

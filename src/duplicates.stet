@@ -2,6 +2,7 @@
 import ./access
 import ./contents
 import ./devices { Devices }
+import ./ext2/folder { Tree }
 import ./ext2/superblock { InodeNumber, root }
 import ./ext2/volume { Volume }
 import ./owners { Table }
@@ -21,8 +22,20 @@ pub fn Duplicates.has(self, ours: InodeNumber, theirs: InodeNumber) -> Bool {
   @pairs.has((ours, theirs))
 }
 
+pub spec fn Duplicates.has_no_folder(self, second: Tree) -> Bool {
+  (every pair in @pairs { not second.has(pair.1) })
+    and every number, _ in @lost_names { not second.has(number) }
+}
+
 // The second volume has to have passed the owner check.
 pub fn find(first: Volume, second: Volume, table: Table, devices: Devices) -> Duplicates {
+  claim if succeeds { result.has_no_folder(second.tree) }
+
+  // Both are regular files, with the same access and bytes, and no attribute is lost.
+  claim if succeeds {
+    every pair in result.pairs { are_alike(first, second, table, devices, pair) }
+  }
+
   var found = Duplicates {}
   for (ours, theirs), paths in at_same_paths(first, second) {
     our_file = first.files[ours]
@@ -43,8 +56,30 @@ pub fn find(first: Volume, second: Volume, table: Table, devices: Devices) -> Du
   found
 }
 
+spec fn are_alike(
+  first: Volume,
+  second: Volume,
+  table: Table,
+  devices: Devices,
+  pair: Pair,
+) -> Bool {
+  first.files.get(pair.0) is some(ours)
+    and second.files.get(pair.1) is some(theirs)
+    and ours.kind == :file
+    and theirs.kind == :file
+    and access.compare(
+      access.profile(first, ours.inode),
+      access.profile(second, theirs.inode).translated(table),
+    ) == :merged
+    and any contents.are_same(one, other) returned true {
+      one.is_of(0, first, ours) and other.is_of(devices.first_size(), second, theirs)
+    }
+}
+
 // Counts the paths that each pair shares, so that it's only compared once. Folders are left out.
 fn at_same_paths(first: Volume, second: Volume) -> Map<Pair, Int> {
+  claim every pair, _ in result { not second.tree.has(pair.1) }
+
   var shared = Map<Pair, Int>(), waiting: List<Pair> = [(root, root)]
   while waiting.pop() is some((our_folder, their_folder)) {
     for name, theirs in second.tree[their_folder].entries {

@@ -3,7 +3,7 @@
 part proofs/joining
 
 import ./access
-import ./changes { Change, Reason, has_all_moves, has_move }
+import ./changes { Change, Reason, has_all_moves, has_duplicate, has_move }
 import ./clashes { Entries, Side }
 import ./duplicates { Duplicates }
 import ./ext2/folder { Folder, Name, Tree, entry, is_tree }
@@ -49,9 +49,10 @@ data Match { path: VolumePath, first: InodeNumber, second: InodeNumber }
 
 pub fn join(job: Job) -> Joined {
   proved require is_tree(job.first.tree) and is_tree(job.second.tree)
+  proved require job.duplicates.has_no_folder(job.second.tree)
 
   // Every path of either volume leads to the same inode as before, or else is listed with a new
-  // path that does.
+  // path that does. Only a duplicate's may lead to the first's file instead, and is listed as that.
   claim every side: Side {
     every route: Route { result.keeps(job, side, route) }
   }
@@ -70,9 +71,11 @@ pub fn join(job: Job) -> Joined {
   // Two inodes only become one if they're folders, one from each volume.
   claim are_distinct(result.numbers)
   claim every number, _ in job.second.files {
-    result.numbers.get(number) is some(given)
-      and (not job.first.files.has(given)
-        or (job.first.tree.has(given) and job.second.tree.has(number)))
+    if result.numbers.get(number) is some(given) {
+      not job.first.files.has(given) or (job.first.tree.has(given) and job.second.tree.has(number))
+    } else {
+      job.drops(number)
+    }
   }
 
   matches = matching_folders(job.first.tree, job.second.tree)
@@ -110,11 +113,28 @@ pub fn join(job: Job) -> Joined {
 
 spec fn Joined.keeps(self, job: Job, side: Side, route: Route) -> Bool {
   old_number = follow(job.tree(side), root, route) else return true
+  if side == :second and @has_replaced(job, root, [], route, old_number) { return true }
   number = @new_number(side, old_number)
-  follow(@tree, root, route) == number or any moved: Route {
-    follow(@tree, root, moved) == number
-      and has_move(@changes, side, spelled([], route), spelled([], moved))
-  }
+  @has_number(side, old_number)
+    and (follow(@tree, root, route) == number or any moved: Route {
+      follow(@tree, root, moved) == number
+        and has_move(@changes, side, spelled([], route), spelled([], moved))
+    })
+}
+
+// The route starts in the first's folder `top`, which is at `path`.
+spec fn Joined.has_replaced(
+  self,
+  job: Job,
+  top: InodeNumber,
+  path: [u8],
+  route: Route,
+  theirs: InodeNumber,
+) -> Bool {
+  follow(job.first.tree, top, route) is some(ours)
+    and job.duplicates.has(ours, theirs)
+    and follow(@tree, top, route) == ours
+    and has_duplicate(@changes, spelled(path, route))
 }
 
 spec fn Joined.has_listed(
@@ -131,6 +151,10 @@ spec fn Joined.has_listed(
 
 spec fn Job.tree(self, side: Side) -> Tree {
   if side == :first { @first.tree } else { @second.tree }
+}
+
+spec fn Joined.has_number(self, side: Side, number: InodeNumber) -> Bool {
+  side == :first or @numbers.has(number)
 }
 
 // No inode has the number 0.
@@ -188,6 +212,7 @@ fn matches_inside(first: Tree, second: Tree, above: Match) -> List<Match> {
 
 fn new_numbers(job: Job, matches: [Match]) -> Numbers {
   proved require are_sound(matches, job.first.tree, job.second.tree)
+  proved require job.duplicates.has_no_folder(job.second.tree)
   claim follow_matches(result, job, matches) and are_distinct(result)
 
   var numbers = Map.of(matches, found => (found.second, found.first))
@@ -274,7 +299,9 @@ fn side_by_side(job: Job, take numbers: Numbers) -> Joined {
 
 fn renumbered(entries: Entries, numbers: Numbers) -> Entries {
   claim every name: Name { result.has(name) == entries.has(name) }
-  claim every name, target in entries { result.get(name) == numbers.get(target) }
+  claim every name, target in entries {
+    numbers.has(target) and result.get(name) == numbers.get(target)
+  }
 
   var result = copy entries
   for _, edit target in result { target = numbers[target] }
@@ -292,6 +319,23 @@ fn Joined.merge_folders(edit self, job: Job, found: Match) {
   ours = job.first.tree[found.first].entries
   var theirs = copy job.second.tree[found.second].entries
   @changes.append(drop_duplicates(job.duplicates, ours, edit theirs, found.path))
+  @combine_entries(job, found, theirs)
+}
+
+// `theirs` are those of the second's entries that stay.
+fn Joined.combine_entries(edit self, job: Job, found: Match, theirs: Entries) {
+  proved require every name, inner in theirs { entry(job.second.tree, found.second, name) == inner }
+  claim @has_merged(job, :first, found)
+  claim every name, inner in theirs { @has_entry(job, :second, found, name, inner) }
+  claim every name: Name {
+    if not theirs.has(name) and entry(job.first.tree, found.first, name) is some(inner) {
+      entry(@tree, found.first, name) == inner
+    }
+  }
+
+  claim @extends(old self, found.first)
+
+  ours = job.first.tree[found.first].entries
   var combined = clashes.combine(ours, renumbered(theirs, @numbers), name => {
     keeper(job.policy, job.first.files[ours[name]].inode, job.second.files[theirs[name]].inode)
   })
@@ -310,6 +354,14 @@ fn drop_duplicates(
   edit theirs: Entries,
   path: [u8],
 ) -> List<Change> {
+  claim every name: Name {
+    if (old theirs).get(name) is some(number) and is_duplicate(dropped, ours, name, number) {
+      not theirs.has(name) and has_duplicate(result, below(path, name))
+    } else {
+      theirs.get(name) == (old theirs).get(name)
+    }
+  }
+
   listed = theirs.filter_map((name, number) => {
     if not is_duplicate(dropped, ours, name, number) { return none }
     inner = paths.child(path, name)

@@ -149,6 +149,9 @@ fn start_merge(pair: Devices, first: cli.File, second: cli.File, options: MergeO
   claim before Devices.write(_, _, _) { options.accept_access_changes or keeps_access() }
   claim merging.prepare.calls.size <= 1
 
+  // Duplicates are only dropped with the flag.
+  claim before merging.prepare(_, _, _, drops) { drops == options.drop_duplicates }
+
   prepared =
     prepare(pair, first, second, options.owners, options.keep_name, options.drop_duplicates)
   if not options.accept_access_changes and access_question(prepared.changes) is some(message) {

@@ -166,6 +166,20 @@ pub fn prepare(
     }
   }
 
+  // No file is dropped unless that was asked for, and it was found to be a duplicate.
+  claim before joining.join(job) {
+    if drops_duplicates {
+      any duplicates.find(ours, theirs, given, _) returned found {
+        identical(ours, job.first)
+          and identical(theirs, job.second)
+          and identical(given, table)
+          and identical(found, job.duplicates)
+      }
+    } else {
+      job.duplicates.pairs.is_empty() and job.duplicates.lost_names.is_empty()
+    }
+  }
+
   // The very patch and list that are returned passed the audit.
   claim if succeeds {
     any audit.check(job, listed, audited, _) returned :sound(_) {

@@ -48,7 +48,8 @@ spec fn are_complete(matches: [Match], first: Tree, second: Tree) -> Bool {
 // A matched folder has its partner's number, and nothing else has one of the first volume's.
 spec fn follow_matches(numbers: Numbers, job: Job, matches: [Match]) -> Bool {
   (every found in matches { numbers.get(found.second) == found.first })
-    and (every number, _ in job.second.files { numbers.has(number) })
+    and (every number, _ in job.second.files { numbers.has(number) or job.drops(number) })
+    and (every number, _ in job.second.tree { numbers.has(number) })
     and every number, given in numbers {
       not job.first.files.has(given) or any found in matches { found.second == number }
     }
@@ -81,7 +82,8 @@ spec fn is_matched(matches: [Match], side: Side, number: InodeNumber) -> Bool {
 spec fn Joined.has_folder(self, job: Job, side: Side, number: InodeNumber) -> Bool {
   every name: Name {
     if entry(job.tree(side), number, name) is some(inner) {
-      entry(@tree, @new_number(side, number), name) == @new_number(side, inner)
+      @has_number(side, inner)
+        and entry(@tree, @new_number(side, number), name) == @new_number(side, inner)
     }
   }
 }
@@ -92,15 +94,36 @@ spec fn Joined.has_unmatched(self, job: Job, side: Side, matches: [Match]) -> Bo
   }
 }
 
-// Whether each entry of a matched folder is still there, or else clashed and has been renamed.
+// Whether each entry of a matched folder is kept, or else has been dropped as a duplicate.
 spec fn Joined.has_merged(self, job: Job, side: Side, found: Match) -> Bool {
   every name: Name {
     if entry(job.tree(side), found.number(side), name) is some(inner) {
-      entry(@tree, found.first, name) == @new_number(side, inner)
-        or (found.has_clash(job, @numbers, name)
-          and any new_name: Name { @has_renamed(job, side, found, name, new_name) })
+      @has_entry(job, side, found, name, inner)
+        or (side == :second and @has_dropped(job, found, name, inner))
     }
   }
+}
+
+// Whether the entry is still there, or else clashed and has been renamed.
+spec fn Joined.has_entry(
+  self,
+  job: Job,
+  side: Side,
+  found: Match,
+  name: Name,
+  inner: InodeNumber,
+) -> Bool {
+  @has_number(side, inner)
+    and (entry(@tree, found.first, name) == @new_number(side, inner)
+      or (found.has_clash(job, @numbers, name)
+        and any new_name: Name { @has_renamed(job, side, found, name, new_name) }))
+}
+
+spec fn Joined.has_dropped(self, job: Job, found: Match, name: Name, theirs: InodeNumber) -> Bool {
+  entry(job.first.tree, found.first, name) is some(ours)
+    and job.duplicates.has(ours, theirs)
+    and entry(@tree, found.first, name) == ours
+    and has_duplicate(@changes, below(found.path, name))
 }
 
 spec fn Joined.has_renamed(
@@ -163,6 +186,7 @@ proof fn merging_one(
 
 spec fn Joined.is_finished(self, job: Job, side: Side, matches: [Match]) -> Bool {
   is_tree(job.tree(side))
+    and job.duplicates.has_no_folder(job.second.tree)
     and are_sound(matches, job.first.tree, job.second.tree)
     and follow_matches(@numbers, job, matches)
     and @has_unmatched(job, side, matches)
@@ -195,8 +219,11 @@ proof fn kept_below_unmatched(
   route: Route,
 ) {
   require joined.is_finished(job, side, matches) and not is_matched(matches, side, top)
+  require joined.has_number(side, top)
   claim if follow(job.tree(side), top, route) is some(number) {
-    follow(joined.tree, joined.new_number(side, top), route) == joined.new_number(side, number)
+    joined.has_number(side, number)
+      and follow(joined.tree, joined.new_number(side, top), route)
+        == joined.new_number(side, number)
   }
 
   if route is :step(name, rest) and entry(job.tree(side), top, name) is some(inner) {
@@ -211,9 +238,11 @@ proof fn kept_below_unmatched(
 // This is `Joined.keeps` for a route that starts at a match.
 spec fn Joined.keeps_below(self, job: Job, side: Side, top: Match, route: Route) -> Bool {
   old_number = follow(job.tree(side), top.number(side), route) else return true
+  if side == :second and @has_replaced(job, top.first, top.path, route, old_number) { return true }
   number = @new_number(side, old_number)
-  follow(@tree, top.first, route) == number
-    or any moved: Route { @has_moved(side, top, route, moved, number) }
+  @has_number(side, old_number)
+    and (follow(@tree, top.first, route) == number
+      or any moved: Route { @has_moved(side, top, route, moved, number) })
 }
 
 spec fn Joined.has_moved(
@@ -255,7 +284,17 @@ proof fn kept_below_match(
           joined.has_moved(side, top, route, :step(name, moved), number)
         }
       }
+
+      prove if joined.has_replaced(job, found.first, found.path, rest, old_number) {
+        joined.has_replaced(job, top.first, top.path, route, old_number)
+      }
+
+      prove joined.keeps_below(job, side, top, route)
+    } else if side == :second and joined.has_dropped(job, top, name, inner) {
+      prove rest is :end
+      prove joined.has_replaced(job, top.first, top.path, route, old_number)
     } else {
+      prove joined.has_entry(job, side, top, name, inner)
       kept_below_unmatched(joined, job, side, matches, inner, rest)
       prove every new_name: Name {
         if joined.has_renamed(job, side, top, name, new_name) {
