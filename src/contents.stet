@@ -40,7 +40,6 @@ pub fn are_same(ours: Contents, theirs: Contents) -> Bool {
 
   var at = 0
   while at < size {
-    invariant 0 <= at <= size
     invariant every disk: List<u8> {
       if was_read_from(disk) { agree(ours, theirs, disk, 0, at) }
     }

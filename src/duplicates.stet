@@ -38,6 +38,9 @@ pub fn find(first: Volume, second: Volume, table: Table, devices: Devices) -> Du
 
   var found = Duplicates {}
   for (ours, theirs), paths in at_same_paths(first, second) {
+    // This keeps the proof quick.
+    invariant every pair in found.pairs { are_alike(first, second, table, devices, pair) }
+
     our_file = first.files[ours]
     their_file = second.files[theirs]
     if our_file.kind != :file or their_file.kind != :file { continue }
