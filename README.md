@@ -31,6 +31,11 @@ are accepted, and those that are kept.
 - **`--owners FILE`** has lines of `user OLD NEW` and `group OLD NEW`, and `#` starts a comment.
 - **`--keep-name first|second|newer`** says whose file keeps a name that both volumes use. The
   default is `first`. The other file gets `.from-first` or `.from-second` before its extension.
+- **`--drop-duplicates`** is the one exception to keeping both files that have the same path. If
+  both are regular files with the same bytes, and their owners, permissions and attributes agree as a
+  plain `merged` folder's do, only the first's is kept, whatever `--keep-name` says. Times don't
+  count. The second's space is free afterward, unless it has another name. `merge` and `plan` both
+  take the flag, and have to read such files to compare them.
 - **`--accept-access-changes`** lets a merge change who can open a folder. Without it, if any folder
   is `merged-access-differs`, `merge` names the first ten and writes nothing, and `plan` says that
   it's needed. A run that finishes an interrupted merge doesn't need it.
@@ -58,6 +63,7 @@ is written as `\xNN`.
 | `merged` | This folder is now one with the first volume's. |
 | `merged-access-differs` | The same, but its owner, permissions, access control lists, immutable or append-only flag, or `security.` attributes weren't the first's, which now apply. |
 | `merged-attributes-dropped` | It's merged with the same access, but had an extended attribute that the first's lacks, or has with another value. |
+| `duplicate` | The second's file was dropped, and its path leads to the first's, which has the same bytes. |
 | `link-leads-elsewhere` | This symbolic link no longer leads to what it did. |
 
 Two 200 GiB volumes with a million files between them took about 10 seconds and 1.3 GB of memory,
@@ -87,15 +93,20 @@ src/commit.stet the order of its writes. NOTES.md has the finer rules.
 
 These are about the volumes as the tool has read them. Reading them is only tested.
 - **Paths.** In the joined tree, each path of either volume leads to the same file as before, or
-  else the list of changes gives it a new path that does. Folders at the same path become one, and
-  no other two files do, so both files in a clash are kept under different names. When two folders
-  are combined, only an entry that clashes is renamed. The proof stops at the tree that the planner
-  is given, and the audit below checks the blocks that are made from it.
+  else the list of changes gives it a new path that does. Only a duplicate's path may instead lead
+  to the first's file at that path, and it's then listed as `duplicate`. Folders at the same path
+  become one, and no other two files do, so both files in any other clash are kept under different
+  names. When two folders are combined, only an entry that clashes is renamed. The proof stops at
+  the tree that the planner is given, and the audit below checks the blocks that are made from it.
+- **Duplicates.** `merge` takes no file for a duplicate without `--drop-duplicates`. With it, both
+  have to be regular files that compare as plain `merged`, with the same size and the same byte at
+  every position, if the devices don't change while they're read. Space that wasn't written counts
+  as zeros. That every duplicate is found and dropped, and its space freed, is only tested.
 - **Data.** A new merge writes no byte in a block that holds a file's contents, or is reserved for
-  them, on either volume. A run that finishes an interrupted one writes none in a data block of the
-  volume that it reads to check this. Both hold because the blocks are checked on every run, and not
-  because the planner is proved. A run that finds the merge done only writes back bytes that it has
-  read.
+  them, on either volume, even a duplicate's. A run that finishes an interrupted one writes none in
+  a data block of the volume that it reads to check this. Both hold because the blocks are checked
+  on every run, and not because the planner is proved. A run that finds the merge done only writes
+  back bytes that it has read.
 - **Before the first write.** A new merge writes to no device until the second volume has passed the
   owner check, that very plan has passed the audit, and the report has been saved with a line for
   each change that was audited.
@@ -135,6 +146,9 @@ The audit, and the reader that it uses, are themselves only tested.
   attributes and number of names. Its owner and access control lists are what the table gives, which
   the audit looks up without the planner's code. A merged folder is compared with the first
   volume's.
+- A duplicate's path has to lead to the first's file at that path, which has the same size,
+  permissions and translated owner, and all of its attributes. The audit doesn't compare their bytes
+  again. A file has one name fewer for each of its names that's dropped.
 - The planned volume has a journal, `metadata_csum`, `extent`, `huge_file` and `dir_nlink` if either
   volume did, and its checksums are right. It's proved that the audit insists on the first two.
 - The new bookkeeping, the merge's journal, the two superblocks and the data are all in different
