@@ -91,56 +91,58 @@ src/commit.stet the order of its writes. NOTES.md has the finer rules.
 
 **Proved**
 
-These are about the volumes as the tool has read them. Reading them is only tested.
-- **Paths.** In the joined tree, each path of either volume leads to the same file as before, or
-  else the list of changes gives it a new path that does. Only a duplicate's path may instead lead
-  to the first's file at that path, and it's then listed as `duplicate`. Folders at the same path
-  become one, and no other two files do, so both files in any other clash are kept under different
-  names. When two folders are combined, only an entry that clashes is renamed. The proof stops at
-  the tree that the planner is given, and the audit below checks the blocks that are made from it.
-- **Duplicates.** `merge` takes no file for a duplicate without `--drop-duplicates`. With it, both
-  have to be regular files that compare as plain `merged`, with the same size and the same byte at
-  every position, if the devices don't change while they're read. Space that wasn't written counts
-  as zeros. That every duplicate is found and dropped, and its space freed, is only tested.
-- **Data.** A new merge writes no byte in a block that holds a file's contents, or is reserved for
-  them, on either volume, even a duplicate's. A run that finishes an interrupted one writes none in
-  a data block of the volume that it reads to check this. Both hold because the blocks are checked
-  on every run, and not because the planner is proved. A run that finds the merge done only writes
-  back bytes that it has read.
-- **Before the first write.** A new merge writes to no device until the second volume has passed the
-  owner check, that very plan has passed the audit, and the report has been saved with a line for
-  each change that was audited.
-- **Soundness.** A new merge writes nothing, not even its report, if either volume has
-  `needs_recovery` or a journal whose header says that it has changes. No volume is read past a
-  wrong `metadata_csum` checksum on its superblock, or one that's been found wrong on a bitmap, an
-  inode, or a block of extents, entries, index or attributes. That each of those is looked at, the
-  arithmetic of the checksums, and those of descriptors, the journal and the orphan file, are only
+These are about the volumes as the tool has read them. Reading them is only tested, and that includes
+picking out each file's blocks, owner, permissions and attributes.
+- **Paths.** Each path of either volume still leads to the same file, or else the list of changes
+  gives it a new path that does. The one exception is a path that's listed as `duplicate`, which leads
+  to the first's file. Folders at the same path become one. In any other clash both files are kept,
+  under different names. When two folders are combined, only an entry that clashes is renamed. This
+  is all proved of the planned folders, and the audit below checks the blocks that are made from them.
+- **Duplicates.** `merge` drops no file without `--drop-duplicates`. With it, a file is only dropped
+  if it and the first's are regular files with the same bytes, and compare as plain `merged` folders
+  do (see Access). Space that was never written counts as zeros. This assumes that the devices don't
+  change while they're read. That every duplicate is found and dropped, and its space freed, is only
   tested.
-- **Reserved space.** All that `cat` reads of a file's contents is in blocks that the file has
-  written. Shifting a file's addresses keeps which blocks are unwritten, and an unwritten extent is
-  stored as one. That `cat` puts zeros in the right places is only tested.
-- **Owners.** The owner check passes only if the table has each file's user and group, and everyone
-  in its access control lists.
-- **Access.** Without `--accept-access-changes`, a new merge whose list has a `merged-access-differs`
-  writes to no device and saves no report. Folders at the same path are listed as that if what was
-  read of their owners, permissions, flags, lists or `security.` attributes differs, and compare as
-  plain `merged` only if the first's has every attribute of the second's. Picking those out of an
-  inode is only tested, and so is that folders which agree aren't flagged.
-- **The order of writes.** The merge's own journal comes first, then the second's marker, the
-  first's marker, the new bookkeeping, and last the sector that replaces the first's marker. No step
-  begins until all blocks of the one before have been written, and both devices synced, without a
-  failure. The journal is only in blocks that are free before and after the merge, and both markers
-  lead to it. A new merge never starts on a first device that has a marker. What goes in the blocks
-  of the journal and the bookkeeping is only tested.
+- **Access.** Two folders are listed as `merged-access-differs` if they differ in their owners,
+  permissions, access control lists, immutable or append-only flags, or `security.` attributes. A new
+  merge then writes nothing, not even its report, without `--accept-access-changes`. Folders only
+  compare as plain `merged` if the first's has every attribute of the second's. That the second's
+  owners are translated by the table before they're compared is only tested, and so is that folders
+  which agree aren't flagged.
+- **Owners.** A new merge writes nothing unless the table has the user and group of each of the
+  second's files, and everyone in its access control lists. That each file then gets the right owner
+  is checked by the audit.
+- **Data.** A new merge never writes in a block that holds a file's contents, or is reserved for them,
+  on either volume, even a duplicate's. A run that finishes an interrupted merge never writes in such
+  a block of the joined volume. Both rules are checked on every run, and what's proved is that no
+  write escapes the check. A run that finds the merge done only writes back bytes that it has read.
+- **Before the first write.** A new merge writes to no device until its plan has passed the audit, and
+  the report has been saved with a line for each change that was audited.
+- **Soundness.** A new merge writes nothing, not even its report, if either volume says that its
+  journal has changes to replay. With `metadata_csum`, a volume is refused if its superblock's checksum
+  is wrong, or if one is found wrong on a bitmap, an inode, or a block of extents, entries, index or
+  attributes. That every checksum is looked at, and worked out correctly, is only tested. So are those
+  of descriptors, the journal and the orphan file. An extended attribute's own hash isn't checked.
+- **Reserved space.** `cat` only takes a file's contents from blocks that the file has written. Space
+  that's reserved but unwritten stays so when a file's addresses are shifted and stored. That `cat`
+  puts zeros in the right places is only tested.
+- **The order of writes.** The merge's own journal comes first, then a marker on the second device, a
+  marker on the first, the new bookkeeping, and last the sector that replaces the first's marker. No
+  step begins until the one before has been written in full, and both devices synced, without a
+  failure. The journal is only in blocks that are free before and after the merge. A new merge never
+  starts on a first device that has a marker. What goes in the journal and the bookkeeping is only
+  tested, and so is that a rerun can find the journal from the markers.
 - **Devices.** A write that spans devices is split at the right byte, with nothing left out. The
   commands other than `merge` do no more to a file than open, lock and read it.
-- **Numbers.** An inode number that's handed out is never a reserved one, one of the first volume's
-  or another file's. A block that's handed out for new bookkeeping wasn't already taken.
+- **Numbers.** A new inode number is never a reserved one, one of the first volume's or another
+  file's. No block is handed out twice for new bookkeeping. That it isn't one that's still needed is
+  checked by the audit.
 
 **Checked on every run, before the first write**
 
 The audit, and the reader that it uses, are themselves only tested.
-- Both volumes' bookkeeping agrees with itself, and so does that of the planned volume.
+- Both volumes' bookkeeping agrees with itself, and so does that of the planned volume. This finds
+  less than e2fsck does, so run `e2fsck -f` on each volume first.
 - The audit follows each old path, by way of the list of changes, to a file of its own in the
   planned volume. That has the same size, written and reserved blocks, permissions, times, extended
   attributes and number of names. Its owner and access control lists are what the table gives, which
