@@ -129,3 +129,15 @@ def expect_unsound(device, *words):
         assert all(part in said for part in words), said
         assert done.stdout == b""
     assert (read("a.img"), read("b.img"), read("report")) == before
+
+
+def resize(image, *sizes):
+    """Takes the volume through these sizes, and has e2fsck pass the last."""
+    for size in sizes:
+        run("e2fsck", "-fy", image, codes=(0, 1))
+        run("resize2fs", image, size)
+    check(image)
+
+
+def backup_groups(image):
+    return [int(group) for group in (field(image, "Backup block groups") or "").split()]
