@@ -1,5 +1,6 @@
 #!/usr/bin/env python3
 """Fills joined volumes, grows them with resize2fs, and has e2fsck pass them."""
+import random
 from images import *
 
 M = 1 << 20
@@ -25,3 +26,21 @@ for size in ["700M", "4G"]:
     join("-t ext3", "256M", "-t ext3", "384M")
     assert backup_groups("a.img")
     resize("a.img", size)
+
+# Groups are small, so that the descriptors grow too, as they do every 16 GiB on a large volume.
+for seed in range(60):
+    rng = random.Random(seed)
+    shape = f"-b 1024 -g {rng.choice([1024, 2048, 8192])}"
+    volumes = [(f"-t {rng.choice(['ext2', 'ext3', 'ext4'])} {shape} -I {rng.choice([128, 256])}"
+                + rng.choice(["", " -O ^resize_inode"]), f"{rng.randint(5000, 12000)}K")
+               for _ in "ab"]
+    filled, growth = rng.choice([0, 0.3, 0.6, 0.9]), rng.choice([1.1, 2, 5, 12, 30])
+    print(seed, volumes, filled, growth)
+    join(*volumes[0], *volumes[1])
+    assert backup_groups("a.img")
+
+    contents = rng.randbytes(int(filled * int(field("a.img", "Free blocks"))) * 1024)
+    write("contents", contents)
+    debugfs("a.img", ["write contents document"], writes=True)
+    resize("a.img", str(int(growth * int(field("a.img", "Block count")))))
+    assert run(PROGRAM, "cat", "/document", "a.img").stdout == contents
