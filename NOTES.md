@@ -71,8 +71,8 @@ None.
 - All of its inode tables are initialised, so a merge clears whatever was in those that weren't.
 - The joined volume has the first's label, id and settings. The first's files keep their inode
   numbers. Any space on the first device after its volume becomes free blocks.
-- It has about as many inodes as the two had, or fewer if their tables wouldn't fit. It has at most
-  two backup superblocks, and no resize inode.
+- It has about as many inodes as the two had, or fewer if their tables wouldn't fit. It has no resize
+  inode, and one backup superblock if any group after the first has room at its start.
 - If it has under three quarters of the free inodes that the two had, `plan` and the run that begins
   the merge give both numbers, and go on.
 - Afterward, neither device is a volume by itself, and there's no undo.

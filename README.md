@@ -48,6 +48,9 @@ are accepted, and those that are kept.
   second starts.
 - **A joined first device only works with its own second.** Every command refuses any other, and
   names it. Copies of the right devices work, and so do both in one image.
+- **Run `e2fsck -f` straight after any resize,** before anything is written. That matters most for a
+  volume that an earlier build joined. It may have two backup superblocks, and resize2fs 1.47.0 can
+  then mark a file's block as free. So can a later resize of a volume that was small when it was joined.
 - **Exit codes:** 0 if it's done, 1 if it's refused and no device was changed, 2 for a wrong command
   line, and 3 if a write to a device failed, so that the merge has to be run again. 101 is a crash,
   as when a plan fails its audit.

@@ -73,7 +73,12 @@ pub fn shapes(
   counts.map(count => Geometry { ..base, inodes_per_group: GroupSize(count) })
 }
 
-pub data Layout { geometry: Geometry, groups: List<Group>, backup_groups: List<Size> }
+pub data Layout { geometry: Geometry, groups: List<Group>, backup_group: Size? }
+
+// Returns the groups that start with a superblock and the descriptors.
+pub fn Layout.header_groups(self) -> List<Size> {
+  if @backup_group is some(index) { [0, index] } else { [0] }
+}
 
 // `old_groups` are those of both volumes, at their new addresses. Their places are tried first.
 pub fn lay_out(geometry: Geometry, old_groups: [Group], edit space: Space) -> Layout {
@@ -90,7 +95,7 @@ pub fn lay_out(geometry: Geometry, old_groups: [Group], edit space: Space) -> La
   tables = staying.map(
     start => start else space.take_run(geometry.table_blocks()) else fail Misfit.no_room
   )
-  backup_groups = take_backups(geometry, edit space)
+  backup_group = take_backup(geometry, edit space)
   var groups = List<Group>()
   for index, inode_table in tables {
     old_group = old_groups.get(index)
@@ -99,7 +104,7 @@ pub fn lay_out(geometry: Geometry, old_groups: [Group], edit space: Space) -> La
     groups.push(Group { block_bitmap, inode_bitmap, inode_table })
   }
 
-  Layout { geometry, groups, backup_groups }
+  Layout { geometry, groups, backup_group }
 }
 
 // Takes the start of a group for a superblock and the descriptors.
@@ -108,22 +113,12 @@ fn take_header(geometry: Geometry, index: Size, edit space: Space) -> Bool {
   size <= geometry.blocks_in_group(index) and space.take_exactly(geometry.group_start(index), size)
 }
 
-// There can be two backups. They go in the first and the last group with room at their starts.
-fn take_backups(geometry: Geometry, edit space: Space) -> List<Size> {
-  var backups = List<Size>()
+// The backup goes in the first group with room at its start. There could be a second, but when
+// resize2fs 1.47.0 grows a volume it moves that one, and frees the wrong blocks.
+fn take_backup(geometry: Geometry, edit space: Space) -> Size? {
   for index in 1..geometry.group_count() {
-    if take_header(geometry, index, edit space) {
-      backups.push(index)
-      break
-    }
+    if take_header(geometry, index, edit space) { return index }
   }
 
-  for index in reverse 1..geometry.group_count() {
-    if take_header(geometry, index, edit space) {
-      backups.push(index)
-      break
-    }
-  }
-
-  backups
+  none
 }

@@ -26,12 +26,12 @@ fn lay_out_around(data: [Size], old_groups: [Group] = []) -> Layout {
   lay_out(geometry(256, 32), old_groups, edit space)
 }
 
-test "a table stays where it was if it can, and backups go where there's no data" {
+test "a table stays where it was if it can, and the backup goes where there's no data" {
   stays = Group { block_bitmap: 3, inode_bitmap: 4, inode_table: 5 }
   moves = Group { block_bitmap: 40, inode_bitmap: 41, inode_table: 42 }
   layout = lay_out_around([45, 66], [moves, stays])
   expect layout.groups[..2] == [Group { ..moves, inode_table: 9 }, stays]
-  expect layout.backup_groups == [2, 3]
+  expect layout.backup_group == 2
 }
 
 test "it gives up rather than use a data block" {

@@ -520,12 +520,12 @@ fn Planner.write_groups(edit self, found: Layout, used: BitSet) -> List<u8> {
     @job.first.superblock,
     @job.second.superblock,
     geometry,
-    found.backup_groups,
+    found.backup_group,
     free,
     seam,
     @inodes.get(journal_inode).map(volume_journal.spare_copy),
   )
-  for index in [0] + found.backup_groups {
+  for index in found.header_groups() {
     start = geometry.group_start(index)
     if index > 0 { @write(start, superblock.backup(primary, index)) }
     for i, bytes in descriptors.chunks(@block_size) { @write(start + 1 + i, bytes) }

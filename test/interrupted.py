@@ -9,7 +9,7 @@ write_owners()
 
 
 def limit_writes():
-    """The merge's journal and markers are below this, and the last backup superblock is above."""
+    """The merge's journal and markers are below this, and some of its bookkeeping is above."""
     signal.signal(signal.SIGXFSZ, signal.SIG_IGN)
     resource.setrlimit(resource.RLIMIT_FSIZE, (12 * M, 12 * M))
 

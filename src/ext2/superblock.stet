@@ -375,7 +375,7 @@ pub fn joined(
   first: Superblock,
   second: Superblock,
   geometry: Geometry,
-  backup_groups: [Size],
+  backup_group: Size?,
   free: Free,
   new_seam: Seam,
   journal_copy: List<u8>?,
@@ -391,8 +391,8 @@ pub fn joined(
     (inodes_per_group_at, geometry.inodes_per_group),
     (orphan_inode_at, 0),
     (overhead_at, 0),  // Linux works it out again.
-    (backup_groups_at, backup_groups.get(0) else 0),
-    (backup_groups_at + 4, backup_groups.get(1) else 0),
+    (backup_groups_at, backup_group else 0),
+    (backup_groups_at + 4, 0),
   ] {
     raw.store_le32(at, u32(value))
   }
