@@ -73,6 +73,9 @@ None.
   numbers. Any space on the first device after its volume becomes free blocks.
 - It has about as many inodes as the two had, or fewer if their tables wouldn't fit. It has no resize
   inode, and one backup superblock if any group after the first has room at its start.
+- Its inode tables are clear of the blocks that its descriptors would take if it were grown to 32
+  times its size, or as far as the first had room for. A merge that's short of space gives that up
+  before it gives up any inodes.
 - If it has under three quarters of the free inodes that the two had, `plan` and the run that begins
   the merge give both numbers, and go on.
 - Afterward, neither device is a volume by itself, and there's no undo.

@@ -3,9 +3,13 @@
 // The second volume's groups seldom line up with the joined one's, so plain ext2 would want inode
 // tables and backup superblocks where files are. Two features avoid that: flex_bg lets a group's
 // table and bitmaps be anywhere, and sparse_super2 lets the superblock say where its backups are.
+import bitset { BitSet }
 import ./ext2/group { Group }
 import ./ext2/superblock { Block, Geometry, GroupSize, max_count, short_descriptor_size }
 import ./space { Space }
+
+// There's room for the descriptors of a volume that's grown to this many times its size.
+const foreseen_growth = 32
 
 pub type Misfit =
   | block_sizes_differ(Size, Size)
@@ -80,22 +84,43 @@ pub fn Layout.header_groups(self) -> List<Size> {
   if @backup_group is some(index) { [0, index] } else { [0] }
 }
 
+// Returns how many blocks a superblock and the descriptors may come to need if the volume is grown.
+// `first_header` is how many the first volume had set aside for them.
+pub fn room_to_grow(geometry: Geometry, first_header: Size) -> Size {
+  groups = foreseen_growth * geometry.group_count()
+  max(first_header, 1 + (groups * geometry.descriptor_size).ceil_div(geometry.block_size))
+}
+
 // `old_groups` are those of both volumes, at their new addresses. Their places are tried first.
-pub fn lay_out(geometry: Geometry, old_groups: [Group], edit space: Space) -> Layout {
+//
+// No inode table is put in the `room` blocks from the start of either superblock. If the
+// descriptors grow into one, resize2fs 1.47.0 moves it without clearing its new place.
+pub fn lay_out(geometry: Geometry, old_groups: [Group], room: Size?, edit space: Space) -> Layout {
   if not take_header(geometry, 0, edit space) { fail Misfit.no_room_for_descriptors }
+
+  // Without that room, blocks are scarce, and the tables choose before the backup does.
+  var backup_group: Size? = none, avoided = BitSet.new()
+  if room is some(size) {
+    backup_group = take_backup(geometry, edit space)
+    for index in [0, backup_group else 0] {
+      _ = avoided.add_range(geometry.group_start(index), geometry.group_start(index) + size)
+    }
+  }
 
   // Every table that can stay is settled first, so that no other takes its place.
   var staying = List<Block?>()
   for index in 0..geometry.group_count() {
     start = old_groups.get(index)?.inode_table
-    stays = start is some(block) and space.take_exactly(block, geometry.table_blocks())
+    stays = start is some(block)
+      and avoided.count_in(block, block + geometry.table_blocks()) == 0
+      and space.take_exactly(block, geometry.table_blocks())
     staying.push(if stays { start } else { none })
   }
 
   tables = staying.map(
-    start => start else space.take_run(geometry.table_blocks()) else fail Misfit.no_room
+    start => start else space.take_run(geometry.table_blocks(), avoided) else fail Misfit.no_room
   )
-  backup_group = take_backup(geometry, edit space)
+  if room is none { backup_group = take_backup(geometry, edit space) }
   var groups = List<Group>()
   for index, inode_table in tables {
     old_group = old_groups.get(index)

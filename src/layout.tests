@@ -21,9 +21,9 @@ test "the joined volume has about as many inodes as the two had, if there's room
   expect inode_choices(geometry(1 << 31, 8), geometry(1 << 31, 8), 20) fails Misfit.too_many_blocks
 }
 
-fn lay_out_around(data: [Size], old_groups: [Group] = []) -> Layout {
+fn lay_out_around(data: [Size], old_groups: [Group] = [], room: Size? = none) -> Layout {
   var space = Space(1, 256, BitSet.of(data), BitSet.new())
-  lay_out(geometry(256, 32), old_groups, edit space)
+  lay_out(geometry(256, 32), old_groups, room, edit space)
 }
 
 test "a table stays where it was if it can, and the backup goes where there's no data" {
@@ -32,6 +32,27 @@ test "a table stays where it was if it can, and the backup goes where there's no
   layout = lay_out_around([45, 66], [moves, stays])
   expect layout.groups[..2] == [Group { ..moves, inode_table: 9 }, stays]
   expect layout.backup_group == 2
+}
+
+test "given room to grow, no table is close behind either superblock" (data: List<u8>) {
+  old_groups =
+    [3, 67, 131].map(at => Group { block_bitmap: at, inode_bitmap: at + 1, inode_table: at + 2 })
+
+  taken = data.first_items(20).map(block => Size(block)).filter(block => block > 2)
+  room = each(2, 5, 20)
+  layout = lay_out_around(taken, old_groups, room)
+  for index in layout.header_groups() {
+    start = 1 + 64 * index
+    expect layout.groups.all(place => not start - 4 < place.inode_table < start + room)
+  }
+
+  if lay_out_around(taken, old_groups).backup_group is not none {
+    expect layout.backup_group is not none
+  }
+}
+
+test "the room is for 32 times as many groups, or else what the first volume had" {
+  expect room_to_grow(geometry(256, 32), 2) == 5 and room_to_grow(geometry(256, 32), 257) == 257
 }
 
 test "it gives up rather than use a data block" {

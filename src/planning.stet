@@ -90,7 +90,8 @@ pub fn both(first: BitSet, second: BitSet, offset: Block) -> BitSet {
   blocks
 }
 
-// It leaves fewer inodes, if the best tables would leave no room for the folders or the journal.
+// If the best layout would leave no room for the folders or the journal, it gives up the room for
+// the descriptors to grow, and then leaves fewer inodes.
 pub fn plan(job: Job, joined: Joined, devices: Devices) -> Patch {
   claim if succeeds { result.block_size == job.first.geometry().block_size }
 
@@ -102,14 +103,17 @@ pub fn plan(job: Job, joined: Joined, devices: Devices) -> Patch {
     offset,
     last_inode(job, joined),
   ) {
-    return plan_shape(job, joined, devices, offset, geometry) catch failure {
-      match failure {
-        TooFewFreeBlocks(shortage) => shortages.push(shortage)
-        Misfit(:no_room) => {}
-        else => fail failure
-      }
+    rooms: List<Size?> = [layout.room_to_grow(geometry, job.first.superblock.header_blocks()), none]
+    for room in rooms {
+      return plan_shape(job, joined, devices, offset, geometry, room) catch failure {
+        match failure {
+          TooFewFreeBlocks(shortage) => shortages.push(shortage)
+          Misfit(:no_room) => {}
+          else => fail failure
+        }
 
-      continue
+        continue
+      }
     }
   }
 
@@ -130,6 +134,7 @@ fn plan_shape(
   devices: Devices,
   offset: Block,
   geometry: Geometry,
+  room: Size?,
 ) -> Patch {
   claim if succeeds { result.block_size == job.first.geometry().block_size }
 
@@ -149,7 +154,7 @@ fn plan_shape(
   planner.keep_journal()
   used_before = both(job.first.used_blocks, job.second.used_blocks, offset)
   var space = Space(geometry.first_block(), geometry.block_count, planner.kept, used_before)
-  found = layout.lay_out(geometry, planner.old_groups(), edit space)
+  found = layout.lay_out(geometry, planner.old_groups(), room, edit space)
   planner.write_folders(edit space)
   planner.move_journal(edit space)
   planner.erase_old_volumes(space.taken)

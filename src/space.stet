@@ -54,9 +54,10 @@ pub fn Space.take_exactly(edit self, start: Size, count: Size) -> Bool {
   true
 }
 
-// Takes blocks that follow each other, and returns the first. It doesn't go back to a gap that was
-// too short for an earlier call, since it's meant for inode tables, which are all one size.
-pub fn Space.take_run(edit self, count: Size) -> Block? {
+// Takes blocks that follow each other and aren't `avoided`, and returns the first. It doesn't go
+// back to a gap that an earlier call passed, since it's meant for inode tables, which are all
+// alike.
+pub fn Space.take_run(edit self, count: Size, avoided: BitSet) -> Block? {
   claim if result is some(start) {
     every block in start..start + count { @has_just_taken(old self, block) }
   }
@@ -65,6 +66,11 @@ pub fn Space.take_run(edit self, count: Size) -> Block? {
 
   while @next_run + count <= @end {
     start = @next_run
+    if avoided.first_from(start) is some(block) and block < start + count {
+      @next_run = block + 1
+      continue
+    }
+
     if @take_exactly(start, count) { return start }
     @next_run = (@taken.first_from(start) else @end) + 1
   }
