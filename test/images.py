@@ -116,12 +116,12 @@ def features(image):
     return set(field(image, "Filesystem features").split())
 
 
-def expect_unsound(device, *words):
+def expect_unsound(device, *words, options=()):
     """Each command has to refuse the device, advise e2fsck and write nothing."""
     write("report", b"older")
     before = read("a.img"), read("b.img"), read("report")
-    for done in [run(PROGRAM, "plan", "a.img", "b.img", "--owners", "owners", codes=(1,)),
-                 merge(codes=(1,)),
+    for done in [run(PROGRAM, "plan", "a.img", "b.img", "--owners", "owners", *options, codes=(1,)),
+                 merge(*options, codes=(1,)),
                  run(PROGRAM, "list", device, codes=(1,)),
                  run(PROGRAM, "cat", "/x", device, codes=(1,))]:
         said = done.stderr.decode()
