@@ -36,6 +36,11 @@ pub fn find(first: Volume, second: Volume, table: Table, devices: Devices) -> Du
     every pair in result.pairs { are_alike(first, second, table, devices, pair) }
   }
 
+  // No block that a dropped file has written was left out of that comparison.
+  claim if succeeds {
+    every pair in result.pairs { is_within_its_size(second, pair.1) }
+  }
+
   var found = Duplicates {}
   for (ours, theirs), paths in at_same_paths(first, second) {
     // This keeps the proof quick.
@@ -77,6 +82,14 @@ spec fn are_alike(
     and any contents.are_same(one, other) returned true {
       one.is_of(0, first, ours) and other.is_of(devices.first_size(), second, theirs)
     }
+}
+
+spec fn is_within_its_size(source: Volume, number: InodeNumber) -> Bool {
+  source.files.get(number) is some(file) and every run in file.map.runs {
+    not run.is_written or every position in run.position..run.position + run.count {
+      position * source.geometry().block_size < file.inode.size()
+    }
+  }
 }
 
 // Counts the paths that each pair shares, so that it's only compared once. Folders are left out.

@@ -1,5 +1,6 @@
 #!/usr/bin/env python3
 """Damages files in ways that only their sizes show, and has each command answer as e2fsck does."""
+import random
 from images import *
 
 FLAG = "--drop-duplicates"
@@ -46,3 +47,20 @@ for kind in ["ext3", "ext4"]:
 
 make_ledgers("ext4", LEDGER[:4096], "fallocate ledger 1 2")
 assert last_change() == "duplicate"
+
+print("Drawn sizes, for files with holes and reserved space")
+verdicts = set()
+for seed in range(150):
+    rng = random.Random(seed)
+    kind, block = rng.choice(["ext2", "ext4"]), rng.choice([1024, 4096])
+    count = rng.choice([1, 2, 3, 13, 14, 300])
+    commands = [f"punch f {rng.randrange(count)} {rng.randrange(count, count + 2) - 2}"]
+    if kind == "ext4":
+        commands += [f"fallocate f 0 {count + 2}", "sif f flags 0x180000"]  # The flag is verity's.
+    size = max(0, rng.choice([0, count - 2, count - 1, count]) * block + rng.choice([-1, 0, 1]))
+    commands = [command for command in commands if rng.random() < 0.3] + [f"sif f size {size}"]
+    make_volume("b.img", f"-t {kind} -b {block}", {"/f": b"x" * count * block}, commands, "8M")
+    print(seed, kind, block, count, commands)
+    verdicts.add(sound := is_sound("b.img"))
+    run(PROGRAM, "list", "b.img", codes=(0 if sound else 1,))
+assert verdicts == {True, False}
