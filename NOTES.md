@@ -16,10 +16,11 @@ None.
 7. A path never gives another file's bytes because devices were crossed, within README.md's limit.
 8. Unless that's accepted, a merge that would change a folder's access writes nothing.
 9. A folder listed as plain `merged` has lost no extended attribute.
-10. A merge never makes damaged bookkeeping look sound. A wrong checksum, or a journal that needs
-    replaying, stops it before any write.
+10. A merge never hides damage that changes a file's bytes or access, where a size, a hash or a
+    checksum shows it. That, or a journal that needs replaying, stops a new merge before any write.
 11. Space that a file never wrote never shows what was on the disk before.
 12. The joined volume has a journal if either had one, and checksums if either had them.
+13. Only what e2fsck rejects counts as a damaged size or hash.
 
 ## Other rules that a user would notice
 - A volume is ext2, ext3 or ext4, in an image file. It may have `ext_attr`, `resize_inode`,
@@ -36,6 +37,7 @@ None.
   first's, and compares with it as a plain `merged` folder would. So the immutable and append-only
   flags count, and the first's may have more attributes. Times don't count, and nor does whether
   zeros are written, reserved or a hole.
+- A file that has a written block past its end is never a duplicate, even if e2fsck passes it.
 - Each name of a file with hard links is a duplicate or not by itself. The second's file keeps its
   other names, which no longer share a file with the dropped one, and is only freed if it has none.
 - A duplicate's data blocks are free once the merge is done, so they give the merge itself no room.
@@ -52,6 +54,7 @@ None.
   empty, or whose journal is external or is still the file `/.journal`, which e2fsck hides.
 - A wrong checksum counts as damage on any bookkeeping in use, including the journal's superblock and
   the orphan file. Backups, free inodes and what was never initialised aren't checked.
+- A file's size counts as damage if a written block starts after the file's end, as e2fsck has it.
 - Extended attributes whose values overlap, or run past their inode or block, count as damage.
 - A merge needs some free blocks for a journal of its own, at most about as many as the bookkeeping
   that changes. A volume's journal isn't used for that. It tries up to four sizes of inode table, and
@@ -108,6 +111,8 @@ None.
   report alone. The run that began the merge saved that before its first write.
 - A run that finishes an interrupted merge first reads all of the joined volume's bookkeeping. If a
   device has been damaged since, it's refused.
+- A wrong size doesn't stop a merge from being finished if it's on a marked device, which e2fsck won't
+  repair. It's carried over, and every command refuses the joined volume until e2fsck has mended it.
 - A second that has only been marked may be merged with a twin of its first, which has the same id.
 - If a merge stops with only the second marked, and the first is then joined with another volume,
   that second can only be merged with an image of the joined one.

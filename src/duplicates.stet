@@ -50,6 +50,10 @@ pub fn find(first: Volume, second: Volume, table: Table, devices: Devices) -> Du
     their_file = second.files[theirs]
     if our_file.kind != :file or their_file.kind != :file { continue }
 
+    // A block past its end isn't compared, and may be the only copy of what a wrong size cut off.
+    their_size = Int(their_file.inode.size())
+    if their_file.map.has_written_from(their_size, second.geometry().block_size) { continue }
+
     their_profile = access.profile(second, their_file.inode).translated(table)
     if access.compare(access.profile(first, our_file.inode), their_profile) == :merged
         and contents.are_same(

@@ -277,7 +277,9 @@ fn read_volume(opened: Devices, files: [cli.File]) -> Volume {
       fail Refusal { message: "{files[found.device]}: {found.reason}" }
     }
 
-    volume.read_with(view, raw)
+    found = volume.read_with(view, raw)
+    found.check_files()
+    found
   } catch Fault(fault) {
     fail Refusal { message: "{name}: {fault}" }
   }

@@ -110,14 +110,29 @@ pub fn progress(pair: Devices) -> Progress {
 fn read_side(pair: Devices, side: Side) -> Volume {
   claim if succeeds { is_tree(result.tree) and result.has_nothing_to_replay() }
 
+  // Its files have been checked, unless an earlier run has marked it.
+  claim if succeeds {
+    (any Volume.check_files(checked) returned _ { identical(checked, result) })
+      or any raw_superblock(_, asked) returned raw {
+        asked == side and marker.read(raw) is not none
+      }
+  }
+
   // The device may be an image of a pair that was joined before.
-  raw = unmarked_superblock(pair, side)
+  stored = raw_superblock(pair, side)
+  note = marker.read(stored)
+  raw = if note is none { stored } else { marker.unmarked(stored) }
   pairing.check(pair.only(Int(side)), [], raw) catch Mismatch(found) {
     fail Unusable { side, reason: "{found.reason}" }
   }
 
-  volume.read_with(pair.only(Int(side)), raw) catch Fault(fault) {
-    note = marker.read(raw_superblock(pair, side))
+  {
+    found = volume.read_with(pair.only(Int(side)), raw)
+
+    // e2fsck won't repair a marked device, so refusing its files would leave it with no way on.
+    if note is none { found.check_files() }
+    found
+  } catch Fault(fault) {
     fail Unusable { side, reason: note.map(marker.explain) else "{fault}" }
   }
 }

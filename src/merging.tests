@@ -329,3 +329,36 @@ test "whichever devices are paired next, success means all their files, and no j
 
   expect not in_use.is_empty()
 }
+
+// An earlier build would begin a merge of a volume with a damaged file.
+fn expect_joined_with_damage(message: Str) {
+  merge("a", "b")
+  expect volume_of(Fs.files["a"] + Fs.files["b"]).check_files() fails Fault.damaged(found)
+    and found == message
+}
+
+// Each volume's file has the inode at byte 256 of block 6, and the first's stays there.
+fn interrupt_plain_merge(marked: Str) {
+  for (device, id) in [("a", 1), ("b", 2)] {
+    io.save("./{device}", image([file("/{device}", long_text)], Shape { id: u8(id) }))
+  }
+
+  interrupt("a", "b", marked)
+}
+
+test "an unfinished merge is finished though a file's size is wrong, and that still shows" {
+  interrupt_plain_merge(marked: "a")
+  alter_journal((edit found) => found.blocks[6][256 + 5] ^= 0x20)
+  expect_joined_with_damage("inode 11 has the wrong size")
+}
+
+test "so is one that has only marked the second, unless e2fsck can mend the damaged device" {
+  interrupt_plain_merge(marked: "b")
+  size_at = 6 * 1024 + 256 + 5
+  Fs.files["a"][size_at] ^= 0x20
+  expect merge("a", "b") fails Unusable { side: :first, reason }
+    and reason == "it's damaged: inode 11 has the wrong size (run e2fsck)"
+
+  for device in ["a", "b"] { Fs.files[device][size_at] ^= 0x20 }
+  expect_joined_with_damage("inode 12 has the wrong size")
+}

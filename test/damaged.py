@@ -45,6 +45,11 @@ for kind in ["ext3", "ext4"]:
     make_ledgers(kind, LEDGER, "sif ledger size 8193")
     assert last_change() == "renamed"
 
+    # e2fsck passes this too, but the third block still has the only copy of its bytes.
+    make_ledgers(kind, LEDGER, "sif ledger size 8192")
+    make_volume("a.img", f"-t {kind}", {"/ledger": LEDGER[:8192]})
+    assert last_change() == "renamed"
+
 make_ledgers("ext4", LEDGER[:4096], "fallocate ledger 1 2")
 assert last_change() == "duplicate"
 

@@ -27,6 +27,11 @@ pub fn BlockMap.has_holes(self) -> Bool {
   @end() != @content_count() or @runs.any(run => not run.is_written)
 }
 
+// Whether a block that has been written starts at this byte of the file, or after it.
+pub fn BlockMap.has_written_from(self, byte: Int, block_size: BlockSize) -> Bool {
+  @runs.any(run => run.is_written and (run.position + run.count - 1) * block_size >= byte)
+}
+
 pub fn BlockMap.has_block_below(self, address: Int) -> Bool {
   @runs.any(run => run.start < address) or @pointer_blocks.any(block => block < address)
 }

@@ -38,6 +38,7 @@ const append_only_flag: u32 = 0x20
 const indexed_flag: u32 = 0x1000
 const huge_flag: u32 = 0x4_0000  // The file is charged in blocks, and not in sectors.
 const extents_flag: u32 = 0x8_0000
+const verity_flag: u32 = 0x10_0000  // The file's hashes follow its end.
 const inline_data_flag: u32 = 0x1000_0000
 
 // `mode` is the top four bits of an inode's mode, and `code` is what a folder's entry has.
@@ -177,6 +178,7 @@ pub fn Inode.has_block_map(self) -> Bool {
 fn Inode.has_flag(self, flag: u32) -> Bool { (@raw.load_le32(flags_at) & flag) != 0 }
 pub fn Inode.has_extents(self) -> Bool { @has_flag(extents_flag) }
 pub fn Inode.has_index(self) -> Bool { @has_flag(indexed_flag) }
+pub fn Inode.has_verity(self) -> Bool { @has_flag(verity_flag) }
 pub fn Inode.has_inline_data(self) -> Bool { @has_flag(inline_data_flag) }
 
 pub fn Inode.slot_bytes(self) -> [u8] { @raw[slots_at..slots_at + slot_count * 4] }

@@ -92,6 +92,20 @@ pub fn Volume.other_attributes(self, inode: Inode) -> List<Other> {
   others
 }
 
+// Looks for damage that's within one file. `read` lets that pass, since a merge can carry it over
+// for e2fsck to find, and one that has begun has to be finished.
+pub fn Volume.check_files(self) {
+  for number, file in @files {
+    if not @has_right_size(file) { fail Fault.damaged("inode {number} has the wrong size") }
+  }
+}
+
+// As e2fsck has it, the last written block may start at the file's end, but no later.
+fn Volume.has_right_size(self, file: File) -> Bool {
+  file.inode.has_verity()
+    or not file.map.has_written_from(Int(file.inode.size()) + 1, @geometry().block_size)
+}
+
 pub fn read_superblock(view: View) -> List<u8> {
   if view.size < superblock.superblock_at + superblock.superblock_size { fail Fault.not_ext2 }
   view.read(superblock.superblock_at, superblock.superblock_size)
