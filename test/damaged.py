@@ -1,5 +1,5 @@
 #!/usr/bin/env python3
-"""Damages files in ways that only their sizes show, and has each command answer as e2fsck does."""
+"""Damages files in ways that only a size or a hash shows. Each command has to agree with e2fsck."""
 import random
 from images import *
 
@@ -69,3 +69,28 @@ for seed in range(150):
     verdicts.add(sound := is_sound("b.img"))
     run(PROGRAM, "list", "b.img", codes=(0 if sound else 1,))
 assert verdicts == {True, False}
+
+
+def make_secret(inode_size, name, value, stored, at):
+    """Gives the second's /s an attribute, and flips a bit `at` bytes into what's `stored` of it."""
+    write("value", value)
+    make_volume("a.img", f"-t ext3 -I {inode_size}")
+    make_volume("b.img", f"-t ext3 -I {inode_size}", {"/s": b"secret"},
+                [f"ea_set -f value /s {name}"])
+    image = bytearray(read("b.img"))
+    image[image.index(stored) + at] ^= 4
+    write("b.img", image)
+
+
+print("A list that gave user 500 nothing now lets that user read")
+RULE = "02000000f4010000"
+LIST = f"02000000 01000600ffffffff {RULE} 04000400ffffffff 10000600ffffffff 20000000ffffffff"
+make_secret(128, "system.posix_acl_access", bytes.fromhex(LIST), bytes.fromhex(RULE), 2)
+expect_damaged("an attribute of inode 12 has the wrong hash")
+
+print("C: another attribute, which has no hash if it's in the inode")
+make_secret(128, "user.note", b"abcdefgh", b"abcdefgh", 0)
+expect_damaged("an attribute of inode 12 has the wrong hash")
+make_secret(256, "user.note", b"abcdefgh", b"abcdefgh", 0)
+merge()
+join_and_check()
