@@ -1,6 +1,7 @@
 #!/usr/bin/env python3
 """Damages files in ways that only a size or a hash shows. Each command has to agree with e2fsck."""
 import random
+import struct
 from images import *
 
 FLAG = "--drop-duplicates"
@@ -94,3 +95,42 @@ expect_damaged("an attribute of inode 12 has the wrong hash")
 make_secret(256, "user.note", b"abcdefgh", b"abcdefgh", 0)
 merge()
 join_and_check()
+
+
+def entry_hash(name, value, is_signed):
+    """Older kernels took a name's bytes as signed."""
+    found = 0
+    for byte in name:
+        found = (found << 5 | found >> 27) ^ (byte - 256 if is_signed and byte > 127 else byte)
+        found &= 0xFFFFFFFF
+    for at in range(0, len(value), 4):
+        found = (found << 16 | found >> 16) & 0xFFFFFFFF ^ int.from_bytes(value[at:at + 4], "little")
+    return found
+
+
+print("Drawn attributes, with each kind of hash, and a bit flipped in any part that it covers")
+verdicts = set()
+for seed in range(200):
+    rng = random.Random(seed)
+    inode_size, path = rng.choice([128, 256]), rng.choice(["/f", "/lost+found", "/"])
+    name, value = rng.choice(["remark", "ملاحظة"]), rng.randbytes(rng.choice([0, 1, 7, 8, 301]))
+    write("value", value)
+    make_volume("b.img", f"-I {inode_size}", {"/f": b"x"},
+                [f"ea_set {path} user.a 1", f"ea_set -f value {path} user.{name}"], "1M")
+    image, name = bytearray(read("b.img")), name.encode()
+    name_at = image.index(name)
+    entry = struct.unpack_from("<BBHIII", image, name_at - 16)
+    header_at = image.rindex(b"\0\0\2\xea", 0, name_at)
+    value_at = header_at + entry[2] + (4 if header_at % 4096 else 0)
+    assert image[value_at:value_at + len(value)] == value
+
+    hashes = [0, entry_hash(name, value, False), entry_hash(name, value, True)]
+    struct.pack_into("<I", image, name_at - 4, rng.choice(hashes))
+    padded = range(value_at, value_at + (len(value) + 3) // 4 * 4)
+    for at in rng.choice([[], [name_at - 4], [name_at + 1], padded[:1], padded[-1:]]):
+        image[at] ^= 1 << rng.randrange(8)
+    write("b.img", image)
+    print(seed, inode_size, path, name, len(value))
+    verdicts.add(sound := is_sound("b.img"))
+    run(PROGRAM, "list", "b.img", codes=(0 if sound else 1,))
+assert verdicts == {True, False}
