@@ -55,7 +55,8 @@ None.
 - A wrong checksum counts as damage on any bookkeeping in use, including the journal's superblock and
   the orphan file. Backups, free inodes and what was never initialised aren't checked.
 - A file's size counts as damage if a written block starts after the file's end, as e2fsck has it.
-- Extended attributes whose values overlap, or run past their inode or block, count as damage.
+- Extended attributes whose values overlap, or run past their inode or block, count as damage. So does
+  one with a hash that e2fsck rejects. One that's in an inode may have no hash.
 - A merge needs some free blocks for a journal of its own, at most about as many as the bookkeeping
   that changes. A volume's journal isn't used for that. It tries up to four sizes of inode table, and
   takes the first that leaves enough. If none does, it gives the numbers for the one that came
@@ -111,8 +112,10 @@ None.
   report alone. The run that began the merge saved that before its first write.
 - A run that finishes an interrupted merge first reads all of the joined volume's bookkeeping. If a
   device has been damaged since, it's refused.
-- A wrong size doesn't stop a merge from being finished if it's on a marked device, which e2fsck won't
-  repair. It's carried over, and every command refuses the joined volume until e2fsck has mended it.
+- A wrong size or hash doesn't stop a merge from being finished if it's on a marked device, which
+  e2fsck won't repair. It's carried over, and every command refuses the joined volume until e2fsck has
+  mended it. If only the second is marked, such a file isn't a duplicate, and a folder with a wrong
+  hash that's merged is `merged-access-differs`.
 - A second that has only been marked may be merged with a twin of its first, which has the same id.
 - If a merge stops with only the second marked, and the first is then joined with another volume,
   that second can only be merged with an image of the joined one.

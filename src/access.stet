@@ -13,6 +13,7 @@ pub data Profile {
   lock_flags: u32,
   lists: List<AccessList>,
   others: List<Other>,
+  has_right_hashes: Bool,  // If it hasn't, there's no knowing who was meant to have access.
 }
 
 pub fn profile(source: Volume, inode: Inode) -> Profile {
@@ -22,6 +23,7 @@ pub fn profile(source: Volume, inode: Inode) -> Profile {
     lock_flags: inode.lock_flags(),
     lists: source.access_lists(inode).map(list => list.in_order()),
     others: source.other_attributes(inode),
+    has_right_hashes: source.has_right_hashes(inode),
   }
 }
 
@@ -37,7 +39,9 @@ pub fn Profile.translated(self, table: Table) -> Profile {
 pub fn compare(ours: Profile, theirs: Profile) -> Reason {
   // Unless it's flagged, nobody gains or loses any access.
   claim result == :merged_access_differs
-    or (ours.owner == theirs.owner
+    or (ours.has_right_hashes
+      and theirs.has_right_hashes
+      and ours.owner == theirs.owner
       and ours.permissions == theirs.permissions
       and ours.lock_flags == theirs.lock_flags
       and ours.has_controls_of(theirs)
@@ -68,7 +72,9 @@ spec fn Profile.has_controls_of(self, other: Profile) -> Bool {
 
 // Attributes may be stored in any order.
 fn Profile.has_same_access(self, other: Profile) -> Bool {
-  @owner == other.owner
+  @has_right_hashes
+    and other.has_right_hashes
+    and @owner == other.owner
     and @permissions == other.permissions
     and @lock_flags == other.lock_flags
     and @lists.sorted_by(list => list.is_default) == other.lists.sorted_by(list => list.is_default)

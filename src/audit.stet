@@ -99,6 +99,8 @@ fn compare(job: Job, listed: [Change], offset: Block, after: Volume) {
         fail finding(path, "would have the wrong owner, permissions or time")
       } else if before.other_attributes(was.inode) != after.other_attributes(now.inode) {
         fail finding(path, "would have other extended attributes")
+      } else if before.has_right_hashes(was.inode) != after.has_right_hashes(now.inode) {
+        fail finding(path, "would have a hash that hides damage, or is wrong")
       } else if was.kind != :folder and now.inode.links() != names {
         fail finding(path, "would have more or fewer names")
       }

@@ -140,6 +140,12 @@ test "a wrong access control list is caught" {
   expect findings_with(right, rules(wrong)) == "/a would have the wrong owner, permissions or time"
 }
 
+test "so is a wrong hash" {
+  entry = rules([5, 0xa243_551e])  // The size and the hash of user.branch
+  expect findings_with(entry, rules([5, 1]))
+    == "/a would have a hash that hides damage, or is wrong"
+}
+
 test "a reserved block that would count as written is caught" {
   theirs = image([Item { ..file("/r", "secret"), unwritten: [0] }], Shape { has_extents: true })
   expect findings_of(image([]), theirs, (edit planned, edit _) => planned.blocks[6][256 + 57] = 0)

@@ -3,7 +3,7 @@ import io
 import system { FakeDisk }
 import ./browse
 import ./paths
-import ./samples { Shape, file, image, volume_of }
+import ./samples { Item, Shape, access_list, file, image, volume_of }
 
 with Fs, Disk, FileInfo, FileControl = FakeDisk.new()
 
@@ -361,4 +361,41 @@ test "so is one that has only marked the second, unless e2fsck can mend the dama
 
   for device in ["a", "b"] { Fs.files[device][size_at] ^= 0x20 }
   expect_joined_with_damage("inode 12 has the wrong size")
+}
+
+// Its /s has a list that gives user 0 these permissions.
+fn with_list(id: u8, content: samples.Content, permissions: u32) -> List<u8> {
+  image([Item { path: "/s", content, in_block: [access_list([(0, permissions)], [])] }], Shape {
+    id,
+  })
+}
+
+fn flip_permission(device: Str) {
+  at = Fs.files[device].find_bytes([1, 0, 6, 0, 2, 0]) else panic("it has no list")
+  Fs.files[device][at + 6] ^= 4
+}
+
+test "a wrong hash doesn't stop an unfinished merge either, and isn't put right" {
+  for (device, id) in [("a", 1), ("b", 2)] {
+    io.save("./{device}", with_list(u8(id), :file(""), 0))
+  }
+
+  (marked, number) = each(("a", 11), ("b", 12))
+  interrupt("a", "b", marked)
+  flip_permission(marked)
+  expect_joined_with_damage("an attribute of inode {number} has the wrong hash")
+}
+
+test "a damaged list on a marked second isn't taken to agree with the first's" {
+  (content, reason) = each(
+    (samples.Content.file(""), changes.Reason.renamed),
+    (samples.Content.folder, changes.Reason.merged_access_differs),
+  )
+  io.save("a", with_list(1, content, 4))
+  io.save("b", with_list(2, content, 0))
+  interrupt("a", "b", marked: "b")
+  flip_permission("b")
+  table = owners.parse("user 0 0\ngroup 0 0")
+  prepared = prepare(devices.open(["a", "b"], :look), table, :first, drops_duplicates: true)
+  expect prepared.changes.map(change => change.reason) == [:merged, reason]
 }

@@ -340,7 +340,8 @@ test "so is one with any bit changed in an inode or its attributes" {
     expect now.other_attributes(now.files[11].inode) == was.other_attributes(was.files[11].inode)
   }
 
-  expect 0 < merged < size
+  // The last part is the block's values, and their hashes show every change.
+  if start == 14 * 1024 - 20 { expect merged == 0 } else { expect 0 < merged < size }
 }
 
 test "with checksums, a change to any byte of the bookkeeping is refused before any write" {

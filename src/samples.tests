@@ -132,8 +132,15 @@ fn Builder.store(
   @inodes[number].charge_for(runs.size + encoded.pointer_blocks.size, 1024)
 }
 
+fn hash_of(name: Str, padded_value: [u8]) -> u32 {
+  var hash = u32(0)
+  for byte in name.bytes { hash = hash.rotate_left(5) ^ u32(byte) }
+  for word in padded_value.chunks(4) { hash = hash.rotate_left(16) ^ word.load_le32(0) }
+  hash
+}
+
 // The values go at the end, as Linux puts them.
-fn pack(listed: [Attribute], entries_at: Int, edit area: [u8]) {
+fn pack(listed: [Attribute], entries_at: Int, has_hashes: Bool, edit area: [u8]) {
   var at = entries_at, value_at = area.size
   for Attribute { kind, name, value } in listed {
     value_at -= value.size.round_up(4)
@@ -141,6 +148,8 @@ fn pack(listed: [Attribute], entries_at: Int, edit area: [u8]) {
     area[at..at + 2].copy_from([u8(name.size), kind])
     area.store_le16(at + 2, u16(value_at))
     area.store_le32(at + 8, u32(value.size))
+    hash = hash_of(name, area[value_at..value_at + value.size.round_up(4)])
+    if has_hashes { area.store_le32(at + 12, hash) }
     area[at + 16..at + 16 + name.size].copy_from(name)
     at += 16 + name.size.round_up(4)
   }
@@ -150,14 +159,14 @@ fn Builder.add_attributes(edit self, item: Item, edit raw_inode: [u8]) {
   if not item.in_inode.is_empty() {
     raw_inode.store_le16(128, 32)
     raw_inode.store_le32(160, 0xea02_0000)
-    pack(item.in_inode, 0, edit raw_inode[164..])
+    pack(item.in_inode, 0, false, edit raw_inode[164..])
   }
 
   if not item.in_block.is_empty() {
     block = @allocate()
     raw_inode.store_le32(104, u32(block))
     for i, word in [u32(0xea02_0000), 1, 1] { @image.store_le32(block * 1024 + i * 4, word) }
-    pack(item.in_block, 32, edit @image[block * 1024..(block + 1) * 1024])
+    pack(item.in_block, 32, true, edit @image[block * 1024..(block + 1) * 1024])
     if @shape.seed() is some(seed) {
       attributes.seal(edit @image[block * 1024..(block + 1) * 1024], block, seed)
     }

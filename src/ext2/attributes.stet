@@ -14,6 +14,7 @@ const access_kind = 2
 const default_kind = 3  // A folder's list for the files that are made in it
 const security_kind = 6
 const list_version = 1
+const hash_at = 12
 
 const references_at = 4
 const block_hash_at = 12
@@ -39,29 +40,30 @@ pub fn Other.is_security(self) -> Bool {
 }
 
 type Entry { at: Size, value_at: Size, value_end: Size }
-type Stored { entry_at: Size, value_at: Size, list: AccessList }
+type Stored { entry_at: Size, value_at: Size, has_hash: Bool, list: AccessList }
 
 // The attributes in one inode or block, and where they are.
 pub type Attributes {
   entries: List<Entry> = [],
   stored: List<Stored> = [],
   pub readonly others: List<Other> = [],
+  pub readonly has_right_hashes: Bool = true,
 }
 
 pub fn Attributes.lists(self) -> List<AccessList> { @stored.map(stored => stored.list) }
 
-// Returns none if the attributes are damaged.
+// Returns none if the attributes can't be read.
 pub fn in_inode(inode: Inode) -> Attributes? {
   start = inode.fields_end()
   if start > inode.raw.size { return none }
   if inode.raw.le32(start) != magic { return Attributes {} }
-  parse(inode.raw, start + 4, start + 4)
+  parse(inode.raw, start + 4, start + 4, needs_hashes: false)
 }
 
-// Returns none if the block is damaged.
+// Returns none if the block can't be read.
 pub fn in_block(block: [u8]) -> Attributes? {
   if block.le32(0) != magic { return none }
-  parse(block, block_header_size, 0)
+  parse(block, block_header_size, 0, needs_hashes: true)
 }
 
 // Returns how many inodes share the block.
@@ -81,7 +83,8 @@ pub fn seal(edit block: [u8], address: Block, volume_seed: Sum) {
   block.store_le32(checksum_at, checksum(block, address, volume_seed))
 }
 
-fn parse(raw: [u8], entries_at: Size, values_from: Size) -> Attributes? {
+// An entry in an inode needn't have a hash, and then has 0.
+fn parse(raw: [u8], entries_at: Size, values_from: Size, needs_hashes: Bool) -> Attributes? {
   var found = Attributes {}, at = entries_at
   while (try raw.le32(at)) != 0 {
     entry = try raw.slice(at, at + entry_size)
@@ -91,9 +94,15 @@ fn parse(raw: [u8], entries_at: Size, values_from: Size) -> Attributes? {
     value_size = Int(entry.load_le32(8))
     value_at = if value_size == 0 { raw.size } else { values_from + Int(entry.load_le16(2)) }
     value = try raw.slice(value_at, value_at + value_size)
+    hash = entry.load_le32(hash_at)
+    has_hash = needs_hashes or hash != 0
+    if has_hash and not is_hash_of(hash, name, raw[value_at..], value_size) {
+      found.has_right_hashes = false
+    }
+
     if name.is_empty() and (entry[1] == access_kind or entry[1] == default_kind) {
       list = AccessList { is_default: entry[1] == default_kind, rules: try parse_rules(value) }
-      found.stored.push(Stored { entry_at: at, value_at, list })
+      found.stored.push(Stored { entry_at: at, value_at, has_hash, list })
     } else {
       found.others.push(Other { kind: entry[1], name, value })
     }
@@ -164,17 +173,34 @@ pub fn AccessList.in_order(self) -> AccessList {
 
 fn mix(hash: u32, word: u32) -> u32 { hash.rotate_left(16) ^ word }
 
+// Older kernels took the bytes of a name as signed, and e2fsck accepts either.
+fn entry_hash(name: [u8], padded_value: [u8], is_signed: Bool = false) -> u32 {
+  var hash = u32(0)
+  for byte in name {
+    hash = hash.rotate_left(5) ^ if is_signed { u32.wrap(i8.wrap(byte)) } else { u32(byte) }
+  }
+
+  for at in 0..padded_value.size by 4 { hash = mix(hash, padded_value.load_le32(at)) }
+  hash
+}
+
+// The value is at the start of `rest`. A hash covers whole words, so its padding counts too.
+fn is_hash_of(hash: u32, name: [u8], rest: [u8], value_size: Size) -> Bool {
+  padded = rest.slice(0, value_size.round_up(4)) else return false
+  hash == entry_hash(name, padded) or hash == entry_hash(name, padded, is_signed: true)
+}
+
 // `raw` has to be the bytes that these attributes were found in.
 fn Attributes.translate(self, edit raw: [u8], translate: fn(Id) -> Id) {
   for stored in @stored {
     value = encode_rules(stored.list.translated(translate).rules)
-    raw[stored.value_at..stored.value_at + value.size].copy_from(value)
+    edit place = raw[stored.value_at..stored.value_at + value.size]
+    change = entry_hash([], place) ^ entry_hash([], value)
+    place.copy_from(value)
 
-    // An entry in an inode needn't have a hash, and then has 0.
-    if raw.load_le32(stored.entry_at + 12) == 0 { continue }
-    var hash = u32(0)
-    for at in 0..value.size by 4 { hash = mix(hash, value.load_le32(at)) }
-    raw.store_le32(stored.entry_at + 12, hash)
+    // The hash isn't worked out afresh, so one that was wrong stays wrong.
+    at = stored.entry_at + hash_at
+    if stored.has_hash { raw.store_le32(at, raw.load_le32(at) ^ change) }
   }
 }
 
@@ -191,8 +217,8 @@ pub fn translate_block(edit block: [u8], translate: fn(Id) -> Id) {
   if found.stored.is_empty() { return }
   found.translate(edit block, translate)
 
-  hashes = found.entries.map(entry => block.load_le32(entry.at + 12))
+  hashes = found.entries.map(entry => block.load_le32(entry.at + hash_at))
   var hash = u32(0)
-  for entry_hash in hashes { hash = mix(hash, entry_hash) }
+  for next in hashes { hash = mix(hash, next) }
   block.store_le32(block_hash_at, if hashes.has(0) { 0 } else { hash })
 }

@@ -12,6 +12,9 @@ fn block_with(first: (u32, u32), second: (u32, u32), group: u32) -> List<u8> {
     block.put_le32(word)
   }
 
+  // The hash swaps its halves before each of the value's eight words is mixed in.
+  hash = (1 ^ first.0 ^ second.0 ^ 0x4_0008).rotate_left(16) ^ 0x6_0001 ^ first.1 ^ second.1 ^ group
+  for at in [12, 44] { block.store_le32(at, hash) }
   block
 }
 
@@ -25,25 +28,37 @@ fn swap_users(id: Id) -> Id {
 test "a list's numbers are translated and put back in order, with new hashes" {
   var block = block_with((may_read, 10), (may_write, 20), 10)
   translate_block(edit block, swap_users)
-
-  // The hash swaps its halves before each of the value's eight words is mixed in.
-  hash = (u32(1) ^ may_write ^ may_read ^ 0x4_0008).rotate_left(16) ^ 0x6_0001 ^ 80 ^ 90 ^ 77
-  var expected = block_with((may_write, 80), (may_read, 90), 77)
-  expected.store_le32(44, hash)
-  expected.store_le32(12, hash)
-  expect block == expected
+  expect block == block_with((may_write, 80), (may_read, 90), 77)
+  expect in_block(block)?.has_right_hashes == true
 }
 
-test "in an inode, a value's offset counts from the first entry" {
+test "a flipped bit in a list or its hash shows, both before it's translated and after" {
+  var block = block_with((may_read, 10), (may_write, 20), 10)
+  block[each(44, 47, 106, 110, 112, 118, 120, 128, 131)] ^= u8(1) << each(0..4)
+  expect in_block(block)?.has_right_hashes == false
+  translate_block(edit block, swap_users)
+  expect in_block(block)?.has_right_hashes == false
+}
+
+test "in a block, a hash that happens to be 0 is still a hash" {
+  var block = block_with((may_read, 10), (may_write, 20), 0x6_0001 ^ 10 ^ 20 ^ 0x9_0006)
+  expect block.load_le32(44) == 0 and in_block(block)?.has_right_hashes == true
+  translate_block(edit block, swap_users)
+  expect in_block(block)?.has_right_hashes == true
+}
+
+test "in an inode, a value's offset counts from the first entry, and a hash is optional" {
+  (hash, new_hash) = each((u32(0), u32(0)), (0x2_0005 ^ 30, 0x2_0005 ^ 70))
   var raw = List.filled(128, u8(0))
-  for word in [u32(4), 0xea02_0000, 0x0014_0300, 0, 12, 0, 0, 1, may_read, 30] {
+  for word in [u32(4), 0xea02_0000, 0x0014_0300, 0, 12, hash, 0, 1, may_read, 30] {
     raw.put_le32(word)
   }
 
   var inode = Inode(raw)
   translate_inode(edit inode, swap_users)
   raw.store_le32(raw.size - 4, 70)
-  expect inode.raw == raw
+  raw.store_le32(148, new_hash)
+  expect inode.raw == raw and in_inode(inode)?.has_right_hashes == true
 
   rule = Rule { tag: 2, permissions: 4, id: Id { role: :user, number: 70 } }
   expect in_inode(inode)?.lists() == [AccessList { is_default: true, rules: [rule] }]

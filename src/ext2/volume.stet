@@ -92,11 +92,20 @@ pub fn Volume.other_attributes(self, inode: Inode) -> List<Other> {
   others
 }
 
+pub fn Volume.has_right_hashes(self, inode: Inode) -> Bool {
+  var are_right = true
+  @visit_attributes(inode, found => { are_right = are_right and found.has_right_hashes })
+  are_right
+}
+
 // Looks for damage that's within one file. `read` lets that pass, since a merge can carry it over
 // for e2fsck to find, and one that has begun has to be finished.
 pub fn Volume.check_files(self) {
   for number, file in @files {
     if not @has_right_size(file) { fail Fault.damaged("inode {number} has the wrong size") }
+    if not @has_right_hashes(file.inode) {
+      fail Fault.damaged("an attribute of inode {number} has the wrong hash")
+    }
   }
 }
 
