@@ -1,0 +1,53 @@
+#!/usr/bin/env python3
+"""Resizes joined volumes with resize2fs, and gives them to each command, whole and split again."""
+from images import *
+
+M = 1 << 20
+OWNERS = ["--owners", "owners"]
+write_owners()
+
+
+def join(text, options, size="64M"):
+    """Leaves the joined volume in a.img. Its /x is from the second device."""
+    make_volume("a.img", options, size=size)
+    make_volume("b.img", options, {"/x": text}, size=size)
+    merge()
+    append_second()
+
+
+def split(at, second="b.img"):
+    run("dd", "if=a.img", f"of={second}", "bs=64K", f"skip={at}", "iflag=skip_bytes", "conv=sparse")
+    os.truncate("a.img", at)
+
+
+def refusal(*arguments):
+    return run(PROGRAM, *arguments, codes=(1,)).stderr.decode()
+
+
+def expect_done(text):
+    before = read("a.img"), read("b.img"), read("report")
+    assert run(PROGRAM, "cat", "/x", "a.img", "b.img").stdout == text
+    assert merge().stderr == b"these volumes were already joined\n"
+    assert "has already been run" in refusal("plan", "a.img", "b.img", *OWNERS)
+    assert (read("a.img"), read("b.img"), read("report")) == before
+
+
+def expect_size_kept(size, change):
+    os.truncate("a.img", size + change)
+    assert merge(codes=(1,)).stderr.startswith(f"volmerge: a.img: it had {size} bytes".encode())
+    os.truncate("a.img", size)
+
+
+def expect_crossed(second):
+    assert refusal("list", "a.img", second).startswith(f"volmerge: {second}: it doesn't belong")
+
+
+print("D: two pairs that are shrunk or grown, and split again")
+for size in ["100M", "200M"]:
+    for text, second in [(b"theirs", "d.img"), (b"ours", "b.img")]:
+        join(text, "-t ext4")
+        resize("a.img", size)
+        split(64 * M, second)
+    expect_done(b"ours")
+    expect_crossed("d.img")
+    expect_size_kept(64 * M, 4096)
