@@ -388,6 +388,29 @@ test "a pair that an earlier build joined works, even once its marker is gone" w
   })
 }
 
+test "it's never asked for a size, since it might be the volume that was resized" with scenarios {
+  with_tool(() => {
+    join_as_before("a", "b")
+    (first_growth, volume_growth) = each((1, 0), (0, 7), (1, 7))
+    var first = bytes_of("a") + List.filled(first_growth * 1024, u8(0))
+    first.store_le32(1024 + 4, u32(114 + volume_growth))
+    for block in 114..114 + volume_growth {
+      scenarios.main_host().edit_disk(disk => {
+        disk.files["b"].grow_by(1024, 0)
+        disk.files["b"][3 * 1024 + (block - 65) / 8] ^= u8(1) << ((block - 65) % 8)
+      })
+    }
+
+    write_file("a", first)
+    expect run_command(merge_command)
+      == if first_growth == 0 {
+        CommandResult { stderr: "these volumes were already joined\n" }
+      } else {
+        refusal("a: either it or the joined volume has changed its size since the merge")
+      }
+  })
+}
+
 test "its first is refused with a volume, or with the second of a first with another id"
     with scenarios {
   with_tool(() => {

@@ -1,5 +1,6 @@
 #!/usr/bin/env python3
 """Resizes joined volumes with resize2fs, and gives them to each command, whole and split again."""
+import random
 from images import *
 
 M = 1 << 20
@@ -51,3 +52,18 @@ for size in ["100M", "200M"]:
     expect_done(b"ours")
     expect_crossed("d.img")
     expect_size_kept(64 * M, 4096)
+
+print("Drawn sizes")
+for seed in range(30):
+    rng = random.Random(seed)
+    block, size = rng.choice([1024, 2048, 4096]), rng.randrange(8 * M, 12 * M, 4096)
+    options = f"-t {rng.choice(['ext2', 'ext4'])} -b {block} -g 1024 -N 256 -O ^has_journal"
+    sizes = [f"{int(size * rng.uniform(1.2, 3)) >> 10}K" for _ in range(rng.choice([1, 2]))]
+    print(seed, options, size, sizes)
+    for text, second in [(b"theirs", "d.img"), (b"ours", "b.img")]:
+        join(text, options, f"{size >> 10}K")
+        resize("a.img", *sizes)
+        split(size, second)
+    expect_done(b"ours")
+    expect_crossed("d.img")
+    expect_size_kept(size, rng.choice([100, 4096, M]))
