@@ -21,6 +21,7 @@ None.
 11. Space that a file never wrote never shows what was on the disk before.
 12. The joined volume has a journal if either had one, and checksums if either had them.
 13. Only what e2fsck rejects counts as a damaged size or hash.
+14. No message asks for a size that the device didn't have.
 
 ## Other rules that a user would notice
 - A volume is ext2, ext3 or ext4, in an image file. It may have `ext_attr`, `resize_inode`,
@@ -110,6 +111,8 @@ None.
   may not give one owner two numbers.
 - A run that finishes an interrupted merge, or finds it done, ignores its options and leaves the
   report alone. The run that began the merge saved that before its first write.
+- A joined pair is found done even after its volume is resized, if it's split where it was. The
+  earliest builds didn't record that place, so their resized volumes have to end where the devices do.
 - A run that finishes an interrupted merge first reads all of the joined volume's bookkeeping. If a
   device has been damaged since, it's refused.
 - A wrong size or hash doesn't stop a merge from being finished if it's on a marked device, which

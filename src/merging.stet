@@ -45,13 +45,11 @@ fn volume_size(raw: Raw, side: Side) -> Size {
 }
 
 // The joined volume's addresses only hold while the second device starts where the plan had it.
-// That place is known, since the joined volume ends where the second's old one did.
-fn check_first_size(pair: Devices, joined_superblock: Raw) {
-  planned = volume_size(joined_superblock, :first)
-    - volume_size(unmarked_superblock(pair, :second), :second)
-  if pair.start_of(1) != planned {
-    fail Unusable { side: :first, reason: "{pairing.Reason.first_resized(planned)}" }
-  }
+// The earliest builds didn't record that place, but until the volume is resized, it ends where the
+// second's old one did.
+fn planned_first_size(pair: Devices, joined_superblock: Raw) -> Int {
+  if superblock.seam(joined_superblock) is some(seam) { return seam.second_start }
+  volume_size(joined_superblock, :first) - volume_size(unmarked_superblock(pair, :second), :second)
 }
 
 pub fn progress(pair: Devices) -> Progress {
@@ -84,7 +82,11 @@ pub fn progress(pair: Devices) -> Progress {
       reason: "the journal of its unfinished merge is damaged, or the device's size has changed",
     }
 
-    check_first_size(pair, found.superblock)
+    planned = planned_first_size(pair, found.superblock)
+    if pair.start_of(1) != planned {
+      fail Unusable { side: :first, reason: "{pairing.Reason.first_resized(planned)}" }
+    }
+
     return :interrupted(first, found)
   }
 
@@ -92,18 +94,27 @@ pub fn progress(pair: Devices) -> Progress {
     fail Unusable { side: Side.all[found.device], reason: "{found.reason}" }
   }
 
+  if pairing.is_seam_at(pair.joined(), pair.start_of(1), first) { return :finished }
   theirs = marker.read(raw_superblock(pair, :second)) else return :not_started
   if theirs.side != :second or theirs.first_id != marker.volume_id(first) {
     fail Unusable { side: :second, reason: marker.explain(theirs) }
   }
 
   // The first's superblock is either its old one, or the joined one that's too big for its device.
-  if volume_size(first, :first) <= pair.start_of(1) { return :not_started }
+  size = volume_size(first, :first)
+  if size <= pair.start_of(1) { return :not_started }
   if pairing.is_whole(pair.only(1)) {
     fail Unusable { side: :second, reason: "{pairing.Reason.wrong_second}" }
   }
 
-  check_first_size(pair, first)
+  // With no seam here, the first's old size is only a guess, so it isn't asked for.
+  if size != pair.size() and pair.start_of(1) != planned_first_size(pair, first) {
+    fail Unusable {
+      side: :first,
+      reason: "either it or the joined volume has changed its size since the merge",
+    }
+  }
+
   :finished
 }
 

@@ -81,6 +81,14 @@ pub fn check(view: View, joints: [Size], raw: Raw) {
   fail Mismatch { device: joint + 1, reason: :wrong_second }
 }
 
+// Whether these are the two devices that the volume was joined from. They must have passed `check`.
+pub fn is_seam_at(view: View, joint: Size, raw: Raw) -> Bool {
+  superblock.seam(raw) is some(seam)
+    and seam.second_start == joint
+    and superblock.stated_size(raw) is some(size)
+    and (size > joint or is_own_second(view.after(joint), seam))
+}
+
 fn is_own_second(second: View, seam: Seam) -> Bool {
   raw = volume.read_superblock(second) catch Fault(_) { return false }
   marker.read(raw) is some(note)

@@ -8,10 +8,11 @@ OWNERS = ["--owners", "owners"]
 write_owners()
 
 
-def join(text, options, size="64M"):
+def join(text, options, size=64 * M):
     """Leaves the joined volume in a.img. Its /x is from the second device."""
-    make_volume("a.img", options, size=size)
-    make_volume("b.img", options, {"/x": text}, size=size)
+    make_volume("a.img", options, size=f"{size >> 10}K")
+    make_volume("b.img", options, {"/x": text}, size=f"{size >> 10}K")
+    os.truncate("a.img", size)  # mke2fs leaves off a last group that's too small.
     merge()
     append_second()
 
@@ -61,9 +62,17 @@ for seed in range(30):
     sizes = [f"{int(size * rng.uniform(1.2, 3)) >> 10}K" for _ in range(rng.choice([1, 2]))]
     print(seed, options, size, sizes)
     for text, second in [(b"theirs", "d.img"), (b"ours", "b.img")]:
-        join(text, options, f"{size >> 10}K")
+        join(text, options, size)
         resize("a.img", *sizes)
         split(size, second)
     expect_done(b"ours")
     expect_crossed("d.img")
     expect_size_kept(size, rng.choice([100, 4096, M]))
+
+print("A volume that has shrunk to fit its first device, and whose second is still there")
+join(b"ours", "-t ext4")
+split(64 * M)
+write("whole.img", read("a.img") + read("b.img"))
+resize("whole.img", "48M")
+write("a.img", read("whole.img").ljust(64 * M, b"\0"))
+expect_done(b"ours")
