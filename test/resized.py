@@ -76,3 +76,35 @@ write("whole.img", read("a.img") + read("b.img"))
 resize("whole.img", "48M")
 write("a.img", read("whole.img").ljust(64 * M, b"\0"))
 expect_done(b"ours")
+
+
+def add_second_backup():
+    """Earlier builds put one in the last group that had room, and resize2fs moves it."""
+    last = (int(field("a.img", "Block count")) - 2) // int(field("a.img", "Blocks per group"))
+    debugfs("a.img", [f"ssv backup_bgs[1] {last}"], writes=True)
+
+
+def marker_at():
+    return int(debugfs("a.img", ["bmap <5> 0"]).split()[-1]) * int(field("a.img", "Block size"))
+
+
+print("D: resizes that move the second's marker, or would have on a volume joined earlier")
+for block, sizes, is_earlier in [(4096, ["48M", "200M"], False), (1024, ["70M"], False),
+                                 (1024, ["70M"], True)]:
+    join(b"ours", f"-t ext4 -b {block}")
+    if is_earlier:
+        add_second_backup()
+    resize("a.img", *sizes)
+    assert (marker_at() < 64 * M) == (is_earlier or block == 4096)
+    assert b"\t/x\n" in run(PROGRAM, "list", "a.img").stdout
+    run("cp", "a.img", "whole.img")
+    split(64 * M)
+    expect_done(b"ours")
+
+    for image, other in [("a.img", "b.img"), ("b.img", "a.img")]:
+        run("cp", "whole.img", image)
+        make_volume(other, f"-t ext4 -b {block}", {"/y": b"third"})
+        assert merge().stderr.startswith(b"joined: ")
+        assert run(PROGRAM, "cat", "/x", "a.img", "b.img").stdout == b"ours"
+        append_second()
+        check("a.img")
