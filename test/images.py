@@ -131,11 +131,11 @@ def expect_unsound(device, *words, options=()):
     assert (read("a.img"), read("b.img"), read("report")) == before
 
 
-def resize(image, *sizes):
+def resize(image, *sizes, options=()):
     """Takes the volume through these sizes, and has e2fsck pass the last."""
     for size in sizes:
         run("e2fsck", "-fy", image, codes=(0, 1))
-        run("resize2fs", image, size)
+        run("resize2fs", *options, image, size)
     check(image)
 
 

@@ -108,3 +108,50 @@ for block, sizes, is_earlier in [(4096, ["48M", "200M"], False), (1024, ["70M"],
         assert run(PROGRAM, "cat", "/x", "a.img", "b.img").stdout == b"ours"
         append_second()
         check("a.img")
+
+print("Drawn resizes that may put the marker on either device")
+seen = set()
+for seed in range(40):
+    rng = random.Random(seed)
+    block, size = rng.choice([1024, 2048, 4096]), rng.choice([8, 12]) * M
+    kind, is_full = rng.choice(["ext2", "ext4"]), rng.random() < 0.4
+    group_size = 4 * M if is_full else block * rng.choice([1024, 4096])
+    options = f"-t {kind} -b {block} -g {group_size // block} -N 256 -O ^has_journal"
+    sizes = [f"{int(size * rng.uniform(*span)) >> 10}K" for span in [(0.2, 1), (1.5, 3)]]
+    if is_full:  # A backup takes the marker's place, and the first device has no room for that.
+        sizes = [f"{size + group_size >> 10}K"]
+    print(seed, options, size, sizes)
+    for text, second in [(b"theirs", "d.img"), (b"ours", "b.img")]:
+        join(text, options, size)
+        if is_full:
+            add_second_backup()
+            run("e2fsck", "-fy", "a.img", codes=(0, 1))
+            write("filler", b"f" * size)
+            debugfs("a.img", ["write filler filler"], writes=True)
+        resize("a.img", *sizes, options=["-f"])  # It overestimates the smallest size.
+        assert run(PROGRAM, "cat", "/x", "a.img").stdout == text
+        has_marker = marker_at() >= size
+        has_backup = any(group * group_size >= size for group in backup_groups("a.img"))
+        seen.add((has_marker, marker_at() > size + 1024 if has_marker else has_backup))
+        split(size, second)
+
+    # Only a second with neither the marker nor a backup can't be told from another pair's.
+    expect_done(b"ours")
+    if has_marker or has_backup:
+        expect_crossed("d.img")
+        expect_size_kept(size, 4096)
+    make_volume("d.img", options, size="32M")
+    expect_crossed("d.img")
+assert len(seen) == 4, seen
+
+print("A volume that has lost its backup, as e2image leaves one, and has a volume in a file")
+join(b"ours", "-t ext4")
+resize("a.img", "48M", "200M")
+make_volume("d.img", "-t ext4", size="1M")
+write("filler", read("d.img")[:4096] * 20_000)
+debugfs("a.img", ["write filler filler", "zap_block 32768"], writes=True)
+assert read("a.img")[64 * M:][:4096] == read("d.img")[:4096]
+check("a.img")
+assert run(PROGRAM, "cat", "/x", "a.img").stdout == b"ours"
+make_volume("b.img", "-t ext4")
+assert merge().stderr.startswith(b"joined: ")
