@@ -85,7 +85,11 @@ None.
   the merge give both numbers, and go on.
 - Afterward, neither device is a volume by itself, and there's no undo.
 - The block with the second's old superblock stays in use, since it shows which merge the device is
-  from. It belongs to reserved inode 5, and has no path. A later merge frees it.
+  from. It belongs to reserved inode 5, and has no path. A resize may move it, and a later merge
+  frees it.
+- If that block has moved to the first device, a backup superblock on the second shows which merge
+  it's from. With neither, a file may make the second look like another volume, and get it refused.
+  Both devices in one image work then.
 - An image made of crossed devices is refused too, even as a volume to merge.
 - Crossed devices are still refused after e2fsck, and after tune2fs adds or removes a journal.
 - The first device of a pair that an earlier build joined is refused with a second that's a volume,

@@ -79,6 +79,10 @@ src/commit.stet the order of its writes. NOTES.md has the finer rules.
   or if the two pairs' bookkeeping was identical, so that only the bytes in their files differed.
   A volume only has the id of its latest merge. If a build that only took ext2 made that merge,
   giving the volume a journal erases the id.
+- Crossed devices are accepted if a resize has left nothing on the second that shows its merge. That
+  can happen when a shrink moves the second's marker to the first device, and the volume has no backup
+  superblock on the second. Only a second that starts with another volume's superblock is then
+  refused, and a change in the first device's size may not be noticed either.
 - A folder that's written afresh has no hash index, and Linux only keeps count of more than 64,998
   subfolders in one that has. So run `e2fsck -fD` on a joined volume with such a folder before use.
 - Only POSIX access control lists are translated. An owner's number in any other attribute, such as

@@ -94,7 +94,7 @@ pub fn progress(pair: Devices) -> Progress {
     fail Unusable { side: Side.all[found.device], reason: "{found.reason}" }
   }
 
-  if pairing.is_seam_at(pair.joined(), pair.start_of(1), first) { return :finished }
+  if pairing.was_joined_at(pair.joined(), pair.start_of(1), first) { return :finished }
   theirs = marker.read(raw_superblock(pair, :second)) else return :not_started
   if theirs.side != :second or theirs.first_id != marker.volume_id(first) {
     fail Unusable { side: :second, reason: marker.explain(theirs) }

@@ -1,7 +1,8 @@
 // Tells whether a joined volume has been given its own second device. The wrong one can make a
 // volume that agrees with itself, and whose paths lead to other files' bytes.
 //
-// Each merge has an id, which is in the joined superblock and in the second's marker.
+// Each merge has an id, which is in the joined superblock and in the second's marker. resize2fs may
+// move the marker as it would any file's block, even onto the first device.
 import xxh { Xxh64 }
 import ./devices { View }
 import ./ext2/fault { Fault }
@@ -68,21 +69,72 @@ pub fn check(view: View, joints: [Size], raw: Raw) {
   size = superblock.stated_size(raw) else return
   seam = superblock.seam(raw) else return check_without_seam(view, joints, raw, size)
   if seam.second_start >= size { return }  // The volume has been shrunk to fit its first device.
-  if is_own_second(view.after(seam.second_start), seam) { return }
+  second = view.after(seam.second_start)
+  if is_own_second(second, seam) { return }
 
   first_size = joints.first() else view.size
-  if is_own_second(view.after(first_size), seam) {
+  signs = signs_of(view, first_size, raw, seam)
+  if signs.any(sign => sign.is_on(second, seam)) { return }
+  if signs.any(sign => sign.is_on(view.after(first_size), seam)) {
     fail Mismatch { device: 0, reason: :first_resized(seam.second_start) }
   }
 
+  if not signs.any(sign => sign.rules_out(second)) { return }
   if first_size >= size { fail Mismatch { device: 0, reason: :crossed_inside } }
   if joints.is_empty() { return }  // The reader will find it too short.
   joint = joints.find(seam.second_start) else (joints.size - 1)
   fail Mismatch { device: joint + 1, reason: :wrong_second }
 }
 
+// Something on the second device that has the merge's id, and how far into that device it is.
+type Sign =
+  | marker(shift: Size)  // It's this much further on than the merge left it.
+  | former_marker        // It has been copied to the first device, and may have been written over.
+  | backup(at: Size)
+
+fn signs_of(view: View, first_size: Size, raw: Raw, seam: Seam) -> List<Sign> {
+  unmoved: List<Sign> = [:marker(0)]
+  geometry = superblock.stated_geometry(raw) else return unmoved
+  block = volume.marker_block(view, geometry) else return unmoved
+  start = Size.of((block - geometry.first_block()) * geometry.block_size) else return unmoved
+  if start >= seam.second_start { return unmoved + [Sign.marker(start - seam.second_start)] }
+  if not is_own_second(view.after(start), seam) { return unmoved }
+
+  var signs = superblock.listed_backups(raw).filter_map(group => {
+    at = (geometry.first_block() + group * geometry.blocks_per_group) * geometry.block_size
+    Sign.backup(try Size.of(at - seam.second_start))
+  })
+
+  // A file may hold a superblock in the marker's old place, so one image isn't judged by that. Nor
+  // are devices that are split at its new place.
+  if first_size < geometry.size() and first_size != start { signs.push(:former_marker) }
+  signs
+}
+
+fn Sign.is_on(self, second: View, seam: Seam) -> Bool {
+  match self {
+    :marker(shift) => is_own_second(second.after(shift), seam)
+    :former_marker => is_own_second(second, seam)
+    :backup(at) => seam_at(second, at) == seam
+  }
+}
+
+// Whether a device that lacks this sign is the wrong one. A sound volume may have lost a backup.
+fn Sign.rules_out(self, second: View) -> Bool {
+  match self {
+    :marker(_) => true
+    :former_marker => superblock.is_primary(volume.read_superblock(second)) catch Fault(_) { false }
+    :backup(at) => seam_at(second, at) is not none
+  }
+}
+
+fn seam_at(view: View, at: Size) -> Seam? {
+  if at > view.size - superblock.superblock_size { return none }
+  superblock.seam(view.read(at, superblock.superblock_size))
+}
+
 // Whether these are the two devices that the volume was joined from. They must have passed `check`.
-pub fn is_seam_at(view: View, joint: Size, raw: Raw) -> Bool {
+pub fn was_joined_at(view: View, joint: Size, raw: Raw) -> Bool {
   superblock.seam(raw) is some(seam)
     and seam.second_start == joint
     and superblock.stated_size(raw) is some(size)

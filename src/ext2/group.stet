@@ -47,14 +47,16 @@ pub data Descriptor {
   initialised_inodes: Size,  // These are at the start of the table.
 }
 
+pub fn place_in(descriptor: [u8]) -> Group {
+  Group {
+    block_bitmap: descriptor.load_le32(0),
+    inode_bitmap: descriptor.load_le32(4),
+    inode_table: descriptor.load_le32(8),
+  }
+}
+
 pub fn parse(raw: [u8], index: Size, volume: Superblock) -> Descriptor {
   require raw.size >= short_descriptor_size
-
-  place = Group {
-    block_bitmap: raw.load_le32(0),
-    inode_bitmap: raw.load_le32(4),
-    inode_table: raw.load_le32(8),
-  }
 
   expected = expected_checksum(raw, index, volume)
   if expected is some(sum) and raw.load_le16(checksum_at) != sum {
@@ -68,7 +70,7 @@ pub fn parse(raw: [u8], index: Size, volume: Superblock) -> Descriptor {
 
   inodes = volume.geometry.inodes_per_group
   var found = Descriptor {
-    place,
+    place: place_in(raw),
     block_bitmap: BitmapSum {
       low: raw.load_le16(block_bitmap_sum_at),
       high: raw.le16(block_bitmap_sum_high_at),

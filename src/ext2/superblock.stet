@@ -195,10 +195,11 @@ pub fn parse(raw: [u8]) -> Superblock {
     fail Fault.unsupported("2^32 blocks or more")
   }
 
-  log_block_size = raw.load_le32(log_block_size_at)
-  if log_block_size > 2 { fail Fault.unsupported("blocks of more than 4096 bytes") }
-  geometry = parse_geometry(raw, 1024 << Int(log_block_size))
-    else fail Fault.damaged("the sizes in its superblock don't agree")
+  if raw.load_le32(log_block_size_at) > 2 {
+    fail Fault.unsupported("blocks of more than 4096 bytes")
+  }
+
+  geometry = stated_geometry(raw) else fail Fault.damaged("the sizes in its superblock don't agree")
 
   Superblock { geometry, raw }
 }
@@ -326,7 +327,7 @@ pub fn Superblock.header_blocks(self) -> Size {
 // What a joined volume knows of its second device. `second_start` is in bytes.
 pub data Seam { second_start: Size, merge_id: u64 }
 
-// This and the next three work even on a superblock that `parse` refuses, such as a mounted one.
+// This and the next five work even on a superblock that `parse` refuses, such as a mounted one.
 pub fn seam(raw: [u8]) -> Seam? {
   // Earlier builds put it where a journal's map is copied, and `joined` leaves none there.
   fields =
@@ -339,6 +340,17 @@ pub fn stated_size(raw: [u8]) -> Size? {
   log_block_size = raw.load_le32(log_block_size_at)
   if raw.load_le16(magic_at) != magic or log_block_size > 2 { return none }
   Int(raw.load_le32(block_count_at)) * (1024 << Int(log_block_size))
+}
+
+pub fn stated_geometry(raw: [u8]) -> Geometry? {
+  log_block_size = raw.load_le32(log_block_size_at)
+  if log_block_size > 2 { return none }
+  parse_geometry(raw, 1024 << Int(log_block_size))
+}
+
+// Returns the groups that sparse_super2 puts a backup in.
+pub fn listed_backups(raw: [u8]) -> List<Int> {
+  [0, 4].map(offset => Int(raw.load_le32(backup_groups_at + offset))).filter(group => group != 0)
 }
 
 // Whether it's a superblock, and not a backup.

@@ -120,6 +120,17 @@ pub fn read_superblock(view: View) -> List<u8> {
   view.read(superblock.superblock_at, superblock.superblock_size)
 }
 
+// Returns the block that the marker's inode owns, even on a volume that `read` refuses.
+pub fn marker_block(view: View, geometry: Geometry) -> Block? {
+  Geometry { block_size, inode_size, .. } = geometry
+  descriptor_at = (geometry.first_block() + 1) * block_size
+  if descriptor_at + superblock.short_descriptor_size > view.size { return none }
+  place = group.place_in(view.read(descriptor_at, superblock.short_descriptor_size))
+  inode_at = place.inode_table * block_size + (superblock.marker_inode - 1) * inode_size
+  if inode_at + inode_size > view.size { return none }
+  Int(Inode(view.read(inode_at, inode_size)).slots()[0])
+}
+
 pub fn read(view: View) -> Volume { read_with(view, read_superblock(view)) }
 
 pub fn read_with(view: View, raw_superblock: [u8]) -> Volume {
