@@ -81,6 +81,20 @@ test "a device that can't be used is named" with scenarios {
   })
 }
 
+test "so is one that's empty, too short, missing or given twice" with scenarios {
+  with_tool(() => {
+    (text, command, named) = each(
+      ("", "list j.img", "j.img"),
+      ("no\n", "cat /ledger j.img", "j.img"),
+      ("no\n", "list j.img gone.img", "gone.img"),
+      ("no\n", "merge j.img j.img --owners owners --report changes.tsv", "j.img"),
+    )
+    write_file("j.img", text)
+    done = run_command(command)
+    expect done.exit_code == 1 and done.stdout == "" and done.stderr.contains(named)
+  })
+}
+
 fn expect_untouched() {
   expect read_file_bytes("a") == first_image() and read_file_bytes("b") == second_image()
   expect read_file("report") is none
