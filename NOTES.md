@@ -1,7 +1,10 @@
 # Notes
 
 ## Open questions about the spec
-None.
+- Should a joined volume have a resize inode? It's meant to pass e2fsck when it's first grown, however
+  it was filled. But if it's almost completely full, and grows enough to need more descriptor blocks,
+  resize2fs 1.47.0 can stop halfway and leave it damaged. Setting blocks aside should prevent that
+  where no file is in the way, at the cost of some free space. For now it's a limit in README.md.
 
 ## Rules that must always hold
 1. Every file from either volume can still be reached, and has the same bytes. A dropped duplicate's
@@ -18,9 +21,10 @@ None.
 9. A folder listed as plain `merged` has lost no extended attribute.
 10. A merge never hides damage that changes a file's bytes or access, where a size, a hash or a
     checksum shows it. That, or a journal that needs replaying, stops a new merge before any write.
+    README.md has the limit for a merge that an earlier build began.
 11. Space that a file never wrote never shows what was on the disk before.
 12. The joined volume has a journal if either had one, and checksums if either had them.
-13. Only what e2fsck rejects counts as a damaged size or hash.
+13. No volume that e2fsck passes is refused for a written block past a file's end, or for a hash.
 14. No message asks for a size that the device didn't have.
 
 ## Other rules that a user would notice

@@ -34,23 +34,27 @@ are accepted, and those that are kept.
 - **`--drop-duplicates`** is the one exception to keeping both files that have the same path. If
   both are regular files with the same bytes, and their owners, permissions and attributes agree as a
   plain `merged` folder's do, only the first's is kept, whatever `--keep-name` says. Times don't
-  count. The second's space is free afterward, unless it has another name. `merge` and `plan` both
-  take the flag, and have to read such files to compare them.
+  count. The second's space is free afterward, unless it has another name. Dropped duplicates share
+  the first's hard links, so two files that were separate on the second may become one. `merge` and
+  `plan` both take the flag, and have to read such files to compare them.
 - **`--accept-access-changes`** lets a merge change who can open a folder. Without it, if any folder
   is `merged-access-differs`, `merge` names the first ten and writes nothing, and `plan` says that
   it's needed. A run that finishes an interrupted merge doesn't need it.
 - **Crowded volumes may be left fewer inodes.** If under three quarters of their free ones remain,
   `plan` and `merge` give both numbers on standard error, and go on.
 - **An unsound volume is refused** by every command, which names it and advises e2fsck. That includes
-  a wrong checksum, and a journal with changes to replay. This tool never replays or discards them.
+  a wrong checksum, a file's size or an attribute's hash that e2fsck rejects, and a journal with
+  changes to replay. This tool never replays or discards them. Harmless slips, such as wrong counts of
+  free blocks, are mended without a word.
 - **If a merge is interrupted,** run the same command again.
 - **The first device has to keep its exact size** once a merge has begun, since that's where the
   second starts.
 - **A joined first device only works with its own second.** Every command refuses any other, and
   names it. Copies of the right devices work, and so do both in one image.
-- **Run `e2fsck -f` straight after any resize,** before anything is written. That matters most for a
-  volume that an earlier build joined. It may have two backup superblocks, and resize2fs 1.47.0 can
-  then mark a file's block as free. So can a later resize of a volume that was small when it was joined.
+- **A joined volume can be resized, but run `e2fsck -f` straight after any resize,** before anything
+  is written. That matters above all for a volume that an earlier build joined. It may have two backup
+  superblocks, and resize2fs 1.47.0 can then mark a file's block as free. resize2fs itself adds a
+  second backup when it grows a volume of one or two groups.
 - **Exit codes:** 0 if it's done, 1 if it's refused and no device was changed, 2 for a wrong command
   line, and 3 if a write to a device failed, so that the merge has to be run again. 101 is a crash,
   as when a plan fails its audit.
@@ -70,8 +74,9 @@ is written as `\xNN`.
 | `link-leads-elsewhere` | This symbolic link no longer leads to what it did. |
 
 Two 200 GiB volumes with a million files between them took about 10 seconds and 1.3 GB of memory,
-with their bookkeeping in the system's cache. src/merging.stet has the steps of a merge, and
-src/commit.stet the order of its writes. NOTES.md has the finer rules.
+with their bookkeeping in the system's cache. Attributes that are kept in blocks take more: 200,000
+files with a block each took 2.2 GB. src/merging.stet has the steps of a merge, and src/commit.stet
+the order of its writes. NOTES.md has the finer rules.
 
 ## Limits
 
@@ -83,6 +88,14 @@ src/commit.stet the order of its writes. NOTES.md has the finer rules.
   can happen when a shrink moves the second's marker to the first device, and the volume has no backup
   superblock on the second. Only a second that starts with another volume's superblock is then
   refused, and a change in the first device's size may not be noticed either.
+- A joined volume has no resize inode, so resize2fs has to move whatever its descriptors grow into.
+  With 4096-byte blocks, they grow every 16 GiB. Version 1.47.0 can then damage a volume that's almost
+  completely full, so free some space first. It can also damage one whose inode tables are in the way,
+  which takes a volume that an earlier build joined, one that had no room to spare when it was
+  joined, or growth to over 32 times its size.
+- `list` and `cat` are slow on a huge joined volume, since they read all of its inode tables. That
+  took over a minute for two volumes of 8,000 GiB.
+- `list` and `cat` ignore a second device that isn't joined yet, and show only the first's files.
 - A folder that's written afresh has no hash index, and Linux only keeps count of more than 64,998
   subfolders in one that has. So run `e2fsck -fD` on a joined volume with such a folder before use.
 - Only POSIX access control lists are translated. An owner's number in any other attribute, such as
@@ -92,7 +105,10 @@ src/commit.stet the order of its writes. NOTES.md has the finer rules.
 - If a merge stops when it has only marked the second device, that can still be merged with a twin of
   the first, which is a volume with the same id. The real first is then left out.
 - An interrupted merge is refused if a device has been damaged since, as its writes might land on a
-  file. e2fsck won't repair a marked device, so that damage has to be mended by hand.
+  file. e2fsck won't repair a marked device, so that damage has to be mended by hand. A
+  wrong size or hash on a marked device doesn't stop the merge, and is left for e2fsck to find.
+- A merge that an earlier build began is finished as it was planned, once both devices are marked.
+  If that plan hid a wrong size or hash, it stays hidden.
 
 ## How sure it is
 
@@ -107,15 +123,15 @@ picking out each file's blocks, owner, permissions and attributes.
   is all proved of the planned folders, and the audit below checks the blocks that are made from them.
 - **Duplicates.** `merge` drops no file without `--drop-duplicates`. With it, a file is only dropped
   if it and the first's are regular files with the same bytes, and compare as plain `merged` folders
-  do (see Access). Space that was never written counts as zeros. This assumes that the devices don't
-  change while they're read. That every duplicate is found and dropped, and its space freed, is only
-  tested.
+  do (see Access). Space that was never written counts as zeros. A dropped file has no written block
+  past its end. This assumes that the devices don't change while they're read. That every duplicate
+  is found and dropped, and its space freed, is only tested.
 - **Access.** Two folders are listed as `merged-access-differs` if they differ in their owners,
-  permissions, access control lists, immutable or append-only flags, or `security.` attributes. A new
-  merge then writes nothing, not even its report, without `--accept-access-changes`. Folders only
-  compare as plain `merged` if the first's has every attribute of the second's. That the second's
-  owners are translated by the table before they're compared is only tested, and so is that folders
-  which agree aren't flagged.
+  permissions, access control lists, immutable or append-only flags, or `security.` attributes, or if
+  either was found to have a wrong hash. A new merge then writes nothing, not even its report, without
+  `--accept-access-changes`. Folders only compare as plain `merged` if the first's has every attribute
+  of the second's. That the second's owners are translated by the table before they're compared is
+  only tested, and so is that folders which agree aren't flagged.
 - **Owners.** A new merge writes nothing unless the table has the user and group of each of the
   second's files, and everyone in its access control lists. That each file then gets the right owner
   is checked by the audit.
@@ -129,7 +145,9 @@ picking out each file's blocks, owner, permissions and attributes.
   journal has changes to replay. With `metadata_csum`, a volume is refused if its superblock's checksum
   is wrong, or if one is found wrong on a bitmap, an inode, or a block of extents, entries, index or
   attributes. That every checksum is looked at, and worked out correctly, is only tested. So are those
-  of descriptors, the journal and the orphan file. An extended attribute's own hash isn't checked.
+  of descriptors, the journal and the orphan file. A new merge only goes on with a volume whose files'
+  sizes and attributes' hashes have passed their check, unless an earlier run has marked that device.
+  That the check rejects just what e2fsck does is only tested.
 - **Reserved space.** `cat` only takes a file's contents from blocks that the file has written. Space
   that's reserved but unwritten stays so when a file's addresses are shifted and stored. That `cat`
   puts zeros in the right places is only tested.
@@ -155,6 +173,7 @@ The audit, and the reader that it uses, are themselves only tested.
   attributes and number of names. Its owner and access control lists are what the table gives, which
   the audit looks up without the planner's code. A merged folder is compared with the first
   volume's.
+- Such a file's attributes have a wrong hash if, and only if, they had one before.
 - A duplicate's path has to lead to the first's file at that path, which has the same size,
   permissions and translated owner, and all of its attributes. The audit doesn't compare their bytes
   again. A file has one name fewer for each of its names that's dropped.
@@ -180,3 +199,5 @@ The audit, and the reader that it uses, are themselves only tested.
   that a device writes a sector whole or not at all.
 - That a device which was resized, or belongs to another merge, is refused, even after other tools
   have filled or repaired the joined volume, or added or removed its journal.
+- That e2fsck passes a joined volume after resize2fs has first grown it, that every command works on
+  a resized one, and that any size which a message asks for is the one that the device had.
