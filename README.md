@@ -142,12 +142,12 @@ picking out each file's blocks, owner, permissions and attributes.
 - **Before the first write.** A new merge writes to no device until its plan has passed the audit, and
   the report has been saved with a line for each change that was audited.
 - **Soundness.** A new merge writes nothing, not even its report, if either volume says that its
-  journal has changes to replay. With `metadata_csum`, a volume is refused if its superblock's checksum
-  is wrong, or if one is found wrong on a bitmap, an inode, or a block of extents, entries, index or
-  attributes. That every checksum is looked at, and worked out correctly, is only tested. So are those
-  of descriptors, the journal and the orphan file. A new merge only goes on with a volume whose files'
-  sizes and attributes' hashes have passed their check, unless an earlier run has marked that device.
-  That the check rejects just what e2fsck does is only tested.
+  journal has changes to replay. With `metadata_csum`, a volume is refused if its superblock's
+  checksum is wrong, or if one is found wrong on a bitmap, an inode, or a block of extents, entries,
+  index or attributes. That every checksum is looked at, and worked out correctly, is only tested.
+  So are those of descriptors, the journal and the orphan file. A new merge only goes on with a
+  volume whose files' sizes and attributes' hashes have passed their check, unless an earlier run
+  has marked that device. That the check rejects just what e2fsck does is only tested.
 - **Reserved space.** `cat` only takes a file's contents from blocks that the file has written. Space
   that's reserved but unwritten stays so when a file's addresses are shifted and stored. That `cat`
   puts zeros in the right places is only tested.
