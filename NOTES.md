@@ -1,11 +1,5 @@
 # Notes
 
-## Open questions about the spec
-- Should a joined volume have a resize inode? It's meant to pass e2fsck when it's first grown, however
-  it was filled. But if it's almost completely full, and grows enough to need more descriptor blocks,
-  resize2fs 1.47.0 can stop halfway and leave it damaged. Setting blocks aside should prevent that
-  where no file is in the way, at the cost of some free space. For now it's a limit in README.md.
-
 ## Rules that must always hold
 1. Every file from either volume can still be reached, and has the same bytes. A dropped duplicate's
    path leads to the first's file, which has them.
