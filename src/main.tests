@@ -533,14 +533,16 @@ fn with_features(compatible: u32, incompatible: u32, read_only: u32) -> List<u8>
 
 test "every command names a feature that isn't supported" with scenarios {
   with_tool(() => {
-    (incompatible, read_only, name) = each(
-      (0x1_0042, 0, "encrypt"),
-      (0x2_0042, 0, "casefold"),
-      (0x42, 0x200, "bigalloc"),
-      (0x442, 0, "ea_inode"),
+    (incompatible, read_only, named) = each(
+      (0x1_0042, 0, "the feature encrypt"),
+      (0x2_0042, 0, "the feature casefold"),
+      (0x42, 0x200, "the feature bigalloc"),
+      (0x442, 0, "the feature ea_inode"),
+      (0x3_0042, 0, "the set of features encrypt, casefold"),
+      (0x42, 0x2_0000, "the feature FEATURE_R17 (0x20000)"),
     )
     write_file("a", with_features(0, u32(incompatible), u32(read_only)))
-    expect_all_refuse("a", "b", "a: it has the feature {name}, which isn't supported")
+    expect_all_refuse("a", "b", "a: it has {named}, which isn't supported")
   })
 }
 
@@ -683,5 +685,38 @@ test "only merge and plan take --drop-duplicates" with scenarios {
     )
     done = run_command(command)
     expect done.exit_code == exit_code and done.stdout == "" and done.stderr.contains(named)
+  })
+}
+
+test "a report that would replace an input is refused before any device is read" with scenarios {
+  with_tool(() => {
+    for device in ["a.img", "b.img"] { write_file(device, "no\n") }
+    (report, input) = each(("owners", "owners"), ("./b.img", "b.img"))
+    before = bytes_of(input)
+    expect run_command("merge a.img b.img --owners owners --report {report}")
+      == refusal("the report would replace {input}")
+    expect bytes_of(input) == before
+  })
+}
+
+test "an option that's missing, wrong or for another command is named" with scenarios {
+  with_tool(() => {
+    (command, named) = each(
+      ("merge a b --owners owners --report report --keep-name older", "--keep-name"),
+      ("merge a b --report report", "--owners"),
+      ("plan a b --owners owners --report report", "--report"),
+    )
+    done = run_command(command)
+    expect done.exit_code == 2 and done.stdout == "" and done.stderr.contains(named)
+    expect_untouched()
+  })
+}
+
+test "every command refuses a volume of revision 0" with scenarios {
+  with_tool(() => {
+    var first = with_features(0, 0x42, 0)
+    first[1024 + 76] = 0
+    write_file("a", first)
+    expect_all_refuse("a", "b", "a: it has a revision other than 1, which isn't supported")
   })
 }
