@@ -1,9 +1,9 @@
 // Compares two folders that become one. The first's access and attributes apply to both afterward.
 // A duplicate is compared with the first's file in the same way.
 import ./changes { Reason }
-import ./ext2/attributes { AccessList, Other }
-import ./ext2/inode { Inode, Owner }
-import ./ext2/volume { Volume }
+import ./ext/attributes { AccessList, Other }
+import ./ext/inode { Inode, Owner }
+import ./ext/volume { Volume }
 import ./owners { Table }
 
 // All that's compared of one folder or file, with the joined volume's owner numbers.

@@ -4,12 +4,12 @@
 import ./changes { Change }
 import ./clashes { Side }
 import ./devices { Devices }
-import ./ext2/attributes { AccessList, Id }
-import ./ext2/block_map { Run }
-import ./ext2/fault { Fault }
-import ./ext2/inode { Inode }
-import ./ext2/superblock { Block, Feature, InodeNumber, root }
-import ./ext2/volume { File, Volume }
+import ./ext/attributes { AccessList, Id }
+import ./ext/block_map { Run }
+import ./ext/fault { Fault }
+import ./ext/inode { Inode }
+import ./ext/superblock { Block, Feature, InodeNumber, root }
+import ./ext/volume { File, Volume }
 import ./joining { Job }
 import ./owners { Table }
 import ./patch { Patch }

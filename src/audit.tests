@@ -1,7 +1,7 @@
 import io
 import system { FakeDisk }
 import ./duplicates { Duplicates }
-import ./ext2/folder { Folder }
+import ./ext/folder { Folder }
 import ./planning
 import ./samples { Item, Shape, access_list, file, image, user_attribute }
 

@@ -1,8 +1,8 @@
 // Shows what's on a volume, so that a joined one can be looked at without mounting it.
 import ./devices { View }
-import ./ext2/inode { Owner }
-import ./ext2/superblock { root }
-import ./ext2/volume { File, Volume }
+import ./ext/inode { Owner }
+import ./ext/superblock { root }
+import ./ext/volume { File, Volume }
 import ./paths
 
 const piece_size = 1 << 20

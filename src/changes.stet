@@ -2,8 +2,8 @@
 part proofs/changes
 
 import ./clashes { Side }
-import ./ext2/folder { Name, Tree, entry }
-import ./ext2/superblock { InodeNumber }
+import ./ext/folder { Name, Tree, entry }
+import ./ext/superblock { InodeNumber }
 import ./paths { Route, VolumePath, below, follow, spelled }
 
 pub table Reason            | word: Str {

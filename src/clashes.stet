@@ -1,6 +1,6 @@
 // Combines the entries of two folders, and settles the names that both have.
-import ./ext2/folder { Name, max_name_size }
-import ./ext2/superblock { InodeNumber }
+import ./ext/folder { Name, max_name_size }
+import ./ext/superblock { InodeNumber }
 
 pub type Side = first | second
 

@@ -13,8 +13,8 @@
 import bitset { BitSet }
 import ./clashes { Side }
 import ./devices { Devices }
-import ./ext2/superblock { Block, BlockSize, superblock_at, superblock_size }
-import ./ext2/volume { Volume }
+import ./ext/superblock { Block, BlockSize, superblock_at, superblock_size }
+import ./ext/volume { Volume }
 import ./journal { Journal }
 import ./marker { Marker, Raw }
 import ./patch { Patch, tail_size }

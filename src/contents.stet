@@ -2,9 +2,9 @@
 part proofs/contents
 
 import ./devices { View }
-import ./ext2/block_map { Run }
-import ./ext2/superblock { BlockSize }
-import ./ext2/volume { File, Volume }
+import ./ext/block_map { Run }
+import ./ext/superblock { BlockSize }
+import ./ext/volume { File, Volume }
 
 const piece_size = 1 << 20
 

@@ -2,9 +2,9 @@
 import ./access
 import ./contents
 import ./devices { Devices }
-import ./ext2/folder { Tree }
-import ./ext2/superblock { InodeNumber, root }
-import ./ext2/volume { Volume }
+import ./ext/folder { Tree }
+import ./ext/superblock { InodeNumber, root }
+import ./ext/volume { Volume }
 import ./owners { Table }
 
 // An inode of the first volume's and one of the second's, by their old numbers.

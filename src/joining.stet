@@ -6,10 +6,10 @@ import ./access
 import ./changes { Change, Reason, has_all_moves, has_duplicate, has_move }
 import ./clashes { Entries, Side }
 import ./duplicates { Duplicates }
-import ./ext2/folder { Folder, Name, Tree, entry, is_tree }
-import ./ext2/inode { Inode }
-import ./ext2/superblock { InodeNumber, first_ordinary_inode, root }
-import ./ext2/volume { Volume }
+import ./ext/folder { Folder, Name, Tree, entry, is_tree }
+import ./ext/inode { Inode }
+import ./ext/superblock { InodeNumber, first_ordinary_inode, root }
+import ./ext/volume { Volume }
 import ./owners { Table }
 import ./paths { Route, VolumePath, below, follow, spelled }
 

@@ -4,7 +4,7 @@ import bitset { BitSet }
 import bytes
 import crc
 import ./devices { Devices }
-import ./ext2/superblock { Block, BlockSize }
+import ./ext/superblock { Block, BlockSize }
 import ./patch { Patch }
 
 const link_size = 4

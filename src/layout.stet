@@ -4,8 +4,8 @@
 // tables and backup superblocks where files are. Two features avoid that: flex_bg lets a group's
 // table and bitmaps be anywhere, and sparse_super2 lets the superblock say where its backups are.
 import bitset { BitSet }
-import ./ext2/group { Group }
-import ./ext2/superblock { Block, Geometry, GroupSize, max_count, short_descriptor_size }
+import ./ext/group { Group }
+import ./ext/superblock { Block, Geometry, GroupSize, max_count, short_descriptor_size }
 import ./space { Space }
 
 // There's room for the descriptors of a volume that's grown to this many times its size.

@@ -4,9 +4,9 @@ import ./browse
 import ./changes { Change }
 import ./clashes { Side }
 import ./devices { Devices, View }
-import ./ext2/folder { Tree }
-import ./ext2/superblock { InodeNumber, root }
-import ./ext2/volume { Volume }
+import ./ext/folder { Tree }
+import ./ext/superblock { InodeNumber, root }
+import ./ext/volume { Volume }
 import ./joining { Job, Joined }
 import ./paths { VolumePath }
 

@@ -8,8 +8,8 @@ import ./changes { Change }
 import ./clashes { Side }
 import ./commit { Transaction }
 import ./devices { Access, Devices }
-import ./ext2/fault { Fault }
-import ./ext2/volume { Volume }
+import ./ext/fault { Fault }
+import ./ext/volume { Volume }
 import ./joining { Policy }
 import ./journal
 import ./layout

@@ -7,7 +7,7 @@
 // The superblock's checksum is in its other sector, and e2fsck would answer a wrong one by bringing
 // back a backup. So a marked superblock says that it has no checksums, and the note has the truth.
 import ./clashes { Side }
-import ./ext2/superblock {
+import ./ext/superblock {
   BlockSize, id_at, id_size, incompatible_at, last_mounted_at, superblock_size,
 }
 import ./journal { Location }

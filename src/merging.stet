@@ -5,10 +5,10 @@ import ./clashes { Side }
 import ./commit { SafePatch, Transaction }
 import ./devices { Devices }
 import ./duplicates
-import ./ext2/fault { Fault }
-import ./ext2/folder { is_tree }
-import ./ext2/superblock
-import ./ext2/volume { Volume }
+import ./ext/fault { Fault }
+import ./ext/folder { is_tree }
+import ./ext/superblock
+import ./ext/volume { Volume }
 import ./joining { Job, Policy }
 import ./journal
 import ./links

@@ -5,7 +5,7 @@ import ./browse
 import ./changes
 import ./clashes { Side }
 import ./devices
-import ./ext2/volume
+import ./ext/volume
 import ./joining { Policy }
 import ./layout { Misfit }
 import ./journal { TooFewFreeBlocks }

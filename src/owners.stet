@@ -1,8 +1,8 @@
 // The table that turns the second volume's owner numbers into the first's. Each line is
 // `user OLD NEW` or `group OLD NEW`, and # starts a comment.
-import ./ext2/attributes { AccessList, Id, Role }
-import ./ext2/inode { Owner }
-import ./ext2/volume { Volume }
+import ./ext/attributes { AccessList, Id, Role }
+import ./ext/inode { Owner }
+import ./ext/volume { Volume }
 
 // The largest number stands for "no owner" in Linux's system calls.
 type NewNumber = u32 where it < 0xffff_ffff

@@ -5,9 +5,9 @@
 // move the marker as it would any file's block, even onto the first device.
 import xxh { Xxh64 }
 import ./devices { View }
-import ./ext2/fault { Fault }
-import ./ext2/superblock { Block, Seam }
-import ./ext2/volume { Volume }
+import ./ext/fault { Fault }
+import ./ext/superblock { Block, Seam }
+import ./ext/volume { Volume }
 import ./marker { Raw }
 
 // `device` counts from the first in the view that was checked.

@@ -1,6 +1,6 @@
 // All that a merge writes. It's worked out in full, and checked, before any of it is written.
 import bytes { Bytes }
-import ./ext2/superblock { Block, BlockSize, superblock_at, superblock_size }
+import ./ext/superblock { Block, BlockSize, superblock_at, superblock_size }
 
 pub const tail_size = 12
 pub type Tail = [u8; tail_size]

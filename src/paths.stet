@@ -1,6 +1,6 @@
 // Paths on a volume, which are bytes and start with a slash.
-import ./ext2/folder { Name, Tree, entry }
-import ./ext2/superblock { InodeNumber, root }
+import ./ext/folder { Name, Tree, entry }
+import ./ext/superblock { InodeNumber, root }
 
 pub type VolumePath = List<u8>
 

@@ -6,18 +6,18 @@
 // bookkeeping is written again too, to gain them.
 import bitset { BitSet }
 import ./devices { Devices }
-import ./ext2/attributes
-import ./ext2/block_map { BlockMap, Run }
-import ./ext2/checksum { Sum }
-import ./ext2/extents
-import ./ext2/folder
-import ./ext2/group { Group, Usage }
-import ./ext2/inode { Inode, Kind, max_links, uncounted_links }
-import ./ext2/superblock {
+import ./ext/attributes
+import ./ext/block_map { BlockMap, Run }
+import ./ext/checksum { Sum }
+import ./ext/extents
+import ./ext/folder
+import ./ext/group { Group, Usage }
+import ./ext/inode { Inode, Kind, max_links, uncounted_links }
+import ./ext/superblock {
   Block, BlockSize, Feature, Free, Geometry, InodeNumber, Seam, first_ordinary_inode, journal_inode,
 }
-import ./ext2/volume { File, Volume }
-import ./ext2/volume_journal
+import ./ext/volume { File, Volume }
+import ./ext/volume_journal
 import ./joining { Job, Joined }
 import ./journal { TooFewFreeBlocks }
 import ./layout { Layout, Misfit }

@@ -1,15 +1,15 @@
 // Makes small volumes for tests, laid out as mke2fs lays them out. Blocks have 1024 bytes.
 import io
 import ./devices
-import ./ext2/attributes
-import ./ext2/block_map { Run }
-import ./ext2/checksum { Sum }
-import ./ext2/extents
-import ./ext2/folder { Folder, Tree }
-import ./ext2/group
-import ./ext2/inode { Inode, Kind, Owner }
-import ./ext2/superblock
-import ./ext2/volume { Volume }
+import ./ext/attributes
+import ./ext/block_map { Run }
+import ./ext/checksum { Sum }
+import ./ext/extents
+import ./ext/folder { Folder, Tree }
+import ./ext/group
+import ./ext/inode { Inode, Kind, Owner }
+import ./ext/superblock
+import ./ext/volume { Volume }
 
 pub type Content = file(Text) | folder | symlink(Text) | hard_link(Text)
 

@@ -1,6 +1,6 @@
 // Hands out the joined volume's blocks for its new bookkeeping.
 import bitset { BitSet }
-import ./ext2/superblock { Block }
+import ./ext/superblock { Block }
 
 pub type Space {
   first: Block,

@@ -55,7 +55,7 @@ test "bookkeeping that disagrees with itself is refused" {
 
 test "a device that's shorter than its volume is refused" {
   expect volume_of(sample()[..60_000]) fails Fault.too_short(65_536, 60_000)
-  expect volume_of(sample()[..2000]) fails Fault.not_ext2
+  expect volume_of(sample()[..2000]) fails Fault.no_volume
 }
 
 // The journal is blocks 9 to 12.

@@ -53,7 +53,7 @@ test "backups are where the features say" {
 }
 
 test "a volume that a merge could harm is refused" {
-  expect parse(sample_with(56, 0)) fails Fault.not_ext2
+  expect parse(sample_with(56, 0)) fails Fault.no_volume
   expect parse(sample_with(56, each(0xef53, 0x3_ef53))) fails Fault.not_clean
   expect parse(sample_with(96, 6)) fails Fault.not_replayed
   expect parse(sample_with(100, 0x1_0003)) fails Fault.has_orphans

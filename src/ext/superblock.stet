@@ -220,7 +220,7 @@ fn names_journal_device(raw: [u8]) -> Bool {
 
 // Fails if none of the superblock's other fields can be trusted.
 pub fn check_legible(raw: [u8]) {
-  if raw.size != superblock_size or raw.load_le16(magic_at) != magic { fail Fault.not_ext2 }
+  if raw.size != superblock_size or raw.load_le16(magic_at) != magic { fail Fault.no_volume }
   match unsupported_features(raw) {
     [] => {}
     ["orphan_present"] => fail Fault.has_orphans

@@ -116,7 +116,7 @@ fn Volume.has_right_size(self, file: File) -> Bool {
 }
 
 pub fn read_superblock(view: View) -> List<u8> {
-  if view.size < superblock.superblock_at + superblock.superblock_size { fail Fault.not_ext2 }
+  if view.size < superblock.superblock_at + superblock.superblock_size { fail Fault.no_volume }
   view.read(superblock.superblock_at, superblock.superblock_size)
 }
 

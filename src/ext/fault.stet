@@ -1,7 +1,7 @@
 // Why a volume can't be read.
 
 pub type Fault =
-  | not_ext2
+  | no_volume
   | not_clean
   | not_replayed
   | has_orphans
@@ -13,7 +13,7 @@ pub type Fault =
 Fault is Shown {
   fn text(self) -> Text {
     match self {
-      :not_ext2 => "it doesn't hold an ext2 volume, or an ext3 or ext4 one"
+      :no_volume => "it doesn't hold an ext2 volume, or an ext3 or ext4 one"
       :not_clean => "it's mounted, or wasn't unmounted cleanly (unmount it, and run e2fsck)"
       :not_replayed =>
         "it's mounted, or its journal has changes still to be replayed (unmount it, and run e2fsck)"
