@@ -18,6 +18,7 @@ import ./ext/volume { Volume }
 import ./journal { Journal }
 import ./marker { Marker, Raw }
 import ./patch { Patch, tail_size }
+import ./seams
 
 const sector_size = 512
 const max_blocks_per_write = 256
@@ -110,7 +111,7 @@ pub fn Transaction.write(self, to: Devices) {
   claim if succeeds { finish returned _ }
   claim never uses Devices.write except [Transaction.write_journal, write_first_sector, finish]
 
-  seam = superblock.seam(@safe.patch.superblock) else panic("every new plan has a seam")
+  seam = seams.read(@safe.patch.superblock) else panic("every new plan has a seam")
   @write_journal(to)
 
   first = stored_superblock(to, 0)
@@ -141,7 +142,7 @@ spec fn Transaction.is_marker(self, raw: Raw, side: Side) -> Bool {
   marker.read(raw) is some(note)
     and note.side == side
     and note.journal == @journal.location()
-    and superblock.seam(@safe.patch.superblock)?.merge_id == note.merge_id
+    and seams.read(@safe.patch.superblock)?.merge_id == note.merge_id
 }
 
 spec fn Transaction.has_marked_second(self) -> Bool {

@@ -12,6 +12,10 @@ import ./ext/superblock {
 }
 import ./journal { Location }
 
+// In a joined volume, this reserved inode owns the block with the second's marker, so that no new
+// file is given it. It has no name, and e2fsck lets it have blocks.
+pub const owner_inode = superblock.boot_loader_inode
+
 const merging_bit: u32 = 0x8000_0000
 const signature = "volmerge"
 const marker_size = 64

@@ -17,6 +17,7 @@ import ./owners { Table }
 import ./pairing { Mismatch }
 import ./patch { Patch }
 import ./planning
+import ./seams
 
 // One of the devices can't be used.
 pub data Unusable { side: Side, reason: Text }
@@ -47,9 +48,9 @@ fn volume_size(raw: Raw, side: Side) -> Size {
 // The joined volume's addresses only hold while the second device starts where the plan had it.
 // The earliest builds didn't record that place, but until the volume is resized, it ends where the
 // second's old one did.
-fn planned_first_size(pair: Devices, joined_superblock: Raw) -> Int {
-  if superblock.seam(joined_superblock) is some(seam) { return seam.second_start }
-  volume_size(joined_superblock, :first) - volume_size(unmarked_superblock(pair, :second), :second)
+fn planned_first_size(pair: Devices, joined_raw: Raw) -> Int {
+  if seams.read(joined_raw) is some(seam) { return seam.second_start }
+  volume_size(joined_raw, :first) - volume_size(unmarked_superblock(pair, :second), :second)
 }
 
 pub fn progress(pair: Devices) -> Progress {

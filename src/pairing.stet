@@ -3,12 +3,14 @@
 //
 // Each merge has an id, which is in the joined superblock and in the second's marker. resize2fs may
 // move the marker as it would any file's block, even onto the first device.
-import xxh { Xxh64 }
 import ./devices { View }
 import ./ext/fault { Fault }
-import ./ext/superblock { Block, Seam }
-import ./ext/volume { Volume }
+import ./ext/group
+import ./ext/inode { Inode }
+import ./ext/superblock { Block, Geometry }
+import ./ext/volume
 import ./marker { Raw }
+import ./seams { Seam }
 
 // `device` counts from the first in the view that was checked.
 pub data Mismatch { device: Size, reason: Reason }
@@ -26,48 +28,12 @@ Reason is Shown {
   }
 }
 
-// The id is a hash of the old bookkeeping and the new, so the same merge always writes the same
-// bytes.
-pub fn merge_id(first: Volume, second: Volume, written: Map<Block, List<u8>>) -> u64 {
-  var hash = Xxh64.new()
-  add_volume(edit hash, first)
-  add_volume(edit hash, second)
-  for block, bytes in written { add(edit hash, [block], bytes) }
-  hash.digest()
-}
-
-fn add_volume(edit hash: Xxh64, source: Volume) {
-  add(edit hash, [source.files.size, source.tree.size], source.superblock.raw)
-  for place in source.groups {
-    add(edit hash, [place.block_bitmap, place.inode_bitmap, place.inode_table], [])
-  }
-
-  for number, file in source.files {
-    add(edit hash, [number, file.map.runs.size], file.inode.raw)
-    for run in file.map.runs {
-      add(edit hash, [run.position, run.start, run.count, Int(run.is_written)], [])
-    }
-  }
-
-  for number, folder in source.tree {
-    for name, target in folder.entries { add(edit hash, [number, target], name) }
-  }
-
-  for block, bytes in source.attribute_blocks { add(edit hash, [block], bytes) }
-}
-
-fn add(edit hash: Xxh64, numbers: [Int], bytes: [u8]) {
-  for number in numbers { hash.add(u64(number).le_bytes()) }
-  hash.add(u64(bytes.size).le_bytes())
-  hash.add(bytes)
-}
-
 // `raw` is the volume's superblock, and `joints` are where the view's devices start, after its
 // first. This has to come before the volume is read, which might call the wrong device damage.
 pub fn check(view: View, joints: [Size], raw: Raw) {
   superblock.check_legible(raw) catch Fault(_) { return }  // The reader will say why.
   size = superblock.stated_size(raw) else return
-  seam = superblock.seam(raw) else return check_without_seam(view, joints, raw, size)
+  seam = seams.read(raw) else return check_without_seam(view, joints, raw, size)
   if seam.second_start >= size { return }  // The volume has been shrunk to fit its first device.
   second = view.after(seam.second_start)
   if is_own_second(second, seam) { return }
@@ -95,7 +61,7 @@ type Sign =
 fn signs_of(view: View, first_size: Size, raw: Raw, seam: Seam) -> List<Sign> {
   unmoved: List<Sign> = [:marker(0)]
   geometry = superblock.stated_geometry(raw) else return unmoved
-  block = volume.marker_block(view, geometry) else return unmoved
+  block = marker_block(view, geometry) else return unmoved
   start = Size.of((block - geometry.first_block()) * geometry.block_size) else return unmoved
   if start >= seam.second_start { return unmoved + [Sign.marker(start - seam.second_start)] }
   if not is_own_second(view.after(start), seam) { return unmoved }
@@ -109,6 +75,17 @@ fn signs_of(view: View, first_size: Size, raw: Raw, seam: Seam) -> List<Sign> {
   // are devices that are split at its new place.
   if first_size < geometry.size() and first_size != start { signs.push(:former_marker) }
   signs
+}
+
+// Returns the block that the marker's inode owns, even on a volume that `volume.read` refuses.
+fn marker_block(view: View, geometry: Geometry) -> Block? {
+  Geometry { block_size, inode_size, .. } = geometry
+  descriptor_at = (geometry.first_block() + 1) * block_size
+  if descriptor_at + superblock.short_descriptor_size > view.size { return none }
+  place = group.place_in(view.read(descriptor_at, superblock.short_descriptor_size))
+  inode_at = place.inode_table * block_size + (marker.owner_inode - 1) * inode_size
+  if inode_at + inode_size > view.size { return none }
+  Int(Inode(view.read(inode_at, inode_size)).slots()[0])
 }
 
 fn Sign.is_on(self, second: View, seam: Seam) -> Bool {
@@ -130,12 +107,12 @@ fn Sign.rules_out(self, second: View) -> Bool {
 
 fn seam_at(view: View, at: Size) -> Seam? {
   if at > view.size - superblock.superblock_size { return none }
-  superblock.seam(view.read(at, superblock.superblock_size))
+  seams.read(view.read(at, superblock.superblock_size))
 }
 
 // Whether these are the two devices that the volume was joined from. They must have passed `check`.
 pub fn was_joined_at(view: View, joint: Size, raw: Raw) -> Bool {
-  superblock.seam(raw) is some(seam)
+  seams.read(raw) is some(seam)
     and seam.second_start == joint
     and superblock.stated_size(raw) is some(size)
     and (size > joint or is_own_second(view.after(joint), seam))

@@ -14,15 +14,17 @@ import ./ext/folder
 import ./ext/group { Group, Usage }
 import ./ext/inode { Inode, Kind, max_links, uncounted_links }
 import ./ext/superblock {
-  Block, BlockSize, Feature, Free, Geometry, InodeNumber, Seam, first_ordinary_inode, journal_inode,
+  Block, BlockSize, Feature, Geometry, InodeNumber, first_ordinary_inode, journal_inode,
 }
 import ./ext/volume { File, Volume }
 import ./ext/volume_journal
+import ./joined_superblock { Free }
 import ./joining { Job, Joined }
 import ./journal { TooFewFreeBlocks }
 import ./layout { Layout, Misfit }
-import ./pairing
+import ./marker
 import ./patch { Patch, Tail, tail_size, without_trailing_zeros }
+import ./seams { Seam }
 import ./space { Space }
 
 type Planner {
@@ -144,7 +146,7 @@ fn plan_shape(
     offset,
     block_size: job.first.geometry().block_size,
     descriptors_end: geometry.first_block() + 1 + geometry.descriptor_blocks(),
-    seed: superblock.joined_seed(job.first.superblock, job.second.superblock),
+    seed: joined_superblock.seed(job.first.superblock, job.second.superblock),
     kept: both(job.first.data_blocks, job.second.data_blocks, offset),
   }
 
@@ -174,7 +176,7 @@ fn plan_shape(
 }
 
 fn Planner.has(self, feature: Feature) -> Bool {
-  superblock.joined_has(@job.first.superblock, @job.second.superblock, feature)
+  joined_superblock.has(@job.first.superblock, @job.second.superblock, feature)
 }
 
 fn Planner.second_superblock(self) -> Block { @offset + @job.second.geometry().first_block() }
@@ -285,7 +287,7 @@ fn Planner.carry_second(edit self) {
 
 // The second's superblock stays in use, since its marker shows that the device belongs.
 fn Planner.keep_marker(edit self) {
-  @inodes[superblock.marker_inode] = inode.placeholder(@second_superblock(), @block_size)
+  @inodes[marker.owner_inode] = inode.placeholder(@second_superblock(), @block_size)
   @kept.add(@second_superblock())
 }
 
@@ -518,10 +520,10 @@ fn Planner.write_groups(edit self, found: Layout, used: BitSet) -> List<u8> {
 
   seam = Seam {
     second_start: @offset * @block_size,
-    merge_id: pairing.merge_id(@job.first, @job.second, @blocks),
+    merge_id: seams.merge_id(@job.first, @job.second, @blocks),
   }
 
-  primary = superblock.joined(
+  primary = joined_superblock.build(
     @job.first.superblock,
     @job.second.superblock,
     geometry,

@@ -7,11 +7,7 @@ pub const superblock_size = 1024
 pub const short_descriptor_size = 32
 pub const max_count = 0xffff_ffff  // Blocks and inodes are counted in 32 bits.
 pub const root = 2
-
-// This reserved inode owns the block with the second's marker, so that no new file is given it.
-// It's the one that ext2 keeps for a boot loader, which has no name and which e2fsck lets have
-// blocks.
-pub const marker_inode = 5
+pub const boot_loader_inode = 5
 pub const journal_inode = 8
 pub const first_ordinary_inode = 11
 
@@ -24,50 +20,45 @@ pub type GroupSize = Int where 8 <= it <= 32768  // A group's bitmap has to fit 
 
 const magic = 0xef53
 const cleanly_unmounted = 1
-const usual_log_flex_size = 4
 const crc32c_kind = 1
 
-const inode_count_at = 0
-const block_count_at = 4
-const reserved_blocks_at = 8
-const free_blocks_at = 12
-const free_inodes_at = 16
+pub const inode_count_at = 0
+pub const block_count_at = 4
+pub const reserved_blocks_at = 8
+pub const free_blocks_at = 12
+pub const free_inodes_at = 16
 const first_block_at = 20
 const log_block_size_at = 24
 const blocks_per_group_at = 32
-const inodes_per_group_at = 40
+pub const inodes_per_group_at = 40
 const magic_at = 56
 const state_at = 58
 const system_at = 72
 const revision_at = 76
 const first_inode_at = 84
-const inode_size_at = 88
+pub const inode_size_at = 88
 const own_group_at = 90
 pub const id_at = 104
 pub const id_size = 16
 pub const last_mounted_at = 136
-const spare_descriptor_blocks_at = 206
+pub const spare_descriptor_blocks_at = 206
 const journal_id_at = 208
 const journal_inode_at = 224
 const journal_device_at = 228
 const last_orphan_at = 232
 const journal_copy_kind_at = 253
-const descriptor_size_at = 254
+pub const descriptor_size_at = 254
 const block_count_high_at = 336
-const log_flex_size_at = 372
+pub const log_flex_size_at = 372
 const checksum_kind_at = 373
-const overhead_at = 584
-const backup_groups_at = 588
+pub const overhead_at = 584
+pub const backup_groups_at = 588
 const seed_at = 624
-const orphan_inode_at = 640
+pub const orphan_inode_at = 640
 pub const checksum_at = 1020
 
-const journal_copy_at = 268
+pub const journal_copy_at = 268
 const journal_copy_size = 68
-
-// This is the far end of the superblock's padding, which other tools leave as they find it.
-const seam_at = 996
-const seam_signature = "joinedto"
 
 const compatible_at = 92
 pub const incompatible_at = 96
@@ -324,17 +315,6 @@ pub fn Superblock.header_blocks(self) -> Size {
   1 + @geometry.descriptor_blocks() + @raw.load_le16(spare_descriptor_blocks_at)
 }
 
-// What a joined volume knows of its second device. `second_start` is in bytes.
-pub data Seam { second_start: Size, merge_id: u64 }
-
-// This and the next five work even on a superblock that `parse` refuses, such as a mounted one.
-pub fn seam(raw: [u8]) -> Seam? {
-  // Earlier builds put it where a journal's map is copied, and `joined` leaves none there.
-  fields =
-    try [journal_copy_at, seam_at].filter_map(at => raw[at..].strip_prefix(seam_signature)).first()
-  Seam { second_start: try Size.of(try fields.le_i64(0)), merge_id: try fields.le64(8) }
-}
-
 // Returns the volume's size in bytes.
 pub fn stated_size(raw: [u8]) -> Size? {
   log_block_size = raw.load_le32(log_block_size_at)
@@ -362,70 +342,8 @@ pub fn has_joined_features(raw: [u8]) -> Bool {
   has_feature(raw, :flex_bg) and has_feature(raw, :sparse_super2)
 }
 
-pub data Free { blocks: Size, inodes: Size }
-
-pub fn joined_has(first: Superblock, second: Superblock, feature: Feature) -> Bool {
-  match feature {
-    :flex_bg | :sparse_super2 => true
-    :resize_inode => false    // Its spare blocks are where the descriptors grow.
-    :wide_addresses => false  // Short descriptors can address every block, and grow half as far.
-    :metadata_csum_seed => first.has(feature) and first.has(:metadata_csum)
-    :orphan_file => false  // It's empty, and Linux can do without one.
-    :uninit_bg => false    // Every group is written out.
-    else => first.has(feature) or second.has(feature)
-  }
-}
-
-// If the first has checksums, its seed is kept, so those of its blocks that stay are still right.
-pub fn joined_seed(first: Superblock, second: Superblock) -> Sum? {
-  if not joined_has(first, second, :metadata_csum) { return none }
-  first.seed() else Sum {}.add(first.id())
-}
-
-// Returns the joined volume's superblock. Its label, its id and its settings are the first's.
-pub fn joined(
-  first: Superblock,
-  second: Superblock,
-  geometry: Geometry,
-  backup_group: Size?,
-  free: Free,
-  new_seam: Seam,
-  journal_copy: List<u8>?,
-) -> List<u8> {
-  var raw = copy first.raw
-  reserved = Int(raw.load_le32(reserved_blocks_at)) + second.raw.load_le32(reserved_blocks_at)
-  for (at, value) in [
-    (inode_count_at, geometry.inode_count()),
-    (block_count_at, geometry.block_count),
-    (reserved_blocks_at, reserved),
-    (free_blocks_at, free.blocks),
-    (free_inodes_at, free.inodes),
-    (inodes_per_group_at, geometry.inodes_per_group),
-    (orphan_inode_at, 0),
-    (overhead_at, 0),  // Linux works it out again.
-    (backup_groups_at, backup_group else 0),
-    (backup_groups_at + 4, 0),
-  ] {
-    raw.store_le32(at, u32(value))
-  }
-
-  raw.store_le16(inode_size_at, u16(geometry.inode_size))
-  raw.store_le16(spare_descriptor_blocks_at, 0)
-  raw.store_le16(descriptor_size_at, 0)
-  raw[log_flex_size_at] = usual_log_flex_size
-  set_journal(edit raw, journal_copy)
-  raw[seam_at..seam_at + 8].copy_from(seam_signature)
-  raw.store_le64(seam_at + 8, u64(new_seam.second_start))
-  raw.store_le64(seam_at + 16, new_seam.merge_id)
-  for feature in Feature.all {
-    set_feature(edit raw, feature, joined_has(first, second, feature))
-  }
-
-  seal(edit raw)
-  raw
-}
-
-fn set_journal(edit raw: [u8], spare_copy: List<u8>?) {
+// `spare_copy` is what the superblock keeps of the journal's inode, or none if there's no journal.
+pub fn set_journal(edit raw: [u8], spare_copy: List<u8>?) {
   raw[journal_id_at..last_orphan_at].fill(0)
   raw[journal_copy_at..journal_copy_at + journal_copy_size].fill(0)
   raw[journal_copy_kind_at] = 0

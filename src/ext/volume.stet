@@ -120,17 +120,6 @@ pub fn read_superblock(view: View) -> List<u8> {
   view.read(superblock.superblock_at, superblock.superblock_size)
 }
 
-// Returns the block that the marker's inode owns, even on a volume that `read` refuses.
-pub fn marker_block(view: View, geometry: Geometry) -> Block? {
-  Geometry { block_size, inode_size, .. } = geometry
-  descriptor_at = (geometry.first_block() + 1) * block_size
-  if descriptor_at + superblock.short_descriptor_size > view.size { return none }
-  place = group.place_in(view.read(descriptor_at, superblock.short_descriptor_size))
-  inode_at = place.inode_table * block_size + (superblock.marker_inode - 1) * inode_size
-  if inode_at + inode_size > view.size { return none }
-  Int(Inode(view.read(inode_at, inode_size)).slots()[0])
-}
-
 pub fn read(view: View) -> Volume { read_with(view, read_superblock(view)) }
 
 pub fn read_with(view: View, raw_superblock: [u8]) -> Volume {
@@ -269,9 +258,11 @@ fn Volume.read_inodes(edit self, edit reader: Reader, index: Size, inode_table: 
 fn read_reserved(edit reader: Reader, number: InodeNumber, reserved: Inode) {
   for slot, block in reserved.slots() {
     if block == 0 { continue }
-    is_marker = number == superblock.marker_inode
+
+    // This is how a joined volume keeps its second device's old superblock in use.
+    is_placeholder = number == superblock.boot_loader_inode
       and reserved.is_placeholder(block, reader.geometry.block_size)
-    if not is_marker and (number != resize_inode or slot != resize_slot) {
+    if not is_placeholder and (number != resize_inode or slot != resize_slot) {
       fail Fault.unsupported("bad blocks, or other blocks in reserved inode {number}")
     }
 
