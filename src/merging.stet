@@ -38,11 +38,8 @@ fn unmarked_superblock(pair: Devices, side: Side) -> Raw {
   if marker.read(raw) is none { raw } else { marker.unmarked(raw) }
 }
 
-// Returns how many bytes the volume with this superblock takes.
-fn volume_size(raw: Raw, side: Side) -> Size {
-  superblock.parse(raw).geometry.size() catch Fault(fault) {
-    fail Unusable { side, reason: "{fault}" }
-  }
+fn geometry(raw: Raw, side: Side) -> superblock.Geometry {
+  superblock.parse(raw).geometry catch Fault(fault) { fail Unusable { side, reason: "{fault}" } }
 }
 
 // The joined volume's addresses only hold while the second device starts where the plan had it.
@@ -50,7 +47,7 @@ fn volume_size(raw: Raw, side: Side) -> Size {
 // second's old one did.
 fn planned_first_size(pair: Devices, joined_raw: Raw) -> Int {
   if seams.read(joined_raw) is some(seam) { return seam.second_start }
-  volume_size(joined_raw, :first) - volume_size(unmarked_superblock(pair, :second), :second)
+  geometry(joined_raw, :first).size() - geometry(unmarked_superblock(pair, :second), :second).size()
 }
 
 pub fn progress(pair: Devices) -> Progress {
@@ -102,7 +99,7 @@ pub fn progress(pair: Devices) -> Progress {
   }
 
   // The first's superblock is either its old one, or the joined one that's too big for its device.
-  size = volume_size(first, :first)
+  size = geometry(first, :first).size()
   if size <= pair.start_of(1) { return :not_started }
   if pairing.is_whole(pair.only(1)) {
     fail Unusable { side: :second, reason: "{pairing.Reason.wrong_second}" }

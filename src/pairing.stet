@@ -7,7 +7,7 @@ import ./devices { View }
 import ./ext/fault { Fault }
 import ./ext/group
 import ./ext/inode { Inode }
-import ./ext/superblock { Block, Geometry }
+import ./ext/superblock { Block, Geometry, Outline }
 import ./ext/volume
 import ./marker { Raw }
 import ./seams { Seam }
@@ -32,14 +32,15 @@ Reason is Shown {
 // first. This has to come before the volume is read, which might call the wrong device damage.
 pub fn check(view: View, joints: [Size], raw: Raw) {
   superblock.check_legible(raw) catch Fault(_) { return }  // The reader will say why.
-  size = superblock.stated_size(raw) else return
+  outline = superblock.outline(raw) else return
+  size = outline.size
   seam = seams.read(raw) else return check_without_seam(view, joints, raw, size)
   if seam.second_start >= size { return }  // The volume has been shrunk to fit its first device.
   second = view.after(seam.second_start)
   if is_own_second(second, seam) { return }
 
   first_size = joints.first() else view.size
-  signs = signs_of(view, first_size, raw, seam)
+  signs = signs_of(view, first_size, outline, seam)
   if signs.any(sign => sign.is_on(second, seam)) { return }
   if signs.any(sign => sign.is_on(view.after(first_size), seam)) {
     fail Mismatch { device: 0, reason: :first_resized(seam.second_start) }
@@ -58,15 +59,15 @@ type Sign =
   | former_marker        // It has been copied to the first device, and may have been written over.
   | backup(at: Size)
 
-fn signs_of(view: View, first_size: Size, raw: Raw, seam: Seam) -> List<Sign> {
+fn signs_of(view: View, first_size: Size, outline: Outline, seam: Seam) -> List<Sign> {
   unmoved: List<Sign> = [:marker(0)]
-  geometry = superblock.stated_geometry(raw) else return unmoved
+  geometry = outline.geometry else return unmoved
   block = marker_block(view, geometry) else return unmoved
   start = Size.of((block - geometry.first_block()) * geometry.block_size) else return unmoved
   if start >= seam.second_start { return unmoved + [Sign.marker(start - seam.second_start)] }
   if not is_own_second(view.after(start), seam) { return unmoved }
 
-  var signs = superblock.listed_backups(raw).filter_map(group => {
+  var signs = outline.backup_groups.filter_map(group => {
     at = (geometry.first_block() + group * geometry.blocks_per_group) * geometry.block_size
     Sign.backup(try Size.of(at - seam.second_start))
   })
@@ -114,7 +115,7 @@ fn seam_at(view: View, at: Size) -> Seam? {
 pub fn was_joined_at(view: View, joint: Size, raw: Raw) -> Bool {
   seams.read(raw) is some(seam)
     and seam.second_start == joint
-    and superblock.stated_size(raw) is some(size)
+    and superblock.outline(raw)?.size is some(size)
     and (size > joint or is_own_second(view.after(joint), seam))
 }
 

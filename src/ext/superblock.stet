@@ -186,11 +186,9 @@ pub fn parse(raw: [u8]) -> Superblock {
     fail Fault.unsupported("2^32 blocks or more")
   }
 
-  if raw.load_le32(log_block_size_at) > 2 {
-    fail Fault.unsupported("blocks of more than 4096 bytes")
-  }
-
-  geometry = stated_geometry(raw) else fail Fault.damaged("the sizes in its superblock don't agree")
+  block_size = parse_block_size(raw) else fail Fault.unsupported("blocks of more than 4096 bytes")
+  geometry = parse_geometry(raw, block_size)
+    else fail Fault.damaged("the sizes in its superblock don't agree")
 
   Superblock { geometry, raw }
 }
@@ -249,6 +247,11 @@ fn unsupported_features(raw: [u8]) -> List<Text> {
   names
 }
 
+fn parse_block_size(raw: [u8]) -> BlockSize? {
+  log_block_size = raw.load_le32(log_block_size_at)
+  if log_block_size > 2 { none } else { 1024 << Int(log_block_size) }
+}
+
 fn parse_geometry(raw: [u8], block_size: BlockSize) -> Geometry? {
   is_wide = has_feature(raw, :wide_addresses)
   geometry = Geometry {
@@ -296,11 +299,13 @@ pub fn Superblock.orphan_inode(self) -> InodeNumber? {
 // Whether the group starts with the superblock or a backup of it.
 pub fn Superblock.is_in_group(self, group: Int) -> Bool {
   if group == 0 { return true }
-  if @has(:sparse_super2) {
-    return [0, 4].any(offset => @raw.load_le32(backup_groups_at + offset) == group)
-  }
-
+  if @has(:sparse_super2) { return listed_backups(@raw).has(group) }
   not @has(:sparse_super) or [3, 5, 7].any(base => is_power_of(base, group))
+}
+
+// Returns the groups that sparse_super2 puts a backup in.
+fn listed_backups(raw: [u8]) -> List<Int> {
+  [0, 4].map(offset => Int(raw.load_le32(backup_groups_at + offset))).filter(group => group != 0)
 }
 
 fn is_power_of(base: Int, number: Int) -> Bool {
@@ -315,22 +320,23 @@ pub fn Superblock.header_blocks(self) -> Size {
   1 + @geometry.descriptor_blocks() + @raw.load_le16(spare_descriptor_blocks_at)
 }
 
-// Returns the volume's size in bytes.
-pub fn stated_size(raw: [u8]) -> Size? {
-  log_block_size = raw.load_le32(log_block_size_at)
-  if raw.load_le16(magic_at) != magic or log_block_size > 2 { return none }
-  Int(raw.load_le32(block_count_at)) * (1024 << Int(log_block_size))
+// What can still be learned from a superblock that `parse` refuses, such as a mounted one. It's
+// only for telling which devices belong together. For anything else, use `parse` and its geometry.
+pub data Outline {
+  size: Size,           // In bytes
+  geometry: Geometry?,  // This is none if the superblock's sizes don't agree.
+  backup_groups: List<Int>,
 }
 
-pub fn stated_geometry(raw: [u8]) -> Geometry? {
-  log_block_size = raw.load_le32(log_block_size_at)
-  if log_block_size > 2 { return none }
-  parse_geometry(raw, 1024 << Int(log_block_size))
-}
-
-// Returns the groups that sparse_super2 puts a backup in.
-pub fn listed_backups(raw: [u8]) -> List<Int> {
-  [0, 4].map(offset => Int(raw.load_le32(backup_groups_at + offset))).filter(group => group != 0)
+// Returns none if it isn't a superblock, or its blocks are too large.
+pub fn outline(raw: [u8]) -> Outline? {
+  if raw.load_le16(magic_at) != magic { return none }
+  block_size = try parse_block_size(raw)
+  Outline {
+    size: Int(raw.load_le32(block_count_at)) * block_size,
+    geometry: parse_geometry(raw, block_size),
+    backup_groups: listed_backups(raw),
+  }
 }
 
 // Whether it's a superblock, and not a backup.

@@ -97,3 +97,14 @@ test "64bit gives longer descriptors, but no more blocks" {
   raw[254] = u8(each(0, 32, 96))
   expect parse(raw) fails Fault.damaged(_)
 }
+
+test "a superblock that's refused still has an outline, even if its sizes don't agree" {
+  var mounted = sample_with(56, 0xef53)
+  mounted.store_le32(592, 6)
+  expect parse(mounted) fails Fault.not_clean
+  expect outline(mounted)
+    == Outline { size: 64 << 20, geometry: parse(sample()).geometry, backup_groups: [6] }
+
+  expect outline(sample_with(0, 1)) == Outline { size: 64 << 20, geometry: none, backup_groups: [] }
+  expect outline(each(sample_with(56, 0), sample_with(24, 3))) is none
+}
