@@ -8,6 +8,9 @@ pub type Devices { list: List<Device> }
 
 pub type Access = look | change
 
+// One of the devices can't be used. `device` is its index.
+pub data Unusable { device: Size, reason: Text }
+
 // Locks each device until the result is dropped, and fails if another run has one.
 pub fn open(paths: [Path], access: Access) -> Devices {
   var list = List<Device>()

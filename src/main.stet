@@ -7,16 +7,15 @@ import ./browse
 import ./changes { Change }
 import ./clashes { Side }
 import ./commit { Transaction }
-import ./devices { Access, Devices }
-import ./ext/fault { Fault }
-import ./ext/volume { Volume }
+import ./devices { Access, Devices, Unusable }
+import ./ext/volume
 import ./joining { Policy }
 import ./journal
 import ./layout
 import ./marker
-import ./merging { Prepared, Progress, Unusable }
+import ./merging { Prepared }
+import ./opening
 import ./owners
-import ./pairing { Mismatch }
 import ./patch { Patch }
 import ./paths
 
@@ -52,6 +51,13 @@ data PlanOptions {
 
 type DeviceFiles = List<cli.File> where it.size > 0
 
+fn Command.device(self, index: Size) -> cli.File {
+  match self {
+    :merge(first, second, _) | :plan(first, second, _) => [first, second][index]
+    :list(files) | :cat(_, files) => files[index]
+  }
+}
+
 Options is cli.Cli { command as "COMMAND" }
 MergeOptions is cli.Cli { keep_name as "--keep-name" }
 PlanOptions is cli.Cli { keep_name as "--keep-name" }
@@ -82,7 +88,7 @@ fn merge(first: cli.File, second: cli.File, options: MergeOptions) {
   }
 
   // Each way to write is only for the state that the devices were found in.
-  claim before start_merge(_, _, _, _) { merging.progress returned :not_started }
+  claim before start_merge(_, _) { merging.progress returned :not_started }
   claim before commit.confirm(_) { merging.progress returned :finished }
   claim before resume_merge(_, raw, resumed) {
     any merging.progress returned :interrupted(marked, loaded) {
@@ -103,17 +109,14 @@ fn merge(first: cli.File, second: cli.File, options: MergeOptions) {
   }
 
   pair = open_devices([first, second], :change)
-  outcome = match check_progress(pair, first, second) {
-    :not_started => "joined: {start_merge(pair, first, second, options)}"
+  outcome = match merging.progress(pair) {
+    :not_started => "joined: {start_merge(pair, options)}"
     :interrupted(marked_superblock, loaded) => {
-      resume_merge(pair, marked_superblock, loaded) catch Unusable(problem) {
-        fail blame(problem, first, second)
-      }
-
+      resume_merge(pair, marked_superblock, loaded)
       "finished an interrupted merge, with the options and the report of the run that began it"
     }
     :finished => {
-      _ = read_volume(pair, [first, second])
+      _ = opening.read_whole(pair)
       commit.confirm(pair) catch cause { fail Unfinished { cause } }
       "these volumes were already joined"
     }
@@ -123,7 +126,7 @@ fn merge(first: cli.File, second: cli.File, options: MergeOptions) {
 }
 
 // Returns a summary.
-fn start_merge(pair: Devices, first: cli.File, second: cli.File, options: MergeOptions) -> Text {
+fn start_merge(pair: Devices, options: MergeOptions) -> Text {
   claim before io.save(_, _, _) { owners.Table.check returned _ }
   claim before Devices.write(_, _, _) { owners.Table.check returned _ and io.save returned _ }
 
@@ -152,8 +155,7 @@ fn start_merge(pair: Devices, first: cli.File, second: cli.File, options: MergeO
   // Duplicates are only dropped with the flag.
   claim before merging.prepare(_, _, _, drops) { drops == options.drop_duplicates }
 
-  prepared =
-    prepare(pair, first, second, options.owners, options.keep_name, options.drop_duplicates)
+  prepared = prepare(pair, options.owners, options.keep_name, options.drop_duplicates)
   if not options.accept_access_changes and access_question(prepared.changes) is some(message) {
     fail Refusal { message }
   }
@@ -193,13 +195,13 @@ fn resume_merge(pair: Devices, marked_superblock: marker.Raw, take loaded: Patch
 }
 
 spec fn spares_old_volume(side: Side, start: Int, at: Int, size: Int) -> Bool {
-  any merging.read_side(_, asked) returned found {
+  any opening.read_side(_, asked) returned found {
     asked == side and found.is_spared(start, at, size)
   }
 }
 
 spec fn was_replayed(side: Side) -> Bool {
-  any merging.read_side(_, asked) returned found { asked == side and found.has_nothing_to_replay() }
+  any opening.read_side(_, asked) returned found { asked == side and found.has_nothing_to_replay() }
 }
 
 spec fn keeps_access() -> Bool {
@@ -219,14 +221,13 @@ spec fn is_audited_and_reported(planned: Patch, report_path: Path) -> Bool {
 
 fn plan(first: cli.File, second: cli.File, options: PlanOptions) {
   pair = open_devices([first, second], :look)
-  progress = check_progress(pair, first, second)
-  if progress is :finished { _ = read_volume(pair, [first, second]) }
+  progress = merging.progress(pair)
+  if progress is :finished { _ = opening.read_whole(pair) }
   if progress is not :not_started {
     fail Refusal { message: "a merge of these volumes has already been run" }
   }
 
-  prepared =
-    prepare(pair, first, second, options.owners, options.keep_name, options.drop_duplicates)
+  prepared = prepare(pair, options.owners, options.keep_name, options.drop_duplicates)
   io.with_stdout(add => add(changes.report(prepared.changes)))
   if prepared.warning is some(warning) { io.print_error(warning) }
   io.print_error("a merge would give: {prepared.summary}")
@@ -235,59 +236,25 @@ fn plan(first: cli.File, second: cli.File, options: PlanOptions) {
   }
 }
 
-fn check_progress(pair: Devices, first: cli.File, second: cli.File) -> Progress {
-  merging.progress(pair) catch Unusable(problem) { fail blame(problem, first, second) }
-}
-
-fn prepare(
-  pair: Devices,
-  first: cli.File,
-  second: cli.File,
-  table: cli.File,
-  policy: Policy,
-  drops_duplicates: Bool,
-) -> Prepared {
+fn prepare(pair: Devices, table: cli.File, policy: Policy, drops_duplicates: Bool) -> Prepared {
   merging.prepare(
     pair,
     owners.parse(io.read_text(table.path())),
     policy,
     drops_duplicates,
   ) catch failure {
-    fail match failure {
-      Unusable(problem) => blame(problem, first, second)
-      owners.Problem(problem) => Refusal { message: "{table}: {problem}" }
-      layout.Misfit(problem) => Refusal { message: "{problem}" }
-      journal.TooFewFreeBlocks(problem) => Refusal { message: "{problem}" }
-      io.Error(problem) => Refusal { message: problem.unquoted() }
+    match failure {
+      owners.Problem(problem) => fail Refusal { message: "{table}: {problem}" }
+      layout.Misfit(problem) => fail Refusal { message: "{problem}" }
+      journal.TooFewFreeBlocks(problem) => fail Refusal { message: "{problem}" }
+      else => fail failure
     }
-  }
-}
-
-fn blame(problem: Unusable, first: cli.File, second: cli.File) -> Refusal {
-  Refusal { message: "{if problem.side == :first { first } else { second }}: {problem.reason}" }
-}
-
-fn read_volume(opened: Devices, files: [cli.File]) -> Volume {
-  view = opened.joined()
-  name = files[0]
-  {
-    raw = volume.read_superblock(view)
-    if marker.read(raw) is some(note) { fail Refusal { message: "{name}: {marker.explain(note)}" } }
-    pairing.check(view, opened.joints(), raw) catch Mismatch(found) {
-      fail Refusal { message: "{files[found.device]}: {found.reason}" }
-    }
-
-    found = volume.read_with(view, raw)
-    found.check_files()
-    found
-  } catch Fault(fault) {
-    fail Refusal { message: "{name}: {fault}" }
   }
 }
 
 fn list(files: DeviceFiles) {
   opened = open_devices(files, :look)
-  lines = browse.listing(read_volume(opened, files))
+  lines = browse.listing(opening.read_whole(opened))
   io.with_stdout(add => {
     for line in lines { add("{line}\n") }
   })
@@ -295,7 +262,7 @@ fn list(files: DeviceFiles) {
 
 fn cat(path: Str, files: DeviceFiles) {
   opened = open_devices(files, :look)
-  source = read_volume(opened, files)
+  source = opening.read_whole(opened)
   wanted = paths.unescaped(path) else fail Refusal { message: `write a backslash as \x5c` }
   number = paths.find(source.tree, wanted) else fail Refusal { message: "{path}: no such file" }
   file = source.files[number]
@@ -324,6 +291,7 @@ fn main() -> u8 {
   run(options.command) catch failure {
     return match failure {
       Refusal(refusal) => report(1, refusal.message)
+      Unusable(problem) => report(1, "{options.command.device(problem.device)}: {problem.reason}")
       io.Error(error) => report(1, error.unquoted())
       Unfinished(stop) =>
         report(3, "{stop.cause.unquoted()} (run the same merge again to finish it)")

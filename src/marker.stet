@@ -43,7 +43,7 @@ pub fn marked(raw: Raw, marker: Marker) -> Raw {
   }
 
   note.put_le64(marker.merge_id)
-  plain = unmarked(raw)
+  plain = cleared(raw)
   has_checksums = superblock.has_feature(plain, :metadata_csum)
   note.put_le32(u32(Int(has_checksums)))
   note.put_le32(if has_checksums { superblock.checksum(plain) } else { 0 })
@@ -53,7 +53,13 @@ pub fn marked(raw: Raw, marker: Marker) -> Raw {
   changed
 }
 
+// Returns the superblock without its marker. One that has none is left as it is.
 pub fn unmarked(raw: Raw) -> Raw {
+  if read(raw) is none { raw } else { cleared(raw) }
+}
+
+// Empties the marker's place, whatever is there, and puts back a checksum that a marker hid.
+fn cleared(raw: Raw) -> Raw {
   var plain: List<u8> = with_note(raw, [], raw.load_le32(incompatible_at) & ~merging_bit)
   if read(raw) is not none and raw.load_le32(had_checksums_at) != 0 {
     superblock.set_feature(edit plain, :metadata_csum, true)

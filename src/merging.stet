@@ -3,51 +3,35 @@ import ./audit
 import ./changes { Change }
 import ./clashes { Side }
 import ./commit { SafePatch, Transaction }
-import ./devices { Devices }
+import ./devices { Devices, Unusable }
 import ./duplicates
 import ./ext/fault { Fault }
-import ./ext/folder { is_tree }
 import ./ext/superblock
 import ./ext/volume { Volume }
 import ./joining { Job, Policy }
 import ./journal
 import ./links
 import ./marker { Raw }
+import ./opening { read_side }
 import ./owners { Table }
-import ./pairing { Mismatch }
+import ./pairing
 import ./patch { Patch }
 import ./planning
 import ./seams
-
-// One of the devices can't be used.
-pub data Unusable { side: Side, reason: Text }
+import ./sides { raw_superblock, unusable }
 
 // How far an earlier run got with these devices.
 pub type Progress = not_started | interrupted(marked_superblock: Raw, Patch) | finished
 
 pub data Prepared { transaction: Transaction, changes: List<Change>, summary: Text, warning: Text? }
 
-fn raw_superblock(pair: Devices, side: Side) -> Raw {
-  volume.read_superblock(pair.only(Int(side))) catch Fault(fault) {
-    fail Unusable { side, reason: "{fault}" }
-  }
-}
-
-fn unmarked_superblock(pair: Devices, side: Side) -> Raw {
-  raw = raw_superblock(pair, side)
-  if marker.read(raw) is none { raw } else { marker.unmarked(raw) }
-}
-
-fn geometry(raw: Raw, side: Side) -> superblock.Geometry {
-  superblock.parse(raw).geometry catch Fault(fault) { fail Unusable { side, reason: "{fault}" } }
-}
-
 // The joined volume's addresses only hold while the second device starts where the plan had it.
 // The earliest builds didn't record that place, but until the volume is resized, it ends where the
 // second's old one did.
 fn planned_first_size(pair: Devices, joined_raw: Raw) -> Int {
   if seams.read(joined_raw) is some(seam) { return seam.second_start }
-  geometry(joined_raw, :first).size() - geometry(unmarked_superblock(pair, :second), :second).size()
+  sides.parse(joined_raw, :first).geometry.size()
+    - sides.parse(marker.unmarked(raw_superblock(pair, :second)), :second).geometry.size()
 }
 
 pub fn progress(pair: Devices) -> Progress {
@@ -67,90 +51,49 @@ pub fn progress(pair: Devices) -> Progress {
 
   first = raw_superblock(pair, :first)
   if marker.read(first) is some(ours) {
-    if ours.side != :first { fail Unusable { side: :first, reason: marker.explain(ours) } }
+    if ours.side != :first { fail unusable(:first, marker.explain(ours)) }
     if marker.read(raw_superblock(pair, :second)) != marker.Marker { ..ours, side: :second } {
-      fail Unusable {
-        side: :second,
-        reason: "it isn't the device that the unfinished merge began with",
-      }
+      fail unusable(:second, "it isn't the device that the unfinished merge began with")
     }
 
-    found = journal.load(pair, ours.journal) else fail Unusable {
-      side: :first,
-      reason: "the journal of its unfinished merge is damaged, or the device's size has changed",
-    }
+    found = journal.load(pair, ours.journal) else fail unusable(
+      :first,
+      "the journal of its unfinished merge is damaged, or the device's size has changed",
+    )
 
     planned = planned_first_size(pair, found.superblock)
     if pair.start_of(1) != planned {
-      fail Unusable { side: :first, reason: "{pairing.Reason.first_resized(planned)}" }
+      fail unusable(:first, "{pairing.Reason.first_resized(planned)}")
     }
 
     return :interrupted(first, found)
   }
 
-  pairing.check(pair.joined(), pair.joints(), first) catch Mismatch(found) {
-    fail Unusable { side: Side.all[found.device], reason: "{found.reason}" }
-  }
-
+  pairing.check(pair.joined(), pair.joints(), first)
   if pairing.was_joined_at(pair.joined(), pair.start_of(1), first) { return :finished }
   theirs = marker.read(raw_superblock(pair, :second)) else return :not_started
   if theirs.side != :second or theirs.first_id != marker.volume_id(first) {
-    fail Unusable { side: :second, reason: marker.explain(theirs) }
+    fail unusable(:second, marker.explain(theirs))
   }
 
   // The first's superblock is either its old one, or the joined one that's too big for its device.
-  size = geometry(first, :first).size()
+  size = sides.parse(first, :first).geometry.size()
   if size <= pair.start_of(1) { return :not_started }
-  if pairing.is_whole(pair.only(1)) {
-    fail Unusable { side: :second, reason: "{pairing.Reason.wrong_second}" }
-  }
+  if pairing.is_whole(pair.only(1)) { fail unusable(:second, "{pairing.Reason.wrong_second}") }
 
   // With no seam here, the first's old size is only a guess, so it isn't asked for.
   if size != pair.size() and pair.start_of(1) != planned_first_size(pair, first) {
-    fail Unusable {
-      side: :first,
-      reason: "either it or the joined volume has changed its size since the merge",
-    }
+    fail unusable(:first, "either it or the joined volume has changed its size since the merge")
   }
 
   :finished
-}
-
-fn read_side(pair: Devices, side: Side) -> Volume {
-  claim if succeeds { is_tree(result.tree) and result.has_nothing_to_replay() }
-
-  // Its files have been checked, unless an earlier run has marked it.
-  claim if succeeds {
-    (any Volume.check_files(checked) returned _ { identical(checked, result) })
-      or any raw_superblock(_, asked) returned raw {
-        asked == side and marker.read(raw) is not none
-      }
-  }
-
-  // The device may be an image of a pair that was joined before.
-  stored = raw_superblock(pair, side)
-  note = marker.read(stored)
-  raw = if note is none { stored } else { marker.unmarked(stored) }
-  pairing.check(pair.only(Int(side)), [], raw) catch Mismatch(found) {
-    fail Unusable { side, reason: "{found.reason}" }
-  }
-
-  {
-    found = volume.read_with(pair.only(Int(side)), raw)
-
-    // e2fsck won't repair a marked device, so refusing its files would leave it with no way on.
-    if note is none { found.check_files() }
-    found
-  } catch Fault(fault) {
-    fail Unusable { side, reason: note.map(marker.explain) else "{fault}" }
-  }
 }
 
 // A right plan fails its audit too, if a program that ignores locks has written to a device.
 fn check_unchanged(pair: Devices, side: Side, before: Volume) {
   is_same = (read_side(pair, side) == before) catch Unusable(_) { false }
   if not is_same {
-    fail Unusable { side, reason: "it changed while it was being read (is it mounted?)" }
+    fail unusable(side, "it changed while it was being read (is it mounted?)")
   }
 }
 
@@ -322,10 +265,7 @@ pub fn resume(pair: Devices, take loaded: Patch) -> SafePatch {
   }
 
   after = volume.read(pair.preview(loaded)) catch Fault(fault) {
-    fail Unusable {
-      side: :first,
-      reason: "its unfinished merge wouldn't make a sound volume: {fault}",
-    }
+    fail unusable(:first, "its unfinished merge wouldn't make a sound volume: {fault}")
   }
 
   if after.geometry().block_size == loaded.block_size
@@ -333,8 +273,5 @@ pub fn resume(pair: Devices, take loaded: Patch) -> SafePatch {
     return safe
   }
 
-  fail Unusable {
-    side: :first,
-    reason: "its unfinished merge would write over a file or a superblock",
-  }
+  fail unusable(:first, "its unfinished merge would write over a file or a superblock")
 }

@@ -174,7 +174,7 @@ test "an unfinished merge goes on only with the same devices, in the same order"
     ("c", "b", Side.second),
     ("c", "a", Side.second),
   )
-  expect merge("./{first}", "./{second}") fails Unusable { side: blamed, .. } and blamed == side
+  expect merge("./{first}", "./{second}") fails Unusable { device, .. } and device == Int(side)
   expect Fs.files == before
 }
 
@@ -183,7 +183,7 @@ test "a damaged journal isn't written" {
   note = marker.read(Fs.files["a"][1024..2048]) else panic("there is no marker")
   Fs.files["a"][note.journal.head * 1024 + 100] ^= 1
   before = copy Fs.files
-  expect merge("a", "b") fails Unusable { side: :first, .. }
+  expect merge("a", "b") fails Unusable { device: 0, .. }
   expect Fs.files == before
 }
 
@@ -247,7 +247,7 @@ test "an unfinished merge doesn't go on if the first device has been copied to a
   interrupt("a", "b", marked: "a")
   Fs.files["a"].grow_by(1024, 0)
   before = copy Fs.files
-  expect merge("a", "b") fails Unusable { side: :first, reason }
+  expect merge("a", "b") fails Unusable { device: 0, reason }
     and reason == "it had 65536 bytes when the merge began, and has to keep that size"
   expect Fs.files == before
 }
@@ -283,7 +283,7 @@ test "a joined volume's second device isn't merged with a copy of the first, or 
   merge("a", "b")
   io.save("copy", each(small_volume(1, "/a", "one"), Fs.files["a"] + Fs.files["b"]))
   before = copy Fs.files
-  expect merge("copy", "b") fails Unusable { side: :second, reason }
+  expect merge("copy", "b") fails Unusable { device: 1, reason }
     and reason == "it's the second device of a merge, and only makes sense after the first"
   expect Fs.files == before
 }
@@ -294,7 +294,7 @@ test "a merge that barely began isn't called finished because the first has join
   io.save("c", small_volume(3, "/c", "six"))
   interrupt("a", "b", marked: "b")
   merge("a", "c")
-  expect merge("a", "b") fails Unusable { side: :second, reason }
+  expect merge("a", "b") fails Unusable { device: 1, reason }
     and reason == "it doesn't belong with the first device, which was joined with another"
 
   // The one that was left out can still be added.
@@ -356,7 +356,7 @@ test "so is one that has only marked the second, unless e2fsck can mend the dama
   interrupt_plain_merge(marked: "b")
   size_at = 6 * 1024 + 256 + 5
   Fs.files["a"][size_at] ^= 0x20
-  expect merge("a", "b") fails Unusable { side: :first, reason }
+  expect merge("a", "b") fails Unusable { device: 0, reason }
     and reason == "it's damaged: inode 11 has the wrong size (run e2fsck)"
 
   for device in ["a", "b"] { Fs.files[device][size_at] ^= 0x20 }

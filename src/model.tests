@@ -4,12 +4,12 @@ import system { FakeDisk }
 import ./browse
 import ./changes
 import ./clashes { Side }
-import ./devices
+import ./devices { Unusable }
 import ./ext/volume
 import ./joining { Policy }
 import ./layout { Misfit }
 import ./journal { TooFewFreeBlocks }
-import ./merging { Unusable }
+import ./merging
 import ./owners
 import ./paths
 import ./samples { Item, Shape, access_list, file, image, user_attribute, volume_of }
@@ -367,7 +367,7 @@ test "with checksums, a change to any byte of the bookkeeping is refused before 
     var damaged = copy sound
     damaged[at] ^= 1
     (first, second) = if side == :first { (damaged, sound) } else { (sound, damaged) }
-    expect merge(first, second, :first) fails Unusable { side: blamed, .. } and blamed == side
+    expect merge(first, second, :first) fails Unusable { device, .. } and device == Int(side)
     expect Fs.files["a"] == first and Fs.files["b"] == second
   }
 }

@@ -3,7 +3,7 @@
 //
 // Each merge has an id, which is in the joined superblock and in the second's marker. resize2fs may
 // move the marker as it would any file's block, even onto the first device.
-import ./devices { View }
+import ./devices { Unusable, View }
 import ./ext/fault { Fault }
 import ./ext/group
 import ./ext/inode { Inode }
@@ -11,9 +11,6 @@ import ./ext/superblock { Block, Geometry, Outline }
 import ./ext/volume
 import ./marker { Raw }
 import ./seams { Seam }
-
-// `device` counts from the first in the view that was checked.
-pub data Mismatch { device: Size, reason: Reason }
 
 pub type Reason = wrong_second | crossed_inside | first_resized(planned: Int)
 
@@ -43,14 +40,17 @@ pub fn check(view: View, joints: [Size], raw: Raw) {
   signs = signs_of(view, first_size, outline, seam)
   if signs.any(sign => sign.is_on(second, seam)) { return }
   if signs.any(sign => sign.is_on(view.after(first_size), seam)) {
-    fail Mismatch { device: 0, reason: :first_resized(seam.second_start) }
+    fail Unusable { device: 0, reason: "{Reason.first_resized(seam.second_start)}" }
   }
 
   if not signs.any(sign => sign.rules_out(second)) { return }
-  if first_size >= size { fail Mismatch { device: 0, reason: :crossed_inside } }
+  if first_size >= size {
+    fail Unusable { device: 0, reason: "{Reason.crossed_inside}" }
+  }
+
   if joints.is_empty() { return }  // The reader will find it too short.
   joint = joints.find(seam.second_start) else (joints.size - 1)
-  fail Mismatch { device: joint + 1, reason: :wrong_second }
+  fail Unusable { device: joint + 1, reason: "{Reason.wrong_second}" }
 }
 
 // Something on the second device that has the merge's id, and how far into that device it is.
@@ -144,6 +144,6 @@ fn check_without_seam(view: View, joints: [Size], raw: Raw, size: Size) {
   if first_size >= size or not superblock.has_joined_features(raw) { return }
   theirs = volume.read_superblock(view.after(first_size)) catch Fault(_) { return }
   if superblock.is_primary(theirs) and marker.read(theirs)?.first_id != marker.volume_id(raw) {
-    fail Mismatch { device: 1, reason: :wrong_second }
+    fail Unusable { device: 1, reason: "{Reason.wrong_second}" }
   }
 }
