@@ -24,7 +24,8 @@ const unmarked_checksum_at = last_mounted_at + 56
 
 pub type Raw = List<u8> where it.size == superblock_size
 
-// Both volumes get the same marker, but for `side`. Earlier builds left `merge_id` as 0.
+// Both volumes get the same marker, but for `side`. A seamless volume's markers have a
+// `merge_id` of 0 (see older_forms.stet).
 pub data Marker { side: Side, first_id: List<u8>, journal: Location, merge_id: u64 }
   where first_id.size == id_size
 

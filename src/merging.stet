@@ -17,7 +17,6 @@ import ./owners { Table }
 import ./pairing
 import ./patch { Patch }
 import ./planning
-import ./seams
 import ./sides { raw_superblock, unusable }
 
 // How far an earlier run got with these devices.
@@ -25,15 +24,7 @@ pub type Progress = not_started | interrupted(marked_superblock: Raw, Patch) | f
 
 pub data Prepared { transaction: Transaction, changes: List<Change>, summary: Text, warning: Text? }
 
-// The joined volume's addresses only hold while the second device starts where the plan had it.
-// The earliest builds didn't record that place, but until the volume is resized, it ends where the
-// second's old one did.
-fn planned_first_size(pair: Devices, joined_raw: Raw) -> Int {
-  if seams.read(joined_raw) is some(seam) { return seam.second_start }
-  sides.parse(joined_raw, :first).geometry.size()
-    - sides.parse(marker.unmarked(raw_superblock(pair, :second)), :second).geometry.size()
-}
-
+// Fails if the devices don't belong together.
 pub fn progress(pair: Devices) -> Progress {
   // A first device that's marked may be half overwritten, so it's never planned for afresh.
   claim if succeeds {
@@ -50,43 +41,18 @@ pub fn progress(pair: Devices) -> Progress {
   }
 
   first = raw_superblock(pair, :first)
-  if marker.read(first) is some(ours) {
-    if ours.side != :first { fail unusable(:first, marker.explain(ours)) }
-    if marker.read(raw_superblock(pair, :second)) != marker.Marker { ..ours, side: :second } {
-      fail unusable(:second, "it isn't the device that the unfinished merge began with")
-    }
-
-    found = journal.load(pair, ours.journal) else fail unusable(
-      :first,
-      "the journal of its unfinished merge is damaged, or the device's size has changed",
-    )
-
-    planned = planned_first_size(pair, found.superblock)
-    if pair.start_of(1) != planned {
-      fail unusable(:first, "{pairing.Reason.first_resized(planned)}")
-    }
-
-    return :interrupted(first, found)
+  ours = marker.read(first) else {
+    return if pairing.are_joined(pair, first) { :finished } else { :not_started }
   }
 
-  pairing.check(pair.joined(), pair.joints(), first)
-  if pairing.was_joined_at(pair.joined(), pair.start_of(1), first) { return :finished }
-  theirs = marker.read(raw_superblock(pair, :second)) else return :not_started
-  if theirs.side != :second or theirs.first_id != marker.volume_id(first) {
-    fail unusable(:second, marker.explain(theirs))
-  }
+  pairing.check_markers(pair, ours)
+  found = journal.load(pair, ours.journal) else fail unusable(
+    :first,
+    "the journal of its unfinished merge is damaged, or the device's size has changed",
+  )
 
-  // The first's superblock is either its old one, or the joined one that's too big for its device.
-  size = sides.parse(first, :first).geometry.size()
-  if size <= pair.start_of(1) { return :not_started }
-  if pairing.is_whole(pair.only(1)) { fail unusable(:second, "{pairing.Reason.wrong_second}") }
-
-  // With no seam here, the first's old size is only a guess, so it isn't asked for.
-  if size != pair.size() and pair.start_of(1) != planned_first_size(pair, first) {
-    fail unusable(:first, "either it or the joined volume has changed its size since the merge")
-  }
-
-  :finished
+  pairing.check_first_size(pair, found.superblock)
+  :interrupted(first, found)
 }
 
 // A right plan fails its audit too, if a program that ignores locks has written to a device.

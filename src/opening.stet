@@ -42,7 +42,7 @@ fn read_checked(view: View, joints: [Size], stored: Raw) -> Volume {
   raw = marker.unmarked(stored)
 
   // This comes first, since the reader might call the wrong device damage.
-  pairing.check(view, joints, raw)
+  pairing.check_volume(view, joints, raw)
   {
     found = volume.read_with(view, raw)
 

@@ -3,6 +3,7 @@
 import xxh { Xxh64 }
 import ./ext/superblock { Block }
 import ./ext/volume { Volume }
+import ./older_forms
 
 // This is the far end of the superblock's padding, which other tools leave as they find it.
 const seam_at = 996
@@ -13,8 +14,7 @@ pub data Seam { second_start: Size, merge_id: u64 }
 
 // This works even on a superblock that `superblock.parse` refuses, such as a mounted one.
 pub fn read(raw: [u8]) -> Seam? {
-  // Earlier builds put it where a journal's map is copied, and a new merge leaves none there.
-  places = [superblock.journal_copy_at, seam_at]
+  places = [older_forms.ext2_only_seam_at, seam_at]
   fields = try places.filter_map(at => raw[at..].strip_prefix(signature)).first()
   Seam { second_start: try Size.of(try fields.le_i64(0)), merge_id: try fields.le64(8) }
 }

@@ -344,10 +344,6 @@ pub fn is_primary(raw: [u8]) -> Bool {
   raw.load_le16(magic_at) == magic and raw.load_le16(own_group_at) == 0
 }
 
-pub fn has_joined_features(raw: [u8]) -> Bool {
-  has_feature(raw, :flex_bg) and has_feature(raw, :sparse_super2)
-}
-
 // `spare_copy` is what the superblock keeps of the journal's inode, or none if there's no journal.
 pub fn set_journal(edit raw: [u8], spare_copy: List<u8>?) {
   raw[journal_id_at..last_orphan_at].fill(0)
