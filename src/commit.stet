@@ -1,6 +1,6 @@
 // Every write that a merge makes is here. In order, with a sync after each step:
 //
-//   1. The journal goes into free blocks. Both volumes can still be used.
+//   1. The merge's journal goes into free blocks. Both volumes can still be used.
 //   2. The second's superblock is marked. It stays so, which ties it to the joined volume, and it can
 //      never be mounted alone again.
 //   3. The first's superblock is marked. From here on, the merge can only be finished.
@@ -15,7 +15,7 @@ import ./clashes { Side }
 import ./devices { Devices }
 import ./ext/superblock { Block, BlockSize, superblock_at, superblock_size }
 import ./ext/volume { Volume }
-import ./journal { Journal }
+import ./merge_journal { MergeJournal }
 import ./marker { Marker, Raw }
 import ./patch { Patch, tail_size }
 import ./seams
@@ -71,7 +71,7 @@ pub spec fn SafePatch.protects_all(self, source: Volume, start: Int) -> Bool {
 }
 
 // A merge that's ready to be written.
-pub type Transaction { pub readonly safe: SafePatch, pub readonly journal: Journal }
+pub type Transaction { pub readonly safe: SafePatch, pub readonly journal: MergeJournal }
   // The journal is over no data or superblock, and writing the patch leaves it whole.
   claim every block in @journal.blocks { @safe.is_spare(block) }
 
@@ -82,7 +82,7 @@ fn SafePatch.is_spare(self, block: Block) -> Bool {
 }
 
 // Returns none if the journal has a block that isn't spare.
-pub fn Transaction.new(take safe: SafePatch, take journal: Journal) -> Transaction? {
+pub fn Transaction.new(take safe: SafePatch, take journal: MergeJournal) -> Transaction? {
   if not journal.blocks.all(block => safe.is_spare(block)) { return none }
   Transaction { safe, journal }
 }

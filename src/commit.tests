@@ -18,6 +18,6 @@ test "a patch is safe unless it's over data, or either of them is over a superbl
 test "a journal can't be over the patch, data or a superblock" {
   safe = safe_patch(4096, 5, 9) else panic("the patch is safe")
   block = each(0..24)
-  placed = journal.place(safe.patch, BitSet.new(), block, block + 1)
+  placed = merge_journal.place(safe.patch, BitSet.new(), block, block + 1)
   expect (Transaction(safe, placed) is none) == [0, 5, 9, 20].has(block)
 }

@@ -10,7 +10,7 @@ import ./commit { Transaction }
 import ./devices { Access, Devices, Unusable }
 import ./ext/volume
 import ./joining { Policy }
-import ./journal
+import ./merge_journal
 import ./layout
 import ./marker
 import ./merging { Prepared }
@@ -246,7 +246,7 @@ fn prepare(pair: Devices, table: cli.File, policy: Policy, drops_duplicates: Boo
     match failure {
       owners.Problem(problem) => fail Refusal { message: "{table}: {problem}" }
       layout.Misfit(problem) => fail Refusal { message: "{problem}" }
-      journal.TooFewFreeBlocks(problem) => fail Refusal { message: "{problem}" }
+      merge_journal.TooFewFreeBlocks(problem) => fail Refusal { message: "{problem}" }
       else => fail failure
     }
   }

@@ -10,7 +10,7 @@ import ./clashes { Side }
 import ./ext/superblock {
   BlockSize, id_at, id_size, incompatible_at, last_mounted_at, superblock_size,
 }
-import ./journal { Location }
+import ./merge_journal { Location }
 
 // In a joined volume, this reserved inode owns the block with the second's marker, so that no new
 // file is given it. It has no name, and e2fsck lets it have blocks.

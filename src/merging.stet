@@ -9,7 +9,7 @@ import ./ext/fault { Fault }
 import ./ext/superblock
 import ./ext/volume { Volume }
 import ./joining { Job, Policy }
-import ./journal
+import ./merge_journal
 import ./links
 import ./marker { Raw }
 import ./opening { read_side }
@@ -18,6 +18,7 @@ import ./pairing
 import ./patch { Patch }
 import ./planning
 import ./sides { raw_superblock, unusable }
+import ./space { joined_blocks }
 
 // How far an earlier run got with these devices.
 pub type Progress = not_started | interrupted(marked_superblock: Raw, Patch) | finished
@@ -35,7 +36,7 @@ pub fn progress(pair: Devices) -> Progress {
 
   // An interrupted merge goes on with the journal that the first's marker leads to.
   claim if succeeds and result is :interrupted(raw, found) {
-    marker.read(raw) is some(note) and any journal.load(_, location) returned some(loaded) {
+    marker.read(raw) is some(note) and any merge_journal.load(_, location) returned some(loaded) {
       location == note.journal and identical(loaded, found)
     }
   }
@@ -46,7 +47,7 @@ pub fn progress(pair: Devices) -> Progress {
   }
 
   pairing.check_markers(pair, ours)
-  found = journal.load(pair, ours.journal) else fail unusable(
+  found = merge_journal.load(pair, ours.journal) else fail unusable(
     :first,
     "the journal of its unfinished merge is damaged, or the device's size has changed",
   )
@@ -138,7 +139,7 @@ pub fn prepare(
     }
   }
 
-  // The journal is in blocks that are free in both old volumes, and in the joined one.
+  // The merge's journal is in blocks that are free in both old volumes, and in the joined one.
   claim if succeeds {
     any audit.check(job, _, _, _) returned :sound(after) {
       was_read(job) and every block in result.transaction.journal.blocks {
@@ -171,12 +172,16 @@ pub fn prepare(
 
   warning = inode_warning(first.free_inodes() + second.free_inodes(), after.free_inodes())
 
-  // This comes before the journal, so that the old volumes are freed before that is encoded.
+  // This comes before the merge's journal, so that the old volumes are freed before that's encoded.
   safe = protect(planned, first, second, offset)
-  var busy = planning.both(first.used_blocks, second.used_blocks, offset)
+  var busy = joined_blocks(first.used_blocks, second.used_blocks, offset)
   busy.add_all(after.used_blocks)
-  placed =
-    journal.place(safe.patch, busy, after.geometry().first_block(), after.geometry().block_count)
+  placed = merge_journal.place(
+    safe.patch,
+    busy,
+    after.geometry().first_block(),
+    after.geometry().block_count,
+  )
   summary = "{after.files.size.with_noun("file or folder", "files and folders")}, "
     + "{after.data_blocks.count().with_noun("data block", "data blocks")} left in place, "
     + "{(safe.patch.blocks.size + 2).with_commas()} bookkeeping blocks rewritten"
@@ -218,7 +223,7 @@ fn protect(
   SafePatch(
     planned,
     offset * block_size,
-    planning.both(first.data_blocks, second.data_blocks, offset),
+    joined_blocks(first.data_blocks, second.data_blocks, offset),
   ) else panic("the plan would write over a data block, so nothing was written")
 }
 

@@ -194,7 +194,7 @@ fn alter_journal(alter: fn(edit Patch)) {
   var altered = copy found
   alter(edit altered)
 
-  placed = journal.place(altered, BitSet.new(), 110, 128)  // These blocks are free.
+  placed = merge_journal.place(altered, BitSet.new(), 110, 128)  // These blocks are free.
   for index, block in placed.blocks {
     var bytes = List.filled(1024, u8(0))
     placed.fill(index, edit bytes)

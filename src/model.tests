@@ -8,7 +8,7 @@ import ./devices { Unusable }
 import ./ext/volume
 import ./joining { Policy }
 import ./layout { Misfit }
-import ./journal { TooFewFreeBlocks }
+import ./merge_journal { TooFewFreeBlocks }
 import ./merging
 import ./owners
 import ./paths

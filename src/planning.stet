@@ -20,12 +20,12 @@ import ./ext/volume { File, Volume }
 import ./ext/volume_journal
 import ./joined_superblock { Free }
 import ./joining { Job, Joined }
-import ./journal { TooFewFreeBlocks }
+import ./merge_journal { TooFewFreeBlocks }
 import ./layout { Layout, Misfit }
 import ./marker
 import ./patch { Patch, Tail, tail_size, without_trailing_zeros }
 import ./seams { Seam }
-import ./space { Space }
+import ./space { Space, joined_blocks }
 
 type Planner {
   job: read Job,
@@ -37,12 +37,13 @@ type Planner {
   blocks: Map<Block, List<u8>> = Map(),
   tails: Map<Block, Tail> = Map(),
 
-  // The blocks that go on being used for what they were.
-  kept: BitSet,
+  // No new bookkeeping may go in these. They're all of the old data blocks, and the old bookkeeping
+  // that stays where it is.
+  off_limits: BitSet,
 
-  // The data blocks of dropped duplicates. They're only free once the merge is done, so they stay
-  // among the kept ones, where nothing is written.
-  freed: BitSet = BitSet.new(),
+  // The data blocks of dropped duplicates. They're off limits too, and only free once the merge is
+  // done.
+  freed_afterward: BitSet = BitSet.new(),
 
   // The inodes that differ from the first volume's, by their new numbers.
   inodes: Map<InodeNumber, Inode> = Map(),
@@ -69,31 +70,8 @@ pub fn offset_of_second(job: Job, devices: Devices) -> Block {
   offset
 }
 
-// Returns the blocks of both volumes in one set, at their addresses in the joined one.
-pub fn both(first: BitSet, second: BitSet, offset: Block) -> BitSet {
-  claim every block: Int {
-    if first.has(block) { result.has(block) }
-  }
-
-  claim every block: Size {
-    if second.has(block) { result.has(block + offset) }
-  }
-
-  var blocks = copy first, next = 0
-  while second.first_from(next) is some(block) {
-    invariant every done: Size {
-      if done < next and second.has(done) { blocks.has(done + offset) }
-    }
-
-    blocks.add(block + offset)
-    next = block + 1
-  }
-
-  blocks
-}
-
-// If the best layout would leave no room for the folders or the journal, it gives up the room for
-// the descriptors to grow, and then leaves fewer inodes.
+// If the best layout would leave no room for the folders or the merge's journal, it gives up the
+// room for the descriptors to grow, and then leaves fewer inodes.
 pub fn plan(job: Job, joined: Joined, devices: Devices) -> Patch {
   claim if succeeds { result.block_size == job.first.geometry().block_size }
 
@@ -147,22 +125,22 @@ fn plan_shape(
     block_size: job.first.geometry().block_size,
     descriptors_end: geometry.first_block() + 1 + geometry.descriptor_blocks(),
     seed: joined_superblock.seed(job.first.superblock, job.second.superblock),
-    kept: both(job.first.data_blocks, job.second.data_blocks, offset),
+    off_limits: joined_blocks(job.first.data_blocks, job.second.data_blocks, offset),
   }
 
   planner.keep_first()
   planner.carry_second()
   planner.keep_marker()
-  planner.keep_journal()
-  used_before = both(job.first.used_blocks, job.second.used_blocks, offset)
-  var space = Space(geometry.first_block(), geometry.block_count, planner.kept, used_before)
+  planner.keep_volume_journal()
+  used_before = joined_blocks(job.first.used_blocks, job.second.used_blocks, offset)
+  var space = Space(geometry.first_block(), geometry.block_count, planner.off_limits, used_before)
   found = layout.lay_out(geometry, planner.old_groups(), room, edit space)
   planner.write_folders(edit space)
-  planner.move_journal(edit space)
+  planner.move_volume_journal(edit space)
   planner.erase_old_volumes(space.taken)
   planner.write_tables(found, devices)
   var used_after = copy space.taken
-  used_after.remove_all(planner.freed)
+  used_after.remove_all(planner.freed_afterward)
   primary = planner.write_groups(found, used_after)
   planned = Patch {
     block_size: planner.block_size,
@@ -171,7 +149,7 @@ fn plan_shape(
     tails: take planner.tails,
   }
 
-  journal.check_room(planned, space.spare_count())
+  merge_journal.check_room(planned, space.spare_count())
   planned
 }
 
@@ -210,7 +188,7 @@ fn Planner.keep_first(edit self) {
   first = @job.first
   gains_checksums = @first_gains_checksums()
   for block, bytes in first.attribute_blocks {
-    @kept.add(block)
+    @off_limits.add(block)
     if gains_checksums { @write_attributes(block, bytes) }
   }
 
@@ -226,7 +204,7 @@ fn Planner.keep_first(edit self) {
 
     @keep_map(number, file.inode, file.map)
     if file.kind == :folder {
-      for block in content_blocks(file.map, 0) { @kept.add(block) }
+      for block in content_blocks(file.map, 0) { @off_limits.add(block) }
     }
   }
 }
@@ -236,7 +214,7 @@ fn Planner.keep_map(edit self, number: InodeNumber, owner: Inode, map: BlockMap)
   if owner.has_extents() and @first_gains_checksums() {
     @inodes[number] = @with_shifted_map(number, owner, map, 0)
   } else {
-    for block in map.pointer_blocks { @kept.add(block) }
+    for block in map.pointer_blocks { @off_limits.add(block) }
   }
 }
 
@@ -247,7 +225,7 @@ fn Planner.carry_second(edit self) {
   for old_number, file in second.files {
     number = @joined.numbers.get(old_number) else {
       for run in block_map.shifted(file.map.runs, @offset) {
-        _ = @freed.add_range(run.start, run.start + run.count)
+        _ = @freed_afterward.add_range(run.start, run.start + run.count)
       }
 
       continue
@@ -281,21 +259,21 @@ fn Planner.carry_second(edit self) {
     attributes.translate_block(edit bytes, id => owners.translate(id))
     attributes.set_references(edit bytes, u32(count))
     @write_attributes(block + @offset, bytes)
-    @kept.add(block + @offset)
+    @off_limits.add(block + @offset)
   }
 }
 
 // The second's superblock stays in use, since its marker shows that the device belongs.
 fn Planner.keep_marker(edit self) {
   @inodes[marker.owner_inode] = inode.placeholder(@second_superblock(), @block_size)
-  @kept.add(@second_superblock())
+  @off_limits.add(@second_superblock())
 }
 
-// Keeps the first's journal, or else the second's.
-fn Planner.keep_journal(edit self) {
+// Keeps the first volume's journal, or else the second's.
+fn Planner.keep_volume_journal(edit self) {
   if @job.first.journal is some(ours) {
     for block in content_blocks(ours.map, 0) {
-      if block >= @descriptors_end { @kept.add(block) }
+      if block >= @descriptors_end { @off_limits.add(block) }
     }
 
     @inodes[journal_inode] = ours.inode
@@ -303,13 +281,13 @@ fn Planner.keep_journal(edit self) {
       @keep_map(journal_inode, ours.inode, ours.map)
     }
   } else if @job.second.journal is some(theirs) {
-    for block in content_blocks(theirs.map, @offset) { @kept.add(block) }
+    for block in content_blocks(theirs.map, @offset) { @off_limits.add(block) }
     @inodes[journal_inode] = @with_shifted_map(journal_inode, theirs.inode, theirs.map, @offset)
   }
 }
 
-// Replaces those blocks of the first's journal that are where the descriptors grow.
-fn Planner.move_journal(edit self, edit space: Space) {
+// Replaces those blocks of the first volume's journal that are where the descriptors grow.
+fn Planner.move_volume_journal(edit self, edit space: Space) {
   ours = @job.first.journal else return
   if not ours.map.has_block_below(@descriptors_end) { return }
 
@@ -354,7 +332,7 @@ fn Planner.with_shifted_map(
     map.pointer_blocks[reused - 1] + offset
   })
 
-  for (block, _) in encoded.pointer_blocks { @kept.add(block) }
+  for (block, _) in encoded.pointer_blocks { @off_limits.add(block) }
   @attach(number, edit owner, encoded, map.content_count())
   owner
 }

@@ -7,7 +7,8 @@ pub type Space {
   end: Block,
   pub readonly taken: BitSet,
 
-  // What the old volumes used. It's handed out first, which leaves free blocks for the journal.
+  // What the old volumes used. It's handed out first, which leaves free blocks for the merge's
+  // journal.
   used_before: BitSet,
 
   // Each search goes on from where it last stopped.
@@ -20,7 +21,7 @@ pub fn Space.new(first: Block, end: Block, take taken: BitSet, take used_before:
   Space { first, end, taken, used_before, next_free: first, next_run: first }
 }
 
-// Returns how many blocks are free both before and after the merge, as the journal's have to be.
+// Returns how many blocks are free both before and after the merge. Its journal needs such blocks.
 pub fn Space.spare_count(self) -> Size {
   var busy = copy @taken
   busy.add_all(@used_before)
@@ -96,4 +97,27 @@ pub fn Space.take_block(edit self, preferred: Block?) -> Block? {
   }
 
   none
+}
+
+// Returns the blocks of both volumes in one set, at their addresses in the joined one.
+pub fn joined_blocks(first: BitSet, second: BitSet, offset: Block) -> BitSet {
+  claim every block: Int {
+    if first.has(block) { result.has(block) }
+  }
+
+  claim every block: Size {
+    if second.has(block) { result.has(block + offset) }
+  }
+
+  var blocks = copy first, next = 0
+  while second.first_from(next) is some(block) {
+    invariant every done: Size {
+      if done < next and second.has(done) { blocks.has(done + offset) }
+    }
+
+    blocks.add(block + offset)
+    next = block + 1
+  }
+
+  blocks
 }

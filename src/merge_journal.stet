@@ -1,5 +1,6 @@
-// A copy of the patch, kept in free blocks so that a merge can be finished after a crash without a
-// third disk. Each block has the address of the next in 4 bytes, and then a piece of the copy.
+// The merge's own journal, which has nothing to do with an ext3 or ext4 volume's. It's a copy of
+// the patch, kept in free blocks so that a merge can be finished after a crash without a third
+// disk. Each block has the address of the next in 4 bytes, and then a piece of the copy.
 import bitset { BitSet }
 import bytes
 import crc
@@ -13,7 +14,7 @@ const link_size = 4
 pub data Location { block_size: BlockSize, head: Block, block_count: Block, checksum: u32 }
 
 // `encoded` has the size of the copy in 8 bytes, the copy, and zeros to fill the last block.
-pub type Journal { pub readonly blocks: List<Block>, block_size: BlockSize, encoded: List<u8> }
+pub type MergeJournal { pub readonly blocks: List<Block>, block_size: BlockSize, encoded: List<u8> }
 
 pub data TooFewFreeBlocks { needed: Size, found: Size }
 
@@ -41,7 +42,7 @@ pub fn check_room(planned: Patch, found: Size) {
 }
 
 // Chooses the journal's blocks from those in `first..end` that aren't `busy`.
-pub fn place(planned: Patch, busy: BitSet, first: Block, end: Block) -> Journal {
+pub fn place(planned: Patch, busy: BitSet, first: Block, end: Block) -> MergeJournal {
   claim if succeeds {
     every block in result.blocks { first <= block < end and not busy.has(block) }
   }
@@ -55,10 +56,10 @@ pub fn place(planned: Patch, busy: BitSet, first: Block, end: Block) -> Journal 
   }
 
   if blocks.size < needed { fail TooFewFreeBlocks { needed, found: blocks.size } }
-  Journal { blocks, block_size: planned.block_size, encoded }
+  MergeJournal { blocks, block_size: planned.block_size, encoded }
 }
 
-pub fn Journal.location(self) -> Location {
+pub fn MergeJournal.location(self) -> Location {
   Location {
     block_size: @block_size,
     head: @blocks[0],
@@ -68,7 +69,7 @@ pub fn Journal.location(self) -> Location {
 }
 
 // Fills in the journal's block with this index.
-pub fn Journal.fill(self, index: Size, edit block: [u8]) {
+pub fn MergeJournal.fill(self, index: Size, edit block: [u8]) {
   piece = @block_size - link_size
   block.store_le32(0, u32(@blocks.get(index + 1) else 0))
   block[link_size..].copy_from(@encoded[index * piece..(index + 1) * piece])

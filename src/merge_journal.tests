@@ -8,7 +8,7 @@ fn sample() -> Patch {
   Patch { block_size: 1024, superblock: List.filled(1024, u8(5)), blocks }
 }
 
-fn written(journal: Journal) -> Devices {
+fn written(journal: MergeJournal) -> Devices {
   var image = List.filled(10 * 1024, u8(0))
   for index, block in journal.blocks {
     journal.fill(index, edit image[block * 1024..(block + 1) * 1024])
