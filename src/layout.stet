@@ -91,22 +91,52 @@ pub fn room_to_grow(geometry: Geometry, first_header: Size) -> Size {
   max(first_header, 1 + (groups * geometry.descriptor_size).ceil_div(geometry.block_size))
 }
 
+pub type Fit =
+  // No inode table is put in this many blocks from the start of either superblock. If the
+  // descriptors grow into one, resize2fs 1.47.0 moves it without clearing its new place.
+  | roomy(header_room: Size)
+  // Blocks are scarce, so the tables may go anywhere, and they choose before the backup does.
+  | tight
+
 // `old_groups` are those of both volumes, at their new addresses. Their places are tried first.
-//
-// No inode table is put in the `room` blocks from the start of either superblock. If the
-// descriptors grow into one, resize2fs 1.47.0 moves it without clearing its new place.
-pub fn lay_out(geometry: Geometry, old_groups: [Group], room: Size?, edit space: Space) -> Layout {
+pub fn lay_out(geometry: Geometry, old_groups: [Group], fit: Fit, edit space: Space) -> Layout {
   if not take_header(geometry, 0, edit space) { fail Misfit.no_room_for_descriptors }
 
-  // Without that room, blocks are scarce, and the tables choose before the backup does.
-  var backup_group: Size? = none, avoided = BitSet.new()
-  if room is some(size) {
-    backup_group = take_backup(geometry, edit space)
-    for index in [0, backup_group else 0] {
-      _ = avoided.add_range(geometry.group_start(index), geometry.group_start(index) + size)
+  (tables, backup_group) = match fit {
+    :roomy(header_room) => {
+      backup = take_backup(geometry, edit space)
+      var avoided = BitSet.new()
+      for index in [0, backup else 0] {
+        start = geometry.group_start(index)
+        _ = avoided.add_range(start, start + header_room)
+      }
+
+      (take_tables(geometry, old_groups, avoided, edit space), backup)
+    }
+    :tight => {
+      placed = take_tables(geometry, old_groups, BitSet.new(), edit space)
+      (placed, take_backup(geometry, edit space))
     }
   }
 
+  var groups = List<Group>()
+  for index, inode_table in tables {
+    old_group = old_groups.get(index)
+    block_bitmap = space.take_block(old_group?.block_bitmap) else fail Misfit.no_room
+    inode_bitmap = space.take_block(old_group?.inode_bitmap) else fail Misfit.no_room
+    groups.push(Group { block_bitmap, inode_bitmap, inode_table })
+  }
+
+  Layout { geometry, groups, backup_group }
+}
+
+// Returns where each group's inode table starts.
+fn take_tables(
+  geometry: Geometry,
+  old_groups: [Group],
+  avoided: BitSet,
+  edit space: Space,
+) -> List<Block> {
   // Every table that can stay is settled first, so that no other takes its place.
   var staying = List<Block?>()
   for index in 0..geometry.group_count() {
@@ -117,19 +147,9 @@ pub fn lay_out(geometry: Geometry, old_groups: [Group], room: Size?, edit space:
     staying.push(if stays { start } else { none })
   }
 
-  tables = staying.map(
+  staying.map(
     start => start else space.take_run(geometry.table_blocks(), avoided) else fail Misfit.no_room
   )
-  if room is none { backup_group = take_backup(geometry, edit space) }
-  var groups = List<Group>()
-  for index, inode_table in tables {
-    old_group = old_groups.get(index)
-    block_bitmap = space.take_block(old_group?.block_bitmap) else fail Misfit.no_room
-    inode_bitmap = space.take_block(old_group?.inode_bitmap) else fail Misfit.no_room
-    groups.push(Group { block_bitmap, inode_bitmap, inode_table })
-  }
-
-  Layout { geometry, groups, backup_group }
 }
 
 // Takes the start of a group for a superblock and the descriptors.

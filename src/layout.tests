@@ -21,9 +21,9 @@ test "the joined volume has about as many inodes as the two had, if there's room
   expect inode_choices(geometry(1 << 31, 8), geometry(1 << 31, 8), 20) fails Misfit.too_many_blocks
 }
 
-fn lay_out_around(data: [Size], old_groups: [Group] = [], room: Size? = none) -> Layout {
+fn lay_out_around(data: [Size], old_groups: [Group] = [], fit: Fit = :tight) -> Layout {
   var space = Space(1, 256, BitSet.of(data), BitSet.new())
-  lay_out(geometry(256, 32), old_groups, room, edit space)
+  lay_out(geometry(256, 32), old_groups, fit, edit space)
 }
 
 test "a table stays where it was if it can, and the backup goes where there's no data" {
@@ -40,7 +40,7 @@ test "given room to grow, no table is close behind either superblock" (data: Lis
 
   taken = data.first_items(20).map(block => Size(block)).filter(block => block > 2)
   room = each(2, 5, 20)
-  layout = lay_out_around(taken, old_groups, room)
+  layout = lay_out_around(taken, old_groups, :roomy(room))
   for index in layout.header_groups() {
     start = 1 + 64 * index
     expect layout.groups.all(place => not start - 4 < place.inode_table < start + room)

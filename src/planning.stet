@@ -21,7 +21,7 @@ import ./ext/volume_journal
 import ./joined_superblock { Free }
 import ./joining { Job, Joined }
 import ./merge_journal { TooFewFreeBlocks }
-import ./layout { Layout, Misfit }
+import ./layout { Fit, Layout, Misfit }
 import ./marker
 import ./patch { Patch, Tail, tail_size, without_trailing_zeros }
 import ./seams { Seam }
@@ -83,9 +83,9 @@ pub fn plan(job: Job, joined: Joined, devices: Devices) -> Patch {
     offset,
     last_inode(job, joined),
   ) {
-    rooms: List<Size?> = [layout.room_to_grow(geometry, job.first.superblock.header_blocks()), none]
-    for room in rooms {
-      return plan_shape(job, joined, devices, offset, geometry, room) catch failure {
+    header_room = layout.room_to_grow(geometry, job.first.superblock.header_blocks())
+    for fit in [Fit.roomy(header_room), :tight] {
+      return plan_shape(job, joined, devices, offset, geometry, fit) catch failure {
         match failure {
           TooFewFreeBlocks(shortage) => shortages.push(shortage)
           Misfit(:no_room) => {}
@@ -114,7 +114,7 @@ fn plan_shape(
   devices: Devices,
   offset: Block,
   geometry: Geometry,
-  room: Size?,
+  fit: Fit,
 ) -> Patch {
   claim if succeeds { result.block_size == job.first.geometry().block_size }
 
@@ -134,7 +134,7 @@ fn plan_shape(
   planner.keep_volume_journal()
   used_before = joined_blocks(job.first.used_blocks, job.second.used_blocks, offset)
   var space = Space(geometry.first_block(), geometry.block_count, planner.off_limits, used_before)
-  found = layout.lay_out(geometry, planner.old_groups(), room, edit space)
+  found = layout.lay_out(geometry, planner.old_groups(), fit, edit space)
   planner.write_folders(edit space)
   planner.move_volume_journal(edit space)
   planner.erase_old_volumes(space.taken)
