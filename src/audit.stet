@@ -13,7 +13,7 @@ import ./ext/volume { File, Volume }
 import ./joining { Job }
 import ./owners { Table }
 import ./patch { Patch }
-import ./paths
+import ./paths { VolumePath }
 
 // The joined volume, or what's wrong with it.
 pub type Verdict = sound(Volume) | unsound(Text)
@@ -54,64 +54,119 @@ fn check_protection(job: Job, after: Volume) {
   }
 }
 
-fn compare(job: Job, listed: [Change], offset: Block, after: Volume) {
-  // The old inode that each new one stands for. A merged folder stands for the first volume's.
-  var origins = Map<InodeNumber, (Side, InodeNumber)>()
+// The old inode that each new one stands for. A merged folder stands for the first volume's.
+type Origins = Map<InodeNumber, (Side, InodeNumber)>
+
+fn compare(job: Job, listed: [Change], second_offset: Block, after: Volume) {
+  var origins: Origins = Map()
   for side in Side.all {
     before = job.volume(side)
-    moves = changes.moves(listed, side)
     dropped = changes.duplicates(listed, side)
-    var lost_names = Map<InodeNumber, Int>()
-    for path in dropped {
-      if paths.find(before.tree, path) is some(number) { lost_names.increment(number) }
+    comparison = Comparison {
+      job,
+      side,
+      before,
+      after,
+      offset: if side == :first { 0 } else { second_offset },
+      moves: changes.moves(listed, side),
+      lost_names: count_names(before, dropped),
+      dropped,
     }
 
-    visit_paths(before, (path, old_number) => {
-      new_path = if moves.get(path) is some(moved) { moved[..] } else { path }
-      number = paths.find(after.tree, new_path) else fail finding(path, "would be lost")
-      was = before.files[old_number]
-      now = after.files[number]
-      if dropped.has(path) {
-        is_replaced = side == :second
-          and new_path == path
-          and paths.find(job.first.tree, path) is some(ours)
-          and origins.get(number) == (Side.first, ours)
-          and can_replace(job, was, after, now)
-        if not is_replaced {
-          fail finding(path, "would be dropped, but isn't a duplicate")
-        }
-
-        return
-      }
-
-      names = Int(was.inode.links()) - (lost_names.get(old_number) else 0)
-      origin = origins.get_or_insert(number, (side, old_number))
-      if origin != (side, old_number) {
-        is_merged = was.kind == :folder
-          and now.kind == :folder
-          and origin.0 != side
-          and moves.has(path)
-          and new_path == path
-        if not is_merged { fail finding(path, "would be another file") }
-      } else if not has_same_contents(was, now, if side == :first { 0 } else { offset }) {
-        fail finding(path, "would have other contents")
-      } else if not has_same_details(job, side, was.inode, after, now.inode) {
-        fail finding(path, "would have the wrong owner, permissions or time")
-      } else if before.other_attributes(was.inode) != after.other_attributes(now.inode) {
-        fail finding(path, "would have other extended attributes")
-      } else if before.has_right_hashes(was.inode) != after.has_right_hashes(now.inode) {
-        fail finding(path, "would have a hash that hides damage, or is wrong")
-      } else if was.kind != :folder and now.inode.links() != names {
-        fail finding(path, "would have more or fewer names")
-      }
-    })
-
-    for path, _ in moves {
+    visit_paths(before, (path, old_number) => comparison.check_path(path, old_number, edit origins))
+    for path, _ in comparison.moves {
       if paths.find(before.tree, path) is none { fail finding(path, "is listed, but wasn't there") }
     }
   }
 
   if origins.size != after.files.size { fail Finding { message: "there would be an extra file" } }
+}
+
+// Returns how many of these paths lead to each inode.
+fn count_names(source: Volume, names: Set<VolumePath>) -> Map<InodeNumber, Int> {
+  var counts = Map<InodeNumber, Int>()
+  for path in names {
+    if paths.find(source.tree, path) is some(number) { counts.increment(number) }
+  }
+
+  counts
+}
+
+// One of the old volumes, the joined one, and what the list of changes says of the old one's paths.
+type Comparison {
+  job: read Job,
+  side: Side,
+  before: read Volume,
+  after: read Volume,
+  offset: Block,  // How far its blocks' addresses are shifted
+  moves: Map<VolumePath, VolumePath>,
+  dropped: Set<VolumePath>,
+  lost_names: Map<InodeNumber, Int>,
+}
+
+// An old path, and the inode that it leads to before and after the merge.
+type Followed { path: [u8], new_path: [u8], old_number: InodeNumber, number: InodeNumber }
+
+fn Comparison.check_path(self, path: [u8], old_number: InodeNumber, edit origins: Origins) {
+  new_path = if @moves.get(path) is some(moved) { moved[..] } else { path }
+  number = paths.find(@after.tree, new_path) else fail finding(path, "would be lost")
+  followed = Followed { path, new_path, old_number, number }
+  if @dropped.has(path) { return @check_duplicate(followed, origins) }
+
+  origin = origins.get_or_insert(number, (@side, old_number))
+  if origin == (@side, old_number) {
+    @check_file(followed)
+  } else {
+    @check_merged_folder(followed, origin.0)
+  }
+}
+
+// The path has to lead to the first's file at the same path, and that has to be as good.
+fn Comparison.check_duplicate(self, followed: Followed, origins: Origins) {
+  Followed { path, new_path, old_number, number } = followed
+  is_replaced = @side == :second
+    and new_path == path
+    and paths.find(@job.first.tree, path) is some(ours)
+    and origins.get(number) == (Side.first, ours)
+    and can_replace(@job, @before.files[old_number], @after, @after.files[number])
+  if not is_replaced {
+    fail finding(path, "would be dropped, but isn't a duplicate")
+  }
+}
+
+// The new inode already stands for an old one on `other_side`. Only folders may share one.
+fn Comparison.check_merged_folder(self, followed: Followed, other_side: Side) {
+  Followed { path, new_path, old_number, number } = followed
+  is_merged = @before.files[old_number].kind == :folder
+    and @after.files[number].kind == :folder
+    and other_side != @side
+    and @moves.has(path)
+    and new_path == path
+  if not is_merged { fail finding(path, "would be another file") }
+}
+
+// The new inode is this file's or folder's own, so it has to have all that the old one had.
+fn Comparison.check_file(self, followed: Followed) {
+  Followed { path, old_number, number, .. } = followed
+  was = @before.files[old_number]
+  now = @after.files[number]
+  if not has_same_contents(was, now, @offset) { fail finding(path, "would have other contents") }
+  if not has_same_details(@job, @side, was.inode, @after, now.inode) {
+    fail finding(path, "would have the wrong owner, permissions or time")
+  }
+
+  if @before.other_attributes(was.inode) != @after.other_attributes(now.inode) {
+    fail finding(path, "would have other extended attributes")
+  }
+
+  if @before.has_right_hashes(was.inode) != @after.has_right_hashes(now.inode) {
+    fail finding(path, "would have a hash that hides damage, or is wrong")
+  }
+
+  names = Int(was.inode.links()) - (@lost_names.get(old_number) else 0)
+  if was.kind != :folder and now.inode.links() != names {
+    fail finding(path, "would have more or fewer names")
+  }
 }
 
 fn visit_paths<E>(source: Volume, visit: fn([u8], InodeNumber) fails E) {
