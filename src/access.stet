@@ -1,5 +1,5 @@
-// Compares two folders that become one. The first's access and attributes apply to both afterward.
-// A duplicate is compared with the first's file in the same way.
+// Compares the access and attributes of two folders that become one, or of a file and its
+// duplicate. The first's apply to both afterward.
 import ./changes { Reason }
 import ./ext/attributes { AccessList, Other }
 import ./ext/inode { Inode, Owner }
@@ -58,11 +58,20 @@ pub fn compare(ours: Profile, theirs: Profile) -> Reason {
   }
 
   if not ours.has_same_access(theirs) { return :merged_access_differs }
-  if theirs.others.all(other => ours.others.has(other)) {
-    :merged
-  } else {
-    :merged_attributes_dropped
-  }
+  if ours.has_attributes_of(theirs) { :merged } else { :merged_attributes_dropped }
+}
+
+// Whether the first's file can take the place of the second's, with the same access and no
+// attribute lost. Their bytes aren't looked at here.
+pub fn Profile.can_stand_in_for(self, theirs: Profile) -> Bool {
+  // It's the same test that a plain `merged` folder has passed.
+  claim result == (compare(self, theirs) == :merged)
+
+  @has_same_access(theirs) and @has_attributes_of(theirs)
+}
+
+fn Profile.has_attributes_of(self, theirs: Profile) -> Bool {
+  theirs.others.all(other => @others.has(other))
 }
 
 spec fn Profile.has_controls_of(self, other: Profile) -> Bool {

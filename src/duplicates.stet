@@ -55,7 +55,7 @@ pub fn find(first: Volume, second: Volume, table: Table, devices: Devices) -> Du
     if their_file.map.has_written_from(their_size, second.geometry().block_size) { continue }
 
     their_profile = access.profile(second, their_file.inode).translated(table)
-    if access.compare(access.profile(first, our_file.inode), their_profile) == :merged
+    if access.profile(first, our_file.inode).can_stand_in_for(their_profile)
         and contents.are_same(
           contents.of(devices.only(0), first, our_file),
           contents.of(devices.only(1), second, their_file),
