@@ -158,6 +158,7 @@ pub fn prepare(
 
   var job = Job { first, second, owners: table, policy }
   offset = planning.offset_of_second(job, pair)
+  prove offset == pair.first_size() / job.second.geometry().block_size
   if drops_duplicates { job.duplicates = duplicates.find(first, second, table, pair) }
   var joined = joining.join(job)
   joined.changes.append(links.redirected(job, joined, pair))
