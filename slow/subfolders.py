@@ -30,7 +30,7 @@ for first, second in [("ext2", "ext2"), ("ext2", "ext4"), ("ext4", "ext2"), ("ex
         continue
 
     merge()
-    join_and_check()
+    check_joined()
     assert run(PROGRAM, "list", "a.img", "b.img").stdout.count(b"\t/clients/") == 66_000
 
 # A folder may already have that many, on either side of a merge.
@@ -38,5 +38,4 @@ for joined, other in [("a.img", "b.img"), ("b.img", "a.img")]:
     shutil.copy("joined.img", joined)
     make_volume(other, "-t ext2", {"/clients/new": b"new"})
     merge()
-    append_second()
-    check("a.img")
+    check_joined()

@@ -2,7 +2,7 @@
 """Merges two folders whose modes, flags, owners or attributes debugfs has made to differ."""
 from images import *
 
-OPTION = "--accept-access-changes"
+OPTION, SHAPE = "--accept-access-changes", "-t ext2 -b 1024"
 LABEL, NOTE = "ea_set /hr security.selinux hr_t", "ea_set /hr user.note hello"
 write_owners("user 500 700\n")
 
@@ -17,8 +17,8 @@ for ours, theirs, word in [
     (["sif /hr uid 700"], ["sif /hr uid 500"], "merged"),
 ]:
     print(ours, theirs)
-    make_small("a.img", {}, commands=["mkdir /hr", *ours])
-    make_small("b.img", {"/hr/pay": b"salaries"}, commands=["mkdir /hr", *theirs])
+    make_volume("a.img", SHAPE, commands=["mkdir /hr", *ours], size="8M")
+    make_volume("b.img", SHAPE, {"/hr/pay": b"salaries"}, theirs, size="8M")
     must_ask = word == "merged-access-differs"
     planned = plan()
     assert f"\n{word}\tsecond\t/hr\t/hr\n".encode() in planned.stdout
@@ -33,7 +33,7 @@ for ours, theirs, word in [
         merge(OPTION)
 
     merge()
-    join_and_check()
+    check_joined()
     assert read("report") == planned.stdout
     assert b"Mode:  0755" in debugfs("joined.img", ["stat /hr"])
     assert run(PROGRAM, "cat", "/hr/pay", "a.img", "b.img").stdout == b"salaries"

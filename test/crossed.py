@@ -20,7 +20,8 @@ def expect_refused(second):
 
 for options in ["", "-U 11111111-2222-3333-4444-555555555555"]:
     for image, letter in zip("abcd", "wxyz"):
-        make_small(f"{image}.img", {f"/{letter}": letter.encode() * 20}, options)
+        make_volume(f"{image}.img", f"-t ext2 -b 1024 {options}",
+                    {f"/{letter}": letter.encode() * 20}, size="8M")
     merge()
     assert run(PROGRAM, "cat", "/x", "a.img", "b.img").stdout == b"x" * 20
     write("unmerged.img", read("d.img"))
@@ -31,12 +32,11 @@ for options in ["", "-U 11111111-2222-3333-4444-555555555555"]:
 # The devices still know each other once other tools have filled and repaired each joined volume.
 write("filler", b"f" * (16 << 20))
 for first, second in [("a.img", "b.img"), ("c.img", "d.img")]:
-    write("joined.img", read(first) + read(second))
+    concatenate(first, second)
     debugfs("joined.img", ["write filler /filler"], writes=True)
     run("e2fsck", "-fyD", "joined.img", codes=(0, 1))
     assert re.search(rb"Free blocks: +\d\n", run("dumpe2fs", "-h", "joined.img").stdout)
-    write(first, read("joined.img")[:8 << 20])
-    write(second, read("joined.img")[8 << 20:])
+    split(8 << 20, first, second)
 
 assert run(PROGRAM, "cat", "/x", "a.img", "b.img").stdout == b"x" * 20
 assert merge().stderr == b"these volumes were already joined\n"
@@ -51,10 +51,9 @@ for kind, tunings in [("ext2", ["-j"]), ("ext3", ["-O ^has_journal", "-j"]),
     run(PROGRAM, "merge", "c.img", "d.img", *OWNERS, "--report", "other-report")
     expect_refused("d.img")
 
-    write("joined.img", read("a.img") + read("b.img"))
+    concatenate()
     for command in ["e2fsck -fy", *(f"tune2fs {tuning}" for tuning in tunings)]:
         run(*command.split(), "joined.img")
-        write("a.img", read("joined.img")[:64 << 20])
-        write("b.img", read("joined.img")[64 << 20:])
+        split(64 << 20)
         assert run(PROGRAM, "cat", "/x", "a.img", "b.img").stdout == b"x"
         expect_refused("d.img")

@@ -34,7 +34,7 @@ def make_ledgers(kind, theirs, *commands):
 
 def last_change():
     merge(FLAG)
-    join_and_check()
+    check_joined()
     return re.search(r"(\S+)\tsecond\t/ledger\t", read("report").decode())[1]
 
 
@@ -94,7 +94,7 @@ make_secret(128, "user.note", b"abcdefgh", b"abcdefgh", 0)
 expect_damaged("an attribute of inode 12 has the wrong hash")
 make_secret(256, "user.note", b"abcdefgh", b"abcdefgh", 0)
 merge()
-join_and_check()
+check_joined()
 
 
 def entry_hash(name, value, is_signed):

@@ -7,13 +7,13 @@ FORM = bytes(i % 251 + 1 for i in range(10_000))
 write("owners", b"user 0 0\ngroup 0 0\nuser 500 700\n")
 
 
-def join(files, blocks, *options):
-    """Returns the list's lines, each as its word and its new path."""
+def merged_lines(files, blocks, *options):
+    """Merges, expects these totals, and returns each line of the list as its word and new path."""
     planned = plan(*options).stdout
     summary = merge(*options).stderr
     assert f" {files} files and folders, {blocks} data block".encode() in summary, summary
     assert read("report") == planned
-    join_and_check()
+    check_joined()
     lines = [line.split("\t") for line in planned.decode().splitlines()]
     assert all(line[1:3] == ["second", line[3]] for line in lines if line[0] == "duplicate")
     return [f"{word} {new}" for word, _, _, new in lines]
@@ -39,11 +39,11 @@ def modified(image, path):
 
 print("A: one form is the same, and one differs in its last byte")
 make_forms()
-assert "renamed /forms/a.from-second.pdf" in join(7, 12)
+assert "renamed /forms/a.from-second.pdf" in merged_lines(7, 12)
 blocks, inodes = free_space()
 make_forms()
-assert join(6, 9, FLAG) == ["merged /", "merged /forms", "duplicate /forms/a.pdf",
-                            "renamed /forms/b.from-second.pdf", "merged /lost+found"]
+assert merged_lines(6, 9, FLAG) == ["merged /", "merged /forms", "duplicate /forms/a.pdf",
+                                    "renamed /forms/b.from-second.pdf", "merged /lost+found"]
 assert free_space() == [blocks + 3, inodes + 1]
 assert cat("/forms/a.pdf") == FORM and cat("/forms/b.from-second.pdf") == FORM[:-1] + b"2"
 
@@ -52,7 +52,7 @@ for policy in ["second", "newer"]:
     make_forms()
     was = modified("a.img", "/forms/a.pdf")
     assert was != modified("b.img", "/forms/a.pdf")
-    assert join(6, 9, FLAG, "--keep-name", policy)[2:4] == [
+    assert merged_lines(6, 9, FLAG, "--keep-name", policy)[2:4] == [
         "duplicate /forms/a.pdf", "renamed /forms/b.from-first.pdf"]
     assert modified("joined.img", "/forms/a.pdf") == was
 
@@ -62,15 +62,16 @@ make_volume("a.img", EXT4, same,
             ["sif /p uid 700", "sif /q uid 500", "sif /r mode 0100644", "symlink /t p"])
 make_volume("b.img", EXT4, same, ["sif /p uid 500", "sif /q uid 500", "sif /r mode 0100600",
                                   "ea_set /s user.note hello", "symlink /t p"])
-assert join(11, 21, FLAG) == ["merged /", "merged /lost+found", "duplicate /p",
-                              *(f"renamed /{name}.from-second" for name in "qrst")]
+assert merged_lines(11, 21, FLAG) == ["merged /", "merged /lost+found", "duplicate /p",
+                                      *(f"renamed /{name}.from-second" for name in "qrst")]
 
 print("D: zeros and a hole, empty files, and the same bytes at different paths")
 # debugfs would leave a hole for zeros, so they're put in afterward.
 make_volume("a.img", "-t ext2", {"/z": b"x" * 8192, "/e": b"", "/one": b"sample"},
             ["zap_block -f /z 0", "zap_block -f /z 1"])
 make_volume("b.img", EXT4, {"/z": b"", "/e": b"", "/two": b"sample"}, ["sif /z size 8192"])
-assert join(6, 4, FLAG) == ["merged /", "duplicate /e", "merged /lost+found", "duplicate /z"]
+assert merged_lines(6, 4, FLAG) == ["merged /", "duplicate /e", "merged /lost+found",
+                                    "duplicate /z"]
 assert cat("/z") == bytes(8192) and cat("/one") == cat("/two") == b"sample"
 
 print("A duplicate with another name, and one whose block of attributes another file shares")
@@ -82,8 +83,8 @@ make_volume("b.img", "-t ext2", {**files, "/sharer": b""},
 block = int(re.search(rb"File ACL: (\d+)", debugfs("b.img", ["stat /noted"]))[1])
 debugfs("b.img", [f"sif /sharer file_acl {block}", "sif /sharer blocks 8",
                   f"zap_block -o 4 -l 1 -p 2 {block}"], writes=True)
-assert join(6, 9, FLAG) == ["merged /", "duplicate /linked", "merged /lost+found",
-                            "duplicate /noted"]
+assert merged_lines(6, 9, FLAG) == ["merged /", "duplicate /linked", "merged /lost+found",
+                                    "duplicate /noted"]
 assert cat("/other") == FORM and b"user.note (500)" in debugfs("joined.img", ["ea_list /sharer"])
 
 print("Files of 8 TiB that are nearly all holes, and reserved space, which is freed")
@@ -93,5 +94,5 @@ for image, last in [("a.img", b"1"), ("b.img", b"2")]:
     block = int(debugfs(image, [f"bmap -a /differs {(8 << 28) - 1}"], writes=True).split()[-1])
     debugfs(image, [f"zap_block -o 4095 -l 1 -p {last[0]} {block}"], writes=True)
 debugfs("b.img", ["fallocate /same 1 99"], writes=True)
-assert join(5, 5, FLAG) == ["merged /", "renamed /differs.from-second", "merged /lost+found",
-                            "duplicate /same"]
+assert merged_lines(5, 5, FLAG) == ["merged /", "renamed /differs.from-second", "merged /lost+found",
+                                    "duplicate /same"]

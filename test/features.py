@@ -76,7 +76,7 @@ for first, second in [("ext2", "ext2"), ("ext4", "ext4"), ("ext3", "ext4")]:
 
     write_owners(table)
     merge("--accept-access-changes")
-    join_and_check()
+    check_joined()
 
     assert re.search(r"User: +80000 +Group: +7 .*Links: 2", stat("/shared/other"), re.S)
     assert "number: 08:01" in stat("/device") and "FIFO" in stat("/pipe")
@@ -99,7 +99,7 @@ for first, second in [("ext2", "ext2"), ("ext4", "ext4"), ("ext3", "ext4")]:
     os.rename("joined.img", "a.img")
     make_image("b.img", "a", 12 * M, "-b 1024", second)
     merge()
-    join_and_check()
+    check_joined()
     os.remove("report")
 
 make_image("a.img", "a", 12 * M, "-b 1024")

@@ -7,25 +7,25 @@ M = 1 << 20
 write_owners()
 
 
-def join(first, first_size, second, second_size):
-    """Leaves the joined volume in a.img."""
+def join_empty_volumes(first, first_size, second, second_size):
+    """Leaves the joined volume in joined.img."""
     make_volume("a.img", first, size=first_size)
     make_volume("b.img", second, size=second_size)
     merge()
-    append_second()
+    concatenate()
 
 
 print("A file of 900 MiB, whose blocks are only reserved, to save time")
-join("-t ext4", "512M", "-t ext4", "512M")
-debugfs("a.img", ["write /dev/null big", f"fallocate big 0 {900 * 256 - 1}",
-                  f"sif big size {900 * M}"], writes=True)
-resize("a.img", "2G")
+join_empty_volumes("-t ext4", "512M", "-t ext4", "512M")
+debugfs("joined.img", ["write /dev/null big", f"fallocate big 0 {900 * 256 - 1}",
+                       f"sif big size {900 * M}"], writes=True)
+resize("joined.img", "2G")
 
 print("A: two empty volumes")
 for size in ["700M", "4G"]:
-    join("-t ext3", "256M", "-t ext3", "384M")
-    assert backup_groups("a.img")
-    resize("a.img", size)
+    join_empty_volumes("-t ext3", "256M", "-t ext3", "384M")
+    assert backup_groups("joined.img")
+    resize("joined.img", size)
 
 # Groups are small, so that the descriptors grow too, as they do every 16 GiB on a large volume.
 for seed in range(60):
@@ -36,11 +36,11 @@ for seed in range(60):
                for _ in "ab"]
     filled, growth = rng.choice([0, 0.3, 0.6, 0.9]), rng.choice([1.1, 2, 5, 12, 30])
     print(seed, volumes, filled, growth)
-    join(*volumes[0], *volumes[1])
-    assert backup_groups("a.img")
+    join_empty_volumes(*volumes[0], *volumes[1])
+    assert backup_groups("joined.img")
 
-    contents = rng.randbytes(int(filled * int(field("a.img", "Free blocks"))) * 1024)
+    contents = rng.randbytes(int(filled * int(field("joined.img", "Free blocks"))) * 1024)
     write("contents", contents)
-    debugfs("a.img", ["write contents document"], writes=True)
-    resize("a.img", str(int(growth * int(field("a.img", "Block count")))))
-    assert run(PROGRAM, "cat", "/document", "a.img").stdout == contents
+    debugfs("joined.img", ["write contents document"], writes=True)
+    resize("joined.img", str(int(growth * int(field("joined.img", "Block count")))))
+    assert run(PROGRAM, "cat", "/document", "joined.img").stdout == contents

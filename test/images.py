@@ -63,39 +63,47 @@ def check(image, *options):
     assert b"? no" not in said, said
 
 
-def join_and_check():
-    """Puts the devices in joined.img, end to end, and has e2fsck pass it."""
-    write("joined.img", read("a.img") + read("b.img"))
+def copy_range(source, start, end, target, target_start):
+    """Copies between open files. Holes are skipped, since some images are gigabytes of them."""
+    at = start
+    while at < end:
+        try:
+            at = os.lseek(source.fileno(), at, os.SEEK_DATA)
+        except OSError:  # Only a hole is left.
+            break
+        piece = os.pread(source.fileno(), max(0, min(1 << 16, end - at)), at)
+        os.pwrite(target.fileno(), piece, target_start + at - start)
+        at += len(piece)
+    target.truncate(target_start + end - start)
+
+
+def concatenate(first="a.img", second="b.img"):
+    """Puts the devices in joined.img, end to end."""
+    with open("joined.img", "wb") as joined:
+        for image, start in [(first, 0), (second, os.path.getsize(first))]:
+            with open(image, "rb") as device:
+                copy_range(device, 0, os.path.getsize(image), joined, start)
+
+
+def split(at, first="a.img", second="b.img"):
+    """Cuts joined.img into two devices again."""
+    with open("joined.img", "rb") as joined:
+        for image, start, end in [(first, 0, at), (second, at, os.path.getsize("joined.img"))]:
+            with open(image, "wb") as device:
+                copy_range(joined, start, end, device, 0)
+
+
+def check_joined():
+    """Puts the devices in joined.img, and has e2fsck pass it."""
+    concatenate()
     check("joined.img")
 
 
-def append_second():
-    """Adds b.img to the end of a.img. Only the parts that aren't holes are copied."""
-    with open("a.img", "r+b") as joined, open("b.img", "rb") as second:
-        start, size, at = os.path.getsize("a.img"), os.path.getsize("b.img"), 0
-        joined.truncate(start + size)
-        while at < size:
-            try:
-                at = os.lseek(second.fileno(), at, os.SEEK_DATA)
-            except OSError:
-                break
-            piece = os.pread(second.fileno(), 1 << 16, at)
-            os.pwrite(joined.fileno(), piece, start + at)
-            at += len(piece)
-
-
-def make_small(image, files, options="", commands=()):
-    """Makes a volume of 8 MiB, runs debugfs's commands on it, and then adds the files."""
-    write(image, b"")
-    run("mke2fs", "-qF", "-t", "ext2", "-b", "1024", *options.split(), image, "8M")
-    debugfs(image, commands, writes=True)
-    for path, contents in files.items():
-        write("contents", contents)
-        debugfs(image, [f"write contents {path}"], writes=True)
-
-
 def make_volume(image, options, files=None, commands=(), size="64M"):
-    """Makes a volume with 4096-byte blocks, adds the files, and then runs debugfs's commands."""
+    """Makes a volume, adds the files, and then runs debugfs's commands.
+
+    Its blocks have 4096 bytes, unless mke2fs's options say otherwise.
+    """
     write(image, b"")
     run("mke2fs", "-qF", "-b", "4096", *options.split(), image, size)
     for path, contents in (files or {}).items():

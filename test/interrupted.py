@@ -31,9 +31,9 @@ for first, second in [("ext4", "ext4"), ("ext2", "ext4"), ("ext4", "ext3")]:
         halfway,
         (halfway[0][:1536] + done[0][1536:], done[1]),  # Only the last sector is left.
     ]:
-        write("joined.img", state[0] + state[1])
         write("a.img", state[0])
         write("b.img", state[1])
+        concatenate()
         for image in ["a.img", "b.img", "joined.img"]:
             before = read(image)
             if b"volmerge" in before[:2048]:
@@ -42,4 +42,4 @@ for first, second in [("ext4", "ext4"), ("ext2", "ext4"), ("ext4", "ext3")]:
 
         merge()
         assert (read("a.img"), read("b.img")) == done
-    join_and_check()
+    check_joined()

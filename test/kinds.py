@@ -16,7 +16,7 @@ def first_block(image, path):
     return int(debugfs(image, [f"bmap {path} 0"]).split()[-1])
 
 
-def join(first, second):
+def expect_merge_keeps_all(first, second):
     print(first, "with", second)
     make_volume("a.img", first, {"/loans/1001.pdf": b"Rabat"})
     make_volume("b.img", second, {"/loans/1001.pdf": b"Casablanca"},
@@ -24,7 +24,7 @@ def join(first, second):
     had = features("a.img") | features("b.img")
     block = first_block("b.img", "/loans/1001.pdf")
     assert b" 2 data blocks " in merge().stderr
-    join_and_check()
+    check_joined()
 
     moved = "/loans/1001.from-second.pdf"
     assert read("report").decode().splitlines() == [
@@ -38,14 +38,14 @@ def join(first, second):
 
 
 for first, second in itertools.product(KINDS, KINDS):
-    join(first, second)
+    expect_merge_keeps_all(first, second)
 
 for variant in VARIANTS:
-    join(variant, "-t ext4")
-    join("-t ext4", variant)
+    expect_merge_keeps_all(variant, "-t ext4")
+    expect_merge_keeps_all("-t ext4", variant)
 
 for kind in KINDS[1:]:
-    join(f"{kind} -J size=4", f"{kind} -J size=8")
+    expect_merge_keeps_all(f"{kind} -J size=4", f"{kind} -J size=8")
     assert field("joined.img", "Total journal blocks") == "1024"
 
 # The second is so large that the descriptors grow into the first's journal.
@@ -55,6 +55,6 @@ for kind in KINDS[1:]:
     make_volume("b.img", f"{options} -O ^has_journal", size="4G")
     was = first_block("a.img", "<8>")
     merge()
-    append_second()
-    check("a.img")
-    assert first_block("a.img", "<8>") != was and field("a.img", "Total journal blocks") == "1024"
+    check_joined()
+    assert first_block("joined.img", "<8>") != was
+    assert field("joined.img", "Total journal blocks") == "1024"

@@ -30,5 +30,4 @@ assert read("report").count(b"renamed") == 6667
 assert run(PROGRAM, "list", "a.img", "b.img").stdout.count(b"file\t") == 40_000
 assert run(PROGRAM, "cat", "/3/3-both.from-second", "a.img", "b.img").stdout == b"b3"
 
-append_second()
-check("a.img")
+check_joined()

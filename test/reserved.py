@@ -42,7 +42,7 @@ for device, size, options in [
     expect_contents(device)
 
     assert b" 2,100 data blocks " in merge().stderr
-    join_and_check()
+    check_joined()
     expect_contents("a.img", "b.img")
 
     # With a backup superblock, e2fsck reads every inode, whatever the descriptors say.

@@ -8,18 +8,13 @@ OWNERS = ["--owners", "owners"]
 write_owners()
 
 
-def join(text, options, size=64 * M):
-    """Leaves the joined volume in a.img. Its /x is from the second device."""
+def make_joined(text, options, size=64 * M):
+    """Leaves the joined volume in joined.img. Its /x is from the second device."""
     make_volume("a.img", options, size=f"{size >> 10}K")
     make_volume("b.img", options, {"/x": text}, size=f"{size >> 10}K")
     os.truncate("a.img", size)  # mke2fs leaves off a last group that's too small.
     merge()
-    append_second()
-
-
-def split(at, second="b.img"):
-    run("dd", "if=a.img", f"of={second}", "bs=64K", f"skip={at}", "iflag=skip_bytes", "conv=sparse")
-    os.truncate("a.img", at)
+    concatenate()
 
 
 def refusal(*arguments):
@@ -47,9 +42,9 @@ def expect_crossed(second):
 print("D: two pairs that are shrunk or grown, and split again")
 for size in ["100M", "200M"]:
     for text, second in [(b"theirs", "d.img"), (b"ours", "b.img")]:
-        join(text, "-t ext4")
-        resize("a.img", size)
-        split(64 * M, second)
+        make_joined(text, "-t ext4")
+        resize("joined.img", size)
+        split(64 * M, second=second)
     expect_done(b"ours")
     expect_crossed("d.img")
     expect_size_kept(64 * M, 4096)
@@ -62,42 +57,42 @@ for seed in range(30):
     sizes = [f"{int(size * rng.uniform(1.2, 3)) >> 10}K" for _ in range(rng.choice([1, 2]))]
     print(seed, options, size, sizes)
     for text, second in [(b"theirs", "d.img"), (b"ours", "b.img")]:
-        join(text, options, size)
-        resize("a.img", *sizes)
-        split(size, second)
+        make_joined(text, options, size)
+        resize("joined.img", *sizes)
+        split(size, second=second)
     expect_done(b"ours")
     expect_crossed("d.img")
     expect_size_kept(size, rng.choice([100, 4096, M]))
 
 print("A volume that has shrunk to fit its first device, and whose second is still there")
-join(b"ours", "-t ext4")
-split(64 * M)
-write("whole.img", read("a.img") + read("b.img"))
-resize("whole.img", "48M")
-write("a.img", read("whole.img").ljust(64 * M, b"\0"))
+make_joined(b"ours", "-t ext4")
+resize("joined.img", "48M")
+write("a.img", read("joined.img").ljust(64 * M, b"\0"))
 expect_done(b"ours")
 
 
 def add_second_backup():
     """Earlier builds put one in the last group that had room, and resize2fs moves it."""
-    last = (int(field("a.img", "Block count")) - 2) // int(field("a.img", "Blocks per group"))
-    debugfs("a.img", [f"ssv backup_bgs[1] {last}"], writes=True)
+    blocks = int(field("joined.img", "Block count"))
+    last = (blocks - 2) // int(field("joined.img", "Blocks per group"))
+    debugfs("joined.img", [f"ssv backup_bgs[1] {last}"], writes=True)
 
 
 def marker_at():
-    return int(debugfs("a.img", ["bmap <5> 0"]).split()[-1]) * int(field("a.img", "Block size"))
+    block = int(debugfs("joined.img", ["bmap <5> 0"]).split()[-1])
+    return block * int(field("joined.img", "Block size"))
 
 
 print("D: resizes that move the second's marker, or would have on a volume joined earlier")
 for block, sizes, is_earlier in [(4096, ["48M", "200M"], False), (1024, ["70M"], False),
                                  (1024, ["70M"], True)]:
-    join(b"ours", f"-t ext4 -b {block}")
+    make_joined(b"ours", f"-t ext4 -b {block}")
     if is_earlier:
         add_second_backup()
-    resize("a.img", *sizes)
+    resize("joined.img", *sizes)
     assert (marker_at() < 64 * M) == (is_earlier or block == 4096)
-    assert b"\t/x\n" in run(PROGRAM, "list", "a.img").stdout
-    run("cp", "a.img", "whole.img")
+    assert b"\t/x\n" in run(PROGRAM, "list", "joined.img").stdout
+    run("cp", "joined.img", "whole.img")
     split(64 * M)
     expect_done(b"ours")
 
@@ -106,8 +101,7 @@ for block, sizes, is_earlier in [(4096, ["48M", "200M"], False), (1024, ["70M"],
         make_volume(other, f"-t ext4 -b {block}", {"/y": b"third"})
         assert merge().stderr.startswith(b"joined: ")
         assert run(PROGRAM, "cat", "/x", "a.img", "b.img").stdout == b"ours"
-        append_second()
-        check("a.img")
+        check_joined()
 
 print("Drawn resizes that may put the marker on either device")
 seen = set()
@@ -122,18 +116,18 @@ for seed in range(40):
         sizes = [f"{size + group_size >> 10}K"]
     print(seed, options, size, sizes)
     for text, second in [(b"theirs", "d.img"), (b"ours", "b.img")]:
-        join(text, options, size)
+        make_joined(text, options, size)
         if is_full:
             add_second_backup()
-            run("e2fsck", "-fy", "a.img", codes=(0, 1))
+            run("e2fsck", "-fy", "joined.img", codes=(0, 1))
             write("filler", b"f" * size)
-            debugfs("a.img", ["write filler filler"], writes=True)
-        resize("a.img", *sizes, options=["-f"])  # It overestimates the smallest size.
-        assert run(PROGRAM, "cat", "/x", "a.img").stdout == text
+            debugfs("joined.img", ["write filler filler"], writes=True)
+        resize("joined.img", *sizes, options=["-f"])  # It overestimates the smallest size.
+        assert run(PROGRAM, "cat", "/x", "joined.img").stdout == text
         has_marker = marker_at() >= size
-        has_backup = any(group * group_size >= size for group in backup_groups("a.img"))
+        has_backup = any(group * group_size >= size for group in backup_groups("joined.img"))
         seen.add((has_marker, marker_at() > size + 1024 if has_marker else has_backup))
-        split(size, second)
+        split(size, second=second)
 
     # Only a second with neither the marker nor a backup can't be told from another pair's.
     expect_done(b"ours")
@@ -145,13 +139,14 @@ for seed in range(40):
 assert len(seen) == 4, seen
 
 print("A volume that has lost its backup, as e2image leaves one, and has a volume in a file")
-join(b"ours", "-t ext4")
-resize("a.img", "48M", "200M")
+make_joined(b"ours", "-t ext4")
+resize("joined.img", "48M", "200M")
 make_volume("d.img", "-t ext4", size="1M")
 write("filler", read("d.img")[:4096] * 20_000)
-debugfs("a.img", ["write filler filler", "zap_block 32768"], writes=True)
-assert read("a.img")[64 * M:][:4096] == read("d.img")[:4096]
-check("a.img")
-assert run(PROGRAM, "cat", "/x", "a.img").stdout == b"ours"
+debugfs("joined.img", ["write filler filler", "zap_block 32768"], writes=True)
+assert read("joined.img")[64 * M:][:4096] == read("d.img")[:4096]
+check("joined.img")
+assert run(PROGRAM, "cat", "/x", "joined.img").stdout == b"ours"
+os.rename("joined.img", "a.img")
 make_volume("b.img", "-t ext4")
 assert merge().stderr.startswith(b"joined: ")

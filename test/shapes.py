@@ -57,7 +57,7 @@ for case, (shape, kinds) in enumerate(CASES):
               "second": data_blocks("b.img", files["second"])}
     write_owners()
     merge("--keep-name", ["first", "second", "newer"][seed % 3])
-    join_and_check()
+    check_joined()
 
     lines = [line.split("\t") for line in read("report").decode().splitlines()]
     moved = {(side, old): new for _, side, old, new in lines}

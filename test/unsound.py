@@ -16,7 +16,7 @@ for kind, opening in [("-t ext3", "jo"), ("-t ext4", "jo"), ("-t ext4", "jo -c")
 
         run("e2fsck", "-fy", device, codes=(0, 1))
         merge()
-        join_and_check()
+        check_joined()
 
 make_volume("a.img", "-t ext2", size="1M")
 
