@@ -6,18 +6,6 @@ from images import *
 OWNERS = ["--owners", "owners"]
 write_owners()
 
-
-def expect_refused(second):
-    before = read("a.img"), read(second), read("report")
-    for command in [["cat", "/x"], ["list"], ["plan", *OWNERS],
-                    ["merge", *OWNERS, "--report", "report"]]:
-        done = run(PROGRAM, *command, "a.img", second, codes=(1,))
-        assert done.stdout == b""
-        assert done.stderr.startswith(f"volmerge: {second}: it doesn't belong".encode()), done
-        assert b"e2fsck" not in done.stderr
-    assert (read("a.img"), read(second), read("report")) == before
-
-
 for options in ["", "-U 11111111-2222-3333-4444-555555555555"]:
     for image, letter in zip("abcd", "wxyz"):
         make_volume(f"{image}.img", f"-t ext2 -b 1024 {options}",
@@ -26,8 +14,8 @@ for options in ["", "-U 11111111-2222-3333-4444-555555555555"]:
     assert run(PROGRAM, "cat", "/x", "a.img", "b.img").stdout == b"x" * 20
     write("unmerged.img", read("d.img"))
     run(PROGRAM, "merge", "c.img", "d.img", *OWNERS, "--report", "other-report")
-    expect_refused("d.img")
-    expect_refused("unmerged.img")
+    expect_crossed("d.img")
+    expect_crossed("unmerged.img")
 
 # The devices still know each other once other tools have filled and repaired each joined volume.
 write("filler", b"f" * (16 << 20))
@@ -40,7 +28,7 @@ for first, second in [("a.img", "b.img"), ("c.img", "d.img")]:
 
 assert run(PROGRAM, "cat", "/x", "a.img", "b.img").stdout == b"x" * 20
 assert merge().stderr == b"these volumes were already joined\n"
-expect_refused("d.img")
+expect_crossed("d.img")
 
 # They also do once a journal has been added or removed.
 for kind, tunings in [("ext2", ["-j"]), ("ext3", ["-O ^has_journal", "-j"]),
@@ -49,11 +37,11 @@ for kind, tunings in [("ext2", ["-j"]), ("ext3", ["-O ^has_journal", "-j"]),
         make_volume(f"{image}.img", f"-t {kind}", {f"/{letter}": letter.encode()})
     merge()
     run(PROGRAM, "merge", "c.img", "d.img", *OWNERS, "--report", "other-report")
-    expect_refused("d.img")
+    expect_crossed("d.img")
 
     concatenate()
     for command in ["e2fsck -fy", *(f"tune2fs {tuning}" for tuning in tunings)]:
         run(*command.split(), "joined.img")
         split(64 << 20)
         assert run(PROGRAM, "cat", "/x", "a.img", "b.img").stdout == b"x"
-        expect_refused("d.img")
+        expect_crossed("d.img")

@@ -32,27 +32,27 @@ def make_ledgers(kind, theirs, *commands):
     make_volume("b.img", f"-t {kind}", {"/ledger": theirs}, commands)
 
 
-def last_change():
+def ledger_change():
     merge(FLAG)
     check_joined()
     return re.search(r"(\S+)\tsecond\t/ledger\t", read("report").decode())[1]
 
 
-print("B: a ledger of three blocks, whose size has shrunk")
+print("A ledger of three blocks, whose size has shrunk")
 for kind in ["ext3", "ext4"]:
     for size in [4096, 8191]:
         make_ledgers(kind, LEDGER, f"sif ledger size {size}")
         expect_damaged("inode 12 has the wrong size")
     make_ledgers(kind, LEDGER, "sif ledger size 8193")
-    assert last_change() == "renamed"
+    assert ledger_change() == "renamed"
 
     # e2fsck passes this too, but the third block still has the only copy of its bytes.
     make_ledgers(kind, LEDGER, "sif ledger size 8192")
     make_volume("a.img", f"-t {kind}", {"/ledger": LEDGER[:8192]})
-    assert last_change() == "renamed"
+    assert ledger_change() == "renamed"
 
 make_ledgers("ext4", LEDGER[:4096], "fallocate ledger 1 2")
-assert last_change() == "duplicate"
+assert ledger_change() == "duplicate"
 
 print("Drawn sizes, for files with holes and reserved space")
 verdicts = set()
@@ -89,7 +89,7 @@ LIST = f"02000000 01000600ffffffff {RULE} 04000400ffffffff 10000600ffffffff 2000
 make_secret(128, "system.posix_acl_access", bytes.fromhex(LIST), bytes.fromhex(RULE), 2)
 expect_damaged("an attribute of inode 12 has the wrong hash")
 
-print("C: another attribute, which has no hash if it's in the inode")
+print("Another attribute, which has no hash if it's in the inode")
 make_secret(128, "user.note", b"abcdefgh", b"abcdefgh", 0)
 expect_damaged("an attribute of inode 12 has the wrong hash")
 make_secret(256, "user.note", b"abcdefgh", b"abcdefgh", 0)

@@ -37,7 +37,7 @@ def modified(image, path):
     return re.search(rb"mtime: (\S+)", debugfs(image, [f"stat {path}"]))[1]
 
 
-print("A: one form is the same, and one differs in its last byte")
+print("One form is the same, and one differs in its last byte")
 make_forms()
 assert "renamed /forms/a.from-second.pdf" in merged_lines(7, 12)
 blocks, inodes = free_space()
@@ -47,7 +47,7 @@ assert merged_lines(6, 9, FLAG) == ["merged /", "merged /forms", "duplicate /for
 assert free_space() == [blocks + 3, inodes + 1]
 assert cat("/forms/a.pdf") == FORM and cat("/forms/b.from-second.pdf") == FORM[:-1] + b"2"
 
-print("B: the first's file stays, whatever --keep-name says")
+print("The first's file stays, whatever --keep-name says")
 for policy in ["second", "newer"]:
     make_forms()
     was = modified("a.img", "/forms/a.pdf")
@@ -56,7 +56,7 @@ for policy in ["second", "newer"]:
         "duplicate /forms/a.pdf", "renamed /forms/b.from-first.pdf"]
     assert modified("joined.img", "/forms/a.pdf") == was
 
-print("C: owners, permissions, attributes and symbolic links")
+print("Owners, permissions, attributes and symbolic links")
 same = {f"/{name}": FORM for name in "pqrs"}
 make_volume("a.img", EXT4, same,
             ["sif /p uid 700", "sif /q uid 500", "sif /r mode 0100644", "symlink /t p"])
@@ -65,7 +65,7 @@ make_volume("b.img", EXT4, same, ["sif /p uid 500", "sif /q uid 500", "sif /r mo
 assert merged_lines(11, 21, FLAG) == ["merged /", "merged /lost+found", "duplicate /p",
                                       *(f"renamed /{name}.from-second" for name in "qrst")]
 
-print("D: zeros and a hole, empty files, and the same bytes at different paths")
+print("Zeros and a hole, empty files, and the same bytes at different paths")
 # debugfs would leave a hole for zeros, so they're put in afterward.
 make_volume("a.img", "-t ext2", {"/z": b"x" * 8192, "/e": b"", "/one": b"sample"},
             ["zap_block -f /z 0", "zap_block -f /z 1"])
@@ -94,5 +94,5 @@ for image, last in [("a.img", b"1"), ("b.img", b"2")]:
     block = int(debugfs(image, [f"bmap -a /differs {(8 << 28) - 1}"], writes=True).split()[-1])
     debugfs(image, [f"zap_block -o 4095 -l 1 -p {last[0]} {block}"], writes=True)
 debugfs("b.img", ["fallocate /same 1 99"], writes=True)
-assert merged_lines(5, 5, FLAG) == ["merged /", "renamed /differs.from-second", "merged /lost+found",
-                                    "duplicate /same"]
+assert merged_lines(5, 5, FLAG) == ["merged /", "renamed /differs.from-second",
+                                    "merged /lost+found", "duplicate /same"]

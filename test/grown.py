@@ -21,7 +21,7 @@ debugfs("joined.img", ["write /dev/null big", f"fallocate big 0 {900 * 256 - 1}"
                        f"sif big size {900 * M}"], writes=True)
 resize("joined.img", "2G")
 
-print("A: two empty volumes")
+print("Two empty volumes")
 for size in ["700M", "4G"]:
     join_empty_volumes("-t ext3", "256M", "-t ext3", "384M")
     assert backup_groups("joined.img")

@@ -48,8 +48,8 @@ def write_owners(extra=""):
     write("owners", (users + groups + extra).encode())
 
 
-def plan(*options):
-    return run(PROGRAM, "plan", "a.img", "b.img", "--owners", "owners", *options)
+def plan(*options, codes=(0,)):
+    return run(PROGRAM, "plan", "a.img", "b.img", "--owners", "owners", *options, codes=codes)
 
 
 def merge(*options, codes=(0,)):
@@ -124,19 +124,36 @@ def features(image):
     return set(field(image, "Filesystem features").split())
 
 
-def expect_unsound(device, *words, options=()):
-    """Each command has to refuse the device, advise e2fsck and write nothing."""
+def refusals(blamed, pair, viewed, options=()):
+    """Each command has to refuse, name the `blamed` device and change nothing.
+
+    `plan` and `merge` are given the `pair` and the options, and `list` and `cat` are given the
+    `viewed` devices. Returns the reason that each one gives.
+    """
     write("report", b"older")
-    before = read("a.img"), read("b.img"), read("report")
-    for done in [run(PROGRAM, "plan", "a.img", "b.img", "--owners", "owners", *options, codes=(1,)),
-                 merge(*options, codes=(1,)),
-                 run(PROGRAM, "list", device, codes=(1,)),
-                 run(PROGRAM, "cat", "/x", device, codes=(1,))]:
-        said = done.stderr.decode()
-        assert said.startswith(f"volmerge: {device}: ") and "e2fsck" in said, said
-        assert all(part in said for part in words), said
-        assert done.stdout == b""
-    assert (read("a.img"), read("b.img"), read("report")) == before
+    before = [read(path) for path in [*pair, "report"]]
+    merging = [*pair, "--owners", "owners", *options]
+    reasons = []
+    for command in [["plan", *merging], ["merge", *merging, "--report", "report"],
+                    ["list", *viewed], ["cat", "/x", *viewed]]:
+        done = run(PROGRAM, *command, codes=(1,))
+        start, said = f"volmerge: {blamed}: ", done.stderr.decode()
+        assert said.startswith(start) and done.stdout == b"", done
+        reasons.append(said[len(start):])
+    assert [read(path) for path in [*pair, "report"]] == before
+    return reasons
+
+
+def expect_unsound(device, *words, options=()):
+    """The device is a.img or b.img. Each command has to give these words, and advise e2fsck."""
+    for reason in refusals(device, ["a.img", "b.img"], [device], options):
+        assert all(part in reason for part in [*words, "e2fsck"]), reason
+
+
+def expect_crossed(second):
+    """Each command has to say that this isn't a.img's second device, and not call it damage."""
+    for reason in refusals(second, ["a.img", second], ["a.img", second]):
+        assert reason.startswith("it doesn't belong") and "e2fsck" not in reason, reason
 
 
 def resize(image, *sizes, options=()):

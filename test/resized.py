@@ -4,7 +4,6 @@ import random
 from images import *
 
 M = 1 << 20
-OWNERS = ["--owners", "owners"]
 write_owners()
 
 
@@ -17,15 +16,11 @@ def make_joined(text, options, size=64 * M):
     concatenate()
 
 
-def refusal(*arguments):
-    return run(PROGRAM, *arguments, codes=(1,)).stderr.decode()
-
-
 def expect_done(text):
     before = read("a.img"), read("b.img"), read("report")
     assert run(PROGRAM, "cat", "/x", "a.img", "b.img").stdout == text
     assert merge().stderr == b"these volumes were already joined\n"
-    assert "has already been run" in refusal("plan", "a.img", "b.img", *OWNERS)
+    assert b"has already been run" in plan(codes=(1,)).stderr
     assert (read("a.img"), read("b.img"), read("report")) == before
 
 
@@ -35,11 +30,7 @@ def expect_size_kept(size, change):
     os.truncate("a.img", size)
 
 
-def expect_crossed(second):
-    assert refusal("list", "a.img", second).startswith(f"volmerge: {second}: it doesn't belong")
-
-
-print("D: two pairs that are shrunk or grown, and split again")
+print("Two pairs that are shrunk or grown, and split again")
 for size in ["100M", "200M"]:
     for text, second in [(b"theirs", "d.img"), (b"ours", "b.img")]:
         make_joined(text, "-t ext4")
@@ -72,7 +63,7 @@ expect_done(b"ours")
 
 
 def add_second_backup():
-    """Earlier builds put one in the last group that had room, and resize2fs moves it."""
+    """Past builds put one in the last group that had room, and resize2fs moves it."""
     blocks = int(field("joined.img", "Block count"))
     last = (blocks - 2) // int(field("joined.img", "Blocks per group"))
     debugfs("joined.img", [f"ssv backup_bgs[1] {last}"], writes=True)
@@ -83,14 +74,14 @@ def marker_at():
     return block * int(field("joined.img", "Block size"))
 
 
-print("D: resizes that move the second's marker, or would have on a volume joined earlier")
-for block, sizes, is_earlier in [(4096, ["48M", "200M"], False), (1024, ["70M"], False),
-                                 (1024, ["70M"], True)]:
+print("Resizes that move the second's marker, or would if there were two backups")
+for block, sizes, has_two_backups in [(4096, ["48M", "200M"], False), (1024, ["70M"], False),
+                                      (1024, ["70M"], True)]:
     make_joined(b"ours", f"-t ext4 -b {block}")
-    if is_earlier:
+    if has_two_backups:
         add_second_backup()
     resize("joined.img", *sizes)
-    assert (marker_at() < 64 * M) == (is_earlier or block == 4096)
+    assert (marker_at() < 64 * M) == (has_two_backups or block == 4096)
     assert b"\t/x\n" in run(PROGRAM, "list", "joined.img").stdout
     run("cp", "joined.img", "whole.img")
     split(64 * M)

@@ -1,5 +1,5 @@
 #!/bin/sh
-# Reads a volume that mke2fs made, with the built program.
+# Lists a volume that mke2fs made, and prints a long file and one with holes.
 set -eu
 PATH=$PATH:/usr/sbin:/sbin
 command -v mke2fs > /dev/null || { echo "e2fsprogs isn't installed" > "$SKIP_FILE"; exit 0; }
