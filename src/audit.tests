@@ -1,9 +1,8 @@
-import io
 import system { FakeDisk }
 import ./duplicates { Duplicates }
 import ./ext/folder { Folder }
 import ./planning
-import ./samples { Item, Shape, access_list, file, image, user_attribute }
+import ./samples { Item, Shape, access_list, file, image, pair_of, user_attribute }
 
 with Fs, Disk, FileInfo, FileControl = FakeDisk.new()
 
@@ -14,17 +13,13 @@ fn findings_of(
   spoil: fn(edit Patch, edit List<Change>),
   dropped: Duplicates = Duplicates {},
 ) -> Text {
-  io.save("a", ours)
-  io.save("b", theirs)
-  opened = devices.open(["a", "b"], :look)
-  first = volume.read(opened.only(0))
-  second = volume.read(opened.only(1))
-  table = owners.parse("user 0 5\ngroup 0 6\nuser 1 72\nuser 2 71\ngroup 1 73")
-  job = Job { first, second, owners: table, policy: :first, duplicates: dropped }
+  pair = pair_of(ours, theirs, "user 0 5\ngroup 0 6\nuser 1 72\nuser 2 71\ngroup 1 73")
+  var job = pair.job()
+  job.duplicates = dropped
   var joined = joining.join(job)
-  var planned = planning.plan(job, joined, opened)
+  var planned = planning.plan(job, joined, pair.devices)
   spoil(edit planned, edit joined.changes)
-  match check(job, joined.changes, planned, opened) {
+  match check(job, joined.changes, planned, pair.devices) {
     :sound(_) => "none"
     :unsound(message) => message
   }

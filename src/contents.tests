@@ -1,23 +1,21 @@
-import io
 import system { FakeDisk }
 import ./browse
-import ./samples { Item, Shape, file, image }
+import ./samples { Item, Shape, file, image, pair_of }
 
 with Fs, Disk, FileInfo, FileControl = FakeDisk.new()
 
+// Returns the volume's first file, and what `cat` prints of it.
+fn first_file(view: View, source: Volume) -> (Contents, List<u8>) {
+  var printed = List<u8>()
+  browse.read_contents(view, source, source.files[11], piece => printed.extend(piece))
+  (of(view, source, source.files[11]), printed)
+}
+
 // Compares the first file of each image. It has to agree with what `cat` prints of them.
 fn compare(first_image: [u8], second_image: [u8]) -> Bool {
-  io.save("a", first_image)
-  io.save("b", second_image)
-  pair = devices.open(["a", "b"], :look)
-  first = volume.read(pair.only(0))
-  second = volume.read(pair.only(1))
-  var printed = List<u8>(), printed_too = List<u8>()
-  browse.read_contents(pair.only(0), first, first.files[11], piece => printed.extend(piece))
-  browse.read_contents(pair.only(1), second, second.files[11], piece => printed_too.extend(piece))
-
-  ours = of(pair.only(0), first, first.files[11])
-  theirs = of(pair.only(1), second, second.files[11])
+  pair = pair_of(first_image, second_image)
+  (ours, printed) = first_file(pair.devices.only(0), pair.first)
+  (theirs, printed_too) = first_file(pair.devices.only(1), pair.second)
   expect are_same(ours, theirs) == (printed == printed_too)
   expect are_same(theirs, ours) == (printed == printed_too)
   are_same(ours, theirs)

@@ -1,16 +1,14 @@
-import io
 import system { FakeDisk }
-import ./samples { Attribute, Item, Shape, access_list, file, image, user_attribute }
+import ./samples { Attribute, Item, Shape, access_list, file, image, pair_of, user_attribute }
 
 with Fs, Disk, FileInfo, FileControl = FakeDisk.new()
 
 // Each volume's items get inodes from 11 up.
 fn find_among(ours: [Item], theirs: [Item]) -> Duplicates {
-  io.save("a", image(ours, Shape { inode_size: 256 }))
-  io.save("b", image(theirs, Shape { inode_size: 256 }.as_ext4()))
-  pair = devices.open(["a", "b"], :look)
-  table = owners.parse("user 0 0\ngroup 0 0\nuser 5 6\nuser 6 7\ngroup 6 7")
-  find(volume.read(pair.only(0)), volume.read(pair.only(1)), table, pair)
+  shape = Shape { inode_size: 256 }
+  table = "user 0 0\ngroup 0 0\nuser 5 6\nuser 6 7\ngroup 6 7"
+  pair = pair_of(image(ours, shape), image(theirs, shape.as_ext4()), table)
+  find(pair.first, pair.second, pair.table, pair.devices)
 }
 
 fn is_duplicate(ours: Item, theirs: Item) -> Bool {

@@ -1,23 +1,14 @@
-import io
 import system { FakeDisk }
-import ./duplicates
-import ./owners
-import ./samples { Item, file, image }
+import ./samples { Item, file, image, pair_of }
 
 with Fs, Disk, FileInfo, FileControl = FakeDisk.new()
 
 fn link(path: Str, target: Str) -> Item { Item { path, content: :symlink(target) } }
 
 fn redirected_paths(ours: [Item], theirs: [Item], drops_duplicates: Bool = false) -> List<Text> {
-  io.save("a", image(ours))
-  io.save("b", image(theirs))
-  pair = devices.open(["a", "b"], :look)
-  first = volume.read(pair.only(0))
-  second = volume.read(pair.only(1))
-  table = owners.parse("user 0 0\ngroup 0 0")
-  var job = Job { first, second, owners: table, policy: :first }
-  if drops_duplicates { job.duplicates = duplicates.find(first, second, table, pair) }
-  redirected(job, joining.join(job), pair).map(change => paths.escaped(change.to))
+  pair = pair_of(image(ours), image(theirs))
+  job = pair.job(drops_duplicates)
+  redirected(job, joining.join(job), pair.devices).map(change => paths.escaped(change.to))
 }
 
 test "a link to a name that gave way is reported, however it gets there" {

@@ -3,9 +3,7 @@ import server/scenarios {
   CommandResult, check_concurrent, power_loss, read_file, read_file_bytes, run_command, write_file,
 }
 import sim
-import ./samples { Item, Shape, file, image }
-
-const long_text: Text = List.filled_by(3000, i => "{i} ").join("")
+import ./samples { Item, Shape, file, image, long_text }
 
 fn first_image() -> List<u8> {
   image([

@@ -3,11 +3,9 @@ import io
 import system { FakeDisk }
 import ./browse
 import ./paths
-import ./samples { Item, Shape, access_list, file, image, volume_of }
+import ./samples { Item, Shape, access_list, file, image, long_text, volume_of }
 
 with Fs, Disk, FileInfo, FileControl = FakeDisk.new()
-
-const long_text: Text = List.filled_by(3000, i => "{i} ").join("")
 
 fn save_samples(first: Shape = Shape {}, second: Shape = Shape {}) {
   io.save("a", image([file("/d/same", "one"), file("/d/a", long_text)], first))

@@ -12,7 +12,7 @@ import ./merge_journal { TooFewFreeBlocks }
 import ./merging
 import ./owners
 import ./paths
-import ./samples { Item, Shape, access_list, file, image, user_attribute, volume_of }
+import ./samples { Item, Shape, access_list, crowded, file, image, user_attribute, volume_of }
 
 with Fs, Disk, FileInfo, FileControl = FakeDisk.new()
 
@@ -246,22 +246,16 @@ test "a duplicate's data blocks are no room for the merge that drops it" {
   expect_data_untouched("b", nearly_full(3))
 }
 
-// Returns a volume of one group. It has empty files with long names, and one that fills it.
-fn crowded(inodes_per_group: Int, inode_size: Int, names: Int, free_blocks: Int) -> List<u8> {
-  shape = Shape { blocks: 128, blocks_per_group: 128, inodes_per_group, inode_size }
-  named = List.filled_by(names, i => file("/" + "{i}".pad_end(240, 'x'), ""))
-  room = 126 - volume_of(image(named, shape)).used_blocks.count()
-  image(named + [file("/big", "x".repeat((room - free_blocks) * 1024))], shape)
-}
-
 test "freeing space never gets a merge refused" {
   (first_count, second_count) = each((64, 64), (96, 48), (48, 96))
   (first_size, second_size) = each((128, 128), (128, 256), (256, 128))
-  names = each(0, 24)  // These make the root grow.
+
+  // These long names make the root grow.
+  named = List.filled_by(each(0, 24), i => file("/" + "{i}".pad_end(240, 'x'), ""))
   var was_joined = false
   for free in 0..32 {
-    first = crowded(first_count, first_size, names, free)
-    second = crowded(second_count, second_size, names, free)
+    first = crowded(first_count, first_size, named, free)
+    second = crowded(second_count, second_size, named, free)
     _ = merge(first, second, :first) catch failure {
       expect not was_joined
       expect failure is TooFewFreeBlocks(_) | Misfit(:no_room)
@@ -269,7 +263,7 @@ test "freeing space never gets a merge refused" {
     }
 
     was_joined = true
-    expect stored_contents().size == 2 * names + 2
+    expect stored_contents().size == 2 * named.size + 2
   }
 
   expect was_joined

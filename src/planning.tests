@@ -1,9 +1,6 @@
-import io
 import system { FakeDisk }
 import ./browse
-import ./duplicates
-import ./samples { Item, Shape, file, image, user_attribute }
-import ./owners
+import ./samples { Item, Shape, crowded, file, image, long_text, pair_of, user_attribute }
 
 with Fs, Disk, FileInfo, FileControl = FakeDisk.new()
 
@@ -13,27 +10,16 @@ fn planned(
   second_image: [u8],
   drops_duplicates: Bool = false,
 ) -> (Patch, Volume) {
-  io.save("a", first_image)
-  io.save("b", second_image)
-  opened = devices.open(["a", "b"], :look)
-  first = volume.read(opened.only(0))
-  second = volume.read(opened.only(1))
-  table = owners.parse("user 0 5\ngroup 0 6")
-  var job = Job { first, second, owners: table, policy: :first }
-  if drops_duplicates {
-    job.duplicates = duplicates.find(first, second, table, opened)
-  }
-
-  changes = plan(job, joining.join(job), opened)
-  after = volume.read(opened.preview(changes))
+  pair = pair_of(first_image, second_image, "user 0 5\ngroup 0 6")
+  job = pair.job(drops_duplicates)
+  changes = plan(job, joining.join(job), pair.devices)
+  after = volume.read(pair.devices.preview(changes))
   (changes, after)
 }
 
-const long_text: Text = "x".repeat(14 * 1024)
-
 test "the second's addresses are shifted, and the first's are left alone" {
   (changes, after) = planned(image([file("/a", long_text)]), image([file("/b", long_text)]))
-  expect browse.listing(after) == ["file\t0755\t0:0\t14336\t/a", "file\t0755\t5:6\t14336\t/b"]
+  expect browse.listing(after) == ["file\t0755\t0:0\t13890\t/a", "file\t0755\t5:6\t13890\t/b"]
   expect after.files[11].map
     == BlockMap { runs: [Run { position: 0, start: 9, count: 14 }], pointer_blocks: [23] }
   expect after.files[12].map
@@ -146,22 +132,21 @@ test "nor does a journal, whose other blocks stay where they are" {
   }
 }
 
-// Returns a volume of one group, with three files and 7 free blocks.
-fn crowded(inodes_per_group: Int, inode_size: Int) -> List<u8> {
-  text = "x".repeat(114 * 1024 - inodes_per_group * inode_size)
-  shape = Shape { blocks: 128, blocks_per_group: 128, inodes_per_group, inode_size }
-  image([file("/big", text), file("/a", ""), file("/b", "")], shape)
+// Plans for two volumes with three files and 7 free blocks each, given the count and the size of
+// each one's inodes.
+fn planned_crowded(first: (Int, Int), second: (Int, Int)) -> Volume {
+  items = [file("/a", ""), file("/b", "")]
+  planned(crowded(first.0, first.1, items, 7), crowded(second.0, second.1, items, 7)).1
 }
 
 test "crowded volumes with inodes of different sizes leave inodes for new files" {
-  (_, after) = planned(crowded(64, 256), crowded(64, 128))
-  expect after.geometry().inode_count() == 64
+  expect planned_crowded((64, 256), (64, 128)).geometry().inode_count() == 64
 }
 
 test "with groups of one size, no joined inode table is smaller than both volumes' were" {
   (first_count, first_size) = (each(32, 64, 96), each(128, 256, 512))
   (second_count, second_size) = (each(32, 64, 96), each(128, 256, 512))
-  (_, after) = planned(crowded(first_count, first_size), crowded(second_count, second_size))
+  after = planned_crowded((first_count, first_size), (second_count, second_size))
   expect after.geometry().table_blocks() * 1024
     >= min(first_count * first_size, second_count * second_size)
 }

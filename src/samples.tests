@@ -1,6 +1,7 @@
 // Makes small volumes for tests, laid out as mke2fs lays them out. Blocks have 1024 bytes.
 import io
-import ./devices
+import ./devices { Devices }
+import ./duplicates
 import ./ext/attributes
 import ./ext/block_map { Run }
 import ./ext/checksum { Sum }
@@ -10,6 +11,11 @@ import ./ext/group
 import ./ext/inode { Inode, Kind, Owner }
 import ./ext/superblock
 import ./ext/volume { Volume }
+import ./joining { Job }
+import ./owners { Table }
+
+// It takes 14 blocks, so a file that has it needs a pointer block. No two of its blocks are alike.
+pub const long_text: Text = List.filled_by(3000, i => "{i} ").join("")
 
 pub type Content = file(Text) | folder | symlink(Text) | hard_link(Text)
 
@@ -333,4 +339,39 @@ pub fn volume_of(bytes: [u8]) -> Volume {
   io.save("sample", bytes)
   opened = devices.open(["sample"], :look)
   volume.read(opened.joined())
+}
+
+// Returns a volume of one group. After the items it has /big, which leaves this many blocks free.
+pub fn crowded(
+  inodes_per_group: Int,
+  inode_size: Int,
+  items: [Item],
+  free_blocks: Int,
+) -> List<u8> {
+  shape = Shape { blocks: 128, blocks_per_group: 128, inodes_per_group, inode_size }
+  room = 126 - volume_of(image(items, shape)).used_blocks.count()
+  image(items + [file("/big", "x".repeat((room - free_blocks) * 1024))], shape)
+}
+
+// Two devices on the test's disk, the volume that each holds, and a table of the second's owners.
+pub data Pair { devices: Devices, first: Volume, second: Volume, table: Table }
+
+// Saves the images as the devices a and b, and reads them.
+pub fn pair_of(first_image: [u8], second_image: [u8], table: Str = "user 0 0\ngroup 0 0") -> Pair {
+  io.save("a", first_image)
+  io.save("b", second_image)
+  opened = devices.open(["a", "b"], :look)
+  first = volume.read(opened.only(0))
+  second = volume.read(opened.only(1))
+  Pair { devices: opened, first, second, table: owners.parse(table) }
+}
+
+// The first's file keeps any name that both volumes use.
+pub fn Pair.job(self, drops_duplicates: Bool = false) -> Job {
+  var job = Job { first: @first, second: @second, owners: @table, policy: :first }
+  if drops_duplicates {
+    job.duplicates = duplicates.find(@first, @second, @table, @devices)
+  }
+
+  job
 }
