@@ -1,6 +1,7 @@
 import system { FakeDisk }
 import ./duplicates { Duplicates }
 import ./ext/folder { Folder }
+import ./offsets { InodeField }
 import ./planning
 import ./samples { Item, Shape, access_list, file, image, pair_of, user_attribute }
 
@@ -25,7 +26,14 @@ fn findings_of(
   }
 }
 
-// In block 6, the first volume's /a starts at byte 256, and the second's /a and /b follow it.
+// The inode has to be in a block that the plan writes.
+fn set_field(edit planned: Patch, number: Int, field: InodeField, byte: u8) {
+  edit bytes = planned.blocks[offsets.inode_block(number)]
+  bytes.grow_to(1024, 0)
+  bytes[offsets.in_inode_block(number, field)] = byte
+}
+
+// The first volume's /a has inode 11, and the second's /a and /b get 12 and 13.
 fn findings(spoil: fn(edit Patch, edit List<Change>)) -> Text {
   findings_of(image([file("/a", "one")]), image([file("/a", "two"), file("/b", "six")]), spoil)
 }
@@ -50,25 +58,34 @@ test "folders are only merged if they had the same path" {
 }
 
 test "a wrong inode is caught" {
-  expect findings((edit planned, edit _) => planned.blocks[6][384 + 2] = 0)
+  expect findings((edit planned, edit _) => set_field(edit planned, 12, :user, 0))
     == "/a would have the wrong owner, permissions or time"
-  expect findings((edit planned, edit _) => planned.blocks[6][256 + 4] = 2)
+  expect findings((edit planned, edit _) => set_field(edit planned, 11, :size, 2))
     == "/a would have other contents"
-  expect findings((edit planned, edit _) => planned.blocks[6].swap(384 + 40, 512 + 40))
-    == "/a would have other contents"
-  expect findings((edit planned, edit _) => planned.blocks[6][384 + 40] -= 64)
+
+  // The second's /a is in block 73, and its /b is in block 74.
+  swapped = findings((edit planned, edit _) => {
+    set_field(edit planned, 12, :first_address, 74)
+    set_field(edit planned, 13, :first_address, 73)
+  })
+
+  expect swapped == "/a would have other contents"
+  expect findings((edit planned, edit _) => set_field(edit planned, 12, :first_address, 73 - 64))
     == "it's damaged: block 9 is used twice (run e2fsck)"
 }
 
 test "a wrong owner, mode, time or flag is caught, in the root or in either volume's file" {
-  (inode_at, path) = each((128, "/"), (256, "/a"), (512, "/b"))
-  at = inode_at + each(0, 2, 8, 12, 16, 24, 32, 100, 120, 122)
+  (number, path) = each((2, "/"), (11, "/a"), (13, "/b"))
+  field: InodeField = each(
+    :mode, :user, :accessed, :changed, :modified, :group, :flags, :generation, :user_high,
+    :group_high,
+  )
   found = findings((edit planned, edit _) => {
     // The root's block has no other change, so it isn't in the plan.
-    edit inodes =
-      planned.blocks.get_or_insert(if path == "/" { 5 } else { 6 }, Fs.files["a"][5120..6144])
-    inodes.grow_to(1024, 0)
-    inodes[at] ^= 1
+    stored = Fs.files["a"][offsets.inode_table..][..1024]
+    edit bytes = planned.blocks.get_or_insert(offsets.inode_block(number), stored)
+    bytes.grow_to(1024, 0)
+    bytes[offsets.in_inode_block(number, field)] ^= 1
   })
 
   expect found == "{path} would have the wrong owner, permissions or time"
@@ -84,15 +101,14 @@ fn add_to_root(edit planned: Patch, extra: Int) {
 test "an extra name or an extra file is caught" {
   with_name = findings((edit planned, edit _) => {
     add_to_root(edit planned, 13)
-    planned.blocks[6][512 + 26] = 2
+    set_field(edit planned, 13, :links, 2)
   })
 
   with_file = findings((edit planned, edit _) => {
     add_to_root(edit planned, 14)
-    planned.blocks[4][1] |= 0x20
-    planned.blocks[6].grow_to(1024, 0)
-    planned.blocks[6][640 + 1] = 0x80
-    planned.blocks[6][640 + 26] = 1
+    planned.blocks[offsets.inode_bitmap / 1024][1] |= 0x20  // This is inode 14's bit.
+    set_field(edit planned, 14, :kind, 0x80)
+    set_field(edit planned, 14, :links, 1)
   })
 
   expect with_name == "/b would have more or fewer names"
@@ -143,16 +159,20 @@ test "so is a wrong hash" {
 
 test "a reserved block that would count as written is caught" {
   theirs = image([Item { ..file("/r", "secret"), unwritten: [0] }], Shape { has_extents: true })
-  expect findings_of(image([]), theirs, (edit planned, edit _) => planned.blocks[6][256 + 57] = 0)
-    == "/r would have other contents"
+  found = findings_of(image([]), theirs, (edit planned, edit _) => {
+    set_field(edit planned, 11, :first_unwritten_bit, 0)
+  })
+
+  expect found == "/r would have other contents"
 }
 
 test "a feature or a journal that would be lost is caught" {
   theirs = image([], Shape { read_only_features: samples.dir_nlink, journal_blocks: 2 })
-  expect findings_of(image([]), theirs, (edit planned, edit _) => planned.superblock[100] = 0)
+  at = offsets.SuperblockField.read_only_features.at
+  expect findings_of(image([]), theirs, (edit planned, edit _) => planned.superblock[at] = 0)
     == "dir_nlink would be lost"
 
-  header = Fs.files["b"][9 * 1024..][..24]
+  header = Fs.files["b"][offsets.volume_journal_header..][..24]
   expect findings_of(image([]), theirs, (edit planned, edit _) => planned.blocks[73] = copy header)
     == "the journal would be lost"
 }

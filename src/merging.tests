@@ -3,6 +3,7 @@ import io
 import system { FakeDisk }
 import ./browse
 import ./paths
+import ./offsets
 import ./samples { Item, Shape, access_list, file, image, long_text, volume_of }
 
 with Fs, Disk, FileInfo, FileControl = FakeDisk.new()
@@ -56,7 +57,7 @@ fn interrupt(first: Str, second: Str, marked: Str) {
     Disk.power_loss_after = changes_allowed
     merge("./{first}", "./{second}") catch io.Error(_) {}
     Disk.restart(0)
-    if marker.read(Fs.files[marked][1024..2048]) is not none { return }
+    if marker.read(offsets.superblock_of(Fs.files[marked])) is not none { return }
   }
 
   panic("the merge never got that far")
@@ -98,7 +99,7 @@ test "after a power cut, a device that isn't marked is its old volume or starts 
   if is_joined { expect_merged() }
   for device in ["a", "b"] {
     was = volume_of(before[device])
-    is_marked = marker.read(Fs.files[device][1024..2048]) is not none
+    is_marked = marker.read(offsets.superblock_of(Fs.files[device])) is not none
     expect has_same_blocks(device, before[device], was.data_blocks)
     expect is_marked or is_joined or has_same_blocks(device, before[device], was.used_blocks)
   }
@@ -137,9 +138,9 @@ test "with ext4 too, power cuts lose nothing, and leave no superblock with a wro
     merge("a", "b") catch io.Error(_) { expect changes_allowed != last_cut }
     Disk.restart(seed)
     for device in ["a", "b"] {
-      raw = copy Fs.files[device][1024..2048]
+      raw = offsets.superblock_of(Fs.files[device])
       expect not superblock.has_feature(raw, :metadata_csum)
-        or raw.load_le32(1020) == superblock.checksum(raw)
+        or raw.load_le32(offsets.SuperblockField.checksum.at) == superblock.checksum(raw)
     }
   }
 
@@ -154,7 +155,7 @@ test "an unfinished merge isn't finished if a checksum or the volume's journal h
   interrupt("a", "b", marked: "a")
   (at, words) = each(
     (before_merge.files[13].map.pointer_blocks[0] * 1024 + 500, "the wrong checksum"),
-    (9 * 1024 + 31, "to be replayed"),
+    (offsets.volume_journal(:first_change), "to be replayed"),
   )
   Fs.files["a"][at] ^= 1
   before = copy Fs.files
@@ -178,7 +179,7 @@ test "an unfinished merge goes on only with the same devices, in the same order"
 
 test "a damaged journal isn't written" {
   interrupt_merge()
-  note = marker.read(Fs.files["a"][1024..2048]) else panic("there is no marker")
+  note = marker.read(offsets.superblock_of(Fs.files["a"])) else panic("there is no marker")
   Fs.files["a"][note.journal.head * 1024 + 100] ^= 1
   before = copy Fs.files
   expect merge("a", "b") fails Unusable { device: 0, .. }
@@ -202,7 +203,10 @@ fn alter_journal(alter: fn(edit Patch)) {
   old_note = marker.read(first) else panic("there is no marker")
   for side in Side.all {
     note = marker.Marker { ..old_note, side, journal: placed.location() }
-    pair.write(pair.start_of(Int(side)) + 1024, marker.marked(raw_superblock(pair, side), note))
+    pair.write(
+      pair.start_of(Int(side)) + offsets.superblock_start,
+      marker.marked(raw_superblock(pair, side), note),
+    )
   }
 }
 
@@ -228,7 +232,8 @@ test "but not if its patch is over either volume's data" {
 
 test "or if a file has been given one of the patch's blocks since the merge began" {
   interrupt_merge()
-  Fs.files["a"][24 * 1024] = 2  // /d/a's pointer block now leads to the group descriptors.
+  pointer_block = 24
+  Fs.files["a"][offsets.block(pointer_block)] = 2  // /d/a now leads to the group descriptors.
   before = copy Fs.files
   expect merge("a", "b") fails Unusable { reason, .. } and reason.contains("block 2 is used twice")
   expect Fs.files == before
@@ -335,7 +340,7 @@ fn expect_joined_with_damage(message: Str) {
     and found == message
 }
 
-// Each volume's file has the inode at byte 256 of block 6, and the first's stays there.
+// Each volume's file has inode 11, and the first's keeps that number.
 fn interrupt_plain_merge(marked: Str) {
   for (device, id) in [("a", 1), ("b", 2)] {
     io.save("./{device}", image([file("/{device}", long_text)], Shape { id: u8(id) }))
@@ -346,13 +351,14 @@ fn interrupt_plain_merge(marked: Str) {
 
 test "an unfinished merge is finished though a file's size is wrong, and that still shows" {
   interrupt_plain_merge(marked: "a")
-  alter_journal((edit found) => found.blocks[6][256 + 5] ^= 0x20)
+  size_at = offsets.in_inode_block(11, :size_second_byte)
+  alter_journal((edit found) => found.blocks[offsets.inode_block(11)][size_at] ^= 0x20)
   expect_joined_with_damage("inode 11 has the wrong size")
 }
 
 test "so is one that has only marked the second, unless e2fsck can mend the damaged device" {
   interrupt_plain_merge(marked: "b")
-  size_at = 6 * 1024 + 256 + 5
+  size_at = offsets.inode(11, :size_second_byte)
   Fs.files["a"][size_at] ^= 0x20
   expect merge("a", "b") fails Unusable { device: 0, reason }
     and reason == "it's damaged: inode 11 has the wrong size (run e2fsck)"

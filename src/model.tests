@@ -12,6 +12,7 @@ import ./merge_journal { TooFewFreeBlocks }
 import ./merging
 import ./owners
 import ./paths
+import ./offsets
 import ./samples { Item, Shape, access_list, crowded, file, image, user_attribute, volume_of }
 
 with Fs, Disk, FileInfo, FileControl = FakeDisk.new()
@@ -269,16 +270,16 @@ test "freeing space never gets a merge refused" {
   expect was_joined
 }
 
-// The superblock, the descriptor, the bitmaps, the inodes in use, the pointers and the folders
+// Where each part of the next test's sample starts, and how many of its bytes mean something
 const bookkeeping: List<(Int, Int)> = [
-  (1024, 240),
-  (2048, 32),
-  (3072, 8),
-  (4096, 4),
-  (5120, 1920),
-  (23 * 1024, 12),
-  (24 * 1024, 64),
-  (25 * 1024, 64),
+  (offsets.superblock_start, 240),
+  (offsets.descriptors, 32),
+  (offsets.block_bitmap, 8),
+  (offsets.inode_bitmap, 4),
+  (offsets.inode_table, 1920),
+  (offsets.block(23), 12),  // /d/long's pointers
+  (offsets.block(24), 64),  // The root
+  (offsets.block(25), 64),  // /d
 ]
 
 test "a volume with a damaged byte is refused, or else merged soundly" (
@@ -307,7 +308,11 @@ test "a volume with a damaged byte is refused, or else merged soundly" (
   expect_data_untouched("b", second)
 }
 
-// /a's inode is at byte 7680, and its attribute block is block 13.
+// These are /a's inode, the start of its attribute block, and the values at that block's end.
+const large_inode_at = offsets.inode_table + 10 * 256
+const attribute_block_at = offsets.block(13)
+const values_at = offsets.block(14) - 20
+
 fn with_attributes() -> List<u8> {
   both = [access_list([(0, 4)], []), user_attribute("x", "text")]
   image([Item { ..file("/a", ""), in_inode: both, in_block: both }], Shape { inode_size: 256 })
@@ -316,7 +321,7 @@ fn with_attributes() -> List<u8> {
 // The audit panics if it finds fault, so this also shows that it passes all that the reader does.
 test "so is one with any bit changed in an inode or its attributes" {
   sound = with_attributes()
-  (start, size) = each((7680, 256), (13 * 1024, 76), (14 * 1024 - 20, 20))
+  (start, size) = each((large_inode_at, 256), (attribute_block_at, 76), (values_at, 20))
   bit = u8(1) << each(0..8)
   var merged = 0
   for at in start..start + size {
@@ -334,23 +339,22 @@ test "so is one with any bit changed in an inode or its attributes" {
     expect now.other_attributes(now.files[11].inode) == was.other_attributes(was.files[11].inode)
   }
 
-  // The last part is the block's values, and their hashes show every change.
-  if start == 14 * 1024 - 20 { expect merged == 0 } else { expect 0 < merged < size }
+  // The values' hashes show every change to them.
+  if start == values_at { expect merged == 0 } else { expect 0 < merged < size }
 }
 
 test "with checksums, a change to any byte of the bookkeeping is refused before any write" {
   item = Item { ..file("/d/long", "x".repeat(5 * 1024)), in_block: [user_attribute("x", "text")] }
   sound = image([item], Shape {}.as_ext4())
   found = volume_of(sound)
-  inodes = 5 * 1024
   (start, size) = each(
-    (1024, 1024),
-    (2048, 32),
-    (3 * 1024, 8),
-    (4 * 1024, 4),
-    (inodes + 128, 128),       // The root
-    (inodes + 7 * 128, 128),   // The journal
-    (inodes + 10 * 128, 256),  // /d and /d/long
+    (offsets.superblock_start, 1024),
+    (offsets.descriptors, 32),
+    (offsets.block_bitmap, 8),
+    (offsets.inode_bitmap, 4),
+    (offsets.inode_start(2), 128),   // The root
+    (offsets.inode_start(8), 128),   // The journal
+    (offsets.inode_start(11), 256),  // /d and /d/long
     (found.attribute_blocks.keys()[0] * 1024, 1024),
     (found.files[12].map.pointer_blocks[0] * 1024, 1024),
     (found.files[11].map.runs[0].start * 1024, 1024),

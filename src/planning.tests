@@ -1,5 +1,6 @@
 import system { FakeDisk }
 import ./browse
+import ./offsets
 import ./samples { Item, Shape, crowded, file, image, long_text, pair_of, user_attribute }
 
 with Fs, Disk, FileInfo, FileControl = FakeDisk.new()
@@ -83,10 +84,10 @@ test "unless either volume has dir_nlink" {
 
 test "a field that meant nothing doesn't change a file's charge once there's huge_file" {
   var plain = image([file("/a", "one")])
-  plain[5 * 1024 + 10 * 128 + each(34, 116)] = 4
+  plain[offsets.inode(11, each(:huge_flag, :sectors_high))] = 4
   huge = image([], Shape { read_only_features: samples.huge_file })
   (first, second) = each((plain, huge), (huge, plain))
-  expect planned(first, second).1.files[11].inode.raw.load_le32(28) == 2
+  expect planned(first, second).1.files[11].inode.raw.load_le32(offsets.InodeField.sectors.at) == 2
 }
 
 test "the first device has to end at the end of a block" {

@@ -1,4 +1,5 @@
 import system { FakeDisk }
+import ../offsets
 import ../samples { Item, Shape, file, image, volume_of }
 import ./fault { Fault }
 
@@ -15,7 +16,9 @@ fn sample() -> List<u8> {
   ])
 }
 
-fn inode_at(number: Int) -> Int { 5 * 1024 + (number - 1) * 128 }
+const pointers_at = offsets.block(23)    // These are /d/long's.
+const subfolder_at = offsets.block(26)   // This is /d.
+const long_entry_at = subfolder_at + 24  // It comes after those for . and ..
 
 test "data blocks are told apart from bookkeeping" {
   found = volume_of(sample())
@@ -34,19 +37,19 @@ test "a volume may have several groups" {
 
 test "bookkeeping that disagrees with itself is refused" {
   (at, byte, message) = each(
-    (inode_at(13) + 40, 9, "block 9 is used twice"),
-    (inode_at(13) + 40, 5, "block 5 is used twice"),
-    (inode_at(13) + 40, 64, "block 64 is out of range"),
-    (23 * 1024, 23, "block 23 is used twice"),
-    (inode_at(13) + 28, 4, "inode 13 has the wrong size"),
-    (inode_at(13) + 26, 1, "inode 13 has the wrong count of links"),
-    (inode_at(13) + 1, 0xf1, "inode 13 is of no known kind"),
-    (3 * 1024 + 1, 0, "the bitmaps of group 0 don't match what's in use"),
-    (4 * 1024 + 3, 1, "the bitmaps of group 0 don't match what's in use"),
-    (26 * 1024 + 24, 20, "inode 20 has a name, but isn't in use"),
-    (26 * 1024 + 24, 2, "the folder with inode 2 is in two places"),
-    (26 * 1024 + 24, 0, "inode 12 has the wrong count of links"),
-    (26 * 1024, 12, "the folder with inode 11 can't be read"),
+    (offsets.inode(13, :first_address), 9, "block 9 is used twice"),
+    (offsets.inode(13, :first_address), 5, "block 5 is used twice"),
+    (offsets.inode(13, :first_address), 64, "block 64 is out of range"),
+    (pointers_at, 23, "block 23 is used twice"),
+    (offsets.inode(13, :sectors), 4, "inode 13 has the wrong size"),
+    (offsets.inode(13, :links), 1, "inode 13 has the wrong count of links"),
+    (offsets.inode(13, :kind), 0xf1, "inode 13 is of no known kind"),
+    (offsets.block_bitmap + 1, 0, "the bitmaps of group 0 don't match what's in use"),
+    (offsets.inode_bitmap + 3, 1, "the bitmaps of group 0 don't match what's in use"),
+    (long_entry_at, 20, "inode 20 has a name, but isn't in use"),
+    (long_entry_at, 2, "the folder with inode 2 is in two places"),
+    (long_entry_at, 0, "inode 12 has the wrong count of links"),
+    (subfolder_at, 12, "the folder with inode 11 can't be read"),
   )
   var bytes = sample()
   bytes[at] = u8(byte)
@@ -70,14 +73,18 @@ test "a journal is bookkeeping, and no file" {
 test "a journal that isn't empty and sound is refused" {
   unreadable = Fault.damaged("its journal can't be read")
   (at, byte, expected) = each(
-    (9 * 1024 + 31, 1, Fault.not_replayed),
-    (9 * 1024 + 35, 5, Fault.damaged("its journal has recorded an error")),
-    (9 * 1024 + 43, 0x10, Fault.wrong_checksum("its journal")),
-    (9 * 1024 + 43, 0x40, Fault.unsupported("a journal with an unknown feature")),
-    (9 * 1024, 0, unreadable),
-    (9 * 1024 + 19, 5, unreadable),
-    (inode_at(8) + 5, 0, unreadable),
-    (inode_at(8) + 26, 0, unreadable),
+    (offsets.volume_journal(:first_change), 1, Fault.not_replayed),
+    (offsets.volume_journal(:error), 5, Fault.damaged("its journal has recorded an error")),
+    (offsets.volume_journal(:features), 0x10, Fault.wrong_checksum("its journal")),
+    (
+      offsets.volume_journal(:features),
+      0x40,
+      Fault.unsupported("a journal with an unknown feature"),
+    ),
+    (offsets.volume_journal_header, 0, unreadable),
+    (offsets.volume_journal(:block_count), 5, unreadable),
+    (offsets.inode(8, :size_second_byte), 0, unreadable),
+    (offsets.inode(8, :links), 0, unreadable),
   )
   var bytes = with_journal()
   bytes[at] = u8(byte)
@@ -87,7 +94,7 @@ test "a journal that isn't empty and sound is refused" {
 test "a small folder may only leave its links uncounted with dir_nlink and an index" {
   (read_only_features, flags) = (each(0, samples.dir_nlink), each(u32(0), 0x1000))
   var bytes = image([Item { path: "/d", content: :folder, flags }], Shape { read_only_features })
-  bytes[inode_at(11) + 26] = 1
+  bytes[offsets.inode(11, :links)] = 1
   if read_only_features != 0 and flags != 0 {
     expect volume_of(bytes).tree.size == 2
   } else {

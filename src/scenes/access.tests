@@ -1,6 +1,7 @@
 // A merge that would change who can open a folder needs --accept-access-changes.
 import server/scenarios { CommandResult, read_file, run_command, write_file }
 import ../main { bytes_of, merge_command, refusal, with_tool }
+import ../offsets
 import ../samples { Item, file, image }
 
 with scenarios
@@ -63,9 +64,9 @@ test "any other refusal comes before the question about access" {
 test "a rerun only asks about access again if it has to begin afresh" {
   with_tool(() => {
     write_differing(["/hr"])
-    old_superblock = copy bytes_of("a")[1024..2048]
+    old_superblock = offsets.superblock_of(bytes_of("a"))
     simulate(() => { _ = run_command(accepting) })
-    if bytes_of("a")[1024..2048] == old_superblock {
+    if offsets.superblock_of(bytes_of("a")) == old_superblock {
       expect run_command(merge_command) == refusal("{asking} 1 folder: /hr")
     } else {
       expect run_command(merge_command).exit_code == 0

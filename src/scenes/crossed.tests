@@ -3,6 +3,7 @@ import server/scenarios { CommandResult, run_command, write_file }
 import ../main {
   bytes_of, expect_all_refuse, join, not_belonging, refusal, second_image, with_tool,
 }
+import ../offsets
 import ../samples { Item, Shape, file, image, long_text }
 
 with scenarios
@@ -61,7 +62,7 @@ test "a joined first device is refused with a device that was never a second" {
         image([], Shape { id: 3, blocks: 20 }),
         image([], Shape { id: 3, blocks: 200 }),
         bytes_of("a"),
-        List.filled(64 * 1024, u8(0)),
+        List.filled(offsets.device_size, u8(0)),
         List.filled(3, u8(0)),
         List<u8>(),
       ),
@@ -73,7 +74,8 @@ test "a joined first device is refused with a device that was never a second" {
 test "a copy of the second from when it had only been marked doesn't belong" {
   with_tool(() => {
     join("a", "b")
-    write_file("d", bytes_of("b")[..2048] + second_image()[2048..])
+    end = offsets.superblock_end
+    write_file("d", bytes_of("b")[..end] + second_image()[end..])
     expect_all_refuse("a", "d", "d: {not_belonging}")
   })
 }
@@ -81,7 +83,7 @@ test "a copy of the second from when it had only been marked doesn't belong" {
 test "the wrong second is named even if the first wasn't unmounted cleanly" {
   with_tool(() => {
     join("a", "b")
-    scenarios.main_host().edit_disk(disk => disk.files["a"][1024 + 58] = 0)
+    scenarios.main_host().edit_disk(disk => disk.files["a"][offsets.superblock(:state)] = 0)
     write_file("d", second_image())
     expect_all_refuse("a", "d", "d: {not_belonging}")
   })
@@ -103,7 +105,8 @@ test "the right devices can be copied, put in one image or split elsewhere" {
   with_tool(() => {
     join("a", "b")
     whole = bytes_of("a") + bytes_of("b")
-    at = each(100, 15_000, 64 * 1024, 65 * 1024 + 150, 100_000, whole.size)
+    inside_marker = offsets.device_size + offsets.superblock(:marker) + 14
+    at = each(100, 15_000, offsets.device_size, inside_marker, 100_000, whole.size)
     write_file("head", whole[..at])
     write_file("tail", whole[at..])
     expect run_command("cat /scans/long head tail") == CommandResult { stdout: long_text }

@@ -7,6 +7,7 @@ import ../main {
   expect_joined, expect_untouched, expected_report, first_image, merge_command, refusal,
   second_image, with_tool,
 }
+import ../offsets
 
 with scenarios
 
@@ -58,6 +59,8 @@ test "two commands at once act as if one ran after the other" (other: Concurrent
   with_tool(() => check_concurrent(merge_command, other.arguments, busy: ["busy"]))
 }
 
+const pointer_block_at = offsets.block(24)  // This is that of the long file on either volume.
+
 // Merges while a program that ignores locks changes one byte, before this file operation of the
 // merge. Also returns whether the merge got that far.
 fn merge_with_change(operation: Size, device: Str, at: Size) -> (CommandResult, Bool) {
@@ -73,8 +76,7 @@ fn merge_with_change(operation: Size, device: Str, at: Size) -> (CommandResult, 
 
 test "a device that changes after it's been read is named" {
   with_tool(() => {
-    // This is /docs/long's pointer block.
-    (merged, _) = merge_with_change(21, "a", 24 * 1024)
+    (merged, _) = merge_with_change(21, "a", pointer_block_at)
     expect merged == refusal("a: it changed while it was being read (is it mounted?)")
   })
 }
@@ -83,9 +85,8 @@ test "whenever either device changes, a merge succeeds or names it and writes no
   with_tool(() => {
     operation = each(1..=100)
     (device, other) = each(("a", "b"), ("b", "a"))
-
-    // A bitmap, an unused inode's count of links, and a pointer block
-    at = each(3 * 1024, 8 * 1024 + 26, 24 * 1024)
+    unused_inode = 25
+    at = each(offsets.block_bitmap, offsets.inode(unused_inode, :links), pointer_block_at)
     untouched = read_file_bytes(other)
     var changed = read_file_bytes(device) else panic("with_tool wrote it")
     changed[at] ^= 1

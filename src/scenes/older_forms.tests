@@ -4,15 +4,21 @@ import ../main {
   bytes_of, expect_all_refuse, expect_joined, join, merge_command, not_belonging, refusal,
   second_image, with_tool,
 }
+import ../offsets
 import ../samples { Shape, file, image }
 
 with scenarios
+
+const marker_inode = 5
 
 test "an ext2-only volume's seam is found, until a later merge replaces it" {
   with_tool(() => {
     join("a", "b")
     var first = bytes_of("a")
-    for i in 0..24 { first.swap(1024 + 268 + i, 1024 + 996 + i) }
+    for i in 0..offsets.seam_size {
+      first.swap(offsets.superblock(:ext2_only_seam) + i, offsets.superblock(:seam) + i)
+    }
+
     write_file("a", first)
     expect_joined()
     write_file("d", second_image())
@@ -30,13 +36,17 @@ test "an ext2-only volume's seam is found, until a later merge replaces it" {
 fn join_seamless(first: Str, second: Str) {
   join(first, second)
   var whole = bytes_of(first) + bytes_of(second)
-  for (at, size) in [(1024 + 996, 24), (65 * 1024 + 180, 8), (5 * 1024 + 4 * 128, 128)] {
+  for (at, size) in [
+    (offsets.superblock(:seam), offsets.seam_size),
+    (offsets.device_size + offsets.superblock(:marker_merge_id), 8),
+    (offsets.inode_start(marker_inode), 128),
+  ] {
     whole[at..at + size].fill(0)
   }
 
-  whole[67 * 1024] ^= 1  // The marker's bit, in the second group's bitmap
-  write_file(first, whole[..64 * 1024])
-  write_file(second, whole[64 * 1024..])
+  whole[offsets.device_size + offsets.block_bitmap] ^= 1  // This frees the marker's block.
+  write_file(first, whole[..offsets.device_size])
+  write_file(second, whole[offsets.device_size..])
 }
 
 test "a seamless pair works, even once its marker is gone" {
@@ -46,7 +56,10 @@ test "a seamless pair works, even once its marker is gone" {
       == CommandResult { stderr: "these volumes were already joined\n" }
     expect_joined()
 
-    scenarios.main_host().edit_disk(disk => disk.files["b"][1024..2048].fill('x'))
+    scenarios.main_host().edit_disk(disk => {
+      disk.files["b"][offsets.superblock_start..offsets.superblock_end].fill('x')
+    })
+
     expect_joined()
   })
 }
@@ -56,11 +69,13 @@ test "a seamless pair's first device is never asked for a size, since that's onl
     join_seamless("a", "b")
     (first_growth, volume_growth) = each((1, 0), (0, 7), (1, 7))
     var first = bytes_of("a") + List.filled(first_growth * 1024, u8(0))
-    first.store_le32(1024 + 4, u32(114 + volume_growth))
-    for block in 114..114 + volume_growth {
+    (joined_blocks, second_group_start) = (114, 65)
+    first.store_le32(offsets.superblock(:block_count), u32(joined_blocks + volume_growth))
+    for block in joined_blocks..joined_blocks + volume_growth {
+      bit = block - second_group_start
       scenarios.main_host().edit_disk(disk => {
         disk.files["b"].grow_by(1024, 0)
-        disk.files["b"][3 * 1024 + (block - 65) / 8] ^= u8(1) << ((block - 65) % 8)
+        disk.files["b"][offsets.block_bitmap + bit / 8] ^= u8(1) << (bit % 8)
       })
     }
 

@@ -4,6 +4,7 @@ import ../main {
   bytes_of, expect_all_refuse, expect_untouched, join, merge_command, refusal, second_image,
   with_tool,
 }
+import ../offsets
 import ../samples { Shape, file, image }
 
 with scenarios
@@ -64,13 +65,19 @@ test "a report that would replace an input is refused before any device is read"
 
 // Only the start of a superblock, which isn't marked clean.
 fn with_features(compatible: u32, incompatible: u32, read_only: u32) -> List<u8> {
-  var bytes = List.filled(2048, u8('.'))
-  bytes[1024..1280].fill(0)
-  for (at, value) in [(56, u32(0xef53)), (76, 1), (84, 11), (88, 256)] {
-    bytes.store_le32(1024 + at, value)
-  }
+  var bytes = List.filled(offsets.superblock_end, u8('.'))
+  bytes[offsets.superblock_start..offsets.superblock_start + 256].fill(0)
+  fields: List<(offsets.SuperblockField, u32)> = [
+    (:magic, 0xef53),
+    (:revision, 1),
+    (:first_inode, 11),
+    (:inode_size, 256),
+    (:compatible_features, compatible),
+    (:incompatible_features, incompatible),
+    (:read_only_features, read_only),
+  ]
 
-  for i, word in [compatible, incompatible, read_only] { bytes.store_le32(1024 + 92 + i * 4, word) }
+  for (field, value) in fields { bytes.store_le32(offsets.superblock(field), value) }
   bytes
 }
 
@@ -92,7 +99,8 @@ test "every command names a feature that isn't supported" {
 test "a feature that isn't supported is named ahead of a wrong second device" {
   with_tool(() => {
     join("a", "b")
-    scenarios.main_host().edit_disk(disk => disk.files["a"][1024 + 101] = 1)
+    quota_byte = offsets.superblock(:read_only_features) + 1
+    scenarios.main_host().edit_disk(disk => disk.files["a"][quota_byte] = 1)
     write_file("d", second_image())
     expect_all_refuse("a", "d", "a: it has the feature quota, which isn't supported")
   })
@@ -101,7 +109,7 @@ test "a feature that isn't supported is named ahead of a wrong second device" {
 test "every command refuses a volume of revision 0" {
   with_tool(() => {
     var first = with_features(0, 0x42, 0)
-    first[1024 + 76] = 0
+    first[offsets.superblock(:revision)] = 0
     write_file("a", first)
     expect_all_refuse("a", "b", "a: it has a revision other than 1, which isn't supported")
   })
@@ -121,7 +129,8 @@ test "every command refuses a journal with changes, even on a joined volume" {
   with_tool(() => {
     write_file("b", image([], Shape { journal_blocks: 4 }))
     join("a", "b")
-    scenarios.main_host().edit_disk(disk => disk.files["b"][9 * 1024 + 31] = 1)
+    scenarios.main_host()
+      .edit_disk(disk => disk.files["b"][offsets.volume_journal(:first_change)] = 1)
     expect_all_refuse("a", "b", "a: {not_replayed}")
   })
 }
