@@ -151,7 +151,7 @@ test "a wrong access control list is caught" {
   expect findings_with(right, rules(wrong)) == "/a would have the wrong owner, permissions or time"
 }
 
-test "so is a wrong hash" {
+test "an attribute's wrong hash is caught" {
   entry = rules([5, 0xa243_551e])  // The size and the hash of user.branch
   expect findings_with(entry, rules([5, 1]))
     == "/a would have a hash that hides damage, or is wrong"
@@ -216,7 +216,7 @@ test "a file that's dropped for one that can't replace it is caught" {
   expect findings_dropping([ours], [their_form()], (edit _, edit _) => {}) == not_duplicate
 }
 
-test "so is a duplicate that's listed wrongly" {
+test "a duplicate that's listed wrongly is caught" {
   ours = [our_form(), Item { ..our_form(), path: "/b" }]
   theirs = [their_form(), Item { path: "/c", content: :hard_link("/a") }]
   expect findings_dropping(ours, theirs, (edit _, edit _) => {}) == "none"

@@ -61,7 +61,7 @@ test "a duplicate leaves the first's file at its path, whatever the policy, and 
   expect report_lines(joined) == ["merged second / /", "duplicate second /a /a"]
 }
 
-test "its other names stay, and clash as any do" {
+test "a duplicate's other names stay, and clash as any do" {
   theirs = [file("/a", ""), Item { path: "/b", content: :hard_link("/a") }]
   joined = join_items([file("/a", ""), file("/b", "other")], theirs, :first, one_duplicate())
   expect ["/a", "/b", "/b.from-second"].map(path => paths.find(joined.tree, path)) == [11, 12, 13]
@@ -85,7 +85,7 @@ fn label(name: Str, value: Str) -> Attribute {
   Attribute { ..user_attribute(name, value), kind: 6 }
 }
 
-test "so is one whose permissions, locks, labels or lists differ, on either volume" {
+test "a merged folder is flagged if its permissions, locks, labels or lists differ" {
   (one, other) = each(
     (plain(), Item { ..plain(), permissions: 0o700 }),
     (plain(), Item { ..plain(), permissions: 0o1755 }),
@@ -102,7 +102,7 @@ test "so is one whose permissions, locks, labels or lists differ, on either volu
   expect listed_as(other, one) == :merged_access_differs
 }
 
-test "other flags don't count" {
+test "a merged folder isn't flagged for inode flags that have nothing to do with access" {
   expect listed_as(plain(), Item { ..plain(), flags: each(0x8, 0x40, 0x80, 0x1000) }) == :merged
 }
 

@@ -51,11 +51,11 @@ test "given room to grow, no table is close behind either superblock" (data: Lis
   }
 }
 
-test "the room is for 32 times as many groups, or else what the first volume had" {
+test "the room to grow is for 32 times as many groups, or else what the first volume had" {
   expect room_to_grow(geometry(256, 32), 2) == 5 and room_to_grow(geometry(256, 32), 257) == 257
 }
 
-test "it gives up rather than use a data block" {
+test "a layout is refused rather than put over a data block" {
   expect lay_out_around([2]) fails Misfit.no_room_for_descriptors
   expect lay_out_around(List.filled_by(63, i => 4 + 4 * i)) fails Misfit.no_room
 }

@@ -18,16 +18,16 @@ test "a link to a name that gave way is reported, however it gets there" {
     == ["/d/theirs"]
 }
 
-test "so is one that led nowhere, and now opens the other volume's file" {
+test "a link that led nowhere is reported if it now opens the other volume's file" {
   expect redirected_paths([link("/ours", "secret")], [file("/secret", "")]) == ["/ours"]
 }
 
-test "a link that moves with its target, or leads nowhere either way, isn't" {
+test "a link that moves with its target, or leads nowhere either way, isn't reported" {
   theirs = [file("/x/a", ""), link("/x/b", "a"), link("/loop", "loop"), link("/lost", "x/c")]
   expect redirected_paths([file("/x", "")], theirs) == []
 }
 
-test "nor is one that led to a duplicate, by any of its names" {
+test "a link that led to a duplicate, by any of its names, isn't reported" {
   ours = [file("/form", "blank"), link("/t", "form")]
   again = Item { path: "/again", content: :hard_link("/form") }
   other_names: List<Item> = each([], [again, link("/u", "again")])
@@ -35,7 +35,7 @@ test "nor is one that led to a duplicate, by any of its names" {
   expect redirected_paths(ours, theirs, drops_duplicates: true) == []
 }
 
-test "unless it now leads to another file, or to none" {
+test "a link that led to a duplicate is reported if it now leads to another file, or to none" {
   ours = [file("/form", "blank"), file("/twin", "blank"), link("/t", each("twin", "nowhere"))]
   theirs = [file("/form", "blank"), link("/t", "form"), link("/v", "t")]
   expect redirected_paths(ours, theirs, drops_duplicates: true) == ["/v"]

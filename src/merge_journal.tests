@@ -31,7 +31,7 @@ test "a damaged journal isn't believed" {
   expect load(opened, journal.location()) is none
 }
 
-test "it says how many blocks it lacks" {
+test "a journal that doesn't fit says how many blocks it needs, and how many there are" {
   expect place(sample(), BitSet.of([2]), 1, 4) fails TooFewFreeBlocks { needed: 3, found: 2 }
 }
 

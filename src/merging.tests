@@ -121,13 +121,13 @@ test "a write or a sync that fails, and then a power cut in the next run, lose n
   expect_merged()
 }
 
-test "those power cuts reach past the last write" {
+test "a merge of the samples ends before the last power cut that the other tests try" {
   save_samples()
   Disk.power_loss_after = 31
   merge("a", "b")
 }
 
-test "with ext4 too, power cuts lose nothing, and leave no superblock with a wrong checksum" {
+test "with ext4, power cuts lose nothing, and leave no superblock with a wrong checksum" {
   (plain, ext4) = (Shape {}, Shape {}.as_ext4())
   (first, second) = each((ext4, ext4), (plain, ext4), (ext4, plain))
   save_samples(first, second)
@@ -177,7 +177,7 @@ test "an unfinished merge goes on only with the same devices, in the same order"
   expect Fs.files == before
 }
 
-test "a damaged journal isn't written" {
+test "an unfinished merge isn't finished from a damaged journal" {
   interrupt_merge()
   note = marker.read(offsets.superblock_of(Fs.files["a"])) else panic("there is no marker")
   Fs.files["a"][note.journal.head * 1024 + 100] ^= 1
@@ -210,14 +210,14 @@ fn alter_journal(alter: fn(edit Patch)) {
   }
 }
 
-test "a journal that's whole is finished from, wherever it is" {
+test "an unfinished merge is finished from a journal that's whole, wherever that is" {
   interrupt_merge()
   alter_journal((edit _) => {})
   merge("a", "b")
   expect_merged()
 }
 
-test "but not if its patch is over either volume's data" {
+test "an unfinished merge isn't finished if its patch is over either volume's data" {
   interrupt_merge()
 
   // These are the first blocks of /d/a and /e/b.
@@ -230,7 +230,7 @@ test "but not if its patch is over either volume's data" {
   expect Fs.files == before
 }
 
-test "or if a file has been given one of the patch's blocks since the merge began" {
+test "an unfinished merge isn't finished if a file has since been given one of its patch's blocks" {
   interrupt_merge()
   pointer_block = 24
   Fs.files["a"][offsets.block(pointer_block)] = 2  // /d/a now leads to the group descriptors.
@@ -333,7 +333,7 @@ test "whichever devices are paired next, success means all their files, and no j
   expect not in_use.is_empty()
 }
 
-// An earlier build would begin a merge of a volume with a damaged file.
+// Past builds would begin a merge of a volume with a damaged file.
 fn expect_joined_with_damage(message: Str) {
   merge("a", "b")
   expect volume_of(Fs.files["a"] + Fs.files["b"]).check_files() fails Fault.damaged(found)
@@ -356,7 +356,7 @@ test "an unfinished merge is finished though a file's size is wrong, and that st
   expect_joined_with_damage("inode 11 has the wrong size")
 }
 
-test "so is one that has only marked the second, unless e2fsck can mend the damaged device" {
+test "with only the second marked, a wrong size stops a merge only if it's on the first device" {
   interrupt_plain_merge(marked: "b")
   size_at = offsets.inode(11, :size_second_byte)
   Fs.files["a"][size_at] ^= 0x20
@@ -379,7 +379,7 @@ fn flip_permission(device: Str) {
   Fs.files[device][at + 6] ^= 4
 }
 
-test "a wrong hash doesn't stop an unfinished merge either, and isn't put right" {
+test "a wrong hash doesn't stop an unfinished merge, and isn't put right" {
   for (device, id) in [("a", 1), ("b", 2)] {
     io.save("./{device}", with_list(u8(id), :file(""), 0))
   }

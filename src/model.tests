@@ -212,7 +212,11 @@ test "a merge matches the model" (ours: DrawnVolume, theirs: DrawnVolume, policy
   expect_as_modeled(ours, theirs, policy, false)
 }
 
-test "so does one that drops duplicates" (ours: DrawnVolume, theirs: DrawnVolume, policy: Policy) {
+test "a merge that drops duplicates matches the model" (
+  ours: DrawnVolume,
+  theirs: DrawnVolume,
+  policy: Policy,
+) {
   // Some of the second's items are the first's, or few would be duplicates.
   items = theirs.items.first_items(3) + ours.items
   expect_as_modeled(ours, DrawnVolume { ..theirs, items }, policy, true)
@@ -319,7 +323,7 @@ fn with_attributes() -> List<u8> {
 }
 
 // The audit panics if it finds fault, so this also shows that it passes all that the reader does.
-test "so is one with any bit changed in an inode or its attributes" {
+test "a volume with any bit changed in an inode or its attributes is refused, or merged soundly" {
   sound = with_attributes()
   (start, size) = each((large_inode_at, 256), (attribute_block_at, 76), (values_at, 20))
   bit = u8(1) << each(0..8)

@@ -70,12 +70,12 @@ test "a merged folder may have 64,998 subfolders, where those in both volumes co
   expect after.tree.size == 1 + 64_998 and after.files[2].inode.links() == 65_000
 }
 
-test "one more subfolder is refused" {
+test "a merged folder with 64,999 subfolders is refused without dir_nlink" {
   first = with_subfolders(0, 32_600)
   expect planned(first, with_subfolders(32_400, 64_999)) fails Misfit.too_many_subfolders
 }
 
-test "unless either volume has dir_nlink" {
+test "a merged folder may have 64,999 subfolders if either volume has dir_nlink" {
   set_time_limit(120s)
   first = with_subfolders(0, 32_600)
   (_, after) = planned(first, with_subfolders(32_400, 64_999, samples.dir_nlink))
@@ -122,7 +122,7 @@ test "however far the descriptors grow, a file stops them and a folder doesn't" 
   }
 }
 
-test "nor does a journal, whose other blocks stay where they are" {
+test "a volume's journal makes way for the descriptors, and its other blocks stay where they are" {
   last_descriptor = each(6, 7, 12, 20, 21)
   after = planned_to_reach(last_descriptor, [], journal_blocks: 14)
   kept = after.journal else panic("the journal is lost")
@@ -178,7 +178,7 @@ test "a duplicate's inode and all of its blocks become free, and its data isn't 
   expect old_data.count() == 14 and old_data.list().all(block => not changes.blocks.has(64 + block))
 }
 
-test "one that has other names keeps its blocks, and counts those names" {
+test "a duplicate that has other names keeps its blocks, and counts those names" {
   others = ["/b", "/d/c"].map(path => Item { path, content: :hard_link("/form") })
   (_, after) = planned(image([our_form()]), image([form()] + others), true)
   expect after.data_blocks.count() == 28

@@ -80,7 +80,7 @@ fn block_with_other(value_at: Int, value_size: Int) -> List<u8> {
   block
 }
 
-test "another attribute is left alone, and may be empty" {
+test "an attribute that isn't an access control list is left alone, and may be empty" {
   (value_at, value) = each((132, "text"), (0, ""), (104, ""))
   var block = block_with_other(value_at, value.size)
   translate_block(edit block, swap_users)

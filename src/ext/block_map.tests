@@ -16,7 +16,7 @@ fn read_back(encoded: Encoded) -> BlockMap {
   })
 }
 
-test "the format, worked by hand" {
+test "a block map is encoded as it was worked out by hand" {
   // With 256 addresses in a block, the second level starts at 268 and the third at 65,804.
   encoded = encode_small([
     Run { position: 11, start: 50, count: 2 },
@@ -32,7 +32,7 @@ test "the format, worked by hand" {
 
 type Hole = Int where 0 <= it <= 70_000
 
-test "reading undoes encoding" (pieces: List<(Hole, u8, u16)>) {
+test "reading a block map undoes encoding it" (pieces: List<(Hole, u8, u16)>) {
   var map = BlockMap {}
   for (hole, count, start) in pieces.first_items(50) {
     position = map.end() + hole

@@ -18,7 +18,7 @@ fn scattered(count: Size) -> List<Run> {
   List.filled_by(count, i => Run { position: 2 * i, start: 20_000 + i, count: 1 })
 }
 
-test "the format, worked by hand" {
+test "extents are encoded as they were worked out by hand" {
   expect encode_small([
     Run { position: 3, start: 50, count: 0x8001 },
     Run { position: 70_000, start: 9, count: 0x8000, is_written: false },
@@ -44,7 +44,7 @@ test "the format, worked by hand" {
   expect encode_small(scattered(85)).slots[..9] == [0x2_f30a, 0x1_0004, 0, 0, 9001, 0, 168, 9002, 0]
 }
 
-test "reading undoes encoding" (pieces: List<(u16, u8, u32, Bool)>) {
+test "reading extents undoes encoding them" (pieces: List<(u16, u8, u32, Bool)>) {
   var map = BlockMap {}
   for (hole, extra, start, is_written) in pieces {
     map.runs.push(Run { position: map.end() + hole, start, count: Int(extra) + 1, is_written })

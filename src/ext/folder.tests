@@ -12,7 +12,7 @@ fn with_names(names: [Str]) -> Folder {
   Folder { parent: 2, entries: Map.of(names, name => (copy name.bytes, 13)) }
 }
 
-test "the format, worked by hand" {
+test "a folder is encoded as it was worked out by hand" {
   expect encode(12, with_names(["hello"]), 1024, _ => :symlink).flatten() == [
     12, 0, 0, 0, 12, 0, 1, 2, '.', 0, 0, 0,
     2, 0, 0, 0, 12, 0, 2, 2, '.', '.', 0, 0,
@@ -20,7 +20,7 @@ test "the format, worked by hand" {
   ]
 }
 
-test "parsing undoes encoding" (name_sizes: List<u8>) {
+test "parsing a folder undoes encoding it" (name_sizes: List<u8>) {
   var folder = Folder { parent: 2 }
   for i, size in name_sizes { folder.entries["{i}".pad_end(size, 'x').bytes] = 20 + i }
   expect parse(12, whole_blocks(folder), 1024) == folder
