@@ -15,8 +15,8 @@ import ./clashes { Side }
 import ./devices { Devices }
 import ./ext/superblock { Block, BlockSize, superblock_at, superblock_size }
 import ./ext/volume { Volume }
-import ./merge_journal { MergeJournal }
 import ./marker { Marker, Raw }
+import ./merge_journal { MergeJournal }
 import ./patch { Patch, tail_size }
 import ./seams
 

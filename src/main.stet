@@ -10,9 +10,9 @@ import ./commit { Transaction }
 import ./devices { Access, Devices, Unusable }
 import ./ext/volume
 import ./joining { Policy }
-import ./merge_journal
 import ./layout
 import ./marker
+import ./merge_journal
 import ./merging { Prepared }
 import ./opening
 import ./owners

@@ -9,9 +9,9 @@ import ./ext/fault { Fault }
 import ./ext/superblock
 import ./ext/volume { Volume }
 import ./joining { Job, Policy }
-import ./merge_journal
 import ./links
 import ./marker { Raw }
+import ./merge_journal
 import ./opening { read_side }
 import ./owners { Table }
 import ./pairing

@@ -10,9 +10,9 @@ import ./joining { Policy }
 import ./layout { Misfit }
 import ./merge_journal { TooFewFreeBlocks }
 import ./merging
+import ./offsets
 import ./owners
 import ./paths
-import ./offsets
 import ./samples { Item, Shape, access_list, crowded, file, image, user_attribute, volume_of }
 
 with Fs, Disk, FileInfo, FileControl = FakeDisk.new()

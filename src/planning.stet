@@ -19,9 +19,9 @@ import ./ext/volume { File, Volume }
 import ./ext/volume_journal
 import ./joined_superblock { Free }
 import ./joining { Job, Joined }
-import ./merge_journal { TooFewFreeBlocks }
 import ./layout { Fit, Layout, Misfit }
 import ./marker
+import ./merge_journal { TooFewFreeBlocks }
 import ./patch { Patch, Tail, tail_size, without_trailing_zeros }
 import ./seams { Seam }
 import ./space { Space, joined_blocks }
