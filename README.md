@@ -1,11 +1,22 @@
 # volmerge
 
-Joins two populated ext2, ext3 or ext4 volumes into one file system, in place. The two devices, which
-are image files, are placed end to end. The second's block addresses are shifted, its files are
-renumbered, and its owners are translated by a table. Folders at the same path become one. No file's
-data is copied or moved, and no third disk is needed.
+volmerge joins two populated ext2, ext3 or ext4 volumes into one file system. It's for combining two
+stores of documents when there's no third disk to copy them through. Each volume is on a device,
+which here is an image file.
 
-Build it with `stet build -o volmerge`. This example also needs e2fsprogs.
+The program places the two devices end to end, and rewrites only their bookkeeping, so no file's
+data is copied or moved. It shifts the second volume's block addresses, renumbers its files, and
+translates its owners by a table that you give. Folders at the same path become one. Two files at
+the same path are both kept, and one gets a new name. A report lists every path that changed.
+
+## Running a merge
+
+**A merge has no undo.** Afterward, neither device is a volume by itself. So unmount both volumes,
+and run `e2fsck -f` on each. Then run `plan`, which prints what a merge would change and writes
+nothing. Nothing else may write to either device while the merge runs.
+
+Build the program with `stet build -o volmerge`. This example also needs e2fsprogs. It starts by
+making two small volumes and a table of owners, and checking the volumes.
 
 ```sh
 mkdir -p rabat/loans casablanca/loans
@@ -14,54 +25,72 @@ echo "from Casablanca" > casablanca/loans/1001.pdf
 mke2fs -q -t ext4 -d rabat a.img 16M
 mke2fs -q -t ext3 -d casablanca b.img 16M
 printf 'user %s %s\ngroup %s %s\n' 0 0 0 0 $(id -u) $(id -u) $(id -g) $(id -g) > owners.txt
-
-./volmerge plan a.img b.img --owners owners.txt      # prints the changes, and writes nothing
-./volmerge merge a.img b.img --owners owners.txt --report changes.tsv
-./volmerge list a.img b.img
-./volmerge cat /loans/1001.from-second.pdf a.img b.img
-
-cat a.img b.img > joined.img && e2fsck -fn joined.img   # only to get a second opinion
+e2fsck -fp a.img
+e2fsck -fp b.img
 ```
 
-The joined volume is both devices, in that order, as a linear device-mapper table would present
-them. It uses the features flex_bg and sparse_super2, so on Linux it needs the ext4 driver. It has a
-journal if either volume had one, and checksums if either had them. NOTES.md lists the features that
-are accepted, and those that are kept.
+Next, see what a merge would change.
 
-- **`--owners FILE`** has lines of `user OLD NEW` and `group OLD NEW`, and `#` starts a comment.
+```sh
+./volmerge plan a.img b.img --owners owners.txt
+```
+```text
+merged	second	/	/
+merged	second	/loans	/loans
+renamed	second	/loans/1001.pdf	/loans/1001.from-second.pdf
+merged	second	/lost+found	/lost+found
+a merge would give: 5 files and folders, 2 data blocks left in place, 24 bookkeeping blocks rewritten
+```
+
+Then run the merge, which saves the same list of paths as its report.
+
+```sh
+./volmerge merge a.img b.img --owners owners.txt --report changes.tsv
+```
+```text
+joined: 5 files and folders, 2 data blocks left in place, 24 bookkeeping blocks rewritten
+```
+
+`list` and `cat` show the joined volume without mounting it. This is what they print if you're root.
+Otherwise the files have your own user and group.
+
+```sh
+./volmerge list a.img b.img
+./volmerge cat /loans/1001.from-second.pdf a.img b.img
+```
+```text
+folder	0755	0:0	1024	/loans
+file	0644	0:0	16	/loans/1001.from-second.pdf
+file	0644	0:0	11	/loans/1001.pdf
+folder	0700	0:0	12288	/lost+found
+from Casablanca
+```
+
+For a second opinion, run `cat a.img b.img > joined.img && e2fsck -fn joined.img`.
+
+### Options
+
+Both `merge` and `plan` take these, except that only `merge` takes `--report`.
+
+- **`--owners FILE`** is required, and gives the table for the second volume's owners. It has lines
+  of `user OLD NEW` and `group OLD NEW`, and `#` starts a comment.
+- **`--report FILE`** is required, and says where to save the list of changed paths.
 - **`--keep-name first|second|newer`** says whose file keeps a name that both volumes use. The
   default is `first`. The other file gets `.from-first` or `.from-second` before its extension.
 - **`--drop-duplicates`** is the one exception to keeping both files that have the same path. If
-  both are regular files with the same bytes, and their owners, permissions and attributes agree as a
-  plain `merged` folder's do, only the first's is kept, whatever `--keep-name` says. Times don't
-  count. The second's space is free afterward, unless it has another name. Dropped duplicates share
-  the first's hard links, so two files that were separate on the second may become one. `merge` and
-  `plan` both take the flag, and have to read such files to compare them.
+  both are regular files with the same bytes, and their owners, permissions and attributes agree as
+  those of a plain `merged` folder do (see the report, below), only the first's is kept, whatever
+  `--keep-name` says. Times don't count. The second's space is free afterward, unless it has another
+  name. Dropped duplicates share the first's hard links, so two files that were separate on the
+  second may become one. Both commands have to read such files to compare them.
 - **`--accept-access-changes`** lets a merge change who can open a folder. Without it, if any folder
   is `merged-access-differs`, `merge` names the first ten and writes nothing, and `plan` says that
-  it's needed. A run that finishes an interrupted merge doesn't need it.
-- **Crowded volumes may be left fewer inodes.** If under three quarters of their free ones remain,
-  `plan` and `merge` give both numbers on standard error, and go on.
-- **An unsound volume is refused** by every command, which names it and advises e2fsck. That includes
-  a wrong checksum, a file's size or an attribute's hash that e2fsck rejects, and a journal with
-  changes to replay. This tool never replays or discards them. Harmless slips, such as wrong counts of
-  free blocks, are mended without a word.
-- **If a merge is interrupted,** run the same command again.
-- **The first device has to keep its exact size** once a merge has begun, since that's where the
-  second starts.
-- **A joined first device only works with its own second.** Every command refuses any other, and
-  names it. Copies of the right devices work, and so do both in one image.
-- **A joined volume can be resized, but run `e2fsck -f` straight after any resize,** before anything
-  is written. That matters above all for a volume that an earlier build joined. It may have two backup
-  superblocks, and resize2fs 1.47.0 can then mark a file's block as free. resize2fs itself adds a
-  second backup when it grows a volume of one or two groups.
-- **Exit codes:** 0 if it's done, 1 if it's refused and no device was changed, 2 for a wrong command
-  line, and 3 if a write to a device failed, so that the merge has to be run again. 101 is a crash,
-  as when a plan fails its audit.
+  the option is needed.
 
-The list of changed paths has four fields on a line, with tabs between them: what happened, the
-volume, the old path and the new path. A backslash, a control character or a byte that isn't UTF-8
-is written as `\xNN`.
+### The report
+
+Each line has four fields, with tabs between them: what happened, the volume, the old path and the
+new path. A backslash, a control character or a byte that isn't UTF-8 is written as `\xNN`.
 
 | What happened | Meaning |
 |-|-|
@@ -73,26 +102,77 @@ is written as `\xNN`.
 | `duplicate` | The second's file was dropped, and its path leads to the first's, which has the same bytes. |
 | `link-leads-elsewhere` | This symbolic link no longer leads to what it did. |
 
+### Refusals and warnings
+
+Every command refuses a volume that isn't sound, names it and advises e2fsck. That includes a wrong
+checksum, a file's size or an attribute's hash that e2fsck rejects, and a journal with changes to
+replay. This program never replays or discards those changes. Harmless slips, such as wrong counts
+of free blocks, are mended without a word.
+
+Crowded volumes may be left with fewer inodes. If under three quarters of their free ones remain,
+`plan` and the run that begins the merge give both numbers on standard error, and go on.
+
+### Exit codes
+
+| Code | Meaning |
+|-|-|
+| 0 | The command is done. |
+| 1 | It was refused, and no device was changed. |
+| 2 | The command line is wrong. |
+| 3 | A write to a device failed, so the merge has to be run again. |
+| 101 | The program crashed, as it does if it finds a mistake in its own plan. |
+
+## How a merge works
+
+1. It reads both volumes, and plans every block that it will write.
+2. It checks that plan, by reading the volume that the plan would make and looking there for every
+   old file. This check is called the **audit**. Then it saves the report.
+3. It copies the planned blocks into free space. This copy is the **merge's journal**, which has
+   nothing to do with the journal of an ext3 or ext4 volume.
+4. It writes a note called a **marker** in the second device's superblock, and then in the first's.
+   A device that has one is **marked**, and other tools won't mount or repair it. A marker says
+   where the merge's journal is, and has an **id** for the merge.
+5. It writes the new bookkeeping, and last of all replaces the first's marker with the joined
+   volume's superblock. That has the same id, and the second keeps its marker, so the two devices
+   can be recognised as a pair.
+
+**If a merge is interrupted, run the same command again.** A run that finishes an interrupted merge,
+or finds it done, ignores its options and leaves the report alone. So it doesn't need
+`--accept-access-changes`.
+
 Two 200 GiB volumes with a million files between them took about 10 seconds and 1.3 GB of memory,
 with their bookkeeping in the system's cache. Attributes that are kept in blocks take more: 200,000
-files with a block each took 2.2 GB. src/merging.stet has the steps of a merge, and src/commit.stet
-the order of its writes. NOTES.md has the finer rules.
+files with a block each took 2.2 GB.
+
+## Using the joined volume
+
+The joined volume is both devices, in order, as a linear device-mapper table would present them. It
+uses the features flex_bg and sparse_super2, so on Linux it needs the ext4 driver. It has a journal
+if either volume had one, and checksums if either had them.
+
+- **The first device has to keep its exact size** once a merge has begun, since that's where the
+  second starts.
+- **The first device only works with its own second.** With any other, the devices are said to be
+  **crossed**. Every command refuses them, and names the wrong one. Copies of the right devices
+  work, and so do both in one image.
+- **The volume can be resized, but run `e2fsck -f` straight after any resize,** before anything is
+  written. If a volume has two backup superblocks, resize2fs 1.47.0 can mark a file's block as free.
+  A merge gives it one at most, but resize2fs adds a second when it grows a volume of one or two
+  groups.
 
 ## Limits
 
-- Crossed devices aren't always told apart if an earlier build joined them, before merges had ids,
-  or if the two pairs' bookkeeping was identical, so that only the bytes in their files differed.
-  A volume only has the id of its latest merge. If a build that only took ext2 made that merge,
-  giving the volume a journal erases the id.
+- Crossed devices aren't always told apart if the two pairs' bookkeeping was identical, so that only
+  the bytes in their files differed. A volume only has the id of its latest merge.
 - Crossed devices are accepted if a resize has left nothing on the second that shows its merge. That
-  can happen when a shrink moves the second's marker to the first device, and the volume has no backup
-  superblock on the second. Only a second that starts with another volume's superblock is then
-  refused, and a change in the first device's size may not be noticed either.
-- A joined volume has no resize inode, so resize2fs has to move whatever its descriptors grow into.
-  With 4096-byte blocks, they grow every 16 GiB. Version 1.47.0 can then damage a volume that's almost
-  completely full, so free some space first. It can also damage one whose inode tables are in the way,
-  which takes a volume that an earlier build joined, one that had no room to spare when it was
-  joined, or growth to over 32 times its size.
+  can happen when a shrink moves the second's marker to the first device, and the volume has no
+  backup superblock on the second. Only a second that starts with another volume's superblock is
+  then refused, and a change in the first device's size may not be noticed either.
+- A joined volume has no resize inode, so resize2fs has to move whatever its group descriptors grow
+  into. With 4096-byte blocks, they grow every 16 GiB. Version 1.47.0 can then stop halfway and
+  damage a volume that's almost completely full, so free some space first. It can also damage one
+  whose inode tables are in the way. They can be if the volume had no room to spare when it was
+  joined, or is grown to over 32 times its size.
 - `list` and `cat` are slow on a huge joined volume, since they read all of its inode tables. That
   took over a minute for two volumes of 8,000 GiB.
 - `list` and `cat` ignore a second device that isn't joined yet, and show only the first's files.
@@ -102,20 +182,41 @@ the order of its writes. NOTES.md has the finer rules.
   an NFSv4 or Samba list, is carried over unchecked.
 - No option names the mount points. So a link to `/mnt/store/x` isn't listed when `/x` gives way,
   though it now opens the other file.
-- If a merge stops when it has only marked the second device, that can still be merged with a twin of
-  the first, which is a volume with the same id. The real first is then left out.
+- If another program writes to a device during a merge, that's only noticed if it spoils the audit.
+- If a merge stops when it has only marked the second device, that can still be merged with a twin
+  of the first, which is a volume with the same UUID. The real first is then left out.
 - An interrupted merge is refused if a device has been damaged since, as its writes might land on a
-  file. e2fsck won't repair a marked device, so that damage has to be mended by hand. A
-  wrong size or hash on a marked device doesn't stop the merge, and is left for e2fsck to find.
-- A merge that an earlier build began is finished as it was planned, once both devices are marked.
-  If that plan hid a wrong size or hash, it stays hidden.
+  file. e2fsck won't repair a marked device, so that damage has to be mended by hand. A wrong size
+  or hash on a marked device doesn't stop the merge, and is left for e2fsck to find.
 
-## How sure it is
+## Volumes from earlier builds
 
-**Proved**
+Volumes that earlier builds of this program joined still open, and merges that they began can still
+be finished. Nothing in this section concerns a merge that you begin today.
 
-These are about the volumes as the tool has read them. Reading them is only tested, and that includes
-picking out each file's blocks, owner, permissions and attributes.
+- **The first builds gave a merge no id,** and didn't record where the second device starts. The
+  code calls their volumes "seamless". Crossed devices aren't always told apart then. The first
+  device is only refused with a second that's a volume, or was marked for a first with another UUID.
+  If its own UUID has been changed, give both devices in one image. Once such a volume is resized,
+  `merge` only finds it done if it ends where the devices do.
+- **The next builds had ids, but only took ext2.** The code calls their volumes "ext2-only". If one
+  of them made a volume's latest merge, giving that volume a journal erases the id.
+- **Until resizing was supported, no build prepared a volume for it.** Such a volume may have two
+  backup superblocks, so `e2fsck -f` after a resize matters above all here. Its inode tables may be
+  where the descriptors grow, so resize2fs 1.47.0 can damage it by growing it.
+- **Those same builds didn't check every file's size and attributes' hashes.** Once both devices are
+  marked, a merge that one of them began is finished as it was planned. If that plan hid a wrong
+  size or hash, it stays hidden.
+
+## What's proved, and what's only tested
+
+The compiler proves some rules for every input. The program checks others each time that it runs,
+and the rest are only tested.
+
+### Proved
+
+These are about the volumes as the program has read them. Reading them is only tested, and that
+includes picking out each file's blocks, owner, permissions and attributes.
 - **Paths.** Each path of either volume still leads to the same file, or else the list of changes
   gives it a new path that does. The one exception is a path that's listed as `duplicate`, which leads
   to the first's file. Folders at the same path become one. In any other clash both files are kept,
@@ -163,7 +264,7 @@ picking out each file's blocks, owner, permissions and attributes.
   file's. No block is handed out twice for new bookkeeping. That it isn't one that's still needed is
   checked by the audit.
 
-**Checked on every run, before the first write**
+### Checked on every run, before the first write
 
 The audit, and the reader that it uses, are themselves only tested.
 - Both volumes' bookkeeping agrees with itself, and so does that of the planned volume. This finds
@@ -186,18 +287,38 @@ The audit, and the reader that it uses, are themselves only tested.
   make, and checks that this agrees with itself and that no block to be written is one of its data
   blocks.
 
-**Only tested**
-- That it reads and writes ext2, ext3 and ext4 correctly, and takes nothing from what was never
+### Only tested
+
+Tests are the only evidence for each of these.
+- The program reads and writes ext2, ext3 and ext4 correctly, and takes nothing from what was never
   initialised. e2fsck and debugfs judge merges of volumes that mke2fs made. No test mounts one.
   slow/subfolders.py, which takes minutes and is run by hand, has a folder of 66,000 folders.
-- That e2fsck leaves a marked device alone.
-- That volumes which can be merged aren't refused, and that those past a limit are.
-- The warning about free inodes, and the text of the question about access.
-- Reading the owner table, which file keeps a name, which links are reported, and the text of the
-  report's lines.
-- That running a merge again finishes it after a kill, a power cut or a failing disk. This assumes
-  that a device writes a sector whole or not at all.
-- That a device which was resized, or belongs to another merge, is refused, even after other tools
-  have filled or repaired the joined volume, or added or removed its journal.
-- That e2fsck passes a joined volume after resize2fs has first grown it, that every command works on
-  a resized one, and that any size which a message asks for is the one that the device had.
+- e2fsck leaves a marked device alone.
+- Volumes that can be merged aren't refused, and those past a limit are.
+- The warning about free inodes and the question about access say the right things.
+- The table of owners is read correctly, the right file keeps a name, the right links are reported,
+  and the report's lines have the right text.
+- Running a merge again finishes it after a kill, a power cut or a failing disk. This assumes that a
+  device writes a sector whole or not at all.
+- A device that was resized, or belongs to another merge, is refused, even after other tools have
+  filled or repaired the joined volume, or added or removed its journal.
+- e2fsck passes a joined volume after resize2fs has first grown it, and every command works on a
+  resized one. Any size that a message asks for is the one that the device had.
+
+## Finding your way in the code
+
+NOTES.md has the rules that must always hold, and the finer ones that this page leaves out. To check
+a change, run `stet prove --thorough` and then `stet test --thorough --scripts`.
+
+| Where | What it has |
+|-|-|
+| src/main.stet | The commands and their options |
+| src/merging.stet | The steps of a merge, up to its first write |
+| src/opening.stet, src/pairing.stet | Reading a command's volumes, and deciding whether devices belong together |
+| src/joining.stet | The joined tree of folders, and the list of changed paths |
+| src/planning.stet, src/planning/ | The blocks that a merge writes |
+| src/audit.stet | The audit |
+| src/commit.stet | Every write, in order |
+| src/ext/ | The format of ext2, ext3 and ext4 |
+| src/scenes/ | Tests that run the commands on a simulated machine |
+| test/, slow/ | Scripts that run the built program, with e2fsprogs as the judge |
