@@ -1,5 +1,5 @@
-// The checks for damage that need the whole volume. One whose bookkeeping disagrees with itself is
-// refused, since a merge would then take some file's blocks for free.
+// The checks for damage that come once every inode has been read. A volume whose bookkeeping
+// disagrees with itself is refused, since a merge would then take some file's blocks for free.
 part of volume
 
 // `group_blocks` has the superblocks, descriptors, bitmaps and inode tables. A group with no block
